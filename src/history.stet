@@ -1,0 +1,37 @@
+// What's remembered of one disk's samples. They may come in any order, and more than once.
+import ./hours { Hour }
+import ./sample { ByteCount, Capacity, Sample }
+
+// How many bytes were in use. It's all that a forecast is given, and has no capacity in it, so a
+// disk that's enlarged can't look emptier.
+pub type Usage {
+  // The highest usage in each hour, since it's the peaks that have to fit.
+  pub readonly peaks: Map<Hour, ByteCount>,
+  pub readonly latest: ByteCount,
+  pub readonly latest_at: Moment,
+}
+
+pub fn Usage.new(at: Moment, used: ByteCount) -> Usage {
+  Usage { peaks: Map.of_pairs([(hours.containing(at), used)]), latest: used, latest_at: at }
+}
+
+pub fn Usage.add(edit self, at: Moment, used: ByteCount) {
+  edit peak = @peaks.get_or_insert(hours.containing(at), used)
+  peak = max(peak, used)
+  if at >= @latest_at { (@latest, @latest_at) = (used, at) }
+}
+
+pub type History {
+  pub readonly usage: Usage,
+  // As of the latest sample.
+  pub readonly capacity: Capacity,
+}
+
+pub fn History.new(first: Sample) -> History {
+  History { usage: Usage.new(first.at, first.used), capacity: first.capacity }
+}
+
+pub fn History.add(edit self, next: Sample) {
+  if next.at >= @usage.latest_at { @capacity = next.capacity }
+  @usage.add(next.at, next.used)
+}

@@ -1,0 +1,50 @@
+// diskcast: forecasts when each disk will overflow.
+import cli
+import io
+import screen_io { ScreenIo }
+import terminal
+import extra/term_ui as ui
+import ./app { App }
+import ./feed
+import ./view
+
+// Forecasts the first daily peak that won't fit on each disk.
+data Options { command: Command }
+
+type Command =
+  | watch(folder: cli.File)  // show the forecasts for FOLDER/samples.csv
+
+Options is cli.Cli { command as "COMMAND" }
+
+// How long the program has to finish after a signal such as SIGTERM.
+const time_to_stop = 5s
+
+// Takes over the terminal, runs the view until it ends, and returns the exit code.
+fn run_on_screen(show: fn(edit ui.ViewProvider)) -> u8 {
+  (ending, received) = terminal.full_screen(time_to_stop, screen => with ScreenIo = screen.io() {
+    // `ui.run` would copy every disk's history at each key.
+    ui.run_without_undo(show)
+  }) catch e {
+    return io.report(1, "diskcast: can't use the terminal: {e}")
+  }
+
+  // If a signal stopped the program, it exits by that signal once main has returned.
+  if received is some(signal) { Signals.exit_with_signal(signal) }
+  match ending {
+    :quit => 0
+    :interrupted => 130  // as a shell reports Ctrl-C
+  }
+}
+
+fn watch(folder: Path) -> u8 {
+  samples = feed.read("{folder}/samples.csv") catch e { return io.report(1, "diskcast: {e}") }
+  var app = App.new(samples)
+  run_on_screen((edit provider) => with ui.View = edit provider { view.show(edit app) })
+}
+
+fn main() -> u8 {
+  options = cli.read<Options>("diskcast") catch e { return cli.report(e) }
+  match options.command {
+    :watch(folder) => watch(folder.path())
+  }
+}
