@@ -1,7 +1,11 @@
 // Forecasts work in whole hours.
+import zone { Zone }
 
 // The number of hours since 1970, in UTC.
 pub type Hour = Int
+
+// The same by the local clock, so that midnight is a multiple of 24.
+pub type LocalHour = Int
 
 pub const per_day = 24
 pub const per_week = 7 * per_day
@@ -11,3 +15,9 @@ const ms_per_hour = 3_600_000
 pub fn containing(moment: Moment) -> Hour { moment.ms().floor_div(ms_per_hour) }
 
 pub fn start(hour: Hour) -> Moment { Moment.from_ms(hour * ms_per_hour) }
+
+pub fn to_local(hour: Hour, local_zone: Zone) -> LocalHour {
+  hour + local_zone.offset_at(start(hour)).seconds.floor_div(3600)
+}
+
+pub fn of_day(hour: LocalHour) -> Int { hour.floor_mod(per_day) }

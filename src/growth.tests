@@ -1,0 +1,42 @@
+import ./disks { gib, history_of, step, swell, usual, utc }
+
+fn growth_of(days: Int, used: fn(Int) -> Int) -> Change? {
+  fit(Timeline.new(history_of(days * 24, used).usage, utc()))
+}
+
+test "the daily cycle isn't growth" {
+  expect growth_of(each(4, 10, 29), usual) == 3 * gib
+  expect growth_of(10, hour => 100 * gib + swell(hour)) == 0
+  expect growth_of(10, hour => 100 * gib - hour * gib / 8 + swell(hour)) == -3 * gib
+}
+
+test "three days can't be compared" { expect growth_of(3, usual) is none }
+
+test "one jump, up or down and at any hour, isn't growth" {
+  (from, size) = (each(1..96), each(-90, 500) * gib)
+  expect growth_of(4, hour => usual(hour) + step(hour, from, size)) == 3 * gib
+}
+
+type HourOfMonth = Int where 0 <= it < 28 * 24
+
+test "nor are two jumps each way" (ups: [HourOfMonth; 2], downs: [HourOfMonth; 2], size: u8) {
+  expect growth_of(28, hour => {
+    usual(hour)
+      + ups.sum(from => step(hour, from, size * gib))
+      + downs.sum(from => step(hour, from, -40 * gib))
+  }) == 3 * gib
+}
+
+test "a step that comes every week is growth" {
+  expect growth_of(29, hour => usual(hour) + (hour + 100) / 168 * 70 * gib) == 13 * gib
+}
+
+test "quiet weekends aren't a fall" {
+  expect growth_of(each(8..=29), hour => {
+    usual(hour) - if (hour - 2) / 24 % 7 >= 5 { swell(hour) } else { 0 }
+  }) == 3 * gib
+}
+
+test "growth that sped up a week ago is taken at its new rate" {
+  expect growth_of(28, hour => usual(hour) + max(hour - 21 * 24, 0) * gib) == 27 * gib
+}

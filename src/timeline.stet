@@ -1,0 +1,42 @@
+// Lays a disk's hourly peaks out by the local clock, so that days can be compared hour by hour.
+// Nightly jobs keep to the local clock, and move when it's changed for the summer.
+import zone { Zone }
+import ./history { Usage }
+import ./hours { LocalHour }
+import ./sample { ByteCount }
+
+// A gap of up to this many hours between samples is filled with a straight line.
+const max_gap_hours = 6
+
+pub type Timeline {
+  // This is a local midnight.
+  pub readonly start: LocalHour,
+  // The peak of each hour from `start`, as far as the latest sample. Where it's none, it's unknown.
+  pub readonly peaks: List<ByteCount?>,
+}
+
+pub fn Timeline.new(usage: Usage, local_zone: Zone) -> Timeline {
+  measured = usage.peaks.map((hour, peak) => (hours.to_local(hour, local_zone), peak)).sorted()
+  (first, _) = measured.first() else return Timeline { start: 0, peaks: [] }
+  var timeline = Timeline { start: first - hours.of_day(first), peaks: [] }
+  for (hour, peak) in measured { timeline.push(hour - timeline.start, peak) }
+  timeline
+}
+
+// An hour that the clock repeats comes twice, and keeps the second peak, which is the higher.
+fn Timeline.push(edit self, index: Int, peak: ByteCount) {
+  @peaks.truncate(index)
+  gap = index - @peaks.size + 1
+  before = @peaks.last() else none
+  for step in 1..gap {
+    @peaks.push(
+      if before is some(from) and gap <= max_gap_hours {
+        some(ByteCount(from + (peak - from) * step / gap))
+      } else {
+        none
+      }
+    )
+  }
+
+  @peaks.push(peak)
+}
