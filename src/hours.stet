@@ -21,3 +21,5 @@ pub fn to_local(hour: Hour, local_zone: Zone) -> LocalHour {
 }
 
 pub fn of_day(hour: LocalHour) -> Int { hour.floor_mod(per_day) }
+
+pub fn in_days(count: Int) -> F64 { F64(count) / F64(per_day) }

@@ -1,0 +1,60 @@
+// Learns how far a disk rises above its lowest point at each hour of the day.
+import ./growth { Change }
+import ./hours { LocalHour }
+import ./sample { ByteCount }
+import ./timeline { Timeline }
+
+// In fewer whole days than this, one odd day can't be told from the usual ones.
+pub const min_days = 4
+
+// The shape comes from this many of the latest days, so that it has each weekday once.
+const recent_days = 7
+
+// In bytes, for each hour from local midnight.
+type Heights = [F64; hours.per_day]
+
+pub type Shape { heights: Heights, pub readonly days_learned: Size }
+
+// Returns none if the timeline has too few whole days.
+pub fn learn(timeline: Timeline, growth: Change) -> Shape? {
+  days = timeline.peaks.chunks(hours.per_day).filter_map(peaks => heights_of(peaks, growth))
+  if days.size < min_days { return none }
+
+  recent = days.last_items(recent_days)
+  var heights: Heights = [0.0; hours.per_day]
+  for hour, edit height in heights { height = median(recent.map(day => day[hour])) }
+
+  // A peak that comes at a different hour each day is in no hour's median, but still has to fit.
+  top = heights.find_max_by(height => height) else panic("a day has hours")
+  heights[top] = median(recent.map(day => highest(day)))
+
+  Shape { heights, days_learned: days.size }
+}
+
+// Takes the growth out of one day. Returns none unless all of its hours are known.
+fn heights_of(peaks: [ByteCount?], growth: Change) -> Heights? {
+  var heights: Heights = [0.0; hours.per_day]
+  for hour, edit height in heights {
+    height = F64(try try peaks.get(hour)) - F64(growth) * hours.in_days(hour)
+  }
+
+  lowest = heights.min_by(height => height) else panic("a day has hours")
+  for edit height in heights { height -= lowest }
+  heights
+}
+
+fn highest(heights: Heights) -> F64 {
+  heights.max_by(height => height) else panic("a day has hours")
+}
+
+// Of two middle values it takes the higher, since a missed overflow costs more than an early one.
+pub fn median(values: [F64]) -> F64 {
+  require not values.is_empty()
+
+  values.sorted_by(value => value)[values.size / 2]
+}
+
+pub fn Shape.height_at(self, hour: LocalHour) -> F64 { @heights[hours.of_day(hour)] }
+
+// How far the disk rises in a usual day.
+pub fn Shape.swell(self) -> F64 { highest(@heights) }
