@@ -58,3 +58,10 @@ pub fn Shape.height_at(self, hour: LocalHour) -> F64 { @heights[hours.of_day(hou
 
 // How far the disk rises in a usual day.
 pub fn Shape.swell(self) -> F64 { highest(@heights) }
+
+// Heights are measured between hourly peaks. On a disk that starts to fill as soon as it's cleaned,
+// a single sample can be below the lowest of those, by up to two hours of filling.
+pub fn Shape.early_rise(self) -> F64 {
+  lowest = @heights.find_min_by(height => height) else panic("a day has hours")
+  2.0 * (@height_at(lowest + 1) - @height_at(lowest))
+}

@@ -1,0 +1,87 @@
+// Puts a disk's growth, daily shape and present level together, and projects its usage.
+import zone { Zone }
+import ./growth { Change }
+import ./history { Usage }
+import ./hours { Hour, LocalHour }
+import ./shape { Shape }
+import ./timeline { Timeline }
+
+// The screen draws a week of this. The rest is for ranking the disks that get through that week.
+pub const horizon_days = 90
+
+// The level is read from this many of the latest hours, so that one late cleanup doesn't raise it.
+const level_hours = 3
+
+pub type Forecast {
+  pub readonly growth: Change,
+  pub readonly shape: Shape,
+  // The hour of the latest sample, and what the disk would hold then if it had just been cleaned.
+  origin: Hour,
+  floor: F64,
+  // The highest usage that's expected in each hour of the horizon, beginning with `start`.
+  pub readonly start: Hour,
+  pub readonly peaks: List<Int>,
+}
+
+// Returns none if there's too little history.
+pub fn fit(usage: Usage, local_zone: Zone, now: Hour) -> Forecast? {
+  timeline = Timeline.new(usage, local_zone)
+  daily_growth = try growth.fit(timeline)
+  daily_shape = try shape.learn(timeline, daily_growth)
+
+  // A collector's clock may be a little ahead of ours.
+  origin = hours.containing(usage.latest_at)
+  var forecast = Forecast {
+    growth: daily_growth,
+    shape: daily_shape,
+    origin,
+    floor: present_floor(timeline, daily_growth, daily_shape, usage.latest),
+    start: max(now, origin),
+    peaks: [],
+  }
+
+  forecast.peaks = List.filled_by(horizon_days * hours.per_day, ahead => {
+    forecast.expected_at(forecast.start + ahead, local_zone)
+  })
+
+  if forecast.start == origin { forecast.drop_past_peak(usage) }
+  forecast
+}
+
+// The floor comes from the latest day and not from the trend's line, which is how a jump that
+// wasn't growth still takes up its space. Usage above the usual shape may be a jump or a busy day,
+// and it's taken to stay until a cleanup shows otherwise. A quiet day lowers nothing.
+fn present_floor(timeline: Timeline, daily_growth: Change, daily_shape: Shape, latest: Int) -> F64 {
+  now: LocalHour = timeline.start + timeline.peaks.size - 1
+  var lows = List<F64>(), floors = List<F64>()
+  for age, known in timeline.peaks.last_items(hours.per_day).reversed() {
+    peak = F64(known else continue) + F64(daily_growth) * hours.in_days(age)
+    lows.push(peak)
+    if age < level_hours { floors.push(peak - daily_shape.height_at(now - age)) }
+  }
+
+  last_low = lows.min_by(low => low) else panic("the latest hour is known")
+  just_now = F64(latest) - max(daily_shape.height_at(now), daily_shape.height_at(now - 1))
+  floor = max(last_low, max(shape.median(floors), just_now))
+
+  // The floor can't be above what the disk holds, so a purge counts at once.
+  min(floor, F64(latest) + daily_shape.early_rise())
+}
+
+// The steady part of the usage, without the daily cycle.
+pub fn Forecast.floor_at(self, hour: Hour) -> F64 {
+  @floor + F64(@growth) * hours.in_days(hour - @origin)
+}
+
+// A disk that's shrinking stops at empty, and no disk can hold the largest Int.
+fn Forecast.expected_at(self, hour: Hour, local_zone: Zone) -> Int {
+  height = @shape.height_at(hours.to_local(hour, local_zone))
+  (max(@floor_at(hour), 0.0) + height).round().to_int_clamped(0, Int.max_value())
+}
+
+// If the cleanup has come partway through this hour, the hour's peak is no longer ahead.
+fn Forecast.drop_past_peak(edit self, usage: Usage) {
+  expected_fall = @peaks[0] - @peaks[1]
+  fall = usage.peaks[@origin] - usage.latest
+  if expected_fall > 0 and fall > expected_fall / 2 { @peaks[0] = max(usage.latest, @peaks[1]) }
+}

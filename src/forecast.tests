@@ -1,0 +1,112 @@
+import random
+import zone
+import ./disks { at, gib, history_of, monday, step, swell, usual, utc }
+
+fn forecast_of(hour_count: Int, used: fn(Int) -> Int) -> Forecast? {
+  fit(history_of(hour_count, used).usage, utc(), monday + hour_count - 1)
+}
+
+// The most by which the projection from the first `hour_count` hours of `past` misses `future`, in
+// the following week.
+fn worst_miss(hour_count: Int, past: fn(Int) -> Int, future: fn(Int) -> Int) -> Int {
+  forecast = forecast_of(hour_count, past) else panic("there's enough history")
+  var worst = 0
+  for ahead in 1..=168 {
+    worst = max(worst, (forecast.peaks[ahead] - future(hour_count - 1 + ahead)).abs())
+  }
+
+  worst
+}
+
+fn usual_by_minute(minute: Int) -> Int { 100 * gib + (minute + 1440 - 150) % 1440 * gib / 16 }
+
+// Fills all day, is cleaned at 02:30, and is sampled every five minutes.
+fn usage_until(last_minute: Int) -> Usage {
+  var usage = Usage.new(at(0), usual_by_minute(0))
+  for minute in 5..=last_minute by 5 { usage.add(at(0) + 1m * minute, usual_by_minute(minute)) }
+  usage
+}
+
+test "a regular disk is projected exactly, from any hour of the day" {
+  expect worst_miss(each(96..120), usual, usual) == 0
+}
+
+test "less than four days gives no forecast" { expect forecast_of(each(1..96), usual) is none }
+
+test "nor does a sample a day, or two samples a month apart" {
+  var usage = Usage.new(at(0), gib)
+  for day in each(1, 28)..=28 { usage.add(at(day * 24), gib) }
+  expect fit(usage, utc(), monday + 28 * 24) is none
+}
+
+test "a sample every six hours is enough" {
+  var usage = Usage.new(at(0), usual(0))
+  for hour in 6..=96 by 6 { usage.add(at(hour), usual(hour)) }
+  expect fit(usage, utc(), monday + 96)?.growth == 3 * gib
+}
+
+test "a jump takes up its space from the next sample on, and only once" {
+  from = each(100, 230, 238, 239)
+  expect worst_miss(
+    240,
+    hour => usual(hour) + step(hour, from, 200 * gib),
+    hour => { usual(hour) + 200 * gib },
+  ) == 0
+}
+
+test "a purge frees its space at once" {
+  expect worst_miss(
+    222,
+    hour => usual(hour) + step(hour, 221, -50 * gib),
+    hour => { usual(hour) - 50 * gib },
+  ) == 0
+}
+
+test "a quiet day doesn't lower the peaks ahead" {
+  expect worst_miss(238, hour => usual(hour) - step(hour, 220, swell(hour)), usual) == 0
+}
+
+test "a cleanup that's an hour late changes nothing, but one that's missed does" {
+  expect worst_miss(219, hour => usual(hour) + step(hour, 218, 60 * gib), usual) == 0
+  expect worst_miss(
+    220,
+    hour => usual(hour) + step(hour, 218, 60 * gib),
+    hour => { usual(hour) + 60 * gib },
+  ) == 0
+}
+
+test "noise of a GiB moves the projection by only a few" {
+  var rng = random.new(each(0..20))
+  noise = List.filled_by(600, _ => rng.between(-gib, gib))
+  expect worst_miss(600, hour => usual(hour) + noise[hour], usual) < 6 * gib
+}
+
+test "tomorrow's peak is the same just before, during and after a cleanup" {
+  minute = 5 * 1440 + 5 * each(12..60)
+  forecast = fit(usage_until(minute), utc(), monday + minute / 60) else panic("it has five days")
+  expect forecast.peaks[1..27].max() == usual_by_minute(145)
+}
+
+test "a peak is no longer ahead once its cleanup has come" {
+  before = fit(usage_until(5 * 1440 + 125), utc(), monday + 122) else panic("it has five days")
+  after = fit(usage_until(5 * 1440 + 155), utc(), monday + 122) else panic("it has five days")
+  expect before.peaks[0] == usual_by_minute(145) and after.peaks[0] < 110 * gib
+}
+
+test "the projection starts now, however old the latest sample is" {
+  forecast = fit(history_of(120, usual).usage, utc(), monday + 200) else panic("it has five days")
+  expect forecast.start == monday + 200 and forecast.peaks[0] == usual(200)
+}
+
+test "the cleanup moves with the local clock" {
+  // Summer time starts here on Monday 14 December, at 12:00.
+  summer = zone.parse_posix("AAA0BBB,M12.2.1/12,M3.1.0") else panic("that's a zone")
+  forecast = fit(history_of(120, usual).usage, summer, monday + 120) else panic("it has five days")
+  expect forecast.peaks[2 * 24 + 1] > forecast.peaks[2 * 24 + 2]
+  expect forecast.peaks[3 * 24] > forecast.peaks[3 * 24 + 1]
+}
+
+test "any sizes at all can be forecast" (sizes: [u8; 7]) {
+  used = sizes.map(size => Int(size) * (1_000_000_000_000_000_000 / 255))
+  expect forecast_of(200, hour => used[hour * hour / 31 % 7]) is not none
+}
