@@ -75,6 +75,22 @@ test "a cleanup that's an hour late changes nothing, but one that's missed does"
   ) == 0
 }
 
+// Swells by 1.2 GiB more each day.
+fn ever_busier(hour: Int) -> Int { usual(hour) + swell(hour) * (hour / 24) / 50 }
+
+test "peaks that climb faster than the floor go on climbing" {
+  expect worst_miss(each(600..624), ever_busier, ever_busier) < gib / 2
+}
+
+test "a swell that stepped up once doesn't" {
+  from = each(1..14) * 24
+  expect worst_miss(
+    each(17, 20) * 24,
+    hour => usual(hour) - swell(hour) / 2 + step(hour, from, swell(hour) / 2),
+    usual,
+  ) == 0
+}
+
 test "noise of a GiB moves the projection by only a few" {
   var rng = random.new(each(0..20))
   noise = List.filled_by(600, _ => rng.between(-gib, gib))

@@ -14,28 +14,41 @@ const min_changes = 3
 const max_jumps = 2
 
 // The growth is read from this many hours of the day.
-const steady_hour_count = 6
+const quiet_hour_count = 6
 
 // Returns the growth in bytes a day, or none if too few days can be compared. If the last week grew
 // faster than the whole history, it's the last week's.
 pub fn fit(timeline: Timeline) -> Change? {
-  overall = try fit_from(timeline, 0)
+  quiet = quiet_hours(timeline)
+  overall = try fit_from(timeline, quiet, 0)
   week_start = max(timeline.peaks.size - hours.per_week - hours.per_day, 0)
-  max(overall, fit_from(timeline, week_start) else overall)
+  max(overall, fit_from(timeline, quiet, week_start) else overall)
 }
 
-// The busy hours vary from day to day, as does the hour of a cleanup, so this goes by the hours
-// whose changes agree best.
-fn fit_from(timeline: Timeline, start: Int) -> Change? {
-  var rates = List<Rate>()
-  for first in start..start + hours.per_day {
-    changes = daily_changes(timeline, first)
+// Returns the hours of the day at which the disk is usually lowest. They show what the cleanups
+// leave behind, while the others also move with how busy the day was.
+fn quiet_hours(timeline: Timeline) -> List<Int> {
+  var heights = Map<Int, List<Int>>()
+  for day in timeline.peaks.chunks(hours.per_day) {
+    lowest = day.filter_map(peak => peak).min() else continue
+    for hour, peak in day {
+      if peak is some(known) { heights.get_or_insert(hour, []).push(known - lowest) }
+    }
+  }
+
+  heights.retain((_, seen) => seen.size > min_changes)
+  usual = heights.map((hour, seen) => (seen.sorted()[seen.size / 2], hour)).sorted()
+  usual.first_items(quiet_hour_count).map(((_, hour)) => hour)
+}
+
+fn fit_from(timeline: Timeline, quiet: [Int], start: Int) -> Change? {
+  var rates = List<Change>()
+  for hour in quiet {
+    changes = daily_changes(timeline, start + hours.of_day(hour - start))
     if changes.size >= min_changes { rates.push(steady_rate(changes)) }
   }
 
-  rates.sort_by(rate => (rate.spread, -rate.mean))
-  means = rates.first_items(steady_hour_count).map(rate => rate.mean).sorted()
-  means.get(means.size / 2)
+  rates.sorted().get(rates.size / 2)
 }
 
 // Returns the changes from day to day at one hour, beginning at the index `first`.
@@ -53,11 +66,9 @@ fn daily_changes(timeline: Timeline, first: Int) -> List<Change> {
   changes
 }
 
-data Rate { mean: Change, spread: Int }
-
 // Returns the winsorized mean: the few highest and lowest changes count as no more than the next
 // one in. A median would resist jumps too, but would miss growth that comes in weekly steps.
-fn steady_rate(changes: [Change]) -> Rate {
+fn steady_rate(changes: [Change]) -> Change {
   require changes.size >= min_changes
 
   ordered = changes.sorted()
@@ -65,5 +76,5 @@ fn steady_rate(changes: [Change]) -> Rate {
   (low, high) = (ordered[jumps], ordered[changes.size - 1 - jumps])
   var total = i128(0)
   for change in changes { total += change.clamp(low, high) }
-  Rate { mean: Change(total / changes.size), spread: high - low }
+  Change(total / changes.size)
 }

@@ -20,6 +20,8 @@ pub fn to_local(hour: Hour, local_zone: Zone) -> LocalHour {
   hour + local_zone.offset_at(start(hour)).seconds.floor_div(3600)
 }
 
+pub fn day(hour: LocalHour) -> Int { hour.floor_div(per_day) }
+
 pub fn of_day(hour: LocalHour) -> Int { hour.floor_mod(per_day) }
 
 pub fn in_days(count: Int) -> F64 { F64(count) / F64(per_day) }

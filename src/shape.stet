@@ -13,22 +13,50 @@ const recent_days = 7
 // In bytes, for each hour from local midnight.
 type Heights = [F64; hours.per_day]
 
-pub type Shape { heights: Heights, pub readonly days_learned: Size }
+// One step up in the swell shows in seven week-to-week changes. With this many, that's fewer than
+// the three quarters that it takes to make a trend.
+const min_weekly_changes = 10
+
+pub type Shape {
+  // These are the heights on `middle_day`, which counts local days since 1970.
+  heights: Heights,
+  middle_day: Int,
+  // How many bytes higher the disk swells each day than the day before.
+  pub readonly swell_growth: F64,
+  pub readonly days_learned: Size,
+}
 
 // Returns none if the timeline has too few whole days.
 pub fn learn(timeline: Timeline, growth: Change) -> Shape? {
-  days = timeline.peaks.chunks(hours.per_day).filter_map(peaks => heights_of(peaks, growth))
+  var days = Map<Int, Heights>()
+  for index, peaks in timeline.peaks.chunks(hours.per_day) {
+    days[hours.day(timeline.start) + index] = heights_of(peaks, growth) else continue
+  }
+
   if days.size < min_days { return none }
 
-  recent = days.last_items(recent_days)
+  recent = days.entry_list().last_items(recent_days)
   var heights: Heights = [0.0; hours.per_day]
-  for hour, edit height in heights { height = median(recent.map(day => day[hour])) }
+  for hour, edit height in heights { height = median(recent.map(day => day.value[hour])) }
 
   // A peak that comes at a different hour each day is in no hour's median, but still has to fit.
   top = heights.find_max_by(height => height) else panic("a day has hours")
-  heights[top] = median(recent.map(day => highest(day)))
+  heights[top] = median(recent.map(day => highest(day.value)))
 
-  Shape { heights, days_learned: days.size }
+  Shape {
+    heights,
+    middle_day: recent[recent.size / 2].key,
+    swell_growth: swell_growth(days),
+    days_learned: days.size,
+  }
+}
+
+// A disk's peaks can climb while each cleanup still takes it back to the same floor. This returns
+// the rise in a day that three quarters of the days show over the same weekday before them.
+fn swell_growth(days: Map<Int, Heights>) -> F64 {
+  changes = days.filter_map((day, heights) => highest(heights) - highest(try days.get(day - 7)))
+  if changes.size < min_weekly_changes { return 0.0 }
+  max(changes.sorted_by(change => change)[changes.size / 4] / 7.0, 0.0)
 }
 
 // Takes the growth out of one day. Returns none unless all of its hours are known.
@@ -54,7 +82,11 @@ pub fn median(values: [F64]) -> F64 {
   values.sorted_by(value => value)[values.size / 2]
 }
 
-pub fn Shape.height_at(self, hour: LocalHour) -> F64 { @heights[hours.of_day(hour)] }
+pub fn Shape.height_at(self, hour: LocalHour) -> F64 {
+  height = @heights[hours.of_day(hour)]
+  if @swell_growth == 0.0 or height == 0.0 { return height }
+  height + height / @swell() * @swell_growth * F64(hours.day(hour) - @middle_day)
+}
 
 // How far the disk rises in a usual day.
 pub fn Shape.swell(self) -> F64 { highest(@heights) }
@@ -63,5 +95,5 @@ pub fn Shape.swell(self) -> F64 { highest(@heights) }
 // a single sample can be below the lowest of those, by up to two hours of filling.
 pub fn Shape.early_rise(self) -> F64 {
   lowest = @heights.find_min_by(height => height) else panic("a day has hours")
-  2.0 * (@height_at(lowest + 1) - @height_at(lowest))
+  2.0 * (@heights[hours.of_day(lowest + 1)] - @heights[lowest])
 }
