@@ -1,0 +1,91 @@
+// Sets a disk's forecast against its capacity, and ranks the disks by what comes of it.
+import zone { Zone }
+import ./forecast { Forecast }
+import ./history { History }
+import ./hours { Hour }
+
+pub type Percent = Int where 0 <= it < 100
+
+pub type Verdict =
+  | full             // Its latest sample had no room left.
+  | overflows(Hour)  // This is the first hour whose peak leaves no room.
+  | fits(Percent)    // Its highest projected peak takes this percentage of the capacity.
+  | unknown          // There's too little history.
+
+fn judge(used: Int, projection: Forecast?, capacity: Int) -> Verdict {
+  require capacity > 0
+
+  if used >= capacity { return :full }
+  known = projection else return :unknown
+  if known.peaks.find_where(peak => peak >= capacity) is some(ahead) {
+    return :overflows(known.start + ahead)
+  }
+
+  highest = known.peaks.max() else panic("a forecast has hours")
+  :fits(Percent(i128(highest) * 100 / capacity))
+}
+
+spec fn is_true(verdict: Verdict, used: Int, projection: Forecast?, capacity: Int) -> Bool {
+  match verdict {
+    :full => used >= capacity
+    :unknown => used < capacity and projection is none
+    :fits(_) => used < capacity
+      and projection is some(known)
+      and every peak in known.peaks { peak < capacity }
+    :overflows(hour) => used < capacity
+      and projection is some(known)
+      and known.start <= hour < known.start + known.peaks.size
+      and known.peaks[hour - known.start] >= capacity
+      and every ahead in 0..hour - known.start { known.peaks[ahead] < capacity }
+  }
+}
+
+pub type Outlook {
+  pub readonly name: Text,
+  pub readonly history: History,
+  pub readonly forecast: Forecast?,
+  pub readonly verdict: Verdict,
+}
+  // The overflow that's reported is the first one, whatever comes after it. A disk is said to fit
+  // only if it has a forecast, and every peak of that fits.
+  claim is_true(@verdict, @history.usage.latest, @forecast, @history.capacity)
+
+pub fn Outlook.new(name: Str, take history: History, local_zone: Zone, now: Hour) -> Outlook {
+  projection = forecast.fit(history.usage, local_zone, now)
+  verdict = judge(history.usage.latest, projection, history.capacity)
+  Outlook { name, history, forecast: projection, verdict }
+}
+
+table urgency(verdict: Verdict) -> (Int, Int) {
+  :full            => (0, 0)
+  :overflows(hour) => (1, hour)
+  :fits(percent)   => (2, 100 - percent)
+  :unknown         => (3, 0)
+}
+
+// Whether the first disk runs out of room before the second does.
+spec fn runs_out_sooner(first: Verdict, second: Verdict) -> Bool {
+  match first {
+    :full => second is not :full
+    :overflows(hour) =>
+      second is :fits(_) | :unknown or (second is :overflows(later) and hour < later)
+    :fits(_) | :unknown => false
+  }
+}
+
+pub spec fn is_ranked(outlooks: [Outlook]) -> Bool {
+  every above in 0..outlooks.size {
+    every below in above + 1..outlooks.size {
+      not runs_out_sooner(outlooks[below].verdict, outlooks[above].verdict)
+    }
+  }
+}
+
+// Disks that tie are in the order of their names.
+pub fn rank(edit outlooks: List<Outlook>) {
+  claim is_ranked(outlooks)
+  claim is_permutation(outlooks, old outlooks)
+
+  outlooks.sort_with((a, b) => a.name < b.name)
+  outlooks.sort_with((a, b) => urgency(a.verdict) < urgency(b.verdict))
+}
