@@ -2,19 +2,26 @@
 import cli
 import io
 import screen_io { ScreenIo }
+import system
 import terminal
+import zone { Zone }
 import extra/term_ui as ui
 import ./app { App }
-import ./feed
+import ./feed { Feed }
 import ./view
 
 // Forecasts the first daily peak that won't fit on each disk.
 data Options { command: Command }
 
 type Command =
-  | watch(folder: cli.File)  // show the forecasts for FOLDER/samples.csv
+  | watch(folder: cli.File, Watch)  // show the forecasts for FOLDER/samples.csv
+
+data Watch {
+  at: Moment?,  // show them as they stood at this time, such as 2027-01-06T14:30:00Z
+}
 
 Options is cli.Cli { command as "COMMAND" }
+Watch is cli.Cli { at as "--at TIME" }
 
 // How long the program has to finish after a signal such as SIGTERM.
 const time_to_stop = 5s
@@ -36,15 +43,20 @@ fn run_on_screen(show: fn(edit ui.ViewProvider)) -> u8 {
   }
 }
 
-fn watch(folder: Path) -> u8 {
-  samples = feed.read("{folder}/samples.csv") catch e { return io.report(1, "diskcast: {e}") }
-  var app = App.new(samples)
+fn watch(folder: Path, at: Moment?) -> u8 {
+  var samples = Feed.new(at else Clock.now(), is_replay: at is not none)
+  samples.read("{folder}/samples.csv")
+  var app = App.new(samples, local_zone())
   run_on_screen((edit provider) => with ui.View = edit provider { view.show(edit app) })
 }
+
+fn local_zone() -> Zone { zone.local(system.time_zone()) }
 
 fn main() -> u8 {
   options = cli.read<Options>("diskcast") catch e { return cli.report(e) }
   match options.command {
-    :watch(folder) => watch(folder.path())
+    :watch(folder, given) => watch(folder.path(), given.at)
+  } catch e {
+    io.report(1, "diskcast: {e}")
   }
 }

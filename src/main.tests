@@ -9,7 +9,7 @@ fn disk_with_samples() -> FakeDisk {
   disk
 }
 
-with Env = FakeEnv { vars: Map(), arguments: ["watch", "data"] },
+with Env = FakeEnv { vars: Map(), arguments: ["watch", "data", "--at", "2027-01-06T01:00:00Z"] },
   Fs, Disk, FileInfo, FileControl = disk_with_samples(),
   Log = FakeLog.new(),
   Signals = FakeSignals.new(),

@@ -22,6 +22,7 @@ pub table Problem | message: Str {
   bad_used        | "needs used bytes from 0 to 10^18"
   bad_capacity    | "needs a capacity from 1 to 10^18 bytes"
   bad_time        | "needs a time like 2027-01-06T14:30:00Z"
+  future          | "is dated in the future"
 }
 
 // Returns none for a blank line or the header.

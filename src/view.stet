@@ -2,30 +2,19 @@
 import extra/term_ui as ui
 import extra/tui { Style }
 import ./app { App }
-import ./words
-
-const columns = [
-  ui.TableColumn { title: "Disk" },
-  ui.TableColumn { title: "Used", width: :fixed(13), align: :right },
-  ui.TableColumn { title: "Capacity", width: :fixed(9), align: :right },
-]
+import ./feed
+import ./ranking
 
 // This runs again after every key or timer, so change the state only inside a handler.
 pub fn show(edit app: App) {
-  selected = ui.table_list("disks", columns, app.names.size, app.selected, (row, column) => {
-    name = app.names[row]
-    history = app.feed.disks[name]
-    used = history.usage.latest
-    text = match column {
-      0 => name
-      1 => "{words.size(used)} {words.percent(used, history.capacity).pad_start(4)}"
-      else => words.size(history.capacity)
+  title_bar(app)
+  ui.with_size((_, rows) => {
+    if app.outlooks.is_empty() {
+      ui.text("There are no samples from the last {feed.remembered_days} days.")
+    } else {
+      ranking.show(edit app, max_rows: max(rows / 3, 1))
     }
-
-    ui.label(text, align: columns[column].align)
   })
-
-  app.select(selected)
 
   if app.feed.last_bad_line is some(bad) {
     skipped = app.feed.bad_line_count.with_noun("line", "lines")
@@ -34,4 +23,13 @@ pub fn show(edit app: App) {
 
   if ui.is_pressed(:char('q'), help: "quit") { ui.quit() }
   ui.key_help()
+}
+
+fn title_bar(app: App) {
+  now = app.local_zone.format("%a %-d %b %Y %H:%M %Z", app.feed.now)
+  ui.row(() => {
+    ui.label("Disk space forecast", Style { bold: true })
+    ui.spacer()
+    ui.label(if app.feed.is_replay { "as of {now}" } else { now }, Style { dim: true })
+  })
 }

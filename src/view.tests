@@ -1,11 +1,51 @@
 // A Session runs the view with no terminal.
+import ./disks { at, gib, sample_at, usual, utc }
 import ./feed { Feed }
 
-test "the screen lists the disks, and the lines that were skipped" {
-  var feed = Feed.new(), session = ui.Session.new((80, 24))
-  for line in ["/var,512,2048,2027-01-06T00:00:00Z", "oops"] { feed.add_line(line) }
-  var app = App.new(feed)
-  screen = session.render((edit provider) => with ui.View = edit provider { show(edit app) }).text()
-  expect screen.contains("/var") and screen.contains("512 B  25%")
-  expect screen.contains("Skipped 1 line: line 2 isn't disk,used,capacity,time")
+// It's Saturday at 05:00. Each disk is a `usual` one, with its own capacity and hours of samples.
+fn usual_feed() -> Feed {
+  var samples = Feed.new(at(125))
+  for (name, capacity, first) in [("/roomy", 900, 0), ("/tight", 183, 0), ("/new", 200, 100)] {
+    for hour in first..=125 {
+      samples.add(sample_at(hour, usual(hour), capacity * gib, name))
+    }
+  }
+
+  samples
+}
+
+// Types the keys, and returns the screen's lines with their runs of spaces closed up.
+fn screen_after(edit app: App, keys: Str) -> List<Text> {
+  var session = ui.Session.new((80, 24))
+  session.send_keys(keys)
+  frame = session.render((edit provider) => with ui.View = edit provider { show(edit app) })
+  frame.text().lines().map(line => line.words().list().join(" "))
+}
+
+fn screen_of(take samples: Feed, keys: Str = "") -> List<Text> {
+  var app = App.new(samples, utc())
+  screen_after(edit app, keys)
+}
+
+test "the disks are listed by their first overflow" {
+  expect screen_of(usual_feed())[..5] == [
+    "Disk space forecast Sat 12 Dec 2026 05:00 UTC",
+    "Disk Used Capacity Growth/day First overflow",
+    "/tight 116 GiB 63% 183 GiB +3.00 GiB Mon 20:00, in 2d 15h",
+    "/roomy 116 GiB 12% 900 GiB +3.00 GiB none in 90 days",
+    "/new 116 GiB 57% 200 GiB no forecast",
+  ]
+}
+
+test "a disk that has gone silent is flagged" {
+  var samples = usual_feed()
+  samples.add(sample_at(112, gib, gib, "/silent"))
+  expect screen_of(samples)[2] == "(stale) /silent 1.00 GiB 100% 1.00 GiB FULL NOW"
+}
+
+test "the screen says when there's nothing to show, and why a line was skipped" {
+  var samples = Feed.new(at(0))
+  samples.add_line("oops")
+  expect screen_of(samples).has("There are no samples from the last 29 days.")
+  expect screen_of(samples).has("Skipped 1 line: line 1 isn't disk,used,capacity,time")
 }

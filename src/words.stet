@@ -1,4 +1,6 @@
-// How amounts are written on the screen.
+// How amounts and times are written on the screen.
+import zone { Zone }
+import ./hours { Hour }
 
 const units = ["KiB", "MiB", "GiB", "TiB", "PiB", "EiB"]
 
@@ -22,3 +24,26 @@ pub fn percent(part: Int, whole: Int) -> Text {
 }
 
 expect percent(999, 1000) == "99%" and percent(5, 4) == "125%"
+
+pub fn change(bytes: Int) -> Text { "{if bytes < 0 { "-" } else { "+" }}{size(bytes.abs())}" }
+
+pub fn span(hour_count: Int) -> Text {
+  (days, rest) = (hour_count / hours.per_day, hour_count % hours.per_day)
+  if days == 0 { "{rest}h" } else if days < 7 { "{days}d {rest}h" } else { "{days} days" }
+}
+
+expect [3, 24, 167, 200].map(span) == ["3h", "1d 0h", "6d 23h", "8 days"]
+
+pub fn date_and_time(hour: Hour, local_zone: Zone) -> Text {
+  local_zone.format("%a %-d %b %H:%M", hours.start(hour))
+}
+
+// Beyond a week, a forecast isn't good to the hour.
+pub fn upcoming(hour: Hour, now: Hour, local_zone: Zone) -> Text {
+  if hour <= now { return "within the hour" }
+  pattern = if hour - now < hours.per_week { "%a %H:%M" } else { "%-d %b" }
+  "{local_zone.format(pattern, hours.start(hour))}, in {span(hour - now)}"
+}
+
+expect [0, 30, 500].map(hour => upcoming(hour, 0, Zone.new_utc()))
+  == ["within the hour", "Fri 06:00, in 1d 6h", "21 Jan, in 20 days"]
