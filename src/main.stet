@@ -7,6 +7,7 @@ import terminal
 import zone { Zone }
 import extra/term_ui as ui
 import ./app { App }
+import ./demo
 import ./feed { Feed }
 import ./view
 
@@ -15,6 +16,7 @@ data Options { command: Command }
 
 type Command =
   | watch(folder: cli.File, Watch)  // show the forecasts for FOLDER/samples.csv
+  | demo                            // try it on made-up disks
 
 data Watch {
   at: Moment?,  // show them as they stood at this time, such as 2027-01-06T14:30:00Z
@@ -50,12 +52,19 @@ fn watch(folder: Path, at: Moment?) -> u8 {
   run_on_screen((edit provider) => with ui.View = edit provider { view.show(edit app) })
 }
 
+fn show_demo() -> u8 {
+  here = local_zone()
+  var app = App.new(demo.samples(Clock.now(), here), here)
+  run_on_screen((edit provider) => with ui.View = edit provider { view.show(edit app) })
+}
+
 fn local_zone() -> Zone { zone.local(system.time_zone()) }
 
 fn main() -> u8 {
   options = cli.read<Options>("diskcast") catch e { return cli.report(e) }
   match options.command {
     :watch(folder, given) => watch(folder.path(), given.at)
+    :demo => show_demo()
   } catch e {
     io.report(1, "diskcast: {e}")
   }
