@@ -14,7 +14,7 @@ table Disk | path: Str | days: Int | floor: F64 | growth: F64 | swell: F64 | fil
   logs    | "/var/log"     | 28 | 128.0  | 3.0  | 62.0  | 4.0  | 27.0 | 27.5
   builds  | "/srv/builds"  | 28 | 640.0  | 14.0 | 280.0 | 8.0  | 19.0 | 25.0
   home    | "/home"        | 28 | 1560.0 | 9.0  | 70.0  | 9.0  | 17.0 | 26.0
-  backups | "/backup"      | 28 | 2750.0 | 55.0 | 650.0 | 18.0 | 24.0 | 30.0
+  backups | "/backup"      | 28 | 2900.0 | 55.0 | 650.0 | 18.0 | 24.0 | 30.0
   scratch | "/scratch"     | 28 | 40.0   | 0.0  | 210.0 | 7.0  | 21.0 | 24.0
   archive | "/mnt/archive" | 2  | 300.0  | 40.0 | 30.0  | 10.0 | 15.0 | 28.0
 }
@@ -33,11 +33,11 @@ fn surplus(disk: Disk, days_ago: F64) -> F64 {
 fn capacity(disk: Disk, days_ago: F64) -> F64 {
   match disk {
     :logs => 200.0
-    :builds => 1000.0
-    :home => 2000.0
-    :backups => if days_ago > 3.0 { 3400.0 } else { 4000.0 }  // It was enlarged.
+    :builds => 1024.0
+    :home => 2048.0
+    :backups => if days_ago > 3.0 { 3584.0 } else { 4096.0 }  // It was enlarged.
     :scratch => 500.0
-    :archive => 1000.0
+    :archive => 1024.0
   }
 }
 

@@ -25,13 +25,21 @@ pub type History {
   pub readonly usage: Usage,
   // As of the latest sample.
   pub readonly capacity: Capacity,
+  // The largest in each hour. These are only drawn.
+  pub readonly capacities: Map<Hour, Capacity>,
 }
 
 pub fn History.new(first: Sample) -> History {
-  History { usage: Usage.new(first.at, first.used), capacity: first.capacity }
+  History {
+    usage: Usage.new(first.at, first.used),
+    capacity: first.capacity,
+    capacities: Map.of_pairs([(hours.containing(first.at), first.capacity)]),
+  }
 }
 
 pub fn History.add(edit self, next: Sample) {
   if next.at >= @usage.latest_at { @capacity = next.capacity }
   @usage.add(next.at, next.used)
+  edit largest = @capacities.get_or_insert(hours.containing(next.at), next.capacity)
+  largest = max(largest, next.capacity)
 }

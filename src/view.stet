@@ -2,6 +2,7 @@
 import extra/term_ui as ui
 import extra/tui { Style }
 import ./app { App }
+import ./detail
 import ./feed
 import ./ranking
 
@@ -13,6 +14,7 @@ pub fn show(edit app: App) {
       ui.text("There are no samples from the last {feed.remembered_days} days.")
     } else {
       ranking.show(edit app, max_rows: max(rows / 3, 1))
+      detail.show(app, app.outlooks[app.selected])
     }
   })
 

@@ -2,6 +2,8 @@
 import ./disks { at, gib, sample_at, usual, utc }
 import ./feed { Feed }
 
+const down = "\x1b[B"
+
 // It's Saturday at 05:00. Each disk is a `usual` one, with its own capacity and hours of samples.
 fn usual_feed() -> Feed {
   var samples = Feed.new(at(125))
@@ -48,4 +50,26 @@ test "the screen says when there's nothing to show, and why a line was skipped" 
   samples.add_line("oops")
   expect screen_of(samples).has("There are no samples from the last 29 days.")
   expect screen_of(samples).has("Skipped 1 line: line 1 isn't disk,used,capacity,time")
+}
+
+fn shows(screen: [Text], part: Str) -> Bool { screen.any(line => line.contains(part)) }
+
+test "the selected disk's overflow is described, and marked on its chart" {
+  screen = screen_of(usual_feed())
+  expect shows(screen, "Runs out on Mon 14 Dec 20:00, in a peak that needs 1.13 GiB more.")
+  expect shows(screen, "Steady growth +3.00 GiB a day, daily swell 60.0 GiB, from 5 days.")
+  expect shows(screen, "▲ overflow")
+  expect not shows(screen_of(usual_feed(), down), "▲")
+}
+
+test "a disk with too little history has nothing projected" {
+  screen = screen_of(usual_feed(), down + down)
+  expect shows(screen, "No forecast: too little history.")
+  expect not shows(screen, "growth") and not shows(screen, "projected")
+}
+
+test "a screen of any size can be drawn" (columns: u8, rows: u8, disk: u8) {
+  var app = App.new(usual_feed(), utc()), session = ui.Session.new((Int(columns), Int(rows)))
+  app.select(disk % 3)
+  _ = session.render((edit provider) => with ui.View = edit provider { show(edit app) })
 }

@@ -1,0 +1,67 @@
+// The panel about the selected disk: what was learned of it, and its chart.
+import extra/term_ui as ui
+import extra/tui { Run, Style }
+import ./app { App }
+import ./chart
+import ./forecast { Forecast }
+import ./hours { Hour }
+import ./outlook { Outlook }
+import ./plot { Ink }
+import ./ranking
+import ./shape
+import ./words
+
+pub fn show(app: App, disk: Outlook) {
+  ui.panel(disk.name, height: :fill, () => {
+    ui.label(headline(app, disk), Style { color: ranking.color_of(app, disk), bold: true })
+    if disk.forecast is some(known) { ui.label(learned(known)) }
+    if ranking.is_stale(app, disk) {
+      age = words.span(app.now() - hours.containing(disk.history.usage.latest_at))
+      ui.label("The latest sample is {age} old.", Style { color: :yellow })
+    }
+
+    ui.canvas((edit frame) => chart.draw(edit frame, disk, app.now(), app.local_zone))
+    legend(disk)
+  })
+}
+
+fn headline(app: App, disk: Outlook) -> Text {
+  match disk.verdict {
+    :full => "It had no room left at its latest sample."
+    :overflows(hour) => {
+      missing = words.size(shortfall(disk, hour))
+      "Runs out on {words.date_and_time(hour, app.local_zone)}, in a peak that needs {missing} more."
+    }
+    :fits(percent) =>
+      "Every peak in {forecast.horizon_days} days fits. The highest takes {percent}%."
+    :unknown => "No forecast: too little history. It takes {shape.min_days} whole days of samples."
+  }
+}
+
+// How far over the disk goes, in the day that begins with its overflow, before it next fits.
+fn shortfall(disk: Outlook, overflow: Hour) -> Int {
+  known = disk.forecast else panic("an overflow comes from a forecast")
+  var most = 0
+  for peak in known.peaks[overflow - known.start..].first_items(hours.per_day) {
+    if peak < disk.history.capacity { break }
+    most = max(most, peak - disk.history.capacity)
+  }
+
+  most
+}
+
+fn learned(known: Forecast) -> Text {
+  swell = words.size(known.shape.swell().to_int_clamped(0, Int.max_value()))
+  days = known.shape.days_learned
+  "Steady growth {words.change(known.growth)} a day, daily swell {swell}, from {days} days."
+}
+
+fn legend(disk: Outlook) {
+  var inks: List<Ink> = [:recorded, :capacity]
+  if disk.forecast is not none { inks.extend([:projected, :trend]) }
+  ui.styled_text(
+    inks.map(ink => Run { text: "  ⠒⠒ {ink.name}", style: ink.style }),
+    wraps: false,
+    align: :right,
+  )
+}
