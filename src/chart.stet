@@ -38,6 +38,7 @@ pub fn draw(edit frame: Frame, disk: Outlook, now: Hour, local_zone: Zone) {
   var plot = Plot.new(frame.columns - gutter, frame.rows - rows_below)
   scale = scale_for(disk, now - hours.per_week, plot)
   plot_capacity(edit plot, scale, disk)
+  if disk.extra > 0 { plot_trial(edit plot, scale, disk, now) }
   plot_trend(edit plot, scale, disk)
   plot_usage(edit plot, scale, disk)
 
@@ -66,7 +67,7 @@ fn capacity_at(disk: Outlook, hour: Hour) -> Int? {
 }
 
 fn scale_for(disk: Outlook, first: Hour, plot: Plot) -> Scale {
-  var low: Int = disk.history.usage.latest, high: Int = disk.history.capacity
+  var low: Int = disk.history.usage.latest, high = disk.capacity()
   for hour in first..first + hours_shown {
     for size in [usage_at(disk, hour)?.0, capacity_at(disk, hour)] {
       if size is some(bytes) { (low, high) = (min(low, bytes), max(high, bytes)) }
@@ -87,6 +88,10 @@ fn plot_capacity(edit plot: Plot, scale: Scale, disk: Outlook) {
   }
 }
 
+fn plot_trial(edit plot: Plot, scale: Scale, disk: Outlook, now: Hour) {
+  for x in scale.x(now)..scale.width { plot.dot(x, scale.y(F64(disk.capacity())), :trial) }
+}
+
 // The steady growth is a dotted line under the projected cycles.
 fn plot_trend(edit plot: Plot, scale: Scale, disk: Outlook) {
   known = disk.forecast else return
@@ -102,7 +107,8 @@ fn plot_usage(edit plot: Plot, scale: Scale, disk: Outlook) {
   var previous: Int? = none
   for hour in scale.first..scale.first + hours_shown {
     (used, ink) = usage_at(disk, hour) else continue
-    is_over = capacity_at(disk, hour) is some(capacity) and used >= capacity
+    extra = if ink is :projected { disk.extra } else { 0 }
+    is_over = capacity_at(disk, hour) is some(capacity) and used >= capacity + extra
     (from, to) = scale.xs(hour)
     y = scale.y(F64(used))
     for joining in min(y, previous else y)..=max(y, previous else y) {
@@ -122,6 +128,9 @@ fn draw_sizes(edit frame: Frame, scale: Scale, disk: Outlook) {
   draw_size(edit frame, scale, (scale.low + scale.high) / 2.0, muted)
   draw_size(edit frame, scale, scale.high, muted)
   draw_size(edit frame, scale, F64(disk.history.capacity), Style { bold: true })
+  if disk.extra > 0 {
+    draw_size(edit frame, scale, F64(disk.capacity()), Ink.trial.style)
+  }
 }
 
 fn draw_size(edit frame: Frame, scale: Scale, bytes: F64, style: Style) {

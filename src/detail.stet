@@ -15,6 +15,11 @@ pub fn show(app: App, disk: Outlook) {
   ui.panel(disk.name, height: :fill, () => {
     ui.label(headline(app, disk), Style { color: ranking.color_of(app, disk), bold: true })
     if disk.forecast is some(known) { ui.label(learned(known)) }
+    if disk.extra > 0 {
+      without = ranking.verdict_text(app, disk.verdict_without_extra())
+      ui.label("* Trying {words.size(disk.extra)} more. Without it: {without}.", Ink.trial.style)
+    }
+
     if ranking.is_stale(app, disk) {
       age = words.span(app.now() - hours.containing(disk.history.usage.latest_at))
       ui.label("The latest sample is {age} old.", Style { color: :yellow })
@@ -43,8 +48,8 @@ fn shortfall(disk: Outlook, overflow: Hour) -> Int {
   known = disk.forecast else panic("an overflow comes from a forecast")
   var most = 0
   for peak in known.peaks[overflow - known.start..].first_items(hours.per_day) {
-    if peak < disk.history.capacity { break }
-    most = max(most, peak - disk.history.capacity)
+    if peak < disk.capacity() { break }
+    most = max(most, peak - disk.capacity())
   }
 
   most
@@ -59,6 +64,7 @@ fn learned(known: Forecast) -> Text {
 fn legend(disk: Outlook) {
   var inks: List<Ink> = [:recorded, :capacity]
   if disk.forecast is not none { inks.extend([:projected, :trend]) }
+  if disk.extra > 0 { inks.push(:trial) }
   ui.styled_text(
     inks.map(ink => Run { text: "  ⠒⠒ {ink.name}", style: ink.style }),
     wraps: false,

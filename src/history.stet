@@ -43,3 +43,21 @@ pub fn History.add(edit self, next: Sample) {
   edit largest = @capacities.get_or_insert(hours.containing(next.at), next.capacity)
   largest = max(largest, next.capacity)
 }
+
+// Adding capacity never counts as a fall in usage: whatever capacity a sample reports, it leaves
+// the same usage behind.
+pub fn capacity_leaves_usage_alone(
+  history: History,
+  next: Sample,
+  other: Capacity,
+) -> ProofOnly<Bool> {
+  claim result
+
+  var as_reported = history, resized = history
+  as_reported.add(next)
+  resized.add(Sample { ..next, capacity: other })
+  proof_only(
+    identical(as_reported.usage, resized.usage)
+      and identical(History.new(next).usage, History.new(Sample { ..next, capacity: other }).usage),
+  )
+}

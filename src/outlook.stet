@@ -3,6 +3,7 @@ import zone { Zone }
 import ./forecast { Forecast }
 import ./history { History }
 import ./hours { Hour }
+import ./sample { ByteCount }
 
 pub type Percent = Int where 0 <= it < 100
 
@@ -44,16 +45,35 @@ pub type Outlook {
   pub readonly name: Text,
   pub readonly history: History,
   pub readonly forecast: Forecast?,
+  // Capacity that the user is trying out. The verdict counts it.
+  pub readonly extra: ByteCount,
   pub readonly verdict: Verdict,
 }
   // The overflow that's reported is the first one, whatever comes after it. A disk is said to fit
   // only if it has a forecast, and every peak of that fits.
-  claim is_true(@verdict, @history.usage.latest, @forecast, @history.capacity)
+  claim is_true(@verdict, @history.usage.latest, @forecast, @history.capacity + @extra)
 
 pub fn Outlook.new(name: Str, take history: History, local_zone: Zone, now: Hour) -> Outlook {
   projection = forecast.fit(history.usage, local_zone, now)
   verdict = judge(history.usage.latest, projection, history.capacity)
-  Outlook { name, history, forecast: projection, verdict }
+  Outlook { name, history, forecast: projection, extra: 0, verdict }
+}
+
+pub fn Outlook.capacity(self) -> Int { @history.capacity + @extra }
+
+pub fn Outlook.try_extra(edit self, extra: ByteCount) {
+  // A trial changes neither what was recorded nor what's projected.
+  claim identical(self, Outlook { ..old self, extra, verdict: @verdict })
+
+  // More room never brings an overflow closer.
+  claim if extra >= old @extra { not runs_out_sooner(@verdict, old @verdict) }
+
+  @verdict = judge(@history.usage.latest, @forecast, @history.capacity + extra)
+  @extra = extra
+}
+
+pub fn Outlook.verdict_without_extra(self) -> Verdict {
+  judge(@history.usage.latest, @forecast, @history.capacity)
 }
 
 table urgency(verdict: Verdict) -> (Int, Int) {

@@ -40,3 +40,23 @@ test "disks are ranked by their first overflow, and then by how near they come" 
   expect outlooks.map(outlook => outlook.name).join(", ")
     == "full, tonight a, tonight b, next month, snug, roomy, new"
 }
+
+test "a disk that's enlarged keeps its forecast, and only overflows later" {
+  enlarged_at = each(1, 60, 125)
+  var history = History.new(sample_at(0, usual(0), 183 * gib))
+  for hour in 1..126 {
+    history.add(
+      sample_at(hour, usual(hour), if hour < enlarged_at { 183 * gib } else { 366 * gib })
+    )
+  }
+
+  (enlarged, before) = (Outlook.new("a", history, utc(), monday + 125), outlook_of("a", 126, 183))
+  expect enlarged.forecast?.peaks == before.forecast?.peaks
+  expect enlarged.verdict == :overflows(monday + (7 + 61) * 24 + 20)
+}
+
+test "no extra capacity makes a forecast out of too little history" {
+  var outlook = outlook_of("a", 72, 150)
+  outlook.try_extra(5000 * gib)
+  expect outlook.verdict == :unknown
+}

@@ -5,6 +5,7 @@ import extra/tui { Frame, Style }
 pub table Ink | style: Style {
   trend       | Style { color: :blue }
   capacity    | Style {}
+  trial       | Style { color: :magenta }
   recorded    | Style { color: :cyan }
   projected   | Style { color: :yellow }
   overflow    | Style { color: :red, bold: true }

@@ -4,7 +4,8 @@ import extra/tui { Color, Style }
 import ./app { App }
 import ./forecast
 import ./hours
-import ./outlook { Outlook }
+import ./outlook { Outlook, Verdict }
+import ./plot { Ink }
 import ./words
 
 // A disk whose latest sample is older than this is flagged.
@@ -23,21 +24,28 @@ pub fn show(edit app: App, max_rows: Size) {
   height: ui.Length = :fixed(min(count, max_rows) + 1)
   selected = ui.table_list("disks", columns, count, app.selected, height: height, (row, column) => {
     disk = app.outlooks[row]
-    style = if column == 4 { Style { color: color_of(app, disk), bold: true } } else { Style {} }
-    ui.label(cell_text(app, disk, column), style, columns[column].align)
+    ui.label(cell_text(app, disk, column), cell_style(app, disk, column), columns[column].align)
   })
 
   app.select(selected)
 }
 
 fn cell_text(app: App, disk: Outlook, column: Size) -> Text {
-  (used, capacity) = (disk.history.usage.latest, disk.history.capacity)
+  (used, capacity) = (disk.history.usage.latest, disk.capacity())
   match column {
     0 => if is_stale(app, disk) { "(stale) {disk.name}" } else { disk.name }
-    1 => "{words.size(used)} {words.percent(used, capacity).pad_start(4)}"
-    2 => words.size(capacity)
+    1 => "{words.size(used)} {words.percent(used, disk.history.capacity).pad_start(4)}"
+    2 => if disk.extra > 0 { "*{words.size(capacity)}" } else { words.size(capacity) }
     3 => if disk.forecast is some(known) { words.change(known.growth) } else { "" }
-    else => " {verdict_text(app, disk)}"
+    else => " {verdict_text(app, disk.verdict)}"
+  }
+}
+
+fn cell_style(app: App, disk: Outlook, column: Size) -> Style {
+  match column {
+    2 if disk.extra > 0 => Ink.trial.style
+    4 => Style { color: color_of(app, disk), bold: true }
+    else => Style {}
   }
 }
 
@@ -45,8 +53,8 @@ pub fn is_stale(app: App, disk: Outlook) -> Bool {
   app.feed.now - disk.history.usage.latest_at > 1h * stale_hours
 }
 
-fn verdict_text(app: App, disk: Outlook) -> Text {
-  match disk.verdict {
+pub fn verdict_text(app: App, verdict: Verdict) -> Text {
+  match verdict {
     :full => "FULL NOW"
     :overflows(hour) => words.upcoming(hour, app.now(), app.local_zone)
     :fits(_) => "none in {forecast.horizon_days} days"

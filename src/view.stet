@@ -23,6 +23,13 @@ pub fn show(edit app: App) {
     ui.label("Skipped {skipped}: line {bad.number} {bad.problem.message}", Style { color: :yellow })
   }
 
+  // = is + without Shift on many keyboards.
+  if ui.is_pressed(:char('+'), help: "try more") or ui.is_pressed(:char('=')) {
+    app.change_trial(1)
+  }
+
+  if ui.is_pressed(:char('-'), help: "less") { app.change_trial(-1) }
+  if ui.is_pressed(:char('0'), help: "reset") { app.set_trial(0) }
   if ui.is_pressed(:char('q'), help: "quit") { ui.quit() }
   ui.key_help()
 }

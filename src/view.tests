@@ -68,6 +68,21 @@ test "a disk with too little history has nothing projected" {
   expect not shows(screen, "growth") and not shows(screen, "projected")
 }
 
+test "extra capacity puts the overflow off, and can be taken back" {
+  screen = screen_of(usual_feed(), "+=+-")
+  expect screen[2] == "/tight 116 GiB 63% *199 GiB +3.00 GiB 20 Dec, in 7 days"
+  expect shows(screen, "* Trying 16.0 GiB more. Without it: Mon 20:00, in 2d 15h.")
+  expect screen_of(usual_feed(), each("++0", "+--", "-")) == screen_of(usual_feed())
+}
+
+test "the selection follows a disk that a trial moves down the list" {
+  var app = App.new(usual_feed(), utc())
+  _ = screen_after(edit app, "+".repeat(100))
+  expect app.selected == 1
+    and app.outlooks[1].name == "/tight"
+    and app.outlooks[1].extra == 800 * gib
+}
+
 test "a screen of any size can be drawn" (columns: u8, rows: u8, disk: u8) {
   var app = App.new(usual_feed(), utc()), session = ui.Session.new((Int(columns), Int(rows)))
   app.select(disk % 3)
