@@ -2,7 +2,7 @@
 import zone { Zone }
 import ./growth { Change }
 import ./history { Usage }
-import ./hours { Hour, LocalHour }
+import ./hours { Hour, LocalHour, Span }
 import ./shape { Shape }
 import ./timeline { Timeline }
 
@@ -23,9 +23,10 @@ pub type Forecast {
   pub readonly peaks: List<Int>,
 }
 
-// Returns none if there's too little history.
-pub fn fit(usage: Usage, local_zone: Zone, now: Hour) -> Forecast? {
-  timeline = Timeline.new(usage, local_zone)
+// Returns none if there's too little history. Nothing is learned from an `unusual` cleanup, but the
+// space that it freed stays free.
+pub fn fit(usage: Usage, local_zone: Zone, now: Hour, unusual: [Span] = []) -> Forecast? {
+  timeline = Timeline.new(usage, local_zone, unusual)
   daily_growth = try growth.fit(timeline)
   daily_shape = try shape.learn(timeline, daily_growth)
 

@@ -91,6 +91,25 @@ test "a swell that stepped up once doesn't" {
   ) == 0
 }
 
+fn purged_three_times(hour: Int) -> Int {
+  usual(hour) + [94, 142, 190].sum(from => step(hour, from, -20 * gib))
+}
+
+test "purges that recur hide the growth, until they're marked as unusual" {
+  usage = history_of(240, purged_three_times).usage
+  expect fit(usage, utc(), monday + 239) is some(fooled) and fooled.growth < 0
+
+  from = monday + each(93, 141, 189)
+  marked = fit(usage, utc(), monday + 239, [Span { from, to: from + 1 }]) else panic("it has days")
+  expect marked.growth == 3 * gib and marked.peaks[100] == purged_three_times(339)
+}
+
+test "a day with an unusual cleanup isn't history to learn from" {
+  mark = Span { from: monday + 49, to: monday + 50 }
+  expect fit(history_of(96, usual).usage, utc(), monday + 95, [mark]) is none
+  expect fit(history_of(120, usual).usage, utc(), monday + 119, [mark])?.shape.days_learned == 4
+}
+
 test "noise of a GiB moves the projection by only a few" {
   var rng = random.new(each(0..20))
   noise = List.filled_by(600, _ => rng.between(-gib, gib))

@@ -56,7 +56,7 @@ fn daily_changes(timeline: Timeline, first: Int) -> List<Change> {
   var changes = List<Change>(), previous: (Int, Int)? = none
   for index in first..timeline.peaks.size by hours.per_day {
     peak = timeline.peaks[index] else continue
-    if previous is some((earlier, earlier_peak)) {
+    if previous is some((earlier, earlier_peak)) and not timeline.is_unusual(earlier, index) {
       changes.push((peak - earlier_peak) / ((index - earlier) / hours.per_day))
     }
 

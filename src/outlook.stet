@@ -1,8 +1,9 @@
 // Sets a disk's forecast against its capacity, and ranks the disks by what comes of it.
 import zone { Zone }
+import ./cleanups { Cleanup }
 import ./forecast { Forecast }
 import ./history { History }
-import ./hours { Hour }
+import ./hours { Hour, Span }
 import ./sample { ByteCount }
 
 pub type Percent = Int where 0 <= it < 100
@@ -44,6 +45,7 @@ spec fn is_true(verdict: Verdict, used: Int, projection: Forecast?, capacity: In
 pub type Outlook {
   pub readonly name: Text,
   pub readonly history: History,
+  pub readonly cleanups: List<Cleanup>,
   pub readonly forecast: Forecast?,
   // Capacity that the user is trying out. The verdict counts it.
   pub readonly extra: ByteCount,
@@ -53,10 +55,23 @@ pub type Outlook {
   // only if it has a forecast, and every peak of that fits.
   claim is_true(@verdict, @history.usage.latest, @forecast, @history.capacity + @extra)
 
-pub fn Outlook.new(name: Str, take history: History, local_zone: Zone, now: Hour) -> Outlook {
-  projection = forecast.fit(history.usage, local_zone, now)
+pub fn Outlook.new(
+  name: Str,
+  take history: History,
+  local_zone: Zone,
+  now: Hour,
+  unusual: [Span] = [],
+) -> Outlook {
+  projection = forecast.fit(history.usage, local_zone, now, unusual)
   verdict = judge(history.usage.latest, projection, history.capacity)
-  Outlook { name, history, forecast: projection, extra: 0, verdict }
+  Outlook {
+    name,
+    cleanups: cleanups.find(history.usage, unusual),
+    history,
+    forecast: projection,
+    extra: 0,
+    verdict,
+  }
 }
 
 pub fn Outlook.capacity(self) -> Int { @history.capacity + @extra }

@@ -26,10 +26,11 @@ pub type Shape {
   pub readonly days_learned: Size,
 }
 
-// Returns none if the timeline has too few whole days.
+// Returns none if the timeline has too few whole days without an unusual cleanup.
 pub fn learn(timeline: Timeline, growth: Change) -> Shape? {
   var days = Map<Int, Heights>()
   for index, peaks in timeline.peaks.chunks(hours.per_day) {
+    if timeline.is_unusual(index * hours.per_day, (index + 1) * hours.per_day - 1) { continue }
     days[hours.day(timeline.start) + index] = heights_of(peaks, growth) else continue
   }
 

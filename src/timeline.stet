@@ -2,7 +2,7 @@
 // Nightly jobs keep to the local clock, and move when it's changed for the summer.
 import zone { Zone }
 import ./history { Usage }
-import ./hours { LocalHour }
+import ./hours { LocalHour, Span }
 import ./sample { ByteCount }
 
 // A gap of up to this many hours between samples is filled with a straight line.
@@ -13,14 +13,27 @@ pub type Timeline {
   pub readonly start: LocalHour,
   // The peak of each hour from `start`, as far as the latest sample. Where it's none, it's unknown.
   pub readonly peaks: List<ByteCount?>,
+  // The cleanups that the user has marked, as local hours.
+  unusual: List<Span> = [],
 }
 
-pub fn Timeline.new(usage: Usage, local_zone: Zone) -> Timeline {
+pub fn Timeline.new(usage: Usage, local_zone: Zone, unusual: [Span] = []) -> Timeline {
   measured = usage.peaks.map((hour, peak) => (hours.to_local(hour, local_zone), peak)).sorted()
   (first, _) = measured.first() else return Timeline { start: 0, peaks: [] }
   var timeline = Timeline { start: first - hours.of_day(first), peaks: [] }
   for (hour, peak) in measured { timeline.push(hour - timeline.start, peak) }
+  timeline.unusual = unusual.map(span => {
+    // If the clock went back during the cleanup, it still has to take some time.
+    from = hours.to_local(span.from, local_zone)
+    Span { from, to: max(hours.to_local(span.to, local_zone), from + 1) }
+  })
+
   timeline
+}
+
+// Whether there was an unusual cleanup between the peaks at these two indexes.
+pub fn Timeline.is_unusual(self, from: Int, to: Int) -> Bool {
+  @unusual.any(span => span.overlaps(Span { from: @start + from, to: @start + to }))
 }
 
 // An hour that the clock repeats comes twice, and keeps the second peak, which is the higher.

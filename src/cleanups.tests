@@ -1,0 +1,26 @@
+import ./disks { gib, history_of, monday, step, usual }
+
+fn span(from: Int, to: Int) -> Span { Span { from: monday + from, to: monday + to } }
+
+test "each night's cleanup is found, and so is a purge in the afternoon" {
+  history = history_of(60, hour => usual(hour) + step(hour, 45, -30 * gib))
+  found = find(history.usage, [span(44, 45)])
+  expect found.map(cleanup => cleanup.span)
+    == [span(1, 2), span(25, 26), span(44, 45), span(49, 50)]
+  expect found.map(cleanup => cleanup.is_unusual) == [false, false, true, false]
+  expect found[2].freed == 30 * gib - gib / 8
+}
+
+test "a cleanup that takes hours is one cleanup" {
+  history = history_of(20, hour => (100 - 10 * (hour - 5).clamp(0, 3)) * gib)
+  expect find(history.usage, [])
+    == [Cleanup { span: span(5, 8), freed: 30 * gib, is_unusual: false }]
+}
+
+test "noise isn't a cleanup, unless it has been marked as one" {
+  history = history_of(100, hour => 100 * gib + hour % 2 * 4096)
+  expect find(history.usage, []).is_empty()
+  expect find(history.usage, [span(7, 8)]).map(cleanup => cleanup.span) == [span(7, 8)]
+}
+
+test "one sample has no cleanup" { expect find(history_of(1, usual).usage, []).is_empty() }
