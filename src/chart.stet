@@ -1,7 +1,8 @@
 // Draws a week of one disk's past and a week of its projection, against its capacity.
 import zone { Zone }
 import extra/tui { Frame, Style }
-import ./hours { Hour }
+import ./cleanups { Cleanup }
+import ./hours { Hour, Span }
 import ./outlook { Outlook }
 import ./plot { Ink, Plot }
 import ./words
@@ -32,11 +33,13 @@ fn Scale.shows(self, hour: Hour) -> Bool { @first <= hour < @first + hours_shown
 // On a wide screen an hour has several columns of dots, and on a narrow one hours share a column.
 fn Scale.xs(self, hour: Hour) -> (Int, Int) { (@x(hour), max(@x(hour + 1), @x(hour) + 1)) }
 
-pub fn draw(edit frame: Frame, disk: Outlook, now: Hour, local_zone: Zone) {
+// If the `selected` cleanup is more than a week old, the chart moves back to show it.
+pub fn draw(edit frame: Frame, disk: Outlook, now: Hour, local_zone: Zone, selected: Span? = none) {
   if frame.columns <= gutter or frame.rows <= rows_below { return }
 
   var plot = Plot.new(frame.columns - gutter, frame.rows - rows_below)
-  scale = scale_for(disk, now - hours.per_week, plot)
+  first = min(now - hours.per_week, selected?.from else now)
+  scale = scale_for(disk, first, plot)
   plot_capacity(edit plot, scale, disk)
   if disk.extra > 0 { plot_trial(edit plot, scale, disk, now) }
   plot_trend(edit plot, scale, disk)
@@ -50,6 +53,7 @@ pub fn draw(edit frame: Frame, disk: Outlook, now: Hour, local_zone: Zone) {
   draw_sizes(edit frame, scale, disk)
   draw_days(edit frame, scale, local_zone)
   draw_overflow(edit frame, scale, disk)
+  draw_cleanups(edit frame, scale, disk, selected)
 }
 
 // Returns the hour's peak, and whether it was recorded or projected.
@@ -161,5 +165,24 @@ fn draw_overflow(edit frame: Frame, scale: Scale, disk: Outlook) {
     frame.put(column, row, "▲ {word}", Ink.overflow.style)
   } else {
     frame.put(column - word.size - 1, row, "{word} ▲", Ink.overflow.style)
+  }
+}
+
+pub fn cleanup_symbol(cleanup: Cleanup) -> Str {
+  if cleanup.is_unusual { "×" } else { "▿" }
+}
+
+// Cleanups may share a column, so the marked ones are drawn later, and the selected one last.
+fn draw_cleanups(edit frame: Frame, scale: Scale, disk: Outlook, selected: Span?) {
+  for cleanup in disk.cleanups.sorted_by(it => (some(it.span) == selected, it.is_unusual)) {
+    if not scale.shows(cleanup.span.to) { continue }
+    is_selected = some(cleanup.span) == selected
+    style = Style { reverse: is_selected, dim: not is_selected and not cleanup.is_unusual }
+    frame.put(
+      scale.column(cleanup.span.to),
+      frame.rows - rows_below,
+      cleanup_symbol(cleanup),
+      style,
+    )
   }
 }

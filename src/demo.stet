@@ -12,7 +12,7 @@ const sample_interval = 15m
 table Disk | path: Str | days: Int | floor: F64 | growth: F64 | swell: F64 | fills_at: F64
     | full_at: F64 | cleaned_at: F64 {
   logs    | "/var/log"     | 28 | 128.0  | 3.0  | 62.0  | 4.0  | 27.0 | 27.5
-  builds  | "/srv/builds"  | 28 | 640.0  | 14.0 | 280.0 | 8.0  | 19.0 | 25.0
+  builds  | "/srv/builds"  | 28 | 605.0  | 20.0 | 250.0 | 8.0  | 19.0 | 25.0
   home    | "/home"        | 28 | 1560.0 | 9.0  | 70.0  | 9.0  | 17.0 | 26.0
   backups | "/backup"      | 28 | 2900.0 | 55.0 | 650.0 | 18.0 | 24.0 | 30.0
   scratch | "/scratch"     | 28 | 40.0   | 0.0  | 210.0 | 7.0  | 21.0 | 24.0
@@ -20,12 +20,12 @@ table Disk | path: Str | days: Int | floor: F64 | growth: F64 | swell: F64 | fil
 }
 
 // What the disk held then, beyond what its growth explains.
-fn surplus(disk: Disk, days_ago: F64) -> F64 {
+fn surplus(disk: Disk, before_today: Duration) -> F64 {
   match disk {
-    // Someone purged it by hand three times this week, which hides how fast it grows.
-    :builds => 120.0 * F64([1.5, 3.5, 5.5].count(purged => days_ago > purged))
+    // Someone purged it by hand on three afternoons this week, which hides how fast it grows.
+    :builds => 70.0 * F64([2, 4, 6].count(days => before_today > 24h * days - 14h))
     // Someone copied a large project in.
-    :home => if days_ago > 4.3 { -300.0 } else { 0.0 }
+    :home => if before_today > 4 * 24h - 11h { -300.0 } else { 0.0 }
     :logs | :backups | :scratch | :archive => 0.0
   }
 }
@@ -49,6 +49,7 @@ fn fullness(disk: Disk, hour_of_day: F64) -> F64 {
 }
 
 pub fn samples(now: Moment, local_zone: Zone) -> Feed {
+  midnight = local_zone.start_of_day(local_zone.to_local(now).date)
   var made_up = Feed.new(now, is_replay: true), rng = random.new(1)
   for disk in Disk.all {
     var at = now - 24h * disk.days, busyness = 1.0
@@ -57,7 +58,7 @@ pub fn samples(now: Moment, local_zone: Zone) -> Feed {
       share = fullness(disk, F64(local_zone.to_local(at).time.ms_since_midnight()) / 3_600_000.0)
       if share == 0.0 { busyness = 0.94 + 0.12 * rng.float() }
 
-      floor = disk.floor - disk.growth * days_ago + surplus(disk, days_ago)
+      floor = disk.floor - disk.growth * days_ago + surplus(disk, midnight - at)
       used = floor + disk.swell * (share * busyness + 0.01 * rng.float())
       made_up.add(Sample {
         disk: disk.path,

@@ -3,6 +3,7 @@ import extra/term_ui as ui
 import extra/tui { Run, Style }
 import ./app { App }
 import ./chart
+import ./cleanups { Cleanup }
 import ./forecast { Forecast }
 import ./hours { Hour }
 import ./outlook { Outlook }
@@ -25,7 +26,11 @@ pub fn show(app: App, disk: Outlook) {
       ui.label("The latest sample is {age} old.", Style { color: :yellow })
     }
 
-    ui.canvas((edit frame) => chart.draw(edit frame, disk, app.now(), app.local_zone))
+    selected = app.selected_cleanup()
+    ui.canvas(
+      (edit frame) => chart.draw(edit frame, disk, app.now(), app.local_zone, selected?.span)
+    )
+    if selected is some(cleanup) { ui.label(describe_cleanup(app, cleanup)) }
     legend(disk)
   })
 }
@@ -59,6 +64,12 @@ fn learned(known: Forecast) -> Text {
   swell = words.size(known.shape.swell().to_int_clamped(0, Int.max_value()))
   days = known.shape.days_learned
   "Steady growth {words.change(known.growth)} a day, daily swell {swell}, from {days} days."
+}
+
+fn describe_cleanup(app: App, cleanup: Cleanup) -> Text {
+  when = words.date_and_time(cleanup.span.to, app.local_zone)
+  note = if cleanup.is_unusual { " Unusual: not learned from." } else { "" }
+  "{chart.cleanup_symbol(cleanup)} Cleanup by {when}, {words.change(-cleanup.freed)}.{note}"
 }
 
 fn legend(disk: Outlook) {

@@ -1,13 +1,24 @@
 // What the screen shows, and what each key does.
 import extra/term_ui as ui
-import extra/tui { Style }
+import extra/tui { Run, Style }
 import ./app { App }
 import ./detail
 import ./feed
+import ./marks { Mark }
 import ./ranking
 
+const keys = [
+  ("↑↓", "disk"),
+  ("←→", "cleanup"),
+  ("u", "unusual"),
+  ("+-", "try capacity"),
+  ("0", "end trial"),
+  ("q", "quit"),
+]
+
 // This runs again after every key or timer, so change the state only inside a handler.
-pub fn show(edit app: App) {
+// `set_mark` is called when the user marks a cleanup as unusual, or as usual again.
+pub fn show(edit app: App, set_mark: fn(edit App, Mark, Bool) = mark_in_memory) {
   title_bar(app)
   ui.with_size((_, rows) => {
     if app.outlooks.is_empty() {
@@ -23,15 +34,31 @@ pub fn show(edit app: App) {
     ui.label("Skipped {skipped}: line {bad.number} {bad.problem.message}", Style { color: :yellow })
   }
 
-  // = is + without Shift on many keyboards.
-  if ui.is_pressed(:char('+'), help: "try more") or ui.is_pressed(:char('=')) {
-    app.change_trial(1)
+  key_help()
+  handle_keys(edit app, set_mark)
+}
+
+fn handle_keys(edit app: App, set_mark: fn(edit App, Mark, Bool)) {
+  if ui.is_pressed(:left) { app.move_cursor(-1) }
+  if ui.is_pressed(:right) { app.move_cursor(1) }
+  if ui.is_pressed(:char('u')) and app.selected_cleanup() is some(cleanup) {
+    mark = Mark { disk: app.outlooks[app.selected].name, span: cleanup.span }
+    set_mark(edit app, mark, not cleanup.is_unusual)
   }
 
-  if ui.is_pressed(:char('-'), help: "less") { app.change_trial(-1) }
-  if ui.is_pressed(:char('0'), help: "reset") { app.set_trial(0) }
-  if ui.is_pressed(:char('q'), help: "quit") { ui.quit() }
-  ui.key_help()
+  // = is + without Shift on many keyboards.
+  if ui.is_pressed(:char('+')) or ui.is_pressed(:char('=')) { app.change_trial(1) }
+
+  if ui.is_pressed(:char('-')) { app.change_trial(-1) }
+  if ui.is_pressed(:char('0')) { app.set_trial(0) }
+  if ui.is_pressed(:char('q')) { ui.quit() }
+}
+
+// A `set_mark` whose marks last only until the program ends.
+pub fn mark_in_memory(edit app: App, mark: Mark, is_unusual: Bool) {
+  var marks = app.marks
+  marks.set(mark, is_unusual)
+  app.set_marks(marks)
 }
 
 fn title_bar(app: App) {
@@ -41,4 +68,14 @@ fn title_bar(app: App) {
     ui.spacer()
     ui.label(if app.feed.is_replay { "as of {now}" } else { now }, Style { dim: true })
   })
+}
+
+fn key_help() {
+  var runs = List<Run>()
+  for (key, action) in keys {
+    runs.push(Run { text: key, style: Style { bold: true } })
+    runs.push(Run { text: " {action}   ", style: Style { dim: true } })
+  }
+
+  ui.styled_text(runs, wraps: false)
 }

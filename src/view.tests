@@ -3,6 +3,8 @@ import ./disks { at, gib, sample_at, usual, utc }
 import ./feed { Feed }
 
 const down = "\x1b[B"
+const right = "\x1b[C"
+const left = "\x1b[D"
 
 // It's Saturday at 05:00. Each disk is a `usual` one, with its own capacity and hours of samples.
 fn usual_feed() -> Feed {
@@ -81,6 +83,35 @@ test "the selection follows a disk that a trial moves down the list" {
   expect app.selected == 1
     and app.outlooks[1].name == "/tight"
     and app.outlooks[1].extra == 800 * gib
+}
+
+test "the arrows move among the cleanups, and stop at the ends" {
+  expect shows(
+    screen_of(usual_feed(), each("", right, left + down)),
+    "Cleanup by Sat 12 Dec 02:00, -59.9 GiB.",
+  )
+  expect shows(screen_of(usual_feed(), left + left + right), "Cleanup by Fri 11 Dec 02:00")
+  expect shows(screen_of(usual_feed(), left.repeat(9)), "Cleanup by Mon 7 Dec 02:00")
+}
+
+test "u marks a cleanup, and takes the mark off again" {
+  screen = screen_of(usual_feed(), left + "u")
+  expect shows(screen, "× Cleanup by Fri 11 Dec 02:00, -59.9 GiB. Unusual")
+  expect shows(screen, "from 4 days")
+  expect screen_of(usual_feed(), "+" + left + "uu") == screen_of(usual_feed(), "+" + left)
+}
+
+test "no keys change the samples, or lose a disk" (choices: List<u8>) {
+  recorded = usual_feed()
+  var app = App.new(recorded, utc()), session = ui.Session.new((80, 24))
+  for choice in choices.first_items(30) {
+    _ = session.render((edit provider) => with ui.View = edit provider { show(edit app) })
+    expect app.outlooks.size == 3
+    for disk in app.outlooks { expect disk.history == recorded.disks[disk.name] }
+
+    events = session.active_events()
+    session.send_event(events[choice % events.size])
+  }
 }
 
 test "a screen of any size can be drawn" (columns: u8, rows: u8, disk: u8) {
