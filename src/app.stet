@@ -13,6 +13,8 @@ pub type App {
   pub readonly local_zone: Zone,
   pub readonly outlooks: List<Outlook> = [],
   pub readonly selected: Size = 0,
+  // Why the user's last request failed, if it did.
+  pub notice: Text = "",
   // The cleanup that the user has moved to. If it's none, the disk's latest one is selected.
   cursor: Span? = none,
 }

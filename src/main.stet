@@ -8,7 +8,8 @@ import zone { Zone }
 import extra/term_ui as ui
 import ./app { App }
 import ./demo
-import ./feed { Feed }
+import ./marks_file
+import ./monitor
 import ./view
 
 // Forecasts the first daily peak that won't fit on each disk.
@@ -46,10 +47,11 @@ fn run_on_screen(show: fn(edit ui.ViewProvider)) -> u8 {
 }
 
 fn watch(folder: Path, at: Moment?) -> u8 {
-  var samples = Feed.new(at else Clock.now(), is_replay: at is not none)
-  samples.read("{folder}/samples.csv")
-  var app = App.new(samples, local_zone())
-  run_on_screen((edit provider) => with ui.View = edit provider { view.show(edit app) })
+  // Watching writes no file but the marks, so no key can change the recorded samples.
+  claim never uses files except [files.read, marks_file.set]
+
+  var app = monitor.open(folder, at, local_zone())
+  run_on_screen((edit provider) => with ui.View = edit provider { monitor.show(edit app, folder) })
 }
 
 fn show_demo() -> u8 {

@@ -7,6 +7,8 @@ import ./feed
 import ./marks { Mark }
 import ./ranking
 
+const notice_time = 10s
+
 const keys = [
   ("↑↓", "disk"),
   ("←→", "cleanup"),
@@ -32,6 +34,11 @@ pub fn show(edit app: App, set_mark: fn(edit App, Mark, Bool) = mark_in_memory) 
   if app.feed.last_bad_line is some(bad) {
     skipped = app.feed.bad_line_count.with_noun("line", "lines")
     ui.label("Skipped {skipped}: line {bad.number} {bad.problem.message}", Style { color: :yellow })
+  }
+
+  if not app.notice.is_empty() {
+    ui.label(app.notice, Style { color: :red, bold: true })
+    if ui.after(app.notice, notice_time) { app.notice.clear() }
   }
 
   key_help()
