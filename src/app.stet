@@ -15,6 +15,8 @@ pub type App {
   pub readonly selected: Size = 0,
   // Why the user's last request failed, if it did.
   pub notice: Text = "",
+  // Why the files can't be read, for as long as they can't.
+  pub read_problem: Text? = none,
   // The cleanup that the user has moved to. If it's none, the disk's latest one is selected.
   cursor: Span? = none,
 }
@@ -25,6 +27,11 @@ pub fn App.new(take feed: Feed, take local_zone: Zone, take marks: Marks = Marks
   var app = App { feed, marks, local_zone }
   app.refit()
   app
+}
+
+// `change` updates the feed, and returns whether the disks need new forecasts.
+pub fn App.update_feed(edit self, change: fn(edit Feed) -> Bool) {
+  if change(edit @feed) { @refit() }
 }
 
 pub fn App.now(self) -> Hour { hours.containing(@feed.now) }

@@ -1,4 +1,4 @@
-// Reads the samples file into a history for each disk.
+// Follows the samples file as it grows, and keeps a history for each disk.
 import io
 import ./history { History }
 import ./hours { Hour }
@@ -20,7 +20,12 @@ pub type Feed {
   pub readonly now: Moment,
   // In a replay, `now` is a time that the user chose, so it's no mistake for a sample to be later.
   pub readonly is_replay: Bool,
+  // The file as it was when it was last read, and its whole lines: their count, where they end, and
+  // the last of them.
+  seen: io.Stat? = none,
   line_count: Int = 0,
+  end: Size = 0,
+  last_line: List<u8> = [],
 }
 
 pub fn Feed.new(now: Moment, is_replay: Bool = false) -> Feed { Feed { now, is_replay } }
@@ -50,4 +55,65 @@ pub fn Feed.add_line(edit self, line: [u8]) {
   }
 }
 
-pub fn Feed.read(edit self, path: Path) { io.open(path).each_line(line => @add_line(line)) }
+// Brings the feed up to `now` and to the end of the file, and returns whether the file has
+// changed. If it fails, the feed keeps the samples that it had.
+pub fn Feed.follow(edit self, path: Path, now: Moment) -> Bool {
+  is_new_hour = hours.containing(now) != hours.containing(@now)
+
+  // If the clock was set back, some of what has been read may now be in the future.
+  if now < @now - max_clock_skew { @seen = none }
+  @now = now
+  if is_new_hour { @forget_old_samples() }
+
+  file = io.open(path)
+  stat = file.stat()
+  if @seen == stat { return false }
+
+  if @has_only_grown(file, stat) {
+    @read_on(file)
+  } else {
+    var fresh = Feed.new(now, @is_replay)
+    fresh.read_on(file)
+    self = fresh
+  }
+
+  @seen = stat
+  true
+}
+
+fn Feed.forget_old_samples(edit self) {
+  oldest = @oldest_hour()
+  @disks.retain((_, history) => hours.containing(history.usage.latest_at) >= oldest)
+  for _, edit history in @disks { history.forget_before(oldest) }
+}
+
+// A file that was rewritten in place may be longer too, so this looks for the last line again.
+fn Feed.has_only_grown(self, file: io.File, stat: io.Stat) -> Bool {
+  seen = @seen else return false
+  stat.is_same_file(seen)
+    and stat.size > seen.size
+    and file.read_exact(@end - @last_line.size, @last_line.size) == @last_line
+}
+
+fn Feed.read_on(edit self, file: io.File) {
+  var line = List<u8>()
+  file.read_with(at: @end, chunk => {
+    var rest = chunk
+    while rest.find('\n') is some(newline) {
+      line.extend(rest[..newline + 1])
+      rest = rest[newline + 1..]
+      @add_line(line)
+      @end += line.size
+      swap(edit @last_line, edit line)
+      line.clear()
+    }
+
+    line.extend(rest)
+  })
+
+  // A last line with no newline may be whole, or still being written, which is no mistake. It's
+  // read again when the file grows, and a sample that's added twice counts once.
+  {
+    if sample.parse(line) is some(next) { @add(next) }
+  } catch _ {}
+}

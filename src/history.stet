@@ -21,6 +21,8 @@ pub fn Usage.add(edit self, at: Moment, used: ByteCount) {
   if at >= @latest_at { (@latest, @latest_at) = (used, at) }
 }
 
+fn Usage.forget_before(edit self, oldest: Hour) { @peaks.retain((hour, _) => hour >= oldest) }
+
 pub type History {
   pub readonly usage: Usage,
   // As of the latest sample.
@@ -42,6 +44,11 @@ pub fn History.add(edit self, next: Sample) {
   @usage.add(next.at, next.used)
   edit largest = @capacities.get_or_insert(hours.containing(next.at), next.capacity)
   largest = max(largest, next.capacity)
+}
+
+pub fn History.forget_before(edit self, oldest: Hour) {
+  @usage.forget_before(oldest)
+  @capacities.retain((hour, _) => hour >= oldest)
 }
 
 // Adding capacity never counts as a fall in usage: whatever capacity a sample reports, it leaves

@@ -1,6 +1,7 @@
 // These tests run the real main on a fake terminal. Time is simulated, so waiting takes no time.
 import sockets { FakeSignals }
 import system { FakeDisk, FakeEnv, FakeLog, FakeStdin, FakeStdout }
+import tasks
 import unix { FakeTerminal }
 
 fn disk_with_samples() -> FakeDisk {
@@ -46,4 +47,15 @@ test "it says so if there's no terminal" {
 test "it says so if there are no samples" {
   Env.arguments = ["watch", "elsewhere"]
   expect main() == 1 and Log.lines.any(line => line.contains("no such file"))
+}
+
+test "if the samples go missing, the screen says so and the monitor carries on" {
+  run_as_written()
+  Stdin.after(5s, "q")
+  (code, _) = tasks.all(main, () => {
+    _ = tasks.sleep(1s)
+    _ = Fs.files.swap_remove("data/samples.csv")
+  })
+
+  expect code == 0 and Stdout.out.contains("Not following the samples")
 }

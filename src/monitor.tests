@@ -87,3 +87,22 @@ test "a marks file that can't be understood is reported and left alone" with sce
     expect restart.exit_code == 1 and restart.stderr.contains("marks.json")
   })
 }
+
+test "new samples appear, and the selection and its trial stay with their disk" with scenarios {
+  with_samples(() => {
+    process = start_watching()
+    process.type_text("+")
+    expect comes_to_show(process, "Trying")
+    scenarios.write_file("data/samples.csv", ten_days() + line_for("/full", 200 * gib, Clock.now()))
+    expect comes_to_show(process, "FULL NOW")
+    expect screen(process).contains("╭ /var") and screen(process).contains("Trying")
+  })
+}
+
+test "a mark made in another monitor appears" with scenarios {
+  with_samples(() => {
+    (first, second) = (start_watching(), start_watching())
+    first.type_text("u")
+    expect comes_to_show(second, "Unusual")
+  })
+}

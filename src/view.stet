@@ -36,6 +36,7 @@ pub fn show(edit app: App, set_mark: fn(edit App, Mark, Bool) = mark_in_memory) 
     ui.label("Skipped {skipped}: line {bad.number} {bad.problem.message}", Style { color: :yellow })
   }
 
+  if app.read_problem is some(problem) { ui.label(problem, Style { color: :red, bold: true }) }
   if not app.notice.is_empty() {
     ui.label(app.notice, Style { color: :red, bold: true })
     if ui.after(app.notice, notice_time) { app.notice.clear() }
