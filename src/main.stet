@@ -10,14 +10,19 @@ import ./app { App }
 import ./demo
 import ./marks_file
 import ./monitor
+import ./recorder
+import ./sample { Sample }
 import ./view
 
 // Forecasts the first daily peak that won't fit on each disk.
 data Options { command: Command }
 
 type Command =
-  | watch(folder: cli.File, Watch)  // show the forecasts for FOLDER/samples.csv
-  | demo                            // try it on made-up disks
+  | watch(folder: cli.File, Watch)            // show the forecasts for FOLDER/samples.csv
+  | record(folder: cli.File, mounts: Mounts)  // add a sample of each disk to FOLDER/samples.csv
+  | demo                                      // try it on made-up disks
+
+type Mounts = List<cli.File> where it.size > 0
 
 data Watch {
   at: Moment?,  // show them as they stood at this time, such as 2027-01-06T14:30:00Z
@@ -54,6 +59,25 @@ fn watch(folder: Path, at: Moment?) -> u8 {
   run_on_screen((edit provider) => with ui.View = edit provider { monitor.show(edit app, folder) })
 }
 
+// One disk that's gone doesn't stop the others from being recorded.
+fn record(folder: Path, mounts: [cli.File]) -> u8 {
+  var samples = List<Sample>(), exit_code: u8 = 0
+  for mount in mounts {
+    samples.push(recorder.measure(mount) catch e {
+      exit_code = match e {
+        io.Error(reason) => io.report(1, "diskcast: {reason}")
+        recorder.Unmeasurable(reason) => io.report(1, "diskcast: {mount}: {reason.message}")
+      }
+
+      continue
+    })
+  }
+
+  io.make_folders(folder)
+  recorder.append(monitor.samples_path(folder), samples)
+  exit_code
+}
+
 fn show_demo() -> u8 {
   here = local_zone()
   var app = App.new(demo.samples(Clock.now(), here), here)
@@ -66,6 +90,7 @@ fn main() -> u8 {
   options = cli.read<Options>("diskcast") catch e { return cli.report(e) }
   match options.command {
     :watch(folder, given) => watch(folder.path(), given.at)
+    :record(folder, mounts) => record(folder.path(), mounts)
     :demo => show_demo()
   } catch e {
     io.report(1, "diskcast: {e}")

@@ -26,8 +26,8 @@ pub table Problem | message: Str {
 }
 
 // Returns none for a blank line or the header.
-pub fn parse(line: [u8]) -> Sample? {
-  text = (line.utf8() else fail Problem.not_utf8).trim_prefix("\u{feff}").trim()
+pub fn parse(bytes: [u8]) -> Sample? {
+  text = (bytes.utf8() else fail Problem.not_utf8).trim_prefix("\u{feff}").trim_end()
   if text.is_empty() { return none }
 
   rows = csv.rows(text, ',') catch _ { fail Problem.bad_columns }
@@ -42,6 +42,13 @@ pub fn parse(line: [u8]) -> Sample? {
     capacity: parse_capacity(capacity) else fail Problem.bad_capacity,
     at: parse_time(at.trim()) else fail Problem.bad_time,
   }
+}
+
+pub fn line(sample: Sample) -> Text {
+  var text = ""
+  cells = [sample.disk, "{sample.used}", "{sample.capacity}", time.format(sample.at)]
+  csv.add_exact_row(edit text, cells, ',', :lf)
+  text
 }
 
 fn parse_bytes(cell: Str) -> ByteCount? { ByteCount.of(try cell.trim().to_int()) }

@@ -18,6 +18,12 @@ test "a bad line says what's wrong" {
 }
 
 test "no part of a line passes for a sample" {
-  line = "a,10,200,2027-01-06T00:00:00+01:00"
-  expect parse(line[..each(1..line.size)]) fails _
+  whole = "a,10,200,2027-01-06T00:00:00+01:00"
+  expect parse(whole[..each(1..whole.size)]) fails _
+}
+
+test "what's written is read back" (used: ByteCount, capacity: Capacity, seconds: u32) {
+  disk = each("/var", " spaced ", `a "quoted", name`, "données", "disk")
+  written = Sample { disk, used, capacity, at: Moment.from_seconds(seconds) }
+  expect parse(line(written)) == written
 }
