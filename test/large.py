@@ -1,0 +1,66 @@
+#!/usr/bin/env python3
+"""Runs the built program, $PROGRAM, on a month of five-minute samples of 200 disks."""
+import fcntl
+import os
+import pty
+import select
+import struct
+import subprocess
+import termios
+import time
+
+GIB = 1 << 30
+DISKS = 200
+TIGHT = 137  # Only this disk's peaks reach its capacity within the week.
+
+now = int(time.time())
+
+
+def stamp(second):
+    return time.strftime("%Y-%m-%dT%H:%M:%SZ", time.gmtime(second))
+
+
+with open("samples.csv", "w") as file:
+    for second in range(now - 30 * 86400, now, 300):
+        used = 100 * GIB + (second - now) * GIB // 86400 + second % 86400 * 50 * GIB // 86400
+        when = stamp(second)
+        for disk in range(DISKS):
+            file.write(f"/disk{disk},{used},{(154 if disk == TIGHT else 900) * GIB},{when}\n")
+
+keyboard, terminal = pty.openpty()
+fcntl.ioctl(terminal, termios.TIOCSWINSZ, struct.pack("4H", 24, 80, 0, 0))
+program = subprocess.Popen([os.environ["PROGRAM"], "watch", "."], stdin=terminal, stdout=terminal)
+os.close(terminal)
+
+
+def wait_for(text):
+    started, output = time.monotonic(), b""
+    while text.encode() not in output:
+        assert time.monotonic() < started + 60, f"it didn't show {text}"
+        if select.select([keyboard], [], [], 1)[0]:
+            output += os.read(keyboard, 65536)
+    print(f"{text}: {time.monotonic() - started:.2f} s")
+    return output
+
+
+try:
+    first_screen = wait_for("quit")
+    assert first_screen.index(f"/disk{TIGHT}".encode()) == first_screen.index(b"/disk")
+
+    os.write(keyboard, b"u")
+    wait_for("Unusual")
+    os.write(keyboard, b"+")
+    wait_for("Trying")
+    with open("samples.csv", "a") as file:
+        file.write(f"/late,5,5,{stamp(now)}\n")
+    wait_for("late")
+
+    os.write(keyboard, b"q")
+    try:
+        while os.read(keyboard, 65536):
+            pass
+    except OSError:
+        pass  # On Linux, this is how a read says that the program has closed the terminal.
+    assert program.wait() == 0
+finally:
+    program.kill()
