@@ -71,10 +71,59 @@ fn daily_changes(timeline: Timeline, first: Int) -> List<Change> {
 fn steady_rate(changes: [Change]) -> Change {
   require changes.size >= min_changes
 
+  // However large one jump is, or two among five changes or more, the rate stays within the range
+  // of the other changes.
+  spec outvoted = if changes.size >= 5 { 2 } else { 1 }
+  claim every limit: Int {
+    if changes.count(change => change > limit) <= outvoted { result <= limit }
+  }
+
+  claim every limit: Int {
+    if changes.count(change => change < limit) <= outvoted { result >= limit }
+  }
+
   ordered = changes.sorted()
   jumps = min(max_jumps, (changes.size - 1) / 2)
   (low, high) = (ordered[jumps], ordered[changes.size - 1 - jumps])
   var total = i128(0)
-  for change in changes { total += change.clamp(low, high) }
+  for done, change in changes {
+    invariant low * done <= total <= high * done
+
+    total += change.clamp(low, high)
+  }
+
+  prove every limit: Int {
+    if high > limit { changes.count(change => change > limit) > jumps }
+  } by {
+    many_above(changes, ordered, jumps, limit)
+  }
+
+  prove every limit: Int {
+    if low < limit { changes.count(change => change < limit) > jumps }
+  } by {
+    many_below(changes, ordered, jumps, limit)
+  }
+
   Change(total / changes.size)
+}
+
+proof fn many_above(changes: [Change], ordered: [Change], skipped: Int, limit: Int) {
+  require is_permutation(ordered, changes), ordered.is_sorted(), 0 <= skipped < ordered.size
+
+  claim if ordered[ordered.size - 1 - skipped] > limit {
+    changes.count(change => change > limit) > skipped
+  }
+
+  cut = ordered.size - 1 - skipped
+  count_join(ordered[..cut], ordered[cut..], change => change > limit)
+  prove ordered == ordered[..cut] + ordered[cut..]
+}
+
+proof fn many_below(changes: [Change], ordered: [Change], skipped: Int, limit: Int) {
+  require is_permutation(ordered, changes), ordered.is_sorted(), 0 <= skipped < ordered.size
+
+  claim if ordered[skipped] < limit { changes.count(change => change < limit) > skipped }
+
+  count_join(ordered[..skipped + 1], ordered[skipped + 1..], change => change < limit)
+  prove ordered == ordered[..skipped + 1] + ordered[skipped + 1..]
 }
