@@ -16,11 +16,7 @@ pub fn show(app: App, disk: Outlook) {
   ui.panel(disk.name, height: :fill, () => {
     ui.label(headline(app, disk), Style { color: ranking.color_of(app, disk), bold: true })
     if disk.forecast is some(known) { ui.label(learned(known)) }
-    if disk.extra > 0 {
-      without = ranking.verdict_text(app, disk.verdict_without_extra())
-      ui.label("* Trying {words.size(disk.extra)} more. Without it: {without}.", Ink.trial.style)
-    }
-
+    if disk.extra > 0 { ui.label(describe_trial(app, disk), Ink.trial.style) }
     if ranking.is_stale(app, disk) {
       age = words.span(app.now() - hours.containing(disk.history.usage.latest_at))
       ui.label("The latest sample is {age} old.", Style { color: :yellow })
@@ -64,6 +60,13 @@ fn learned(known: Forecast) -> Text {
   swell = words.size(known.shape.swell().to_int_clamped(0, Int.max_value()))
   days = known.shape.days_learned
   "Steady growth {words.change(known.growth)} a day, daily swell {swell}, from {days} days."
+}
+
+fn describe_trial(app: App, disk: Outlook) -> Text {
+  trying = "* Trying {words.size(disk.extra)} more."
+  without = disk.verdict_without_extra()
+  if without == disk.verdict { return trying }
+  "{trying} Without it: {ranking.verdict_text(app, without)}."
 }
 
 fn describe_cleanup(app: App, cleanup: Cleanup) -> Text {

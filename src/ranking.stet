@@ -2,7 +2,6 @@
 import extra/term_ui as ui
 import extra/tui { Color, Style }
 import ./app { App }
-import ./forecast
 import ./hours
 import ./outlook { Outlook, Verdict }
 import ./plot { Ink }
@@ -10,6 +9,9 @@ import ./words
 
 // A disk whose latest sample is older than this is flagged.
 const stale_hours = 12
+
+// The forecast is of usual days. A disk whose usual peak is this close may not fit a busy one.
+const close_percent = 90
 
 const columns = [
   ui.TableColumn { title: "Disk" },
@@ -57,7 +59,7 @@ pub fn verdict_text(app: App, verdict: Verdict) -> Text {
   match verdict {
     :full => "FULL NOW"
     :overflows(hour) => words.upcoming(hour, app.now(), app.local_zone)
-    :fits(_) => "none in {forecast.horizon_days} days"
+    :fits(percent) => "none, peaks at {percent}%"
     :unknown => "no forecast"
   }
 }
@@ -66,7 +68,7 @@ pub fn color_of(app: App, disk: Outlook) -> Color {
   match disk.verdict {
     :full => :red
     :overflows(hour) => if hour - app.now() < hours.per_week { :red } else { :yellow }
-    :fits(_) => :green
+    :fits(percent) => if percent >= close_percent { :yellow } else { :green }
     :unknown => :usual
   }
 }

@@ -36,7 +36,7 @@ test "the disks are listed by their first overflow" {
     "Disk space forecast Sat 12 Dec 2026 05:00 UTC",
     "Disk Used Capacity Growth/day First overflow",
     "/tight 116 GiB 63% 183 GiB +3.00 GiB Mon 20:00, in 2d 15h",
-    "/roomy 116 GiB 12% 900 GiB +3.00 GiB none in 90 days",
+    "/roomy 116 GiB 12% 900 GiB +3.00 GiB none, peaks at 49%",
     "/new 116 GiB 57% 200 GiB no forecast",
   ]
 }
@@ -75,6 +75,11 @@ test "extra capacity puts the overflow off, and can be taken back" {
   expect screen[2] == "/tight 116 GiB 63% *199 GiB +3.00 GiB 20 Dec, in 7 days"
   expect shows(screen, "* Trying 16.0 GiB more. Without it: Mon 20:00, in 2d 15h.")
   expect screen_of(usual_feed(), each("++0", "+--", "-")) == screen_of(usual_feed())
+}
+
+test "a trial isn't said to have changed what it hasn't" {
+  screen = screen_of(usual_feed(), down + down + "+")
+  expect shows(screen, "* Trying 8.00 GiB more.") and not shows(screen, "Without it")
 }
 
 test "the selection follows a disk that a trial moves down the list" {
