@@ -1,4 +1,6 @@
-import ./disks { gib, monday, sample_at, usual, utc }
+import random
+import ./disks { at, gib, monday, sample_at, usual, utc }
+import ./sample { Sample }
 
 // A `usual` disk, which holds 100 GiB at first, and whose peaks are at 01:00.
 fn outlook_of(name: Str, hour_count: Int, capacity_gib: Int) -> Outlook {
@@ -59,4 +61,49 @@ test "no extra capacity makes a forecast out of too little history" {
   var outlook = outlook_of("a", 72, 150)
   outlook.try_extra(5000 * gib)
   expect outlook.verdict == :unknown
+}
+
+type Minute = Int where 0 <= it < 95 * 60
+
+test "no samples from under four days give a forecast" (start: u8, others: List<(Minute, u32)>) {
+  var history = History.new(sample_at(start, gib))
+  for hour in 1..95 { history.add(sample_at(Int(start) + hour, usual(hour))) }
+  for (minute, used) in others {
+    history.add(Sample { ..sample_at(0, used), at: at(start) + 1m * minute })
+  }
+
+  expect Outlook.new("a", history, utc(), monday + start + 95).verdict == :unknown
+}
+
+// Returns five weeks of a disk's usage, every 10 minutes. It has noise, cleanups that come up to an
+// hour late, a busy period at its own time of day, and one jump in its third week.
+fn lifelike_disk(seed: Int) -> List<Int> {
+  var rng = random.new(seed), sizes = List<Int>(), late = 0
+  (growth, swell) = (rng.between(4, 12) * gib, rng.between(20, 200) * gib)
+  (phase, busy_ticks) = (rng.below(144), rng.between(6, 100))
+  (jump_at, jump) = (rng.between(14 * 144, 20 * 144), rng.between(-150, 300) * gib)
+  for tick in 0..35 * 144 {
+    of_day = (tick + phase) % 144
+    if of_day == 0 { late = rng.below(7) }
+    filled = if of_day < 110 + late { swell * min(of_day, busy_ticks) / busy_ticks } else { 0 }
+    jumped = if tick >= jump_at { jump } else { 0 }
+    sizes.push(200 * gib + growth * tick / 144 + filled + jumped + rng.below(gib))
+  }
+
+  sizes
+}
+
+test "on lifelike disks, the forecast is within a day of the overflow that then happens" {
+  seed = each(0..200)
+  sizes = lifelike_disk(seed)
+  now = 24 * 144 + seed * 7 % 144
+  capacity = (sizes[now..now + 5 * 144].max() else panic("it has five more days")) + gib
+  var history = History.new(sample_at(0, sizes[0], capacity))
+  for tick in 1..=now {
+    history.add(Sample { ..sample_at(0, sizes[tick], capacity), at: at(0) + 10m * tick })
+  }
+
+  real = now + (sizes[now..].find_where(size => size >= capacity) else panic("it grows"))
+  expect Outlook.new("a", history, utc(), monday + now / 6).verdict is :overflows(hour)
+    and (hour - monday - real / 6).abs() <= 24
 }
