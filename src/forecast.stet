@@ -54,14 +54,16 @@ pub fn fit(usage: Usage, local_zone: Zone, now: Hour, unusual: [Span] = []) -> F
 // and it's taken to stay until a cleanup shows otherwise. A quiet day lowers nothing.
 fn present_floor(timeline: Timeline, daily_growth: Change, daily_shape: Shape, latest: Int) -> F64 {
   now: LocalHour = timeline.start + timeline.peaks.size - 1
-  var lows = List<F64>(), floors = List<F64>()
+  var lowest_peak = F64.infinity(), lowest_height = F64.infinity(), floors = List<F64>()
   for age, known in timeline.peaks.last_items(hours.per_day).reversed() {
     peak = F64(known else continue) + F64(daily_growth) * hours.in_days(age)
-    lows.push(peak)
-    if age < level_hours { floors.push(peak - daily_shape.height_at(now - age)) }
+    height = daily_shape.height_at(now - age)
+    (lowest_peak, lowest_height) = (min(lowest_peak, peak), min(lowest_height, height))
+    if age < level_hours { floors.push(peak - height) }
   }
 
-  last_low = lows.min_by(low => low) else panic("the latest hour is known")
+  // If the samples missed the quiet hours, the lowest of them still has some swell in it.
+  last_low = lowest_peak - lowest_height
   just_now = F64(latest) - max(daily_shape.height_at(now), daily_shape.height_at(now - 1))
   floor = max(last_low, max(shape.median(floors), just_now))
 

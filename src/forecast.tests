@@ -62,6 +62,12 @@ test "a purge frees its space at once" {
   ) == 0
 }
 
+test "samples that resume at the day's peak aren't taken for its floor" {
+  var usage = history_of(200, usual).usage
+  usage.add(at(238), usual(238))
+  expect fit(usage, utc(), monday + 238)?.peaks[100] == usual(338)
+}
+
 test "a quiet day doesn't lower the peaks ahead" {
   expect worst_miss(238, hour => usual(hour) - step(hour, 220, swell(hour)), usual) == 0
 }
