@@ -13,40 +13,54 @@ const stale_hours = 12
 // The forecast is of usual days. A disk whose usual peak is this close may not fit a busy one.
 const close_percent = 90
 
-const columns = [
-  ui.TableColumn { title: "Disk" },
-  ui.TableColumn { title: "Used", width: :fixed(13), align: :right },
-  ui.TableColumn { title: "Capacity", width: :fixed(10), align: :right },
-  ui.TableColumn { title: "Growth/day", width: :fixed(10), align: :right },
-  ui.TableColumn { title: " First overflow", width: :fixed(22) },
-]
+// On a narrower screen than this, all of the columns would leave no room for the names.
+const min_full_width = 72
 
-pub fn show(edit app: App, max_rows: Size) {
+table Column | title: Str        | width: ui.Length | align: ui.Align {
+  disk       | "Disk"            | :fill            | :left
+  used       | "Used"            | :fixed(13)       | :right
+  capacity   | "Capacity"        | :fixed(10)       | :right
+  growth     | "Growth/day"      | :fixed(10)       | :right
+  overflow   | " First overflow" | :fixed(22)       | :left
+}
+
+pub fn show(edit app: App, width: Size, max_rows: Size) {
+  columns = Column.all.filter(column => width >= min_full_width or column is :disk | :overflow)
   count = app.outlooks.size
-  height: ui.Length = :fixed(min(count, max_rows) + 1)
-  selected = ui.table_list("disks", columns, count, app.selected, height: height, (row, column) => {
-    disk = app.outlooks[row]
-    ui.label(cell_text(app, disk, column), cell_style(app, disk, column), columns[column].align)
-  })
-
+  selected = ui.table_list(
+    "disks",
+    columns.map(column => ui.TableColumn {
+      title: column.title,
+      width: column.width,
+      align: column.align,
+    }),
+    count,
+    app.selected,
+    height: :fixed(min(count, max_rows) + 1),
+    (row, index) => {
+      disk = app.outlooks[row]
+      column = columns[index]
+      ui.label(cell_text(app, disk, column), cell_style(app, disk, column), column.align)
+    },
+  )
   app.select(selected)
 }
 
-fn cell_text(app: App, disk: Outlook, column: Size) -> Text {
-  (used, capacity) = (disk.history.usage.latest, disk.capacity())
+fn cell_text(app: App, disk: Outlook, column: Column) -> Text {
+  used = disk.history.usage.latest
   match column {
-    0 => if is_stale(app, disk) { "(stale) {disk.name}" } else { disk.name }
-    1 => "{words.size(used)} {words.percent(used, disk.history.capacity).pad_start(4)}"
-    2 => if disk.extra > 0 { "*{words.size(capacity)}" } else { words.size(capacity) }
-    3 => if disk.forecast is some(known) { words.change(known.growth) } else { "" }
-    else => " {verdict_text(app, disk.verdict)}"
+    :disk => if is_stale(app, disk) { "(stale) {disk.name}" } else { disk.name }
+    :used => "{words.size(used)} {words.percent(used, disk.history.capacity).pad_start(4)}"
+    :capacity => "{if disk.extra > 0 { "*" } else { "" }}{words.size(disk.capacity())}"
+    :growth => if disk.forecast is some(known) { words.change(known.growth) } else { "" }
+    :overflow => " {verdict_text(app, disk.verdict)}"
   }
 }
 
-fn cell_style(app: App, disk: Outlook, column: Size) -> Style {
+fn cell_style(app: App, disk: Outlook, column: Column) -> Style {
   match column {
-    2 if disk.extra > 0 => Ink.trial.style
-    4 => Style { color: color_of(app, disk), bold: true }
+    :capacity if disk.extra > 0 => Ink.trial.style
+    :overflow => Style { color: color_of(app, disk), bold: true }
     else => Style {}
   }
 }

@@ -22,11 +22,11 @@ const keys = [
 // `set_mark` is called when the user marks a cleanup as unusual, or as usual again.
 pub fn show(edit app: App, set_mark: fn(edit App, Mark, Bool) = mark_in_memory) {
   title_bar(app)
-  ui.with_size((_, rows) => {
+  ui.with_size((columns, rows) => {
     if app.outlooks.is_empty() {
       ui.text("There are no samples from the last {feed.remembered_days} days.")
     } else {
-      ranking.show(edit app, max_rows: max(rows / 3, 1))
+      ranking.show(edit app, columns, max_rows: max(rows / 3, 1))
       detail.show(app, app.outlooks[app.selected])
     }
   })

@@ -124,3 +124,10 @@ test "a screen of any size can be drawn" (columns: u8, rows: u8, disk: u8) {
   app.select(disk % 3)
   _ = session.render((edit provider) => with ui.View = edit provider { show(edit app) })
 }
+
+test "a narrow screen keeps the names and the overflows" {
+  var app = App.new(usual_feed(), utc()), session = ui.Session.new((40, 20))
+  frame = session.render((edit provider) => with ui.View = edit provider { show(edit app) })
+  expect ui.highlighted_text(frame).lines()[0].words().list().join(" ")
+    == "/tight Mon 20:00, in 2d 15h"
+}
