@@ -1,8 +1,8 @@
-// Types into the built program, PROGRAM, on a terminal of its own, and checks what it draws.
+// Has the built program, PROGRAM, record a real disk. Then types into it on a terminal of its own,
+// and checks what it draws.
 //
 // Keep this to starting, a key or two and quitting. Test whole screens with a ui.Session.
 import exec
-import io
 import net
 import settings
 import tasks
@@ -26,11 +26,16 @@ fn main() {
     input_permit: exec.any_input(),
   }
 
-  io.save("samples.csv", "/var,1,2,{Clock.now()}\n")
-  :started(child) = exec.start("{program} watch .", options) else panic("it didn't start")
+  :started(recorder) =
+    exec.start("{program} record data /", exec.Start {}) else panic("it didn't start")
+  if not exec.wait_for_end(recorder) is :exited(0) { panic("it didn't record a sample") }
+
+  :started(child) = exec.start("{program} watch data", options) else panic("it didn't start")
   terminal = Exec.stream(child, :input) else panic("it has no terminal")
   var screen = tui.Pane.new(80, 24, 0)
-  wait_for(terminal, edit screen, "/var")
+  wait_for(terminal, edit screen, "╭ / ")
+  terminal.add("+".bytes)
+  wait_for(terminal, edit screen, "Trying")
   terminal.add("q".bytes)
 
   // Read to the end, since it can't end while the terminal's buffer is full.
