@@ -1,10 +1,11 @@
 # Notes
 
 ## Open questions about the spec
-- **Where do samples come from?** The spec doesn't say. They're read from `samples.csv` in a folder that the administrator names, and any collector may add to it.
+- **Where do samples come from?** The spec doesn't say. They're read from `samples.csv` in a folder that the administrator names, which `record` or any other collector adds to.
 - **How much history is too little?** We chose four whole days, the fewest in which one jump can be outvoted.
 - **Is a disk that's exactly full an overflow?** We say yes. Recorded usage can't pass the capacity, so a disk that fills up every night would otherwise never be warned about.
 - **Where does a full disk with too little history go?** First. That it's full is a measurement, so it's shown, though there's still no forecast.
+- **What does marking a cleanup do?** Neither the growth nor the shape is learned from it, but the space that it freed stays free. Since one-time jumps are already resisted, marking a lone one changes little. Marks matter when unusual cleanups recur.
 
 ## Rules that must always hold
 1. **The first peak that won't fit is the one I'm told about,** even if a cleanup would bring the disk down again afterward.
@@ -13,3 +14,18 @@
 4. **Too little history gives no forecast at all,** and never an all-clear.
 5. **A one-time jump isn't taken for growth,** though the space that it took still counts.
 6. **Nothing that I press changes the recorded samples.**
+
+## Other rules
+- A whole day runs from local midnight, has no gap of over six hours between samples, and has no unusual cleanup. So a mark can leave a disk with too little history.
+- Overflows are looked for 90 days ahead. The order is full disks, overflows by time, disks that fit by how close they come, and disks with no forecast. Ties go by name.
+- Red is an overflow within a week. Yellow is a later one, or a peak of 90% or more.
+- The forecast is of usual days. It has no weekly cycle, and a day that's busier than usual may overflow sooner.
+- Usage above the usual shape, as after a missed cleanup, is taken to stay until a cleanup removes it. A quiet day doesn't lower the forecast.
+- A jump that comes three times or more in four weeks counts as growth, or as shrinking.
+- Samples count for 29 days. A disk with none for 12 hours is flagged as stale, and is still forecast. With none for 29 days, it's no longer listed.
+- A line that can't be read, or is dated over five minutes ahead, is skipped and reported on the screen. Sizes go up to 10^18 bytes, and a time needs Z or an offset with minutes.
+- Of two samples of a disk with the same time, the later line is its latest.
+- The files are checked every two seconds. If one can't be read at the start, the program exits with 1. Later, the screen says so and keeps what it had.
+- A mark that can't be saved isn't made. A marks file that can't be understood is never overwritten.
+- A step of trial capacity is the largest power of two that's at most a 16th of the disk. The percentage in use is always of the real capacity.
+- `record` names a disk by the path that it was given, and counts capacity as `df` does for its percentage: what's used plus what ordinary users can still write. If a disk can't be measured, it records the others and exits with 1.

@@ -1,3 +1,69 @@
 # diskcast
 
-A full-screen storage monitor that predicts the first daily peak that won't fit.
+A full-screen storage monitor. It separates each disk's steady growth from its daily fill-and-clean cycle, and ranks the disks by the first peak that won't fit.
+
+```
+Disk space forecast                               as of Wed 6 Jan 2027 06:19 UTC
+Disk                          Used   Capacity Growth/day  First overflow
+/var/log              134 GiB  67%    200 GiB  +3.06 GiB  Sun 02:00, in 3d 20h
+/backup              2.84 TiB  70%   4.00 TiB  +55.1 GiB  16 Jan, in 9 days
+/srv/builds           607 GiB  59%   1.00 TiB  +12.3 GiB  20 Jan, in 13 days
+/home                1.52 TiB  76%   2.00 TiB  +9.03 GiB  21 Feb, in 46 days
+/scratch             41.5 GiB   8%    500 GiB  +1.96 MiB  none, peaks at 50%
+/mnt/archive          300 GiB  29%   1.00 TiB             no forecast
+╭ /var/log ────────────────────────────────────────────────────────────────────╮
+│Runs out on Sun 10 Jan 02:00, in a peak that needs 1.03 GiB more.             │
+│Steady growth +3.06 GiB a day, daily swell 58.4 GiB, from 27 days.            │
+│ 200 GiB ⣀⣀⣀⣀⣀⣀⣀⣀⣀⣀⣀⣀⣀⣀⣀⣀⣀⣀⣀⣀⣀⣀⣀⣀⣀⣀⣀⣀⣀⣀⣀⣀⣀⣀⣀⣀⣀⣀⣀⣀⣀⣀⣀⣀⣀⣀⣀⣀⣀⣀⣀⣀⣀⣠⣀⣀⣀⣀⣤⣀⣀⣀⣠⣶⣀⣀⣀⣰⣻│
+│                           ⢀⡀        ⢀⡀   ⣠⡄  ⢀⡴⡆  ⢠⢾   ⣠⢿   ⡼⢹  ⢀⡞⢸  ⢠⠏⢸  ⣰⠃⢸│
+│            ⢀⣤   ⣠⡆   ⣸⡇  ⢀⡞⡇  ⢀⡞⡇  ⢠⠞⡇  ⡴⠃⡇ ⢀⡞ ⡇ ⢠⠞⢸  ⣰⠃⢸ ⢀⡼⠁⢸ ⢀⡏ ⢸ ⣰⠋ ⢸ ⡼⠁ ⢸│
+│ 159 GiB   ⢀⡞⢸  ⣠⠇⡇  ⡼⠁⡇ ⢀⡞ ⡇ ⢠⠞ ⡇ ⣰⠋ ⡇ ⡴⠃ ⡇⢠⠞  ⡇⣠⠏ ⢸ ⡴⠃ ⢸⢀⡼  ⢸⢠⠏  ⢸⣰⠃  ⢸⡞⠁  ⣸│
+│          ⢀⡏ ⢸ ⣰⠃ ⡇ ⡼⠁ ⡇⢀⡞  ⡇⢠⠏  ⡇⡴⠃  ⣇⡼⠁  ⣧⠞   ⣷⠃  ⣸⡼⡁⡀⡀⣸⡏⠄⠄⠄⠼⠏⠆⠂⠂⠚⠃⠂⠂⠁⠉⠁⠁⠁⠁ │
+│         ⢠⠏  ⢸⣸⠁  ⣇⡞⠁  ⣧⠏   ⣷⠋   ⡿⠁   ⠟    ⠋⠂⠂⠁⠁⠁⠁⠁⠁⠁                         │
+│ 108 GiB ⠋   ⠸⠁   ⠛    ⠉                   ┊                                  │
+│             ▿    ▿    ▿    ▿    ▿    ▿    ▿                  ▲ overflow      │
+│            Thu  Fri  Sat  Sun  Mon  Tue  Wed  Thu  Fri  Sat Sun  Mon  Tue    │
+│▿ Cleanup by Wed 6 Jan 04:00, -56.4 GiB.                                      │
+│                              ⠒⠒ recorded  ⠒⠒ capacity  ⠒⠒ projected  ⠒⠒ trend│
+╰──────────────────────────────────────────────────────────────────────────────╯
+↑↓ disk   ←→ cleanup   u unusual   +- try capacity   0 end trial   q quit
+```
+
+## Running it
+Build it with `stet build`, which writes tmp/main. Then:
+
+    tmp/main demo                    # try it on made-up disks
+    tmp/main record disks / /var     # add a sample of each disk to disks/samples.csv
+    tmp/main watch disks             # follow that file, and show the forecasts
+    tmp/main watch disks --at 2027-01-06T14:30:00Z   # show them as they stood then
+
+Run `record` from cron, every five minutes or so. Forecasts appear after four whole days. Any other collector can add to the file too, with sizes in bytes and lines in any order:
+
+    disk,used,capacity,time
+    /var,137438953472,214748364800,2027-01-06T14:30:00Z
+
+| Key | What it does |
+|-|-|
+| ↑ ↓ | Selects a disk |
+| ← → | Selects one of its cleanups (▿). The chart moves back for older ones |
+| u | Marks that cleanup as unusual (×), or takes the mark off. Marks are saved in marks.json, beside the samples |
+| + - | Tries more or less extra capacity, and ranks the disks again. Trials aren't saved |
+| 0 | Ends the selected disk's trial |
+| q | Quits |
+
+In the demo, /srv/builds was purged by hand on three afternoons, which hides how fast it grows. Mark one of those, and it moves up the list.
+
+## How it forecasts
+- **Growth** is the average change from day to day at the disk's quietest hours, over four weeks. The two largest jumps each way count as ordinary days. If the last week grew faster, that rate is used.
+- **The daily shape** is the median of the last seven whole days, hour by hour on the local clock. If the swell has been rising from week to week, it goes on rising.
+- **The starting level** is today's, so a jump that wasn't growth still takes up its space.
+
+## What's proved
+- The overflow found for a disk is the first projected hour that leaves no room, whatever comes after it. A disk is judged to fit only if it has a forecast and all of that fits.
+- No disk is listed below one that runs out later, or one that isn't expected to. Ranking loses no disk.
+- The capacity that a sample reports makes no difference to the usage that's remembered, which is all that a forecast is given of the samples. Trying more capacity changes neither the history nor the projection, and never brings an overflow closer.
+- At each hour of the day, one jump of any size (or two, among five daily changes or more) can't pull the rate outside the range of the other changes. Choosing the hours and combining their rates is only tested.
+- `watch` writes to files only through the function that saves marks. That this is given marks.json, and not the samples, is only tested.
+
+## What's only tested
+The projection itself, and that there's none with too little history. It's compared with exact made-up disks, and with 200 noisy ones whose real overflow it has to come within a day of. Finding cleanups, reading and following the file, recording, saving marks and the screen are tested too. A month of five-minute samples of 200 disks (95 MB) opens in under a second.
