@@ -1,12 +1,5 @@
 # Notes
 
-## Open questions about the spec
-- **Where do samples come from?** The spec doesn't say. They're read from `samples.csv` in a folder that the administrator names, which `record` or any other collector adds to.
-- **How much history is too little?** We chose four whole days, the fewest in which one jump can be outvoted.
-- **Is a disk that's exactly full an overflow?** We say yes. Recorded usage can't pass the capacity, so a disk that fills up every night would otherwise never be warned about.
-- **Where does a full disk with too little history go?** First. That it's full is a measurement, so it's shown, though there's still no forecast.
-- **What does marking a cleanup do?** Neither the growth nor the shape is learned from it, but the space that it freed stays free. Since one-time jumps are already resisted, marking a lone one changes little. Marks matter when unusual cleanups recur.
-
 ## Rules that must always hold
 1. **The first peak that won't fit is the one I'm told about,** even if a cleanup would bring the disk down again afterward.
 2. **The disk that overflows first is at the top,** and ranking leaves no disk out.
@@ -16,6 +9,11 @@
 6. **Nothing that I press changes the recorded samples.**
 
 ## Other rules
+- Samples are read from `samples.csv` in a folder that the administrator names, which `record` or any other collector adds to.
+- Too little history is fewer than four whole days, the fewest in which one jump can be outvoted.
+- A disk that's exactly full has overflowed. Recorded usage can't pass the capacity, so a disk that fills up every night would otherwise never be warned about.
+- A full disk goes first, even with too little history. That it's full is a measurement, so it's shown, though there's still no forecast.
+- Neither the growth nor the shape is learned from a cleanup that's marked as unusual, but the space that it freed stays free.
 - A whole day runs from local midnight, has no gap of over six hours between samples, and has no unusual cleanup. So a mark can leave a disk with too little history.
 - Overflows are looked for 90 days ahead. The order is full disks, overflows by time, disks that fit by how close they come, and disks with no forecast. Ties go by name.
 - Red is an overflow within a week. Yellow is a later one, or a peak of 90% or more.
