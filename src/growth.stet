@@ -82,6 +82,15 @@ fn steady_rate(changes: [Change]) -> Change {
     if changes.count(change => change < limit) <= outvoted { result >= limit }
   }
 
+  // Nor can a jump that shows in three changes in a row, among seven or more.
+  claim every limit: Int, first: Int {
+    if changes.size >= 7 and every day, change in changes { change <= limit or first <= day < first + 3 } { result <= limit }
+  }
+
+  claim every limit: Int, first: Int {
+    if changes.size >= 7 and every day, change in changes { change >= limit or first <= day < first + 3 } { result >= limit }
+  }
+
   ordered = changes.sorted()
   jumps = min(max_jumps, (changes.size - 1) / 2)
   (low, high) = (ordered[jumps], ordered[changes.size - 1 - jumps])

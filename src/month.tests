@@ -1,5 +1,5 @@
 // What's said of a disk that has a month of samples. Times are in minutes from `disks.monday`.
-import ./disks { at, gib, monday, sample_at, utc }
+import ./disks { at, gib, monday, sample_at, swell, utc }
 import ./history { History }
 import ./hours { Span }
 import ./outlook { Outlook }
@@ -42,6 +42,33 @@ fn ramp(minute: Int, from: Int, length: Int, size: Int) -> Int {
 test "a copy that took 36 hours is one jump" {
   disk = look(wednesday, minute => 300 * gib + ramp(minute, january(8, 18), 36 * 60, 400 * gib))
   expect growth_of(disk) == 0.0 and disk.verdict == :fits(70)
+}
+
+type HourOfWeek = Int where 0 <= it < 7 * 24
+type MinutesAgo = Int where 0 <= it < 29 * day
+type JumpLength = Int where 1 <= it <= 2 * day
+type JumpGib = Int where -400 <= it <= 400
+
+// A rise or a fall that's over within 48 hours. It may still be going on.
+data Jump { began_ago: MinutesAgo, length: JumpLength, size: JumpGib }
+
+fn Jump.by(self, minute: Int, now: Int) -> Int {
+  ramp(minute, now - @began_ago, @length, @size * gib)
+}
+
+test "no jump of up to 48 hours is growth, and its space counts" (jump: Jump, hour: HourOfWeek) {
+  now = wednesday + hour * 60
+  disk = look(
+    now,
+    minute => 500 * gib + minute * 3 * gib / day + swell(minute / 60) + jump.by(minute, now),
+  )
+  expect growth_of(disk) == 3.0
+
+  // Until the next cleanup, a fall may only be a quiet day.
+  if jump.began_ago >= jump.length + day {
+    expect disk.forecast is some(known)
+      and (known.floor_at(monday) / F64(gib) - F64(500 + jump.size)).abs() < 0.5
+  }
 }
 
 test "growth that sped up a week ago runs out at its new rate" {
