@@ -5,7 +5,7 @@
 2. **The disk that overflows first is at the top,** and ranking leaves no disk out.
 3. **Adding capacity never counts as a fall in usage,** whether it's really added or only tried out, and it never brings an overflow closer.
 4. **Too little history gives no forecast at all,** and never an all-clear.
-5. **A one-time jump isn't taken for growth,** though the space that it took still counts.
+5. **A one-time jump isn't taken for growth, even if it took two days,** though the space that it took still counts.
 6. **Nothing that I press changes the recorded samples.**
 
 ## Other rules

@@ -1,7 +1,6 @@
 // What's said of a disk that has a month of samples. Times are in minutes from `disks.monday`.
 import ./disks { at, gib, monday, sample_at, swell, utc }
 import ./history { History }
-import ./hours { Span }
 import ./outlook { Outlook }
 import ./sample { Sample }
 
