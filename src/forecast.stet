@@ -1,8 +1,9 @@
 // Puts a disk's growth, daily shape and present level together, and projects its usage.
 import zone { Zone }
-import ./growth { Change }
+import ./growth
 import ./history { Usage }
 import ./hours { Hour, LocalHour, Span }
+import ./jumps { Change }
 import ./shape { Shape }
 import ./timeline { Timeline }
 

@@ -1,20 +1,8 @@
 // Fits a disk's steady growth. Comparing each hour with the same hour of the day before cancels
 // the daily cycle, and turns a one-time jump into a few odd changes in a row.
 import ./hours
-import ./sample { max_bytes }
+import ./jumps { Change }
 import ./timeline { Timeline }
-
-// Bytes in a day.
-pub type Change = Int where -max_bytes <= it <= max_bytes
-
-// It takes three changes to outvote one.
-const min_changes = 3
-
-// A jump that comes more often than this isn't a one-time jump, but the way that the disk grows.
-const max_jumps = 2
-
-// A jump may take 48 hours, and so show in this many daily changes in a row.
-const max_jump_days = 3
 
 // The growth is read from this many hours of the day.
 const quiet_hour_count = 6
@@ -39,7 +27,7 @@ fn quiet_hours(timeline: Timeline) -> List<Int> {
     }
   }
 
-  heights.retain((_, seen) => seen.size > min_changes)
+  heights.retain((_, seen) => seen.size > jumps.min_changes)
   usual = heights.map((hour, seen) => (seen.sorted()[seen.size / 2], hour)).sorted()
   usual.first_items(quiet_hour_count).map(((_, hour)) => hour)
 }
@@ -48,7 +36,7 @@ fn fit_from(timeline: Timeline, quiet: [Int], start: Int) -> Change? {
   var rates = List<Change>()
   for hour in quiet {
     changes = daily_changes(timeline, start + hours.of_day(hour - start))
-    if changes.size >= min_changes { rates.push(steady_rate(changes)) }
+    if changes.size >= jumps.min_changes { rates.push(jumps.steady_rate(changes)) }
   }
 
   rates.sorted().get(rates.size / 2)
@@ -67,164 +55,4 @@ fn daily_changes(timeline: Timeline, first: Int) -> List<Change> {
   }
 
   changes
-}
-
-// Returns the winsorized mean: the changes of the largest jumps each way count as no more than the
-// next one in. A median would resist jumps too, but would miss growth that comes in steps.
-fn steady_rate(changes: [Change]) -> Change {
-  require changes.size >= min_changes
-
-  // However large one jump is, or two among five changes or more, the rate stays within the range
-  // of the other changes.
-  spec outvoted = if changes.size >= 5 { 2 } else { 1 }
-  claim every limit: Int {
-    if changes.count(change => change > limit) <= outvoted { result <= limit }
-  }
-
-  claim every limit: Int {
-    if changes.count(change => change < limit) <= outvoted { result >= limit }
-  }
-
-  // Nor can a jump that shows in three changes in a row, among seven or more.
-  claim every limit: Int, first: Int {
-    if changes.size >= 7
-        and every day, change in changes { change <= limit or first <= day < first + 3 } {
-      result <= limit
-    }
-  }
-
-  claim every limit: Int, first: Int {
-    if changes.size >= 7
-        and every day, change in changes { change >= limit or first <= day < first + 3 } {
-      result >= limit
-    }
-  }
-
-  negated: List<Change> = changes.map(change => -change)
-  (low, high) = (-highest_ordinary(negated), highest_ordinary(changes))
-  prove every limit: Int {
-    negated.count(change => change > -limit) == changes.count(change => change < limit)
-  } by {
-    count_negated(changes, negated, limit)
-  }
-
-  prove every limit: Int, first: Int {
-    if every day, change in changes { change <= limit or first <= day < first + 3 } {
-      is_within_three(changes, limit, first)
-    }
-  }
-
-  prove every limit: Int, first: Int {
-    if every day, change in changes { change >= limit or first <= day < first + 3 } {
-      is_within_three(negated, -limit, first)
-    }
-  }
-
-  var total = i128(0)
-  for done, change in changes {
-    invariant low * done <= total <= high * done
-
-    total += change.clamp(low, high)
-  }
-
-  Change(total / changes.size)
-}
-
-// Returns the highest change that's left when the largest rises are set aside as jumps.
-fn highest_ordinary(changes: [Change]) -> Change {
-  require not changes.is_empty()
-
-  claim every limit: Int {
-    if must_be_jumps(changes, limit) { result <= limit }
-  }
-
-  var highest = changes.max() else panic("there are changes")
-  for done, change in changes {
-    invariant every earlier in changes[..done] {
-      if must_be_jumps(changes, earlier) { highest <= earlier }
-    }
-
-    if change < highest and are_jumps_above(changes, change) { highest = change }
-  }
-
-  prove every limit: Int {
-    if must_be_jumps(changes, limit) { highest <= limit }
-  } by {
-    next_change_down(changes, limit)
-  }
-
-  highest
-}
-
-// Whether the changes above `limit` are few and short enough to be one-time jumps.
-fn are_jumps_above(changes: [Change], limit: Int) -> Bool {
-  claim if must_be_jumps(changes, limit) { result }
-
-  var jumps = 0, days = 0, days_in_a_row = 0
-  for day, change in changes {
-    invariant days == changes[..day].count(earlier => earlier > limit)
-    invariant jumps <= days and 0 <= days_in_a_row <= days
-    invariant every first: Int {
-      if is_within_three(changes, limit, first) {
-        days <= (day - first).clamp(0, 3)
-          and 2 * jumps - min(days_in_a_row, 1) <= (day - first).clamp(0, 4)
-      }
-    }
-
-    days_in_a_row = if change > limit { days_in_a_row + 1 } else { 0 }
-    if days_in_a_row > 0 { days += 1 }
-    if days_in_a_row == 1 { jumps += 1 }
-    if days_in_a_row > max_jump_days { return false }
-  }
-
-  jumps <= max_jumps and 2 * days < changes.size
-}
-
-// Whether all the changes above `limit` are among the three that begin at `first`.
-spec fn is_within_three(changes: [Change], limit: Int, first: Int) -> Bool {
-  every day, change in changes { change <= limit or first <= day < first + 3 }
-}
-
-// What `steady_rate` claims to resist, if it's all that's above `limit`.
-spec fn must_be_jumps(changes: [Change], limit: Int) -> Bool {
-  spec count = changes.count(change => change > limit)
-  (count <= 2 and 2 * count < changes.size)
-    or (changes.size >= 7 and any first: Int { is_within_three(changes, limit, first) })
-}
-
-// Lowering `limit` to the nearest change leaves the same changes above it.
-proof fn next_change_down(changes: [Change], limit: Int) {
-  claim if must_be_jumps(changes, limit) {
-    any change in changes { change <= limit and must_be_jumps(changes, change) }
-  }
-
-  if must_be_jumps(changes, limit) {
-    prove any change in changes { change <= limit } by {
-      if changes.size >= 7 {
-        prove changes[0] <= limit
-          or changes[6] <= limit
-          or changes.count(change => change > limit) <= 2
-      }
-    }
-
-    if changes.filter(change => change <= limit).max() is some(nearest) {
-      prove every change in changes { (change > nearest) == (change > limit) }
-      prove changes.count(change => change > nearest) == changes.count(change => change > limit)
-      prove every first: Int {
-        if is_within_three(changes, limit, first) { is_within_three(changes, nearest, first) }
-      }
-
-      prove must_be_jumps(changes, nearest)
-    }
-  }
-}
-
-proof fn count_negated(changes: [Change], negated: [Change], limit: Int) {
-  require negated.size == changes.size, every day, change in changes { negated[day] == -change }
-
-  claim negated.count(change => change > -limit) == changes.count(change => change < limit)
-
-  if changes.size > 0 {
-    count_negated(changes[..changes.size - 1], negated[..changes.size - 1], limit)
-  }
 }

@@ -1,6 +1,6 @@
 // Learns how far a disk rises above its lowest point at each hour of the day.
-import ./growth { Change }
 import ./hours { LocalHour }
+import ./jumps { Change }
 import ./sample { ByteCount }
 import ./timeline { Timeline }
 
