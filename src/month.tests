@@ -1,10 +1,12 @@
 // What's said of a disk that has a month of samples. Times are in minutes from `disks.monday`.
 import ./disks { at, gib, monday, sample_at, swell, utc }
 import ./history { History }
+import ./hours { Span }
 import ./outlook { Outlook }
 import ./sample { Sample }
 
 const day = 24 * 60
+const week = 7 * day
 
 // A time in January 2027. The 4th and the 11th are Mondays.
 fn january(date: Int, hour: Int, minute: Int = 0) -> Int { (24 + date) * day + hour * 60 + minute }
@@ -12,7 +14,12 @@ fn january(date: Int, hour: Int, minute: Int = 0) -> Int { (24 + date) * day + h
 const wednesday = january(13, 10)
 
 // Looks at a disk that has a sample every five minutes, for as long as they're remembered.
-fn look(now: Int, used: fn(Int) -> Int, capacity: Int = 1000 * gib) -> Outlook {
+fn look(
+  now: Int,
+  used: fn(Int) -> Int,
+  capacity: Int = 1000 * gib,
+  unusual: [Span] = [],
+) -> Outlook {
   first = (now / 60 - 29 * 24 + 1) * 60
   var history =
     History.new(Sample { ..sample_at(0, used(first), capacity), at: at(0) + 1m * first })
@@ -20,7 +27,7 @@ fn look(now: Int, used: fn(Int) -> Int, capacity: Int = 1000 * gib) -> Outlook {
     history.add(Sample { ..sample_at(0, used(minute), capacity), at: at(0) + 1m * minute })
   }
 
-  Outlook.new("a", history, utc(), monday + now / 60)
+  Outlook.new("a", history, utc(), monday + now / 60, unusual)
 }
 
 // In GiB a day, to one decimal place.
@@ -87,4 +94,50 @@ test "a lone purge isn't expected again" {
 
   // That's 2 March.
   expect growth_of(disk) == 10.0 and overflows_between(disk, january(61, 0), january(61, 23))
+}
+
+// Gains `gain` GiB a day, and is purged of 280 GiB on Mondays at 03:00. The purge on 11 January
+// leaves `left` GiB.
+fn log_disk(minute: Int, gain: Int, left: Int) -> Int {
+  since = minute - january(11, 3)
+  left * gib + since * gain * gib / day - since.floor_div(week) * 280 * gib
+}
+
+test "a disk that's purged of all that it gains each week isn't growing" {
+  disk = look(each(wednesday, january(10, 14), january(11, 7)), minute => log_disk(minute, 40, 500))
+  expect growth_of(disk) == 0.0 and disk.verdict is :fits(77..=79)
+}
+
+test "one that gains more runs out just before a purge" {
+  disk = look(wednesday, minute => log_disk(minute, 44, 500))
+
+  // That's from 1 March to 8 March.
+  expect growth_of(disk) == 4.0 and overflows_between(disk, january(60, 0), january(67, 2))
+}
+
+test "what piles up before the next purge has to fit, even just after one" {
+  disk = look(each(wednesday, january(11, 7)), minute => log_disk(minute, 44, 700))
+  expect growth_of(disk) == 4.0 and overflows_between(disk, january(17, 21), january(18, 0))
+}
+
+test "weekly purges that are all marked as unusual aren't expected again" {
+  purges = [-10, -3, 4, 11].map(date => monday + january(date, 3) / 60)
+  marks = purges.map(hour => Span { from: hour - 1, to: hour })
+  disk = look(wednesday, minute => log_disk(minute, 40, 500), unusual: marks)
+  expect growth_of(disk) == 40.0 and overflows_between(disk, january(23, 0), january(23, 23))
+}
+
+// Counts the minutes from 09:00 to 17:00 on weekdays, up to this one.
+fn office_minutes(minute: Int) -> Int {
+  (weekday, today) = (minute % week / day, (minute % day - 9 * 60).clamp(0, 480))
+  (minute / week * 5 + min(weekday, 5)) * 480 + if weekday < 5 { today } else { 0 }
+}
+
+test "a disk that grows on weekdays only grows by a seventh of its week" {
+  disk = look(wednesday, minute => {
+    600 * gib + (office_minutes(minute) - office_minutes(january(13, 0))) * 10 * gib / 480
+  })
+
+  // That's 9 March.
+  expect growth_of(disk) == 7.1 and overflows_between(disk, january(68, 0), january(68, 23))
 }
