@@ -141,3 +141,82 @@ test "a disk that grows on weekdays only grows by a seventh of its week" {
   // That's 9 March.
   expect growth_of(disk) == 7.1 and overflows_between(disk, january(68, 0), january(68, 23))
 }
+
+type MinuteOfWeek = Int where 0 <= it < week
+type FlowGib = Int where -300 <= it <= 300
+
+// Something that's written or removed at the same time in every week.
+data Flow { from: MinuteOfWeek, length: MinuteOfWeek, size: FlowGib }
+
+type Flows = List<Flow> where it.size <= 5
+
+// A disk whose weeks are all alike. Each has a purge, or a last write, that leaves it with `gain`.
+data Routine { flows: Flows, swells: [Bool; 7], purged_at: MinuteOfWeek, gain: FlowGib }
+
+fn Routine.used(self, minute: Int) -> Int {
+  purge = Flow { from: @purged_at, length: 0, size: 1 }
+  10_000 * gib
+    + @flows.sum(flow => flow.by(minute))
+    + purge.by(minute) * (@gain - @flows.sum(flow => flow.size))
+    + if @swells[(minute - 120) % week / day] { swell(minute / 60) } else { 0 }
+}
+
+fn Flow.by(self, minute: Int) -> Int {
+  since = minute - @from
+  since / week * @size * gib + ramp(since % week, -1, @length + 1, @size * gib)
+}
+
+// Gives the disk `room` GiB and a little more above the most that it holds up to `now`, and returns
+// what's said of it and when it really fills, if it does within 80 days.
+fn look_ahead(now: Int, room: Int, used: fn(Int) -> Int) -> (Outlook, Int?) {
+  var highest = 0
+  for minute in now - week..=now by 5 { highest = max(highest, used(minute)) }
+  capacity = highest + room * gib + gib / 97
+  disk = look(now, used, capacity)
+  for minute in now..now + 80 * day by 5 {
+    if used(minute) >= capacity { return (disk, minute) }
+  }
+
+  (disk, none)
+}
+
+fn grows_by_week(disk: Outlook, gain: Int) -> Bool {
+  (growth_of(disk) - F64(gain) / 7.0).abs() < 0.1
+}
+
+fn is_warned_in_time(disk: Outlook, fills_at: Int) -> Bool {
+  overflows_between(disk, fills_at - week, fills_at + 120)
+}
+
+test "a disk whose weeks are alike grows by a seventh of one, and is warned of in time" (
+  routine: Routine,
+  now: MinuteOfWeek,
+  room: u8,
+) {
+  (disk, fills_at) = look_ahead(wednesday + now / 5 * 5, room, minute => routine.used(minute))
+  expect grows_by_week(disk, routine.gain)
+  if fills_at is some(minute) { expect is_warned_in_time(disk, minute) }
+}
+
+test "a disk that ends every week where it began fits, however little room it has" (
+  routine: Routine,
+  now: MinuteOfWeek,
+) {
+  level = Routine { ..routine, gain: 0 }
+  (disk, _) = look_ahead(wednesday + now / 5 * 5, 0, minute => level.used(minute))
+  expect growth_of(disk) == 0.0 and disk.verdict is :fits(_)
+}
+
+test "a jump isn't growth on such a disk either, and its space counts" (
+  routine: Routine,
+  jump: Jump,
+  hour: HourOfWeek,
+  room: u8,
+) {
+  now = wednesday + hour * 60
+  (disk, fills_at) = look_ahead(now, room, minute => routine.used(minute) + jump.by(minute, now))
+  expect grows_by_week(disk, routine.gain)
+  if jump.began_ago >= jump.length + day and fills_at is some(minute) {
+    expect is_warned_in_time(disk, minute)
+  }
+}
