@@ -7,6 +7,8 @@
 4. **Too little history gives no forecast at all,** and never an all-clear.
 5. **A one-time jump isn't taken for growth, even if it took two days,** though the space that it took still counts.
 6. **Nothing that I press changes the recorded samples.**
+7. **A disk that ends every week where it began,** and has never run out of room, isn't said to be growing or to be running out.
+8. **A disk that will fill before its next weekly purge is never said to fit.**
 
 ## Other rules
 - Samples are read from `samples.csv` in a folder that the administrator names, which `record` or any other collector adds to.
@@ -17,7 +19,7 @@
 - A whole day runs from local midnight, has no gap of over six hours between samples, and has no unusual cleanup. So a mark can leave a disk with too little history.
 - Overflows are looked for 90 days ahead. The order is full disks, overflows by time, disks that fit by how close they come, and disks with no forecast. Ties go by name.
 - Red is an overflow within a week. Yellow is a later one, or a peak of 90% or more.
-- The forecast is of usual days. It has no weekly cycle, and a day that's busier than usual may overflow sooner.
+- The forecast is of usual days and weeks, and a day that's busier than usual may overflow sooner.
 - Usage above the usual shape, as after a missed cleanup, is taken to stay until a cleanup removes it. A quiet day doesn't lower the forecast.
 - A jump that comes three times or more in four weeks counts as growth, or as shrinking.
 - Samples count for 29 days. A disk with none for 12 hours is flagged as stale, and is still forecast. With none for 29 days, it's no longer listed.

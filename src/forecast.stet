@@ -1,4 +1,4 @@
-// Puts a disk's growth, daily shape and present level together, and projects its usage.
+// Projects a disk's usage from its growth, its weekly cycle, its daily shape and its present level.
 import zone { Zone }
 import ./growth
 import ./history { Usage }
@@ -6,6 +6,7 @@ import ./hours { Hour, LocalHour, Span }
 import ./jumps { Change }
 import ./shape { Shape }
 import ./timeline { Timeline }
+import ./weekly { Cycle }
 
 // The screen draws a week of this. The rest is for ranking the disks that get through that week.
 pub const horizon_days = 90
@@ -16,6 +17,7 @@ const level_hours = 3
 pub type Forecast {
   pub readonly growth: Change,
   pub readonly shape: Shape,
+  cycle: Cycle,
   // The hour of the latest sample, and what the disk would hold then if it had just been cleaned.
   origin: Hour,
   floor: F64,
@@ -27,7 +29,9 @@ pub type Forecast {
 // Returns none if there's too little history. Nothing is learned from an `unusual` cleanup, but the
 // space that it freed stays free.
 pub fn fit(usage: Usage, local_zone: Zone, now: Hour, unusual: [Span] = []) -> Forecast? {
-  timeline = Timeline.new(usage, local_zone, unusual)
+  recorded = Timeline.new(usage, local_zone, unusual)
+  cycle = weekly.learn(recorded)
+  timeline = cycle.remove_from(recorded)
   daily_growth = try growth.fit(timeline)
   daily_shape = try shape.learn(timeline, daily_growth)
 
@@ -36,12 +40,14 @@ pub fn fit(usage: Usage, local_zone: Zone, now: Hour, unusual: [Span] = []) -> F
   var forecast = Forecast {
     growth: daily_growth,
     shape: daily_shape,
+    cycle,
     origin,
-    floor: present_floor(timeline, daily_growth, daily_shape, usage.latest),
+    floor: 0.0,
     start: max(now, origin),
     peaks: [],
   }
 
+  forecast.floor = forecast.present_floor(timeline, usage, local_zone)
   forecast.peaks = List.filled_by(horizon_days * hours.per_day, ahead => {
     forecast.expected_at(forecast.start + ahead, local_zone)
   })
@@ -53,33 +59,54 @@ pub fn fit(usage: Usage, local_zone: Zone, now: Hour, unusual: [Span] = []) -> F
 // The floor comes from the latest day and not from the trend's line, which is how a jump that
 // wasn't growth still takes up its space. Usage above the usual shape may be a jump or a busy day,
 // and it's taken to stay until a cleanup shows otherwise. A quiet day lowers nothing.
-fn present_floor(timeline: Timeline, daily_growth: Change, daily_shape: Shape, latest: Int) -> F64 {
+fn Forecast.present_floor(self, timeline: Timeline, usage: Usage, local_zone: Zone) -> F64 {
   now: LocalHour = timeline.start + timeline.peaks.size - 1
   var lowest_peak = F64.infinity(), lowest_height = F64.infinity(), floors = List<F64>()
   for age, known in timeline.peaks.last_items(hours.per_day).reversed() {
-    peak = F64(known else continue) + F64(daily_growth) * hours.in_days(age)
-    height = daily_shape.height_at(now - age)
+    peak = F64(known else continue) + F64(@growth) * hours.in_days(age)
+    height = @shape.height_at(now - age)
     (lowest_peak, lowest_height) = (min(lowest_peak, peak), min(lowest_height, height))
     if age < level_hours { floors.push(peak - height) }
   }
 
   // If the samples missed the quiet hours, the lowest of them still has some swell in it.
   last_low = lowest_peak - lowest_height
-  just_now = F64(latest) - max(daily_shape.height_at(now), daily_shape.height_at(now - 1))
+  just_now = F64(usage.latest) - max(@height_at(now), @height_at(now - 1))
   floor = max(last_low, max(shape.median(floors), just_now))
 
   // The floor can't be above what the disk holds, so a purge counts at once.
-  min(floor, F64(latest) + daily_shape.early_rise())
+  piled_up = @cycle.height_at(now) - F64(deepest_dip(usage, local_zone))
+  min(floor, F64(usage.latest) - piled_up + @shape.early_rise())
 }
 
-// The steady part of the usage, without the daily cycle.
+// Returns how far below the hour's peak the disk has been, at this hour of earlier weeks. A sample
+// that's as low as that, as just after the weekly purge, says nothing new about the floor.
+fn deepest_dip(usage: Usage, local_zone: Zone) -> Int {
+  now = hours.containing(usage.latest_at)
+  var deepest = 0
+  for weeks_ago in 1..=4 {
+    then = now - weeks_ago * hours.per_week
+    clock_change = hours.to_local(now, local_zone) - hours.to_local(then, local_zone) - (now - then)
+    peak = usage.peaks.get(then + clock_change) else continue
+    deepest = max(deepest, peak - usage.lows[then + clock_change])
+  }
+
+  deepest
+}
+
+// How far above its floor the disk is expected to be.
+fn Forecast.height_at(self, hour: LocalHour) -> F64 {
+  min(@shape.height_at(hour) + @cycle.height_at(hour), @cycle.ceiling(@shape.swell_at(hour)))
+}
+
+// The steady part of the usage, without the daily and weekly cycles.
 pub fn Forecast.floor_at(self, hour: Hour) -> F64 {
   @floor + F64(@growth) * hours.in_days(hour - @origin)
 }
 
 // A disk that's shrinking stops at empty, and no disk can hold the largest Int.
 fn Forecast.expected_at(self, hour: Hour, local_zone: Zone) -> Int {
-  height = @shape.height_at(hours.to_local(hour, local_zone))
+  height = @height_at(hours.to_local(hour, local_zone))
   (max(@floor_at(hour), 0.0) + height).round().to_int_clamped(0, Int.max_value())
 }
 

@@ -7,21 +7,29 @@ import ./sample { ByteCount, Capacity, Sample }
 pub type Usage {
   // The highest usage in each hour, since it's the peaks that have to fit.
   pub readonly peaks: Map<Hour, ByteCount>,
+  // The lowest in each hour, which shows how far below its peak a single sample can be.
+  pub readonly lows: Map<Hour, ByteCount>,
   pub readonly latest: ByteCount,
   pub readonly latest_at: Moment,
 }
 
 pub fn Usage.new(at: Moment, used: ByteCount) -> Usage {
-  Usage { peaks: Map.of_pairs([(hours.containing(at), used)]), latest: used, latest_at: at }
+  first = Map.of_pairs([(hours.containing(at), used)])
+  Usage { peaks: first, lows: first, latest: used, latest_at: at }
 }
 
 pub fn Usage.add(edit self, at: Moment, used: ByteCount) {
   edit peak = @peaks.get_or_insert(hours.containing(at), used)
   peak = max(peak, used)
+  edit low = @lows.get_or_insert(hours.containing(at), used)
+  low = min(low, used)
   if at >= @latest_at { (@latest, @latest_at) = (used, at) }
 }
 
-fn Usage.forget_before(edit self, oldest: Hour) { @peaks.retain((hour, _) => hour >= oldest) }
+fn Usage.forget_before(edit self, oldest: Hour) {
+  @peaks.retain((hour, _) => hour >= oldest)
+  @lows.retain((hour, _) => hour >= oldest)
+}
 
 pub type History {
   pub readonly usage: Usage,

@@ -24,6 +24,8 @@ pub fn day(hour: LocalHour) -> Int { hour.floor_div(per_day) }
 
 pub fn of_day(hour: LocalHour) -> Int { hour.floor_mod(per_day) }
 
+pub fn of_week(hour: LocalHour) -> Int { hour.floor_mod(per_week) }
+
 pub fn in_days(count: Int) -> F64 { F64(count) / F64(per_day) }
 
 // The time between the peak of the hour `from` and the peak of the hour `to`.

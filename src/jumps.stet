@@ -1,8 +1,8 @@
 // Tells one-time jumps from the ordinary changes in a disk's usage from day to day.
 import ./sample { max_bytes }
 
-// Bytes in a day.
-pub type Change = Int where -max_bytes <= it <= max_bytes
+// Bytes in a day. Taking out a weekly cycle can move each of two peaks by up to a whole disk.
+pub type Change = Int where -3 * max_bytes <= it <= 3 * max_bytes
 
 // It takes three changes to outvote one.
 pub const min_changes = 3
@@ -71,7 +71,8 @@ pub fn steady_rate(changes: [Change]) -> Change {
     total += change.clamp(low, high)
   }
 
-  Change(total / changes.size)
+  // Rounding down could miss a peak that fills the disk exactly.
+  Change((total + changes.size - 1).floor_div(changes.size))
 }
 
 // Returns the highest change that's left when the largest rises are set aside as jumps.

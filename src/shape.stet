@@ -1,7 +1,6 @@
 // Learns how far a disk rises above its lowest point at each hour of the day.
 import ./hours { LocalHour }
 import ./jumps { Change }
-import ./sample { ByteCount }
 import ./timeline { Timeline }
 
 // In fewer whole days than this, one odd day can't be told from the usual ones.
@@ -61,7 +60,7 @@ fn swell_growth(days: Map<Int, Heights>) -> F64 {
 }
 
 // Takes the growth out of one day. Returns none unless all of its hours are known.
-fn heights_of(peaks: [ByteCount?], growth: Change) -> Heights? {
+fn heights_of(peaks: [Int?], growth: Change) -> Heights? {
   var heights: Heights = [0.0; hours.per_day]
   for hour, edit height in heights {
     height = F64(try try peaks.get(hour)) - F64(growth) * hours.in_days(hour)
@@ -87,6 +86,11 @@ pub fn Shape.height_at(self, hour: LocalHour) -> F64 {
   height = @heights[hours.of_day(hour)]
   if @swell_growth == 0.0 or height == 0.0 { return height }
   height + height / @swell() * @swell_growth * F64(hours.day(hour) - @middle_day)
+}
+
+// How far the disk rises on the day that has this hour.
+pub fn Shape.swell_at(self, hour: LocalHour) -> F64 {
+  @swell() + @swell_growth * F64(hours.day(hour) - @middle_day)
 }
 
 // How far the disk rises in a usual day.

@@ -12,7 +12,7 @@ pub type Timeline {
   // This is a local midnight.
   pub readonly start: LocalHour,
   // The peak of each hour from `start`, as far as the latest sample. Where it's none, it's unknown.
-  pub readonly peaks: List<ByteCount?>,
+  pub readonly peaks: List<Int?>,
   // The cleanups that the user has marked, as local hours.
   unusual: List<Span> = [],
 }
@@ -36,6 +36,20 @@ pub fn Timeline.is_unusual(self, from: Int, to: Int) -> Bool {
   @unusual.any(span => span.overlaps(Span { from: @start + from, to: @start + to }))
 }
 
+// How far usage rose between two indexes. It's none if either is unknown, or if an unusual cleanup
+// came between them.
+pub fn Timeline.rise(self, from: Int, to: Int) -> F64? {
+  if @is_unusual(from, to) { return none }
+  F64((try try @peaks.get(to)) - (try try @peaks.get(from)))
+}
+
+// Takes the amount for each hour off its peak, which may then be below zero.
+pub fn Timeline.lowered(self, amount: fn(LocalHour) -> Int) -> Timeline {
+  peaks =
+    List.filled_by(@peaks.size, index => @peaks[index].map(peak => peak - amount(@start + index)))
+  Timeline { start: @start, peaks, unusual: @unusual }
+}
+
 // An hour that the clock repeats comes twice, and keeps the second peak, which is the higher.
 fn Timeline.push(edit self, index: Int, peak: ByteCount) {
   @peaks.truncate(index)
@@ -44,7 +58,7 @@ fn Timeline.push(edit self, index: Int, peak: ByteCount) {
   for step in 1..gap {
     @peaks.push(
       if before is some(from) and gap <= max_gap_hours {
-        some(ByteCount(from + (peak - from) * step / gap))
+        some(from + (peak - from) * step / gap)
       } else {
         none
       }

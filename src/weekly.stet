@@ -1,0 +1,111 @@
+// Learns how a disk's weekdays differ from one another, as they do if it's purged on Mondays or is
+// idle at weekends. With that cycle taken out, all of its days are alike.
+import ./hours { LocalHour }
+import ./sample { max_bytes }
+import ./shape
+import ./timeline { Timeline }
+
+// What comes on the same weekday this many times is a habit, and not a one-time jump.
+const min_repeats = 3
+
+// How far usage has risen since a day began, at each of its hours and at the next day's start.
+type Rises = [F64; hours.per_day + 1]
+
+pub type Cycle {
+  // How many bytes more than on an ordinary day the disk holds, at each hour of the week. They have
+  // no growth in them, and they're all zero for a disk that has no weekly habits.
+  heights: List<F64> = List.filled(hours.per_week, 0.0),
+  // How far the disk has risen above its floor in an ordinary day, and in a usual week.
+  daily_swell: F64 = 0.0,
+  weekly_swell: F64 = 0.0,
+}
+
+pub fn Cycle.height_at(self, hour: LocalHour) -> F64 { @heights[hours.of_week(hour)] }
+
+// Returns the most that a week rises above the floor, now that a day swells by `daily_swell`. A
+// cleanup that has been late on Fridays, and lately on most days, is in both this cycle and the
+// daily shape, and this keeps it from counting twice.
+pub fn Cycle.ceiling(self, daily_swell: F64) -> F64 {
+  @weekly_swell + max(daily_swell - @daily_swell, 0.0)
+}
+
+// Returns what the disk would have held without this cycle.
+pub fn Cycle.remove_from(self, timeline: Timeline) -> Timeline {
+  timeline.lowered(hour => @height_at(hour).round().to_int_clamped(-max_bytes, max_bytes))
+}
+
+pub fn learn(timeline: Timeline) -> Cycle {
+  first = steadiest_hour(timeline)
+  var weekdays = List.filled(7, List<Rises>())
+  for start in first..timeline.peaks.size by hours.per_day {
+    weekdays[start / hours.per_day % 7].push(rises_from(timeline, start) else continue)
+  }
+
+  days = weekdays.flat_map(seen => seen)
+  if days.is_empty() { return Cycle {} }
+
+  var ordinary: Rises = [0.0; hours.per_day + 1]
+  for hour, edit rise in ordinary { rise = shape.median(days.map(day => day[hour])) }
+
+  // Each day begins where the one before it ended.
+  var surpluses = List<F64>(), carried = 0.0
+  for seen in weekdays {
+    for hour in 0..hours.per_day { surpluses.push(carried + habit(seen, ordinary, hour)) }
+    carried += habit(seen, ordinary, hours.per_day)
+  }
+
+  // What's still carried at the end of the week is growth.
+  for hour, edit surplus in surpluses { surplus -= carried * F64(hour) / F64(hours.per_week) }
+
+  // Heights are set so that the week's lowest point is on the disk's floor.
+  swells = List.filled_by(
+    hours.per_day,
+    hour => ordinary[hour] - ordinary[hours.per_day] * hours.in_days(hour),
+  )
+  usual_week = List.filled_by(hours.per_week, hour => swells[hours.of_day(hour)] + surpluses[hour])
+  base = lowest(usual_week) - lowest(swells)
+  Cycle {
+    heights: List.filled_by(hours.per_week, hour => {
+      surpluses[hours.of_week(hour - timeline.start - first)] - base
+    }),
+    daily_swell: highest(swells) - lowest(swells),
+    weekly_swell: highest(usual_week) - lowest(usual_week),
+  }
+}
+
+// Days are cut at the hour whose daily changes differ least from week to week, so that a cleanup
+// or a purge that comes a little late doesn't slip into the next one.
+fn steadiest_hour(timeline: Timeline) -> Int {
+  wobbles = List.filled_by(hours.per_day, hour => {
+    var total = 0.0, count = 0
+    for start in hour + hours.per_week..timeline.peaks.size by hours.per_day {
+      change = timeline.rise(start, start + hours.per_day) else continue
+      earlier = start - hours.per_week
+      total += (change - (timeline.rise(earlier, earlier + hours.per_day) else continue)).abs()
+      count += 1
+    }
+
+    if count == 0 { F64.infinity() } else { total / F64(count) }
+  })
+
+  wobbles.find_min_by(wobble => wobble) else panic("a day has hours")
+}
+
+// Returns none unless all of the day's hours are known, and it has no unusual cleanup.
+fn rises_from(timeline: Timeline, start: Int) -> Rises? {
+  var rises: Rises = [0.0; hours.per_day + 1]
+  for hour, edit rise in rises { rise = try timeline.rise(start, start + hour) }
+  rises
+}
+
+// Returns how much more, or less, than an ordinary day a weekday has risen by this hour, in at
+// least `min_repeats` of the weeks in which it was `seen`.
+fn habit(seen: [Rises], ordinary: Rises, hour: Int) -> F64 {
+  if seen.size < min_repeats { return 0.0 }
+  surpluses = seen.map(day => day[hour] - ordinary[hour]).sorted_by(surplus => surplus)
+  max(surpluses[seen.size - min_repeats], 0.0) + min(surpluses[min_repeats - 1], 0.0)
+}
+
+fn lowest(values: [F64]) -> F64 { values.min_by(value => value) else panic("a week has hours") }
+
+fn highest(values: [F64]) -> F64 { values.max_by(value => value) else panic("a week has hours") }
