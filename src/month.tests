@@ -13,14 +13,15 @@ fn january(date: Int, hour: Int, minute: Int = 0) -> Int { (24 + date) * day + h
 
 const wednesday = january(13, 10)
 
-// Looks at a disk that has a sample every five minutes, for as long as they're remembered.
+// Looks at a disk that has a sample every five minutes, in each of its last `hour_count` hours.
 fn look(
   now: Int,
   used: fn(Int) -> Int,
   capacity: Int = 1000 * gib,
   unusual: [Span] = [],
+  hour_count: Int = 29 * 24,
 ) -> Outlook {
-  first = (now / 60 - 29 * 24 + 1) * 60
+  first = (now / 60 - hour_count + 1) * 60
   var history =
     History.new(Sample { ..sample_at(0, used(first), capacity), at: at(0) + 1m * first })
   for minute in first..=now by 5 {
@@ -219,4 +220,21 @@ test "a jump isn't growth on such a disk either, and its space counts" (
   if jump.began_ago >= jump.length + day and fills_at is some(minute) {
     expect is_warned_in_time(disk, minute)
   }
+}
+
+type SpareHours = Int where 0 <= it < 24
+
+test "four weeks of samples are enough to tell a jump from a habit" (
+  routine: Routine,
+  jump: Jump,
+  hour: HourOfWeek,
+  spare: SpareHours,
+) {
+  now = wednesday + hour * 60 + 55
+  disk = look(
+    now,
+    minute => routine.used(minute) + jump.by(minute, now),
+    hour_count: 28 * 24 + 1 + spare,
+  )
+  expect grows_by_week(disk, routine.gain)
 }
