@@ -238,3 +238,17 @@ test "four weeks of samples are enough to tell a jump from a habit" (
   )
   expect grows_by_week(disk, routine.gain)
 }
+
+test "an hour that isn't over isn't learned from" {
+  flow = Flow { from: 5024, length: 8590, size: 256 }
+  routine = Routine {
+    flows: [flow],
+    swells: [true, false, false, false, false, false, false],
+    purged_at: 0,
+    gain: 0,
+  }
+
+  jump = Jump { began_ago: 30_241, length: 1, size: -2 }
+  expect growth_of(look(wednesday, minute => routine.used(minute) + jump.by(minute, wednesday)))
+    == 0.0
+}

@@ -8,6 +8,8 @@ import ./timeline { Timeline }
 // What comes on the same weekday this many times is a habit, and not a one-time jump.
 const min_repeats = 3
 
+const four_weeks = 4 * hours.per_week
+
 // How far usage has risen since a day began, at each of its hours and at the next day's start.
 type Rises = [F64; hours.per_day + 1]
 
@@ -94,8 +96,22 @@ fn steadiest_hour(timeline: Timeline) -> Int {
 // Returns none unless all of the day's hours are known, and it has no unusual cleanup.
 fn rises_from(timeline: Timeline, start: Int) -> Rises? {
   var rises: Rises = [0.0; hours.per_day + 1]
-  for hour, edit rise in rises { rise = try timeline.rise(start, start + hour) }
+  for hour, edit rise in rises { rise = try wrapped_rise(timeline, start, start + hour) }
   rises
+}
+
+// Four weeks of samples begin and end partway through the same weekday. This finishes the last of
+// those days with the first, so that the weekday is seen four times like the others. The latest
+// hour may not have reached its peak yet, so it's used only if no earlier one will do.
+fn wrapped_rise(timeline: Timeline, from: Int, to: Int) -> F64? {
+  latest = timeline.peaks.size - 1
+  if to < latest { return timeline.rise(from, to) }
+
+  first = try timeline.peaks.find_where(peak => peak is not none)
+  seam = min(first + four_weeks, latest)
+  if from >= first + four_weeks or seam < first + four_weeks - 1 { return none }
+  if to <= seam { return timeline.rise(from, to) }
+  (try timeline.rise(from, seam)) + (try timeline.rise(first, to - four_weeks))
 }
 
 // Returns how much more, or less, than an ordinary day a weekday has risen by this hour, in at
