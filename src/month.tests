@@ -252,3 +252,22 @@ test "an hour that isn't over isn't learned from" {
   expect growth_of(look(wednesday, minute => routine.used(minute) + jump.by(minute, wednesday)))
     == 0.0
 }
+
+test "a weekly disk that sped up a week ago grows by a seventh of its last week" (
+  now: MinuteOfWeek,
+) {
+  looked_at = wednesday + now / 5 * 5
+  sped_up_at = looked_at - week
+  purged = look(
+    looked_at,
+    minute => log_disk(minute, 40, 100) + max(minute - sped_up_at, 0) * 20 * gib / day,
+  )
+  expect grows_by_week(purged, 140)
+
+  office = look(looked_at, minute => {
+    (office_minutes(minute) + max(office_minutes(minute) - office_minutes(sped_up_at), 0)) * 10
+      * gib / 480
+  })
+
+  expect grows_by_week(office, 100)
+}
