@@ -32,7 +32,7 @@ pub fn fit(usage: Usage, local_zone: Zone, now: Hour, unusual: [Span] = []) -> F
   recorded = Timeline.new(usage, local_zone, unusual)
   cycle = weekly.learn(recorded)
   timeline = cycle.remove_from(recorded)
-  daily_growth = try growth.fit(timeline)
+  daily_growth = try growth.fit(recorded, cycle)
   daily_shape = try shape.learn(timeline, daily_growth)
 
   // A collector's clock may be a little ahead of ours.

@@ -1,19 +1,22 @@
 // Fits a disk's steady growth. Comparing each hour with the same hour of the day before cancels
 // the daily cycle, and turns a one-time jump into a few odd changes in a row.
-import ./hours
+import ./hours { LocalHour }
 import ./jumps { Change }
 import ./timeline { Timeline }
+import ./weekly { Cycle }
 
 // The growth is read from this many hours of the day.
 const quiet_hour_count = 6
 
+type Day { start: LocalHour, change: Change }
+
 // Returns the growth in bytes a day, or none if too few days can be compared. If the last week grew
 // faster than the whole history, it's the last week's.
-pub fn fit(timeline: Timeline) -> Change? {
+pub fn fit(recorded: Timeline, cycle: Cycle) -> Change? {
+  timeline = cycle.remove_from(recorded)
   quiet = quiet_hours(timeline)
-  overall = try fit_from(timeline, quiet, 0)
-  week_start = max(timeline.peaks.size - hours.per_week - hours.per_day, 0)
-  max(overall, fit_from(timeline, quiet, week_start) else overall)
+  overall = try middle_rate(quiet, hour => rate_of(days_from(timeline, hour)))
+  max(overall, middle_rate(quiet, hour => last_week_rate(timeline, cycle, hour)) else overall)
 }
 
 // Returns the hours of the day at which the disk is usually lowest. They show what the cleanups
@@ -32,27 +35,42 @@ fn quiet_hours(timeline: Timeline) -> List<Int> {
   usual.first_items(quiet_hour_count).map(((_, hour)) => hour)
 }
 
-fn fit_from(timeline: Timeline, quiet: [Int], start: Int) -> Change? {
-  var rates = List<Change>()
-  for hour in quiet {
-    changes = daily_changes(timeline, start + hours.of_day(hour - start))
-    if changes.size >= jumps.min_changes { rates.push(jumps.steady_rate(changes)) }
-  }
+// Returns the middle one of the rates at the `quiet` hours.
+fn middle_rate(quiet: [Int], rate_at: fn(Int) -> Change?) -> Change? {
+  rates = quiet.filter_map(rate_at).sorted()
+  try rates.get(rates.size / 2)
+}
 
-  rates.sorted().get(rates.size / 2)
+fn rate_of(days: [Day]) -> Change? {
+  if days.size < jumps.min_changes { return none }
+  jumps.steady_rate(days.map(day => day.change))
+}
+
+fn last_week_rate(timeline: Timeline, cycle: Cycle, hour: Int) -> Change? {
+  start = max(timeline.peaks.size - hours.per_week - hours.per_day, 0)
+  week = days_from(timeline, start + hours.of_day(hour - start))
+  rate = try rate_of(week)
+
+  // A disk that has sped up may still rest at weekends. Those days aren't jumps, so they count as
+  // they were, as far down as the usual change.
+  changes = days_from(timeline, hour).map(day => day.change).sorted()
+  usual = min(changes[changes.size / 2], rate)
+  rested = week.filter(day => cycle.is_rest_day(day.start))
+  Change(rate - rested.sum(day => i128(rate - day.change.clamp(usual, rate))) / week.size)
 }
 
 // Returns the changes from day to day at one hour, beginning at the index `first`.
-fn daily_changes(timeline: Timeline, first: Int) -> List<Change> {
-  var changes = List<Change>(), previous: (Int, Int)? = none
+fn days_from(timeline: Timeline, first: Int) -> List<Day> {
+  var days = List<Day>(), previous: (Int, Int)? = none
   for index in first..timeline.peaks.size by hours.per_day {
     peak = timeline.peaks[index] else continue
     if previous is some((earlier, earlier_peak)) and not timeline.is_unusual(earlier, index) {
-      changes.push((peak - earlier_peak) / ((index - earlier) / hours.per_day))
+      change = (peak - earlier_peak) / ((index - earlier) / hours.per_day)
+      days.push(Day { start: timeline.start + earlier, change })
     }
 
     previous = (index, peak)
   }
 
-  changes
+  days
 }

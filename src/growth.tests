@@ -1,9 +1,8 @@
 import ./disks { gib, history_of, step, swell, usual, utc }
-import ./weekly
 
 fn growth_of(days: Int, used: fn(Int) -> Int) -> Change? {
   recorded = Timeline.new(history_of(days * 24, used).usage, utc())
-  fit(weekly.learn(recorded).remove_from(recorded))
+  fit(recorded, weekly.learn(recorded))
 }
 
 test "the daily cycle isn't growth" {

@@ -20,9 +20,22 @@ pub type Cycle {
   // How far the disk has risen above its floor in an ordinary day, and in a usual week.
   daily_swell: F64 = 0.0,
   weekly_swell: F64 = 0.0,
+  // How many bytes it gains in an ordinary day.
+  daily_gain: F64 = 0.0,
 }
 
 pub fn Cycle.height_at(self, hour: LocalHour) -> F64 { @heights[hours.of_week(hour)] }
+
+// Whether the disk usually changes by much less than an ordinary day's gain, in the day from
+// `start`.
+pub fn Cycle.is_rest_day(self, start: LocalHour) -> Bool {
+  rises = List.filled_by(7, day => {
+    from = start + day * hours.per_day
+    @height_at(from + hours.per_day) - @height_at(from)
+  })
+
+  (@daily_gain + rises[0] - shape.median(rises)).abs() < 0.75 * @daily_gain
+}
 
 // Returns the most that a week rises above the floor, now that a day swells by `daily_swell`. A
 // cleanup that has been late on Fridays, and lately on most days, is in both this cycle and the
@@ -72,6 +85,7 @@ pub fn learn(timeline: Timeline) -> Cycle {
     }),
     daily_swell: highest(swells) - lowest(swells),
     weekly_swell: highest(usual_week) - lowest(usual_week),
+    daily_gain: ordinary[hours.per_day],
   }
 }
 
