@@ -167,12 +167,16 @@ fn Flow.by(self, minute: Int) -> Int {
   since / week * @size * gib + ramp(since % week, -1, @length + 1, @size * gib)
 }
 
+fn highest_between(from: Int, to: Int, used: fn(Int) -> Int) -> Int {
+  var highest = 0
+  for minute in from..to by 5 { highest = max(highest, used(minute)) }
+  highest
+}
+
 // Gives the disk `room` GiB and a little more above the most that it holds up to `now`, and returns
 // what's said of it and when it really fills, if it does within 80 days.
 fn look_ahead(now: Int, room: Int, used: fn(Int) -> Int) -> (Outlook, Int?) {
-  var highest = 0
-  for minute in now - week..=now by 5 { highest = max(highest, used(minute)) }
-  capacity = highest + room * gib + gib / 97
+  capacity = highest_between(now - week, now + 1, used) + room * gib + gib / 97
   disk = look(now, used, capacity)
   for minute in now..now + 80 * day by 5 {
     if used(minute) >= capacity { return (disk, minute) }
@@ -270,4 +274,44 @@ test "a weekly disk that sped up a week ago grows by a seventh of its last week"
   })
 
   expect grows_by_week(office, 100)
+}
+
+type DailyGib = Int where 10 <= it <= 70
+
+// A log disk that gains its own amount in each week, and is always purged back to 500 GiB.
+data Logs { gains: [DailyGib; 6], purged_at: MinuteOfWeek, swells: Bool }
+
+fn Logs.used(self, minute: Int) -> Int {
+  since = minute - @purged_at
+  500 * gib
+    + since % week * @gains[since / week % 6] * gib / day
+    + if @swells { swell(minute / 60) } else { 0 }
+}
+
+test "a busy week isn't growth, if the purge takes it all" {
+  logs = Logs { gains: [40, 30, 45, 35, 60, 40], purged_at: 180, swells: false }
+  disk = look(january(each(9..=12), 14), minute => logs.used(minute))
+  expect growth_of(disk).abs() <= 0.5 and disk.verdict is :fits(_)
+}
+
+test "a disk that's always purged to the same level isn't growing, and fits if its weeks do" (
+  logs: Logs,
+  now: MinuteOfWeek,
+) {
+  looked_at = wednesday + now / 5 * 5
+  highest = highest_between(looked_at - 4 * week, looked_at + week, minute => logs.used(minute))
+  disk = look(looked_at, minute => logs.used(minute), highest + highest / 100)
+  expect growth_of(disk).abs() <= 0.5 and disk.verdict is :fits(_)
+}
+
+type MinuteFromFifthDay = Int where 4 * day + 180 <= it < week - 180
+
+test "a disk that's filling too fast to reach its purge is warned of, after four days" (
+  logs: Logs,
+  since_purge: MinuteFromFifthDay,
+) {
+  purged_at = logs.purged_at + 5 * week
+  now = (purged_at + since_purge) / 5 * 5
+  peak = highest_between(now, purged_at + week, minute => logs.used(minute))
+  expect look(now, minute => logs.used(minute), peak - 3 * gib).verdict is :full | :overflows(_)
 }
