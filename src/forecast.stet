@@ -4,6 +4,7 @@ import ./growth
 import ./history { Usage }
 import ./hours { Hour, LocalHour, Span }
 import ./jumps { Change }
+import ./purges
 import ./shape { Shape }
 import ./timeline { Timeline }
 import ./weekly { Cycle }
@@ -30,10 +31,20 @@ pub type Forecast {
 // space that it freed stays free.
 pub fn fit(usage: Usage, local_zone: Zone, now: Hour, unusual: [Span] = []) -> Forecast? {
   recorded = Timeline.new(usage, local_zone, unusual)
-  cycle = weekly.learn(recorded)
+  var cycle = weekly.learn(recorded), daily_growth = try growth.fit(recorded, cycle)
+
+  // A disk grows by what its weekly purges leave behind. If it's filling faster than that, the rest
+  // piles up until the next purge, and has to fit.
+  latest_purge = purges.latest(recorded)
+  if latest_purge is some(purge) {
+    pace =
+      max(F64(daily_growth), sustained_gain(cycle.remove_from(recorded)) else F64(daily_growth))
+    daily_growth = daily_growth.clamp(purge.least_gain.ceil_div(7), purge.most_gain.ceil_div(7))
+    cycle.pile_up(max(pace - F64(daily_growth), 0.0), purge.hour)
+  }
+
   timeline = cycle.remove_from(recorded)
-  daily_growth = try growth.fit(recorded, cycle)
-  daily_shape = try shape.learn(timeline, daily_growth)
+  daily_shape = try shape.learn(timeline, daily_growth, piles_up: latest_purge is not none)
 
   // A collector's clock may be a little ahead of ours.
   origin = hours.containing(usage.latest_at)
@@ -47,7 +58,7 @@ pub fn fit(usage: Usage, local_zone: Zone, now: Hour, unusual: [Span] = []) -> F
     peaks: [],
   }
 
-  forecast.floor = forecast.present_floor(timeline, usage, local_zone)
+  forecast.floor = forecast.present_floor(timeline, usage.latest)
   forecast.peaks = List.filled_by(horizon_days * hours.per_day, ahead => {
     forecast.expected_at(forecast.start + ahead, local_zone)
   })
@@ -59,7 +70,7 @@ pub fn fit(usage: Usage, local_zone: Zone, now: Hour, unusual: [Span] = []) -> F
 // The floor comes from the latest day and not from the trend's line, which is how a jump that
 // wasn't growth still takes up its space. Usage above the usual shape may be a jump or a busy day,
 // and it's taken to stay until a cleanup shows otherwise. A quiet day lowers nothing.
-fn Forecast.present_floor(self, timeline: Timeline, usage: Usage, local_zone: Zone) -> F64 {
+fn Forecast.present_floor(self, timeline: Timeline, latest: Int) -> F64 {
   now: LocalHour = timeline.start + timeline.peaks.size - 1
   var lowest_peak = F64.infinity(), lowest_height = F64.infinity(), floors = List<F64>()
   for age, known in timeline.peaks.last_items(hours.per_day).reversed() {
@@ -71,27 +82,35 @@ fn Forecast.present_floor(self, timeline: Timeline, usage: Usage, local_zone: Zo
 
   // If the samples missed the quiet hours, the lowest of them still has some swell in it.
   last_low = lowest_peak - lowest_height
-  just_now = F64(usage.latest) - max(@height_at(now), @height_at(now - 1))
+  just_now = F64(latest) - max(@height_at(now), @height_at(now - 1))
   floor = max(last_low, max(shape.median(floors), just_now))
 
   // The floor can't be above what the disk holds, so a purge counts at once.
-  piled_up = @cycle.height_at(now) - F64(deepest_dip(usage, local_zone))
-  min(floor, F64(usage.latest) - piled_up + @shape.early_rise())
+  piled_up = @cycle.height_at(now) - F64(deepest_dip(timeline))
+  min(floor, F64(latest) - piled_up + @shape.early_rise())
 }
 
 // Returns how far below the hour's peak the disk has been, at this hour of earlier weeks. A sample
 // that's as low as that, as just after the weekly purge, says nothing new about the floor.
-fn deepest_dip(usage: Usage, local_zone: Zone) -> Int {
-  now = hours.containing(usage.latest_at)
+fn deepest_dip(timeline: Timeline) -> Int {
   var deepest = 0
-  for weeks_ago in 1..=4 {
-    then = now - weeks_ago * hours.per_week
-    clock_change = hours.to_local(now, local_zone) - hours.to_local(then, local_zone) - (now - then)
-    peak = usage.peaks.get(then + clock_change) else continue
-    deepest = max(deepest, peak - usage.lows[then + clock_change])
+  for index in (timeline.dips.size - 1) % hours.per_week..timeline.dips.size - 1 by hours.per_week {
+    deepest = max(deepest, timeline.dips[index])
   }
 
   deepest
+}
+
+// How many bytes the disk has gained on each of the last four days, at least. One jump can't reach
+// into all of those.
+fn sustained_gain(timeline: Timeline) -> F64? {
+  var least = F64.infinity()
+  for days_ago in 0..4 {
+    end = timeline.peaks.size - 2 - days_ago * hours.per_day
+    least = min(least, try timeline.rise(end - hours.per_day, end))
+  }
+
+  least
 }
 
 // How far above its floor the disk is expected to be.

@@ -266,7 +266,9 @@ test "a weekly disk that sped up a week ago grows by a seventh of its last week"
     looked_at,
     minute => log_disk(minute, 40, 100) + max(minute - sped_up_at, 0) * 20 * gib / day,
   )
-  expect grows_by_week(purged, 140)
+
+  // If it sped up just as it was last purged, it has so far ended every week where it began.
+  expect grows_by_week(purged, if week - 30 <= (sped_up_at - 180) % week { 0 } else { 140 })
 
   office = look(looked_at, minute => {
     (office_minutes(minute) + max(office_minutes(minute) - office_minutes(sped_up_at), 0)) * 10
@@ -304,14 +306,25 @@ test "a disk that's always purged to the same level isn't growing, and fits if i
   expect growth_of(disk).abs() <= 0.5 and disk.verdict is :fits(_)
 }
 
-type MinuteFromFifthDay = Int where 4 * day + 180 <= it < week - 180
+type MinuteFromSixthDay = Int where 5 * day + 180 <= it < week - 180
 
-test "a disk that's filling too fast to reach its purge is warned of, after four days" (
+test "a disk that's filling too fast to reach its purge is warned of, after five days" (
   logs: Logs,
-  since_purge: MinuteFromFifthDay,
+  since_purge: MinuteFromSixthDay,
 ) {
   purged_at = logs.purged_at + 5 * week
   now = (purged_at + since_purge) / 5 * 5
   peak = highest_between(now, purged_at + week, minute => logs.used(minute))
-  expect look(now, minute => logs.used(minute), peak - 3 * gib).verdict is :full | :overflows(_)
+  disk = look(now, minute => logs.used(minute), peak - 3 * gib)
+  expect disk.verdict == :full or overflows_between(disk, now - 60, purged_at + week)
+}
+
+test "the minutes between a purge and the next sample aren't growth" {
+  logs = Logs { gains: [10, 10, 22, 16, 10, 29], purged_at: 1, swells: false }
+  expect growth_of(look(wednesday, minute => logs.used(minute))) == 0.0
+}
+
+test "a purge that's due in a minute hasn't been missed" {
+  logs = Logs { gains: [10, 10, 10, 10, 11, 10], purged_at: wednesday % week + 1, swells: false }
+  expect growth_of(look(wednesday, minute => logs.used(minute))) == 0.0
 }

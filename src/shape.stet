@@ -25,12 +25,16 @@ pub type Shape {
   pub readonly days_learned: Size,
 }
 
-// Returns none if the timeline has too few whole days without an unusual cleanup.
-pub fn learn(timeline: Timeline, growth: Change) -> Shape? {
+// Returns none if the timeline has too few whole days without an unusual cleanup. A disk that
+// `piles_up` between purges fills at a pace of its own in each week, so each day's own gain is
+// taken out of that day in place of the growth.
+pub fn learn(timeline: Timeline, growth: Change, piles_up: Bool = false) -> Shape? {
   var days = Map<Int, Heights>()
   for index, peaks in timeline.peaks.chunks(hours.per_day) {
-    if timeline.is_unusual(index * hours.per_day, (index + 1) * hours.per_day - 1) { continue }
-    days[hours.day(timeline.start) + index] = heights_of(peaks, growth) else continue
+    (start, end) = (index * hours.per_day, (index + 1) * hours.per_day)
+    if timeline.is_unusual(start, end - 1) { continue }
+    gain = if piles_up and timeline.rise(start, end) is some(own) { own } else { F64(growth) }
+    days[hours.day(timeline.start) + index] = heights_of(peaks, gain) else continue
   }
 
   if days.size < min_days { return none }
@@ -59,11 +63,11 @@ fn swell_growth(days: Map<Int, Heights>) -> F64 {
   max(changes.sorted_by(change => change)[changes.size / 4] / 7.0, 0.0)
 }
 
-// Takes the growth out of one day. Returns none unless all of its hours are known.
-fn heights_of(peaks: [Int?], growth: Change) -> Heights? {
+// Takes the `gain` out of one day. Returns none unless all of its hours are known.
+fn heights_of(peaks: [Int?], gain: F64) -> Heights? {
   var heights: Heights = [0.0; hours.per_day]
   for hour, edit height in heights {
-    height = F64(try try peaks.get(hour)) - F64(growth) * hours.in_days(hour)
+    height = F64(try try peaks.get(hour)) - gain * hours.in_days(hour)
   }
 
   lowest = heights.min_by(height => height) else panic("a day has hours")

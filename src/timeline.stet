@@ -13,15 +13,19 @@ pub type Timeline {
   pub readonly start: LocalHour,
   // The peak of each hour from `start`, as far as the latest sample. Where it's none, it's unknown.
   pub readonly peaks: List<Int?>,
+  // How far below its peak each hour's lowest sample was.
+  pub readonly dips: List<Int> = [],
   // The cleanups that the user has marked, as local hours.
   unusual: List<Span> = [],
 }
 
 pub fn Timeline.new(usage: Usage, local_zone: Zone, unusual: [Span] = []) -> Timeline {
-  measured = usage.peaks.map((hour, peak) => (hours.to_local(hour, local_zone), peak)).sorted()
-  (first, _) = measured.first() else return Timeline { start: 0, peaks: [] }
+  measured = usage.peaks
+    .map((hour, peak) => (hours.to_local(hour, local_zone), peak, peak - usage.lows[hour]))
+    .sorted()
+  (first, _, _) = measured.first() else return Timeline { start: 0, peaks: [] }
   var timeline = Timeline { start: first - hours.of_day(first), peaks: [] }
-  for (hour, peak) in measured { timeline.push(hour - timeline.start, peak) }
+  for (hour, peak, dip) in measured { timeline.push(hour - timeline.start, peak, dip) }
   timeline.unusual = unusual.map(span => {
     // If the clock went back during the cleanup, it still has to take some time.
     from = hours.to_local(span.from, local_zone)
@@ -36,6 +40,9 @@ pub fn Timeline.is_unusual(self, from: Int, to: Int) -> Bool {
   @unusual.any(span => span.overlaps(Span { from: @start + from, to: @start + to }))
 }
 
+// The lowest usage in the hour at this index, if it's known.
+pub fn Timeline.low(self, index: Int) -> Int? { (try try @peaks.get(index)) - @dips[index] }
+
 // How far usage rose between two indexes. It's none if either is unknown, or if an unusual cleanup
 // came between them.
 pub fn Timeline.rise(self, from: Int, to: Int) -> F64? {
@@ -47,11 +54,11 @@ pub fn Timeline.rise(self, from: Int, to: Int) -> F64? {
 pub fn Timeline.lowered(self, amount: fn(LocalHour) -> Int) -> Timeline {
   peaks =
     List.filled_by(@peaks.size, index => @peaks[index].map(peak => peak - amount(@start + index)))
-  Timeline { start: @start, peaks, unusual: @unusual }
+  Timeline { start: @start, peaks, dips: @dips, unusual: @unusual }
 }
 
 // An hour that the clock repeats comes twice, and keeps the second peak, which is the higher.
-fn Timeline.push(edit self, index: Int, peak: ByteCount) {
+fn Timeline.push(edit self, index: Int, peak: ByteCount, dip: Int) {
   @peaks.truncate(index)
   gap = index - @peaks.size + 1
   before = @peaks.last() else none
@@ -66,4 +73,6 @@ fn Timeline.push(edit self, index: Int, peak: ByteCount) {
   }
 
   @peaks.push(peak)
+  @dips.grow_to(index + 1, 0)
+  @dips[index] = dip
 }

@@ -6,7 +6,7 @@ import ./shape
 import ./timeline { Timeline }
 
 // What comes on the same weekday this many times is a habit, and not a one-time jump.
-const min_repeats = 3
+pub const min_repeats = 3
 
 const four_weeks = 4 * hours.per_week
 
@@ -42,6 +42,15 @@ pub fn Cycle.is_rest_day(self, start: LocalHour) -> Bool {
 // daily shape, and this keeps it from counting twice.
 pub fn Cycle.ceiling(self, daily_swell: F64) -> F64 {
   @weekly_swell + max(daily_swell - @daily_swell, 0.0)
+}
+
+// Adds `excess` bytes a day, which pile up from the hour `purged_at` and are gone a week later.
+pub fn Cycle.pile_up(edit self, excess: F64, purged_at: LocalHour) {
+  for hour, edit height in @heights {
+    height += excess * hours.in_days(hours.of_week(hour - purged_at))
+  }
+
+  @weekly_swell += excess * 7.0
 }
 
 // Returns what the disk would have held without this cycle.

@@ -1,0 +1,82 @@
+// Finds a disk's weekly purge. What the purges leave behind is how the disk really grows, however
+// much piled up in between.
+import ./hours { LocalHour }
+import ./timeline { Timeline }
+import ./weekly
+
+// A purge may take this many hours to finish.
+const max_purge_hours = 6
+
+pub data Purge {
+  // The first hour whose peak came after the latest purge.
+  hour: LocalHour,
+  // The least and the most that the disk has gained from one purge to the next, in bytes.
+  least_gain: Int,
+  most_gain: Int,
+}
+
+// Returns none unless the disk was purged in each of the last three weeks, and the purges are
+// keeping up with it.
+pub fn latest(timeline: Timeline) -> Purge? {
+  peaks = timeline.peaks.last_items(hours.per_week).filter_map(peak => peak)
+  lowest = try peaks.min()
+  range = (try peaks.max()) - lowest
+
+  // If the purge is due later in this hour, the latest one was a whole week ago.
+  now = timeline.peaks.size - 1
+  end = if is_purged(timeline, now, range) { now + 1 } else { now }
+  var found = List<Purge>()
+  for began in end - hours.per_week..end {
+    if not is_purged(timeline, began, range) or is_purged(timeline, began - 1, range) { continue }
+    is_over = timeline.rise(began - hours.per_day, began) is some(rise) and is_fall(rise, range)
+    hour = timeline.start + if is_over { began } else { began + 1 }
+    for index in began..began + max_purge_hours {
+      gains = weekly_gains(timeline, index)
+      if is_purged(timeline, index, range) and keeps_up(gains, lowest, range) {
+        ordered = gains.sorted()
+        found.push(Purge { hour, least_gain: ordered[0], most_gain: ordered[gains.size - 1] })
+      }
+    }
+  }
+
+  try found.min_by(purge => purge.most_gain - purge.least_gain)
+}
+
+// Whether the disk was lower at this hour than a day before, in each of the last three weeks.
+fn is_purged(timeline: Timeline, index: Int, range: Int) -> Bool {
+  for week in 0..weekly.min_repeats {
+    (before, after) = (index - week * hours.per_week - hours.per_day, index - week * hours.per_week)
+    if timeline.is_unusual(before, after + 1) { return false }
+    rise = (timeline.low(after) else return false) - (timeline.low(before) else return false)
+    if not is_fall(F64(rise), range) { return false }
+  }
+
+  true
+}
+
+// A fall is only noise unless it's over a tenth of the week's range.
+fn is_fall(rise: F64, range: Int) -> Bool { -rise > F64(range) / 10.0 }
+
+// Whether the latest purge left no more behind than an earlier one did. No sample comes at the very
+// moment of a purge, so a thousandth of the disk's usage or range is allowed for. If the earlier
+// gains vary, so is up to an hour's filling.
+fn keeps_up(gains: [Int], used: Int, range: Int) -> Bool {
+  if gains.size < 2 { return false }
+  earlier = gains[1..].sorted()
+  (least, most) = (F64(earlier[0]), F64(earlier[earlier.size - 1]))
+  noise = min(5.0 * (most - least), F64(range / hours.per_week))
+  F64(gains[0]) <= most + max(F64(max(used, range) / 1000), noise)
+}
+
+// Returns the changes from week to week at this hour, latest first and as far back as an unusual
+// cleanup.
+fn weekly_gains(timeline: Timeline, index: Int) -> List<Int> {
+  var gains = List<Int>(), after = index
+  while timeline.low(after) is some(low) and timeline.low(after - hours.per_week) is some(before) {
+    if timeline.is_unusual(after - hours.per_week, after) { break }
+    gains.push(low - before)
+    after -= hours.per_week
+  }
+
+  gains
+}
