@@ -328,3 +328,18 @@ test "a purge that's due in a minute hasn't been missed" {
   logs = Logs { gains: [10, 10, 10, 10, 11, 10], purged_at: wednesday % week + 1, swells: false }
   expect growth_of(look(wednesday, minute => logs.used(minute))) == 0.0
 }
+
+type HoursEarly = Int where 1 <= it <= 11
+type MinutesSince = Int where 0 <= it < day
+
+test "a purge that comes some hours early isn't expected again that day" (
+  early: HoursEarly,
+  since: MinutesSince,
+) {
+  (due, purged_at) = (january(11, 3), january(11, 3 - early))
+  disk = look(purged_at + since / 5 * 5, minute => {
+    log_disk(minute, 44, 700) - if purged_at <= minute < due { 280 * gib } else { 0 }
+  })
+
+  expect growth_of(disk) == 4.0 and overflows_between(disk, january(11, 3), january(18, 0))
+}
