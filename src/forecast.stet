@@ -15,6 +15,9 @@ pub const horizon_days = 90
 // The level is read from this many of the latest hours, so that one late cleanup doesn't raise it.
 const level_hours = 3
 
+// A weekly purge may come this many hours early.
+const early_purge_hours = 12
+
 pub type Forecast {
   pub readonly growth: Change,
   pub readonly shape: Shape,
@@ -59,6 +62,7 @@ pub fn fit(usage: Usage, local_zone: Zone, now: Hour, unusual: [Span] = []) -> F
   }
 
   forecast.floor = forecast.present_floor(timeline, usage.latest)
+  forecast.allow_for_early_purge(timeline)
   forecast.peaks = List.filled_by(horizon_days * hours.per_day, ahead => {
     forecast.expected_at(forecast.start + ahead, local_zone)
   })
@@ -88,6 +92,22 @@ fn Forecast.present_floor(self, timeline: Timeline, latest: Int) -> F64 {
   // The floor can't be above what the disk holds, so a purge counts at once.
   piled_up = @cycle.height_at(now) - F64(deepest_dip(timeline))
   min(floor, F64(latest) - piled_up + @shape.early_rise())
+}
+
+// A fall of about the weekly purge's size, when that's nearly due, is the purge itself. It leaves
+// the floor where it was, or else its space would be freed twice.
+fn Forecast.allow_for_early_purge(edit self, timeline: Timeline) {
+  now: LocalHour = timeline.start + timeline.peaks.size - 1
+  var floors = List<F64>()
+  for age in early_purge_hours + level_hours..hours.per_day {
+    peak = timeline.peaks[timeline.peaks.size - 1 - age] else continue
+    floors.push(F64(peak) + F64(@growth) * hours.in_days(age) - @shape.height_at(now - age))
+  }
+
+  if floors.is_empty() { return }
+  (before, due) =
+    (shape.median(floors), @cycle.purged_between(now - level_hours, now + early_purge_hours))
+  if (before - @floor - due).abs() < due / 4.0 { @floor = before }
 }
 
 // Returns how far below the hour's peak the disk has been, at this hour of earlier weeks. A sample

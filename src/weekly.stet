@@ -44,6 +44,17 @@ pub fn Cycle.ceiling(self, daily_swell: F64) -> F64 {
   @weekly_swell + max(daily_swell - @daily_swell, 0.0)
 }
 
+// How much is usually purged between these hours, in falls of over a tenth of the week's swell.
+pub fn Cycle.purged_between(self, from: LocalHour, to: LocalHour) -> F64 {
+  var total = 0.0
+  for hour in from..to {
+    fall = @height_at(hour) - @height_at(hour + 1)
+    if fall > @weekly_swell / 10.0 { total += fall }
+  }
+
+  total
+}
+
 // Adds `excess` bytes a day, which pile up from the hour `purged_at` and are gone a week later.
 pub fn Cycle.pile_up(edit self, excess: F64, purged_at: LocalHour) {
   for hour, edit height in @heights {
