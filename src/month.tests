@@ -343,3 +343,19 @@ test "a purge that comes some hours early isn't expected again that day" (
 
   expect growth_of(disk) == 4.0 and overflows_between(disk, january(11, 3), january(18, 0))
 }
+
+type MinutesLate = Int where 0 <= it <= 4 * 60
+type MinuteAfterPurge = Int where 6 * 60 <= it < week
+
+test "a disk that's purged to the same level, at a different hour each week, isn't growing" (
+  gains: [DailyGib; 6],
+  lates: [MinutesLate; 6],
+  now: MinuteAfterPurge,
+) {
+  disk = look(5 * week + now / 5 * 5, minute => {
+    purge = if minute % week < lates[minute / week] { minute / week - 1 } else { minute / week }
+    500 * gib + (minute - purge * week - lates[purge]) * gains[purge] * gib / day
+  })
+
+  expect growth_of(disk).abs() <= 0.5
+}
