@@ -359,3 +359,31 @@ test "a disk that's purged to the same level, at a different hour each week, isn
 
   expect growth_of(disk).abs() <= 0.5
 }
+
+test "a jump just after a purge isn't growth" {
+  routine = Routine {
+    flows: [Flow { from: 0, length: 0, size: -1 }],
+    swells: [false; 7],
+    purged_at: 1,
+    gain: 0,
+  }
+
+  (now, jump) = (january(17, 22, 55), Jump { began_ago: 20_041, length: 1, size: -2 })
+  expect growth_of(
+    look(now, minute => routine.used(minute) + jump.by(minute, now), hour_count: 28 * 24 + 1)
+  ) == 0.0
+}
+
+test "a quiet week's purge is still found after a busy week" {
+  logs = Logs { gains: [10, 10, 10, 10, 70, 10], purged_at: 0, swells: false }
+  (due, late) = (january(11, 0), 236)
+  disk = look(january(11, 6), minute => {
+    if due <= minute < due + late {
+      logs.used(due - 1)
+    } else {
+      logs.used(if minute < due { minute } else { minute - late })
+    }
+  })
+
+  expect growth_of(disk) == 0.0
+}

@@ -4,7 +4,7 @@ import ./hours { LocalHour }
 import ./timeline { Timeline }
 import ./weekly
 
-// A purge may take this many hours to finish.
+// Each week's purge ends within this many hours of the others.
 const max_purge_hours = 6
 
 pub data Purge {
@@ -15,8 +15,8 @@ pub data Purge {
   most_gain: Int,
 }
 
-// Returns none unless the disk was purged in each of the last three weeks, and the purges are
-// keeping up with it.
+// Returns none unless the disk has been purged weekly for four weeks, and the purges are keeping
+// up.
 pub fn latest(timeline: Timeline) -> Purge? {
   peaks = timeline.peaks.last_items(hours.per_week).filter_map(peak => peak)
   lowest = try peaks.min()
@@ -54,29 +54,39 @@ fn is_purged(timeline: Timeline, index: Int, range: Int) -> Bool {
   true
 }
 
-// A fall is only noise unless it's over a tenth of the week's range.
-fn is_fall(rise: F64, range: Int) -> Bool { -rise > F64(range) / 10.0 }
+// A fall is only noise unless it's over a twentieth of the week's range.
+fn is_fall(rise: F64, range: Int) -> Bool { -rise > F64(range) / 20.0 }
 
 // Whether the latest purge left no more behind than an earlier one did. No sample comes at the very
 // moment of a purge, so a thousandth of the disk's usage or range is allowed for. If the earlier
-// gains vary, so is up to an hour's filling.
+// gains vary at all, so is up to an hour's filling.
 fn keeps_up(gains: [Int], used: Int, range: Int) -> Bool {
-  if gains.size < 2 { return false }
+  // A jump during a purge shows in two gains, so it takes a third to bound the growth.
+  if gains.size < 3 { return false }
+
   earlier = gains[1..].sorted()
   (least, most) = (F64(earlier[0]), F64(earlier[earlier.size - 1]))
-  noise = min(5.0 * (most - least), F64(range / hours.per_week))
+  noise = min(100.0 * (most - least), F64(range / hours.per_week))
   F64(gains[0]) <= most + max(F64(max(used, range) / 1000), noise)
 }
 
-// Returns the changes from week to week at this hour, latest first and as far back as an unusual
-// cleanup.
+// Returns the changes in what was left by this hour from week to week, latest first, and as far
+// back as an unusual cleanup.
 fn weekly_gains(timeline: Timeline, index: Int) -> List<Int> {
-  var gains = List<Int>(), after = index
-  while timeline.low(after) is some(low) and timeline.low(after - hours.per_week) is some(before) {
-    if timeline.is_unusual(after - hours.per_week, after) { break }
-    gains.push(low - before)
-    after -= hours.per_week
+  var gains = List<Int>()
+  for weeks_ago in 0..=index / hours.per_week {
+    after = index - weeks_ago * hours.per_week
+    before = after - hours.per_week
+    if timeline.is_unusual(before, after) { break }
+    gains.push((left_by(timeline, after) else break) - (left_by(timeline, before) else break))
   }
 
   gains
+}
+
+// Returns the lowest usage in the `max_purge_hours` that end with this one, if they're all known.
+fn left_by(timeline: Timeline, index: Int) -> Int? {
+  var lowest = try timeline.low(index)
+  for age in 1..max_purge_hours { lowest = min(lowest, try timeline.low(index - age)) }
+  lowest
 }
