@@ -387,3 +387,16 @@ test "a quiet week's purge is still found after a busy week" {
 
   expect growth_of(disk) == 0.0
 }
+
+type MinuteOfFiveDays = Int where 0 <= it < 5 * day
+
+test "a one-time fall doesn't hide that a purged disk has sped up" (fell_after: MinuteOfFiveDays) {
+  sped_up_at = wednesday - week
+  disk = look(wednesday, minute => {
+    log_disk(minute, 40, 400)
+      + max(minute - sped_up_at, 0) * 20 * gib / day
+      - ramp(minute, sped_up_at + fell_after, 1, 200 * gib)
+  })
+
+  expect grows_by_week(disk, 140)
+}
