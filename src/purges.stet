@@ -15,8 +15,7 @@ pub data Purge {
   most_gain: Int,
 }
 
-// Returns none unless the disk has been purged weekly for four weeks, and the purges are keeping
-// up.
+// Returns none unless the disk has been purged weekly for four weeks, and the latest was as usual.
 pub fn latest(timeline: Timeline) -> Purge? {
   peaks = timeline.peaks.last_items(hours.per_week).filter_map(peak => peak)
   lowest = try peaks.min()
@@ -32,7 +31,7 @@ pub fn latest(timeline: Timeline) -> Purge? {
     hour = timeline.start + if is_over { began } else { began + 1 }
     for index in began..began + max_purge_hours {
       gains = weekly_gains(timeline, index)
-      if is_purged(timeline, index, range) and keeps_up(gains, lowest, range) {
+      if is_purged(timeline, index, range) and is_steady(gains, lowest, range) {
         ordered = gains.sorted()
         found.push(Purge { hour, least_gain: ordered[0], most_gain: ordered[gains.size - 1] })
       }
@@ -57,17 +56,19 @@ fn is_purged(timeline: Timeline, index: Int, range: Int) -> Bool {
 // A fall is only noise unless it's over a twentieth of the week's range.
 fn is_fall(rise: F64, range: Int) -> Bool { -rise > F64(range) / 20.0 }
 
-// Whether the latest purge left no more behind than an earlier one did. No sample comes at the very
-// moment of a purge, so a thousandth of the disk's usage or range is allowed for. If the earlier
-// gains vary at all, so is up to an hour's filling.
-fn keeps_up(gains: [Int], used: Int, range: Int) -> Bool {
+// Whether the latest gain is like the earlier ones. If it's higher the disk may have sped up, and
+// if it's lower a one-time fall may be hiding that. No sample comes at the very moment of a purge,
+// so a thousandth of the usage or its range is allowed for, or an hour's filling if the gains vary
+// at all.
+fn is_steady(gains: [Int], used: Int, range: Int) -> Bool {
   // A jump during a purge shows in two gains, so it takes a third to bound the growth.
   if gains.size < 3 { return false }
 
   earlier = gains[1..].sorted()
   (least, most) = (F64(earlier[0]), F64(earlier[earlier.size - 1]))
   noise = min(100.0 * (most - least), F64(range / hours.per_week))
-  F64(gains[0]) <= most + max(F64(max(used, range) / 1000), noise)
+  slack = max(F64(max(used, range) / 1000), noise)
+  least - slack <= F64(gains[0]) <= most + slack
 }
 
 // Returns the changes in what was left by this hour from week to week, latest first, and as far
