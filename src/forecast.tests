@@ -151,3 +151,35 @@ test "any sizes at all can be forecast" (sizes: [u8; 7]) {
   used = sizes.map(size => Int(size) * (1_000_000_000_000_000_000 / 255))
   expect forecast_of(200, hour => used[hour * hour / 31 % 7]) is not none
 }
+
+// Gains 2 GiB an hour, and is purged at 03:00 on Mondays.
+fn purged_weekly(hour: Int) -> Int { 100 * gib + (hour + 165) % 168 * 2 * gib + swell(hour) }
+
+test "a weekly purge is projected exactly, though a day's samples are missing" {
+  lost = each(1..27)
+  var usage = Usage.new(at(0), purged_weekly(0))
+  for hour in 1..696 {
+    if hour / 24 != lost { usage.add(at(hour), purged_weekly(hour)) }
+  }
+
+  forecast = fit(usage, utc(), monday + 695) else panic("it has a month")
+  expect forecast.growth == 0
+  for ahead in 1..=336 { expect forecast.peaks[ahead] == purged_weekly(695 + ahead) }
+}
+
+test "the weekly purge moves with the local clock" {
+  // Summer time starts here on Sunday 20 December, at 12:00.
+  summer = zone.parse_posix("AAA0BBB,M12.3.0/12,M3.1.0") else panic("that's a zone")
+  usage = history_of(696, hour => purged_weekly(hour + step(hour, 13 * 24 + 12, 1))).usage
+  forecast = fit(usage, summer, monday + 695) else panic("it has a month")
+  expect forecast.growth == 0
+  for ahead in 1..=336 { expect forecast.peaks[ahead] == purged_weekly(696 + ahead) }
+}
+
+test "any sizes at all can be forecast from a month" (sizes: [u8; 7], stride: u8) {
+  used = sizes.map(size => Int(size) * (1_000_000_000_000_000_000 / 255))
+  expect forecast_of(
+    696,
+    hour => used[(hour * hour / 31 * (stride % 3) + hour / (1 + Int(stride))) % 7],
+  ) is not none
+}

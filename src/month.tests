@@ -400,3 +400,40 @@ test "a one-time fall doesn't hide that a purged disk has sped up" (fell_after: 
 
   expect grows_by_week(disk, 140)
 }
+
+type HoursOfHistory = Int where 6 * 24 <= it <= 29 * 24
+
+test "with any history, a disk that won't reach its purge is warned of" (
+  hour_count: HoursOfHistory,
+  since_purge: HourOfWeek,
+) {
+  now = january(11, 3 + min(since_purge, 160))
+  disk = look(now, minute => log_disk(minute, 44, 700), hour_count: hour_count)
+  expect overflows_between(disk, now, january(18, 0))
+}
+
+test "a purge is a one-time jump until it has come three times" {
+  looked_at = january(11, 0) + each(2, 4, 6) * day
+  expect growth_of(look(looked_at, minute => log_disk(minute, 40, 500), hour_count: 14 * 24))
+    == 40.0
+  expect growth_of(look(looked_at, minute => log_disk(minute, 40, 500), hour_count: 22 * 24)) == 0.0
+}
+
+test "marking one purge leaves three to learn from, and marking two doesn't" {
+  marks = [11, -3].map(date => {
+    hour = monday + january(date, 3) / 60
+    Span { from: hour - 1, to: hour }
+  })
+
+  expect look(wednesday, minute => log_disk(minute, 40, 500), unusual: marks[..1]).verdict
+    == :fits(77)
+  expect growth_of(look(wednesday, minute => log_disk(minute, 40, 500), unusual: marks)) == 40.0
+}
+
+test "a purge that's missed leaves its pile on the disk" {
+  disk = look(
+    january(12, 3),
+    minute => log_disk(minute, 40, 500) + ramp(minute, january(11, 2, 59), 1, 280 * gib),
+  )
+  expect growth_of(disk) == 0.0 and overflows_between(disk, january(16, 14), january(16, 15))
+}
