@@ -1,5 +1,11 @@
 # Notes
 
+## Open questions about the spec
+- **What if a disk ends every week where it began, but its peaks keep climbing?** Rules 1 and 7 clash. We keep rule 1: it's given no growth, but the first peak that won't fit is reported.
+- **Is a purge that's late going to come?** Rules 7 and 8 clash, and we keep rule 8. After an hour it's taken as missed. A purge that moves from one weekday to another isn't expected at all.
+- **Is a busy week on a purged disk a speed-up?** We say not until a purge leaves more behind than the others did. Until then, the extra is projected to pile up and be purged.
+- **How soon is faster filling believed?** Rules 5 and 8 clash, since at first it looks like a jump. We keep rule 5, and project the new pace after four or five days.
+
 ## Rules that must always hold
 1. **The first peak that won't fit is the one I'm told about,** even if a cleanup would bring the disk down again afterward.
 2. **The disk that overflows first is at the top,** and ranking leaves no disk out.
@@ -15,13 +21,14 @@
 - Too little history is fewer than four whole days, the fewest in which one jump can be outvoted.
 - A disk that's exactly full has overflowed. Recorded usage can't pass the capacity, so a disk that fills up every night would otherwise never be warned about.
 - A full disk goes first, even with too little history. That it's full is a measurement, so it's shown, though there's still no forecast.
-- Neither the growth nor the shape is learned from a cleanup that's marked as unusual, but the space that it freed stays free.
+- Neither the growth nor the shape is learned from a cleanup that's marked as unusual, but the space that it freed stays free. A weekly purge is still expected if three others are unmarked.
 - A whole day runs from local midnight, has no gap of over six hours between samples, and has no unusual cleanup. So a mark can leave a disk with too little history.
 - Overflows are looked for 90 days ahead. The order is full disks, overflows by time, disks that fit by how close they come, and disks with no forecast. Ties go by name.
 - Red is an overflow within a week. Yellow is a later one, or a peak of 90% or more.
 - The forecast is of usual days and weeks, and a day that's busier than usual may overflow sooner.
 - Usage above the usual shape, as after a missed cleanup, is taken to stay until a cleanup removes it. A quiet day doesn't lower the forecast.
-- A jump that comes three times or more in four weeks counts as growth, or as shrinking.
+- A jump that comes three times or more in four weeks counts as growth, or as shrinking. Changes on up to three days in a row are one jump.
+- A fall of about the weekly purge's size, from 12 hours before it's due, is taken for that purge.
 - Samples count for 29 days. A disk with none for 12 hours is flagged as stale, and is still forecast. With none for 29 days, it's no longer listed.
 - A line that can't be read, or is dated over five minutes ahead, is skipped and reported on the screen. Sizes go up to 10^18 bytes, and a time needs Z or an offset with minutes.
 - Of two samples of a disk with the same time, the later line is its latest.

@@ -1,6 +1,6 @@
 # diskcast
 
-A full-screen storage monitor. It separates each disk's steady growth from its daily fill-and-clean cycle, and ranks the disks by the first peak that won't fit.
+A full-screen storage monitor. It separates each disk's steady growth from its daily and weekly fill-and-clean cycles, and ranks the disks by the first peak that won't fit.
 
 ```
 Disk space forecast                               as of Wed 6 Jan 2027 06:19 UTC
@@ -54,16 +54,23 @@ Run `record` from cron, every five minutes or so. Forecasts appear after four wh
 In the demo, /srv/builds was purged by hand on three afternoons, which hides how fast it grows. Mark one of those, and it moves up the list.
 
 ## How it forecasts
-- **Growth** is the average change from day to day at the disk's quietest hours, over four weeks. The two largest jumps each way count as ordinary days. If the last week grew faster, that rate is used.
+- **The weekly cycle** is how each weekday differs from an ordinary day, as with a purge on Mondays or an idle weekend. It's taken out before the rest is fitted, and put back in the projection, so what piles up before the next purge has to fit.
+- **Growth** is the average change from day to day at the disk's quietest hours, over four weeks. The two largest jumps each way count as ordinary days. If the last week grew faster, that rate is used. So a disk whose weeks are alike grows by a seventh of what it gains in one, and a busy week isn't growth if the purge takes it all.
 - **The daily shape** is the median of the last seven whole days, hour by hour on the local clock. If the swell has been rising from week to week, it goes on rising.
 - **The starting level** is today's, so a jump that wasn't growth still takes up its space.
+
+### Limits
+- **A change is weekly once it has come on the same weekday three times.** That's the rule for a short history: until then, a purge or an idle weekend is taken for a one-time jump, so the disk is said to grow as it does in between. Three weeks are enough to learn a cycle, and four to learn it despite a jump or uneven weeks.
+- **A rise or fall that's over within 48 hours is one jump.** One that takes more than three days is growth, and one in between may be either. It takes eight days of samples to outvote a jump that long. Jumps on four days of the last week are taken for speeding up.
+- **Faster filling is taken for a jump at first,** for up to five days. The space that it has taken counts at once.
+- **A weekly purge has to keep to its weekday.** It may come 12 hours early. If it's over an hour late, it's taken to have been missed until it comes, and the disk may be warned about meanwhile.
 
 ## What's proved
 - The overflow found for a disk is the first projected hour that leaves no room, whatever comes after it. A disk is judged to fit only if it has a forecast and all of that fits.
 - No disk is listed below one that runs out later, or one that isn't expected to. Ranking loses no disk.
 - The capacity that a sample reports makes no difference to the usage that's remembered, which is all that a forecast is given of the samples. Trying more capacity changes neither the history nor the projection, and never brings an overflow closer.
-- At each hour of the day, one jump of any size (or two, among five daily changes or more) can't pull the rate outside the range of the other changes. Choosing the hours and combining their rates is only tested.
+- At each hour of the day, one jump of any size (or two, among five daily changes or more) can't pull the average outside the range of the other changes. Among seven or more, nor can three in a row, which is all that 48 hours can touch. Taking out the weekly cycle, choosing the hours and making a growth of their averages is only tested.
 - `watch` writes to files only through the function that saves marks. That this is given marks.json, and not the samples, is only tested.
 
 ## What's only tested
-The projection itself, and that there's none with too little history. It's compared with exact made-up disks, and with 200 noisy ones whose real overflow it has to come within a day of. Finding cleanups, reading and following the file, recording, saving marks and the screen are tested too. A month of five-minute samples of 200 disks (95 MB) opens in under a second.
+The projection itself, and that there's none with too little history. It's compared with exact made-up disks, and with 200 noisy ones whose real overflow it has to come within a day of. Weekly cycles are tested on drawn weeks of writes and purges, with and without a jump, looked at on any minute of the week: the growth has to be the week's, an overflow has to be reported in time, and a disk that ends each week where it began has to fit. Finding cleanups, reading and following the file, recording, saving marks and the screen are tested too. A month of five-minute samples of 200 disks (95 MB) opens in under a second.
