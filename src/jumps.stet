@@ -144,22 +144,8 @@ proof fn next_change_down(changes: [Change], limit: Int) {
   }
 
   if must_be_jumps(changes, limit) {
-    prove any change in changes { change <= limit } by {
-      if changes.size >= 7 {
-        prove changes[0] <= limit
-          or changes[6] <= limit
-          or changes.count(change => change > limit) <= 2
-      }
-    }
-
     if changes.filter(change => change <= limit).max() is some(nearest) {
       prove every change in changes { (change > nearest) == (change > limit) }
-      prove changes.count(change => change > nearest) == changes.count(change => change > limit)
-      prove every first: Int {
-        if is_within_three(changes, limit, first) { is_within_three(changes, nearest, first) }
-      }
-
-      prove must_be_jumps(changes, nearest)
     }
   }
 }
