@@ -60,7 +60,7 @@ In the demo, /srv/builds was purged by hand on three afternoons, which hides how
 - **The starting level** is today's, so a jump that wasn't growth still takes up its space.
 
 ### Limits
-- **A change is weekly once it has come on the same weekday three times.** That's the rule for a short history: until then, a purge or an idle weekend is taken for a one-time jump, so the disk is said to grow as it does in between. Three weeks are enough to learn a cycle, and four to learn it despite a jump or uneven weeks.
+- **A change is weekly once it has come on the same weekday three times.** That's the rule for a short history: until then, a purge or an idle weekend is taken for a one-time jump, so the disk is said to grow as it does in between. Three weeks are enough to learn a cycle, and four to learn it despite a jump or uneven weeks. Two jumps on the same weekday can still hide what that day usually does.
 - **A rise or fall that's over within 48 hours is one jump.** One that takes more than three days is growth, and one in between may be either. It takes eight days of samples to outvote a jump that long. Jumps on four days of the last week are taken for speeding up.
 - **Faster filling is taken for a jump at first,** for up to five days. The space that it has taken counts at once.
 - **A weekly purge has to keep to its weekday.** It may come 12 hours early. If it's over an hour late, it's taken to have been missed until it comes, and the disk may be warned about meanwhile.
