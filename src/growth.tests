@@ -28,6 +28,11 @@ test "nor are two jumps each way" (ups: [HourOfMonth; 2], downs: [HourOfMonth; 2
   }) == 3 * gib
 }
 
+test "nor are two on the weekday that four weeks begin and end on" {
+  expect growth_of(28, hour => usual(hour) + [145, 313].sum(from => step(hour, from, -40 * gib)))
+    == 3 * gib
+}
+
 test "a step that comes every week is growth" {
   expect growth_of(29, hour => usual(hour) + (hour + 100) / 168 * 70 * gib) == 13 * gib
 }

@@ -145,7 +145,10 @@ fn wrapped_rise(timeline: Timeline, from: Int, to: Int) -> F64? {
   seam = min(first + four_weeks, latest)
   if from >= first + four_weeks or seam < first + four_weeks - 1 { return none }
   if to <= seam { return timeline.rise(from, to) }
-  (try timeline.rise(from, seam)) + (try timeline.rise(first, to - four_weeks))
+
+  // If the samples stop an hour short of the first one's, the day before supplies that hour.
+  bridge = try timeline.rise(seam - hours.per_day, first + four_weeks - hours.per_day)
+  (try timeline.rise(from, seam)) + bridge + (try timeline.rise(first, to - four_weeks))
 }
 
 // Returns how much more, or less, than an ordinary day a weekday has risen by this hour, in at
