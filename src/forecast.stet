@@ -37,13 +37,14 @@ pub fn fit(usage: Usage, local_zone: Zone, now: Hour, unusual: [Span] = []) -> F
   var cycle = weekly.learn(recorded), daily_growth = try growth.fit(recorded, cycle)
 
   // A disk grows by what its weekly purges leave behind. If it's filling faster than that, the rest
-  // piles up until the next purge, and has to fit.
+  // piles up until the next purge: as high as it did in the last week, or at its pace of late.
   latest_purge = purges.latest(recorded)
   if latest_purge is some(purge) {
-    pace =
-      max(F64(daily_growth), sustained_gain(cycle.remove_from(recorded)) else F64(daily_growth))
-    daily_growth = daily_growth.clamp(purge.least_gain.ceil_div(7), purge.most_gain.ceil_div(7))
-    cycle.pile_up(max(pace - F64(daily_growth), 0.0), purge.hour)
+    kept = daily_growth.clamp(purge.least_gain.ceil_div(7), purge.most_gain.ceil_div(7))
+    last_week = min(F64(daily_growth - kept), (F64(purge.range) - cycle.weekly_swell) / 7.0)
+    lately = sustained_gain(cycle.remove_from(recorded)).map(gain => gain - F64(kept))
+    cycle.pile_up(max(max(last_week, lately else last_week), 0.0), purge.hour)
+    daily_growth = kept
   }
 
   timeline = cycle.remove_from(recorded)

@@ -268,7 +268,7 @@ test "a weekly disk that sped up a week ago grows by a seventh of its last week"
   )
 
   // If it sped up just as it was last purged, it has so far ended every week where it began.
-  expect grows_by_week(purged, if week - 30 <= (sped_up_at - 180) % week { 0 } else { 140 })
+  expect grows_by_week(purged, if week - 30 < (sped_up_at - 180) % week { 0 } else { 140 })
 
   office = look(looked_at, minute => {
     (office_minutes(minute) + max(office_minutes(minute) - office_minutes(sped_up_at), 0)) * 10
@@ -436,4 +436,10 @@ test "a purge that's missed leaves its pile on the disk" {
     minute => log_disk(minute, 40, 500) + ramp(minute, january(11, 2, 59), 1, 280 * gib),
   )
   expect growth_of(disk) == 0.0 and overflows_between(disk, january(16, 14), january(16, 15))
+}
+
+test "a busy week that's over isn't projected to pile up more than it did" {
+  logs = Logs { gains: [10, 10, 17, 40, 38, 10], purged_at: 9046, swells: true }
+  disk = look(january(17, 14), minute => logs.used(minute), 833 * gib)
+  expect disk.verdict is :fits(_)
 }

@@ -13,6 +13,8 @@ pub data Purge {
   // The least and the most that the disk has gained from one purge to the next, in bytes.
   least_gain: Int,
   most_gain: Int,
+  // How far the last week's highest peak was above its lowest.
+  range: Int,
 }
 
 // Returns none unless the disk has been purged weekly for four weeks, and the latest was as usual.
@@ -33,7 +35,12 @@ pub fn latest(timeline: Timeline) -> Purge? {
       gains = weekly_gains(timeline, index)
       if is_purged(timeline, index, range) and is_steady(gains, lowest, range) {
         ordered = gains.sorted()
-        found.push(Purge { hour, least_gain: ordered[0], most_gain: ordered[gains.size - 1] })
+        found.push(Purge {
+          hour,
+          least_gain: ordered[0],
+          most_gain: ordered[gains.size - 1],
+          range,
+        })
       }
     }
   }

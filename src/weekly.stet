@@ -19,7 +19,7 @@ pub type Cycle {
   heights: List<F64> = List.filled(hours.per_week, 0.0),
   // How far the disk has risen above its floor in an ordinary day, and in a usual week.
   daily_swell: F64 = 0.0,
-  weekly_swell: F64 = 0.0,
+  pub readonly weekly_swell: F64 = 0.0,
   // How many bytes it gains in an ordinary day.
   daily_gain: F64 = 0.0,
 }
