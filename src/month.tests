@@ -443,3 +443,14 @@ test "a busy week that's over isn't projected to pile up more than it did" {
   disk = look(january(17, 14), minute => logs.used(minute), 833 * gib)
   expect disk.verdict is :fits(_)
 }
+
+// Gains 40 GiB a day, and 46 in the week from 4 January. Mondays' purges at `purged_at` take it
+// all.
+fn busy_week(minute: Int, purged_at: Int = 180) -> Int {
+  Logs { gains: [40, 40, 40, 40, 46, 40], purged_at, swells: false }.used(minute)
+}
+
+test "a busy week isn't growth after a jump either" {
+  disk = look(wednesday, minute => busy_week(minute) + ramp(minute, january(-1, 12), 1, 100 * gib))
+  expect growth_of(disk) == 0.0 and disk.verdict is :fits(_)
+}

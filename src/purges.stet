@@ -10,7 +10,7 @@ const max_purge_hours = 6
 pub data Purge {
   // The first hour whose peak came after the latest purge.
   hour: LocalHour,
-  // The least and the most that the disk has gained from one purge to the next, in bytes.
+  // The least and the most that the disk usually gains from one purge to the next, in bytes.
   least_gain: Int,
   most_gain: Int,
   // How far the last week's highest peak was above its lowest.
@@ -34,13 +34,9 @@ pub fn latest(timeline: Timeline) -> Purge? {
     for index in began..began + max_purge_hours {
       gains = weekly_gains(timeline, index)
       if is_purged(timeline, index, range) and is_steady(gains, lowest, range) {
-        ordered = gains.sorted()
-        found.push(Purge {
-          hour,
-          least_gain: ordered[0],
-          most_gain: ordered[gains.size - 1],
-          range,
-        })
+        // One jump can't be in both the latest gain and the third.
+        (least_gain, most_gain) = (min(gains[0], gains[2]), max(gains[0], gains[2]))
+        found.push(Purge { hour, least_gain, most_gain, range })
       }
     }
   }
