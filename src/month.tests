@@ -1,4 +1,5 @@
 // What's said of a disk that has a month of samples. Times are in minutes from `disks.monday`.
+import random
 import ./disks { at, gib, monday, sample_at, swell, utc }
 import ./history { History }
 import ./hours { Span }
@@ -453,4 +454,24 @@ fn busy_week(minute: Int, purged_at: Int = 180) -> Int {
 test "a busy week isn't growth after a jump either" {
   disk = look(wednesday, minute => busy_week(minute) + ramp(minute, january(-1, 12), 1, 100 * gib))
   expect growth_of(disk) == 0.0 and disk.verdict is :fits(_)
+}
+
+// A daily swell that's from 20 to 100 GiB, by the day. It's cleaned at 02:00 like `swell`.
+type UnevenSwell { heights: List<Int> }
+
+fn UnevenSwell.new(seed: Int) -> UnevenSwell {
+  var rng = random.new(seed)
+  UnevenSwell { heights: List.filled_by(60, _ => rng.between(20, 100)) }
+}
+
+fn UnevenSwell.by(self, minute: Int) -> Int {
+  swell(minute / 60) * @heights[(minute - 120) / day] / 60
+}
+
+test "days that swell less on one weekday, by chance, aren't a purge" {
+  seed = each(0..200)
+  uneven = UnevenSwell.new(seed)
+  disk =
+    look(wednesday + seed * 50, minute => 500 * gib + minute * 3 * gib / day + uneven.by(minute))
+  expect growth_of(disk) == 3.0
 }

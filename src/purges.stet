@@ -29,6 +29,7 @@ pub fn latest(timeline: Timeline) -> Purge? {
   var found = List<Purge>()
   for began in end - hours.per_week..end {
     if not is_purged(timeline, began, range) or is_purged(timeline, began - 1, range) { continue }
+    if not frees_lasting_space(timeline, began, range) { continue }
     is_over = timeline.rise(began - hours.per_day, began) is some(rise) and is_fall(rise, range)
     hour = timeline.start + if is_over { began } else { began + 1 }
     for index in began..began + max_purge_hours {
@@ -54,6 +55,24 @@ fn is_purged(timeline: Timeline, index: Int, range: Int) -> Bool {
   }
 
   true
+}
+
+// Whether the day after this hour went lower than the day before it, in most of the earlier weeks.
+// A day that only swelled less than the one before it didn't.
+fn frees_lasting_space(timeline: Timeline, index: Int, range: Int) -> Bool {
+  var falls = 0
+  for week in 1..=weekly.min_repeats {
+    at = index - week * hours.per_week
+    before = lowest_in_day(timeline, at - max_purge_hours - hours.per_day) else continue
+    after = lowest_in_day(timeline, at) else continue
+    if is_fall(F64(after - before), range) { falls += 1 }
+  }
+
+  2 * falls > weekly.min_repeats
+}
+
+fn lowest_in_day(timeline: Timeline, start: Int) -> Int? {
+  List.filled_by(hours.per_day, hour => timeline.low(start + hour)).filter_map(low => low).min()
 }
 
 // A fall is only noise unless it's over a twentieth of the week's range.
