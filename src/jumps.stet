@@ -11,7 +11,7 @@ pub const min_changes = 3
 const max_jumps = 2
 
 // A jump may take 48 hours, and so show in this many daily changes in a row.
-const max_jump_days = 3
+pub const max_jump_days = 3
 
 // Returns the winsorized mean: the changes of the largest jumps each way count as no more than the
 // next one in. A median would resist jumps too, but would miss growth that comes in steps.

@@ -475,3 +475,81 @@ test "days that swell less on one weekday, by chance, aren't a purge" {
     look(wednesday + seed * 50, minute => 500 * gib + minute * 3 * gib / day + uneven.by(minute))
   expect growth_of(disk) == 3.0
 }
+
+test "nor is it growth whenever that jump came, or however long it took" {
+  (began_at, length) = (wednesday - each(0..116) * 6 * 60 - 30, each(1, 2 * day))
+  disk = look(wednesday, minute => busy_week(minute) + ramp(minute, began_at, length, 100 * gib))
+  expect growth_of(disk) == 0.0 and disk.verdict is :fits(_)
+}
+
+test "nor if the purges come during an uneven swell" {
+  uneven = UnevenSwell.new(each(0..20))
+  purged_at = each(11, 14, 22) * 60
+  disk = look(wednesday, minute => busy_week(minute, purged_at) + uneven.by(minute))
+  expect growth_of(disk) == 0.0 and disk.verdict is :fits(_)
+}
+
+// A month of a disk that's always purged to the same level, but for one jump.
+type BusyMonth { logs: Logs, jump: Jump, now: Int }
+
+fn BusyMonth.new(seed: Int) -> BusyMonth {
+  var rng = random.new(seed), gains: [DailyGib; 6] = [40; 6]
+  for edit gain in gains { gain = DailyGib(rng.between(10, 70)) }
+  BusyMonth {
+    logs: Logs { gains, purged_at: MinuteOfWeek(rng.below(week)), swells: false },
+    jump: Jump {
+      began_ago: MinutesAgo(rng.below(29 * day)),
+      length: JumpLength(if seed % 3 == 0 { 1 } else { rng.between(1, 2 * day) }),
+      size: JumpGib(rng.between(-400, 400) / if seed % 4 == 0 { 40 } else { 1 }),
+    },
+    now: wednesday + rng.below(week) / 5 * 5,
+  }
+}
+
+// Such a jump can be just like the start of a speed-up, or a purge that left more behind.
+fn BusyMonth.jumped_just_before_purge(self) -> Bool {
+  purged_ago = (@now - @logs.purged_at) % week
+  purged_ago - 60 <= @jump.began_ago <= purged_ago + 2 * day + @jump.length
+}
+
+// The most that it holds in its month and the week after, and a twentieth more.
+fn BusyMonth.capacity(self, swell_gib: Int = 0) -> Int {
+  pile = highest_between(@now - 4 * week, @now + week, minute => @logs.used(minute))
+  (pile + (max(@jump.size, 0) + swell_gib) * gib) * 21 / 20
+}
+
+test "busy weeks and a jump aren't growth, on a disk that's always purged of what they added" {
+  month = BusyMonth.new(each(0..300))
+  if month.jumped_just_before_purge() { return }
+  disk = look(
+    month.now,
+    minute => month.logs.used(minute) + month.jump.by(minute, month.now),
+    month.capacity(),
+  )
+  expect growth_of(disk).abs() <= 0.5 and disk.verdict is :fits(_)
+}
+
+test "nor are they if its days swell unevenly, with or without the jump" {
+  seed = each(0..200)
+  (month, uneven, jumps) = (BusyMonth.new(seed), UnevenSwell.new(-seed), each(0, 1))
+  if jumps == 1 and month.jumped_just_before_purge() { return }
+  disk = look(
+    month.now,
+    minute => month.logs.used(minute)
+      + uneven.by(minute)
+      + jumps * month.jump.by(minute, month.now),
+    month.capacity(swell_gib: 100),
+  )
+  expect growth_of(disk).abs() <= 0.5 and disk.verdict is :fits(_)
+}
+
+test "a purged disk that sped up a week ago is growing, though it jumped before that" {
+  (purged_at, jumped_at) = (each(1..=6) * day + 180, wednesday - each(10..28) * day)
+  disk = look(wednesday, minute => {
+    log_disk(minute - purged_at + 180, 40, 300)
+      + max(minute - (wednesday - week), 0) * 20 * gib / day
+      + ramp(minute, jumped_at, 60, 100 * gib)
+  })
+
+  expect 20.0 <= growth_of(disk) <= 23.0
+}

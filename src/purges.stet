@@ -1,6 +1,9 @@
 // Finds a disk's weekly purge. What the purges leave behind is how the disk really grows, however
 // much piled up in between.
 import ./hours { LocalHour }
+import ./piles { PurgeHours }
+import ./sample { max_bytes }
+import ./shape
 import ./timeline { Timeline }
 import ./weekly
 
@@ -13,6 +16,8 @@ pub data Purge {
   // The least and the most that the disk usually gains from one purge to the next, in bytes.
   least_gain: Int,
   most_gain: Int,
+  // How far apart the gains were that those come from.
+  spread: F64,
   // How far the last week's highest peak was above its lowest.
   range: Int,
 }
@@ -22,7 +27,13 @@ pub fn latest(timeline: Timeline) -> Purge? {
   peaks = timeline.peaks.last_items(hours.per_week).filter_map(peak => peak)
   lowest = try peaks.min()
   range = (try peaks.max()) - lowest
+  var found = measure(timeline, lowest, range)
+  if work_out(timeline, range) is some(purge) { found.push(purge) }
+  try found.min_by(purge => purge.spread)
+}
 
+// Compares what the purges left, at each hour by which they may have been over.
+fn measure(timeline: Timeline, lowest: Int, range: Int) -> List<Purge> {
   // If the purge is due later in this hour, the latest one was a whole week ago.
   now = timeline.peaks.size - 1
   end = if is_purged(timeline, now, range) { now + 1 } else { now }
@@ -35,14 +46,87 @@ pub fn latest(timeline: Timeline) -> Purge? {
     for index in began..began + max_purge_hours {
       gains = weekly_gains(timeline, index)
       if is_purged(timeline, index, range) and is_steady(gains, lowest, range) {
-        // One jump can't be in both the latest gain and the third.
-        (least_gain, most_gain) = (min(gains[0], gains[2]), max(gains[0], gains[2]))
-        found.push(Purge { hour, least_gain, most_gain, range })
+        ordered = gains.sorted()
+        spread = F64(ordered[gains.size - 1] - ordered[0])
+
+        // One jump can't be in both the latest gain and the third, so those bound the growth if
+        // they agree and the others stand out.
+        alike = ordered.filter(gain => is_alike(gain, gains[0], range))
+        usual = if alike.has(gains[2]) { alike } else { ordered }
+        (least_gain, most_gain) = (usual[0], usual[usual.size - 1])
+        found.push(Purge { hour, least_gain, most_gain, spread, range })
       }
     }
   }
 
-  try found.min_by(purge => purge.most_gain - purge.least_gain)
+  found
+}
+
+// Goes by the days between the purges. If one purge's own gain agrees, that's the more exact.
+fn work_out(timeline: Timeline, range: Int) -> Purge? {
+  purged = try purge_hours(timeline, range)
+  at = purged[0]
+  if not frees_lasting_space(timeline, at, range) { return none }
+
+  usual = try piles.usual_gain(timeline, purged)
+  gain = weekly_gains(timeline, min(at + max_purge_hours, timeline.peaks.size) - 1)
+      .first_where(measured => (F64(measured) - usual.gain).abs() <= usual.doubt)
+    else usual.gain.round().to_int_clamped(-max_bytes, max_bytes)
+  is_over = timeline.rise(at - 1, at) is some(rise) and is_fall(rise, range)
+  hour = timeline.start + if is_over { at } else { at + 1 }
+  Purge { hour, least_gain: gain, most_gain: gain, spread: 2.0 * usual.doubt, range }
+}
+
+// Finds the hours of the last four purges. If they keep to one hour, a one-time fall that came near
+// one of them isn't taken for it.
+fn purge_hours(timeline: Timeline, range: Int) -> PurgeHours? {
+  falls = odd_falls(timeline)
+  (loose, size) = try sharpest_falls(falls, max_purge_hours)
+  if not is_fall(-size, range) { return none }
+  if sharpest_falls(falls, 1) is some((punctual, own_size)) and own_size > size / 2.0 {
+    return punctual
+  }
+
+  loose
+}
+
+// Finds the falls, one in the same `width` hours of each week, whose smallest is largest. Returns
+// them and its size.
+fn sharpest_falls(falls: [F64], width: Int) -> (PurgeHours, F64)? {
+  var best: (PurgeHours, F64)? = none, best_size = 0.0
+  for end in falls.size - hours.per_week..falls.size + width {
+    var purged: PurgeHours = [0; 4], smallest = F64.infinity()
+    for week, edit at in purged {
+      to = end - week * hours.per_week
+      from = (to - width).clamp(0, falls.size - 1)
+      at = from + (falls[from..to.clamp(from, falls.size)].find_max_by(fall => fall) else 0)
+      smallest = min(smallest, falls[at])
+    }
+
+    // They aren't the latest if the next one has come, or is over an hour late.
+    next = purged[0] + hours.per_week
+    since = falls[min(next - max_purge_hours, falls.size)..]
+    if next < falls.size - 1 or since.any(fall => fall > smallest / 2.0) { continue }
+    if smallest > best_size { (best, best_size) = ((purged, smallest), smallest) }
+  }
+
+  best
+}
+
+// Returns how much further the disk fell in each hour than it usually does at that time of day.
+// It's 0 where that isn't known, or the cleanup was unusual.
+fn odd_falls(timeline: Timeline) -> List<F64> {
+  falls = List.filled_by(timeline.peaks.size, index => {
+    if timeline.is_unusual(index - 1, index + 1) { return none }
+    some(F64((try timeline.low(index - 1)) - (try timeline.low(index))))
+  })
+
+  var daily = List.filled(hours.per_day, List<F64>())
+  for index, fall in falls { daily[index % hours.per_day].push(fall else continue) }
+  usual = daily.map(seen => if seen.is_empty() { 0.0 } else { shape.median(seen) })
+  List.filled_by(falls.size, index => {
+    if falls[index] is some(fall) { fall - usual[index % hours.per_day] } else { 0.0 }
+  })
 }
 
 // Whether the disk was lower at this hour than a day before, in each of the last three weeks.
@@ -78,6 +162,9 @@ fn lowest_in_day(timeline: Timeline, start: Int) -> Int? {
 // A fall is only noise unless it's over a twentieth of the week's range.
 fn is_fall(rise: F64, range: Int) -> Bool { -rise > F64(range) / 20.0 }
 
+// Whether two gains are within a hundredth of the week's range.
+fn is_alike(a: Int, b: Int, range: Int) -> Bool { (a - b).abs() <= range / 100 }
+
 // Whether the latest gain is like the earlier ones. If it's higher the disk may have sped up, and
 // if it's lower a one-time fall may be hiding that. No sample comes at the very moment of a purge,
 // so a thousandth of the usage or its range is allowed for, or an hour's filling if the gains vary
@@ -91,6 +178,7 @@ fn is_steady(gains: [Int], used: Int, range: Int) -> Bool {
   noise = min(100.0 * (most - least), F64(range / hours.per_week))
   slack = max(F64(max(used, range) / 1000), noise)
   least - slack <= F64(gains[0]) <= most + slack
+    and earlier.any(gain => is_alike(gain, gains[0], range) or F64(gain - gains[0]).abs() <= slack)
 }
 
 // Returns the changes in what was left by this hour from week to week, latest first, and as far
