@@ -42,8 +42,8 @@ pub fn fit(usage: Usage, local_zone: Zone, now: Hour, unusual: [Span] = []) -> F
   if latest_purge is some(purge) {
     kept = daily_growth.clamp(purge.least_gain.ceil_div(7), purge.most_gain.ceil_div(7))
     last_week = min(F64(daily_growth - kept), (F64(purge.range) - cycle.weekly_swell) / 7.0)
-    lately = sustained_gain(cycle.remove_from(recorded)).map(gain => gain - F64(kept))
-    cycle.pile_up(max(max(last_week, lately else last_week), 0.0), purge.hour)
+    lately = gain_of_late(cycle.remove_from(recorded), cycle.cut, purge.hour)
+    cycle.pile_up(max(max(last_week, (lately else F64(kept)) - F64(kept)), 0.0), purge.hour)
     daily_growth = kept
   }
 
@@ -122,16 +122,22 @@ fn deepest_dip(timeline: Timeline) -> Int {
   deepest
 }
 
-// How many bytes the disk has gained on each of the last four days, at least. One jump can't reach
-// into all of those.
-fn sustained_gain(timeline: Timeline) -> F64? {
-  var least = F64.infinity()
-  for days_ago in 0..4 {
-    end = timeline.peaks.size - 2 - days_ago * hours.per_day
-    least = min(least, try timeline.rise(end - hours.per_day, end))
+// How many bytes the disk has gained on each of four days, at least. One jump can't reach into all
+// of those. They're the last four, or any since the purge that are cut at the hour `cut`, where an
+// uneven swell or a one-time fall can't hide the pace.
+fn gain_of_late(timeline: Timeline, cut: Int, purged_at: LocalHour) -> F64? {
+  (latest, purged) = (timeline.peaks.size - 2, purged_at - timeline.start)
+  starts = [latest - 4 * hours.per_day, purged + hours.of_day(cut - purged)]
+  try starts.filter_map(start => fourth_highest_rise(timeline, start, latest)).max_by(rise => rise)
+}
+
+fn fourth_highest_rise(timeline: Timeline, start: Int, end: Int) -> F64? {
+  var rises = List<F64>()
+  for from in start..=end - hours.per_day by hours.per_day {
+    rises.push(timeline.rise(from, from + hours.per_day) else continue)
   }
 
-  least
+  try rises.sorted_by(rise => -rise).get(3)
 }
 
 // How far above its floor the disk is expected to be.

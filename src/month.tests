@@ -553,3 +553,21 @@ test "a purged disk that sped up a week ago is growing, though it jumped before 
 
   expect 20.0 <= growth_of(disk) <= 23.0
 }
+
+// Gains 70 GiB a day from the purge of 11 January, in place of 40, so it would hold 990 GiB before
+// the next one.
+fn filling_fast(minute: Int) -> Int {
+  Logs { gains: [40, 40, 40, 40, 40, 70], purged_at: 180, swells: false }.used(minute)
+}
+
+test "an uneven swell doesn't hide that a disk won't reach its purge" {
+  (uneven, now) = (UnevenSwell.new(each(0..40)), january(16, each(6, 12)))
+  disk = look(now, minute => filling_fast(minute) + uneven.by(minute), 1009 * gib)
+  expect disk.verdict == :full or overflows_between(disk, now, january(18, 3))
+}
+
+test "nor does a one-time fall" {
+  (fell_at, now) = (january(each(11..=15), 12), january(17, 12))
+  disk = look(now, minute => filling_fast(minute) - ramp(minute, fell_at, 60, 100 * gib), 880 * gib)
+  expect overflows_between(disk, now, january(18, 3))
+}

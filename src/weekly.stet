@@ -22,6 +22,8 @@ pub type Cycle {
   pub readonly weekly_swell: F64 = 0.0,
   // How many bytes it gains in an ordinary day.
   daily_gain: F64 = 0.0,
+  // The hour of the day at which its daily changes are steadiest.
+  pub readonly cut: Int = 0,
 }
 
 pub fn Cycle.height_at(self, hour: LocalHour) -> F64 { @heights[hours.of_week(hour)] }
@@ -106,6 +108,7 @@ pub fn learn(timeline: Timeline) -> Cycle {
     daily_swell: highest(swells) - lowest(swells),
     weekly_swell: highest(usual_week) - lowest(usual_week),
     daily_gain: ordinary[hours.per_day],
+    cut: first,
   }
 }
 
