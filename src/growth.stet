@@ -47,13 +47,14 @@ fn rate_of(days: [Day]) -> Change? {
 }
 
 fn last_week_rate(timeline: Timeline, cycle: Cycle, hour: Int) -> Change? {
-  start = max(timeline.peaks.size - hours.per_week - hours.per_day, 0)
-  week = days_from(timeline, start + hours.of_day(hour - start))
+  // If days are missing or marked, it reaches further back, since it takes seven to outvote a jump.
+  days = days_from(timeline, hour)
+  week = days.last_items(7)
   rate = try rate_of(week)
 
   // A disk that has sped up may still rest at weekends. Those days aren't jumps, so they count as
   // they were, as far down as the usual change.
-  changes = days_from(timeline, hour).map(day => day.change).sorted()
+  changes = days.map(day => day.change).sorted()
   usual = min(changes[changes.size / 2], rate)
   rested = week.filter(day => cycle.is_rest_day(day.start))
   Change(rate - rested.sum(day => i128(rate - day.change.clamp(usual, rate))) / week.size)

@@ -1,4 +1,5 @@
-import ./disks { gib, history_of, step, swell, usual, utc }
+import ./disks { gib, history_of, monday, step, swell, usual, utc }
+import ./hours { Span }
 
 fn growth_of(days: Int, used: fn(Int) -> Int) -> Change? {
   recorded = Timeline.new(history_of(days * 24, used).usage, utc())
@@ -45,4 +46,11 @@ test "quiet weekends aren't a fall" {
 
 test "growth that sped up a week ago is taken at its new rate" {
   expect growth_of(28, hour => usual(hour) + max(hour - 21 * 24, 0) * gib) == 27 * gib
+}
+
+test "a jump of two days isn't growth, though a cleanup in the same week is marked as unusual" {
+  (jumped_at, marked_at) = (each(21..25) * 24 + 12, monday + 27 * 24 + 1)
+  history = history_of(28 * 24, hour => usual(hour) + (hour - jumped_at).clamp(0, 48) * 5 * gib)
+  recorded = Timeline.new(history.usage, utc(), [Span { from: marked_at, to: marked_at + 1 }])
+  expect fit(recorded, weekly.learn(recorded)) == 3 * gib
 }
