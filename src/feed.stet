@@ -33,6 +33,22 @@ pub fn Feed.new(now: Moment, is_replay: Bool = false) -> Feed { Feed { now, is_r
 fn Feed.oldest_hour(self) -> Hour { hours.containing(@now) - remembered_days * hours.per_day + 1 }
 
 pub fn Feed.add(edit self, next: Sample) {
+  // A sample of the last 29 days is added to its own disk's history, and no other disk changes.
+  spec age = hours.containing(old @now) - hours.containing(next.at)
+  claim if age < 29 * 24 and next.at <= old @now {
+    succeeds
+      and @disks.get(next.disk) is some(history)
+      and if (old @disks).get(next.disk) is some(before) {
+        history.samples == before.samples + [next]
+      } else {
+        history.samples == [next]
+      }
+  }
+
+  claim every name: Text {
+    name == next.disk or identical(@disks.get(name), (old @disks).get(name))
+  }
+
   if hours.containing(next.at) < @oldest_hour() or (@is_replay and next.at > @now) { return }
 
   // It would stay the disk's latest sample, and hide all the real ones until its time came.

@@ -37,17 +37,51 @@ pub type History {
   pub readonly capacity: Capacity,
   // The largest in each hour. These are only drawn.
   pub readonly capacities: Map<Hour, Capacity>,
+  // Every sample that it has been given, in that order, and the hour before which it may have
+  // forgotten them. These are never stored.
+  pub readonly samples: ProofOnly<List<Sample>>,
+  kept_from: ProofOnly<Hour>,
+}
+  // The capacity and the latest usage are the newest sample's. Of two as new, it's the later one.
+  claim any index in 0..@samples.size {
+    is_latest(@samples, index)
+      and @samples[index].capacity == @capacity
+      and @samples[index].used == @usage.latest
+      and @samples[index].at == @usage.latest_at
+  }
+
+  // Each hour's peak is one of its samples, and none of its samples is higher.
+  claim every hour, peak in @usage.peaks {
+    any next in @samples { hours.containing(next.at) == hour and next.used == peak }
+  }
+
+  claim every next in @samples {
+    hours.containing(next.at) < @kept_from
+      or (@usage.peaks.get(hours.containing(next.at)) is some(peak) and next.used <= peak)
+  }
+
+spec fn is_latest(samples: [Sample], index: Int) -> Bool {
+  0 <= index < samples.size and every other, next in samples {
+    next.at < samples[index].at or (next.at == samples[index].at and other <= index)
+  }
 }
 
 pub fn History.new(first: Sample) -> History {
+  claim result.samples == [first]
+
   History {
     usage: Usage.new(first.at, first.used),
     capacity: first.capacity,
     capacities: Map.of_pairs([(hours.containing(first.at), first.capacity)]),
+    samples: proof_only([first]),
+    kept_from: proof_only(Int.min_value()),
   }
 }
 
 pub fn History.add(edit self, next: Sample) {
+  claim @samples == old @samples + [next] and @kept_from == old @kept_from
+
+  @samples = proof_only(@samples + [next])
   if next.at >= @usage.latest_at { @capacity = next.capacity }
   @usage.add(next.at, next.used)
   edit largest = @capacities.get_or_insert(hours.containing(next.at), next.capacity)
@@ -55,6 +89,9 @@ pub fn History.add(edit self, next: Sample) {
 }
 
 pub fn History.forget_before(edit self, oldest: Hour) {
+  claim @samples == old @samples and @kept_from == max(old @kept_from, oldest)
+
+  @kept_from = proof_only(max(@kept_from, oldest))
   @usage.forget_before(oldest)
   @capacities.retain((hour, _) => hour >= oldest)
 }

@@ -112,7 +112,11 @@ test "no keys change the samples, or lose a disk" (choices: List<u8>) {
   for choice in choices.first_items(30) {
     _ = session.render((edit provider) => with ui.View = edit provider { show(edit app) })
     expect app.outlooks.size == 3
-    for disk in app.outlooks { expect disk.history == recorded.disks[disk.name] }
+    for disk in app.outlooks {
+      (shown, read_in) = (disk.history, recorded.disks[disk.name])
+      expect shown.usage == read_in.usage and shown.capacity == read_in.capacity
+      expect shown.capacities == read_in.capacities
+    }
 
     events = session.active_events()
     session.send_event(events[choice % events.size])
