@@ -2,6 +2,7 @@
 import zone { Zone }
 import ./cleanups { Cleanup }
 import ./feed { Feed }
+import ./history { History }
 import ./hours { Hour, Span }
 import ./marks { Marks }
 import ./outlook { Outlook }
@@ -23,40 +24,77 @@ pub type App {
   // Whatever has happened, no disk is listed below one that runs out of room later.
   claim outlook.is_ranked(@outlooks)
 
-pub fn App.new(take feed: Feed, take local_zone: Zone, take marks: Marks = Marks {}) -> App {
-  var app = App { feed, marks, local_zone }
-  app.refit()
-  app
+  // Each disk that has samples is listed once, and is judged by all of them.
+  claim lists_every_disk(@outlooks, @feed.disks)
+
+  // Nothing but following the file changes what was recorded.
+  claim every method except [update_feed] { identical(@feed, old @feed) }
+
+spec fn lists_every_disk(outlooks: [Outlook], disks: Map<Text, History>) -> Bool {
+  outlooks.size == disks.size
+    and every name, _ in disks {
+      any disk in outlooks { disk.name == name }
+    }
+    and every disk in outlooks {
+      disks.get(disk.name) is some(history) and identical(disk.history, history)
+    }
+    and has_no_repeats(outlooks)
 }
 
-// `change` updates the feed, and returns whether the disks need new forecasts.
-pub fn App.update_feed(edit self, change: fn(edit Feed) -> Bool) {
-  if change(edit @feed) { @refit() }
+spec fn has_no_repeats(outlooks: [Outlook]) -> Bool {
+  every first, disk in outlooks {
+    every second, other in outlooks { first == second or disk.name != other.name }
+  }
+}
+
+// Whether each disk that's in both lists has the same trial in both.
+spec fn keeps_trials(outlooks: [Outlook], before: [Outlook]) -> Bool {
+  every disk in outlooks {
+    every earlier in before { disk.name != earlier.name or disk.extra == earlier.extra }
+  }
+}
+
+pub fn App.new(take feed: Feed, take local_zone: Zone, take marks: Marks = Marks {}) -> App {
+  App { outlooks: forecast_all(feed, marks, local_zone, []), feed, marks, local_zone }
+}
+
+// `follow` brings the feed up to date. If its disks may have changed, they get new forecasts.
+pub fn App.update_feed(edit self, follow: fn(edit Feed)) {
+  claim keeps_trials(@outlooks, old @outlooks)
+
+  (revision, selected) = (@feed.revision, @selected_name())
+  follow(edit @feed)
+  if @feed.revision == revision { return }
+  @outlooks = forecast_all(@feed, @marks, @local_zone, @outlooks)
+  @reselect(selected)
 }
 
 pub fn App.now(self) -> Hour { hours.containing(@feed.now) }
 
-// Forecasts every disk again. Trials of extra capacity carry over.
-fn App.refit(edit self) {
-  extras = Map.of(@outlooks, disk => (disk.name, disk.extra))
-  @list(
-    @feed.disks.map((name, history) => {
-      var disk = Outlook.new(name, history, @local_zone, @now(), @marks.of_disk(name))
-      if extras.get(name) is some(extra) { disk.try_extra(extra) }
-      disk
-    }),
-    @selected_name(),
-  )
+// Forecasts every disk, and ranks them. Trials of extra capacity carry over from `before`.
+fn forecast_all(feed: Feed, marks: Marks, local_zone: Zone, before: [Outlook]) -> List<Outlook> {
+  claim outlook.is_ranked(result) and lists_every_disk(result, feed.disks)
+  claim if has_no_repeats(before) { keeps_trials(result, before) }
+
+  extras = Map.of(before, disk => (disk.name, disk.extra))
+  now = hours.containing(feed.now)
+  var disks = feed.disks.map((name, history) => {
+    var disk = Outlook.new(name, history, local_zone, now, marks.of_disk(name))
+    if extras.get(name) is some(extra) { disk.try_extra(extra) }
+    disk
+  })
+
+  outlook.rank(edit disks)
+  disks
 }
 
 fn App.selected_name(self) -> Text? { @outlooks.get(@selected)?.name }
 
-// Lists these disks in order. The selection follows the disk named `selected` to its new rank.
-fn App.list(edit self, take disks: List<Outlook>, take selected: Text?) {
-  outlook.rank(edit disks)
-  row = disks.find_where(disk => some(disk.name) == selected)
+// The selection follows the disk with this name to its new rank.
+fn App.reselect(edit self, take name: Text?) {
+  row = @outlooks.find_where(disk => some(disk.name) == name)
   if row is none { @cursor = none }
-  (@outlooks, @selected) = (disks, row else 0)
+  @selected = row else 0
 }
 
 pub fn App.select(edit self, row: Size) {
@@ -83,10 +121,12 @@ pub fn App.move_cursor(edit self, steps: Int) {
 }
 
 pub fn App.set_marks(edit self, take marks: Marks) {
-  claim identical(@feed, old @feed)
+  claim keeps_trials(@outlooks, old @outlooks)
 
+  selected = @selected_name()
   @marks = marks
-  @refit()
+  @outlooks = forecast_all(@feed, @marks, @local_zone, @outlooks)
+  @reselect(selected)
 }
 
 // Tries one more step of capacity on the selected disk, or one fewer.
@@ -99,12 +139,18 @@ pub fn App.change_trial(edit self, steps: Int) {
 }
 
 pub fn App.set_trial(edit self, extra: ByteCount) {
-  claim identical(@feed, old @feed)
+  // It's the selected disk's trial that changes, and no other's.
+  claim every disk in @outlooks {
+    every row, before in old @outlooks {
+      disk.name != before.name
+        or disk.extra == if row == old @selected { extra } else { before.extra }
+    }
+  }
 
   name = @selected_name() else return
-  var disks = replace(edit @outlooks, [])
-  disks[@selected].try_extra(extra)
-  @list(disks, name)
+  @outlooks[@selected].try_extra(extra)
+  outlook.rank(edit @outlooks)
+  @reselect(name)
 }
 
 // A power of two, so that sizes stay round, between a 32nd and a 16th of the disk.

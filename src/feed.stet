@@ -20,6 +20,8 @@ pub type Feed {
   pub readonly now: Moment,
   // In a replay, `now` is a time that the user chose, so it's no mistake for a sample to be later.
   pub readonly is_replay: Bool,
+  // This goes up whenever following the file may have changed the disks.
+  pub readonly revision: Int = 0,
   // The file as it was when it was last read, and its whole lines: their count, where they end, and
   // the last of them.
   seen: io.Stat? = none,
@@ -72,23 +74,29 @@ pub fn Feed.add_line(edit self, line: [u8]) {
 }
 
 // Brings the feed up to `now` and to the end of the file, and returns whether the file has
-// changed. If it fails, the feed keeps the samples that it had.
+// changed. If it fails, the feed keeps the samples that it had, and any that it has read since.
 pub fn Feed.follow(edit self, path: Path, now: Moment) -> Bool {
+  claim if @revision == old @revision { identical(@disks, old @disks) }
+
   is_new_hour = hours.containing(now) != hours.containing(@now)
 
   // If the clock was set back, some of what has been read may now be in the future.
   if now < @now - max_clock_skew { @seen = none }
   @now = now
-  if is_new_hour { @forget_old_samples() }
+  if is_new_hour {
+    @revision += 1
+    @forget_old_samples()
+  }
 
   file = io.open(path)
   stat = file.stat()
   if @seen == stat { return false }
 
+  @revision += 1
   if @has_only_grown(file, stat) {
     @read_on(file)
   } else {
-    var fresh = Feed.new(now, @is_replay)
+    var fresh = Feed { now, is_replay: @is_replay, revision: @revision }
     fresh.read_on(file)
     self = fresh
   }
@@ -98,6 +106,12 @@ pub fn Feed.follow(edit self, path: Path, now: Moment) -> Bool {
 }
 
 fn Feed.forget_old_samples(edit self) {
+  // A disk is kept for as long as it has a sample in the last 29 days.
+  claim every name, history in old @disks {
+    @disks.has(name)
+      == (hours.containing(@now) - hours.containing(history.usage.latest_at) < 29 * 24)
+  }
+
   oldest = @oldest_hour()
   @disks.retain((_, history) => hours.containing(history.usage.latest_at) >= oldest)
   for _, edit history in @disks { history.forget_before(oldest) }

@@ -42,27 +42,40 @@ pub type History {
   pub readonly samples: ProofOnly<List<Sample>>,
   kept_from: ProofOnly<Hour>,
 }
-  // The capacity and the latest usage are the newest sample's. Of two as new, it's the later one.
-  claim any index in 0..@samples.size {
-    is_latest(@samples, index)
-      and @samples[index].capacity == @capacity
-      and @samples[index].used == @usage.latest
-      and @samples[index].at == @usage.latest_at
-  }
+  claim shows_latest(@samples, @usage, @capacity)
+  claim has_real_peaks(@samples, @usage)
+  claim misses_no_peak(@samples, @usage, @kept_from)
 
-  // Each hour's peak is one of its samples, and none of its samples is higher.
-  claim every hour, peak in @usage.peaks {
-    any next in @samples { hours.containing(next.at) == hour and next.used == peak }
-  }
+// The capacity and the latest usage are the newest sample's. Of two as new, it's the later one.
+spec fn shows_latest(samples: [Sample], usage: Usage, capacity: Capacity) -> Bool {
+  opaque
 
-  claim every next in @samples {
-    hours.containing(next.at) < @kept_from
-      or (@usage.peaks.get(hours.containing(next.at)) is some(peak) and next.used <= peak)
+  any index, latest in samples {
+    latest.capacity == capacity
+      and latest.used == usage.latest
+      and latest.at == usage.latest_at
+      and every other, next in samples {
+        next.at < latest.at or (next.at == latest.at and other <= index)
+      }
   }
+}
 
-spec fn is_latest(samples: [Sample], index: Int) -> Bool {
-  0 <= index < samples.size and every other, next in samples {
-    next.at < samples[index].at or (next.at == samples[index].at and other <= index)
+// Each hour's peak is one of its samples.
+spec fn has_real_peaks(samples: [Sample], usage: Usage) -> Bool {
+  opaque
+
+  every hour, peak in usage.peaks {
+    any next in samples { hours.containing(next.at) == hour and next.used == peak }
+  }
+}
+
+// No sample is above its hour's peak, unless that hour has been forgotten.
+spec fn misses_no_peak(samples: [Sample], usage: Usage, kept_from: Hour) -> Bool {
+  opaque
+
+  every next in samples {
+    hours.containing(next.at) < kept_from
+      or (usage.peaks.get(hours.containing(next.at)) is some(peak) and next.used <= peak)
   }
 }
 

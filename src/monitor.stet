@@ -3,7 +3,6 @@ import zone { Zone }
 import extra/term_ui as ui
 import ./app { App }
 import ./feed { Feed }
-import ./hours
 import ./marks { Mark }
 import ./marks_file
 import ./view
@@ -32,14 +31,10 @@ pub fn show(edit app: App, folder: Path) {
 fn poll(edit app: App, folder: Path) {
   var problem: Text? = none
   app.update_feed((edit samples) => {
-    hour = hours.containing(samples.now)
     now = if samples.is_replay { samples.now } else { Clock.now() }
-    has_new_samples = samples.follow(samples_path(folder), now) catch e {
+    _ = samples.follow(samples_path(folder), now) catch e {
       problem = "Not following the samples: {e}"
-      false
     }
-
-    has_new_samples or hours.containing(now) != hour
   })
 
   // Another monitor may have changed the marks.

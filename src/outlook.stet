@@ -17,6 +17,8 @@ pub type Verdict =
 fn judge(used: Int, projection: Forecast?, capacity: Int) -> Verdict {
   require capacity > 0
 
+  claim is_true(result, used, projection, capacity)
+
   if used >= capacity { return :full }
   known = projection else return :unknown
   if known.peaks.find_where(peak => peak >= capacity) is some(ahead) {
@@ -28,6 +30,8 @@ fn judge(used: Int, projection: Forecast?, capacity: Int) -> Verdict {
 }
 
 spec fn is_true(verdict: Verdict, used: Int, projection: Forecast?, capacity: Int) -> Bool {
+  opaque
+
   match verdict {
     :full => used >= capacity
     :unknown => used < capacity and projection is none
@@ -62,6 +66,8 @@ pub fn Outlook.new(
   now: Hour,
   unusual: [Span] = [],
 ) -> Outlook {
+  claim result.name == name and identical(result.history, history) and result.extra == 0
+
   projection = forecast.fit(history.usage, local_zone, now, unusual)
   verdict = judge(history.usage.latest, projection, history.capacity)
   Outlook {
@@ -83,8 +89,8 @@ pub fn Outlook.try_extra(edit self, extra: ByteCount) {
   // More room never brings an overflow closer.
   claim if extra >= old @extra { not runs_out_sooner(@verdict, old @verdict) }
 
-  @verdict = judge(@history.usage.latest, @forecast, @history.capacity + extra)
-  @extra = extra
+  verdict = judge(@history.usage.latest, @forecast, @history.capacity + extra)
+  self = Outlook { ..self, extra, verdict }
 }
 
 pub fn Outlook.verdict_without_extra(self) -> Verdict {
