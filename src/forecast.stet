@@ -30,9 +30,22 @@ pub type Forecast {
   pub readonly peaks: List<Int>,
 }
 
+// There's no forecast unless the days that its shape came from, which are four or more, were each
+// watched from one local midnight to the next.
+pub spec fn has_enough_history(projection: Forecast?, usage: Usage, local_zone: Zone) -> Bool {
+  opaque
+
+  known = projection else return true
+  every day in known.shape.days {
+    every hour in day * 24..day * 24 + 24 { timeline.is_watched(usage, local_zone, hour) }
+  }
+}
+
 // Returns none if there's too little history. Nothing is learned from an `unusual` cleanup, but the
 // space that it freed stays free.
 pub fn fit(usage: Usage, local_zone: Zone, now: Hour, unusual: [Span] = []) -> Forecast? {
+  claim has_enough_history(result, usage, local_zone)
+
   recorded = Timeline.new(usage, local_zone, unusual)
   var cycle = weekly.learn(recorded), daily_growth = try growth.fit(recorded, cycle)
 

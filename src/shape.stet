@@ -23,18 +23,32 @@ pub type Shape {
   // How many bytes higher the disk swells each day than the day before.
   pub readonly swell_growth: F64,
   pub readonly days_learned: Size,
+  // Which days those are. This is never stored.
+  pub readonly days: ProofOnly<List<Int>>,
 }
+  // There's no shape without four different days.
+  claim @days.size == @days_learned >= 4
+  claim every first, day in @days {
+    every second, other in @days { first == second or day != other }
+  }
 
 // Returns none if the timeline has too few whole days without an unusual cleanup. A disk that
 // `piles_up` between purges fills at a pace of its own in each week, so each day's own gain is
 // taken out of that day in place of the growth.
 pub fn learn(timeline: Timeline, growth: Change, piles_up: Bool = false) -> Shape? {
+  claim if result is some(shape) {
+    every day in shape.days { is_known(timeline, day) }
+  }
+
   var days = Map<Int, Heights>()
-  for index, peaks in timeline.peaks.chunks(hours.per_day) {
+  for index in 0..timeline.peaks.size / hours.per_day {
+    invariant every day, _ in days { is_known(timeline, day) }
+
     (start, end) = (index * hours.per_day, (index + 1) * hours.per_day)
     if timeline.is_unusual(start, end - 1) { continue }
     gain = if piles_up and timeline.rise(start, end) is some(own) { own } else { F64(growth) }
-    days[hours.day(timeline.start) + index] = heights_of(peaks, gain) else continue
+    days[hours.day(timeline.start) + index] =
+      heights_of(timeline.peaks[start..end], gain) else continue
   }
 
   if days.size < min_days { return none }
@@ -52,7 +66,15 @@ pub fn learn(timeline: Timeline, growth: Change, piles_up: Bool = false) -> Shap
     middle_day: recent[recent.size / 2].key,
     swell_growth: swell_growth(days),
     days_learned: days.size,
+    days: proof_only(days.keys()),
   }
+}
+
+// Whether the timeline has a peak for every hour of this day.
+pub spec fn is_known(timeline: Timeline, day: Int) -> Bool {
+  spec start = (day - timeline.start.floor_div(24)) * 24
+  0 <= start <= timeline.peaks.size - 24
+    and every index in start..start + 24 { timeline.peaks[index] is not none }
 }
 
 // A disk's peaks can climb while each cleanup still takes it back to the same floor. This returns
@@ -65,6 +87,10 @@ fn swell_growth(days: Map<Int, Heights>) -> F64 {
 
 // Takes the `gain` out of one day. Returns none unless all of its hours are known.
 fn heights_of(peaks: [Int?], gain: F64) -> Heights? {
+  claim if result is not none {
+    every hour in 0..24 { peaks.get(hour) is some(some(_)) }
+  }
+
   var heights: Heights = [0.0; hours.per_day]
   for hour, edit height in heights {
     height = F64(try try peaks.get(hour)) - gain * hours.in_days(hour)

@@ -19,13 +19,44 @@ pub type Timeline {
   unusual: List<Span> = [],
 }
 
+// Whether this hour has a sample, or lies between two that are at most six hours apart.
+pub spec fn is_watched(usage: Usage, local_zone: Zone, hour: Int) -> Bool {
+  any before: Int, after: Int {
+    before <= hour <= after <= before + 6
+      and has_sample(usage, local_zone, before)
+      and has_sample(usage, local_zone, after)
+  }
+}
+
+spec fn has_sample(usage: Usage, local_zone: Zone, hour: Int) -> Bool {
+  opaque
+
+  any sampled, _ in usage.peaks { hours.to_local(sampled, local_zone) == hour }
+}
+
 pub fn Timeline.new(usage: Usage, local_zone: Zone, unusual: [Span] = []) -> Timeline {
+  claim hours.of_day(result.start) == 0
+  claim every index, peak in result.peaks {
+    peak is none or is_watched(usage, local_zone, result.start + index)
+  }
+
   measured = usage.peaks
     .map((hour, peak) => (hours.to_local(hour, local_zone), peak, peak - usage.lows[hour]))
     .sorted()
   (first, _, _) = measured.first() else return Timeline { start: 0, peaks: [] }
   var timeline = Timeline { start: first - hours.of_day(first), peaks: [] }
-  for (hour, peak, dip) in measured { timeline.push(hour - timeline.start, peak, dip) }
+  prove every each in measured { has_sample(usage, local_zone, each.0) }
+  for (hour, peak, dip) in measured {
+    invariant timeline.start == first - hours.of_day(first)
+    invariant timeline.peaks.is_empty()
+      or has_sample(usage, local_zone, timeline.start + timeline.peaks.size - 1)
+    invariant every index, known in timeline.peaks {
+      known is none or is_watched(usage, local_zone, timeline.start + index)
+    }
+
+    timeline.push(hour - timeline.start, peak, dip)
+  }
+
   timeline.unusual = unusual.map(span => {
     // If the clock went back during the cleanup, it still has to take some time.
     from = hours.to_local(span.from, local_zone)
@@ -52,6 +83,9 @@ pub fn Timeline.rise(self, from: Int, to: Int) -> F64? {
 
 // Takes the amount for each hour off its peak, which may then be below zero.
 pub fn Timeline.lowered(self, amount: fn(LocalHour) -> Int) -> Timeline {
+  claim result.start == @start and result.peaks.size == @peaks.size
+  claim every index, peak in result.peaks { (peak is none) == (@peaks[index] is none) }
+
   peaks =
     List.filled_by(@peaks.size, index => @peaks[index].map(peak => peak - amount(@start + index)))
   Timeline { start: @start, peaks, dips: @dips, unusual: @unusual }
@@ -59,6 +93,15 @@ pub fn Timeline.lowered(self, amount: fn(LocalHour) -> Int) -> Timeline {
 
 // An hour that the clock repeats comes twice, and keeps the second peak, which is the higher.
 fn Timeline.push(edit self, index: Int, peak: ByteCount, dip: Int) {
+  // The only hours that become known are this one, and a short gap before it.
+  claim @start == old @start and @peaks.size == index + 1
+  claim every at, known in @peaks {
+    known is none
+      or at == index
+      or (at < (old @peaks).size and (old @peaks)[at] is not none)
+      or (0 < (old @peaks).size <= at and index - (old @peaks).size < 6)
+  }
+
   @peaks.truncate(index)
   gap = index - @peaks.size + 1
   before = @peaks.last() else none
