@@ -46,6 +46,21 @@ pub spec fn has_enough_history(projection: Forecast?, usage: Usage, local_zone: 
 pub fn fit(usage: Usage, local_zone: Zone, now: Hour, unusual: [Span] = []) -> Forecast? {
   claim has_enough_history(result, usage, local_zone)
 
+  // With the weekly cycle taken out, no one jump moves the growth that's shown. On a disk with a
+  // weekly purge, that growth goes no further than it must to agree with what the purges leave.
+  spec laid_out = Timeline.new(usage, local_zone, unusual)
+  claim if result is some(known) {
+    any fitted: Change {
+      growth.resists_jumps(fitted, weekly.learn(laid_out).remove_from(laid_out))
+        and known.growth
+          == if purges.latest(laid_out) is some(purge) {
+            max(purge.least_gain.ceil_div(7), min(fitted, purge.most_gain.ceil_div(7)))
+          } else {
+            fitted
+          }
+    }
+  }
+
   recorded = Timeline.new(usage, local_zone, unusual)
   var cycle = weekly.learn(recorded), daily_growth = try growth.fit(recorded, cycle)
 

@@ -1,6 +1,8 @@
 // Fits a disk's steady growth. Comparing each hour with the same hour of the day before cancels
 // the daily cycle, and turns a one-time jump into a few odd changes in a row.
-import ./hours { LocalHour }
+part proofs/growth
+
+import ./hours
 import ./jumps { Change }
 import ./timeline { Timeline }
 import ./weekly { Cycle }
@@ -8,20 +10,72 @@ import ./weekly { Cycle }
 // The growth is read from this many hours of the day.
 const quiet_hour_count = 6
 
-type Day { start: LocalHour, change: Change }
+type HourOfDay = Int where 0 <= it < hours.per_day
+
+// The change in a day, between the peaks at two indexes. They're further apart across a gap.
+type Day { from: Int, to: Int, change: Change }
+
+// Whether the disk has gained from `low` to `high` bytes a day, between any two peaks at the same
+// hour, but for its marked cleanups and one jump. That jump may be of any size, and may take all of
+// the 48 hours that begin in the hour at the index `jump`.
+pub spec fn is_steady_but_for(timeline: Timeline, jump: Int, low: Int, high: Int) -> Bool {
+  opaque
+
+  every from, earlier in timeline.peaks {
+    every to, later in timeline.peaks {
+      if from < to
+          and (to - from) % 24 == 0
+          and (to <= jump or from > jump + 48)
+          and not timeline.is_unusual(from, to)
+          and earlier is some(before)
+          and later is some(after) {
+        low * ((to - from) / 24) <= after - before <= high * ((to - from) / 24)
+      }
+    }
+  }
+}
+
+// Whether there are eight days in a row with no gap and no mark, which outvote a jump that long.
+pub spec fn has_eight_days(timeline: Timeline, first: Int) -> Bool {
+  0 <= first <= timeline.peaks.size - 8 * 24
+    and every index in first..first + 8 * 24 { timeline.peaks[index] is not none }
+    and every index in first..first + 7 * 24 { not timeline.is_unusual(index, index + 24) }
+}
+
+// A growth that no one jump has pulled out of the range of the disk's other changes.
+pub spec fn resists_jumps(growth: Int, timeline: Timeline) -> Bool {
+  opaque
+
+  every first: Int, jump: Int, low: Int, high: Int {
+    if has_eight_days(timeline, first) and is_steady_but_for(timeline, jump, low, high) {
+      low <= growth <= high
+    }
+  }
+}
 
 // Returns the growth in bytes a day, or none if too few days can be compared. If the last week grew
 // faster than the whole history, it's the last week's.
 pub fn fit(recorded: Timeline, cycle: Cycle) -> Change? {
+  claim if result is some(growth) { resists_jumps(growth, cycle.remove_from(recorded)) }
+
   timeline = cycle.remove_from(recorded)
-  quiet = quiet_hours(timeline)
-  overall = try middle_rate(quiet, hour => rate_of(days_from(timeline, hour)))
-  max(overall, middle_rate(quiet, hour => last_week_rate(timeline, cycle, hour)) else overall)
+  var overall = List<Change>(), last_week = List<Change>()
+  for hour in quiet_hours(timeline) {
+    invariant every rate in overall { resists_jumps(rate, timeline) }
+    invariant every rate in last_week { is_no_faster(rate, timeline) }
+
+    days = days_from(timeline, hour)
+    if days.size < jumps.min_changes { continue }
+    overall.push(rate_of(timeline, days))
+    last_week.push(last_week_rate(timeline, cycle, days))
+  }
+
+  max(try middle(overall), try middle(last_week))
 }
 
 // Returns the hours of the day at which the disk is usually lowest. They show what the cleanups
 // leave behind, while the others also move with how busy the day was.
-fn quiet_hours(timeline: Timeline) -> List<Int> {
+fn quiet_hours(timeline: Timeline) -> List<HourOfDay> {
   var heights = Map<Int, List<Int>>()
   for day in timeline.peaks.chunks(hours.per_day) {
     lowest = day.filter_map(peak => peak).min() else continue
@@ -32,42 +86,84 @@ fn quiet_hours(timeline: Timeline) -> List<Int> {
 
   heights.retain((_, seen) => seen.size > jumps.min_changes)
   usual = heights.map((hour, seen) => (seen.sorted()[seen.size / 2], hour)).sorted()
-  usual.first_items(quiet_hour_count).map(((_, hour)) => hour)
+  usual.first_items(quiet_hour_count).map(((_, hour)) => HourOfDay(hour))
 }
 
-// Returns the middle one of the rates at the `quiet` hours.
-fn middle_rate(quiet: [Int], rate_at: fn(Int) -> Change?) -> Change? {
-  rates = quiet.filter_map(rate_at).sorted()
-  try rates.get(rates.size / 2)
+fn middle(rates: [Change]) -> Change? {
+  claim if result is some(rate) { rates.has(rate) }
+
+  try rates.sorted().get(rates.size / 2)
 }
 
-fn rate_of(days: [Day]) -> Change? {
-  if days.size < jumps.min_changes { return none }
-  jumps.steady_rate(days.map(day => day.change))
+fn rate_of(timeline: Timeline, days: [Day]) -> Change {
+  require days.size >= jumps.min_changes
+  proved require are_changes(days, timeline)
+
+  claim resists_jumps(result, timeline)
+
+  changes: List<Change> = days.map(day => day.change)
+  rate = jumps.steady_rate(changes)
+  prove every first: Int, jump: Int, low: Int, high: Int {
+    if has_eight_days(timeline, first) and is_steady_but_for(timeline, jump, low, high) {
+      low <= rate <= high
+    }
+  } by {
+    jump_is_in_three(timeline, days, jump, low, high)
+    spec touched = days.find_where(day => day.to > jump) else 0
+    prove every at, change in changes { change <= high or touched <= at < touched + 3 }
+    prove every at, change in changes { change >= low or touched <= at < touched + 3 }
+  }
+
+  rate
 }
 
-fn last_week_rate(timeline: Timeline, cycle: Cycle, hour: Int) -> Change? {
+fn last_week_rate(timeline: Timeline, cycle: Cycle, days: [Day]) -> Change {
+  require days.size >= jumps.min_changes
+  proved require are_changes(days, timeline)
+
+  claim is_no_faster(result, timeline)
+
   // If days are missing or marked, it reaches further back, since it takes seven to outvote a jump.
-  days = days_from(timeline, hour)
   week = days.last_items(7)
-  rate = try rate_of(week)
+  rate = rate_of(timeline, week)
 
   // A disk that has sped up may still rest at weekends. Those days aren't jumps, so they count as
   // they were, as far down as the usual change.
   changes = days.map(day => day.change).sorted()
   usual = min(changes[changes.size / 2], rate)
-  rested = week.filter(day => cycle.is_rest_day(day.start))
+  rested = week.filter(day => cycle.is_rest_day(timeline.start + day.from))
   Change(rate - rested.sum(day => i128(rate - day.change.clamp(usual, rate))) / week.size)
 }
 
-// Returns the changes from day to day at one hour, beginning at the index `first`.
-fn days_from(timeline: Timeline, first: Int) -> List<Day> {
+// Returns the changes from day to day at one hour.
+fn days_from(timeline: Timeline, hour: HourOfDay) -> List<Day> {
+  claim are_changes(result, timeline)
+
   var days = List<Day>(), previous: (Int, Int)? = none
-  for index in first..timeline.peaks.size by hours.per_day {
+  for day in 0..(timeline.peaks.size + hours.per_day - 1 - hour) / hours.per_day {
+    invariant are_in_order(days, timeline)
+    invariant match previous {
+      none => days.is_empty()
+      some((earlier, peak)) => 0 <= earlier < hour + day * 24
+        and earlier % 24 == hour
+        and earlier < timeline.peaks.size
+        and timeline.peaks[earlier] == some(peak)
+        and every at, known in days { known.to + 24 * (days.size - 1 - at) <= earlier }
+    }
+
+    invariant every first: Int {
+      if has_eight_days(timeline, first) and hour + day * 24 >= first + 24 {
+        days.size >= min((hour + day * 24 - first) / 24 - 1, 7)
+          and (hour + day * 24 >= first + 9 * 24
+            or (previous is some((earlier, _)) and earlier == hour + day * 24 - 24))
+      }
+    }
+
+    index = hour + day * hours.per_day
     peak = timeline.peaks[index] else continue
     if previous is some((earlier, earlier_peak)) and not timeline.is_unusual(earlier, index) {
       change = (peak - earlier_peak) / ((index - earlier) / hours.per_day)
-      days.push(Day { start: timeline.start + earlier, change })
+      days.push(Day { from: earlier, to: index, change })
     }
 
     previous = (index, peak)

@@ -67,6 +67,7 @@ pub fn Outlook.new(
   unusual: [Span] = [],
 ) -> Outlook {
   claim result.name == name and identical(result.history, history) and result.extra == 0
+  claim identical(result.forecast, forecast.fit(history.usage, local_zone, now, unusual))
   claim forecast.has_enough_history(result.forecast, history.usage, local_zone)
 
   projection = forecast.fit(history.usage, local_zone, now, unusual)

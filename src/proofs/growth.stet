@@ -1,0 +1,62 @@
+// Why one jump can't move a disk's growth: at each hour, it's in at most three changes in a row.
+part of growth
+
+// The upper half of `resists_jumps`.
+spec fn is_no_faster(growth: Int, timeline: Timeline) -> Bool {
+  opaque
+
+  every first: Int, jump: Int, low: Int, high: Int {
+    if has_eight_days(timeline, first) and is_steady_but_for(timeline, jump, low, high) {
+      growth <= high
+    }
+  }
+}
+
+// Whether these are changes of the timeline, and as many as its eight days give.
+spec fn are_changes(days: [Day], timeline: Timeline) -> Bool {
+  are_in_order(days, timeline) and every first: Int {
+    if has_eight_days(timeline, first) { days.size >= 7 }
+  }
+}
+
+spec fn are_in_order(days: [Day], timeline: Timeline) -> Bool {
+  every day in days { is_change(day, timeline) } and every at, day in days {
+    every later_at, later in days {
+      later_at <= at or day.to + 24 * (later_at - at - 1) <= later.from
+    }
+  }
+}
+
+spec fn is_change(day: Day, timeline: Timeline) -> Bool {
+  0 <= day.from < day.to < timeline.peaks.size
+    and (day.to - day.from) % 24 == 0
+    and not timeline.is_unusual(day.from, day.to)
+    and timeline.peaks[day.from] is some(before)
+    and timeline.peaks[day.to] is some(after)
+    and day.change == (after - before) / ((day.to - day.from) / 24)
+}
+
+proof fn jump_is_in_three(timeline: Timeline, days: [Day], jump: Int, low: Int, high: Int) {
+  require are_in_order(days, timeline), is_steady_but_for(timeline, jump, low, high)
+
+  spec touched = days.find_where(day => day.to > jump) else 0
+  claim every at, day in days { low <= day.change <= high or touched <= at < touched + 3 }
+
+  prove every day in days {
+    if day.to <= jump or day.from > jump + 48 { low <= day.change <= high }
+  } by {
+    is_ordinary(timeline, day, jump, low, high)
+  }
+}
+
+proof fn is_ordinary(timeline: Timeline, day: Day, jump: Int, low: Int, high: Int) {
+  require is_change(day, timeline), is_steady_but_for(timeline, jump, low, high)
+  require day.to <= jump or day.from > jump + 48
+
+  claim low <= day.change <= high
+
+  if timeline.peaks[day.from] is some(before) and timeline.peaks[day.to] is some(after) {
+    spec count = (day.to - day.from) / 24
+    prove count >= 1 and low * count <= after - before <= high * count
+  }
+}
