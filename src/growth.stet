@@ -110,7 +110,11 @@ fn rate_of(timeline: Timeline, days: [Day]) -> Change {
   } by {
     jump_is_in_three(timeline, days, jump, low, high)
     spec touched = days.find_where(day => day.to > jump) else 0
+
+    // So they're the three in a row that `steady_rate` outvotes, whichever way the jump went.
     prove every at, change in changes { change <= high or touched <= at < touched + 3 }
+
+    // The same from below.
     prove every at, change in changes { change >= low or touched <= at < touched + 3 }
   }
 
@@ -141,6 +145,7 @@ fn days_from(timeline: Timeline, hour: HourOfDay) -> List<Day> {
 
   var days = List<Day>(), previous: (Int, Int)? = none
   for day in 0..(timeline.peaks.size + hours.per_day - 1 - hour) / hours.per_day {
+    // The changes so far don't overlap, and each is a day or more long.
     invariant are_in_order(days, timeline)
     invariant match previous {
       none => days.is_empty()

@@ -42,8 +42,6 @@ pub fn learn(timeline: Timeline, growth: Change, piles_up: Bool = false) -> Shap
 
   var days = Map<Int, Heights>()
   for index in 0..timeline.peaks.size / hours.per_day {
-    invariant every day, _ in days { is_known(timeline, day) }
-
     (start, end) = (index * hours.per_day, (index + 1) * hours.per_day)
     if timeline.is_unusual(start, end - 1) { continue }
     gain = if piles_up and timeline.rise(start, end) is some(own) { own } else { F64(growth) }

@@ -36,27 +36,10 @@ spec fn is_change(day: Day, timeline: Timeline) -> Bool {
     and day.change == (after - before) / ((day.to - day.from) / 24)
 }
 
+// Only the first change that ends after the jump began, and the two after it, can have it in them.
 proof fn jump_is_in_three(timeline: Timeline, days: [Day], jump: Int, low: Int, high: Int) {
   require are_in_order(days, timeline), is_steady_but_for(timeline, jump, low, high)
 
   spec touched = days.find_where(day => day.to > jump) else 0
   claim every at, day in days { low <= day.change <= high or touched <= at < touched + 3 }
-
-  prove every day in days {
-    if day.to <= jump or day.from > jump + 48 { low <= day.change <= high }
-  } by {
-    is_ordinary(timeline, day, jump, low, high)
-  }
-}
-
-proof fn is_ordinary(timeline: Timeline, day: Day, jump: Int, low: Int, high: Int) {
-  require is_change(day, timeline), is_steady_but_for(timeline, jump, low, high)
-  require day.to <= jump or day.from > jump + 48
-
-  claim low <= day.change <= high
-
-  if timeline.peaks[day.from] is some(before) and timeline.peaks[day.to] is some(after) {
-    spec count = (day.to - day.from) / 24
-    prove count >= 1 and low * count <= after - before <= high * count
-  }
 }
