@@ -23,10 +23,10 @@ fn look(
   hour_count: Int = 29 * 24,
 ) -> Outlook {
   first = (now / 60 - hour_count + 1) * 60
-  var history =
-    History.new(Sample { ..sample_at(0, used(first), capacity), at: at(0) + 1m * first })
+  earliest = Sample { ..sample_at(0, used(first), capacity), at: at(0) + 1m * first }
+  var history = History.new(earliest)
   for minute in first..=now by 5 {
-    history.add(Sample { ..sample_at(0, used(minute), capacity), at: at(0) + 1m * minute })
+    history.add(Sample { ..earliest, used: used(minute), at: at(0) + 1m * minute })
   }
 
   Outlook.new("a", history, utc(), monday + now / 60, unusual)
