@@ -4,6 +4,8 @@
 - **What if a disk ends every week where it began, but its peaks keep climbing?** Rules 1 and 7 clash. We keep rule 1: it's given no growth, but the first peak that won't fit is reported.
 - **Is a purge that's late going to come?** Rules 7 and 8 clash, and we keep rule 8. After an hour it's taken as missed. A purge that moves from one weekday to another isn't expected at all.
 - **Is a busy week on a purged disk a speed-up?** We say not until a purge leaves more behind than the others did. Until then, the extra is projected to pile up and be purged.
+- **Is a jump just before the latest purge the start of a speed-up?** If the days since have been busier, and it was no faster than they are, the samples can be the same. We then say that it is, so rule 5 can fail until the next purge. If a speed-up and a jump both come just before a purge, we keep rule 5 and believe the speed-up a purge later.
+- **How much room does a disk whose days swell unevenly need?** Rules 7 and 8 clash, since a day that swells more may be a jump. We keep rule 8, so such a disk may be warned about when it has under a few percent to spare.
 - **How soon is faster filling believed?** Rules 5 and 8 clash, since at first it looks like a jump. We keep rule 5, and project the new pace after four or five days.
 
 ## Rules that must always hold
@@ -28,6 +30,9 @@
 - The forecast is of usual days and weeks, and a day that's busier than usual may overflow sooner.
 - Usage above the usual shape, as after a missed cleanup, is taken to stay until a cleanup removes it. A quiet day doesn't lower the forecast.
 - A jump that comes three times or more in four weeks counts as growth, or as shrinking. Changes on up to three days in a row are one jump.
+- A weekly purge lowers the day's lowest point. A weekday that only swells less isn't one.
+- On a purged disk, a pace that's kept on any four days since the purge is projected until the next.
+- The last week's growth is that of the last seven daily changes, so it reaches further back past a mark or a gap.
 - A fall of about the weekly purge's size, from 12 hours before it's due, is taken for that purge.
 - Samples count for 29 days. A disk with none for 12 hours is flagged as stale, and is still forecast. With none for 29 days, it's no longer listed.
 - A line that can't be read, or is dated over five minutes ahead, is skipped and reported on the screen. Sizes go up to 10^18 bytes, and a time needs Z or an offset with minutes.

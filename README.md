@@ -56,6 +56,7 @@ In the demo, /srv/builds was purged by hand on three afternoons, which hides how
 ## How it forecasts
 - **The weekly cycle** is how each weekday differs from an ordinary day, as with a purge on Mondays or an idle weekend. It's taken out before the rest is fitted, and put back in the projection, so what piles up before the next purge has to fit.
 - **Growth** is the average change from day to day at the disk's quietest hours, over four weeks. The two largest jumps each way count as ordinary days. If the last week grew faster, that rate is used. So a disk whose weeks are alike grows by a seventh of what it gains in one, and a busy week isn't growth if the purge takes it all.
+- **What a weekly purge leaves** is compared from one purge to the next. If a jump or an uneven swell hides that, it's worked out from the days in between: each week is given its own pace, and the weeks vote on each weekday.
 - **The daily shape** is the median of the last seven whole days, hour by hour on the local clock. If the swell has been rising from week to week, it goes on rising.
 - **The starting level** is today's, so a jump that wasn't growth still takes up its space.
 
@@ -63,14 +64,25 @@ In the demo, /srv/builds was purged by hand on three afternoons, which hides how
 - **A change is weekly once it has come on the same weekday three times.** That's the rule for a short history: until then, a purge or an idle weekend is taken for a one-time jump, so the disk is said to grow as it does in between. Three weeks are enough to learn a cycle, and four to learn it despite a jump or uneven weeks. Two jumps on the same weekday can still hide what that day usually does.
 - **A rise or fall that's over within 48 hours is one jump.** One that takes more than three days is growth, and one in between may be either. It takes eight days of samples to outvote a jump that long. Jumps on four days of the last week are taken for speeding up.
 - **Faster filling is taken for a jump at first,** for up to five days. The space that it has taken counts at once.
+- **A jump in the two days before the latest purge can't always be told from a speed-up.** With a busy week, it may give a false growth until the next purge. The other way round, a disk that sped up in the three days before a purge, and also had a jump that month, may not be given its new growth until the next one, though what piles up until then still has to fit.
+- **Telling a busy week from growth despite a jump or an uneven swell takes four purges,** with no mark or long gap between them, and a week that's busier on all of its days alike. Of 2,000 drawn months of busy weeks, 5 still had a false growth with a jump, none with an uneven swell, and 13 with both.
+- **A jump or an uneven swell blurs the weekly cycle a little.** Peaks may then be projected a few percent too high or too low, and with both, the growth may be a GiB or two a day out. A fall that takes more than a day can hide faster filling in its own week.
 - **A weekly purge has to keep to its weekday.** It may come 12 hours early. If it's over an hour late, it's taken to have been missed until it comes, and the disk may be warned about meanwhile.
 
 ## What's proved
-- The overflow found for a disk is the first projected hour that leaves no room, whatever comes after it. A disk is judged to fit only if it has a forecast and all of that fits.
-- No disk is listed below one that runs out later, or one that isn't expected to. Ranking loses no disk.
-- The capacity that a sample reports makes no difference to the usage that's remembered, which is all that a forecast is given of the samples. Trying more capacity changes neither the history nor the projection, and never brings an overflow closer.
-- At each hour of the day, one jump of any size (or two, among five daily changes or more) can't pull the average outside the range of the other changes. Among seven or more, nor can three in a row, which is all that 48 hours can touch. Taking out the weekly cycle, choosing the hours and making a growth of their averages is only tested.
-- `watch` writes to files only through the function that saves marks. That this is given marks.json, and not the samples, is only tested.
+- **What a disk is judged by.** A sample of the last 29 days that has been read goes into its own disk's history, and no other. Each hour's peak is the highest of that hour's samples. The usage and the capacity that a disk is judged by are its newest sample's, whatever order the samples came in. Reading the file, and which old hours are forgotten, are only tested.
+- **The first overflow.** The overflow found for a disk is the first projected hour that leaves no room, whatever comes after it. A disk is judged to fit only if it has a forecast and all of that fits. That the projection is right is only tested.
+- **The list.** Every disk that has been read is listed once, with its own history, and none is below one that runs out later or isn't expected to. That holds after every mark, poll and trial. A disk is dropped for its age only when it has had no sample for 29 days.
+- **Capacity.** The capacity that a sample reports makes no difference to the usage that's remembered, which is all that a forecast is given of the samples. Trying more changes neither the history nor the projection, never brings an overflow closer, and leaves the other disks' trials alone. Marks and polls keep each trial.
+- **Too little history.** There's no forecast, and so no all-clear, without four different local days in which every hour has a sample or lies in a gap of at most six hours. That a marked day doesn't count, that enough history does give a forecast, and the change to local time are only tested.
+- **Jumps.** Once the weekly cycle is taken out of the hourly peaks, one jump of any size that's over within 48 hours can't pull the growth that's shown outside the range of the disk's other daily changes. That needs eight days in a row with no gap or mark. On a disk with a weekly purge, the growth is then moved only as far as it takes to agree with what the purges leave. Learning the cycle, and finding the purges and what they leave, are only tested. For a shorter history or a second jump, the proof stops at each hour's average: one jump within a day, or two among five daily changes or more, can't pull that outside the range of the others.
+- **The samples.** Marks, trials and the selection never change the samples in memory. `watch` writes to files only through the function that saves marks. That this is given marks.json, and not the samples, is only tested.
 
 ## What's only tested
-The projection itself, and that there's none with too little history. It's compared with exact made-up disks, and with 200 noisy ones whose real overflow it has to come within a day of. Weekly cycles are tested on drawn weeks of writes and purges, with and without a jump, looked at on any minute of the week: the growth has to be the week's, an overflow has to be reported in time, and a disk that ends each week where it began has to fit. Finding cleanups, reading and following the file, recording, saving marks and the screen are tested too. A month of five-minute samples of 200 disks (95 MB) opens in under a second.
+The projection, and so the two rules about weeks: that a disk which ends each week where it began isn't said to be growing or running out, and that one which won't reach its purge isn't said to fit. The limits above say where those can fail.
+
+It's compared with exact made-up disks, and with 200 noisy ones whose real overflow it has to come within a day of. Weekly cycles are tested on drawn weeks of writes and purges, with and without a jump, looked at on any minute of the week: the growth has to be the week's, an overflow has to be reported in time, and a disk that ends each week where it began has to fit. Busy weeks are tested with a jump, an uneven swell and both, on a fixed set of drawn months that leaves out a jump just before the latest purge: the growth has to be within half a GiB a day of none, and the disk has to fit with 5% to spare.
+
+Finding cleanups, reading and following the file, recording, saving marks and the screen are tested too. A month of five-minute samples of 200 disks (95 MB) opens in under a second.
+
+Indexes, sums and the like that aren't proved safe are checked as the program runs.
