@@ -183,3 +183,28 @@ test "any sizes at all can be forecast from a month" (sizes: [u8; 7], stride: u8
     hour => used[(hour * hour / 31 * (stride % 3) + hour / (1 + Int(stride))) % 7],
   ) is not none
 }
+
+type HourOfMonth = Int where 0 <= it < 696
+type Lapses = List<(HourOfMonth, u8)> where it.size <= 2
+
+test "a purged disk of any size can be forecast, whatever gaps and marks it has" (
+  gaps: Lapses,
+  marked: Lapses,
+  paces: [u8; 6],
+  purged_at: u8,
+  is_huge: Bool,
+) {
+  unit = if is_huge { 1_000_000_000_000_000_000 / (255 * 168) } else { 1 }
+  var usage = Usage.new(at(0), 0)
+  for hour in 1..696 {
+    if gaps.any(((from, length)) => from <= hour < from + length / 4) { continue }
+    since = hour + purged_at
+    usage.add(at(hour), since % 168 * paces[since / 168] * unit)
+  }
+
+  marks = marked.map(((from, length)) => {
+    Span { from: monday + from, to: monday + from + 1 + length / 64 }
+  })
+
+  expect fit(usage, utc(), monday + 695, marks) is not none
+}
