@@ -571,3 +571,12 @@ test "nor does a one-time fall" {
   disk = look(now, minute => filling_fast(minute) - ramp(minute, fell_at, 60, 100 * gib), 880 * gib)
   expect overflows_between(disk, now, january(18, 3))
 }
+
+test "a disk that has filled up every night will again, though it was cleaned a little lower" {
+  disk = look(wednesday, minute => {
+    floor = if minute < january(13, 2) { 170 * gib } else { 169 * gib }
+    min(floor + swell(minute / 60), 200 * gib)
+  }, 200 * gib)
+
+  expect disk.verdict == :overflows(monday + january(13, 14) / 60)
+}
