@@ -580,3 +580,39 @@ test "a disk that has filled up every night will again, though it was cleaned a 
 
   expect disk.verdict == :overflows(monday + january(13, 14) / 60)
 }
+
+type WantedGib = Int where 1 <= it <= 30
+
+// A disk that's cleaned to a slightly different level each night, or purged to one each week. It
+// wants `excess` GiB more than it has, at least.
+data Cramped { is_weekly: Bool, lefts: [u8; 11], excess: WantedGib }
+
+fn Cramped.capacity(self) -> Int {
+  ((if @is_weekly { 780 } else { 560 }) - @excess) * gib
+}
+
+fn Cramped.used(self, minute: Int) -> Int {
+  since = minute - 120
+  (period, pile) = if @is_weekly {
+    (week, since % week * 40 * gib / day)
+  } else {
+    (day, swell(minute / 60))
+  }
+
+  min(500 * gib + Int(@lefts[since / period % 11]) * gib / 64 + pile, @capacity())
+}
+
+test "a disk that fills up before every cleanup is warned of before it next does" (
+  cramped: Cramped,
+  minute: MinuteOfWeek,
+) {
+  now = wednesday + minute / 5 * 5
+  var fills_at = now
+  while cramped.used(fills_at) < cramped.capacity() { fills_at += 5 }
+  disk = look(now, when => cramped.used(when), cramped.capacity())
+  expect if fills_at == now {
+    disk.verdict == :full
+  } else {
+    overflows_between(disk, fills_at - 6 * 60, fills_at + 3 * 60)
+  }
+}
