@@ -22,6 +22,7 @@
 - Samples are read from `samples.csv` in a folder that the administrator names, which `record` or any other collector adds to.
 - Too little history is fewer than four whole days, the fewest in which one jump can be outvoted.
 - A disk that's exactly full has overflowed. Recorded usage can't pass the capacity, so a disk that fills up every night would otherwise never be warned about.
+- A disk that was full at the same hour of each of the last three days, or weeks, is expected to be again, unless it has been enlarged or a quarter of its swell has been freed.
 - A full disk goes first, even with too little history. That it's full is a measurement, so it's shown, though there's still no forecast.
 - Neither the growth nor the shape is learned from a cleanup that's marked as unusual, but the space that it freed stays free. A weekly purge is still expected if three others are unmarked.
 - A whole day runs from local midnight, has no gap of over six hours between samples, and has no unusual cleanup. So a mark can leave a disk with too little history.

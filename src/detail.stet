@@ -35,8 +35,9 @@ fn headline(app: App, disk: Outlook) -> Text {
   match disk.verdict {
     :full => "It had no room left at its latest sample."
     :overflows(hour) => {
-      missing = words.size(shortfall(disk, hour))
-      "Runs out on {words.date_and_time(hour, app.local_zone)}, in a peak that needs {missing} more."
+      missing = shortfall(disk, hour)
+      lack = if missing == 0 { "leaves no room" } else { "needs {words.size(missing)} more" }
+      "Runs out on {words.date_and_time(hour, app.local_zone)}, in a peak that {lack}."
     }
     :fits(percent) =>
       "Every peak in {forecast.horizon_days} days fits. The highest takes {percent}%."

@@ -28,6 +28,9 @@ pub type Forecast {
   // The highest usage that's expected in each hour of the horizon, beginning with `start`.
   pub readonly start: Hour,
   pub readonly peaks: List<Int>,
+  // What has to fit in each of those hours: its peak, or a little more if the disk keeps reaching
+  // that. Samples stop at the capacity, so the peaks of a disk that keeps filling up are too low.
+  pub readonly needs: List<Int>,
 }
 
 // There's no forecast unless the days that its shape came from, which are four or more, were each
@@ -45,6 +48,12 @@ pub spec fn has_enough_history(projection: Forecast?, usage: Usage, local_zone: 
 // space that it freed stays free.
 pub fn fit(usage: Usage, local_zone: Zone, now: Hour, unusual: [Span] = []) -> Forecast? {
   claim has_enough_history(result, usage, local_zone)
+
+  // Every peak that's projected has to fit.
+  claim if result is some(known) {
+    known.needs.size == known.peaks.size
+      and every ahead, peak in known.peaks { peak <= known.needs[ahead] }
+  }
 
   // With the weekly cycle taken out, no one jump moves the growth that's shown. On a disk with a
   // weekly purge, that growth goes no further than it must to agree with what the purges leave.
@@ -88,6 +97,7 @@ pub fn fit(usage: Usage, local_zone: Zone, now: Hour, unusual: [Span] = []) -> F
     floor: 0.0,
     start: max(now, origin),
     peaks: [],
+    needs: [],
   }
 
   forecast.floor = forecast.present_floor(timeline, usage.latest)
@@ -97,6 +107,10 @@ pub fn fit(usage: Usage, local_zone: Zone, now: Hour, unusual: [Span] = []) -> F
   })
 
   if forecast.start == origin { forecast.drop_past_peak(usage) }
+  forecast.needs = List.filled_by(forecast.peaks.size, ahead => {
+    max(forecast.peaks[ahead], forecast.reached_again(recorded, ahead, local_zone))
+  })
+
   forecast
 }
 
@@ -189,4 +203,32 @@ fn Forecast.drop_past_peak(edit self, usage: Usage) {
   expected_fall = @peaks[0] - @peaks[1]
   fall = usage.peaks[@origin] - usage.latest
   if expected_fall > 0 and fall > expected_fall / 2 { @peaks[0] = max(usage.latest, @peaks[1]) }
+}
+
+// Returns what the disk has reached at this hour of each of the last three days or weeks, or
+// else 0. It's expected again in the coming week, unless the projection is a quarter of a swell
+// short of it.
+fn Forecast.reached_again(self, recorded: Timeline, ahead: Int, local_zone: Zone) -> Int {
+  if ahead >= hours.per_week { return 0 }
+
+  hour = hours.to_local(@start + ahead, local_zone)
+  var highest = 0
+  for (period, swell) in [(hours.per_day, @shape.swell()), (hours.per_week, @cycle.range())] {
+    reached = always_reached(recorded, hour, period) else continue
+    if F64(reached - @peaks[ahead]) < swell / 4.0 { highest = max(highest, reached) }
+  }
+
+  highest
+}
+
+// Returns the lowest of the last three whole hours' peaks that were some `period`s before `hour`.
+fn always_reached(recorded: Timeline, hour: LocalHour, period: Int) -> Int? {
+  last_whole = recorded.peaks.size - 2
+  latest = last_whole - (recorded.start + last_whole - hour).floor_mod(period)
+  var lowest = Int.max_value()
+  for repeat in 0..weekly.min_repeats {
+    lowest = min(lowest, try try recorded.peaks.get(latest - repeat * period))
+  }
+
+  lowest
 }

@@ -616,3 +616,14 @@ test "a disk that fills up before every cleanup is warned of before it next does
     overflows_between(disk, fills_at - 6 * 60, fills_at + 3 * 60)
   }
 }
+
+test "it fits once it has been enlarged, or a good deal has been freed" {
+  (freed, capacity) = each((0, 260 * gib), (50 * gib, 200 * gib))
+  disk = look(
+    wednesday,
+    minute => min(170 * gib + swell(minute / 60), 200 * gib)
+      - ramp(minute, january(13, 4), 1, freed),
+    capacity,
+  )
+  expect disk.verdict is :fits(75 | 76)
+}

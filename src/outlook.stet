@@ -21,11 +21,11 @@ fn judge(used: Int, projection: Forecast?, capacity: Int) -> Verdict {
 
   if used >= capacity { return :full }
   known = projection else return :unknown
-  if known.peaks.find_where(peak => peak >= capacity) is some(ahead) {
+  if known.needs.find_where(need => need >= capacity) is some(ahead) {
     return :overflows(known.start + ahead)
   }
 
-  highest = known.peaks.max() else panic("a forecast has hours")
+  highest = known.needs.max() else panic("a forecast has hours")
   :fits(Percent(i128(highest) * 100 / capacity))
 }
 
@@ -37,12 +37,12 @@ spec fn is_true(verdict: Verdict, used: Int, projection: Forecast?, capacity: In
     :unknown => used < capacity and projection is none
     :fits(_) => used < capacity
       and projection is some(known)
-      and every peak in known.peaks { peak < capacity }
+      and every need in known.needs { need < capacity }
     :overflows(hour) => used < capacity
       and projection is some(known)
-      and known.start <= hour < known.start + known.peaks.size
-      and known.peaks[hour - known.start] >= capacity
-      and every ahead in 0..hour - known.start { known.peaks[ahead] < capacity }
+      and known.start <= hour < known.start + known.needs.size
+      and known.needs[hour - known.start] >= capacity
+      and every ahead in 0..hour - known.start { known.needs[ahead] < capacity }
   }
 }
 

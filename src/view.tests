@@ -1,5 +1,5 @@
 // A Session runs the view with no terminal.
-import ./disks { at, gib, sample_at, usual, utc }
+import ./disks { at, gib, sample_at, swell, usual, utc }
 import ./feed { Feed }
 
 const down = "\x1b[B"
@@ -134,4 +134,13 @@ test "a narrow screen keeps the names and the overflows" {
   frame = session.render((edit provider) => with ui.View = edit provider { show(edit app) })
   expect ui.highlighted_text(frame).lines()[0].words().list().join(" ")
     == "/tight Mon 20:00, in 2d 15h"
+}
+
+test "a peak that only just fills the disk isn't said to need nothing more" {
+  var samples = Feed.new(at(125))
+  for hour in 0..=125 {
+    samples.add(sample_at(hour, min(swell(hour), 50 * gib), 50 * gib))
+  }
+
+  expect shows(screen_of(samples), "Runs out on Sat 12 Dec 18:00, in a peak that leaves no room.")
 }

@@ -28,6 +28,9 @@ pub type Cycle {
 
 pub fn Cycle.height_at(self, hour: LocalHour) -> F64 { @heights[hours.of_week(hour)] }
 
+// How far apart the heights are. It leaves out the swell that all days have.
+pub fn Cycle.range(self) -> F64 { highest(@heights) - lowest(@heights) }
+
 // Whether the disk usually changes by much less than an ordinary day's gain, in the day from
 // `start`.
 pub fn Cycle.is_rest_day(self, start: LocalHour) -> Bool {
