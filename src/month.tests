@@ -627,3 +627,21 @@ test "it fits once it has been enlarged, or a good deal has been freed" {
   )
   expect disk.verdict is :fits(75 | 76)
 }
+
+// Grows by a GiB a day. Its backup of 300 GiB was deleted `since` minutes ago, and is rewritten in
+// 40 minutes.
+fn backup_disk(minute: Int, since: Int) -> Int {
+  100 * gib
+    + (minute - wednesday) * gib / day
+    + if since < 0 { 300 * gib } else { ramp(since, 0, 40, 300 * gib) }
+}
+
+test "the minutes in which a nightly backup is replaced aren't space that's been freed" {
+  disk = look(
+    january(13, 2, 15),
+    minute => backup_disk(minute, minute % day - 130),
+    403 * gib,
+    hour_count: 6 * 24,
+  )
+  expect overflows_between(disk, january(16, 9), january(16, 10))
+}
