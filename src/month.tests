@@ -645,3 +645,25 @@ test "the minutes in which a nightly backup is replaced aren't space that's been
   )
   expect overflows_between(disk, january(16, 9), january(16, 10))
 }
+
+type MinuteOfHour = Int where 0 <= it < 60
+type MinuteOfNight = Int where 0 <= it < 6 * 60
+
+test "a dip that comes every day or every hour doesn't move the overflow, whenever it's seen" (
+  starts: [MinuteOfNight; 9],
+  is_hourly: Bool,
+  since: MinuteOfHour,
+  hour_count: HoursOfHistory,
+) {
+  today = january(13, 0)
+  disk = look(
+    (today + starts[today / day % 9] + since) / 5 * 5,
+    minute => backup_disk(
+      minute,
+      if is_hourly { minute % 60 } else { minute % day - starts[minute / day % 9] },
+    ),
+    403 * gib,
+    hour_count: hour_count,
+  )
+  expect overflows_between(disk, january(16, 8), january(16, 11))
+}
