@@ -30,6 +30,7 @@
 - Red is an overflow within a week. Yellow is a later one, or a peak of 90% or more.
 - The forecast is of usual days and weeks, and a day that's busier than usual may overflow sooner.
 - Usage above the usual shape, as after a missed cleanup, is taken to stay until a cleanup removes it. A quiet day doesn't lower the forecast.
+- A fall counts from the next sample on. If the disk dips half that far for some minutes of most days, it counts once it has lasted an hour or two.
 - A jump that comes three times or more in four weeks counts as growth, or as shrinking. Changes on up to three days in a row are one jump.
 - A weekly purge lowers the day's lowest point. A weekday that only swells less isn't one.
 - On a purged disk, a pace that's kept on any four days since the purge is projected until the next.

@@ -132,9 +132,10 @@ fn Forecast.present_floor(self, timeline: Timeline, latest: Int) -> F64 {
   just_now = F64(latest) - max(@height_at(now), @height_at(now - 1))
   floor = max(last_low, max(shape.median(floors), just_now))
 
-  // The floor can't be above what the disk holds, so a purge counts at once.
-  piled_up = @cycle.height_at(now) - F64(deepest_dip(timeline))
-  min(floor, F64(latest) - piled_up + @shape.early_rise())
+  // The floor can't be above what the disk holds, so a purge counts at once, but a usual dip
+  // doesn't. This sample may be nearer the bottom of that dip than the earlier ones were.
+  dip = max(F64(deepest_dip(timeline)) + @shape.early_rise(), 2.0 * @shape.dip)
+  min(floor, F64(latest) - @cycle.height_at(now) + dip)
 }
 
 // A fall of about the weekly purge's size, when that's nearly due, is the purge itself. It leaves

@@ -22,6 +22,8 @@ pub type Shape {
   middle_day: Int,
   // How many bytes higher the disk swells each day than the day before.
   pub readonly swell_growth: F64,
+  // How far a usual day's lowest sample is below its lowest hourly peak.
+  pub readonly dip: F64,
   pub readonly days_learned: Size,
   // Which days those are. This is never stored.
   pub readonly days: ProofOnly<List<Int>>,
@@ -63,6 +65,7 @@ pub fn learn(timeline: Timeline, growth: Change, piles_up: Bool = false) -> Shap
     heights,
     middle_day: recent[recent.size / 2].key,
     swell_growth: swell_growth(days),
+    dip: median(recent.map(day => dip_of(timeline, day.key, day.value))),
     days_learned: days.size,
     days: proof_only(days.keys()),
   }
@@ -97,6 +100,17 @@ fn heights_of(peaks: [Int?], gain: F64) -> Heights? {
   lowest = heights.min_by(height => height) else panic("a day has hours")
   for edit height in heights { height -= lowest }
   heights
+}
+
+// How far the lowest sample of a day that has these heights was below its lowest peak.
+fn dip_of(timeline: Timeline, day: Int, heights: Heights) -> F64 {
+  start = day * hours.per_day - timeline.start
+  var deepest = 0.0
+  for hour, height in heights {
+    deepest = max(deepest, F64(timeline.dips[start + hour]) - height)
+  }
+
+  deepest
 }
 
 fn highest(heights: Heights) -> F64 {
