@@ -667,3 +667,17 @@ test "a dip that comes every day or every hour doesn't move the overflow, whenev
   )
   expect overflows_between(disk, january(16, 8), january(16, 11))
 }
+
+// Looks at a month of a `backup_disk`, whose backups begin at these minutes of the day in turn.
+fn look_at_backups(starts: [Int]) -> Outlook {
+  look(
+    january(13, 0, 45),
+    minute => backup_disk(minute, minute % day - starts[minute / day % starts.size]),
+    403 * gib,
+  )
+}
+
+test "nightly dips aren't a weekly purge" {
+  disk = look_at_backups([0, 47, 0, 11, 4, 1, 48, 61, 18])
+  expect growth_of(disk) == 1.0 and overflows_between(disk, january(16, 8), january(16, 11))
+}
