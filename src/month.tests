@@ -4,7 +4,9 @@ import ./disks { at, gib, monday, sample_at, swell, utc }
 import ./history { History }
 import ./hours { Span }
 import ./outlook { Outlook }
+import ./purges
 import ./sample { Sample }
+import ./timeline { Timeline }
 
 const day = 24 * 60
 const week = 7 * day
@@ -123,8 +125,8 @@ test "what piles up before the next purge has to fit, even just after one" {
 }
 
 test "weekly purges that are all marked as unusual aren't expected again" {
-  purges = [-10, -3, 4, 11].map(date => monday + january(date, 3) / 60)
-  marks = purges.map(hour => Span { from: hour - 1, to: hour })
+  purged = [-10, -3, 4, 11].map(date => monday + january(date, 3) / 60)
+  marks = purged.map(hour => Span { from: hour - 1, to: hour })
   disk = look(wednesday, minute => log_disk(minute, 40, 500), unusual: marks)
   expect growth_of(disk) == 40.0 and overflows_between(disk, january(23, 0), january(23, 23))
 }
@@ -680,4 +682,16 @@ fn look_at_backups(starts: [Int]) -> Outlook {
 test "nightly dips aren't a weekly purge" {
   disk = look_at_backups([0, 47, 0, 11, 4, 1, 48, 61, 18])
   expect growth_of(disk) == 1.0 and overflows_between(disk, january(16, 8), january(16, 11))
+}
+
+test "no purge is found on a disk whose hourly peaks grow steadily, however it dips between them" {
+  var rng = random.new(each(0..200))
+  depths = List.filled_by(60, _ => rng.between(200, 300) * gib)
+  disk = look(
+    wednesday,
+    minute => 500 * gib
+      + minute * gib / day
+      - if minute % day == 130 { depths[minute / day] } else { 0 },
+  )
+  expect purges.latest(Timeline.new(disk.history.usage, utc())) is none and growth_of(disk) == 1.0
 }
