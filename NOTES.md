@@ -32,7 +32,7 @@
 - Usage above the usual shape, as after a missed cleanup, is taken to stay until a cleanup removes it. A quiet day doesn't lower the forecast.
 - A fall counts from the next sample on. If the disk dips half that far for some minutes of most days, it counts once it has lasted an hour or two.
 - A jump that comes three times or more in four weeks counts as growth, or as shrinking. Changes on up to three days in a row are one jump.
-- A weekly purge lowers the day's lowest point. A weekday that only swells less isn't one.
+- A weekly purge lowers the day's lowest hourly peak. A weekday that only swells less, or dips further for some minutes, isn't one.
 - On a purged disk, a pace that's kept on any four days since the purge is projected until the next.
 - The last week's growth is that of the last seven daily changes, so it reaches further back past a mark or a gap.
 - A fall of about the weekly purge's size, from 12 hours before it's due, is taken for that purge.

@@ -142,7 +142,8 @@ fn is_purged(timeline: Timeline, index: Int, range: Int) -> Bool {
 }
 
 // Whether the day after this hour went lower than the day before it, in most of the earlier weeks.
-// A day that only swelled less than the one before it didn't.
+// A day that only swelled less than the one before it didn't, and nor did one that only dipped
+// further between its hourly peaks.
 fn frees_lasting_space(timeline: Timeline, index: Int, range: Int) -> Bool {
   var falls = 0
   for week in 1..=weekly.min_repeats {
@@ -156,7 +157,10 @@ fn frees_lasting_space(timeline: Timeline, index: Int, range: Int) -> Bool {
 }
 
 fn lowest_in_day(timeline: Timeline, start: Int) -> Int? {
-  List.filled_by(hours.per_day, hour => timeline.low(start + hour)).filter_map(low => low).min()
+  List
+    .filled_by(hours.per_day, hour => timeline.peaks.get(start + hour) else none)
+    .filter_map(peak => peak)
+    .min()
 }
 
 // A fall is only noise unless it's over a twentieth of the week's range.
