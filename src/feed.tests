@@ -80,3 +80,10 @@ test "when the clock is set back, what's now in the future is dropped" {
   for hour in [9, 1] { _ = feed.follow("samples", at(hour)) }
   expect feed.disks["a"].usage.latest == 1
 }
+
+test "samples come back when a clock that was set back is put right" {
+  var feed = Feed.new(at(9))
+  append("{line_at(at(0), 1)}\n{line_at(at(9), 100)}\n")
+  for hour in [9, 1, 9] { _ = feed.follow("samples", at(hour)) }
+  expect feed.disks["a"].usage.latest == 100 and feed.bad_line_count == 0
+}
