@@ -87,3 +87,23 @@ test "samples come back when a clock that was set back is put right" {
   for hour in [9, 1, 9] { _ = feed.follow("samples", at(hour)) }
   expect feed.disks["a"].usage.latest == 100 and feed.bad_line_count == 0
 }
+
+type Minute = Int where 0 <= it < 200
+type Step = write(Minute, u8) | poll(Minute)
+
+test "whatever the clock has done, a monitor ends up with what a new one reads" (
+  steps: List<Step>,
+) {
+  var followed = Feed.new(at(0)), fresh = Feed.new(at(4))
+  append("{line_at(at(0), 1)}\n")
+  for step in steps {
+    match step {
+      :write(minute, used) => append("{line_at(at(0) + 1m * minute, used)}\n")
+      :poll(minute) => _ = followed.follow("samples", at(0) + 1m * minute)
+    }
+  }
+
+  _ = followed.follow("samples", at(4))
+  _ = fresh.follow("samples", at(4))
+  expect followed.disks["a"].usage == fresh.disks["a"].usage and followed.bad_line_count == 0
+}
