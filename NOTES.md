@@ -37,7 +37,7 @@
 - The last week's growth is that of the last seven daily changes, so it reaches further back past a mark or a gap.
 - A fall of about the weekly purge's size, from 12 hours before it's due, is taken for that purge.
 - Samples count for 29 days. A disk with none for 12 hours is flagged as stale, and is still forecast. With none for 29 days, it's no longer listed.
-- A line that can't be read, or is dated over five minutes ahead, is skipped and reported on the screen. Sizes go up to 10^18 bytes, and a time needs Z or an offset with minutes.
+- A line that can't be read, or is dated over five minutes ahead, is skipped and reported on the screen. One that's ahead is read when its time comes. Sizes go up to 10^18 bytes, and a time needs Z or an offset with minutes.
 - Of two samples of a disk with the same time, the later line is its latest.
 - The files are checked every two seconds. If one can't be read at the start, the program exits with 1. Later, the screen says so and keeps what it had.
 - A mark that can't be saved isn't made. A marks file that can't be understood is never overwritten.

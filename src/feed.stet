@@ -28,6 +28,8 @@ pub type Feed {
   line_count: Int = 0,
   end: Size = 0,
   last_line: List<u8> = [],
+  // The time of the earliest sample that was refused for being in the future.
+  next_due: Moment? = none,
 }
 
 pub fn Feed.new(now: Moment, is_replay: Bool = false) -> Feed { Feed { now, is_replay } }
@@ -54,7 +56,10 @@ pub fn Feed.add(edit self, next: Sample) {
   if hours.containing(next.at) < @oldest_hour() or (@is_replay and next.at > @now) { return }
 
   // It would stay the disk's latest sample, and hide all the real ones until its time came.
-  if next.at > @now + max_clock_skew { fail Problem.future }
+  if next.at > @now + max_clock_skew {
+    @next_due = min(@next_due else next.at, next.at)
+    fail Problem.future
+  }
 
   if edit @disks.get(next.disk) is some(known) {
     known.add(next)
@@ -82,6 +87,9 @@ pub fn Feed.follow(edit self, path: Path, now: Moment) -> Bool {
 
   // If the clock was set back, some of what has been read may now be in the future.
   if now < @now - max_clock_skew { @seen = none }
+
+  // What was in the future may not be any longer.
+  if @next_due is some(due) and due <= now { @seen = none }
   @now = now
   if is_new_hour {
     @revision += 1

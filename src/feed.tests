@@ -107,3 +107,13 @@ test "whatever the clock has done, a monitor ends up with what a new one reads" 
   _ = fresh.follow("samples", at(4))
   expect followed.disks["a"].usage == fresh.disks["a"].usage and followed.bad_line_count == 0
 }
+
+test "samples that are ahead don't have the file read again at every poll" {
+  var feed = Feed.new(at(0)), reads = 0
+  for minute in 0..60 { append("{line_at(at(0) + 1m * minute, minute)}\n") }
+  for minute in 0..60 {
+    if feed.follow("samples", at(0) + 1m * minute) { reads += 1 }
+  }
+
+  expect reads == 10 and feed.disks["a"].usage.latest == 59
+}
