@@ -1,5 +1,5 @@
 import random
-import ./disks { at, gib, monday, sample_at, usual, utc }
+import ./disks { at, gib, history_of, monday, sample_at, usual, utc }
 import ./sample { Sample }
 
 // A `usual` disk, which holds 100 GiB at first, and whose peaks are at 01:00.
@@ -106,4 +106,19 @@ test "on lifelike disks, the forecast is within a day of the overflow that then 
   real = now + (sizes[now..].find_where(size => size >= capacity) else panic("it grows"))
   expect Outlook.new("a", history, utc(), monday + now / 6).verdict is :overflows(hour)
     and (hour - monday - real / 6).abs() <= 24
+}
+
+// Ten days of a `usual` disk, which has 20 GiB an hour removed for `length` hours after `from`.
+// That's marked as unusual after `marked_after` hours.
+fn marked_midway(from: Int, length: Int, marked_after: Int) -> Outlook {
+  history =
+    history_of(240, hour => 3000 * gib + usual(hour) - (hour - from).clamp(0, length) * 20 * gib)
+  mark = Span { from: monday + from, to: monday + from + marked_after }
+  Outlook.new("a", history, utc(), monday + 239, [mark])
+}
+
+test "a cleanup that was marked before it was over isn't learned from" {
+  disk = marked_midway(130, 96, 2)
+  expect disk.cleanups.last()?.is_unusual == true
+  expect disk.forecast?.growth == 3 * gib and disk.forecast?.shape.swell() == F64(60 * gib)
 }
