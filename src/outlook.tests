@@ -122,3 +122,17 @@ test "a cleanup that was marked before it was over isn't learned from" {
   expect disk.cleanups.last()?.is_unusual == true
   expect disk.forecast?.growth == 3 * gib and disk.forecast?.shape.swell() == F64(60 * gib)
 }
+
+type HourCount = Int where 1 <= it <= 110
+
+test "it makes no difference how far a cleanup had got when it was marked" (
+  from: HourCount,
+  length: HourCount,
+  marked_after: HourCount,
+) {
+  (early, late) =
+    (marked_midway(from, length, min(marked_after, length)), marked_midway(from, length, length))
+  expect early.cleanups == late.cleanups
+  expect early.forecast?.shape.days_learned == late.forecast?.shape.days_learned
+  expect early.forecast?.peaks == late.forecast?.peaks and early.forecast?.growth == 3 * gib
+}
