@@ -33,6 +33,11 @@ pub fn find(usage: Usage, unusual: [Span]) -> List<Cleanup> {
   found
 }
 
+// These may be longer than their marks, since a cleanup can be marked before it's over.
+pub fn unusual_spans(found: [Cleanup]) -> List<Span> {
+  found.filter(cleanup => cleanup.is_unusual).map(cleanup => cleanup.span)
+}
+
 // A fall is only noise unless it's over a tenth of a usual day's range, and a thousandth of the
 // usage.
 fn least_fall(peaks: [(Hour, ByteCount)]) -> Int {

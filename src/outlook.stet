@@ -67,19 +67,18 @@ pub fn Outlook.new(
   unusual: [Span] = [],
 ) -> Outlook {
   claim result.name == name and identical(result.history, history) and result.extra == 0
-  claim identical(result.forecast, forecast.fit(history.usage, local_zone, now, unusual))
   claim forecast.has_enough_history(result.forecast, history.usage, local_zone)
 
-  projection = forecast.fit(history.usage, local_zone, now, unusual)
+  // The forecast is told to leave out just the cleanups that are shown as unusual.
+  claim identical(
+    result.forecast,
+    forecast.fit(history.usage, local_zone, now, cleanups.unusual_spans(result.cleanups)),
+  )
+
+  found = cleanups.find(history.usage, unusual)
+  projection = forecast.fit(history.usage, local_zone, now, cleanups.unusual_spans(found))
   verdict = judge(history.usage.latest, projection, history.capacity)
-  Outlook {
-    name,
-    cleanups: cleanups.find(history.usage, unusual),
-    history,
-    forecast: projection,
-    extra: 0,
-    verdict,
-  }
+  Outlook { name, cleanups: found, history, forecast: projection, extra: 0, verdict }
 }
 
 pub fn Outlook.capacity(self) -> Int { @history.capacity + @extra }
