@@ -24,3 +24,8 @@ test "noise isn't a cleanup, unless it has been marked as one" {
 }
 
 test "one sample has no cleanup" { expect find(history_of(1, usual).usage, []).is_empty() }
+
+test "a cleanup that takes all night is found" {
+  history = history_of(48, hour => (100 + 5 * (hour % 24 - 12).abs()) * gib)
+  expect find(history.usage, []).map(cleanup => cleanup.span) == [span(0, 12), span(24, 36)]
+}
