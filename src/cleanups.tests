@@ -29,3 +29,18 @@ test "a cleanup that takes all night is found" {
   history = history_of(48, hour => (100 + 5 * (hour % 24 - 12).abs()) * gib)
   expect find(history.usage, []).map(cleanup => cleanup.span) == [span(0, 12), span(24, 36)]
 }
+
+type HourCount = Int where 1 <= it <= 20
+
+test "a nightly cleanup is found and can be marked, however long it takes" (
+  length: HourCount,
+  marked_after: HourCount,
+) {
+  history = history_of(96, hour => 160 * gib - min(hour % 24, length) * 60 * gib / length)
+  found = find(history.usage, [span(24, 24 + min(marked_after, length))])
+  expect found == List.filled_by(4, day => Cleanup {
+    span: span(day * 24, day * 24 + length),
+    freed: 60 * gib,
+    is_unusual: day == 1,
+  })
+}
