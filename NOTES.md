@@ -24,6 +24,7 @@
 - A disk that's exactly full has overflowed. Recorded usage can't pass the capacity, so a disk that fills up every night would otherwise never be warned about.
 - A disk that was full at the same hour of each of the last three days, or weeks, is expected to be again, unless it has been enlarged or a quarter of its swell has been freed.
 - A full disk goes first, even with too little history. That it's full is a measurement, so it's shown, though there's still no forecast.
+- A cleanup is a fall of over a tenth of a usual day's range, however long it takes. A sharp fall and a slow one beside it are two cleanups. A mark covers all of its cleanup, even if it was made before that was over.
 - Neither the growth nor the shape is learned from a cleanup that's marked as unusual, but the space that it freed stays free. A weekly purge is still expected if three others are unmarked.
 - A whole day runs from local midnight, has no gap of over six hours between samples, and has no unusual cleanup. So a mark can leave a disk with too little history.
 - Overflows are looked for 90 days ahead. The order is full disks, overflows by time, disks that fit by how close they come, and disks with no forecast. Ties go by name.

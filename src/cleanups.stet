@@ -6,31 +6,38 @@ import ./sample { ByteCount }
 // `freed` is measured between hourly peaks, so it leaves out what filled up again within the hour.
 pub data Cleanup { span: Span, freed: Int, is_unusual: Bool }
 
-// Returns the cleanups, oldest first. Falls that follow one another are one cleanup. A fall that's
-// in an `unusual` span is found however small it is, so that its mark can be taken off again.
+// A sharp fall is more than noise within an hour. A slow one may add up to more.
+type Pace = sharp | slow | no_fall
+
+// Returns the cleanups, oldest first. Falls that follow one another at the same pace are one
+// cleanup, so a sharp one stands apart on a disk that's slowly shrinking. A fall that's in an
+// `unusual` span is found however small it is, so that its mark can be taken off again.
 pub fn find(usage: Usage, unusual: [Span]) -> List<Cleanup> {
   peaks = usage.peaks.map((hour, peak) => (hour, peak)).sorted()
   threshold = least_fall(peaks)
-  var found = List<Cleanup>()
-  for index in 1..peaks.size {
-    ((from, before), (to, after)) = (peaks[index - 1], peaks[index])
-    fall = Cleanup {
-      span: Span { from, to },
-      freed: before - after,
-      is_unusual: unusual.any(span => span.overlaps(Span { from, to })),
-    }
+  steps = List.filled_by(peaks.size - 1, index => {
+    ((from, before), (to, after)) = (peaks[index], peaks[index + 1])
+    span = Span { from, to }
+    Cleanup { span, freed: before - after, is_unusual: unusual.any(mark => mark.overlaps(span)) }
+  })
 
-    if fall.freed <= threshold and not fall.is_unusual { continue }
-    if edit found.last() is some(last) and last.span.to == from {
-      last.span.to = to
-      last.freed += fall.freed
-      last.is_unusual = last.is_unusual or fall.is_unusual
-    } else {
-      found.push(fall)
-    }
+  steps
+    .chunks_by(step => pace_of(step, threshold))
+    .map(run => joined(run))
+    .filter(cleanup => cleanup.freed > threshold or cleanup.is_unusual)
+}
+
+fn pace_of(step: Cleanup, threshold: Int) -> Pace {
+  if step.freed > threshold { return :sharp }
+  if step.freed > 0 or step.is_unusual { :slow } else { :no_fall }
+}
+
+fn joined(steps: [Cleanup]) -> Cleanup {
+  Cleanup {
+    span: Span { from: steps[0].span.from, to: steps[steps.size - 1].span.to },
+    freed: steps.sum(step => step.freed),
+    is_unusual: steps.any(step => step.is_unusual),
   }
-
-  found
 }
 
 // These may be longer than their marks, since a cleanup can be marked before it's over.

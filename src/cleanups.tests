@@ -44,3 +44,8 @@ test "a nightly cleanup is found and can be marked, however long it takes" (
     is_unusual: day == 1,
   })
 }
+
+test "a purge of a disk that's slowly shrinking can be marked by itself" {
+  history = history_of(96, hour => 500 * gib - hour * gib + step(hour, 50, -100 * gib))
+  expect unusual_spans(find(history.usage, [span(49, 50)])) == [span(49, 50)]
+}

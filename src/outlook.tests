@@ -109,12 +109,15 @@ test "on lifelike disks, the forecast is within a day of the overflow that then 
 }
 
 // Ten days of a `usual` disk, which has 20 GiB an hour removed for `length` hours after `from`.
-// That's marked as unusual after `marked_after` hours.
+// Each cleanup that this shows as is marked as unusual after `marked_after` hours.
 fn marked_midway(from: Int, length: Int, marked_after: Int) -> Outlook {
   history =
     history_of(240, hour => 3000 * gib + usual(hour) - (hour - from).clamp(0, length) * 20 * gib)
-  mark = Span { from: monday + from, to: monday + from + marked_after }
-  Outlook.new("a", history, utc(), monday + 239, [mark])
+  removal = Span { from: monday + from, to: monday + from + length }
+  marks = cleanups.unusual_spans(cleanups.find(history.usage, [removal]))
+    .map(span => { Span { ..span, to: min(span.from + marked_after, span.to) } })
+
+  Outlook.new("a", history, utc(), monday + 239, marks)
 }
 
 test "a cleanup that was marked before it was over isn't learned from" {
@@ -130,8 +133,7 @@ test "it makes no difference how far a cleanup had got when it was marked" (
   length: HourCount,
   marked_after: HourCount,
 ) {
-  (early, late) =
-    (marked_midway(from, length, min(marked_after, length)), marked_midway(from, length, length))
+  (early, late) = (marked_midway(from, length, marked_after), marked_midway(from, length, 240))
   expect early.cleanups == late.cleanups
   expect early.forecast?.shape.days_learned == late.forecast?.shape.days_learned
   expect early.forecast?.peaks == late.forecast?.peaks and early.forecast?.growth == 3 * gib
