@@ -695,3 +695,17 @@ test "no purge is found on a disk whose hourly peaks grow steadily, however it d
   )
   expect purges.latest(Timeline.new(disk.history.usage, utc())) is none and growth_of(disk) == 1.0
 }
+
+// A disk that grows by a GiB a day, and holds 80 GiB more for half an hour at these hours of the
+// day in turn. Wednesday's peak is the first that won't fit.
+fn look_at_spikes(now: Int, starts: [Int]) -> Outlook {
+  look(now, minute => {
+    is_busy = minute % day / 30 == 2 * starts[minute / day % starts.size]
+    100 * gib + (minute - january(13, 0)) * gib / day + if is_busy { 80 * gib } else { 0 }
+  }, 180 * gib)
+}
+
+test "a peak that comes at a different hour each day is warned of before it comes" {
+  disk = look_at_spikes(january(13, 7), [9, 12, 16, 10, 17, 14, 8, 11])
+  expect overflows_between(disk, january(13, 8), january(13, 14))
+}
