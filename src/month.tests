@@ -698,14 +698,29 @@ test "no purge is found on a disk whose hourly peaks grow steadily, however it d
 
 // A disk that grows by a GiB a day, and holds 80 GiB more for half an hour at these hours of the
 // day in turn. Wednesday's peak is the first that won't fit.
-fn look_at_spikes(now: Int, starts: [Int]) -> Outlook {
+fn look_at_spikes(now: Int, starts: [Int], hour_count: Int = 29 * 24) -> Outlook {
   look(now, minute => {
     is_busy = minute % day / 30 == 2 * starts[minute / day % starts.size]
     100 * gib + (minute - january(13, 0)) * gib / day + if is_busy { 80 * gib } else { 0 }
-  }, 180 * gib)
+  }, 180 * gib, hour_count: hour_count)
 }
 
 test "a peak that comes at a different hour each day is warned of before it comes" {
   disk = look_at_spikes(january(13, 7), [9, 12, 16, 10, 17, 14, 8, 11])
   expect overflows_between(disk, january(13, 8), january(13, 14))
+}
+
+type HourOfDay = Int where 0 <= it < 24
+type DaysOfHistory = Int where 8 <= it <= 29
+
+test "a peak that wanders is expected in time, and only at an hour in which it has come" (
+  starts: [HourOfDay; 6],
+  hours_before: HourOfDay,
+  day_count: DaysOfHistory,
+) {
+  today = starts[wednesday / day % starts.size]
+  now = january(13, today - hours_before, -5)
+  disk = look_at_spikes(now, starts.map(start => Int(start)), day_count * 24)
+  expect disk.verdict is :overflows(hour) and starts.any(start => start == hour % 24)
+  expect overflows_between(disk, january(12, 23), january(13, today))
 }
