@@ -30,6 +30,7 @@
 - Overflows are looked for 90 days ahead. The order is full disks, overflows by time, disks that fit by how close they come, and disks with no forecast. Ties go by name.
 - Red is an overflow within a week. Yellow is a later one, or a peak of 90% or more.
 - The forecast is of usual days and weeks, and a day that's busier than usual may overflow sooner.
+- A daily peak that doesn't keep to one hour is expected in each hour in which it came in the last seven whole days.
 - Usage above the usual shape, as after a missed cleanup, is taken to stay until a cleanup removes it. A quiet day doesn't lower the forecast.
 - A fall counts from the next sample on. If the disk dips half that far for some minutes of most days, it counts once it has lasted an hour or two.
 - A jump that comes three times or more in four weeks counts as growth, or as shrinking. Changes on up to three days in a row are one jump.

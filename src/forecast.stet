@@ -185,7 +185,7 @@ fn fourth_highest_rise(timeline: Timeline, start: Int, end: Int) -> F64? {
 
 // How far above its floor the disk is expected to be.
 fn Forecast.height_at(self, hour: LocalHour) -> F64 {
-  min(@shape.height_at(hour) + @cycle.height_at(hour), @cycle.ceiling(@shape.swell_at(hour)))
+  min(@shape.reach_at(hour) + @cycle.height_at(hour), @cycle.ceiling(@shape.swell_at(hour)))
 }
 
 // The steady part of the usage, without the daily and weekly cycles.

@@ -19,6 +19,8 @@ const min_weekly_changes = 10
 pub type Shape {
   // These are the heights on `middle_day`, which counts local days since 1970.
   heights: Heights,
+  // The same, with the day's peak in each hour in which it may come.
+  reaches: Heights,
   middle_day: Int,
   // How many bytes higher the disk swells each day than the day before.
   pub readonly swell_growth: F64,
@@ -57,18 +59,34 @@ pub fn learn(timeline: Timeline, growth: Change, piles_up: Bool = false) -> Shap
   var heights: Heights = [0.0; hours.per_day]
   for hour, edit height in heights { height = median(recent.map(day => day.value[hour])) }
 
-  // A peak that comes at a different hour each day is in no hour's median, but still has to fit.
-  top = heights.find_max_by(height => height) else panic("a day has hours")
-  heights[top] = median(recent.map(day => highest(day.value)))
-
   Shape {
     heights,
+    reaches: with_peak(heights, recent.map(day => day.value)),
     middle_day: recent[recent.size / 2].key,
     swell_growth: swell_growth(days),
     dip: median(recent.map(day => dip_of(timeline, day.key, day.value))),
     days_learned: days.size,
     days: proof_only(days.keys()),
   }
+}
+
+// A peak that comes at a different hour each day is in no hour's median, but still has to fit. It's
+// expected at its usual hour, if it has one, and wherever one of the `days` had it instead.
+fn with_peak(medians: Heights, days: [Heights]) -> Heights {
+  (peak, usual_hour) = (median(days.map(day => highest(day))), top_hour(medians))
+  nearly = 0.9 * peak
+  var reaches = medians
+  if medians[usual_hour] >= nearly { reaches[usual_hour] = peak }
+  for day in days {
+    base = min(day[usual_hour], medians[usual_hour])
+    if base < nearly and highest(day) > (base + peak) / 2.0 { reaches[top_hour(day)] = peak }
+  }
+
+  reaches
+}
+
+fn top_hour(heights: Heights) -> Int {
+  heights.find_max_by(height => height) else panic("a day has hours")
 }
 
 // Whether the timeline has a peak for every hour of this day.
@@ -124,8 +142,13 @@ pub fn median(values: [F64]) -> F64 {
   values.sorted_by(value => value)[values.size / 2]
 }
 
-pub fn Shape.height_at(self, hour: LocalHour) -> F64 {
-  height = @heights[hours.of_day(hour)]
+// How high the disk usually is in this hour.
+pub fn Shape.height_at(self, hour: LocalHour) -> F64 { @grown(@heights[hours.of_day(hour)], hour) }
+
+// The same, or the day's peak if that may come in this hour.
+pub fn Shape.reach_at(self, hour: LocalHour) -> F64 { @grown(@reaches[hours.of_day(hour)], hour) }
+
+fn Shape.grown(self, height: F64, hour: LocalHour) -> F64 {
   if @swell_growth == 0.0 or height == 0.0 { return height }
   height + height / @swell() * @swell_growth * F64(hours.day(hour) - @middle_day)
 }
@@ -136,7 +159,7 @@ pub fn Shape.swell_at(self, hour: LocalHour) -> F64 {
 }
 
 // How far the disk rises in a usual day.
-pub fn Shape.swell(self) -> F64 { highest(@heights) }
+pub fn Shape.swell(self) -> F64 { highest(@reaches) }
 
 // Heights are measured between hourly peaks. On a disk that starts to fill as soon as it's cleaned,
 // a single sample can be below the lowest of those, by up to two hours of filling.
