@@ -7,6 +7,9 @@
 - **Is a jump just before the latest purge the start of a speed-up?** If the days since have been busier, and it was no faster than they are, the samples can be the same. We then say that it is, so rule 5 can fail until the next purge. If a speed-up and a jump both come just before a purge, we keep rule 5 and believe the speed-up a purge later.
 - **How much room does a disk whose days swell unevenly need?** Rules 7 and 8 clash, since a day that swells more may be a jump. We keep rule 8, so such a disk may be warned about when it has under a few percent to spare.
 - **How soon is faster filling believed?** Rules 5 and 8 clash, since at first it looks like a jump. We keep rule 5, and project the new pace after four or five days.
+- **Are two overnight copies in one week a speed-up?** Each shows in two daily changes, and four are taken for one, which breaks rule 5. Asking for five, unless they're in a row, would believe a weekday speed-up a working day later.
+- **Should a cleanup that's neither daily nor weekly be learned?** It isn't. A disk that's purged every 3, 10 or 14 days is said to grow as it does in between, so it's warned about too soon.
+- **When is a disk that kept filling up out of trouble?** Its samples can't say. We take one day or week that fits, any extra capacity, or a quarter of its swell freed. It could instead be warned about until it has been seen to fit.
 
 ## Rules that must always hold
 1. **The first peak that won't fit is the one I'm told about,** even if a cleanup would bring the disk down again afterward.
@@ -26,14 +29,14 @@
 - A full disk goes first, even with too little history. That it's full is a measurement, so it's shown, though there's still no forecast.
 - A cleanup is a fall of over a tenth of a usual day's range, however long it takes. A sharp fall and a slow one beside it are two cleanups. A mark covers all of its cleanup, even if it was made before that was over.
 - Neither the growth nor the shape is learned from a cleanup that's marked as unusual, but the space that it freed stays free. A weekly purge is still expected if three others are unmarked.
-- A whole day runs from local midnight, has no gap of over six hours between samples, and has no unusual cleanup. So a mark can leave a disk with too little history.
+- A whole day runs from local midnight, has its samples at most six hours apart, going by their hours and not their minutes, and has no unusual cleanup. So a mark can leave a disk with too little history.
 - Overflows are looked for 90 days ahead. The order is full disks, overflows by time, disks that fit by how close they come, and disks with no forecast. Ties go by name.
 - Red is an overflow within a week. Yellow is a later one, or a peak of 90% or more.
 - The forecast is of usual days and weeks, and a day that's busier than usual may overflow sooner.
 - A daily peak that doesn't keep to one hour is expected in each hour in which it came in the last seven whole days.
 - Usage above the usual shape, as after a missed cleanup, is taken to stay until a cleanup removes it. A quiet day doesn't lower the forecast.
 - A fall counts from the next sample on. If the disk dips half that far for some minutes of most days, it counts once it has lasted an hour or two.
-- A jump that comes three times or more in four weeks counts as growth, or as shrinking. Changes on up to three days in a row are one jump.
+- A jump that comes three times or more in four weeks counts as growth. Falls that come so often count as shrinking, unless the last week grew faster without its two largest. Changes on up to three days in a row are one jump.
 - A weekly purge lowers the day's lowest hourly peak. A weekday that only swells less, or dips further for some minutes, isn't one.
 - On a purged disk, a pace that's kept on any four days since the purge is projected until the next.
 - The last week's growth is that of the last seven daily changes, so it reaches further back past a mark or a gap.

@@ -62,20 +62,21 @@ In the demo, /srv/builds was purged by hand on three afternoons, which hides how
 
 ### Limits
 - **A change is weekly once it has come on the same weekday three times.** That's the rule for a short history: until then, a purge or an idle weekend is taken for a one-time jump, so the disk is said to grow as it does in between. Three weeks are enough to learn a cycle, and four to learn it despite a jump or uneven weeks. Two jumps on the same weekday can still hide what that day usually does.
-- **A rise or fall that's over within 48 hours is one jump.** One that takes more than three days is growth, and one in between may be either. It takes eight days of samples to outvote a jump that long. Jumps on four days of the last week are taken for speeding up.
+- **A rise or fall that's over within 48 hours is one jump.** One that takes more than three days is growth, and one in between may be either. It takes eight days of samples to outvote a jump that long. Jumps on four days of the last week are taken for speeding up. Days are cut at the disk's quiet hours, so two overnight copies in one week can do that.
 - **Faster filling is taken for a jump at first,** for up to five days. The space that it has taken counts at once.
 - **A jump in the two days before the latest purge can't always be told from a speed-up.** With a busy week, it may give a false growth until the next purge. The other way round, a disk that sped up in the three days before a purge, and also had a jump that month, may not be given its new growth until the next one, though what piles up until then still has to fit.
 - **Telling a busy week from growth despite a jump or an uneven swell takes four purges,** with no mark or long gap between them, and a week that's busier on all of its days alike. Of 2,000 drawn months of busy weeks, 5 still had a false growth with a jump, none with an uneven swell, and 13 with both.
 - **A jump or an uneven swell blurs the weekly cycle a little.** Peaks may then be projected a few percent too high or too low, and with both, the growth may be a GiB or two a day out. A fall that takes more than a day can hide faster filling in its own week.
+- **Samples stop at the capacity.** They don't show how much a disk that fills up wanted, so it may be said to fit with too little extra.
 - **A weekly purge has to keep to its weekday.** It may come 12 hours early. If it's over an hour late, it's taken to have been missed until it comes, and the disk may be warned about meanwhile.
 
 ## What's proved
 - **What a disk is judged by.** A sample of the last 29 days that has been read goes into its own disk's history, and no other. Each hour's peak is the highest of that hour's samples. The usage and the capacity that a disk is judged by are its newest sample's, whatever order the samples came in. Reading the file, and which old hours are forgotten, are only tested.
-- **The first overflow.** The overflow found for a disk is the first projected hour that leaves no room, whatever comes after it. A disk is judged to fit only if it has a forecast and all of that fits. That the projection is right is only tested.
+- **The first overflow.** The overflow found for a disk is no later than the first projected hour that leaves no room, whatever comes after it. A disk is judged to fit only if it has a forecast and all of that fits. That the projection is right, and the earlier warning for a disk that keeps filling up, are only tested. No claim says that the projection covers 90 days, or that it's made again after a mark.
 - **The list.** Every disk that has been read is listed once, with its own history, and none is below one that runs out later or isn't expected to. That holds after every mark, poll and trial. A disk is dropped for its age only when it has had no sample for 29 days.
-- **Capacity.** The capacity that a sample reports makes no difference to the usage that's remembered, which is all that a forecast is given of the samples. Trying more changes neither the history nor the projection, never brings an overflow closer, and leaves the other disks' trials alone. Marks and polls keep each trial.
-- **Too little history.** There's no forecast, and so no all-clear, without four different local days in which every hour has a sample or lies in a gap of at most six hours. That a marked day doesn't count, that enough history does give a forecast, and the change to local time are only tested.
-- **Jumps.** Once the weekly cycle is taken out of the hourly peaks, one jump of any size that's over within 48 hours can't pull the growth that's shown outside the range of the disk's other daily changes. That needs eight days in a row with no gap or mark. On a disk with a weekly purge, the growth is then moved only as far as it takes to agree with what the purges leave. Learning the cycle, and finding the purges and what they leave, are only tested. For a shorter history or a second jump, the proof stops at each hour's average: one jump within a day, or two among five daily changes or more, can't pull that outside the range of the others.
+- **Capacity.** The capacity that a sample reports makes no difference to the usage that's remembered, which is all that a forecast is given of the samples. Trying more changes neither the history nor the projection, never brings an overflow closer, and leaves the other disks' trials alone. Marks and polls keep the trial of each disk that stays listed.
+- **Too little history.** There's no forecast, and so no all-clear, without four different local days in which every hour has a sample or lies between two such hours that are at most six apart. That a marked day doesn't count, that enough history does give a forecast, and the change to local time are only tested.
+- **Jumps.** Once the weekly cycle is taken out of the hourly peaks, one jump of any size that's over within 48 hours can't pull the growth that's shown outside the range of the disk's other daily changes. That needs eight days in a row with no gap or mark. On a disk with a weekly purge, the growth is then moved only as far as it takes to agree with what the purges leave. Laying the peaks out by the local clock, learning the cycle, and finding the purges and what they leave, are only tested. For a shorter history or a second jump, the proof stops at each hour's average: one jump within a day, or two among five daily changes or more, can't pull that outside the range of the others.
 - **The samples.** Marks, trials and the selection never change the samples in memory. `watch` writes to files only through the function that saves marks. That this is given marks.json, and not the samples, is only tested.
 
 ## What's only tested
