@@ -79,13 +79,33 @@ fn forecast_all(feed: Feed, marks: Marks, local_zone: Zone, before: [Outlook]) -
   extras = Map.of(before, disk => (disk.name, disk.extra))
   now = hours.containing(feed.now)
   var disks = feed.disks.map((name, history) => {
-    var disk = Outlook.new(name, history, local_zone, now, marks.of_disk(name))
-    if extras.get(name) is some(extra) { disk.try_extra(extra) }
-    disk
+    with_trial(
+      Outlook.new(name, history, local_zone, now, marks.of_disk(name)),
+      extras.get(name) else 0,
+    )
   })
 
+  prove lists_every_disk(disks, feed.disks)
+  prove if has_no_repeats(before) { keeps_trials(disks, before) }
+  spec unranked = disks
   outlook.rank(edit disks)
+  proof order_loses_no_disk(disks, unranked, feed.disks)
   disks
+}
+
+fn with_trial(take disk: Outlook, extra: ByteCount) -> Outlook {
+  claim result.name == old disk.name
+    and identical(result.history, old disk.history)
+    and result.extra == extra
+
+  disk.try_extra(extra)
+  disk
+}
+
+proof fn order_loses_no_disk(ranked: [Outlook], unranked: [Outlook], disks: Map<Text, History>) {
+  require is_permutation(ranked, unranked), lists_every_disk(unranked, disks)
+
+  claim lists_every_disk(ranked, disks)
 }
 
 fn App.selected_name(self) -> Text? { @outlooks.get(@selected)?.name }
