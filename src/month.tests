@@ -7,6 +7,7 @@ import ./outlook { Outlook }
 import ./purges
 import ./sample { Sample }
 import ./timeline { Timeline }
+import ./weekly
 
 const day = 24 * 60
 const week = 7 * day
@@ -722,5 +723,16 @@ test "a peak that wanders is expected in time, and only at an hour in which it h
   now = january(13, today - hours_before, -5)
   disk = look_at_spikes(now, starts.map(start => Int(start)), day_count * 24)
   expect disk.verdict is :overflows(hour) and starts.any(start => start == hour % 24)
-  expect overflows_between(disk, january(12, 23), january(13, today))
+
+  // A usual hour that three Wednesdays have gone without isn't expected on a Wednesday.
+  cycle = weekly.learn(Timeline.new(disk.history.usage, utc()))
+  is_habit = cycle.height_at(monday + january(13, today) / 60) < F64(-40 * gib)
+  expect overflows_between(disk, january(12, 23), january(if is_habit { 14 } else { 13 }, today))
+}
+
+test "an hour that three Wednesdays have gone without is a weekly habit" {
+  disk = look_at_spikes(january(13, 0, 55), [0, 1, 1, 1, 2, 2], 25 * 24)
+  cycle = weekly.learn(Timeline.new(disk.history.usage, utc()))
+  hour = monday + january(13, 1) / 60
+  expect cycle.height_at(hour) < F64(-79 * gib) and disk.verdict == :overflows(hour + 1)
 }
