@@ -724,9 +724,13 @@ test "a peak that wanders is expected in time, and only at an hour in which it h
   disk = look_at_spikes(now, starts.map(start => Int(start)), day_count * 24)
   expect disk.verdict is :overflows(hour) and starts.any(start => start == hour % 24)
 
-  // A usual hour that three Wednesdays have gone without isn't expected on a Wednesday.
+  // A weekly habit, learned by chance, can hide the hour today or on the day that last had it.
   cycle = weekly.learn(Timeline.new(disk.history.usage, utc()))
-  is_habit = cycle.height_at(monday + january(13, today) / 60) < F64(-40 * gib)
+  is_habit = [7, 13].any(
+    date => starts.any(
+      start => cycle.height_at(monday + january(date, start) / 60).abs() > F64(40 * gib)
+    )
+  )
   expect overflows_between(disk, january(12, 23), january(if is_habit { 14 } else { 13 }, today))
 }
 
@@ -735,4 +739,11 @@ test "an hour that three Wednesdays have gone without is a weekly habit" {
   cycle = weekly.learn(Timeline.new(disk.history.usage, utc()))
   hour = monday + january(13, 1) / 60
   expect cycle.height_at(hour) < F64(-79 * gib) and disk.verdict == :overflows(hour + 1)
+}
+
+test "such a habit on Thursdays can hide the hour in which last Thursday peaked" {
+  disk = look_at_spikes(january(12, 23, 55), [1, 0, 1, 1, 2, 2], 28 * 24)
+  cycle = weekly.learn(Timeline.new(disk.history.usage, utc()))
+  expect cycle.height_at(monday + january(7, 1) / 60) < F64(-79 * gib)
+  expect disk.verdict == :overflows(monday + january(13, 1) / 60)
 }
