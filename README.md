@@ -67,7 +67,7 @@ In the demo, /srv/builds was purged by hand on three afternoons, which hides how
 - **A jump in the two days before the latest purge can't always be told from a speed-up.** With a busy week, it may give a false growth until the next purge. The other way round, a disk that sped up in the three days before a purge, and also had a jump that month, may not be given its new growth until the next one, though what piles up until then still has to fit.
 - **Telling a busy week from growth despite a jump or an uneven swell takes four purges,** with no mark or long gap between them, and a week that's busier on all of its days alike. Of 2,000 drawn months of busy weeks, 5 still had a false growth with a jump, none with an uneven swell, and 13 with both.
 - **A jump or an uneven swell blurs the weekly cycle a little.** Peaks may then be projected a few percent too high or too low, and with both, the growth may be a GiB or two a day out. A fall that takes more than a day can hide faster filling in its own week.
-- **A peak that wanders can look like a weekly habit.** If a weekday has gone without it at its usual hour three times, by chance, an overflow may be reported up to a day late.
+- **A peak that wanders can look like a weekly habit.** If a weekday has gone without it at its usual hour three times, by chance, an overflow may be reported up to a day late. Long runs of the drawn test of such peaks still find a rare month whose overflow is at the wrong hour.
 - **Samples stop at the capacity.** They don't show how much a disk that fills up wanted, so it may be said to fit with too little extra.
 - **A weekly purge has to keep to its weekday.** It may come 12 hours early. If it's over an hour late, it's taken to have been missed until it comes, and the disk may be warned about meanwhile.
 
