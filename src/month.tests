@@ -747,3 +747,64 @@ test "such a habit on Thursdays can hide the hour in which last Thursday peaked"
   expect cycle.height_at(monday + january(7, 1) / 60) < F64(-79 * gib)
   expect disk.verdict == :overflows(monday + january(13, 1) / 60)
 }
+
+// A swell that rises evenly from `from` minutes after its cleanup at 02:00 until 20:00. Its days
+// have these heights in GiB in turn, beginning on 14 December.
+fn swell_in_turn(minute: Int, heights: [Int], from: Int = 6 * 60) -> Int {
+  since = minute - week - 120
+  height = heights[since.floor_div(day).floor_mod(heights.size)]
+  ramp(since.floor_mod(day), from, 18 * 60 - from, height * gib)
+}
+
+// Gains `gain` GiB a day. Its purge in the week from 14 December leaves `left` GiB, and each leaves
+// `more` than the one before.
+data Creeping { gain: Int, purged_at: Int, left: Int = 400, more: Int = 35 }
+
+fn Creeping.used(self, minute: Int) -> Int {
+  since = minute - week - @purged_at
+  (@left + since.floor_div(week) * @more) * gib + since.floor_mod(week) * @gain * gib / day
+}
+
+// Adds a byte to some hours, since that's enough to decide which of the uneven days agree best.
+fn look_at_uneven_days(more: Int, seed: Int) -> Outlook {
+  var rng = random.new(seed)
+  odd_bytes = List.filled_by(50 * 24, _ => rng.below(2))
+  logs = Creeping { gain: 30, purged_at: 14 * 60, more }
+  look(january(18, 10), minute => {
+    logs.used(minute) + swell_in_turn(minute, [80, 120, 120, 80]) + odd_bytes[minute / 60]
+  })
+}
+
+test "afternoon purges that each leave more are growth, though the days are uneven" {
+  disk = look_at_uneven_days(35, each(0..20))
+
+  // That's from 14 to 28 February.
+  expect growth_of(disk) == 5.0 and overflows_between(disk, january(45, 0), january(59, 23))
+}
+
+test "afternoon purges that each leave the same aren't shrinking" {
+  disk = look_at_uneven_days(0, each(0..20))
+  expect growth_of(disk) == 0.0 and disk.verdict is :fits(_)
+}
+
+test "evening purges on big and small days in turn aren't a level disk with a jump" {
+  logs = Creeping { gain: 50, purged_at: 18 * 60, left: 430 }
+  disk = look(january(12, 10), minute => logs.used(minute) + swell_in_turn(minute, [80, 120]))
+  expect growth_of(disk) == 5.0 and overflows_between(disk, january(17, 18), january(18, 18))
+}
+
+test "midnight purges that each leave more are growth, despite a one-time fall" {
+  logs = Creeping { gain: 40, purged_at: 0 }
+  fell_at = january(each(-6..=9), 4)
+  disk = look(wednesday, minute => {
+    logs.used(minute) + swell_in_turn(minute, [80, 120, 120]) - ramp(minute, fell_at, 1, 100 * gib)
+  })
+
+  expect growth_of(disk) == 5.0 and disk.verdict is :overflows(_)
+}
+
+test "a level disk fits after a jump, though it has been busier for over a week" {
+  logs = Logs { gains: [40, 40, 40, 40, 46, 46], purged_at: 180, swells: false }
+  disk = look(wednesday, minute => logs.used(minute) + ramp(minute, january(-1, 12), 1, 100 * gib))
+  expect growth_of(disk) == 0.0 and disk.verdict is :fits(_)
+}
