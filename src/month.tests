@@ -808,3 +808,62 @@ test "a level disk fits after a jump, though it has been busier for over a week"
   disk = look(wednesday, minute => logs.used(minute) + ramp(minute, january(-1, 12), 1, 100 * gib))
   expect growth_of(disk) == 0.0 and disk.verdict is :fits(_)
 }
+
+type SwellGib = Int where 80 <= it <= 120
+type Swells = List<SwellGib> where 1 <= it.size <= 8
+type LogGib = Int where 30 <= it <= 50
+type WeeklyGib = Int where 0 <= it <= 70
+
+test "a disk grows by what its purges leave, whatever their hour and however uneven its days" (
+  heights: Swells,
+  gain: LogGib,
+  more: WeeklyGib,
+  purged_at: MinuteOfWeek,
+  hour: HourOfWeek,
+) {
+  (logs, swells) = (Creeping { gain, purged_at, more }, heights.map(height => Int(height)))
+  disk = look(wednesday + hour * 60, minute => logs.used(minute) + swell_in_turn(minute, swells))
+  expect (growth_of(disk) - F64(more) / 7.0).abs() <= 0.5
+}
+
+// A month of a disk that grows by 5 GiB a day. Its days swell by one of two amounts, so many of
+// them agree by chance.
+type CreepingMonth { logs: Creeping, heights: List<Int>, now: Int }
+
+fn CreepingMonth.new(seed: Int) -> CreepingMonth {
+  var rng = random.new(seed)
+  CreepingMonth {
+    logs: Creeping { gain: rng.between(30, 50), purged_at: rng.below(24) * 60 },
+    heights: List.filled_by([2, 3, 4, 5, 60][seed % 5], _ => 80 + 40 * rng.below(2)),
+    now: wednesday + rng.below(week) / 5 * 5,
+  }
+}
+
+test "such a disk is never said to fit, with or without a one-time fall" {
+  (seed, fall) = (each(0..200), each(0, 100) * gib)
+  month = CreepingMonth.new(seed)
+  disk = look(month.now, minute => {
+    month.logs.used(minute)
+      + swell_in_turn(minute, month.heights)
+      - ramp(minute, month.now - seed * 200, 1, fall)
+  }, 1100 * gib)
+
+  expect growth_of(disk) == 5.0 and disk.verdict is :overflows(_)
+}
+
+test "nor is it if every hour has some of the swell in it, though its growth may be too high" {
+  month = CreepingMonth.new(each(0..200))
+  disk = look(
+    month.now,
+    minute => month.logs.used(minute) + swell_in_turn(minute, month.heights, from: 0),
+    1100 * gib,
+  )
+  expect growth_of(disk) >= 4.5 and disk.verdict is :overflows(_)
+}
+
+test "purges that come on ever bigger or smaller days don't change the growth" {
+  logs = Creeping { gain: 40, purged_at: 20 * 60, more: each(0, 7) }
+  heights: List<Int> = each([80, 90, 100, 110], [110, 100, 90, 80])
+  disk = look(wednesday, minute => logs.used(minute) + swell_in_turn(minute, heights))
+  expect grows_by_week(disk, logs.more)
+}
