@@ -42,8 +42,8 @@ type Piles {
 }
 
 // Returns none if days are missing, or unless the latest purge took all that its week had added.
-pub fn usual_gain(timeline: Timeline, purged: PurgeHours) -> Reading? {
-  piles = try best_cut(timeline, purged)
+pub fn usual_gain(timeline: Timeline, purged: PurgeHours, low_hours: Set<Int>) -> Reading? {
+  piles = try best_cut(timeline, purged, low_hours)
   gains = List
     .filled_by(purged.size, n => some((try piles.gain(n), n)))
     .filter_map(known => known)
@@ -61,11 +61,13 @@ pub fn usual_gain(timeline: Timeline, purged: PurgeHours) -> Reading? {
   reading
 }
 
-// The cut has to put each purge within one day, and is best where the daily swell can't be seen.
-fn best_cut(timeline: Timeline, purged: PurgeHours) -> Piles? {
+// The cut has to put each purge within one day, and be in one of the `low_hours`. Little noise
+// isn't enough, since days that swell unevenly can agree by chance.
+fn best_cut(timeline: Timeline, purged: PurgeHours, low_hours: Set<Int>) -> Piles? {
   aligned = List.filled_by(purged.size, n => purged[n] + n * hours.per_week).sorted()
   var best: Piles? = none, least_noise = F64.infinity()
   for cut in aligned[whole_weeks] + 1 - hours.per_day..aligned[0] {
+    if not low_hours.has(hours.of_day(cut)) { continue }
     piles = Piles.cut_at(timeline, purged, cut) else continue
     noise = piles.noise()
     if noise < least_noise / 2.0 { (best, least_noise) = (piles, noise) }

@@ -27,13 +27,16 @@ pub fn latest(timeline: Timeline) -> Purge? {
   peaks = timeline.peaks.last_items(hours.per_week).filter_map(peak => peak)
   lowest = try peaks.min()
   range = (try peaks.max()) - lowest
-  var found = measure(timeline, lowest, range)
-  if work_out(timeline, range) is some(purge) { found.push(purge) }
+
+  // At any other hour, a day that swelled more or less can pass for a week's gain.
+  low_hours = (try shape.learn(timeline, 0, piles_up: true)).low_hours(F64(range) / 100.0)
+  var found = measure(timeline, lowest, range, low_hours)
+  if work_out(timeline, range, low_hours) is some(purge) { found.push(purge) }
   try found.min_by(purge => purge.spread)
 }
 
 // Compares what the purges left, at each hour by which they may have been over.
-fn measure(timeline: Timeline, lowest: Int, range: Int) -> List<Purge> {
+fn measure(timeline: Timeline, lowest: Int, range: Int, low_hours: Set<Int>) -> List<Purge> {
   // If the purge is due later in this hour, the latest one was a whole week ago.
   now = timeline.peaks.size - 1
   end = if is_purged(timeline, now, range) { now + 1 } else { now }
@@ -50,9 +53,10 @@ fn measure(timeline: Timeline, lowest: Int, range: Int) -> List<Purge> {
         spread = F64(ordered[gains.size - 1] - ordered[0])
 
         // One jump can't be in both the latest gain and the third, so those bound the growth if
-        // they agree and the others stand out.
+        // they agree and the others stand out. During the swell, uneven days look just the same.
         alike = ordered.filter(gain => is_alike(gain, gains[0], range))
-        usual = if alike.has(gains[2]) { alike } else { ordered }
+        has_jump = alike.has(gains[2]) and low_hours.has(hours.of_day(index))
+        usual = if has_jump { alike } else { ordered }
         (least_gain, most_gain) = (usual[0], usual[usual.size - 1])
         found.push(Purge { hour, least_gain, most_gain, spread, range })
       }
@@ -63,12 +67,12 @@ fn measure(timeline: Timeline, lowest: Int, range: Int) -> List<Purge> {
 }
 
 // Goes by the days between the purges. If one purge's own gain agrees, that's the more exact.
-fn work_out(timeline: Timeline, range: Int) -> Purge? {
+fn work_out(timeline: Timeline, range: Int, low_hours: Set<Int>) -> Purge? {
   purged = try purge_hours(timeline, range)
   at = purged[0]
   if not frees_lasting_space(timeline, at, range) { return none }
 
-  usual = try piles.usual_gain(timeline, purged)
+  usual = try piles.usual_gain(timeline, purged, low_hours)
   gain = weekly_gains(timeline, min(at + max_purge_hours, timeline.peaks.size) - 1)
       .first_where(measured => (F64(measured) - usual.gain).abs() <= usual.doubt)
     else usual.gain.round().to_int_clamped(-max_bytes, max_bytes)

@@ -161,6 +161,17 @@ pub fn Shape.swell_at(self, hour: LocalHour) -> F64 {
 // How far the disk rises in a usual day.
 pub fn Shape.swell(self) -> F64 { highest(@reaches) }
 
+// The hours of the day in which the disk is usually no more than `slack` above its lowest.
+pub fn Shape.low_hours(self, slack: F64) -> Set<Int> {
+  lowest = @heights.min_by(height => height) else panic("a day has hours")
+  var found = Set<Int>()
+  for hour, height in @heights {
+    if height <= lowest + slack { found.add(hour) }
+  }
+
+  found
+}
+
 // Heights are measured between hourly peaks. On a disk that starts to fill as soon as it's cleaned,
 // a single sample can be below the lowest of those, by up to two hours of filling.
 pub fn Shape.early_rise(self) -> F64 {
