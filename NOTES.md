@@ -20,6 +20,7 @@
 6. **Nothing that I press changes the recorded samples.**
 7. **A disk that ends every week where it began,** and has never run out of room, isn't said to be growing or to be running out.
 8. **A disk that will fill before its next weekly purge is never said to fit.**
+9. **A disk whose weekly purges each leave the same amount more is said to be growing,** whatever the hour of the purge, and even if its days are uneven.
 
 ## Other rules
 - Samples are read from `samples.csv` in a folder that the administrator names, which `record` or any other collector adds to.

@@ -20,8 +20,13 @@ const rounding = 16.0
 // The indexes of the hours in which the purges came, latest first.
 pub type PurgeHours = [Int; whole_weeks + 1]
 
-// What the disk gains in a week, and how far out that may be either way, in bytes.
-pub data Reading { gain: F64, doubt: F64 }
+pub data Reading {
+  // What the disk gains in a week, and how far out that may be either way, in bytes.
+  gain: F64,
+  doubt: F64,
+  // How much more it gains, if every day of the week is as far out as its most uneven one.
+  hidden: F64,
+}
 
 // The days between two purges, or before the first or after the latest.
 type Week {
@@ -53,7 +58,12 @@ pub fn usual_gain(timeline: Timeline, purged: PurgeHours, low_hours: Set<Int>) -
   // Two of them have to agree. Of those, the one nearer the middle is usual.
   gaps = List.filled_by(gains.size - 1, first => gains[first + 1].0 - gains[first].0)
   closest = try gaps.find_min_by(gap => gap)
-  reading = Reading { gain: gains[max(closest, 1)].0, doubt: piles.doubt() }
+  reading = Reading {
+    gain: gains[max(closest, 1)].0,
+    doubt: piles.doubt(),
+    hidden: 7.0 * piles.unevenness(),
+  }
+
   if gaps[closest] > 2.0 * reading.doubt { return none }
 
   typical = max(gains[closest].1, gains[closest + 1].1)
@@ -69,7 +79,7 @@ fn best_cut(timeline: Timeline, purged: PurgeHours, low_hours: Set<Int>) -> Pile
   for cut in aligned[whole_weeks] + 1 - hours.per_day..aligned[0] {
     if not low_hours.has(hours.of_day(cut)) { continue }
     piles = Piles.cut_at(timeline, purged, cut) else continue
-    noise = piles.noise()
+    noise = piles.noise() + piles.unevenness()
     if noise < least_noise / 2.0 { (best, least_noise) = (piles, noise) }
   }
 
@@ -120,13 +130,28 @@ fn Piles.surpluses(self, week: Int) -> List<F64> {
   })
 }
 
+// How far out each plain day of the whole weeks is, either way, earliest first.
+fn Piles.misses(self) -> List<F64> {
+  List
+    .filled_by(whole_weeks, n => @surpluses(whole_weeks - n))
+    .flat_map(week => week.map(surplus => surplus.abs()))
+}
+
 // The most that a day is out by, leaving aside the days of a jump and of a speed-up.
 fn Piles.noise(self) -> F64 {
-  sizes = List
-    .filled_by(whole_weeks, n => @surpluses(n + 1))
-    .flat_map(week => week.map(surplus => surplus.abs()))
-    .sorted_by(size => -size)
-  sizes[2 * max_jump_days] + rounding
+  @misses().sorted_by(miss => -miss)[2 * max_jump_days] + rounding
+}
+
+// The same, leaving aside only the days in a row that one jump may have taken.
+fn Piles.unevenness(self) -> F64 {
+  misses = @misses()
+  var unexplained = F64.infinity()
+  for jump in 0..=misses.size - max_jump_days {
+    others = misses[..jump] + misses[jump + max_jump_days..]
+    unexplained = min(unexplained, others.max_by(miss => miss) else panic("a jump is short"))
+  }
+
+  unexplained
 }
 
 // The noise adds up over a week, and a purge may be half an hour from where it's taken to be.

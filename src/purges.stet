@@ -31,7 +31,16 @@ pub fn latest(timeline: Timeline) -> Purge? {
   // At any other hour, a day that swelled more or less can pass for a week's gain.
   low_hours = (try shape.learn(timeline, 0, piles_up: true)).low_hours(F64(range) / 100.0)
   var found = measure(timeline, lowest, range, low_hours)
-  if work_out(timeline, range, low_hours) is some(purge) { found.push(purge) }
+  if work_out(timeline, range, low_hours) is some(worked_out) {
+    // Purges on uneven days can agree by chance, so the days between them have to agree too.
+    found.retain(purge => {
+      apart = max(worked_out.least_gain - purge.most_gain, purge.least_gain - worked_out.most_gain)
+      F64(apart) <= worked_out.spread / 2.0
+    })
+
+    found.push(worked_out)
+  }
+
   try found.min_by(purge => purge.spread)
 }
 
@@ -78,7 +87,11 @@ fn work_out(timeline: Timeline, range: Int, low_hours: Set<Int>) -> Purge? {
     else usual.gain.round().to_int_clamped(-max_bytes, max_bytes)
   is_over = timeline.rise(at - 1, at) is some(rise) and is_fall(rise, range)
   hour = timeline.start + if is_over { at } else { at + 1 }
-  Purge { hour, least_gain: gain, most_gain: gain, spread: 2.0 * usual.doubt, range }
+
+  // Growth that can't be told from uneven days is left to stand.
+  possible = gain + usual.hidden.to_int_clamped(0, max_bytes)
+  most_gain = if is_alike(possible, gain, range) { gain } else { possible }
+  Purge { hour, least_gain: gain, most_gain, spread: 2.0 * usual.doubt, range }
 }
 
 // Finds the hours of the last four purges. If they keep to one hour, a one-time fall that came near
