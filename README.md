@@ -66,7 +66,7 @@ In the demo, /srv/builds was purged by hand on three afternoons, which hides how
 - **Faster filling is taken for a jump at first,** for up to five days. The space that it has taken counts at once.
 - **A jump in the two days before the latest purge can't always be told from a speed-up.** With a busy week, it may give a false growth until the next purge. The other way round, a disk that sped up in the three days before a purge, and also had a jump that month, may not be given its new growth until the next one, though what piles up until then still has to fit.
 - **Telling a busy week from growth despite a jump or an uneven swell takes four purges,** with no mark or long gap between them, and a week that's busier on all of its days alike. Of 2,000 drawn months of busy weeks, 5 still had a false growth with a jump, none with an uneven swell, and 13 with both.
-- **Growth that can't be told from uneven days is left to stand.** If the days between purges are uneven even at their lowest hour, a week may have gained seven times the most that a day is out by, leaving aside one jump. So a level disk that starts to swell as soon as it's cleaned may be given a false growth, and be warned about.
+- **Growth that can't be told from uneven days is left to stand.** If the days between purges are uneven even at their lowest hour, a week may have gained seven times the most that a day is out by, leaving aside one jump. So a level disk whose days gain unevenly, or that starts to swell as soon as it's cleaned, may be given a false growth, and be warned about. That doesn't apply if its purges all left the same, or if they come outside the swell and two of their gains agree.
 - **Without a reading of what the purges leave, a quiet week can hide growth,** just as a busy one can pass for it. That takes weeks that fill at different paces, and also under four purges, a mark or long gap, a slow purge, or one that frees no more than the days differ by. Rarely, a fall on such a disk, or on one that has no hour without its swell, does it too.
 - **A jump or an uneven swell blurs the weekly cycle a little.** Peaks may then be projected a few percent too high or too low, and with both, the growth may be a GiB or two a day out. A fall that takes more than a day can hide faster filling in its own week.
 - **A peak that wanders can look like a weekly habit.** If a weekday has gone without it at its usual hour three times, by chance, an overflow may be reported up to a day late. Long runs of the drawn test of such peaks still find a rare month whose overflow is at the wrong hour.

@@ -867,3 +867,18 @@ test "purges that come on ever bigger or smaller days don't change the growth" {
   disk = look(wednesday, minute => logs.used(minute) + swell_in_turn(minute, heights))
   expect grows_by_week(disk, logs.more)
 }
+
+test "days that each gain their own amount aren't growth, if every purge leaves the same" {
+  var rng = random.new(each(0..200))
+  (purged_at, now) = (rng.below(week), wednesday + rng.below(week) / 5 * 5)
+  paces = List.filled_by(7, _ => rng.between(20, 60))
+  gains = List.filled_by(7 * 7, date => paces[date / 7] * gib + rng.between(-5 * gib, 5 * gib))
+  disk = look(now, minute => {
+    since = minute - purged_at
+    500 * gib
+      + gains[since / week * 7..since / day].sum()
+      + ramp(since % day, 0, day, gains[since / day])
+  })
+
+  expect growth_of(disk).abs() <= 0.5
+}

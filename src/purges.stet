@@ -32,11 +32,11 @@ pub fn latest(timeline: Timeline) -> Purge? {
   low_hours = (try shape.learn(timeline, 0, piles_up: true)).low_hours(F64(range) / 100.0)
   var found = measure(timeline, lowest, range, low_hours)
   if work_out(timeline, range, low_hours) is some(worked_out) {
-    // Purges on uneven days can agree by chance, so the days between them have to agree too.
-    found.retain(purge => {
-      apart = max(worked_out.least_gain - purge.most_gain, purge.least_gain - worked_out.most_gain)
-      F64(apart) <= worked_out.spread / 2.0
-    })
+    // Purges on uneven days can agree by chance, so they can't overrule days that leave no doubt.
+    (gain, slack) = (F64(worked_out.most_gain), 2.0 * worked_out.spread)
+    if slack <= F64(range) / 100.0 {
+      found.retain(purge => F64(purge.least_gain) - slack <= gain <= F64(purge.most_gain) + slack)
+    }
 
     found.push(worked_out)
   }
@@ -82,16 +82,20 @@ fn work_out(timeline: Timeline, range: Int, low_hours: Set<Int>) -> Purge? {
   if not frees_lasting_space(timeline, at, range) { return none }
 
   usual = try piles.usual_gain(timeline, purged, low_hours)
-  gain = weekly_gains(timeline, min(at + max_purge_hours, timeline.peaks.size) - 1)
-      .first_where(measured => (F64(measured) - usual.gain).abs() <= usual.doubt)
+  gains = weekly_gains(timeline, min(at + max_purge_hours, timeline.peaks.size) - 1)
+  gain = gains.first_where(measured => (F64(measured) - usual.gain).abs() <= usual.doubt)
     else usual.gain.round().to_int_clamped(-max_bytes, max_bytes)
   is_over = timeline.rise(at - 1, at) is some(rise) and is_fall(rise, range)
   hour = timeline.start + if is_over { at } else { at + 1 }
 
-  // Growth that can't be told from uneven days is left to stand.
+  // Growth that can't be told from uneven days is left to stand. It can be told if the purges come
+  // outside the swell, and two of them left just this much more.
   possible = gain + usual.hidden.to_int_clamped(0, max_bytes)
-  most_gain = if is_alike(possible, gain, range) { gain } else { possible }
-  Purge { hour, least_gain: gain, most_gain, spread: 2.0 * usual.doubt, range }
+  agreeing = gains.count(measured => is_alike(measured, gain, range))
+  is_sure = is_alike(possible, gain, range) or (agreeing >= 2 and low_hours.has(hours.of_day(at)))
+  most_gain = if is_sure { gain } else { possible }
+  spread = max(2.0 * usual.doubt, usual.hidden)
+  Purge { hour, least_gain: gain, most_gain, spread, range }
 }
 
 // Finds the hours of the last four purges. If they keep to one hour, a one-time fall that came near
