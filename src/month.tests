@@ -882,3 +882,27 @@ test "days that each gain their own amount aren't growth, if every purge leaves 
 
   expect growth_of(disk).abs() <= 0.5
 }
+
+// Each copy brings 200 GiB, evenly over `length` minutes from one of the `starts`.
+fn copied(minute: Int, starts: [Int], length: Int = 10 * 60) -> Int {
+  starts.sum(start => ramp(minute, start, length, 200 * gib))
+}
+
+const two_nights = [january(7, 22), january(10, 22)]
+
+test "two overnight copies in one week aren't growth, or a swell, and their space counts" {
+  disk = look(wednesday, minute => 300 * gib + copied(minute, two_nights))
+  expect growth_of(disk) == 0.0 and disk.verdict is :fits(69..=71)
+}
+
+test "nor do they change the growth of a disk that grows and swells" {
+  disk = look(wednesday, minute => {
+    300 * gib
+      + (minute - week) * 2 * gib / day
+      + swell_in_turn(minute, [100])
+      + copied(minute, two_nights)
+  })
+
+  // That's within ten days of 24 March.
+  expect growth_of(disk) == 2.0 and overflows_between(disk, january(73, 0), january(93, 23))
+}
