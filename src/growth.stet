@@ -2,6 +2,7 @@
 // the daily cycle, and turns a one-time jump into a few odd changes in a row.
 part proofs/growth
 
+import ./copies
 import ./hours
 import ./jumps { Change }
 import ./timeline { Timeline }
@@ -66,7 +67,7 @@ pub fn fit(recorded: Timeline, cycle: Cycle) -> Change? {
 
     days = days_from(timeline, hour)
     if days.size < jumps.min_changes { continue }
-    overall.push(rate_of(timeline, days))
+    overall.push(overall_rate(timeline, days))
     last_week.push(last_week_rate(timeline, cycle, days))
   }
 
@@ -95,17 +96,28 @@ fn middle(rates: [Change]) -> Change? {
   try rates.sorted().get(rates.size / 2)
 }
 
-fn rate_of(timeline: Timeline, days: [Day]) -> Change {
+// If the largest changes are the halves of two copies, returns the largest of the others.
+fn limit_of_copies(timeline: Timeline, days: [Day]) -> Change? {
+  largest = days.sorted_by(day => -day.change)
+  limit = (try largest.get(copies.max_days)).change
+  halves = largest[..copies.max_days].map(day => day.from)
+  if copies.are_two(timeline, halves, F64(limit)) { limit } else { none }
+}
+
+// No change counts as more than the `limit`, if there is one.
+fn rate_of(timeline: Timeline, days: [Day], limit: Change?) -> Change {
   require days.size >= jumps.min_changes
   proved require are_changes(days, timeline)
 
-  claim resists_jumps(result, timeline)
+  spec is_safe = if limit is some(most) { outlasts_a_jump(days, most) } else { true }
+  claim is_no_faster(result, timeline)
+  claim if is_safe { resists_jumps(result, timeline) }
 
-  changes: List<Change> = days.map(day => day.change)
+  changes: List<Change> = days.map(day => min(day.change, limit else day.change))
   rate = jumps.steady_rate(changes)
   prove every first: Int, jump: Int, low: Int, high: Int {
     if has_eight_days(timeline, first) and is_steady_but_for(timeline, jump, low, high) {
-      low <= rate <= high
+      rate <= high and (low <= rate or not is_safe)
     }
   } by {
     jump_is_in_three(timeline, days, jump, low, high)
@@ -115,10 +127,31 @@ fn rate_of(timeline: Timeline, days: [Day]) -> Change {
     prove every at, change in changes { change <= high or touched <= at < touched + 3 }
 
     // The same from below.
-    prove every at, change in changes { change >= low or touched <= at < touched + 3 }
+    prove if is_safe {
+      every at, change in changes { change >= low or touched <= at < touched + 3 }
+    }
   }
 
   rate
+}
+
+// Whether the changes that are no more than `limit` are too far apart to be one fall.
+fn outlasts_a_jump(days: [Day], limit: Change) -> Bool {
+  first = days.find_where(day => day.change <= limit) else return false
+  last = days.find_last_where(day => day.change <= limit) else return false
+  last - first >= jumps.max_jump_days
+}
+
+fn overall_rate(timeline: Timeline, days: [Day]) -> Change {
+  require days.size >= jumps.min_changes
+  proved require are_changes(days, timeline)
+
+  claim resists_jumps(result, timeline)
+
+  // In a short history, the few days without a copy may be a growing disk's one-time fall.
+  limit = limit_of_copies(timeline, days)
+  is_sure = limit is some(most) and outlasts_a_jump(days, most)
+  rate_of(timeline, days, if is_sure { limit } else { none })
 }
 
 fn last_week_rate(timeline: Timeline, cycle: Cycle, days: [Day]) -> Change {
@@ -129,7 +162,7 @@ fn last_week_rate(timeline: Timeline, cycle: Cycle, days: [Day]) -> Change {
 
   // If days are missing or marked, it reaches further back, since it takes seven to outvote a jump.
   week = days.last_items(7)
-  rate = rate_of(timeline, week)
+  rate = rate_of(timeline, week, limit_of_copies(timeline, week))
 
   // A disk that has sped up may still rest at weekends. Those days aren't jumps, so they count as
   // they were, as far down as the usual change.
