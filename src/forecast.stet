@@ -1,5 +1,6 @@
 // Projects a disk's usage from its growth, its weekly cycle, its daily shape and its present level.
 import zone { Zone }
+import ./copies
 import ./growth
 import ./history { Usage }
 import ./hours { Hour, LocalHour, Span }
@@ -79,7 +80,7 @@ pub fn fit(usage: Usage, local_zone: Zone, now: Hour, unusual: [Span] = []) -> F
   if latest_purge is some(purge) {
     kept = daily_growth.clamp(purge.least_gain.ceil_div(7), purge.most_gain.ceil_div(7))
     last_week = min(F64(daily_growth - kept), (F64(purge.range) - cycle.weekly_swell) / 7.0)
-    lately = gain_of_late(cycle.remove_from(recorded), cycle.cut, purge.hour)
+    lately = gain_of_late(cycle.remove_from(recorded), cycle.cut, purge.hour, kept)
     cycle.pile_up(max(max(last_week, (lately else F64(kept)) - F64(kept)), 0.0), purge.hour)
     daily_growth = kept
   }
@@ -168,19 +169,23 @@ fn deepest_dip(timeline: Timeline) -> Int {
 // How many bytes the disk has gained on each of four days, at least. One jump can't reach into all
 // of those. They're the last four, or any since the purge that are cut at the hour `cut`, where an
 // uneven swell or a one-time fall can't hide the pace.
-fn gain_of_late(timeline: Timeline, cut: Int, purged_at: LocalHour) -> F64? {
+fn gain_of_late(timeline: Timeline, cut: Int, purged_at: LocalHour, usual: Int) -> F64? {
   (latest, purged) = (timeline.peaks.size - 2, purged_at - timeline.start)
   starts = [latest - 4 * hours.per_day, purged + hours.of_day(cut - purged)]
-  try starts.filter_map(start => fourth_highest_rise(timeline, start, latest)).max_by(rise => rise)
+  try starts.filter_map(start => kept_pace(timeline, start, latest, usual)).max_by(rise => rise)
 }
 
-fn fourth_highest_rise(timeline: Timeline, start: Int, end: Int) -> F64? {
-  var rises = List<F64>()
+// Returns the fourth highest daily rise, or the fifth if those four were only two copies.
+fn kept_pace(timeline: Timeline, start: Int, end: Int, usual: Int) -> F64? {
+  var days = List<(Int, F64)>()
   for from in start..=end - hours.per_day by hours.per_day {
-    rises.push(timeline.rise(from, from + hours.per_day) else continue)
+    days.push((from, timeline.rise(from, from + hours.per_day) else continue))
   }
 
-  try rises.sorted_by(rise => -rise).get(3)
+  days.sort_by(((_, rise)) => -rise)
+  highest = days.first_items(copies.max_days).map(((from, _)) => from)
+  (_, pace) = try days.get(if copies.are_two(timeline, highest, F64(usual)) { 4 } else { 3 })
+  pace
 }
 
 // How far above its floor the disk is expected to be.

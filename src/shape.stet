@@ -1,4 +1,5 @@
 // Learns how far a disk rises above its lowest point at each hour of the day.
+import ./copies
 import ./hours { LocalHour }
 import ./jumps { Change }
 import ./timeline { Timeline }
@@ -55,7 +56,8 @@ pub fn learn(timeline: Timeline, growth: Change, piles_up: Bool = false) -> Shap
 
   if days.size < min_days { return none }
 
-  recent = days.entry_list().last_items(recent_days)
+  copied = days_of_copies(timeline, days, growth)
+  recent = days.entry_list().filter(day => not copied.has(day.key)).last_items(recent_days)
   var heights: Heights = [0.0; hours.per_day]
   for hour, edit height in heights { height = median(recent.map(day => day.value[hour])) }
 
@@ -68,6 +70,16 @@ pub fn learn(timeline: Timeline, growth: Change, piles_up: Bool = false) -> Shap
     days_learned: days.size,
     days: proof_only(days.keys()),
   }
+}
+
+// Returns the recent days that are the highest only because of two copies. They'd be a majority.
+fn days_of_copies(timeline: Timeline, days: Map<Int, Heights>, growth: Change) -> List<Int> {
+  ranked = days.keys().last_items(recent_days).sorted_by(day => -highest(days[day]))
+  if ranked.size <= copies.max_days { return [] }
+
+  suspects = ranked[..copies.max_days]
+  starts = suspects.map(day => day * hours.per_day - timeline.start)
+  if copies.are_two(timeline, starts, F64(growth)) { suspects } else { [] }
 }
 
 // A peak that comes at a different hour each day is in no hour's median, but still has to fit. It's
