@@ -26,6 +26,8 @@ pub data Reading {
   doubt: F64,
   // How much more it gains, if every day of the week is as far out as its most uneven one.
   hidden: F64,
+  // How much more piles up in its busiest week than in its quietest.
+  pile_spread: F64,
 }
 
 // The days between two purges, or before the first or after the latest.
@@ -62,6 +64,7 @@ pub fn usual_gain(timeline: Timeline, purged: PurgeHours, low_hours: Set<Int>) -
     gain: gains[max(closest, 1)].0,
     doubt: piles.doubt(),
     hidden: 7.0 * piles.unevenness(),
+    pile_spread: 7.0 * piles.pace_spread(),
   }
 
   if gaps[closest] > 2.0 * reading.doubt { return none }
@@ -155,9 +158,12 @@ fn Piles.unevenness(self) -> F64 {
 }
 
 // The noise adds up over a week, and a purge may be half an hour from where it's taken to be.
-fn Piles.doubt(self) -> F64 {
+fn Piles.doubt(self) -> F64 { 12.0 * @noise() + @pace_spread() * hours.in_days(1) / 2.0 }
+
+// How many more bytes a day the fastest week since the first purge gains than the slowest.
+fn Piles.pace_spread(self) -> F64 {
   extras = @weeks[..=whole_weeks].filter_map(week => week.extra).sorted_by(extra => extra)
-  12.0 * @noise() + (extras[extras.size - 1] - extras[0]) * hours.in_days(1) / 2.0
+  extras[extras.size - 1] - extras[0]
 }
 
 // How many bytes a day this week gains.

@@ -95,7 +95,12 @@ fn work_out(timeline: Timeline, range: Int, low_hours: Set<Int>) -> Purge? {
   is_sure = is_alike(possible, gain, range) or (agreeing >= 2 and low_hours.has(hours.of_day(at)))
   most_gain = if is_sure { gain } else { possible }
   spread = max(2.0 * usual.doubt, usual.hidden)
-  Purge { hour, least_gain: gain, most_gain, spread, range }
+
+  // Two copies that are nearly a week apart can win the vote. Unless a quiet week may have hidden
+  // some growth, there's no need to insist on more than every purge left.
+  has_quiet_week = usual.pile_spread > 2.0 * usual.doubt
+  least_gain = if has_quiet_week { gain } else { min(gain, gains.min() else gain) }
+  Purge { hour, least_gain, most_gain, spread, range }
 }
 
 // Finds the hours of the last four purges. If they keep to one hour, a one-time fall that came near
