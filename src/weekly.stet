@@ -130,7 +130,29 @@ fn steadiest_hour(timeline: Timeline) -> Int {
     if count == 0 { F64.infinity() } else { total / F64(count) }
   })
 
-  wobbles.find_min_by(wobble => wobble) else panic("a day has hours")
+  // Two copies that both fall on a purge's day look steady, but they'd hide how much it frees. So
+  // another cut is used if it brings the purges far closer together.
+  ranked = List.filled_by(hours.per_day, hour => hour).sorted_by(hour => wobbles[hour])
+  (spread, fall) = purge_spread(timeline, ranked[0]) else return ranked[0]
+  if spread <= fall / 20.0 { return ranked[0] }
+  ranked.first_where(hour => {
+    purge_spread(timeline, hour) is some((other, _)) and other < spread / 100.0
+  }) else ranked[0]
+}
+
+// If days begin at `hour`, takes the weekday that has twice fallen furthest. Returns how much less
+// its third largest fall was than its second, and that second fall.
+fn purge_spread(timeline: Timeline, hour: Int) -> (F64, F64)? {
+  var weekdays = List.filled(7, List<F64>())
+  for start in hour..timeline.peaks.size by hours.per_day {
+    change = timeline.rise(start, start + hours.per_day) else continue
+    weekdays[start / hours.per_day % 7].push(change)
+  }
+
+  weekdays.retain(seen => seen.size >= min_repeats)
+  for edit seen in weekdays { seen.sort_by(change => change) }
+  purged = try weekdays.min_by(seen => seen[1])
+  if purged[1] < 0.0 { (purged[2] - purged[1], -purged[1]) } else { none }
 }
 
 // Returns none unless all of the day's hours are known, and it has no unusual cleanup.
