@@ -69,7 +69,7 @@ In the demo, /srv/builds was purged by hand on three afternoons, which hides how
 - **Growth that can't be told from uneven days is left to stand.** If the days between purges are uneven even at their lowest hour, a week may have gained seven times the most that a day is out by, leaving aside one jump. So a level disk whose days gain unevenly, or that starts to swell as soon as it's cleaned, may be given a false growth, and be warned about. That doesn't apply if its purges all left the same, or if they come outside the swell and two of their gains agree.
 - **Without a reading of what the purges leave, a quiet week can hide growth,** just as a busy one can pass for it. That takes weeks that fill at different paces, and also under four purges, a mark or long gap, a slow purge, or one that frees no more than the days differ by. Rarely, a fall on such a disk, or on one that has no hour without its swell, does it too.
 - **A jump or an uneven swell blurs the weekly cycle a little.** Peaks may then be projected a few percent too high or too low, and with both, the growth may be a GiB or two a day out. A fall that takes more than a day can hide faster filling in its own week.
-- **A peak that wanders can look like a weekly habit.** If a weekday has gone without it at its usual hour three times, by chance, an overflow may be reported up to a day late. Long runs of the drawn test of such peaks still find a rare month whose overflow is at the wrong hour.
+- **The overflow of a peak that wanders may be up to a day early,** since the samples can't say at which hour it will come. It may be up to a day late if a weekday has gone without it at its usual hour three times, by chance, which looks like a weekly habit. Such a disk is never said to fit.
 - **Samples stop at the capacity.** They don't show how much a disk that fills up wanted, so it may be said to fit with too little extra.
 - **A weekly purge has to keep to its weekday.** It may come 12 hours early. If it's over an hour late, it's taken to have been missed until it comes, and the disk may be warned about meanwhile.
 

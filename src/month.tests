@@ -731,7 +731,14 @@ test "a peak that wanders is expected in time, and only at an hour in which it h
       start => cycle.height_at(monday + january(date, start) / 60).abs() > F64(40 * gib)
     )
   )
-  expect overflows_between(disk, january(12, 23), january(if is_habit { 14 } else { 13 }, today))
+
+  // The samples can't say at which of its hours the peak will come, so it may be a day early.
+  expect overflows_between(disk, january(12, today), january(if is_habit { 14 } else { 13 }, today))
+}
+
+test "a peak that wanders may be warned of up to a day early" {
+  disk = look_at_spikes(january(12, 2, 55), [1, 2, 0, 0, 3, 3], 28 * 24)
+  expect overflows_between(disk, january(12, 3), january(13, 2))
 }
 
 test "an hour that three Wednesdays have gone without is a weekly habit" {
