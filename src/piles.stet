@@ -64,7 +64,7 @@ pub fn usual_gain(timeline: Timeline, purged: PurgeHours, low_hours: Set<Int>) -
     gain: gains[max(closest, 1)].0,
     doubt: piles.doubt(),
     hidden: 7.0 * piles.unevenness(),
-    pile_spread: 7.0 * piles.pace_spread(),
+    pile_spread: 7.0 * pace_spread(piles.settled_weeks()),
   }
 
   if gaps[closest] > 2.0 * reading.doubt { return none }
@@ -158,11 +158,19 @@ fn Piles.unevenness(self) -> F64 {
 }
 
 // The noise adds up over a week, and a purge may be half an hour from where it's taken to be.
-fn Piles.doubt(self) -> F64 { 12.0 * @noise() + @pace_spread() * hours.in_days(1) / 2.0 }
+fn Piles.doubt(self) -> F64 {
+  12.0 * @noise() + pace_spread(@weeks[..=whole_weeks]) * hours.in_days(1) / 2.0
+}
 
-// How many more bytes a day the fastest week since the first purge gains than the slowest.
-fn Piles.pace_spread(self) -> F64 {
-  extras = @weeks[..=whole_weeks].filter_map(week => week.extra).sorted_by(extra => extra)
+// The weeks since the first purge, but for the latest if it has too few days to outvote a jump.
+fn Piles.settled_weeks(self) -> [Week] {
+  is_settled = @weeks[0].rises.count(rise => rise is not none) > max_jump_days
+  @weeks[(if is_settled { 0 } else { 1 })..=whole_weeks]
+}
+
+// How many more bytes a day the fastest of these weeks gains than the slowest.
+fn pace_spread(weeks: [Week]) -> F64 {
+  extras = weeks.filter_map(week => week.extra).sorted_by(extra => extra)
   extras[extras.size - 1] - extras[0]
 }
 
