@@ -969,6 +969,15 @@ test "so does one whose days swell unevenly" {
   expect growth_of(disk) == 0.0 and disk.verdict is :fits(_)
 }
 
+test "so does one whose copies begin in the evening, while it's still swelling" {
+  starts = [january(8, 18), january(14, 18)]
+  disk = look(january(15, 16), minute => {
+    300 * gib + swell_in_turn(minute, [110, 100, 105, 95, 110]) + copied(minute, starts, 7 * 60)
+  })
+
+  expect growth_of(disk) == 0.0 and disk.verdict is :fits(_)
+}
+
 test "so does one that's purged weekly" {
   latest = january(each(-1..=15), 22)
   starts = [latest - each(1..=6) * day, latest]
