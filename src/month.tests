@@ -978,6 +978,19 @@ test "so does one whose copies begin in the evening, while it's still swelling" 
   expect growth_of(disk) == 0.0 and disk.verdict is :fits(_)
 }
 
+test "so does one whose days each swell by their own amount, whenever its copies come" {
+  var rng = random.new(each(0..200))
+  heights = List.filled_by(60, _ => rng.between(80, 120))
+  (now, length) = (wednesday + rng.below(week) / 5 * 5, rng.between(1, 12 * 60))
+  latest = now - length - rng.below(week)
+  starts = [latest - rng.between(12 * 60, 6 * day), latest]
+  disk = look(now, minute => {
+    300 * gib + swell_in_turn(minute, heights) + copied(minute, starts, length)
+  })
+
+  expect growth_of(disk) == 0.0 and disk.verdict is :fits(_)
+}
+
 test "so does one that's purged weekly" {
   latest = january(each(-1..=15), 22)
   starts = [latest - each(1..=6) * day, latest]
