@@ -13,6 +13,9 @@ const four_weeks = 4 * hours.per_week
 // How far usage has risen since a day began, at each of its hours and at the next day's start.
 type Rises = [F64; hours.per_day + 1]
 
+// How much the days that begin at some hour differ from a week before, in bytes.
+data Wobble { average: F64, usual: F64 }
+
 pub type Cycle {
   // How many bytes more than on an ordinary day the disk holds, at each hour of the week. They have
   // no growth in them, and they're all zero for a disk that has no weekly habits.
@@ -118,26 +121,39 @@ pub fn learn(timeline: Timeline) -> Cycle {
 // Days are cut at the hour whose daily changes differ least from week to week, so that a cleanup
 // or a purge that comes a little late doesn't slip into the next one.
 fn steadiest_hour(timeline: Timeline) -> Int {
-  wobbles = List.filled_by(hours.per_day, hour => {
-    var total = 0.0, count = 0
-    for start in hour + hours.per_week..timeline.peaks.size by hours.per_day {
-      change = timeline.rise(start, start + hours.per_day) else continue
-      earlier = start - hours.per_week
-      total += (change - (timeline.rise(earlier, earlier + hours.per_day) else continue)).abs()
-      count += 1
-    }
+  wobbles = List.filled_by(hours.per_day, hour => wobble(timeline, hour))
 
-    if count == 0 { F64.infinity() } else { total / F64(count) }
+  // Copies can sway the average in favor of an hour in the middle of an uneven swell. So the hours
+  // whose days usually differ by far more than another's come last.
+  least = lowest(wobbles.map(known => known.usual))
+  ranked = List.filled_by(hours.per_day, hour => hour).sorted_by(hour => {
+    Wobble { average, usual } = wobbles[hour]
+    (usual > 4.0 * least + average / 100.0, average)
   })
 
   // Two copies that both fall on a purge's day look steady, but they'd hide how much it frees. So
   // another cut is used if it brings the purges far closer together.
-  ranked = List.filled_by(hours.per_day, hour => hour).sorted_by(hour => wobbles[hour])
   (spread, fall) = purge_spread(timeline, ranked[0]) else return ranked[0]
   if spread <= fall / 20.0 { return ranked[0] }
   ranked.first_where(hour => {
     purge_spread(timeline, hour) is some((other, _)) and other < spread / 100.0
   }) else ranked[0]
+}
+
+fn wobble(timeline: Timeline, hour: Int) -> Wobble {
+  var differences = List<F64>()
+  for start in hour + hours.per_week..timeline.peaks.size by hours.per_day {
+    change = timeline.rise(start, start + hours.per_day) else continue
+    earlier = start - hours.per_week
+    earlier_change = timeline.rise(earlier, earlier + hours.per_day) else continue
+    differences.push((change - earlier_change).abs())
+  }
+
+  if differences.is_empty() {
+    return Wobble { average: F64.infinity(), usual: F64.infinity() }
+  }
+
+  Wobble { average: differences.sum() / F64(differences.size), usual: shape.median(differences) }
 }
 
 // If days begin at `hour`, takes the weekday that has twice fallen furthest. Returns how much less
