@@ -1011,3 +1011,37 @@ test "three copies in a week are growth, and so are four days of faster filling"
   expect growth_of(look(wednesday, minute => max(minute - january(9, 0), 0) * 30 * gib / day))
     == 30.0
 }
+
+// A disk that has been full every night for over a week, until `freed` GiB go on 13 January.
+fn look_after_freeing(freed: Int, now: Int) -> Outlook {
+  look(now, minute => {
+    wanted = 780 * gib + (minute - week) * gib / day + swell_in_turn(minute, [200])
+    min(wanted - ramp(minute, january(13, 4) - 1, 1, freed * gib), 1000 * gib)
+  })
+}
+
+test "a disk that kept filling up isn't expected to again, months after space was freed" {
+  disk = look_after_freeing(120, wednesday)
+  expect growth_of(disk) == 1.0 and disk.verdict is :fits(97 | 98)
+}
+
+// A quarter of the swell is 50 GiB. The disk wanted 10 more than it had, and gains 7 in a week.
+type FreedGib = Int where 67 <= it <= 300
+
+test "once a quarter of its swell has been freed, it's judged by its projection alone" (
+  freed: FreedGib,
+  hour: HourOfDay,
+) {
+  disk = look_after_freeing(freed, january(13, 4 + hour))
+  known = disk.forecast else panic("a month is enough history")
+  expect match known.peaks.find_where(peak => peak >= 1000 * gib) {
+    some(ahead) => disk.verdict == :overflows(known.start + ahead)
+    none => disk.verdict is :fits(_)
+  }
+
+  // Its samples don't show those 10 GiB, which are ten days of its growth.
+  fills_at = january(3 + freed, 0)
+  if freed <= 90 {
+    expect overflows_between(disk, fills_at - day, fills_at + 10 * day)
+  }
+}
