@@ -45,6 +45,40 @@ pub spec fn has_enough_history(projection: Forecast?, usage: Usage, local_zone: 
   }
 }
 
+// Whether this `amount` is one that the disk has kept reaching at this `hour` of the day or week,
+// and is less than a quarter of that day's or week's swell above the `peak` that's projected.
+spec fn is_likely_again(
+  amount: Int,
+  peak: Int,
+  hour: Int,
+  recorded: Timeline,
+  daily_shape: Shape,
+  cycle: Cycle,
+) -> Bool {
+  opaque
+
+  (has_kept_reaching(recorded, hour, 24, amount) and F64(amount - peak) < daily_shape.swell() / 4.0)
+    or (has_kept_reaching(recorded, hour, 168, amount) and F64(amount - peak) < cycle.range() / 4.0)
+}
+
+// Whether the disk held this `amount` or more in each of the last three whole hours that were some
+// `period`s before `hour`.
+spec fn has_kept_reaching(recorded: Timeline, hour: Int, period: Int, amount: Int) -> Bool {
+  opaque
+
+  period > 0 and any latest: Int {
+    recorded.peaks.size - 1 - period <= latest < recorded.peaks.size - 1
+      and (recorded.start + latest - hour).floor_mod(period) == 0
+      and has_reached(recorded, latest, amount)
+      and has_reached(recorded, latest - period, amount)
+      and has_reached(recorded, latest - 2 * period, amount)
+  }
+}
+
+spec fn has_reached(recorded: Timeline, index: Int, amount: Int) -> Bool {
+  0 <= index < recorded.peaks.size and recorded.peaks[index] is some(peak) and amount <= peak
+}
+
 // Returns none if there's too little history. Nothing is learned from an `unusual` cleanup, but the
 // space that it freed stays free.
 pub fn fit(usage: Usage, local_zone: Zone, now: Hour, unusual: [Span] = []) -> Forecast? {
@@ -56,9 +90,19 @@ pub fn fit(usage: Usage, local_zone: Zone, now: Hour, unusual: [Span] = []) -> F
       and every ahead, peak in known.peaks { peak <= known.needs[ahead] }
   }
 
+  // No more than that has to, unless the disk is likely to reach it again in the coming week.
+  spec laid_out = Timeline.new(usage, local_zone, unusual)
+  claim if result is some(known) {
+    every ahead, need in known.needs {
+      spec hour = hours.to_local(known.start + ahead, local_zone)
+      need == known.peaks[ahead]
+        or (ahead < 168
+          and is_likely_again(need, known.peaks[ahead], hour, laid_out, known.shape, known.cycle))
+    }
+  }
+
   // With the weekly cycle taken out, no one jump moves the growth that's shown. On a disk with a
   // weekly purge, that growth goes no further than it must to agree with what the purges leave.
-  spec laid_out = Timeline.new(usage, local_zone, unusual)
   claim if result is some(known) {
     any fitted: Change {
       growth.resists_jumps(fitted, weekly.learn(laid_out).remove_from(laid_out))
@@ -215,6 +259,11 @@ fn Forecast.drop_past_peak(edit self, usage: Usage) {
 // else 0. It's expected again in the coming week, unless the projection is a quarter of a swell
 // short of it.
 fn Forecast.reached_again(self, recorded: Timeline, ahead: Int, local_zone: Zone) -> Int {
+  spec local_hour = hours.to_local(@start + ahead, local_zone)
+  claim result == 0
+    or (ahead < 168
+      and is_likely_again(result, @peaks[ahead], local_hour, recorded, @shape, @cycle))
+
   if ahead >= hours.per_week { return 0 }
 
   hour = hours.to_local(@start + ahead, local_zone)
@@ -229,6 +278,10 @@ fn Forecast.reached_again(self, recorded: Timeline, ahead: Int, local_zone: Zone
 
 // Returns the lowest of the last three whole hours' peaks that were some `period`s before `hour`.
 fn always_reached(recorded: Timeline, hour: LocalHour, period: Int) -> Int? {
+  require period == hours.per_day or period == hours.per_week
+
+  claim if result is some(amount) { has_kept_reaching(recorded, hour, period, amount) }
+
   last_whole = recorded.peaks.size - 2
   latest = last_whole - (recorded.start + last_whole - hour).floor_mod(period)
   var lowest = Int.max_value()
