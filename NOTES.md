@@ -1,15 +1,7 @@
 # Notes
 
 ## Open questions about the spec
-- **What if a disk ends every week where it began, but its peaks keep climbing?** Rules 1 and 7 clash. We keep rule 1: it's given no growth, but the first peak that won't fit is reported.
-- **Is a purge that's late going to come?** Rules 7 and 8 clash, and we keep rule 8. After an hour it's taken as missed. A purge that moves from one weekday to another isn't expected at all.
-- **Is a busy week on a purged disk a speed-up?** We say not until a purge leaves more behind than the others did. Until then, the extra is projected to pile up and be purged.
-- **Is a jump just before the latest purge the start of a speed-up?** If the days since have been busier, and it was no faster than they are, the samples can be the same. We then say that it is, so rule 5 can fail until the next purge. If a speed-up and a jump both come just before a purge, we keep rule 5 and believe the speed-up a purge later.
-- **How much room does a disk whose days swell unevenly need?** Rules 7 and 8 clash, since a day that swells more may be a jump. We keep rule 8, so such a disk may be warned about when it has under a few percent to spare.
-- **How soon is faster filling believed?** Rules 5 and 8 clash, since at first it looks like a jump. We keep rule 5, and project the new pace after four or five days.
-- **Are two overnight copies in one week a speed-up?** Each shows in two daily changes, and four are taken for one, which breaks rule 5. Asking for five, unless they're in a row, would believe a weekday speed-up a working day later.
-- **Should a cleanup that's neither daily nor weekly be learned?** It isn't. A disk that's purged every 3, 10 or 14 days is said to grow as it does in between, so it's warned about too soon.
-- **When is a disk that kept filling up out of trouble?** Its samples can't say. We take one day or week that fits, any extra capacity, or a quarter of its swell freed. It could instead be warned about until it has been seen to fit.
+None.
 
 ## Rules that must always hold
 1. **The first peak that won't fit is the one I'm told about,** even if a cleanup would bring the disk down again afterward.
@@ -21,12 +13,20 @@
 7. **A disk that ends every week where it began,** and has never run out of room, isn't said to be growing or to be running out.
 8. **A disk that will fill before its next weekly purge is never said to fit.**
 9. **A disk whose weekly purges each leave the same amount more is said to be growing,** whatever the hour of the purge, and even if its days are uneven.
+10. **Two overnight copies in one week aren't taken for growth,** though their space counts.
+11. **An overflow is reported only for an hour whose projected peak won't fit,** or in which the disk has kept filling up.
+
+Where they clash, as README.md's limits describe:
+- Rule 1 outranks rule 7. A disk that ends every week where it began, but whose peaks keep climbing, is given no growth, and its first peak that won't fit is reported.
+- Rule 8 outranks rule 7, when a purge is late or the days swell unevenly.
+- Rule 9 outranks rule 7, when the samples can't tell growth from uneven days.
+- Rule 5 outranks rule 8, while faster filling still looks like a jump.
 
 ## Other rules
 - Samples are read from `samples.csv` in a folder that the administrator names, which `record` or any other collector adds to.
 - Too little history is fewer than four whole days, the fewest in which one jump can be outvoted.
 - A disk that's exactly full has overflowed. Recorded usage can't pass the capacity, so a disk that fills up every night would otherwise never be warned about.
-- A disk that was full at the same hour of each of the last three days, or weeks, is expected to be again, unless it has been enlarged or a quarter of its swell has been freed.
+- A disk that was full at the same hour of each of the last three days, or weeks, is expected to be again in the coming week. It's judged by its projection again after one day or week that fits, with any extra capacity, or once a quarter of its swell has been freed. That's measured at the projected peak, so what it will have grown by then doesn't count as free.
 - A full disk goes first, even with too little history. That it's full is a measurement, so it's shown, though there's still no forecast.
 - A cleanup is a fall of over a tenth of a usual day's range, however long it takes. A sharp fall and a slow one beside it are two cleanups. A mark covers all of its cleanup, even if it was made before that was over.
 - Neither the growth nor the shape is learned from a cleanup that's marked as unusual, but the space that it freed stays free. A weekly purge is still expected if three others are unmarked.
@@ -37,9 +37,10 @@
 - A daily peak that doesn't keep to one hour is expected in each hour in which it came in the last seven whole days.
 - Usage above the usual shape, as after a missed cleanup, is taken to stay until a cleanup removes it. A quiet day doesn't lower the forecast.
 - A fall counts from the next sample on. If the disk dips half that far for some minutes of most days, it counts once it has lasted an hour or two.
-- A jump that comes three times or more in four weeks counts as growth. Falls that come so often count as shrinking, unless the last week grew faster without its two largest. Changes on up to three days in a row are one jump.
+- A jump that comes three times or more in four weeks counts as growth. Falls that come so often count as shrinking, unless the last week grew faster without its two largest. Changes on up to three days in a row are one jump. Two rises in one week, each over within 12 hours, are two jumps, whenever they start.
 - A weekly purge lowers the day's lowest hourly peak. A weekday that only swells less, or dips further for some minutes, isn't one.
-- On a purged disk, a pace that's kept on any four days since the purge is projected until the next.
+- A busy week on a purged disk isn't a speed-up until a purge leaves more behind than the others did. Until then, the extra is projected to pile up and be purged.
+- On a purged disk, a pace that's kept on any four days since the purge is projected until the next, unless those days were only two copies.
 - The last week's growth is that of the last seven daily changes, so it reaches further back past a mark or a gap.
 - A fall of about the weekly purge's size, from 12 hours before it's due, is taken for that purge.
 - Samples count for 29 days. A disk with none for 12 hours is flagged as stale, and is still forecast. With none for 29 days, it's no longer listed.

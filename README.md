@@ -55,27 +55,29 @@ In the demo, /srv/builds was purged by hand on three afternoons, which hides how
 
 ## How it forecasts
 - **The weekly cycle** is how each weekday differs from an ordinary day, as with a purge on Mondays or an idle weekend. It's taken out before the rest is fitted, and put back in the projection, so what piles up before the next purge has to fit.
-- **Growth** is the average change from day to day at the disk's quietest hours, over four weeks. The two largest jumps each way count as ordinary days. If the last week grew faster, that rate is used. So a disk whose weeks are alike grows by a seventh of what it gains in one, and a busy week isn't growth if the purge takes it all.
+- **Growth** is the average change from day to day at the disk's quietest hours, over four weeks. The two largest jumps each way count as ordinary days, as do two copies of up to 12 hours that each run on into a second day. If the last week grew faster, that rate is used. So a disk whose weeks are alike grows by a seventh of what it gains in one, and a busy week isn't growth if the purge takes it all.
 - **What a weekly purge leaves** is compared from one purge to the next. If a jump or an uneven swell hides that, it's worked out from the days in between: each week is given its own pace, and the weeks vote on each weekday. Those days are cut at an hour when the disk is usually at its lowest, and only at such an hour is one week's gain set aside as a jump.
-- **The daily shape** is the median of the last seven whole days, hour by hour on the local clock. If the swell has been rising from week to week, it goes on rising.
+- **The daily shape** is the median of the last seven whole days, hour by hour on the local clock, leaving out two such copies. If the swell has been rising from week to week, it goes on rising.
 - **The starting level** is today's, so a jump that wasn't growth still takes up its space.
 
 ### Limits
-- **A change is weekly once it has come on the same weekday three times.** That's the rule for a short history: until then, a purge or an idle weekend is taken for a one-time jump, so the disk is said to grow as it does in between. Three weeks are enough to learn a cycle, and four to learn it despite a jump or uneven weeks. Two jumps on the same weekday can still hide what that day usually does.
-- **A rise or fall that's over within 48 hours is one jump.** One that takes more than three days is growth, and one in between may be either. It takes eight days of samples to outvote a jump that long. Jumps on four days of the last week are taken for speeding up. Days are cut at the disk's quiet hours, so two overnight copies in one week can do that.
-- **Faster filling is taken for a jump at first,** for up to five days. The space that it has taken counts at once.
+- **A change is weekly once it has come on the same weekday three times.** That's the rule for a short history: until then, a purge or an idle weekend is taken for a one-time jump, so the disk is said to grow as it does in between. With two weeks' history, a purged disk may so be given a false overflow, and that of a weekly backup may be missed. Three weeks are enough to learn a cycle, and four to learn it despite a jump or uneven weeks. Two jumps or copies on the same weekday can still hide what that day usually does, such as rest, and so move the growth a little.
+- **A cleanup that's neither daily nor weekly isn't learned.** A disk that's purged every 3, 10 or 14 days is said to grow as it does in between, so it's warned about too soon.
+- **A rise or fall that's over within 48 hours is one jump.** One that takes more than three days is growth, and one in between may be either. Jumps on four days of the last week are taken for speeding up, unless they're two rises that were each over within 12 hours.
+- **In a short history, a jump may be taken for growth.** It takes eight days of samples to outvote one of 48 hours, and nine to outvote two overnight copies.
+- **Faster filling is taken for a jump at first,** for four or five days, or five working days on a disk that rests at weekends. The space that it has taken counts at once, but until then the disk may be said to fit.
 - **A jump in the two days before the latest purge can't always be told from a speed-up.** With a busy week, it may give a false growth until the next purge. The other way round, a disk that sped up in the three days before a purge, and also had a jump that month, may not be given its new growth until the next one, though what piles up until then still has to fit.
-- **Telling a busy week from growth despite a jump or an uneven swell takes four purges,** with no mark or long gap between them, and a week that's busier on all of its days alike. Of 2,000 drawn months of busy weeks, 5 still had a false growth with a jump, none with an uneven swell, and 13 with both.
+- **Telling a busy week from growth despite a jump or an uneven swell takes four purges,** with no mark or long gap between them, and a week that's busier on all of its days alike. Of about 2,000 drawn months of busy weeks, leaving out a jump just before the latest purge, the growth was still over half a GiB a day out in 2 with a jump, 2 with an uneven swell, and 5 with both.
 - **Growth that can't be told from uneven days is left to stand.** If the days between purges are uneven even at their lowest hour, a week may have gained seven times the most that a day is out by, leaving aside one jump. So a level disk whose days gain unevenly, or that starts to swell as soon as it's cleaned, may be given a false growth, and be warned about. That doesn't apply if its purges all left the same, or if they come outside the swell and two of their gains agree.
 - **Without a reading of what the purges leave, a quiet week can hide growth,** just as a busy one can pass for it. That takes weeks that fill at different paces, and also under four purges, a mark or long gap, a slow purge, or one that frees no more than the days differ by. Rarely, a fall on such a disk, or on one that has no hour without its swell, does it too.
-- **A jump or an uneven swell blurs the weekly cycle a little.** Peaks may then be projected a few percent too high or too low, and with both, the growth may be a GiB or two a day out. A fall that takes more than a day can hide faster filling in its own week.
+- **A jump or an uneven swell blurs the weekly cycle a little.** Peaks may then be projected a few percent too high or too low, so a disk with less than that to spare may be warned about, and with both, the growth may be a GiB or two a day out. A fall that takes more than a day can hide faster filling in its own week.
 - **The overflow of a peak that wanders may be up to a day early,** since the samples can't say at which hour it will come. It may be up to a day late if a weekday has gone without it at its usual hour three times, by chance, which looks like a weekly habit. Such a disk is never said to fit.
 - **Samples stop at the capacity.** They don't show how much a disk that fills up wanted, so it may be said to fit with too little extra.
-- **A weekly purge has to keep to its weekday.** It may come 12 hours early. If it's over an hour late, it's taken to have been missed until it comes, and the disk may be warned about meanwhile.
+- **A weekly purge has to keep to its weekday.** It may come 12 hours early. If it's over an hour late, it's taken to have been missed until it comes, and the disk may be warned about meanwhile. One that moves to another weekday isn't expected at all, which can give a false overflow too.
 
 ## What's proved
 - **What a disk is judged by.** A sample of the last 29 days that has been read goes into its own disk's history, and no other. Each hour's peak is the highest of that hour's samples. The usage and the capacity that a disk is judged by are its newest sample's, whatever order the samples came in. Reading the file, and which old hours are forgotten, are only tested.
-- **The first overflow.** The overflow found for a disk is no later than the first projected hour that leaves no room, whatever comes after it. A disk is judged to fit only if it has a forecast and all of that fits. That the projection is right, and the earlier warning for a disk that keeps filling up, are only tested. No claim says that the projection covers 90 days, or that it's made again after a mark.
+- **The first overflow.** The overflow found for a disk is no later than the first projected hour that leaves no room, whatever comes after it. A disk is judged to fit only if it has a forecast and all of that fits. An overflow is found only for an hour whose projected peak leaves no room, or for one in the coming week in which the disk held its capacity or more on each of the last three days or weeks. Even then, the peak is less than a quarter of that day's or week's swell short. That the projection and those swells are right, that the past hours are laid out rightly, and that a disk which keeps filling up does get that warning, are only tested. No claim says that the projection covers 90 days, or that it's made again after a mark.
 - **The list.** Every disk that has been read is listed once, with its own history, and none is below one that runs out later or isn't expected to. That holds after every mark, poll and trial. A disk is dropped for its age only when it has had no sample for 29 days.
 - **Capacity.** The capacity that a sample reports makes no difference to the usage that's remembered, which is all that a forecast is given of the samples. Trying more changes neither the history nor the projection, never brings an overflow closer, and leaves the other disks' trials alone. Marks and polls keep the trial of each disk that stays listed.
 - **Too little history.** There's no forecast, and so no all-clear, without four different local days in which every hour has a sample or lies between two such hours that are at most six apart. That a marked day doesn't count, that enough history does give a forecast, and the change to local time are only tested.
@@ -83,9 +85,9 @@ In the demo, /srv/builds was purged by hand on three afternoons, which hides how
 - **The samples.** Marks, trials and the selection never change the samples in memory. `watch` writes to files only through the function that saves marks. That this is given marks.json, and not the samples, is only tested.
 
 ## What's only tested
-The projection, and so the two rules about weeks: that a disk which ends each week where it began isn't said to be growing or running out, and that one which won't reach its purge isn't said to fit. The limits above say where those can fail.
+The projection, and so the rules about weeks: that a disk which ends each week where it began isn't said to be growing or running out, that one which won't reach its purge isn't said to fit, that one whose purges each leave more is said to be growing, and that two copies aren't growth. The limits above say where those can fail.
 
-It's compared with exact made-up disks, and with 200 noisy ones whose real overflow it has to come within a day of. Weekly cycles are tested on drawn weeks of writes and purges, with and without a jump, looked at on any minute of the week: the growth has to be the week's, an overflow has to be reported in time, and a disk that ends each week where it began has to fit. Busy weeks are tested with a jump, an uneven swell and both, on a fixed set of drawn months that leaves out a jump just before the latest purge: the growth has to be within half a GiB a day of none, and the disk has to fit with 5% to spare.
+It's compared with exact made-up disks, and with 200 noisy ones whose real overflow it has to come within a day of. Weekly cycles are tested on drawn weeks of writes and purges, with and without a jump, looked at on any minute of the week: the growth has to be the week's, an overflow has to be reported in time, and a disk that ends each week where it began has to fit. Busy weeks are tested with a jump, an uneven swell and both, on a fixed set of drawn months that leaves out a jump just before the latest purge: the growth has to be within half a GiB a day of none, and the disk has to fit with 5% to spare. Growing disks are drawn with uneven days and a purge at any minute of the week, and two copies are drawn at any times, on disks that are level, growing, uneven or purged.
 
 Finding cleanups, reading and following the file, recording, saving marks and the screen are tested too. A month of five-minute samples of 200 disks (95 MB) opens in under a second.
 
