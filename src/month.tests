@@ -9,16 +9,16 @@ import ./sample { Sample }
 import ./timeline { Timeline }
 import ./weekly
 
-const day = 24 * 60
-const week = 7 * day
+pub const day = 24 * 60
+pub const week = 7 * day
 
 // A time in January 2027. The 4th and the 11th are Mondays.
-fn january(date: Int, hour: Int, minute: Int = 0) -> Int { (24 + date) * day + hour * 60 + minute }
+pub fn january(date: Int, hour: Int, minute: Int = 0) -> Int { (24 + date) * day + hour * 60 + minute }
 
-const wednesday = january(13, 10)
+pub const wednesday = january(13, 10)
 
 // Looks at a disk that has a sample every five minutes, in each of its last `hour_count` hours.
-fn look(
+pub fn look(
   now: Int,
   used: fn(Int) -> Int,
   capacity: Int = 1000 * gib,
@@ -36,17 +36,17 @@ fn look(
 }
 
 // In GiB a day, to one decimal place.
-fn growth_of(disk: Outlook) -> F64 {
+pub fn growth_of(disk: Outlook) -> F64 {
   known = disk.forecast else panic("a month is enough history")
   (F64(known.growth) / F64(gib) * 10.0).round() / 10.0
 }
 
-fn overflows_between(disk: Outlook, earliest: Int, latest: Int) -> Bool {
+pub fn overflows_between(disk: Outlook, earliest: Int, latest: Int) -> Bool {
   disk.verdict is :overflows(hour) and earliest <= (hour - monday) * 60 <= latest
 }
 
 // How much of `size` has come, if it comes evenly over `length` minutes beginning at `from`.
-fn ramp(minute: Int, from: Int, length: Int, size: Int) -> Int {
+pub fn ramp(minute: Int, from: Int, length: Int, size: Int) -> Int {
   size * (minute - from).clamp(0, length) / length
 }
 
