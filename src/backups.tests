@@ -1,4 +1,5 @@
 // What's said of a disk whose backups are queued, and so start at a different time each night.
+import random
 import ./disks { gib, monday }
 import ./month { day, growth_of, january, look, overflows_between, ramp, wednesday, week }
 import ./outlook { Outlook }
@@ -68,4 +69,68 @@ test "the peak that it overflows in needs only what one backup does" {
 
   expect overflows_between(disk, january(12, 3), january(13, 2))
   expect disk.forecast is some(known) and known.needs[..30].all(need => need < 181 * gib)
+}
+
+// A job that starts once a night, up to four hours after the queue `opens`. It takes up to three
+// hours, and holds all of its space throughout unless it `builds_up`.
+type Queue { opens: Int, starts: List<Int>, length: Int, builds_up: Bool }
+
+// Half of them take half an hour, and some repeat their starts every few nights.
+fn Queue.new(seed: Int) -> Queue {
+  var rng = random.new(seed)
+  Queue {
+    opens: rng.below(24) * 60,
+    starts: List.filled_by(if seed % 3 == 0 { rng.between(1, 9) } else { 60 }, _ => {
+      rng.between(0, 48) * 5
+    }),
+    length: if seed % 2 == 0 { 30 } else { rng.between(2, 36) * 5 },
+    builds_up: rng.chance(0.3),
+  }
+}
+
+// Nights count from the queue's opening, on `disks.monday`.
+fn Queue.night(self, minute: Int) -> Int { (minute - @opens) / day }
+
+fn Queue.start_of(self, night: Int) -> Int { night * day + @opens + @starts[night % @starts.size] }
+
+fn Queue.holds(self, minute: Int, size: Int) -> Int {
+  since = minute - @start_of(@night(minute))
+  if not (0 <= since < @length) { return 0 }
+  if @builds_up { ramp(since, -5, @length, size * gib) } else { size * gib }
+}
+
+// Whether the highest that has to fit in each of the next 14 whole nights is the `peak` of that
+// night, to within a point.
+fn Queue.peaks_at(self, disk: Outlook, peak: fn(Int) -> Int) -> Bool {
+  known = disk.forecast else panic("a month is enough history")
+  tonight = @night((known.start - monday) * 60)
+  for night in tonight + 1..=tonight + 14 {
+    first = monday + (night * day + @opens) / 60 - known.start
+    highest = known.needs[first..first + 24].max() else panic("a night has hours")
+    if (highest - peak(night)).abs() > 10 * gib { return false }
+  }
+
+  true
+}
+
+// The day's swell is cleaned up 12 hours after the queue opens, and is back eight hours later.
+fn Queue.swell(self, minute: Int, size: Int) -> Int {
+  ramp((minute - @opens - 12 * 60) % day, 2 * 60, 6 * 60, size * gib)
+}
+
+test "a nightly job counts once and in full on every night, whenever it's seen between two runs" {
+  seed = each(0..300)
+  var rng = random.new(-seed)
+  (queue, size) = (Queue.new(seed), rng.between(50, 250))
+  (gain, swell) = (rng.below(3), 100 * rng.below(2))
+
+  // Half are seen just as a run has ended.
+  ended = queue.start_of(queue.night(wednesday) + rng.below(7)) + queue.length
+  now = ended + if rng.chance(0.5) { 0 } else { rng.below(16 * 12) * 5 }
+  disk = look(now, minute => {
+    steady(minute, 400, gain) + queue.swell(minute, swell) + queue.holds(minute, size)
+  })
+
+  expect growth_of(disk) == F64(gain)
+  expect queue.peaks_at(disk, night => steady(queue.start_of(night), 400 + swell + size, gain))
 }
