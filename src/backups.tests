@@ -1,6 +1,6 @@
 // What's said of a disk whose backups are queued, and so start at a different time each night.
 import random
-import ./disks { gib, monday }
+import ./disks { gib, monday, swell }
 import ./month { day, growth_of, january, look, overflows_between, ramp, wednesday, week }
 import ./outlook { Outlook }
 
@@ -99,14 +99,14 @@ fn Queue.holds(self, minute: Int, size: Int) -> Int {
   if @builds_up { ramp(since, -5, @length, size * gib) } else { size * gib }
 }
 
-// Whether the highest that has to fit in each of the next 14 whole nights is the `peak` of that
+// Whether the highest that's projected in each of the next 14 whole nights is the `peak` of that
 // night, to within a point.
 fn Queue.peaks_at(self, disk: Outlook, peak: fn(Int) -> Int) -> Bool {
   known = disk.forecast else panic("a month is enough history")
   tonight = @night((known.start - monday) * 60)
   for night in tonight + 1..=tonight + 14 {
     first = monday + (night * day + @opens) / 60 - known.start
-    highest = known.needs[first..first + 24].max() else panic("a night has hours")
+    highest = known.peaks[first..first + 24].max() else panic("a night has hours")
     if (highest - peak(night)).abs() > 10 * gib { return false }
   }
 
@@ -122,15 +122,68 @@ test "a nightly job counts once and in full on every night, whenever it's seen b
   seed = each(0..300)
   var rng = random.new(-seed)
   (queue, size) = (Queue.new(seed), rng.between(50, 250))
-  (gain, swell) = (rng.below(3), 100 * rng.below(2))
+  (gain, swollen) = (rng.below(3), 100 * rng.below(2))
 
   // Half are seen just as a run has ended.
   ended = queue.start_of(queue.night(wednesday) + rng.below(7)) + queue.length
   now = ended + if rng.chance(0.5) { 0 } else { rng.below(16 * 12) * 5 }
   disk = look(now, minute => {
-    steady(minute, 400, gain) + queue.swell(minute, swell) + queue.holds(minute, size)
+    steady(minute, 300, gain) + queue.swell(minute, swollen) + queue.holds(minute, size)
   })
 
   expect growth_of(disk) == F64(gain)
-  expect queue.peaks_at(disk, night => steady(queue.start_of(night), 400 + swell + size, gain))
+  expect queue.peaks_at(disk, night => steady(queue.start_of(night), 300 + swollen + size, gain))
+  highest = steady(now + 90 * day, 300 + swollen + size, gain)
+  expect disk.verdict is :fits(percent) and (percent * 10 * gib - highest).abs() <= 20 * gib
+}
+
+test "a full backup that keeps to its hour is expected just then, in place of the nightly one" {
+  disk = look(wednesday, minute => {
+    job = if is_saturday(minute) { backup(minute, [135], 425) } else { backup(minute, queued, 100) }
+    steady(minute, 500, 2) + job
+  })
+
+  expect disk.verdict == :overflows(monday + january(23, 2) / 60)
+}
+
+test "a job that rests at weekends isn't expected then" {
+  queue = Queue.new(each(0..40))
+  size_on = [200, 200, 200, 200, 200, 0, 0]
+  disk = look(january(13, 12) + queue.opens, minute => {
+    400 * gib + queue.holds(minute, size_on[queue.night(minute) % 7])
+  })
+
+  expect queue.peaks_at(disk, night => (400 + size_on[night % 7]) * gib)
+}
+
+test "a job is expected at the size that it has had for a week, and goes on growing if it has been" {
+  (queue, now) = (Queue.new(2 + 6 * each(0..20)), january(13, 12))
+  tonight = queue.night(now + queue.opens)
+  sizes = match each(0, 1, 2) {
+    0 => List.filled_by(60, night => if night > tonight - 7 { 100 } else { 250 })
+    1 => List.filled_by(60, night => if night > tonight - 7 { 250 } else { 100 })
+    else => List.filled_by(60, night => 100 + 3 * night)
+  }
+
+  disk =
+    look(now + queue.opens, minute => 400 * gib + queue.holds(minute, sizes[queue.night(minute)]))
+  expect queue.peaks_at(disk, night => (400 + sizes[night]) * gib)
+}
+
+test "a job that's running at a usual hour isn't a jump, but a jump from before it still is" {
+  (now, jump) = (january(each(13..21), 0), each(0, 120))
+  running = now + queued[night_of(now) % queued.size] + each(0, 25)
+  disk = look(running, minute => {
+    600 * gib + backup(minute, queued, 250) + ramp(minute, running - 8 * 60, 1, jump * gib)
+  })
+
+  expect growth_of(disk) == 0.0 and disk.verdict is :fits(percent) and percent == 85 + jump / 10
+}
+
+test "a job on a disk that's cleaned while it's queued has to fit before the cleanup" {
+  disk = look(january(each(13..21), 10), minute => {
+    500 * gib + swell(minute / 60) + backup(minute, queued, 250)
+  })
+
+  expect disk.verdict == :fits(81) and disk.forecast?.daily_swell == F64(310 * gib)
 }

@@ -58,7 +58,7 @@ fn shortfall(disk: Outlook, overflow: Hour) -> Int {
 }
 
 fn learned(known: Forecast) -> Text {
-  swell = words.size(known.shape.swell().to_int_clamped(0, Int.max_value()))
+  swell = words.size(known.daily_swell.to_int_clamped(0, Int.max_value()))
   days = known.shape.days_learned
   "Steady growth {words.change(known.growth)} a day, daily swell {swell}, from {days} days."
 }

@@ -1,9 +1,11 @@
-// Projects a disk's usage from its growth, its weekly cycle, its daily shape and its present level.
+// Projects a disk's usage from its growth, its weekly cycle, its daily shape, its jobs and its
+// present level.
 import zone { Zone }
 import ./copies
 import ./growth
 import ./history { Usage }
 import ./hours { Hour, LocalHour, Span }
+import ./jobs { Jobs }
 import ./jumps { Change }
 import ./purges
 import ./shape { Shape }
@@ -23,6 +25,10 @@ pub type Forecast {
   pub readonly growth: Change,
   pub readonly shape: Shape,
   cycle: Cycle,
+  jobs: Jobs,
+  // How far the disk rises in a usual day, with its jobs, and how much further in a usual week.
+  pub readonly daily_swell: F64,
+  weekly_swell: F64,
   // The hour of the latest sample, and what the disk would hold then if it had just been cleaned.
   origin: Hour,
   floor: F64,
@@ -52,13 +58,13 @@ spec fn is_likely_again(
   peak: Int,
   hour: Int,
   recorded: Timeline,
-  daily_shape: Shape,
-  cycle: Cycle,
+  daily_swell: F64,
+  weekly_swell: F64,
 ) -> Bool {
   opaque
 
-  (has_kept_reaching(recorded, hour, 24, amount) and F64(amount - peak) < daily_shape.swell() / 4.0)
-    or (has_kept_reaching(recorded, hour, 168, amount) and F64(amount - peak) < cycle.range() / 4.0)
+  (has_kept_reaching(recorded, hour, 24, amount) and F64(amount - peak) < daily_swell / 4.0)
+    or (has_kept_reaching(recorded, hour, 168, amount) and F64(amount - peak) < weekly_swell / 4.0)
 }
 
 // Whether the disk held this `amount` or more in each of the last three whole hours that were some
@@ -97,15 +103,23 @@ pub fn fit(usage: Usage, local_zone: Zone, now: Hour, unusual: [Span] = []) -> F
       spec hour = hours.to_local(known.start + ahead, local_zone)
       need == known.peaks[ahead]
         or (ahead < 168
-          and is_likely_again(need, known.peaks[ahead], hour, laid_out, known.shape, known.cycle))
+          and is_likely_again(
+            need,
+            known.peaks[ahead],
+            hour,
+            laid_out,
+            known.daily_swell,
+            known.weekly_swell,
+          ))
     }
   }
 
-  // With the weekly cycle taken out, no one jump moves the growth that's shown. On a disk with a
-  // weekly purge, that growth goes no further than it must to agree with what the purges leave.
+  // With the jobs and the weekly cycle taken out, no one jump moves the growth that's shown. On a
+  // disk with a weekly purge, it goes no further than it must to agree with what the purges leave.
+  spec jobless = jobs.find(laid_out, usage.latest).remove_from(laid_out)
   claim if result is some(known) {
     any fitted: Change {
-      growth.resists_jumps(fitted, weekly.learn(laid_out).remove_from(laid_out))
+      growth.resists_jumps(fitted, weekly.learn(jobless).remove_from(jobless))
         and known.growth
           == if purges.latest(laid_out) is some(purge) {
             max(purge.least_gain.ceil_div(7), min(fitted, purge.most_gain.ceil_div(7)))
@@ -116,20 +130,23 @@ pub fn fit(usage: Usage, local_zone: Zone, now: Hour, unusual: [Span] = []) -> F
   }
 
   recorded = Timeline.new(usage, local_zone, unusual)
-  var cycle = weekly.learn(recorded), daily_growth = try growth.fit(recorded, cycle)
+  found_jobs = jobs.find(recorded, usage.latest)
+  rest = found_jobs.remove_from(recorded)
+  var cycle = weekly.learn(rest), daily_growth = try growth.fit(rest, cycle)
 
   // A disk grows by what its weekly purges leave behind. If it's filling faster than that, the rest
   // piles up until the next purge: as high as it did in the last week, or at its pace of late.
   latest_purge = purges.latest(recorded)
   if latest_purge is some(purge) {
     kept = daily_growth.clamp(purge.least_gain.ceil_div(7), purge.most_gain.ceil_div(7))
-    last_week = min(F64(daily_growth - kept), (F64(purge.range) - cycle.weekly_swell) / 7.0)
-    lately = gain_of_late(cycle.remove_from(recorded), cycle.cut, purge.hour, kept)
+    (lowest, highest) = try rest.last_week_bounds()
+    last_week = min(F64(daily_growth - kept), (F64(highest - lowest) - cycle.weekly_swell) / 7.0)
+    lately = gain_of_late(cycle.remove_from(rest), cycle.cut, purge.hour, kept)
     cycle.pile_up(max(max(last_week, (lately else F64(kept)) - F64(kept)), 0.0), purge.hour)
     daily_growth = kept
   }
 
-  timeline = cycle.remove_from(recorded)
+  timeline = cycle.remove_from(rest)
   daily_shape = try shape.learn(timeline, daily_growth, piles_up: latest_purge is not none)
 
   // A collector's clock may be a little ahead of ours.
@@ -137,7 +154,10 @@ pub fn fit(usage: Usage, local_zone: Zone, now: Hour, unusual: [Span] = []) -> F
   var forecast = Forecast {
     growth: daily_growth,
     shape: daily_shape,
+    daily_swell: daily_shape.swell_with(hour => found_jobs.usual_at(hour)),
+    weekly_swell: cycle.range() + found_jobs.weekly_swell(),
     cycle,
+    jobs: found_jobs,
     origin,
     floor: 0.0,
     start: max(now, origin),
@@ -175,7 +195,15 @@ fn Forecast.present_floor(self, timeline: Timeline, latest: Int) -> F64 {
   // If the samples missed the quiet hours, the lowest of them still has some swell in it.
   last_low = lowest_peak - lowest_height
   just_now = F64(latest) - max(@height_at(now), @height_at(now - 1))
-  floor = max(last_low, max(shape.median(floors), just_now))
+  var lately = max(shape.median(floors), just_now)
+
+  // What a job may be holding now isn't a jump, unless it was there before the job could begin.
+  (running, length) = @jobs.may_be_running(now)
+  if @floor_between(timeline, length, length + level_hours) is some(before) {
+    lately = min(lately, max(lately - running, before))
+  }
+
+  floor = max(last_low, lately)
 
   // The floor can't be above what the disk holds, so a purge counts at once, but a usual dip
   // doesn't. This sample may be nearer the bottom of that dip than the earlier ones were.
@@ -187,16 +215,21 @@ fn Forecast.present_floor(self, timeline: Timeline, latest: Int) -> F64 {
 // the floor where it was, or else its space would be freed twice.
 fn Forecast.allow_for_early_purge(edit self, timeline: Timeline) {
   now: LocalHour = timeline.start + timeline.peaks.size - 1
+  before = @floor_between(timeline, early_purge_hours + level_hours, hours.per_day) else return
+  due = @cycle.purged_between(now - level_hours, now + early_purge_hours)
+  if (before - @floor - due).abs() < due / 4.0 { @floor = before }
+}
+
+// What the floor would be now, going by the hours from `newest` up to `oldest` hours ago.
+fn Forecast.floor_between(self, timeline: Timeline, newest: Int, oldest: Int) -> F64? {
+  now: LocalHour = timeline.start + timeline.peaks.size - 1
   var floors = List<F64>()
-  for age in early_purge_hours + level_hours..hours.per_day {
+  for age in newest..oldest {
     peak = timeline.peaks[timeline.peaks.size - 1 - age] else continue
     floors.push(F64(peak) + F64(@growth) * hours.in_days(age) - @shape.height_at(now - age))
   }
 
-  if floors.is_empty() { return }
-  (before, due) =
-    (shape.median(floors), @cycle.purged_between(now - level_hours, now + early_purge_hours))
-  if (before - @floor - due).abs() < due / 4.0 { @floor = before }
+  if floors.is_empty() { none } else { shape.median(floors) }
 }
 
 // Returns how far below the hour's peak the disk has been, at this hour of earlier weeks. A sample
@@ -232,7 +265,7 @@ fn kept_pace(timeline: Timeline, start: Int, end: Int, usual: Int) -> F64? {
   pace
 }
 
-// How far above its floor the disk is expected to be.
+// How far above its floor the disk is expected to be, but for its jobs.
 fn Forecast.height_at(self, hour: LocalHour) -> F64 {
   min(@shape.reach_at(hour) + @cycle.height_at(hour), @cycle.ceiling(@shape.swell_at(hour)))
 }
@@ -244,7 +277,8 @@ pub fn Forecast.floor_at(self, hour: Hour) -> F64 {
 
 // A disk that's shrinking stops at empty, and no disk can hold the largest Int.
 fn Forecast.expected_at(self, hour: Hour, local_zone: Zone) -> Int {
-  height = @height_at(hours.to_local(hour, local_zone))
+  local = hours.to_local(hour, local_zone)
+  height = @height_at(local) + @jobs.height_at(local)
   (max(@floor_at(hour), 0.0) + height).round().to_int_clamped(0, Int.max_value())
 }
 
@@ -262,13 +296,13 @@ fn Forecast.reached_again(self, recorded: Timeline, ahead: Int, local_zone: Zone
   spec local_hour = hours.to_local(@start + ahead, local_zone)
   claim result == 0
     or (ahead < 168
-      and is_likely_again(result, @peaks[ahead], local_hour, recorded, @shape, @cycle))
+      and is_likely_again(result, @peaks[ahead], local_hour, recorded, @daily_swell, @weekly_swell))
 
   if ahead >= hours.per_week { return 0 }
 
   hour = hours.to_local(@start + ahead, local_zone)
   var highest = 0
-  for (period, swell) in [(hours.per_day, @shape.swell()), (hours.per_week, @cycle.range())] {
+  for (period, swell) in [(hours.per_day, @daily_swell), (hours.per_week, @weekly_swell)] {
     reached = always_reached(recorded, hour, period) else continue
     if F64(reached - @peaks[ahead]) < swell / 4.0 { highest = max(highest, reached) }
   }

@@ -13,7 +13,9 @@ pub const day = 24 * 60
 pub const week = 7 * day
 
 // A time in January 2027. The 4th and the 11th are Mondays.
-pub fn january(date: Int, hour: Int, minute: Int = 0) -> Int { (24 + date) * day + hour * 60 + minute }
+pub fn january(date: Int, hour: Int, minute: Int = 0) -> Int {
+  (24 + date) * day + hour * 60 + minute
+}
 
 pub const wednesday = january(13, 10)
 
@@ -741,18 +743,15 @@ test "a peak that wanders may be warned of up to a day early" {
   expect overflows_between(disk, january(12, 3), january(13, 2))
 }
 
-test "an hour that three Wednesdays have gone without is a weekly habit" {
+test "an hour that three Wednesdays have gone without, by chance, is still expected to peak" {
   disk = look_at_spikes(january(13, 0, 55), [0, 1, 1, 1, 2, 2], 25 * 24)
-  cycle = weekly.learn(Timeline.new(disk.history.usage, utc()))
-  hour = monday + january(13, 1) / 60
-  expect cycle.height_at(hour) < F64(-79 * gib) and disk.verdict == :overflows(hour + 1)
+  expect disk.verdict == :overflows(monday + january(13, 0) / 60)
+  expect disk.forecast is some(known) and known.peaks[1] / gib == 180
 }
 
-test "such a habit on Thursdays can hide the hour in which last Thursday peaked" {
+test "nor does such a chance on Thursdays hide the hour in which last Thursday peaked" {
   disk = look_at_spikes(january(12, 23, 55), [1, 0, 1, 1, 2, 2], 28 * 24)
-  cycle = weekly.learn(Timeline.new(disk.history.usage, utc()))
-  expect cycle.height_at(monday + january(7, 1) / 60) < F64(-79 * gib)
-  expect disk.verdict == :overflows(monday + january(13, 1) / 60)
+  expect disk.verdict == :overflows(monday + january(13, 0) / 60)
 }
 
 // A swell that rises evenly from `from` minutes after its cleanup at 02:00 until 20:00. Its days

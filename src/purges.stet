@@ -18,15 +18,12 @@ pub data Purge {
   most_gain: Int,
   // How far apart the gains were that those come from.
   spread: F64,
-  // How far the last week's highest peak was above its lowest.
-  range: Int,
 }
 
 // Returns none unless the disk has been purged weekly for four weeks, and the latest was as usual.
 pub fn latest(timeline: Timeline) -> Purge? {
-  peaks = timeline.peaks.last_items(hours.per_week).filter_map(peak => peak)
-  lowest = try peaks.min()
-  range = (try peaks.max()) - lowest
+  (lowest, highest) = try timeline.last_week_bounds()
+  range = highest - lowest
 
   // At any other hour, a day that swelled more or less can pass for a week's gain.
   low_hours = (try shape.learn(timeline, 0, piles_up: true)).low_hours(F64(range) / 100.0)
@@ -67,7 +64,7 @@ fn measure(timeline: Timeline, lowest: Int, range: Int, low_hours: Set<Int>) -> 
         has_jump = alike.has(gains[2]) and low_hours.has(hours.of_day(index))
         usual = if has_jump { alike } else { ordered }
         (least_gain, most_gain) = (usual[0], usual[usual.size - 1])
-        found.push(Purge { hour, least_gain, most_gain, spread, range })
+        found.push(Purge { hour, least_gain, most_gain, spread })
       }
     }
   }
@@ -100,7 +97,7 @@ fn work_out(timeline: Timeline, range: Int, low_hours: Set<Int>) -> Purge? {
   // some growth, there's no need to insist on more than every purge left.
   has_quiet_week = usual.pile_spread > 2.0 * usual.doubt
   least_gain = if has_quiet_week { gain } else { min(gain, gains.min() else gain) }
-  Purge { hour, least_gain, most_gain, spread, range }
+  Purge { hour, least_gain, most_gain, spread }
 }
 
 // Finds the hours of the last four purges. If they keep to one hour, a one-time fall that came near

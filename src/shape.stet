@@ -8,7 +8,7 @@ import ./timeline { Timeline }
 pub const min_days = 4
 
 // The shape comes from this many of the latest days, so that it has each weekday once.
-const recent_days = 7
+pub const recent_days = 7
 
 // In bytes, for each hour from local midnight.
 type Heights = [F64; hours.per_day]
@@ -65,7 +65,7 @@ pub fn learn(timeline: Timeline, growth: Change, piles_up: Bool = false) -> Shap
     heights,
     reaches: with_peak(heights, recent.map(day => day.value)),
     middle_day: recent[recent.size / 2].key,
-    swell_growth: swell_growth(days),
+    swell_growth: swell_growth(Map.of_pairs(days.map((day, known) => (day, highest(known))))),
     dip: median(recent.map(day => dip_of(timeline, day.key, day.value))),
     days_learned: days.size,
     days: proof_only(days.keys()),
@@ -110,8 +110,8 @@ pub spec fn is_known(timeline: Timeline, day: Int) -> Bool {
 
 // A disk's peaks can climb while each cleanup still takes it back to the same floor. This returns
 // the rise in a day that three quarters of the days show over the same weekday before them.
-fn swell_growth(days: Map<Int, Heights>) -> F64 {
-  changes = days.filter_map((day, heights) => highest(heights) - highest(try days.get(day - 7)))
+pub fn swell_growth(swells: Map<Int, F64>) -> F64 {
+  changes = swells.filter_map((day, swell) => swell - (try swells.get(day - 7)))
   if changes.size < min_weekly_changes { return 0.0 }
   max(changes.sorted_by(change => change)[changes.size / 4] / 7.0, 0.0)
 }
@@ -172,6 +172,13 @@ pub fn Shape.swell_at(self, hour: LocalHour) -> F64 {
 
 // How far the disk rises in a usual day.
 pub fn Shape.swell(self) -> F64 { highest(@reaches) }
+
+// The same, with this much more at each hour of the day.
+pub fn Shape.swell_with(self, more: fn(Int) -> F64) -> F64 {
+  var reaches = @reaches
+  for hour, edit reach in reaches { reach += more(hour) }
+  highest(reaches)
+}
 
 // The hours of the day in which the disk is usually no more than `slack` above its lowest.
 pub fn Shape.low_hours(self, slack: F64) -> Set<Int> {

@@ -71,8 +71,19 @@ pub fn Timeline.is_unusual(self, from: Int, to: Int) -> Bool {
   @unusual.any(span => span.overlaps(Span { from: @start + from, to: @start + to }))
 }
 
+// Whether the hours from `start` up to `end` are all known, and have no unusual cleanup.
+pub fn Timeline.is_whole(self, start: Int, end: Int) -> Bool {
+  not @is_unusual(start, end) and @peaks[start..end].all(peak => peak is not none)
+}
+
 // The lowest usage in the hour at this index, if it's known.
 pub fn Timeline.low(self, index: Int) -> Int? { (try try @peaks.get(index)) - @dips[index] }
+
+// The lowest and the highest of the last week's peaks.
+pub fn Timeline.last_week_bounds(self) -> (Int, Int)? {
+  known = @peaks.last_items(hours.per_week).filter_map(peak => peak)
+  (try known.min(), try known.max())
+}
 
 // How far usage rose between two indexes. It's none if either is unknown, or if an unusual cleanup
 // came between them.
@@ -89,6 +100,19 @@ pub fn Timeline.lowered(self, amount: fn(LocalHour) -> Int) -> Timeline {
   peaks =
     List.filled_by(@peaks.size, index => @peaks[index].map(peak => peak - amount(@start + index)))
   Timeline { start: @start, peaks, dips: @dips, unusual: @unusual }
+}
+
+// Takes these amounts off the first hours' peaks. Their lows come down only if they have to.
+pub fn Timeline.without_tops(self, amounts: [F64]) -> Timeline {
+  claim result.start == @start and result.peaks.size == @peaks.size
+  claim every index, peak in result.peaks { (peak is none) == (@peaks[index] is none) }
+
+  tops = List.filled_by(@peaks.size, index => {
+    (amounts.get(index) else 0.0).round().to_int_clamped(0, @peaks[index] else 0)
+  })
+
+  dips = List.filled_by(@dips.size, index => max(@dips[index] - tops[index], 0))
+  Timeline { ..@lowered(hour => tops[hour - @start]), dips }
 }
 
 // An hour that the clock repeats comes twice, and keeps the second peak, which is the higher.

@@ -1,0 +1,56 @@
+// A job holds some space for a few hours, and then frees it. One that doesn't keep to its hour is
+// taken out before the rest of the forecast is fitted, and is put back once.
+import ./hours { LocalHour }
+import ./nightly { Nightly }
+import ./rises { Rises }
+import ./timeline { Timeline }
+import ./weekly_peaks
+
+// There are none on a disk whose jobs all keep to their hours.
+pub type Jobs {
+  // What they held at each index of the timeline, in runs that are over.
+  held: List<F64> = [],
+  nightly: Nightly? = none,
+  // What they may hold at each hour of the week, where that's more than on other days.
+  weekly: List<F64> = List.filled(hours.per_week, 0.0),
+}
+
+// `latest` is the latest sample's usage.
+pub fn find(timeline: Timeline, latest: Int) -> Jobs {
+  found = Rises.new(timeline, latest) else return Jobs {}
+  daily = nightly.learn(timeline, found) else return Jobs {}
+  held = found.lasting(daily.length)
+  peaks = weekly_peaks.learn(rises.unmarked(timeline, held), found.least)
+  Jobs {
+    held: found.freed(held),
+    nightly: daily,
+    weekly: List.filled_by(hours.per_week, hour => peaks[hours.of_week(hour - timeline.start)]),
+  }
+}
+
+// Returns what the disk would have held without them.
+pub fn Jobs.remove_from(self, timeline: Timeline) -> Timeline {
+  claim result.start == timeline.start and result.peaks.size == timeline.peaks.size
+  claim every index, peak in result.peaks { (peak is none) == (timeline.peaks[index] is none) }
+
+  timeline.without_tops(@held)
+}
+
+// What they may hold in this hour. A weekly peak has that night's job in it, so they aren't added.
+pub fn Jobs.height_at(self, hour: LocalHour) -> F64 {
+  max(@nightly?.height_at(hour) else 0.0, @weekly[hours.of_week(hour)])
+}
+
+// The most that they may hold on one weekday, beyond what they do on an ordinary day.
+pub fn Jobs.weekly_swell(self) -> F64 {
+  rises.largest(List.filled_by(hours.per_week, hour => max(@weekly[hour] - @usual_at(hour), 0.0)))
+}
+
+// The same on an ordinary day.
+pub fn Jobs.usual_at(self, hour: LocalHour) -> F64 { @nightly?.usual_at(hour) else 0.0 }
+
+// Returns how much a job that's running `now` may hold, and how many hours ago it may have begun.
+pub fn Jobs.may_be_running(self, now: LocalHour) -> (F64, Int) {
+  size = max(@height_at(now), max(@height_at(now - 1), @height_at(now + 1)))
+  (size, @nightly?.length else 0)
+}

@@ -1,0 +1,116 @@
+// Finds the space that a disk held for only a few hours, beyond what it holds then on every day.
+import ./hours
+import ./shape { median }
+import ./timeline { Timeline }
+
+// A rise that shows in more hours than this isn't a job's.
+pub const max_hours = 12
+
+// Rises on different days are near one another if they're within this many hours of the day.
+const near_hours = 3
+
+// A rise is only noise unless it's this many times a usual hour's change.
+const noise_steps = 5.0
+
+pub type Rises {
+  // Each hour's peak, less the disk's usual pace and what every day holds at that hour.
+  levels: List<F64?>,
+  // The same for the latest sample.
+  latest: F64,
+  // Anything smaller is noise.
+  pub readonly least: F64,
+}
+
+// Returns none unless a whole day is known. `latest` is the latest sample's usage.
+pub fn Rises.new(timeline: Timeline, latest: Int) -> Rises? {
+  size = timeline.peaks.size
+  pace = try usual(List.filled_by(size, index => timeline.rise(index - hours.per_day, index)))
+  paced = List.filled_by(size, index => {
+    timeline.peaks[index].map(peak => F64(peak) - pace * hours.in_days(index))
+  })
+
+  // Next to a jump or a purge these are too high, but they're never too low.
+  swells = List.filled_by(size, index => {
+    if not (hours.per_day <= index < size - hours.per_day) { return none }
+    some((try paced[index]) - try lowest(paced[index - hours.per_day..=index + hours.per_day]))
+  })
+
+  var seen = List.filled(hours.per_day, List<F64>())
+  for index, swell in swells { seen[index % hours.per_day].push(swell else continue) }
+  if seen.any(days => days.is_empty()) { return none }
+
+  fixed = seen.map(days => days.min_by(swell => swell) else panic("every hour was seen"))
+  levels =
+    List.filled_by(size, index => paced[index].map(peak => peak - fixed[index % hours.per_day]))
+  range = try usual(swells.chunks(hours.per_day).map(day => highest(day)))
+  step =
+    try usual(List.filled_by(size - 1, at => some(((try levels[at + 1]) - try levels[at]).abs())))
+  Rises {
+    latest: (try levels[size - 1]) - F64((try timeline.peaks[size - 1]) - latest),
+    least: max(max(range / 20.0, F64(latest) / 1000.0), noise_steps * step),
+    levels,
+  }
+}
+
+// How much of each hour's peak was there for at most `length` hours, or has been so far.
+pub fn Rises.lasting(self, length: Int) -> List<F64> {
+  above_surroundings(@levels, length).map(rise => {
+    if rise is some(size) and size > @least { size } else { 0.0 }
+  })
+}
+
+// Returns as much of these `rises` as has been freed since. The rest may be a jump.
+pub fn Rises.freed(self, take rises: List<F64>) -> List<F64> {
+  var lowest_since = @latest
+  for index in reverse 0..rises.size {
+    level = @levels[index] else continue
+    lowest_since = min(lowest_since, level)
+    rises[index] = min(rises[index], level - lowest_since)
+  }
+
+  rises
+}
+
+// Returns the `rises` that can be learned from, since no unusual cleanup freed them.
+pub fn unmarked(timeline: Timeline, rises: [F64]) -> List<F64> {
+  var kept = List<F64>()
+  for run in rises.chunks_by(rise => rise > 0.0) {
+    is_marked = timeline.is_unusual(kept.size, kept.size + run.size)
+    kept.append(run.map(rise => if is_marked { 0.0 } else { rise }))
+  }
+
+  kept
+}
+
+pub fn largest(rises: [F64]) -> F64 { rises.max_by(rise => rise) else 0.0 }
+
+// The largest of the `rises` that are from the index `from` up to `to`, or near them.
+pub fn largest_near(rises: [F64], from: Int, to: Int) -> F64 {
+  largest(rises[max(from - near_hours, 0)..min(to + near_hours, rises.size)])
+}
+
+// How far each level is above the highest that's kept up for over `length` hours in a row, with
+// that hour among them. It's none unless that many are known. A step up or down is kept up.
+fn above_surroundings(levels: [F64?], length: Int) -> List<F64?> {
+  var kept = List<F64?>.filled(levels.size, none)
+  for start in 0..levels.size - length {
+    low = lowest(levels[start..=start + length]) else continue
+    for edit best in kept[start..=start + length] { best = max(best else low, low) }
+  }
+
+  List.filled_by(levels.size, index => some((try levels[index]) - try kept[index]))
+}
+
+// Returns none unless all are known.
+fn lowest(values: [F64?]) -> F64? {
+  var low = F64.infinity()
+  for value in values { low = min(low, try value) }
+  low
+}
+
+fn highest(values: [F64?]) -> F64? { try values.filter_map(value => value).max_by(value => value) }
+
+fn usual(values: [F64?]) -> F64? {
+  known = values.filter_map(value => value)
+  if known.is_empty() { none } else { median(known) }
+}
