@@ -187,3 +187,28 @@ test "a job on a disk that's cleaned while it's queued has to fit before the cle
 
   expect disk.verdict == :fits(81) and disk.forecast?.daily_swell == F64(310 * gib)
 }
+
+const hourly = [15, 75, 135, 195]
+
+// Looks at a disk whose backups take 425 GiB when they're `full`, and 100 on other nights.
+fn look_at_full_backups(gain: Int, full: fn(Int) -> Bool) -> Outlook {
+  look(wednesday, minute => {
+    steady(minute, 500, gain) + backup(minute, hourly, if full(minute) { 425 } else { 100 })
+  })
+}
+
+test "a weekly full backup has to fit, though it starts at a different hour each week" {
+  disk = look_at_full_backups(2, is_saturday)
+  expect growth_of(disk) == 2.0 and overflows_between(disk, january(23, 0), january(23, 4))
+}
+
+test "it's the highest peak of a disk that fits" {
+  disk = look_at_full_backups(0, is_saturday)
+  expect growth_of(disk) == 0.0 and disk.verdict == :fits(92)
+}
+
+test "one or two large nights aren't a habit" {
+  since = january(each(9, 2), 0)
+  disk = look_at_full_backups(2, minute => is_saturday(minute) and minute >= since)
+  expect growth_of(disk) == 2.0 and disk.verdict == :fits(84)
+}
