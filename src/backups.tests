@@ -71,17 +71,17 @@ test "the peak that it overflows in needs only what one backup does" {
   expect disk.forecast is some(known) and known.needs[..30].all(need => need < 181 * gib)
 }
 
-// A job that starts once a night, up to four hours after the queue `opens`. It takes up to three
+// A job that starts once a night, some hours after the queue `opens`. It takes up to three
 // hours, and holds all of its space throughout unless it `builds_up`.
 type Queue { opens: Int, starts: List<Int>, length: Int, builds_up: Bool }
 
 // Half of them take half an hour, and some repeat their starts every few nights.
-fn Queue.new(seed: Int) -> Queue {
+fn Queue.new(seed: Int, wait_hours: Int = 4) -> Queue {
   var rng = random.new(seed)
   Queue {
     opens: rng.below(24) * 60,
     starts: List.filled_by(if seed % 3 == 0 { rng.between(1, 9) } else { 60 }, _ => {
-      rng.between(0, 48) * 5
+      rng.between(0, 12 * wait_hours) * 5
     }),
     length: if seed % 2 == 0 { 30 } else { rng.between(2, 36) * 5 },
     builds_up: rng.chance(0.3),
@@ -211,4 +211,67 @@ test "one or two large nights aren't a habit" {
   since = january(each(9, 2), 0)
   disk = look_at_full_backups(2, minute => is_saturday(minute) and minute >= since)
   expect growth_of(disk) == 2.0 and disk.verdict == :fits(84)
+}
+
+// A disk whose `full` backup takes the place of the `nightly` one on the `weekday`. Half of them
+// have no other backups.
+type Rota { nightly: Queue, full: Queue, weekday: Int, nightly_gib: Int, full_gib: Int }
+
+fn Rota.new(seed: Int) -> Rota {
+  var rng = random.new(-seed)
+  nightly = Queue.new(seed)
+  nightly_gib = rng.below(2) * rng.between(50, 200)
+  Rota {
+    full: Queue { ..Queue.new(rng.below(1000), wait_hours: 6), opens: nightly.opens },
+    nightly,
+    weekday: rng.below(7),
+    full_gib: nightly_gib + rng.between(50, 250),
+    nightly_gib,
+  }
+}
+
+fn Rota.size_on(self, night: Int) -> Int {
+  if night % 7 == @weekday { @full_gib } else { @nightly_gib }
+}
+
+fn Rota.holds(self, minute: Int) -> Int {
+  night = @full.night(minute)
+  queue = if night % 7 == @weekday { @full } else { @nightly }
+  queue.holds(minute, @size_on(night))
+}
+
+// Picks a time between two runs. Half are in the 12 hours from the full backup's opening.
+fn Rota.pick_time(self, seed: Int) -> Int {
+  var rng = random.new(seed + 1000)
+  var now = (35 + @weekday) * day
+    + @full.opens
+    + rng.below(if rng.chance(0.5) { 720 } else { week }) / 5 * 5
+  while @holds(now) > 0 { now += 5 }
+  now
+}
+
+test "a weekly peak that moves by up to six hours is expected in full, and only on its night" {
+  (seed, day_count) = (each(0..200), each(22, 29))
+  rota = Rota.new(seed)
+  (gain, swollen) = (seed % 3, seed / 3 % 2 * 100)
+  disk = look(rota.pick_time(seed), minute => {
+    steady(minute, 300, gain) + rota.full.swell(minute, swollen) + rota.holds(minute)
+  }, hour_count: day_count * 24)
+
+  expect growth_of(disk) == F64(gain)
+  expect rota.full.peaks_at(disk, night => {
+    steady(rota.full.start_of(night), 300 + swollen + rota.size_on(night), gain)
+  })
+}
+
+test "a disk that such a peak will fill is warned of within that peak's hours" {
+  seed = each(0..200)
+  rota = Rota.new(seed)
+  now = rota.pick_time(seed)
+
+  // The night that won't fit is three weeks after the one in the week of 11 January.
+  opens = (56 + rota.weekday) * day + rota.full.opens
+  capacity = steady(opens, 295 + rota.full_gib, 2)
+  disk = look(now, minute => steady(minute, 300, 2) + rota.holds(minute), capacity)
+  expect overflows_between(disk, opens, opens + 6 * 60 + rota.full.length)
 }
