@@ -1,6 +1,7 @@
 // What's said of a disk whose backups are queued, and so start at a different time each night.
 import random
 import ./disks { gib, monday, swell }
+import ./hours { Span }
 import ./month { day, growth_of, january, look, overflows_between, ramp, wednesday, week }
 import ./outlook { Outlook }
 
@@ -274,4 +275,65 @@ test "a disk that such a peak will fill is warned of within that peak's hours" {
   capacity = steady(opens, 295 + rota.full_gib, 2)
   disk = look(now, minute => steady(minute, 300, 2) + rota.holds(minute), capacity)
   expect overflows_between(disk, opens, opens + 6 * 60 + rota.full.length)
+}
+
+test "a weekly peak may span midnight at the end of the week" {
+  // It comes at 21:00 on Sunday, and then two hours later in each week.
+  disk = look(january(14, 10), minute => {
+    since = minute - 21 * 60 - 6 * day - (minute - 4 * day) / week % 4 * 2 * 60
+    steady(minute, 500, 2) + if since.floor_mod(week) < 30 { 425 * gib } else { 0 }
+  })
+
+  expect growth_of(disk) == 2.0 and overflows_between(disk, january(24, 21), january(25, 3))
+}
+
+test "a full backup that shows in two hours of some weeks, and four of others, is one peak" {
+  lengths = [40, 100, 160, 40, 160, 100]
+  disk = look(wednesday, minute => {
+    is_full = 240 - lengths[minute / week] - 30 <= minute % day < 240
+    job = if is_saturday(minute) { 425 * gib * Int(is_full) } else { backup(minute, hourly, 100) }
+    500 * gib + job
+  })
+
+  expect disk.verdict == :fits(92)
+}
+
+test "a long backup that's late for the first time hasn't freed its space" {
+  now = january(16, 2) + each(0..36) * 5
+  disk = look(now, minute => {
+    is_full = is_saturday(minute) and 120 <= minute % day < 300 and minute < january(16, 0)
+    steady(minute, 500, 2) + if is_full { 425 * gib } else { 0 }
+  })
+
+  expect disk.verdict == :overflows(monday + january(23, 2) / 60)
+}
+
+test "a weekly peak that's running isn't a jump" {
+  rota = Rota.new(each(0..100))
+  night = 35 + rota.weekday
+
+  // Tonight's starts when one of the last three did.
+  full = Queue {
+    ..rota.full,
+    starts: List.filled_by(21, at => rota.full.start_of(at) - at * day - rota.full.opens),
+  }
+
+  disk = look(full.start_of(night) + full.length / 10 * 5, minute => {
+    300 * gib + Rota { ..rota, full }.holds(minute)
+  })
+
+  expect growth_of(disk) == 0.0 and full.peaks_at(disk, next => (300 + rota.size_on(next)) * gib)
+}
+
+test "full backups whose cleanups are marked as unusual aren't expected again" {
+  marks = [2, 9].map(date => Span {
+    from: monday + january(date, 0) / 60,
+    to: monday + january(date, 5) / 60,
+  })
+
+  disk = look(wednesday, minute => {
+    500 * gib + backup(minute, hourly, if is_saturday(minute) { 425 } else { 100 })
+  }, unusual: marks)
+
+  expect disk.verdict == :fits(60)
 }

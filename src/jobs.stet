@@ -18,14 +18,24 @@ pub type Jobs {
 // `latest` is the latest sample's usage.
 pub fn find(timeline: Timeline, latest: Int) -> Jobs {
   found = Rises.new(timeline, latest) else return Jobs {}
-  daily = nightly.learn(timeline, found) else return Jobs {}
-  held = found.lasting(daily.length)
-  peaks = weekly_peaks.learn(rises.unmarked(timeline, held), found.least)
-  Jobs {
-    held: found.freed(held),
-    nightly: daily,
-    weekly: List.filled_by(hours.per_week, hour => peaks[hours.of_week(hour - timeline.start)]),
+  daily = nightly.learn(timeline, found)
+  longest = found.lasting(rises.max_hours)
+  var held = found.lasting(daily?.length else 0)
+  unsteady = weekly_peaks.learn(found, rises.unmarked(timeline, longest)).unsteady_hours(held)
+  if daily is none and unsteady.is_empty() { return Jobs {} }
+
+  // A weekly peak may take longer than the nightly job, and all of it moves.
+  for index, edit rise in held {
+    if unsteady.has(hours.of_week(index)) { rise = longest[index] }
   }
+
+  peaks = weekly_peaks.learn(found, rises.unmarked(timeline, held))
+  weekly = List.filled_by(hours.per_week, local => {
+    hour = hours.of_week(local - timeline.start)
+    max(peaks.height_at(hour), if unsteady.has(hour) { peaks.habit_at(hour) } else { 0.0 })
+  })
+
+  Jobs { held: found.freed(held), nightly: daily, weekly }
 }
 
 // Returns what the disk would have held without them.
@@ -52,5 +62,12 @@ pub fn Jobs.usual_at(self, hour: LocalHour) -> F64 { @nightly?.usual_at(hour) el
 // Returns how much a job that's running `now` may hold, and how many hours ago it may have begun.
 pub fn Jobs.may_be_running(self, now: LocalHour) -> (F64, Int) {
   size = max(@height_at(now), max(@height_at(now - 1), @height_at(now + 1)))
-  (size, @nightly?.length else 0)
+  var length = @nightly?.length else 0
+  for age in 0..=rises.max_hours {
+    if @weekly[hours.of_week(now - age)] > 0.0 or @weekly[hours.of_week(now - age + 1)] > 0.0 {
+      length = max(length, age + 1)
+    }
+  }
+
+  (size, length)
 }

@@ -36,13 +36,18 @@ pub fn learn(timeline: Timeline, found: Rises) -> Nightly? {
   size = median(recent.map(night => night.top))
   if size == 0.0 or recent.all(night => is_like_last_week(held, night, size)) { return none }
 
-  // The top of an uneven swell can look like a long job, but it's always freed at the same hour.
-  if length > brief_hours and ends_on_time(held, size) { return none }
+  // The top of a swell can look like a long job, and moves a little with a jump or an uneven day.
+  alike = nights.count(night => is_like_last_week(held, night, size))
+  if length > brief_hours and (2 * alike >= nights.size or ends_on_time(held, size)) { return none }
 
+  reached = heights_of(held, recent, size)
   day_of = hours.day(timeline.start)
   Nightly {
     length,
-    heights: heights_of(held, recent, size),
+    heights: List.filled_by(
+      hours.per_day,
+      hour => min(reached[hour], most_at(hour, found, held, size)),
+    ),
     size,
     middle_day: day_of + (recent[recent.size / 2].start + hours.per_day / 2) / hours.per_day,
     growth: shape.swell_growth(Map.of(nights, night => (night.start / hours.per_day, night.top))),
@@ -102,8 +107,8 @@ fn length_of(found: Rises, longest: [F64], nights: [Night]) -> Int? {
   if recent.size < shape.min_days or median(recent.map(night => night.top)) == 0.0 { return none }
   for length in 1..rises.max_hours - 1 {
     held = found.lasting(length)
-    longer = recent.count(night => is_cut_short(night, held, longest))
-    if 3 * longer < recent.size { return length + 1 }
+    longer = nights.count(night => is_cut_short(night, held, longest))
+    if 5 * longer < nights.size { return length + 1 }
   }
 
   none
@@ -124,7 +129,7 @@ fn Night.hours_in(self, held: [F64]) -> [F64] { held[@start..@start + hours.per_
 fn is_like_last_week(held: [F64], night: Night, size: F64) -> Bool {
   if night.start < hours.per_week { return false }
   for index in night.start..night.start + hours.per_day {
-    if (held[index] - held[index - hours.per_week]).abs() > size / 2.0 { return false }
+    if (held[index] - held[index - hours.per_week]).abs() > size / 4.0 { return false }
   }
 
   true
@@ -159,6 +164,20 @@ fn heights_of(held: [F64], recent: [Night], size: F64) -> List<F64> {
   }
 
   heights
+}
+
+// Returns the most that the job can add at this hour. If every run reaches into it, the daily shape
+// has that much of the job. A rise on top of that is only a larger run, unless it comes on three
+// weekdays, as it does if what's always there is a second job.
+fn most_at(hour: Int, found: Rises, held: [F64], size: F64) -> F64 {
+  if found.every_day_at(hour) < size / 4.0 { return size }
+  var weekdays = List.filled(7, 0.0)
+  for index in hour..held.size by hours.per_day {
+    edit most = weekdays[index / hours.per_day % 7]
+    most = max(most, held[index])
+  }
+
+  rises.third_largest(weekdays)
 }
 
 // How much of the size that it had on the nights around them, it has taken on this `weekday`. It's

@@ -2,6 +2,7 @@
 import ./hours
 import ./shape { median }
 import ./timeline { Timeline }
+import ./weekly
 
 // A rise that shows in more hours than this isn't a job's.
 pub const max_hours = 12
@@ -17,6 +18,8 @@ pub type Rises {
   levels: List<F64?>,
   // The same for the latest sample.
   latest: F64,
+  // What every day holds at each hour.
+  fixed: List<F64>,
   // Anything smaller is noise.
   pub readonly least: F64,
 }
@@ -49,6 +52,7 @@ pub fn Rises.new(timeline: Timeline, latest: Int) -> Rises? {
     latest: (try levels[size - 1]) - F64((try timeline.peaks[size - 1]) - latest),
     least: max(max(range / 20.0, F64(latest) / 1000.0), noise_steps * step),
     levels,
+    fixed,
   }
 }
 
@@ -57,6 +61,13 @@ pub fn Rises.lasting(self, length: Int) -> List<F64> {
   above_surroundings(@levels, length).map(rise => {
     if rise is some(size) and size > @least { size } else { 0.0 }
   })
+}
+
+// How much every day holds at this hour, for no more than `max_hours`.
+pub fn Rises.every_day_at(self, hour: Int) -> F64 {
+  around =
+    List.filled_by(2 * max_hours + 1, at => some(@fixed[hours.of_day(hour + at - max_hours)]))
+  above_surroundings(around, max_hours)[max_hours] else panic("every hour is known")
 }
 
 // Returns as much of these `rises` as has been freed since. The rest may be a jump.
@@ -83,6 +94,11 @@ pub fn unmarked(timeline: Timeline, rises: [F64]) -> List<F64> {
 }
 
 pub fn largest(rises: [F64]) -> F64 { rises.max_by(rise => rise) else 0.0 }
+
+// What enough of these `rises` reach to make it a habit, or else 0.
+pub fn third_largest(rises: [F64]) -> F64 {
+  rises.sorted_by(rise => -rise).get(weekly.min_repeats - 1) else 0.0
+}
 
 // The largest of the `rises` that are from the index `from` up to `to`, or near them.
 pub fn largest_near(rises: [F64], from: Int, to: Int) -> F64 {

@@ -1,34 +1,107 @@
-// Learns the rises that are larger on one weekday than on the others, as a full backup is.
+// Learns the rises that are larger on one weekday than on the others, as a full backup is. Hours of
+// the week count from the start of the timeline here.
 import ./hours
-import ./rises
+import ./rises { Rises, largest, third_largest }
 import ./shape { median }
-import ./weekly { min_repeats }
 
-// Returns what's expected at each hour of the week, counting from the first of `held`. A rise has
-// to be over `least` larger than the other days'.
-pub fn learn(held: [F64], least: F64) -> List<F64> {
-  List.filled_by(hours.per_week, first => size_of(held, first, least) else 0.0)
+// A weekly peak may move by this many hours.
+pub const max_shift = 6
+
+// Times that are that close are all within this many hours in a row.
+const window = max_shift + 1
+
+// This much of a peak's size is as good as all of it.
+const nearly = 0.9
+
+pub type WeeklyPeaks {
+  // The rises that they're learned from, at each index of the timeline.
+  held: List<F64>,
+  // The size of the peak in the window from each hour of the week, or else 0.
+  sizes: List<F64>,
 }
 
-// Returns the size that three weeks have reached at this hour, each above the days around it.
-fn size_of(held: [F64], first: Int, least: F64) -> F64? {
-  var tops = List<F64>()
-  for start in first..held.size by hours.per_week {
-    top = held[start]
-    if top > 0.0 and top > usual_top(held, start, start + 1) + least { tops.push(top) }
+pub fn learn(found: Rises, take held: List<F64>) -> WeeklyPeaks {
+  // Some of a nightly job may be in what every day holds, and a larger night has to beat all of it.
+  every_day = List.filled_by(hours.per_day, hour => found.every_day_at(hour))
+  whole = List.filled_by(held.size, index => held[index] + every_day[index % hours.per_day])
+  sizes = List.filled_by(hours.per_week, first => {
+    var tops = List<F64>()
+    for start in starts_of(first, held) {
+      top = top_of(held, start)
+      if top > 0.0 and top_of(whole, start) > usual_top(whole, start) + found.least {
+        tops.push(top)
+      }
+    }
+
+    third_largest(tops)
+  })
+
+  WeeklyPeaks { held, sizes }
+}
+
+// A peak has its full size in each hour of the week in which it has come.
+pub fn WeeklyPeaks.height_at(self, hour: Int) -> F64 {
+  size = largest(List.filled_by(window, back => @sizes[hours.of_week(hour - back)]))
+  min(size, largest(@each_week(hour)))
+}
+
+// What three weeks have held at this very hour, whether or not other days do too.
+pub fn WeeklyPeaks.habit_at(self, hour: Int) -> F64 { third_largest(@each_week(hour)) }
+
+// Returns the hours of the week that may have some of a peak that the weekly cycle can't be left to
+// learn. It doesn't keep to its hour, or in some week it's among the rises that are `taken` out.
+pub fn WeeklyPeaks.unsteady_hours(self, taken: [F64]) -> Set<Int> {
+  var found = Set<Int>()
+  for first, size in @sizes {
+    if size == 0.0 { continue }
+    is_taken = starts_of(first, taken).any(start => top_of(taken, start) >= nearly * size)
+    if not is_taken and @keeps_to_its_hour(first, size) { continue }
+    for hour in first - rises.max_hours..first + window + rises.max_hours {
+      found.add(hours.of_week(hour))
+    }
   }
 
-  try tops.sorted_by(top => -top).get(min_repeats - 1)
+  found
 }
 
-// The largest rise near these hours, on a usual one of the seven days around them.
-fn usual_top(held: [F64], from: Int, to: Int) -> F64 {
+// Whether the peak in the window from `first` has had its `size` at one hour in three weeks, has
+// always been freed at the same hour, and isn't late now.
+fn WeeklyPeaks.keeps_to_its_hour(self, first: Int, size: F64) -> Bool {
+  latest = @held.size - 1
+  var is_habit = false, ends = Set<Int>()
+  for hour in first..first + window {
+    habit = @habit_at(hour)
+    if hours.of_week(hour - latest) == 0 and @held[latest] < nearly * habit { return false }
+    if habit >= nearly * size { is_habit = true }
+    for index in hours.of_week(hour)..latest by hours.per_week {
+      if @held[index] >= nearly * size and @held[index + 1] < @held[index] / 2.0 { ends.add(hour) }
+    }
+  }
+
+  is_habit and ends.size < 2
+}
+
+fn WeeklyPeaks.each_week(self, hour: Int) -> List<F64> {
+  @held.chunks(hours.per_week).filter_map(week => try week.get(hours.of_week(hour)))
+}
+
+// The index at which the window from the hour `first` begins in each week, or would have.
+fn starts_of(first: Int, held: [F64]) -> List<Int> {
+  count = (held.size - first).ceil_div(hours.per_week) + 1
+  List.filled_by(count, week => first + (week - 1) * hours.per_week)
+}
+
+// The largest rise in as much of the window from the index `start` as there is.
+fn top_of(held: [F64], start: Int) -> F64 {
+  largest(held[max(start, 0)..(start + window).clamp(0, held.size)])
+}
+
+// The largest rise near that window, on a usual one of the seven days around it.
+fn usual_top(held: [F64], start: Int) -> F64 {
   var tops = List<F64>()
   for days in -3..=3 {
-    shift = days * hours.per_day
-    if 0 < to + shift and from + shift < held.size {
-      tops.push(rises.largest_near(held, from + shift, to + shift))
-    }
+    from = start + days * hours.per_day
+    if -window < from < held.size { tops.push(rises.largest_near(held, from, from + window)) }
   }
 
   median(tops)
