@@ -337,3 +337,17 @@ test "full backups whose cleanups are marked as unusual aren't expected again" {
 
   expect disk.verdict == :fits(60)
 }
+
+test "a job that ran at an unusual hour, or was unusually large, isn't a jump once it has ended" {
+  (start, length) = (each(0..24) * 60 + 45, each(30, 100, 170))
+  (usual_starts, size) = (each(queued[..], queued[3..4]), each(150, 300))
+  now = january(13, 0) + start + length + each(0, 20, 60)
+  disk = look(now, minute => {
+    since = minute - january(13, 0) - start
+    tonight = if 0 <= since < length { size * gib } else { 0 }
+    job = if minute < january(13, 0) { backup(minute, usual_starts, 150) } else { tonight }
+    400 * gib + ramp((minute - 5 * 60) % day, 3 * 60, 12 * 60, 100 * gib) + job
+  })
+
+  expect disk.forecast is some(known) and (known.floor_at(monday) / F64(gib) - 400.0).abs() <= 10.0
+}
