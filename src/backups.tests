@@ -349,5 +349,7 @@ test "a job that ran at an unusual hour, or was unusually large, isn't a jump on
     400 * gib + ramp((minute - 5 * 60) % day, 3 * 60, 12 * 60, 100 * gib) + job
   })
 
-  expect disk.forecast is some(known) and (known.floor_at(monday) / F64(gib) - 400.0).abs() <= 10.0
+  // If the run hid all three of the day's quiet hours, the floor has two hours of swell in it.
+  slack = if start < 6 * 60 and start + length > 7 * 60 { 17.0 } else { 10.0 }
+  expect disk.forecast is some(known) and (known.floor_at(monday) / F64(gib) - 400.0).abs() <= slack
 }

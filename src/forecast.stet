@@ -195,7 +195,13 @@ fn Forecast.present_floor(self, timeline: Timeline, latest: Int) -> F64 {
   // If the samples missed the quiet hours, the lowest of them still has some swell in it.
   last_low = lowest_peak - lowest_height
   just_now = F64(latest) - max(@height_at(now), @height_at(now - 1))
-  var lately = max(shape.median(floors), just_now)
+  var lately = shape.median(floors)
+
+  // What those hours held is no longer there, if the disk has since fallen by more than it usually
+  // dips, and by a hundredth.
+  left = F64(latest) - @height_at(now) + max(usual_dip(timeline), 2.0 * @shape.dip)
+  if left < lately - F64(latest) / 100.0 { lately = left }
+  lately = max(lately, just_now)
 
   // What a job may be holding now isn't a jump, unless it was there before the job could begin.
   (running, length) = @jobs.may_be_running(now)
@@ -207,7 +213,7 @@ fn Forecast.present_floor(self, timeline: Timeline, latest: Int) -> F64 {
 
   // The floor can't be above what the disk holds, so a purge counts at once, but a usual dip
   // doesn't. This sample may be nearer the bottom of that dip than the earlier ones were.
-  dip = max(F64(deepest_dip(timeline)) + @shape.early_rise(), 2.0 * @shape.dip)
+  dip = max(deepest_dip(timeline) + @shape.early_rise(), 2.0 * @shape.dip)
   min(floor, F64(latest) - @cycle.height_at(now) + dip)
 }
 
@@ -234,13 +240,20 @@ fn Forecast.floor_between(self, timeline: Timeline, newest: Int, oldest: Int) ->
 
 // Returns how far below the hour's peak the disk has been, at this hour of earlier weeks. A sample
 // that's as low as that, as just after the weekly purge, says nothing new about the floor.
-fn deepest_dip(timeline: Timeline) -> Int {
-  var deepest = 0
-  for index in (timeline.dips.size - 1) % hours.per_week..timeline.dips.size - 1 by hours.per_week {
-    deepest = max(deepest, timeline.dips[index])
-  }
+fn deepest_dip(timeline: Timeline) -> F64 {
+  earlier_dips(timeline, hours.per_week).max_by(dip => dip) else 0.0
+}
 
-  deepest
+// The same, for most days or for every week.
+fn usual_dip(timeline: Timeline) -> F64 {
+  weekly_dip = earlier_dips(timeline, hours.per_week).min_by(dip => dip) else 0.0
+  max(shape.median(earlier_dips(timeline, hours.per_day)), weekly_dip)
+}
+
+// The dips of the hours that were some `period`s before the latest.
+fn earlier_dips(timeline: Timeline, period: Int) -> List<F64> {
+  latest = timeline.dips.size - 1
+  List.filled_by(latest / period, back => F64(timeline.dips[latest - (back + 1) * period]))
 }
 
 // How many bytes the disk has gained on each of four days, at least. One jump can't reach into all
