@@ -353,3 +353,24 @@ test "a job that ran at an unusual hour, or was unusually large, isn't a jump on
   slack = if start < 6 * 60 and start + length > 7 * 60 { 17.0 } else { 10.0 }
   expect disk.forecast is some(known) and (known.floor_at(monday) / F64(gib) - 400.0).abs() <= slack
 }
+
+// Its full backups have each filled it up, and `freed` GiB went a day ago.
+fn look_at_cramped(rota: Rota, now: Int, freed: Int) -> Outlook {
+  capacity = (290 + rota.full_gib) * gib
+  look(now, minute => {
+    min(300 * gib + rota.holds(minute) - ramp(minute, now - day, 1, freed * gib), capacity)
+  }, capacity)
+}
+
+test "a disk that its full backups keep filling will fill again, though a little has been freed" {
+  rota = Rota.new(each(0..100))
+  opens = (42 + rota.weekday) * day + rota.full.opens
+  disk = look_at_cramped(rota, opens - 3 * day, each(0, 1, 5))
+  expect overflows_between(disk, opens, opens + 6 * 60 + rota.full.length)
+}
+
+test "it fits once over a quarter of what they add has been freed" {
+  rota = Rota.new(each(0..100))
+  now = (39 + rota.weekday) * day + rota.full.opens + 12 * 60
+  expect look_at_cramped(rota, now, rota.full_gib / 4 + 1).verdict is :fits(_)
+}
