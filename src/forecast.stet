@@ -5,7 +5,7 @@ import ./copies
 import ./growth
 import ./history { Usage }
 import ./hours { Hour, LocalHour, Span }
-import ./jobs { Jobs }
+import ./jobs { Jobs, Shift }
 import ./jumps { Change }
 import ./purges
 import ./shape { Shape }
@@ -52,37 +52,49 @@ pub spec fn has_enough_history(projection: Forecast?, usage: Usage, local_zone: 
 }
 
 // Whether this `amount` is one that the disk has kept reaching at this `hour` of the day or week,
-// and is less than a quarter of that day's or week's swell above the `peak` that's projected.
+// and is less than a quarter of that day's or week's swell above the `peak` that's projected. A
+// weekly peak may have been up to `shift` hours away.
 spec fn is_likely_again(
   amount: Int,
   peak: Int,
   hour: Int,
+  shift: Int,
   recorded: Timeline,
   daily_swell: F64,
   weekly_swell: F64,
 ) -> Bool {
   opaque
 
-  (has_kept_reaching(recorded, hour, 24, amount) and F64(amount - peak) < daily_swell / 4.0)
-    or (has_kept_reaching(recorded, hour, 168, amount) and F64(amount - peak) < weekly_swell / 4.0)
+  (has_kept_reaching(recorded, hour, 24, 0, amount) and F64(amount - peak) < daily_swell / 4.0)
+    or (shift <= 6
+      and has_kept_reaching(recorded, hour, 168, shift, amount)
+      and F64(amount - peak) < weekly_swell / 4.0)
 }
 
-// Whether the disk held this `amount` or more in each of the last three whole hours that were some
-// `period`s before `hour`.
-spec fn has_kept_reaching(recorded: Timeline, hour: Int, period: Int, amount: Int) -> Bool {
+// Whether the disk held this `amount` or more within `shift` hours of each of the last three times
+// that were some `period`s before `hour`, and whose hours are all over.
+spec fn has_kept_reaching(
+  recorded: Timeline,
+  hour: Int,
+  period: Int,
+  shift: Int,
+  amount: Int,
+) -> Bool {
   opaque
 
   period > 0 and any latest: Int {
-    recorded.peaks.size - 1 - period <= latest < recorded.peaks.size - 1
+    recorded.peaks.size - 1 - period <= latest + shift < recorded.peaks.size - 1
       and (recorded.start + latest - hour).floor_mod(period) == 0
-      and has_reached(recorded, latest, amount)
-      and has_reached(recorded, latest - period, amount)
-      and has_reached(recorded, latest - 2 * period, amount)
+      and has_reached(recorded, latest, shift, amount)
+      and has_reached(recorded, latest - period, shift, amount)
+      and has_reached(recorded, latest - 2 * period, shift, amount)
   }
 }
 
-spec fn has_reached(recorded: Timeline, index: Int, amount: Int) -> Bool {
-  0 <= index < recorded.peaks.size and recorded.peaks[index] is some(peak) and amount <= peak
+spec fn has_reached(recorded: Timeline, around: Int, shift: Int, amount: Int) -> Bool {
+  any index in around - shift..=around + shift {
+    0 <= index < recorded.peaks.size and recorded.peaks[index] is some(peak) and amount <= peak
+  }
 }
 
 // Returns none if there's too little history. Nothing is learned from an `unusual` cleanup, but the
@@ -107,6 +119,7 @@ pub fn fit(usage: Usage, local_zone: Zone, now: Hour, unusual: [Span] = []) -> F
             need,
             known.peaks[ahead],
             hour,
+            known.jobs.shift_at(hour),
             laid_out,
             known.daily_swell,
             known.weekly_swell,
@@ -155,7 +168,7 @@ pub fn fit(usage: Usage, local_zone: Zone, now: Hour, unusual: [Span] = []) -> F
     growth: daily_growth,
     shape: daily_shape,
     daily_swell: daily_shape.swell_with(hour => found_jobs.usual_at(hour)),
-    weekly_swell: cycle.range() + found_jobs.weekly_swell(),
+    weekly_swell: cycle.range_with(hour => found_jobs.surplus_at(hour)),
     cycle,
     jobs: found_jobs,
     origin,
@@ -309,32 +322,59 @@ fn Forecast.reached_again(self, recorded: Timeline, ahead: Int, local_zone: Zone
   spec local_hour = hours.to_local(@start + ahead, local_zone)
   claim result == 0
     or (ahead < 168
-      and is_likely_again(result, @peaks[ahead], local_hour, recorded, @daily_swell, @weekly_swell))
+      and is_likely_again(
+        result,
+        @peaks[ahead],
+        local_hour,
+        @jobs.shift_at(local_hour),
+        recorded,
+        @daily_swell,
+        @weekly_swell,
+      ))
 
   if ahead >= hours.per_week { return 0 }
 
   hour = hours.to_local(@start + ahead, local_zone)
   var highest = 0
-  for (period, swell) in [(hours.per_day, @daily_swell), (hours.per_week, @weekly_swell)] {
-    reached = always_reached(recorded, hour, period) else continue
+  cycles: [(Int, Shift, F64); 2] = [
+    (hours.per_day, 0, @daily_swell),
+    (hours.per_week, @jobs.shift_at(hour), @weekly_swell),
+  ]
+  for (period, shift, swell) in cycles {
+    reached = always_reached(recorded, hour, period, shift) else continue
     if F64(reached - @peaks[ahead]) < swell / 4.0 { highest = max(highest, reached) }
   }
 
   highest
 }
 
-// Returns the lowest of the last three whole hours' peaks that were some `period`s before `hour`.
-fn always_reached(recorded: Timeline, hour: LocalHour, period: Int) -> Int? {
+// Returns the lowest of the last three peaks that were some `period`s before `hour`, give or take
+// `shift` hours. Those hours have to be over.
+fn always_reached(recorded: Timeline, hour: LocalHour, period: Int, shift: Shift) -> Int? {
   require period == hours.per_day or period == hours.per_week
 
-  claim if result is some(amount) { has_kept_reaching(recorded, hour, period, amount) }
+  claim if result is some(amount) { has_kept_reaching(recorded, hour, period, shift, amount) }
 
-  last_whole = recorded.peaks.size - 2
+  last_whole = recorded.peaks.size - 2 - shift
   latest = last_whole - (recorded.start + last_whole - hour).floor_mod(period)
   var lowest = Int.max_value()
   for repeat in 0..weekly.min_repeats {
-    lowest = min(lowest, try try recorded.peaks.get(latest - repeat * period))
+    lowest = min(lowest, try highest_around(recorded, latest - repeat * period, shift))
   }
 
   lowest
+}
+
+// Returns the highest peak that's known within `shift` hours of the index `around`.
+fn highest_around(recorded: Timeline, around: Int, shift: Shift) -> Int? {
+  claim if result is some(amount) { has_reached(recorded, around, shift, amount) }
+
+  var highest: Int? = none
+  for index in around - shift..=around + shift {
+    invariant if highest is some(amount) { has_reached(recorded, around, shift, amount) }
+
+    if recorded.peaks.get(index) is some(some(peak)) { highest = max(highest else peak, peak) }
+  }
+
+  highest
 }

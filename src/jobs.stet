@@ -6,6 +6,8 @@ import ./rises { Rises }
 import ./timeline { Timeline }
 import ./weekly_peaks
 
+pub type Shift = Int where 0 <= it <= 6
+
 // There are none on a disk whose jobs all keep to their hours.
 pub type Jobs {
   // What they held at each index of the timeline, in runs that are over.
@@ -51,13 +53,18 @@ pub fn Jobs.height_at(self, hour: LocalHour) -> F64 {
   max(@nightly?.height_at(hour) else 0.0, @weekly[hours.of_week(hour)])
 }
 
-// The most that they may hold on one weekday, beyond what they do on an ordinary day.
-pub fn Jobs.weekly_swell(self) -> F64 {
-  rises.largest(List.filled_by(hours.per_week, hour => max(@weekly[hour] - @usual_at(hour), 0.0)))
-}
-
 // The same on an ordinary day.
 pub fn Jobs.usual_at(self, hour: LocalHour) -> F64 { @nightly?.usual_at(hour) else 0.0 }
+
+// How much more than that a weekly peak may hold.
+pub fn Jobs.surplus_at(self, hour: LocalHour) -> F64 {
+  max(@weekly[hours.of_week(hour)] - @usual_at(hour), 0.0)
+}
+
+// How many hours away the weekly peak that's expected in this hour may have been in other weeks.
+pub fn Jobs.shift_at(self, hour: LocalHour) -> Shift {
+  if @weekly[hours.of_week(hour)] > 0.0 { weekly_peaks.max_shift } else { 0 }
+}
 
 // Returns how much a job that's running `now` may hold, and how many hours ago it may have begun.
 pub fn Jobs.may_be_running(self, now: LocalHour) -> (F64, Int) {

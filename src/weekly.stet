@@ -31,8 +31,12 @@ pub type Cycle {
 
 pub fn Cycle.height_at(self, hour: LocalHour) -> F64 { @heights[hours.of_week(hour)] }
 
-// How far apart the heights are. It leaves out the swell that all days have.
-pub fn Cycle.range(self) -> F64 { highest(@heights) - lowest(@heights) }
+// How far apart the heights are, with this much more at each hour of the week. It leaves out the
+// swell that all days have.
+pub fn Cycle.range_with(self, more: fn(Int) -> F64) -> F64 {
+  heights = List.filled_by(hours.per_week, hour => @heights[hour] + more(hour))
+  highest(heights) - lowest(heights)
+}
 
 // Whether the disk usually changes by much less than an ordinary day's gain, in the day from
 // `start`.
