@@ -53,22 +53,19 @@ pub spec fn has_enough_history(projection: Forecast?, usage: Usage, local_zone: 
 
 // Whether this `amount` is one that the disk has kept reaching at this `hour` of the day or week,
 // and is less than a quarter of that day's or week's swell above the `peak` that's projected. A
-// weekly peak may have been up to `shift` hours away.
-spec fn is_likely_again(
+// weekly peak may have been up to six hours away.
+spec fn Forecast.is_likely_again(
+  self,
   amount: Int,
   peak: Int,
   hour: Int,
-  shift: Int,
   recorded: Timeline,
-  daily_swell: F64,
-  weekly_swell: F64,
 ) -> Bool {
   opaque
 
-  (has_kept_reaching(recorded, hour, 24, 0, amount) and F64(amount - peak) < daily_swell / 4.0)
-    or (shift <= 6
-      and has_kept_reaching(recorded, hour, 168, shift, amount)
-      and F64(amount - peak) < weekly_swell / 4.0)
+  (has_kept_reaching(recorded, hour, 24, 0, amount) and F64(amount - peak) < @daily_swell / 4.0)
+    or (has_kept_reaching(recorded, hour, 168, @jobs.shift_at(hour), amount)
+      and F64(amount - peak) < @weekly_swell / 4.0)
 }
 
 // Whether the disk held this `amount` or more within `shift` hours of each of the last three times
@@ -114,16 +111,7 @@ pub fn fit(usage: Usage, local_zone: Zone, now: Hour, unusual: [Span] = []) -> F
     every ahead, need in known.needs {
       spec hour = hours.to_local(known.start + ahead, local_zone)
       need == known.peaks[ahead]
-        or (ahead < 168
-          and is_likely_again(
-            need,
-            known.peaks[ahead],
-            hour,
-            known.jobs.shift_at(hour),
-            laid_out,
-            known.daily_swell,
-            known.weekly_swell,
-          ))
+        or (ahead < 168 and known.is_likely_again(need, known.peaks[ahead], hour, laid_out))
     }
   }
 
@@ -185,10 +173,7 @@ pub fn fit(usage: Usage, local_zone: Zone, now: Hour, unusual: [Span] = []) -> F
   })
 
   if forecast.start == origin { forecast.drop_past_peak(usage) }
-  forecast.needs = List.filled_by(forecast.peaks.size, ahead => {
-    max(forecast.peaks[ahead], forecast.reached_again(recorded, ahead, local_zone))
-  })
-
+  forecast.set_needs(recorded, local_zone)
   forecast
 }
 
@@ -315,27 +300,29 @@ fn Forecast.drop_past_peak(edit self, usage: Usage) {
   if expected_fall > 0 and fall > expected_fall / 2 { @peaks[0] = max(usage.latest, @peaks[1]) }
 }
 
-// Returns what the disk has reached at this hour of each of the last three days or weeks, or
-// else 0. It's expected again in the coming week, unless the projection is a quarter of a swell
-// short of it.
-fn Forecast.reached_again(self, recorded: Timeline, ahead: Int, local_zone: Zone) -> Int {
-  spec local_hour = hours.to_local(@start + ahead, local_zone)
-  claim result == 0
-    or (ahead < 168
-      and is_likely_again(
-        result,
-        @peaks[ahead],
-        local_hour,
-        @jobs.shift_at(local_hour),
-        recorded,
-        @daily_swell,
-        @weekly_swell,
-      ))
+fn Forecast.set_needs(edit self, recorded: Timeline, local_zone: Zone) {
+  claim @needs.size == @peaks.size and every ahead, peak in @peaks { peak <= @needs[ahead] }
+  claim every ahead, need in @needs {
+    spec hour = hours.to_local(@start + ahead, local_zone)
+    need == @peaks[ahead] or (ahead < 168 and @is_likely_again(need, @peaks[ahead], hour, recorded))
+  }
 
-  if ahead >= hours.per_week { return 0 }
+  @needs = List.filled_by(@peaks.size, ahead => {
+    @need_at(recorded, ahead, hours.to_local(@start + ahead, local_zone))
+  })
+}
 
-  hour = hours.to_local(@start + ahead, local_zone)
-  var highest = 0
+// Returns the hour's peak, or what the disk has reached at this hour of each of the last three days
+// or weeks if that's more. It's expected again in the coming week, unless the projection is a
+// quarter of a swell short of it.
+fn Forecast.need_at(self, recorded: Timeline, ahead: Int, hour: LocalHour) -> Int {
+  claim result >= @peaks[ahead]
+  claim result == @peaks[ahead]
+    or (ahead < 168 and @is_likely_again(result, @peaks[ahead], hour, recorded))
+
+  if ahead >= hours.per_week { return @peaks[ahead] }
+
+  var highest = @peaks[ahead]
   cycles: [(Int, Shift, F64); 2] = [
     (hours.per_day, 0, @daily_swell),
     (hours.per_week, @jobs.shift_at(hour), @weekly_swell),
