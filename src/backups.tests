@@ -1,9 +1,13 @@
 // What's said of a disk whose backups are queued, and so start at a different time each night.
 import random
-import ./disks { gib, monday, swell }
+import ./disks { at, gib, monday, swell, utc }
+import ./forecast
+import ./history { Usage }
 import ./hours { Span }
+import ./jobs
 import ./month { day, growth_of, january, look, overflows_between, ramp, wednesday, week }
 import ./outlook { Outlook }
+import ./timeline { Timeline }
 
 // Nights count from Monday 14 December.
 fn night_of(minute: Int) -> Int { (minute - week) / day }
@@ -373,4 +377,47 @@ test "it fits once over a quarter of what they add has been freed" {
   rota = Rota.new(each(0..100))
   now = (39 + rota.weekday) * day + rota.full.opens + 12 * 60
   expect look_at_cramped(rota, now, rota.full_gib / 4 + 1).verdict is :fits(_)
+}
+
+test "a job that keeps to its hour is left to the daily shape, though its size or the swell varies" {
+  var rng = random.new(each(0..100))
+  (start, sizes) = (rng.below(200), List.filled_by(60, _ => rng.between(190, 210)))
+  swells = List.filled_by(60, _ => rng.between(80, 120))
+  (has_job, now) = (each(false, true), wednesday + rng.below(week) / 5 * 5)
+  disk = look(now, minute => {
+    400 * gib
+      + if has_job {
+        backup(minute, [start], sizes[night_of(minute)])
+      } else {
+        swell(minute / 60) * swells[(minute - 120) / day] / 60
+      }
+  })
+
+  recorded = Timeline.new(disk.history.usage, utc())
+  expect jobs.find(recorded, disk.history.usage.latest).remove_from(recorded).peaks
+    == recorded.peaks
+}
+
+type HourOfMonth = Int where 0 <= it < 29 * 24
+type Lapses = List<(HourOfMonth, u8)> where it.size <= 3
+
+test "a disk with backups can be forecast, whatever history, gaps and marks it has" (
+  seed: u16,
+  first: HourOfMonth,
+  gaps: Lapses,
+  marked: Lapses,
+) {
+  rota = Rota.new(seed)
+  var usage = Usage.new(at(first), 300 * gib)
+  for minute in first * 60..29 * day by 5 {
+    if gaps.any(((from, length)) => from <= minute / 60 < from + length / 4) { continue }
+    usage.add(at(0) + 1m * minute, 300 * gib + rota.holds(minute))
+  }
+
+  marks = marked.map(((from, length)) => Span {
+    from: monday + from,
+    to: monday + from + 1 + length / 64,
+  })
+
+  expect forecast.fit(usage, utc(), monday + 29 * 24, marks) is not none or first > 3 * 24
 }

@@ -6,6 +6,7 @@ import ./rises { Rises }
 import ./timeline { Timeline }
 import ./weekly_peaks
 
+// How many hours a weekly peak has moved.
 pub type Shift = Int where 0 <= it <= 6
 
 // There are none on a disk whose jobs all keep to their hours.
@@ -70,10 +71,8 @@ pub fn Jobs.shift_at(self, hour: LocalHour) -> Shift {
 pub fn Jobs.may_be_running(self, now: LocalHour) -> (F64, Int) {
   size = max(@height_at(now), max(@height_at(now - 1), @height_at(now + 1)))
   var length = @nightly?.length else 0
-  for age in 0..=rises.max_hours {
-    if @weekly[hours.of_week(now - age)] > 0.0 or @weekly[hours.of_week(now - age + 1)] > 0.0 {
-      length = max(length, age + 1)
-    }
+  for age in -1..=rises.max_hours {
+    if @weekly[hours.of_week(now - age)] > 0.0 { length = max(length, age + 2) }
   }
 
   (size, length)

@@ -34,11 +34,7 @@ pub fn learn(timeline: Timeline, found: Rises) -> Nightly? {
   nights = nights_of(timeline, tops_of(held), cut)
   recent = nights.last_items(shape.recent_days)
   size = median(recent.map(night => night.top))
-  if size == 0.0 or recent.all(night => is_like_last_week(held, night, size)) { return none }
-
-  // The top of a swell can look like a long job, and moves a little with a jump or an uneven day.
-  alike = nights.count(night => is_like_last_week(held, night, size))
-  if length > brief_hours and (2 * alike >= nights.size or ends_on_time(held, size)) { return none }
+  if size == 0.0 or not wanders(found, held, nights, length, size) { return none }
 
   reached = heights_of(held, recent, size)
   day_of = hours.day(timeline.start)
@@ -124,6 +120,24 @@ fn is_cut_short(night: Night, held: [F64], whole: [F64]) -> Bool {
 }
 
 fn Night.hours_in(self, held: [F64]) -> [F64] { held[@start..@start + hours.per_day] }
+
+// Whether rises of about this `size`, and up to `length` hours long, move from week to week.
+fn wanders(found: Rises, held: [F64], nights: [Night], length: Int, size: F64) -> Bool {
+  alike = nights.map(night => is_like_last_week(held, night, size))
+  if not alike.last_items(shape.recent_days).has(false) { return false }
+
+  // The top of a swell can look like a long job, and changes a little with a jump or an uneven day.
+  if length > brief_hours {
+    return 2 * alike.count(is_alike => is_alike) < alike.size and not ends_on_time(held, size)
+  }
+
+  // A job that only changes its size adds a little to the hours in which it always runs.
+  for index, rise in held {
+    if rise > size / 2.0 and rise > found.every_day_at(index) { return true }
+  }
+
+  not ends_on_time(held, size)
+}
 
 // A job that has its own hour on each weekday is part of the weekly cycle.
 fn is_like_last_week(held: [F64], night: Night, size: F64) -> Bool {

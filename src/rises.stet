@@ -18,8 +18,10 @@ pub type Rises {
   levels: List<F64?>,
   // The same for the latest sample.
   latest: F64,
-  // What every day holds at each hour.
-  fixed: List<F64>,
+  // How much every day holds at each hour, for no more than `max_hours`.
+  every_day: List<F64>,
+  // How far a usual day rises.
+  pub readonly range: F64,
   // Anything smaller is noise.
   pub readonly least: F64,
 }
@@ -52,7 +54,8 @@ pub fn Rises.new(timeline: Timeline, latest: Int) -> Rises? {
     latest: (try levels[size - 1]) - F64((try timeline.peaks[size - 1]) - latest),
     least: max(max(range / 20.0, F64(latest) / 1000.0), noise_steps * step),
     levels,
-    fixed,
+    every_day: brief_part(fixed),
+    range,
   }
 }
 
@@ -63,12 +66,8 @@ pub fn Rises.lasting(self, length: Int) -> List<F64> {
   })
 }
 
-// How much every day holds at this hour, for no more than `max_hours`.
-pub fn Rises.every_day_at(self, hour: Int) -> F64 {
-  around =
-    List.filled_by(2 * max_hours + 1, at => some(@fixed[hours.of_day(hour + at - max_hours)]))
-  above_surroundings(around, max_hours)[max_hours] else panic("every hour is known")
-}
+// How much every day holds at the hour of this index, for no more than `max_hours`.
+pub fn Rises.every_day_at(self, index: Int) -> F64 { @every_day[hours.of_day(index)] }
 
 // Returns as much of these `rises` as has been freed since. The rest may be a jump.
 pub fn Rises.freed(self, take rises: List<F64>) -> List<F64> {
@@ -103,6 +102,13 @@ pub fn third_largest(rises: [F64]) -> F64 {
 // The largest of the `rises` that are from the index `from` up to `to`, or near them.
 pub fn largest_near(rises: [F64], from: Int, to: Int) -> F64 {
   largest(rises[max(from - near_hours, 0)..min(to + near_hours, rises.size)])
+}
+
+// Returns how much of each hour's height is there for at most `max_hours`, if all days have these.
+fn brief_part(heights: [F64]) -> List<F64> {
+  three_days = List.filled_by(3 * hours.per_day, hour => some(heights[hours.of_day(hour)]))
+  above_surroundings(three_days, max_hours)[hours.per_day..2 * hours.per_day]
+    .map(rise => rise else panic("every hour is known"))
 }
 
 // How far each level is above the highest that's kept up for over `length` hours in a row, with

@@ -16,14 +16,21 @@ const nearly = 0.9
 pub type WeeklyPeaks {
   // The rises that they're learned from, at each index of the timeline.
   held: List<F64>,
+  // The latest hour's rise, even if it isn't over.
+  latest: F64,
   // The size of the peak in the window from each hour of the week, or else 0.
   sizes: List<F64>,
+  // How far a usual day rises.
+  daily_range: F64,
 }
 
-pub fn learn(found: Rises, take held: List<F64>) -> WeeklyPeaks {
+pub fn learn(found: Rises, take so_far: List<F64>) -> WeeklyPeaks {
+  // A rise that's still going on may be a jump, or the start of a swell.
+  latest = so_far.last() else panic("there's a latest hour")
+  held = found.freed(so_far)
+
   // Some of a nightly job may be in what every day holds, and a larger night has to beat all of it.
-  every_day = List.filled_by(hours.per_day, hour => found.every_day_at(hour))
-  whole = List.filled_by(held.size, index => held[index] + every_day[index % hours.per_day])
+  whole = List.filled_by(held.size, index => held[index] + found.every_day_at(index))
   sizes = List.filled_by(hours.per_week, first => {
     var tops = List<F64>()
     for start in starts_of(first, held) {
@@ -36,7 +43,7 @@ pub fn learn(found: Rises, take held: List<F64>) -> WeeklyPeaks {
     third_largest(tops)
   })
 
-  WeeklyPeaks { held, sizes }
+  WeeklyPeaks { held, latest, sizes, daily_range: found.range }
 }
 
 // A peak has its full size in each hour of the week in which it has come.
@@ -65,16 +72,19 @@ pub fn WeeklyPeaks.unsteady_hours(self, taken: [F64]) -> Set<Int> {
 }
 
 // Whether the peak in the window from `first` has had its `size` at one hour in three weeks, has
-// always been freed at the same hour, and isn't late now.
+// always been freed at the same hour, and isn't late now. A small one may be the top of a swell,
+// and then today is only quiet.
 fn WeeklyPeaks.keeps_to_its_hour(self, first: Int, size: F64) -> Bool {
-  latest = @held.size - 1
+  now = @held.size - 1
   var is_habit = false, ends = Set<Int>()
   for hour in first..first + window {
     habit = @habit_at(hour)
-    if hours.of_week(hour - latest) == 0 and @held[latest] < nearly * habit { return false }
+    is_late = hours.of_week(hour - now) == 0 and @latest < nearly * habit
+    if is_late and size > @daily_range / 2.0 { return false }
     if habit >= nearly * size { is_habit = true }
-    for index in hours.of_week(hour)..latest by hours.per_week {
-      if @held[index] >= nearly * size and @held[index + 1] < @held[index] / 2.0 { ends.add(hour) }
+    for index in hours.of_week(hour)..now by hours.per_week {
+      is_freed = @held[index] - @held[index + 1] > max(@held[index] / 2.0, @daily_range / 10.0)
+      if is_freed and @held[index] >= nearly * size { ends.add(hour) }
     }
   }
 
