@@ -421,3 +421,13 @@ test "a disk with backups can be forecast, whatever history, gaps and marks it h
 
   expect forecast.fit(usage, utc(), monday + 29 * 24, marks) is not none or first > 3 * 24
 }
+
+test "a weekly peak that's running between the hours in which it has come isn't a jump" {
+  starts = [15, 15, 255, 15, 255, 135]
+  disk = look(january(16, 2, 25), minute => {
+    is_full = is_saturday(minute) and 0 <= minute % day - starts[minute / week] < 30
+    500 * gib + if is_full { 425 * gib } else { 0 }
+  })
+
+  expect disk.verdict == :fits(92)
+}

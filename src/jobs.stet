@@ -69,10 +69,14 @@ pub fn Jobs.shift_at(self, hour: LocalHour) -> Shift {
 
 // Returns how much a job that's running `now` may hold, and how many hours ago it may have begun.
 pub fn Jobs.may_be_running(self, now: LocalHour) -> (F64, Int) {
-  size = max(@height_at(now), max(@height_at(now - 1), @height_at(now + 1)))
+  var size = max(@height_at(now), max(@height_at(now - 1), @height_at(now + 1)))
   var length = @nightly?.length else 0
-  for age in -1..=rises.max_hours {
-    if @weekly[hours.of_week(now - age)] > 0.0 { length = max(length, age + 2) }
+
+  // A month has only a few of a weekly peak's hours, so those near them are usual too.
+  for age in -rises.near_hours..=rises.max_hours {
+    peak = @weekly[hours.of_week(now - age)]
+    if age <= rises.near_hours { size = max(size, peak) }
+    if peak > 0.0 { length = max(length, age + rises.near_hours + 1) }
   }
 
   (size, length)

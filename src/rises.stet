@@ -8,7 +8,7 @@ import ./weekly
 pub const max_hours = 12
 
 // Rises on different days are near one another if they're within this many hours of the day.
-const near_hours = 3
+pub const near_hours = 3
 
 // A rise is only noise unless it's this many times a usual hour's change.
 const noise_steps = 5.0
