@@ -15,6 +15,8 @@ None.
 9. **A disk whose weekly purges each leave the same amount more is said to be growing,** whatever the hour of the purge, and even if its days are uneven.
 10. **Two overnight copies in one week aren't taken for growth,** though their space counts.
 11. **An overflow is reported only for an hour whose projected peak won't fit,** or in which the disk has kept filling up.
+12. **A disk whose weekly peak won't fit is never said to fit because that peak's hour varies.**
+13. **A job that runs once a night is never counted twice,** in the overflow, the highest peak or the amount that's needed.
 
 Where they clash, as README.md's limits describe:
 - Rule 1 outranks rule 7. A disk that ends every week where it began, but whose peaks keep climbing, is given no growth, and its first peak that won't fit is reported.
@@ -26,7 +28,7 @@ Where they clash, as README.md's limits describe:
 - Samples are read from `samples.csv` in a folder that the administrator names, which `record` or any other collector adds to.
 - Too little history is fewer than four whole days, the fewest in which one jump can be outvoted.
 - A disk that's exactly full has overflowed. Recorded usage can't pass the capacity, so a disk that fills up every night would otherwise never be warned about.
-- A disk that was full at the same hour of each of the last three days, or weeks, is expected to be again in the coming week. It's judged by its projection again after one day or week that fits, with any extra capacity, or once a quarter of its swell has been freed. That's measured at the projected peak, so what it will have grown by then doesn't count as free.
+- A disk that was full at the same hour of each of the last three days, or weeks, is expected to be again in the coming week. For a weekly peak that moves, within six hours is the same hour. It's judged by its projection again after one day or week that fits, with any extra capacity, or once a quarter of its swell has been freed. That's measured at the projected peak, so what it will have grown by then doesn't count as free.
 - A full disk goes first, even with too little history. That it's full is a measurement, so it's shown, though there's still no forecast.
 - A cleanup is a fall of over a tenth of a usual day's range, however long it takes. A sharp fall and a slow one beside it are two cleanups. A mark covers all of its cleanup, even if it was made before that was over.
 - Neither the growth nor the shape is learned from a cleanup that's marked as unusual, but the space that it freed stays free. A weekly purge is still expected if three others are unmarked.
@@ -35,7 +37,11 @@ Where they clash, as README.md's limits describe:
 - Red is an overflow within a week. Yellow is a later one, or a peak of 90% or more.
 - The forecast is of usual days and weeks, and a day that's busier than usual may overflow sooner.
 - A daily peak that doesn't keep to one hour is expected in each hour in which it came in the last seven whole days.
-- Usage above the usual shape, as after a missed cleanup, is taken to stay until a cleanup removes it. A quiet day doesn't lower the forecast.
+- A nightly job isn't expected on a weekday that it has skipped three times, and is expected smaller on one where it has been three times.
+- One or two large nights aren't a habit, and nor is one whose cleanup is marked as unusual.
+- A second job adds to the nightly one if it keeps to its hours and lasts longer, or comes every day. Otherwise they're added once they've run at the same time in three weeks.
+- A moving job's overflow is given in the first of its hours that won't fit, even if tonight's run is already over.
+- Usage above the usual shape, as after a missed cleanup, is taken to stay until a cleanup removes it, or the job that held it ends. A quiet day doesn't lower the forecast.
 - A fall counts from the next sample on. If the disk dips half that far for some minutes of most days, it counts once it has lasted an hour or two.
 - A jump that comes three times or more in four weeks counts as growth. Falls that come so often count as shrinking, unless the last week grew faster without its two largest. Changes on up to three days in a row are one jump. Two rises in one week, each over within 12 hours, are two jumps, whenever they start.
 - A weekly purge lowers the day's lowest hourly peak. A weekday that only swells less, or dips further for some minutes, isn't one.

@@ -54,6 +54,7 @@ Run `record` from cron, every five minutes or so. Forecasts appear after four wh
 In the demo, /srv/builds was purged by hand on three afternoons, which hides how fast it grows. Mark one of those, and it moves up the list.
 
 ## How it forecasts
+- **Jobs that don't keep to their hour** are taken out first, and put back once. A job is a rise that's freed again within about ten hours, as a queued backup is. A nightly one has its median size of the last seven nights. A larger peak is weekly once it has come in three weeks, within six hours of one another, and has the size that three of them reached. It takes the place of that night's job, and each is expected in the hours in which it has come.
 - **The weekly cycle** is how each weekday differs from an ordinary day, as with a purge on Mondays or an idle weekend. It's taken out before the rest is fitted, and put back in the projection, so what piles up before the next purge has to fit.
 - **Growth** is the average change from day to day at the disk's quietest hours, over four weeks. The two largest jumps each way count as ordinary days, as do two copies of up to 12 hours that each run on into a second day. If the last week grew faster, that rate is used. So a disk whose weeks are alike grows by a seventh of what it gains in one, and a busy week isn't growth if the purge takes it all.
 - **What a weekly purge leaves** is compared from one purge to the next. If a jump or an uneven swell hides that, it's worked out from the days in between: each week is given its own pace, and the weeks vote on each weekday. Those days are cut at an hour when the disk is usually at its lowest, and only at such an hour is one week's gain set aside as a jump.
@@ -72,22 +73,28 @@ In the demo, /srv/builds was purged by hand on three afternoons, which hides how
 - **Without a reading of what the purges leave, a quiet week can hide growth,** just as a busy one can pass for it. That takes weeks that fill at different paces, and also under four purges, a mark or long gap, a slow purge, or one that frees no more than the days differ by. Rarely, a fall on such a disk, or on one that has no hour without its swell, does it too.
 - **A jump or an uneven swell blurs the weekly cycle a little.** Peaks may then be projected a few percent too high or too low, so a disk with less than that to spare may be warned about, and with both, the growth may be a GiB or two a day out. A fall that takes more than a day can hide faster filling in its own week.
 - **The overflow of a peak that wanders may be up to a day early,** since the samples can't say at which hour it will come. It may be up to a day late if a weekday has gone without it at its usual hour three times, by chance, which looks like a weekly habit. Such a disk is never said to fit.
+- **A weekly peak that moves by more than six hours may be missed.**
+- **A job that's still running at an unusual hour may be taken for a jump until it ends.** The other way round, a jump that's no larger than a job, in that job's usual hours, may be taken for it for some hours.
+- **A job that starts just as the weekly purge comes can't be told from a late purge.** That night's peak may then be projected as if the job came before the purge. That happened to about 1 in 100 drawn purged disks, or 2 with jobs of up to three hours.
+- **A rise of under a twentieth of a usual day's range, or one that's lost in the noise, isn't taken for a job.** If it wanders, a peak may be out by that much.
 - **Samples stop at the capacity.** They don't show how much a disk that fills up wanted, so it may be said to fit with too little extra.
 - **A weekly purge has to keep to its weekday.** It may come 12 hours early. If it's over an hour late, it's taken to have been missed until it comes, and the disk may be warned about meanwhile. One that moves to another weekday isn't expected at all, which can give a false overflow too.
 
 ## What's proved
 - **What a disk is judged by.** A sample of the last 29 days that has been read goes into its own disk's history, and no other. Each hour's peak is the highest of that hour's samples. The usage and the capacity that a disk is judged by are its newest sample's, whatever order the samples came in. Reading the file, and which old hours are forgotten, are only tested.
-- **The first overflow.** The overflow found for a disk is no later than the first projected hour that leaves no room, whatever comes after it. A disk is judged to fit only if it has a forecast and all of that fits. An overflow is found only for an hour whose projected peak leaves no room, or for one in the coming week in which the disk held its capacity or more on each of the last three days or weeks. Even then, the peak is less than a quarter of that day's or week's swell short. That the projection and those swells are right, that the past hours are laid out rightly, and that a disk which keeps filling up does get that warning, are only tested. No claim says that the projection covers 90 days, or that it's made again after a mark.
+- **The first overflow.** The overflow found for a disk is no later than the first projected hour that leaves no room, whatever comes after it. A disk is judged to fit only if it has a forecast and all of that fits. An overflow is found only for an hour whose projected peak leaves no room, or for one in the coming week in which the disk held its capacity or more on each of the last three days or weeks. Where a weekly peak is expected, that may have been up to six hours away. Even then, the peak is less than a quarter of that day's or week's swell short. That the projection, those swells and the hours of a weekly peak are right, that the past hours are laid out rightly, and that a disk which keeps filling up does get that warning, are only tested. No claim says that the projection covers 90 days, or that it's made again after a mark.
 - **The list.** Every disk that has been read is listed once, with its own history, and none is below one that runs out later or isn't expected to. That holds after every mark, poll and trial. A disk is dropped for its age only when it has had no sample for 29 days.
 - **Capacity.** The capacity that a sample reports makes no difference to the usage that's remembered, which is all that a forecast is given of the samples. Trying more changes neither the history nor the projection, never brings an overflow closer, and leaves the other disks' trials alone. Marks and polls keep the trial of each disk that stays listed.
 - **Too little history.** There's no forecast, and so no all-clear, without four different local days in which every hour has a sample or lies between two such hours that are at most six apart. That a marked day doesn't count, that enough history does give a forecast, and the change to local time are only tested.
-- **Jumps.** Once the weekly cycle is taken out of the hourly peaks, one jump of any size that's over within 48 hours can't pull the growth that's shown outside the range of the disk's other daily changes. That needs eight days in a row with no gap or mark. On a disk with a weekly purge, the growth is then moved only as far as it takes to agree with what the purges leave. Laying the peaks out by the local clock, learning the cycle, and finding the purges and what they leave, are only tested. For a shorter history or a second jump, the proof stops at each hour's average: one jump within a day, or two among five daily changes or more, can't pull that outside the range of the others.
+- **Jumps.** Once the jobs and the weekly cycle are taken out of the hourly peaks, one jump of any size that's over within 48 hours can't pull the growth that's shown outside the range of the disk's other daily changes. That needs eight days in a row with no gap or mark. On a disk with a weekly purge, the growth is then moved only as far as it takes to agree with what the purges leave. Laying the peaks out by the local clock, finding the jobs, learning the cycle, and finding the purges and what they leave, are only tested. For a shorter history or a second jump, the proof stops at each hour's average: one jump within a day, or two among five daily changes or more, can't pull that outside the range of the others.
 - **The samples.** Marks, trials and the selection never change the samples in memory. `watch` writes to files only through the function that saves marks. That this is given marks.json, and not the samples, is only tested.
 
 ## What's only tested
-The projection, and so the rules about weeks: that a disk which ends each week where it began isn't said to be growing or running out, that one which won't reach its purge isn't said to fit, that one whose purges each leave more is said to be growing, and that two copies aren't growth. The limits above say where those can fail.
+The projection, and so the rules about weeks: that a disk which ends each week where it began isn't said to be growing or running out, that one which won't reach its purge isn't said to fit, that one whose purges each leave more is said to be growing, that two copies aren't growth, that a nightly job counts once, and that a weekly peak is expected in full whatever its hour. The limits above say where those can fail.
 
 It's compared with exact made-up disks, and with 200 noisy ones whose real overflow it has to come within a day of. Weekly cycles are tested on drawn weeks of writes and purges, with and without a jump, looked at on any minute of the week: the growth has to be the week's, an overflow has to be reported in time, and a disk that ends each week where it began has to fit. Busy weeks are tested with a jump, an uneven swell and both, on a fixed set of drawn months that leaves out a jump just before the latest purge: the growth has to be within half a GiB a day of none, and the disk has to fit with 5% to spare. Growing disks are drawn with uneven days and a purge at any minute of the week, and two copies are drawn at any times, on disks that are level, growing, uneven or purged.
+
+Backups are drawn with starts up to four hours apart, or six for a weekly one, and lengths of up to three hours, on disks that grow and swell. Each of the next 14 nights has to peak within a point of what the disk holds with that night's backup, and a weekly one's overflow has to be in its own hours.
 
 Finding cleanups, reading and following the file, recording, saving marks and the screen are tested too. A month of five-minute samples of 200 disks (95 MB) opens in under a second.
 
