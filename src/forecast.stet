@@ -135,6 +135,9 @@ pub fn fit(usage: Usage, local_zone: Zone, now: Hour, unusual: [Span] = []) -> F
   rest = found_jobs.remove_from(recorded)
   var cycle = weekly.learn(rest), daily_growth = try growth.fit(rest, cycle)
 
+  // This is the growth that the claim about jumps speaks of.
+  prove growth.resists_jumps(daily_growth, weekly.learn(jobless).remove_from(jobless))
+
   // A disk grows by what its weekly purges leave behind. If it's filling faster than that, the rest
   // piles up until the next purge: as high as it did in the last week, or at its pace of late.
   latest_purge = purges.latest(recorded)
