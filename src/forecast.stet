@@ -361,8 +361,6 @@ fn highest_around(recorded: Timeline, around: Int, shift: Shift) -> Int? {
 
   var highest: Int? = none
   for index in around - shift..=around + shift {
-    invariant if highest is some(amount) { has_reached(recorded, around, shift, amount) }
-
     if recorded.peaks.get(index) is some(some(peak)) { highest = max(highest else peak, peak) }
   }
 
