@@ -249,6 +249,14 @@ test "four weeks of samples are enough to tell a jump from a habit" (
   expect grows_by_week(disk, routine.gain)
 }
 
+test "a slow fall that the samples begin partway through isn't a weekly peak that has moved" {
+  flow = Flow { from: 4, length: 3918, size: -253 }
+  routine = Routine { flows: [flow], swells: [false; 7], purged_at: 0, gain: 0 }
+  (now, jump) = (january(18, 11, 55), Jump { began_ago: 28_571, length: 1, size: 9 })
+  disk = look(now, minute => routine.used(minute) + jump.by(minute, now), hour_count: 28 * 24 + 6)
+  expect growth_of(disk) == 0.0
+}
+
 test "an hour that isn't over isn't learned from" {
   flow = Flow { from: 5024, length: 8590, size: 256 }
   routine = Routine {

@@ -20,8 +20,9 @@ pub type WeeklyPeaks {
   latest: F64,
   // The size of the peak in the window from each hour of the week, or else 0.
   sizes: List<F64>,
-  // How far a usual day rises.
+  // How far a usual day rises, and how large a rise has to be not to be noise.
   daily_range: F64,
+  least: F64,
 }
 
 pub fn learn(found: Rises, take so_far: List<F64>) -> WeeklyPeaks {
@@ -43,7 +44,7 @@ pub fn learn(found: Rises, take so_far: List<F64>) -> WeeklyPeaks {
     third_largest(tops)
   })
 
-  WeeklyPeaks { held, latest, sizes, daily_range: found.range }
+  WeeklyPeaks { held, latest, sizes, daily_range: found.range, least: found.least }
 }
 
 // A peak has its full size in each hour of the week in which it has come.
@@ -83,7 +84,7 @@ fn WeeklyPeaks.keeps_to_its_hour(self, first: Int, size: F64) -> Bool {
     if is_late and size > @daily_range / 2.0 { return false }
     if habit >= nearly * size { is_habit = true }
     for index in hours.of_week(hour)..now by hours.per_week {
-      is_freed = @held[index] - @held[index + 1] > max(@held[index] / 2.0, @daily_range / 10.0)
+      is_freed = @held[index] - @held[index + 1] > max(@held[index] / 2.0, 2.0 * @least)
       if is_freed and @held[index] >= nearly * size { ends.add(hour) }
     }
   }
