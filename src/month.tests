@@ -257,6 +257,20 @@ test "a slow fall that the samples begin partway through isn't a weekly peak tha
   expect growth_of(disk) == 0.0
 }
 
+test "nor is a weekly swell that they begin partway through" {
+  swells = [false, false, true, false, false, false, false]
+  routine = Routine {
+    flows: [Flow { from: 4081, length: 0, size: -21 }],
+    swells,
+    purged_at: 0,
+    gain: 0,
+  }
+
+  (now, jump) = (january(13, 15, 55), Jump { began_ago: 9476, length: 1, size: 1 })
+  disk = look(now, minute => routine.used(minute) + jump.by(minute, now), hour_count: 28 * 24 + 1)
+  expect growth_of(disk) == 0.0
+}
+
 test "an hour that isn't over isn't learned from" {
   flow = Flow { from: 5024, length: 8590, size: 256 }
   routine = Routine {

@@ -81,6 +81,18 @@ pub fn Rises.freed(self, take rises: List<F64>) -> List<F64> {
   rises
 }
 
+// Returns as much of these `rises` as was seen to come. The samples may have begun in a swell.
+pub fn Rises.seen_coming(self, take rises: List<F64>) -> List<F64> {
+  var lowest_before = F64.infinity()
+  for index, edit rise in rises {
+    level = @levels[index] else continue
+    lowest_before = min(lowest_before, level)
+    rise = min(rise, level - lowest_before)
+  }
+
+  rises
+}
+
 // Returns the `rises` that can be learned from, since no unusual cleanup freed them.
 pub fn unmarked(timeline: Timeline, rises: [F64]) -> List<F64> {
   var kept = List<F64>()

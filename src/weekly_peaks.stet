@@ -28,7 +28,7 @@ pub type WeeklyPeaks {
 pub fn learn(found: Rises, take so_far: List<F64>) -> WeeklyPeaks {
   // A rise that's still going on may be a jump, or the start of a swell.
   latest = so_far.last() else panic("there's a latest hour")
-  held = found.freed(so_far)
+  held = found.freed(found.seen_coming(so_far))
 
   // Some of a nightly job may be in what every day holds, and a larger night has to beat all of it.
   whole = List.filled_by(held.size, index => held[index] + found.every_day_at(index))
