@@ -17,12 +17,16 @@ None.
 11. **An overflow is reported only for an hour whose projected peak won't fit,** or in which the disk has kept filling up.
 12. **A disk whose weekly peak won't fit is never said to fit because that peak's hour varies.**
 13. **A job that runs once a night is never counted twice,** in the overflow, the highest peak or the amount that's needed.
+14. **A disk that its surge would fill, in the hours for which that's projected, is never said to fit,** and a surge never makes an overflow later.
+15. **A disk that only does what it usually does has no surge.**
+16. **No filling is counted twice,** as both surge and growth.
 
 Where they clash, as README.md's limits describe:
 - Rule 1 outranks rule 7. A disk that ends every week where it began, but whose peaks keep climbing, is given no growth, and its first peak that won't fit is reported.
 - Rule 8 outranks rule 7, when a purge is late or the days swell unevenly.
 - Rule 9 outranks rule 7, when the samples can't tell growth from uneven days.
-- Rule 5 outranks rule 8, while faster filling still looks like a jump.
+- Rule 5 outranks rule 8, while faster filling still looks like a jump and isn't a surge.
+- Rule 14 outranks rule 7, while a surge is going on. The samples can't say that this week will end where it began.
 
 ## Other rules
 - Samples are read from `samples.csv` in a folder that the administrator names, which `record` or any other collector adds to.
@@ -49,6 +53,10 @@ Where they clash, as README.md's limits describe:
 - On a purged disk, a pace that's kept on any four days since the purge is projected until the next, unless those days were only two copies.
 - The last week's growth is that of the last seven daily changes, so it reaches further back past a mark or a gap.
 - A fall of about the weekly purge's size, from 12 hours before it's due, is taken for that purge.
+- An hour's excess is how far its peak rose from the previous hour's, less the rise that was expected from growth, the daily and weekly cycles, and usual jobs. An expected fall counts as no rise. Only hours that were over by the latest sample count, and one whose rise is hidden by a cleanup or a gap is passed over.
+- A surge begins with three hours in a row, each with an excess that's over both the expected rise and a thousandth of the usage. Its pace is the middle one of its last three excesses, and it ends once that's no longer over the thousandth. A disk with no forecast has no surge.
+- A surge's pace is added to the projection for 72 hours from the latest sample, even if that's old, or for three hours if it's planned. What it has added then stays, through any cleanup. Whatever part of the filling has become growth is no longer part of the surge.
+- A planned mark covers the whole of its surge, however long that goes on, and no later one. Neither growth nor a habit is learned from it, even once it's over, though its space counts. It's saved and shared as a cleanup's mark is.
 - Samples count for 29 days. A disk with none for 12 hours is flagged as stale, and is still forecast. With none for 29 days, it's no longer listed.
 - A line that can't be read, or is dated over five minutes ahead, is skipped and reported on the screen. One that's ahead is read when its time comes. Sizes go up to 10^18 bytes, and a time needs Z or an offset with minutes.
 - Of two samples of a disk with the same time, the later line is its latest.
