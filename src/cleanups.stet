@@ -47,7 +47,7 @@ pub fn unusual_spans(found: [Cleanup]) -> List<Span> {
 
 // A fall is only noise unless it's over a tenth of a usual day's range, and a thousandth of the
 // usage.
-fn least_fall(peaks: [(Hour, ByteCount)]) -> Int {
+pub fn least_fall(peaks: [(Hour, ByteCount)]) -> Int {
   falls = peaks.chunks(hours.per_day).map(day => {
     sizes = day.map(((_, peak)) => peak).sorted()
     highest = sizes[sizes.size - 1]

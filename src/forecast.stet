@@ -2,6 +2,7 @@
 // present level.
 import zone { Zone }
 import ./copies
+import ./excess { Hourly }
 import ./growth
 import ./history { Usage }
 import ./hours { Hour, LocalHour, Span }
@@ -9,6 +10,7 @@ import ./jobs { Jobs, Shift }
 import ./jumps { Change }
 import ./purges
 import ./shape { Shape }
+import ./surges { Surge }
 import ./timeline { Timeline }
 import ./weekly { Cycle }
 
@@ -26,6 +28,7 @@ pub type Forecast {
   pub readonly shape: Shape,
   cycle: Cycle,
   jobs: Jobs,
+  pub readonly surge: Surge?,
   // How far the disk rises in a usual day, with its jobs, and how much further in a usual week.
   pub readonly daily_swell: F64,
   weekly_swell: F64,
@@ -153,6 +156,8 @@ pub fn fit(usage: Usage, local_zone: Zone, now: Hour, unusual: [Span] = []) -> F
   timeline = cycle.remove_from(rest)
   daily_shape = try shape.learn(timeline, daily_growth, piles_up: latest_purge is not none)
 
+  surge = surges.find(Hourly.new(usage, local_zone, timeline, cycle), daily_growth)
+
   // A collector's clock may be a little ahead of ours.
   origin = hours.containing(usage.latest_at)
   var forecast = Forecast {
@@ -162,6 +167,7 @@ pub fn fit(usage: Usage, local_zone: Zone, now: Hour, unusual: [Span] = []) -> F
     weekly_swell: cycle.range_with(hour => found_jobs.surplus_at(hour)),
     cycle,
     jobs: found_jobs,
+    surge,
     origin,
     floor: 0.0,
     start: max(now, origin),

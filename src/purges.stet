@@ -171,19 +171,12 @@ fn frees_lasting_space(timeline: Timeline, index: Int, range: Int) -> Bool {
   var falls = 0
   for week in 1..=weekly.min_repeats {
     at = index - week * hours.per_week
-    before = lowest_in_day(timeline, at - max_purge_hours - hours.per_day) else continue
-    after = lowest_in_day(timeline, at) else continue
+    before = timeline.lowest_in_day(at - max_purge_hours - hours.per_day) else continue
+    after = timeline.lowest_in_day(at) else continue
     if is_fall(F64(after - before), range) { falls += 1 }
   }
 
   2 * falls > weekly.min_repeats
-}
-
-fn lowest_in_day(timeline: Timeline, start: Int) -> Int? {
-  List
-    .filled_by(hours.per_day, hour => timeline.peaks.get(start + hour) else none)
-    .filter_map(peak => peak)
-    .min()
 }
 
 // A fall is only noise unless it's over a twentieth of the week's range.

@@ -79,6 +79,14 @@ pub fn Timeline.is_whole(self, start: Int, end: Int) -> Bool {
 // The lowest usage in the hour at this index, if it's known.
 pub fn Timeline.low(self, index: Int) -> Int? { (try try @peaks.get(index)) - @dips[index] }
 
+// The lowest peak that's known in the 24 hours from the index `start`.
+pub fn Timeline.lowest_in_day(self, start: Int) -> Int? {
+  List
+    .filled_by(hours.per_day, hour => @peaks.get(start + hour) else none)
+    .filter_map(peak => peak)
+    .min()
+}
+
 // The lowest and the highest of the last week's peaks.
 pub fn Timeline.last_week_bounds(self) -> (Int, Int)? {
   known = @peaks.last_items(hours.per_week).filter_map(peak => peak)

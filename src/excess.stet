@@ -1,0 +1,118 @@
+// Compares how far a disk rose in each hour with how far it was expected to.
+import zone { Zone }
+import ./cleanups
+import ./history { Usage }
+import ./hours { Hour, LocalHour, Span }
+import ./shape { median }
+import ./timeline { Timeline }
+import ./weekly { Cycle }
+
+// It takes this many days to say what a disk usually does.
+const min_days = 2
+
+// An hour that's over, and has a sample, as the one before it does.
+pub data Step {
+  hour: Hour,
+  local: LocalHour,
+  // How far its peak is above the previous hour's, and its lowest sample below that.
+  rise: F64,
+  fall: F64,
+  // Whether some of a cleanup came since the previous hour's peak.
+  has_cleanup: Bool,
+  // A thousandth of the usage.
+  least: F64,
+}
+
+// A disk is expected to do as it did in the week before this hour, and to gain `extra` bytes an
+// hour more. The forecast's own daily shape won't do, since it takes in a surge of some days.
+pub data Baseline { before: LocalHour, daily_gain: F64, extra: F64 = 0.0 }
+
+pub type Hourly {
+  pub readonly steps: List<Step>,
+  // What the disk would have held without its weekly cycle.
+  timeline: read Timeline,
+  cycle: read Cycle,
+}
+
+// `timeline` has had the `cycle` taken out.
+pub fn Hourly.new(usage: Usage, local_zone: Zone, timeline: Timeline, cycle: Cycle) -> Hourly {
+  from timeline, cycle
+
+  Hourly { steps: steps_of(usage, local_zone), timeline, cycle }
+}
+
+fn steps_of(usage: Usage, local_zone: Zone) -> List<Step> {
+  peaks = usage.peaks.map((hour, peak) => (hour, peak)).sorted()
+  least_fall = F64(cleanups.least_fall(peaks))
+  cleaned = Set.of(cleanups.find(usage, []).flat_map(cleanup => hours_of(cleanup.span)))
+  var steps = List<Step>()
+  for at in 1..peaks.size - 1 {
+    ((earlier, before), (hour, peak)) = (peaks[at - 1], peaks[at])
+    if hour != earlier + 1 { continue }
+
+    // A fast surge can make up for a cleanup within the hour, so that only the lowest sample shows
+    // it. That's so for two hours at most, and a dip that comes in every hour hides nothing.
+    fall = F64(before - usage.lows[hour])
+    usual_dip = steps.last_items(2).map(step => step.fall).min_by(dip => dip) else 0.0
+    steps.push(Step {
+      hour,
+      local: hours.to_local(hour, local_zone),
+      rise: F64(peak - before),
+      fall,
+      has_cleanup: cleaned.has(hour) or fall > least_fall + 2.0 * max(usual_dip, 0.0),
+      least: F64(peak) / 1000.0,
+    })
+  }
+
+  steps
+}
+
+fn hours_of(span: Span) -> List<Hour> {
+  List.filled_by(span.to - span.from, passed => span.from + 1 + passed)
+}
+
+// Returns none if too few days come before this hour.
+pub fn Hourly.baseline(self, before: LocalHour) -> Baseline? {
+  // A day's lowest peak has the least of its swell in it.
+  var gains = List<F64>(), end = before - @timeline.start
+  while end >= min_days * hours.per_day and gains.size < shape.recent_days {
+    (start, middle) = (end - 2 * hours.per_day, end - hours.per_day)
+    if not @timeline.is_unusual(start, end - 1)
+        and @timeline.lowest_in_day(start) is some(earlier)
+        and @timeline.lowest_in_day(middle) is some(later) {
+      gains.push(F64(later - earlier))
+    }
+
+    end = middle
+  }
+
+  if gains.is_empty() { none } else { Baseline { before, daily_gain: median(gains) } }
+}
+
+// How far the disk is expected to rise in this hour, going by the week `before` some other. It's
+// below zero for a fall.
+pub fn Hourly.usual_rise(self, hour: LocalHour, before: LocalHour) -> F64? {
+  var rises = List<F64>(), index = before - 1 - hours.of_day(before - 1 - hour) - @timeline.start
+  while index > 0 and rises.size < shape.recent_days {
+    if @timeline.rise(index - 1, index) is some(rise) { rises.push(rise) }
+    index -= hours.per_day
+  }
+
+  if rises.size < min_days { return none }
+  median(rises) + @cycle.height_at(hour) - @cycle.height_at(hour - 1)
+}
+
+// Returns none if a cleanup hid the rise. A surge that's under way gives its `recent` excesses.
+pub fn Hourly.excess(self, step: Step, baseline: Baseline, recent: [F64] = []) -> F64? {
+  expected = (try @usual_rise(step.local, baseline.before)) + baseline.extra
+  if step.has_cleanup and step.fall > 2.0 * max(-expected, 0.0) + step.least { return none }
+
+  // A cleanup that's due may have hidden some of the pace, unless it's too small to explain how
+  // little the disk rose. A disk that's steadily shrinking isn't being cleaned.
+  due = min(baseline.daily_gain * hours.in_days(1), 0.0) - expected
+  pace = if recent.is_empty() { 0.0 } else { median(recent) }
+  has_slowed = recent.any(excess => excess > due) and step.rise + due < pace / 2.0
+  if due > step.least and step.rise < max(pace, step.least) and not has_slowed { return none }
+
+  step.rise - max(expected, 0.0)
+}

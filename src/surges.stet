@@ -1,0 +1,81 @@
+// Finds filling that's far faster than usual, within hours, and long before it can be told from a
+// one-time jump.
+import ./excess { Baseline, Hourly, Step }
+import ./hours { Hour, LocalHour }
+import ./jumps { Change }
+import ./sample { ByteCount, max_bytes }
+import ./shape { median }
+
+// It takes this many hours to begin a surge, and to give its pace.
+const min_hours = 3
+
+pub data Surge {
+  since: Hour,
+  // In bytes an hour, beyond the growth and the cycles.
+  pace: ByteCount,
+}
+
+// The excesses of a surge's hours, and the hour in which it ended.
+type Course { excesses: List<F64> = [], end: Hour? = none }
+
+fn Course.recent(self) -> [F64] { @excesses.last_items(min_hours) }
+
+fn Course.pace(self) -> F64? {
+  if @excesses.size < min_hours { none } else { median(@recent()) }
+}
+
+// Returns the surge that's still going on, if any. What's in the `growth` isn't part of it.
+pub fn find(hourly: Hourly, growth: Change) -> Surge? {
+  var from = Int.min_value()
+  for first, step in hourly.steps {
+    if step.hour < from { continue }
+    usual = beginning(hourly, hourly.steps[first..]) else continue
+    extra = max(F64(growth) - usual.daily_gain, 0.0) * hours.in_days(1)
+    course = follow(hourly, hourly.steps[first..], Baseline { ..usual, extra })
+    if course.end is some(end) {
+      from = end + 1
+    } else if course.pace() is some(pace) {
+      return Surge { since: step.hour, pace: pace.round().to_int_clamped(0, max_bytes) }
+    }
+  }
+
+  none
+}
+
+// If a surge begins with the first of these `steps`, returns what was usual until then.
+fn beginning(hourly: Hourly, steps: [Step]) -> Baseline? {
+  before = steps[0].local
+  if not is_surging(hourly, steps[0], before) { return none }
+  usual = try hourly.baseline(before)
+  if hourly.excess(steps[0], usual) is none { return none }
+
+  var count = 0
+  for step in steps {
+    if hourly.excess(step, usual) is none { continue }
+    if not is_surging(hourly, step, before) { return none }
+    count += 1
+    if count >= min_hours { return usual }
+  }
+
+  none
+}
+
+fn is_surging(hourly: Hourly, step: Step, before: LocalHour) -> Bool {
+  if step.rise <= step.least { return false }
+  expected = max(hourly.usual_rise(step.local, before) else return false, 0.0)
+  step.rise - expected > max(expected, step.least)
+}
+
+// Follows a surge from the first of these `steps` to its end, or to theirs.
+fn follow(hourly: Hourly, steps: [Step], usual: Baseline) -> Course {
+  var course = Course {}
+  for step in steps {
+    course.excesses.push(hourly.excess(step, usual, course.recent()) else continue)
+    if course.pace() is some(pace) and pace <= step.least {
+      course.end = step.hour
+      break
+    }
+  }
+
+  course
+}

@@ -1,0 +1,169 @@
+// Times are in minutes from `disks.monday`.
+import ./disks { at, gib, monday, sample_at, utc }
+import ./history { History }
+import ./month { day, growth_of, january, look, ramp, wednesday }
+import ./outlook { Outlook }
+import ./sample { Sample }
+
+// Holds `base` GiB, and swells by 120 from 08:00 to 20:00. That's cleaned up at 05:00, or at this
+// minute of the day.
+pub fn ordinary(minute: Int, base: Int = 400, cleaned_at: Int = 5 * 60) -> Int {
+  base * gib + ramp((minute - cleaned_at) % day, 8 * 60 - cleaned_at, 12 * 60, 120 * gib)
+}
+
+// What has come at `pace` GiB an hour since `from`, for at most `length` hours.
+pub fn gained(minute: Int, from: Int, pace: Int, length: Int = 1000) -> Int {
+  ramp(minute, from, length * 60, length * pace * gib)
+}
+
+// An `ordinary` disk that gains 60 GiB an hour from Wednesday at 07:00.
+pub fn runaway(minute: Int, length: Int = 1000) -> Int {
+  ordinary(minute) + gained(minute, january(13, 7), 60, length)
+}
+
+pub fn hour_of(minute: Int) -> Hour { monday + minute / 60 }
+
+pub fn surge_of(disk: Outlook) -> Surge? { try disk.forecast?.surge }
+
+// Whether it has a surge of this many GiB an hour, to within a twentieth.
+pub fn surges_at(disk: Outlook, pace: Int) -> Bool {
+  surge_of(disk) is some(surge) and (surge.pace - pace * gib).abs() <= pace * gib / 20
+}
+
+test "a surge shows after three whole hours, and isn't growth" {
+  expect surge_of(look(january(13, 9, 55), minute => runaway(minute))) is none
+
+  disk = look(wednesday, minute => runaway(minute))
+  expect surge_of(disk)?.pace == 60 * gib and surge_of(disk)?.since == hour_of(january(13, 7))
+  expect growth_of(disk) == 0.0
+}
+
+test "it takes about as long to clear" {
+  expect surges_at(look(january(13, 11), minute => runaway(minute, 3)), 60)
+
+  disk = look(january(13, 13), minute => runaway(minute, 3))
+  expect surge_of(disk) is none and growth_of(disk) == 0.0 and disk.verdict == :fits(70)
+}
+
+test "a jump that's in only two hours isn't a surge" {
+  disk = look(wednesday, minute => ordinary(minute) + gained(minute, january(13, 7, 30), 200, 1))
+  expect surge_of(disk) is none and disk.verdict == :fits(72)
+}
+
+test "it has to be over a thousandth of the usage an hour" {
+  base = each(1900, 2000)
+  disk = look(january(13, 4), minute => base * gib + gained(minute, january(12, 23), 2), 9000 * gib)
+  expect (surge_of(disk) is none) == (base == 2000)
+}
+
+test "one that's slower than the swell can't begin during it, but goes on through it" {
+  from = january(12, 9)
+  expect surge_of(look(january(12, 20), minute => ordinary(minute) + gained(minute, from, 9)))
+    is none
+
+  disk = look(january(13, 15), minute => ordinary(minute) + gained(minute, from, 9))
+  expect surges_at(disk, 9) and surge_of(disk)?.since == hour_of(january(12, 20))
+}
+
+test "an hour with a cleanup neither begins a surge nor ends one" {
+  (from, pace) = (january(13, 3), each(4, 60, 120))
+  expect surge_of(look(january(13, 6), minute => ordinary(minute) + gained(minute, from, pace)))
+    is none
+
+  disk = look(january(13, each(7, 8, 9)), minute => ordinary(minute) + gained(minute, from, pace))
+  expect surges_at(disk, pace) and surge_of(disk)?.since == hour_of(from)
+}
+
+test "nor does it lower the pace, if it comes partway through the hour or isn't expected" {
+  (from, pace, late) = (january(12, 20), each(4, 60, 100, 130, 300), each(0, 5, 30, 55))
+  disk = look(january(13, each(0..9)), minute => {
+    ordinary(minute, cleaned_at: 5 * 60 + late)
+      + gained(minute, from, pace)
+      - ramp(minute, january(13, 0, late), 1, 110 * gib)
+  }, 9000 * gib)
+
+  expect surges_at(disk, pace) and surge_of(disk)?.since == hour_of(from)
+}
+
+// Its swell is freed evenly from 20:00 to 08:00, unless that's after it has `stalled`.
+fn draining(minute: Int, stalled: Int = 99 * day) -> Int {
+  400 * gib + ((min(minute, stalled) + 4 * 60) % day - 12 * 60).abs() * 10 * gib / 60
+}
+
+test "a slow cleanup doesn't end a surge, or lower its pace" {
+  (from, pace, now) = (january(12, 10), each(12, 60), january(13, each(0..12)))
+  expect surges_at(look(now, minute => draining(minute) + gained(minute, from, pace)), pace)
+}
+
+test "nor does it keep one going that it's too slow to hide" {
+  (from, now) = (january(12, 10), january(13, each(0..12)))
+  expect surge_of(look(now, minute => draining(minute) + gained(minute, from, 60, 11))) is none
+}
+
+test "a cleanup that doesn't come isn't a surge" {
+  expect surge_of(look(january(13, each(0..8)), minute => draining(minute, january(12, 20))))
+    is none
+}
+
+test "a surge ends on a disk that's steadily shrinking" {
+  shrinking = each(3, 30) * gib
+  hour = each(10, 13)
+  disk = look(january(13, hour), minute => {
+    1500 * gib - minute * shrinking / day + gained(minute, january(13, 7), 60, 3)
+  }, 9000 * gib)
+
+  expect (surge_of(disk) is none) == (hour == 13)
+}
+
+test "a log that's rotated every hour can still surge" {
+  disk = look(january(13, 13), minute => {
+    runaway(minute) + if minute >= january(13, 7) { (minute + 30) % 60 * gib } else { 0 }
+  })
+
+  expect surges_at(disk, 60)
+}
+
+// Looks at a `runaway` disk at `now`. It has only the samples that are `kept`.
+pub fn look_with_gaps(now: Int, kept: fn(Int) -> Bool) -> Outlook {
+  samples = List
+    .filled_by(28 * day / 5, back => now - 5 * back)
+    .filter(minute => kept(minute))
+    .map(minute => Sample { ..sample_at(0, runaway(minute), 1000 * gib), at: at(0) + 1m * minute })
+  var history = History.new(samples[0])
+  for next in samples { history.add(next) }
+  Outlook.new("a", history, utc(), hour_of(now))
+}
+
+test "an hour whose rise is hidden by a gap neither begins a surge nor ends one" {
+  missing = january(13, 8) / 60
+  expect surge_of(look_with_gaps(january(13, 11), minute => minute / 60 != missing)) is none
+  expect surges_at(look_with_gaps(january(13, 12), minute => minute / 60 != missing), 60)
+
+  resumed = january(13, each(11, 12, 19))
+  disk = look_with_gaps(resumed + each(0, 60, 120), minute => not (wednesday <= minute < resumed))
+  expect surges_at(disk, 60) and surge_of(disk)?.since == hour_of(january(13, 7))
+}
+
+test "a disk with no forecast has no surge" {
+  expect look_with_gaps(wednesday, minute => minute >= january(10, 0)).forecast is none
+}
+
+// Gains 4 GiB an hour from Friday, and so fills on Wednesday at 17:30.
+pub fn creeping(minute: Int) -> Int { ordinary(minute, 355) + gained(minute, january(8, 0), 4) }
+
+test "whatever part of the filling has become growth is no longer part of the surge" {
+  disk = look(january(10, 20) + each(0..=64) * 60, minute => creeping(minute))
+  rest = (96.0 - growth_of(disk)) / 24.0 * F64(gib)
+  expect match surge_of(disk) {
+    some(surge) =>
+      (F64(surge.pace) / rest - 1.0).abs() < 0.01 and surge.since == hour_of(january(8, 0))
+    none => 0.0 <= rest <= F64(disk.history.usage.latest) / 1000.0
+  }
+}
+
+test "at first none of it has, and at last all of it" {
+  first = look(january(10, 20), minute => creeping(minute))
+  last = look(january(13, 12), minute => creeping(minute))
+  expect surges_at(first, 4) and growth_of(first) == 0.0
+  expect surge_of(last) is none and growth_of(last) == 96.0
+}
