@@ -3,6 +3,7 @@ import zone { Zone }
 import ./cleanups
 import ./history { Usage }
 import ./hours { Hour, LocalHour, Span }
+import ./jobs { Jobs }
 import ./shape { median }
 import ./timeline { Timeline }
 import ./weekly { Cycle }
@@ -29,16 +30,29 @@ pub data Baseline { before: LocalHour, daily_gain: F64, extra: F64 = 0.0 }
 
 pub type Hourly {
   pub readonly steps: List<Step>,
-  // What the disk would have held without its weekly cycle.
+  pub readonly jobs: read Jobs,
+  // What the disk would have held without its jobs and its weekly cycle.
   timeline: read Timeline,
   cycle: read Cycle,
 }
 
-// `timeline` has had the `cycle` taken out.
-pub fn Hourly.new(usage: Usage, local_zone: Zone, timeline: Timeline, cycle: Cycle) -> Hourly {
-  from timeline, cycle
+// `timeline` has had the `jobs` and the `cycle` taken out.
+pub fn Hourly.new(
+  usage: Usage,
+  local_zone: Zone,
+  timeline: Timeline,
+  jobs: Jobs,
+  cycle: Cycle,
+) -> Hourly {
+  from timeline, jobs, cycle
 
-  Hourly { steps: steps_of(usage, local_zone), timeline, cycle }
+  // What else the disk gained can't be told in the hours in which a job came and went.
+  steps = steps_of(usage, local_zone).filter(step => {
+    index = step.local - timeline.start
+    not jobs.ran_at(index) and not jobs.ran_at(index - 1)
+  })
+
+  Hourly { steps, jobs, timeline, cycle }
 }
 
 fn steps_of(usage: Usage, local_zone: Zone) -> List<Step> {

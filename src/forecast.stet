@@ -156,7 +156,7 @@ pub fn fit(usage: Usage, local_zone: Zone, now: Hour, unusual: [Span] = []) -> F
   timeline = cycle.remove_from(rest)
   daily_shape = try shape.learn(timeline, daily_growth, piles_up: latest_purge is not none)
 
-  surge = surges.find(Hourly.new(usage, local_zone, timeline, cycle), daily_growth)
+  surge = surges.find(Hourly.new(usage, local_zone, timeline, found_jobs, cycle), daily_growth)
 
   // A collector's clock may be a little ahead of ours.
   origin = hours.containing(usage.latest_at)

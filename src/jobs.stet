@@ -16,6 +16,8 @@ pub type Jobs {
   nightly: Nightly? = none,
   // What they may hold at each hour of the week, where that's more than on other days.
   weekly: List<F64> = List.filled(hours.per_week, 0.0),
+  // In how many hours in a row one run may go on rising.
+  pub readonly rising_hours: Int = 0,
 }
 
 // `latest` is the latest sample's usage.
@@ -38,8 +40,23 @@ pub fn find(timeline: Timeline, latest: Int) -> Jobs {
     max(peaks.height_at(hour), if unsteady.has(hour) { peaks.habit_at(hour) } else { 0.0 })
   })
 
-  Jobs { held: found.freed(held), nightly: daily, weekly }
+  over = found.freed(held)
+  Jobs { rising_hours: longest_climb(over, found.least) + 1, held: over, nightly: daily, weekly }
 }
+
+// The most hours in a row in which what was `held` rose by more than noise.
+fn longest_climb(held: [F64], least: F64) -> Int {
+  var longest = 0, length = 0
+  for index in 1..held.size {
+    length = if held[index] - held[index - 1] > least { length + 1 } else { 0 }
+    longest = max(longest, length)
+  }
+
+  longest
+}
+
+// Whether a run that's over was in the hour at this index of the timeline.
+pub fn Jobs.ran_at(self, index: Int) -> Bool { @held.get(index) is some(size) and size > 0.0 }
 
 // Returns what the disk would have held without them.
 pub fn Jobs.remove_from(self, timeline: Timeline) -> Timeline {

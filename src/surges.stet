@@ -49,12 +49,16 @@ fn beginning(hourly: Hourly, steps: [Step]) -> Baseline? {
   usual = try hourly.baseline(before)
   if hourly.excess(steps[0], usual) is none { return none }
 
-  var count = 0
+  var count = 0, total = 0.0, job_size = 0.0
   for step in steps {
-    if hourly.excess(step, usual) is none { continue }
+    total += (hourly.excess(step, usual) else continue)
     if not is_surging(hourly, step, before) { return none }
     count += 1
-    if count >= min_hours { return usual }
+
+    // It may be a job that's running, until it has outlasted that or has taken twice as much.
+    job_size = max(job_size, hourly.jobs.may_be_running(step.local).0)
+    is_job = count <= hourly.jobs.rising_hours and total <= 2.0 * job_size
+    if count >= min_hours and not is_job { return usual }
   }
 
   none
@@ -68,9 +72,22 @@ fn is_surging(hourly: Hourly, step: Step, before: LocalHour) -> Bool {
 
 // Follows a surge from the first of these `steps` to its end, or to theirs.
 fn follow(hourly: Hourly, steps: [Step], usual: Baseline) -> Course {
-  var course = Course {}
+  var course = Course {}, job_hours = 0
   for step in steps {
-    course.excesses.push(hourly.excess(step, usual, course.recent()) else continue)
+    var excess = hourly.excess(step, usual, course.recent()) else continue
+
+    // If it's suddenly faster while a job may be running, that's the job, for as long as one rises.
+    (job_size, _) = hourly.jobs.may_be_running(step.local)
+    if job_size > 0.0
+        and course.pace() is some(pace)
+        and excess - pace > job_size / F64(2 * hourly.jobs.rising_hours) {
+      job_hours += 1
+      if job_hours <= hourly.jobs.rising_hours { excess = max(excess - job_size, pace) }
+    } else {
+      job_hours = 0
+    }
+
+    course.excesses.push(excess)
     if course.pace() is some(pace) and pace <= step.least {
       course.end = step.hour
       break
