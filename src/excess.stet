@@ -11,6 +11,9 @@ import ./weekly { Cycle }
 // It takes this many days to say what a disk usually does.
 const min_days = 2
 
+// An excess is only noise unless it's this many times the usual wobble of the hours' rises.
+const noise_wobbles = 1.5
+
 // An hour that's over, and has a sample, as the one before it does.
 pub data Step {
   hour: Hour,
@@ -30,6 +33,8 @@ pub data Baseline { before: LocalHour, daily_gain: F64, extra: F64 = 0.0 }
 
 pub type Hourly {
   pub readonly steps: List<Step>,
+  // Any smaller excess or fall is only noise. It's 0 on a disk that changes smoothly.
+  pub readonly noise: F64,
   pub readonly jobs: read Jobs,
   // What the disk would have held without its jobs and its weekly cycle.
   timeline: read Timeline,
@@ -52,7 +57,24 @@ pub fn Hourly.new(
     not jobs.ran_at(index) and not jobs.ran_at(index - 1)
   })
 
-  Hourly { steps, jobs, timeline, cycle }
+  Hourly { steps, noise: noise_wobbles * wobble(timeline), jobs, timeline, cycle }
+}
+
+// How much an hour's rise usually differs from the last, in ways that it didn't a day before. A
+// steady surge adds nothing to that, and nor does a busy day.
+fn wobble(timeline: Timeline) -> F64 {
+  bends = List.filled_by(timeline.peaks.size, index => {
+    some((try timeline.rise(index - 1, index)) - try timeline.rise(index - 2, index - 1))
+  })
+
+  var changes = List<F64>()
+  for index in hours.per_day..bends.size {
+    changes.push(
+      ((bends[index] else continue) - (bends[index - hours.per_day] else continue)).abs()
+    )
+  }
+
+  if changes.is_empty() { 0.0 } else { median(changes) }
 }
 
 fn steps_of(usage: Usage, local_zone: Zone) -> List<Step> {
@@ -116,17 +138,31 @@ pub fn Hourly.usual_rise(self, hour: LocalHour, before: LocalHour) -> F64? {
   median(rises) + @cycle.height_at(hour) - @cycle.height_at(hour - 1)
 }
 
+// How far the disk has often risen in this hour, as it does where a swell or a job starts early on
+// some days and late on others. That's on a quarter of the days `before` it, and on three at least.
+// What it gained in all of a day's hours alike doesn't count, since that may have been a surge.
+pub fn Hourly.frequent_rise(self, hour: LocalHour, before: LocalHour) -> F64 {
+  var rises = List<F64>()
+  for index in hours.of_day(hour)..before - @timeline.start by hours.per_day {
+    gain = @timeline.rise(index - hours.per_day, index) else continue
+    rises.push((@timeline.rise(index - 1, index) else continue) - max(gain, 0.0) * hours.in_days(1))
+  }
+
+  rises.sorted_by(rise => -rise).get(max(rises.size / 4, weekly.min_repeats) - 1) else 0.0
+}
+
 // Returns none if a cleanup hid the rise. A surge that's under way gives its `recent` excesses.
 pub fn Hourly.excess(self, step: Step, baseline: Baseline, recent: [F64] = []) -> F64? {
   expected = (try @usual_rise(step.local, baseline.before)) + baseline.extra
-  if step.has_cleanup and step.fall > 2.0 * max(-expected, 0.0) + step.least { return none }
+  least = step.least + @noise
+  if step.has_cleanup and step.fall > 2.0 * max(-expected, 0.0) + least { return none }
 
   // A cleanup that's due may have hidden some of the pace, unless it's too small to explain how
   // little the disk rose. A disk that's steadily shrinking isn't being cleaned.
   due = min(baseline.daily_gain * hours.in_days(1), 0.0) - expected
   pace = if recent.is_empty() { 0.0 } else { median(recent) }
   has_slowed = recent.any(excess => excess > due) and step.rise + due < pace / 2.0
-  if due > step.least and step.rise < max(pace, step.least) and not has_slowed { return none }
+  if due > least and step.rise < max(pace, step.least) and not has_slowed { return none }
 
   step.rise - max(expected, 0.0)
 }

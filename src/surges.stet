@@ -18,10 +18,13 @@ pub data Surge {
 // The excesses of a surge's hours, and the hour in which it ended.
 type Course { excesses: List<F64> = [], end: Hour? = none }
 
-fn Course.recent(self) -> [F64] { @excesses.last_items(min_hours) }
+// The excesses that give its pace. There are none until it has enough.
+fn Course.recent(self) -> [F64] {
+  @excesses.last_items(if @excesses.size < min_hours { 0 } else { min_hours })
+}
 
 fn Course.pace(self) -> F64? {
-  if @excesses.size < min_hours { none } else { median(@recent()) }
+  if @recent().is_empty() { none } else { median(@recent()) }
 }
 
 // Returns the surge that's still going on, if any. What's in the `growth` isn't part of it.
@@ -67,7 +70,11 @@ fn beginning(hourly: Hourly, steps: [Step]) -> Baseline? {
 fn is_surging(hourly: Hourly, step: Step, before: LocalHour) -> Bool {
   if step.rise <= step.least { return false }
   expected = max(hourly.usual_rise(step.local, before) else return false, 0.0)
-  step.rise - expected > max(expected, step.least)
+  excess = step.rise - expected
+  if excess <= expected or excess <= step.least { return false }
+
+  // Nor is it a surge if the disk often does much the same.
+  excess > hourly.noise and step.rise > 1.5 * hourly.frequent_rise(step.local, before)
 }
 
 // Follows a surge from the first of these `steps` to its end, or to theirs.

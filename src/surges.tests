@@ -1,7 +1,8 @@
 // Times are in minutes from `disks.monday`.
+import random
 import ./disks { at, gib, monday, sample_at, utc }
 import ./history { History }
-import ./month { day, growth_of, january, look, ramp, wednesday }
+import ./month { day, growth_of, january, look, ramp, wednesday, week }
 import ./outlook { Outlook }
 import ./sample { Sample }
 
@@ -166,4 +167,54 @@ test "at first none of it has, and at last all of it" {
   last = look(january(13, 12), minute => creeping(minute))
   expect surges_at(first, 4) and growth_of(first) == 0.0
   expect surge_of(last) is none and growth_of(last) == 96.0
+}
+
+type Habit = noisy | noisy_hours | drifting | uneven | late_swell | late_job | purged_often
+
+// A disk whose days all differ, though none is unusual for it.
+type Restless { habit: Habit, noise: List<Int>, draws: List<Int> }
+
+fn Restless.new(habit: Habit, seed: Int) -> Restless {
+  var rng = random.new(seed), noise = List.filled_by(60 * day / 5, _ => rng.between(-gib, gib))
+  if habit is :drifting {
+    for index in 1..noise.size { noise[index] += noise[index - 1] }
+  }
+
+  Restless { habit, noise, draws: List.filled_by(60, _ => rng.between(0, 240)) }
+}
+
+fn Restless.used(self, minute: Int) -> Int {
+  (since, draw) = ((minute - 5 * 60) % day, @draws[(minute - 5 * 60) / day])
+  match @habit {
+    :noisy => 100 * gib + @noise[minute / 5]
+    :noisy_hours => ordinary(minute, 100) + @noise[minute / 60]
+    :drifting => 200 * gib + @noise[minute / 60]
+    :uneven => 400 * gib + ramp(since, 3 * 60, 12 * 60, (90 + draw / 4) * gib)
+    :late_swell => 400 * gib + ramp(since, 3 * 60 + draw, 8 * 60, 120 * gib)
+    :late_job => 400 * gib + if since < 8 * 60 { ramp(since, draw, 3 * 60, 250 * gib) } else { 0 }
+    :purged_often => 300 * gib + minute % ((2 + @draws[0] % 2) * day) * 40 * gib / day
+  }
+}
+
+test "a disk that only does what it usually does has no surge" {
+  seed = each(0..96)
+  restless = Restless.new(each(Habit.all), seed)
+  expect surge_of(look(wednesday + seed * 5 * 60, minute => restless.used(minute))) is none
+}
+
+test "but a runaway on such a disk is one" {
+  seed = each(0..24)
+  (restless, now) = (Restless.new(each(Habit.all), seed), wednesday + seed * 5 * 60)
+  disk = look(now, minute => restless.used(minute) + gained(minute, now - 8 * 60, 200), 9000 * gib)
+  expect surge_of(disk) is some(surge) and surge.pace > 100 * gib
+}
+
+test "an earlier surge doesn't make the next one usual" {
+  (earlier, length) = (january(each(-5, 2), 7), each(6, 48, 96))
+  disk = look(wednesday, minute => {
+    runaway(minute) + gained(minute, earlier - week, 60, 6) + gained(minute, earlier, 60, length)
+  }, 90_000 * gib)
+
+  pace = F64(surge_of(disk)?.pace else 0) / F64(gib)
+  expect (pace + growth_of(disk) / 24.0 - 60.0).abs() <= 3.0
 }
