@@ -27,14 +27,20 @@ pub data Step {
   least: F64,
 }
 
-// A disk is expected to do as it did in the week before this hour, and to gain `extra` bytes an
-// hour more. The forecast's own daily shape won't do, since it takes in a surge of some days.
-pub data Baseline { before: LocalHour, daily_gain: F64, extra: F64 = 0.0 }
+// What a disk did on the last seven whole days before some time. The forecast's own daily shape
+// won't do for this, since it takes in a surge that has lasted some days.
+pub data Baseline {
+  // How far it rose in each hour of the day, beyond that hour's share of the `daily_gain`.
+  rises: List<F64>,
+  daily_gain: F64,
+}
 
 pub type Hourly {
   pub readonly steps: List<Step>,
   // Any smaller excess or fall is only noise. It's 0 on a disk that changes smoothly.
   pub readonly noise: F64,
+  pub readonly usage: read Usage,
+  pub readonly local_zone: read Zone,
   pub readonly jobs: read Jobs,
   // What the disk would have held without its jobs and its weekly cycle.
   timeline: read Timeline,
@@ -49,15 +55,21 @@ pub fn Hourly.new(
   jobs: Jobs,
   cycle: Cycle,
 ) -> Hourly {
-  from timeline, jobs, cycle
-
   // What else the disk gained can't be told in the hours in which a job came and went.
   steps = steps_of(usage, local_zone).filter(step => {
     index = step.local - timeline.start
     not jobs.ran_at(index) and not jobs.ran_at(index - 1)
   })
 
-  Hourly { steps, noise: noise_wobbles * wobble(timeline), jobs, timeline, cycle }
+  Hourly {
+    steps,
+    noise: noise_wobbles * wobble(timeline),
+    usage,
+    local_zone,
+    jobs,
+    timeline,
+    cycle,
+  }
 }
 
 // How much an hour's rise usually differs from the last, in ways that it didn't a day before. A
@@ -107,35 +119,62 @@ fn hours_of(span: Span) -> List<Hour> {
   List.filled_by(span.to - span.from, passed => span.from + 1 + passed)
 }
 
-// Returns none if too few days come before this hour.
+// Returns none if too few whole days come before this hour.
 pub fn Hourly.baseline(self, before: LocalHour) -> Baseline? {
-  // A day's lowest peak has the least of its swell in it.
-  var gains = List<F64>(), end = before - @timeline.start
-  while end >= min_days * hours.per_day and gains.size < shape.recent_days {
-    (start, middle) = (end - 2 * hours.per_day, end - hours.per_day)
-    if not @timeline.is_unusual(start, end - 1)
-        and @timeline.lowest_in_day(start) is some(earlier)
-        and @timeline.lowest_in_day(middle) is some(later) {
-      gains.push(F64(later - earlier))
+  var seen = List.filled(hours.per_day, List<F64>()), losses = List<F64>()
+  for day in reverse 0..(before - @timeline.start).floor_div(hours.per_day) {
+    start = day * hours.per_day
+    if not @timeline.is_whole(start, start + hours.per_day) { continue }
+    gain = gain_of_day(@timeline, start)
+    for hour, edit rises in seen {
+      rise = @timeline.rise(start + hour - 1, start + hour) else continue
+      rises.push(rise - gain * hours.in_days(1))
     }
 
-    end = middle
+    // These are negated as they are in `seen`, so that both medians are of the same day.
+    losses.push(-gain)
+    if losses.size == shape.recent_days { break }
   }
 
-  if gains.is_empty() { none } else { Baseline { before, daily_gain: median(gains) } }
+  if losses.size < min_days { return none }
+  rises = seen.map(days => if days.is_empty() { 0.0 } else { median(days) })
+  Baseline { rises, daily_gain: -median(losses) }
 }
 
-// How far the disk is expected to rise in this hour, going by the week `before` some other. It's
-// below zero for a fall.
-pub fn Hourly.usual_rise(self, hour: LocalHour, before: LocalHour) -> F64? {
-  var rises = List<F64>(), index = before - 1 - hours.of_day(before - 1 - hour) - @timeline.start
-  while index > 0 and rises.size < shape.recent_days {
-    if @timeline.rise(index - 1, index) is some(rise) { rises.push(rise) }
-    index -= hours.per_day
+// It's read from the days' lowest peaks if it can be, since an uneven swell doesn't move those.
+fn gain_of_day(timeline: Timeline, start: Int) -> F64 {
+  day_before = start - hours.per_day
+  if day_before >= 0
+      and timeline.is_whole(day_before, start)
+      and timeline.lowest_in_day(day_before) is some(earlier)
+      and timeline.lowest_in_day(start) is some(later) {
+    return F64(later - earlier)
   }
 
-  if rises.size < min_days { return none }
-  median(rises) + @cycle.height_at(hour) - @cycle.height_at(hour - 1)
+  timeline.rise(start, start + hours.per_day) else 0.0
+}
+
+// How far the disk is expected to rise in this hour. It's below zero for a fall.
+pub fn Hourly.expected(self, hour: LocalHour, usual: Baseline) -> F64 {
+  usual.rises[hours.of_day(hour)] + usual.daily_gain * hours.in_days(1) + @weekly_rise(hour)
+}
+
+fn Hourly.weekly_rise(self, hour: LocalHour) -> F64 {
+  @cycle.height_at(hour) - @cycle.height_at(hour - 1)
+}
+
+// How far the disk rose in this hour both a day before and in some earlier week. If its weeks fill
+// at different paces, the cycle may expect less than that by chance.
+pub fn Hourly.repeated_rise(self, hour: LocalHour) -> F64 {
+  index = hour - @timeline.start
+  yesterday = @timeline.rise(index - hours.per_day - 1, index - hours.per_day) else return 0.0
+  var highest = 0.0
+  for earlier in hours.of_week(index)..index by hours.per_week {
+    highest =
+      max(highest, (@timeline.rise(earlier - 1, earlier) else continue) + @weekly_rise(hour))
+  }
+
+  min(highest, yesterday + @weekly_rise(hour - hours.per_day))
 }
 
 // How far the disk has often risen in this hour, as it does where a swell or a job starts early on
@@ -148,21 +187,33 @@ pub fn Hourly.frequent_rise(self, hour: LocalHour, before: LocalHour) -> F64 {
     rises.push((@timeline.rise(index - 1, index) else continue) - max(gain, 0.0) * hours.in_days(1))
   }
 
-  rises.sorted_by(rise => -rise).get(max(rises.size / 4, weekly.min_repeats) - 1) else 0.0
+  rank = max(rises.size / 4, weekly.min_repeats)
+  (rises.sorted_by(rise => -rise).get(rank - 1) else return 0.0) + @weekly_rise(hour)
 }
 
 // Returns none if a cleanup hid the rise. A surge that's under way gives its `recent` excesses.
-pub fn Hourly.excess(self, step: Step, baseline: Baseline, recent: [F64] = []) -> F64? {
-  expected = (try @usual_rise(step.local, baseline.before)) + baseline.extra
+pub fn Hourly.excess(self, step: Step, usual: Baseline, recent: [F64] = []) -> F64? {
+  expected = @expected(step.local, usual)
   least = step.least + @noise
   if step.has_cleanup and step.fall > 2.0 * max(-expected, 0.0) + least { return none }
 
   // A cleanup that's due may have hidden some of the pace, unless it's too small to explain how
   // little the disk rose. A disk that's steadily shrinking isn't being cleaned.
-  due = min(baseline.daily_gain * hours.in_days(1), 0.0) - expected
+  due = min(usual.daily_gain * hours.in_days(1), 0.0) - expected
   pace = if recent.is_empty() { 0.0 } else { median(recent) }
   has_slowed = recent.any(excess => excess > due) and step.rise + due < pace / 2.0
   if due > least and step.rise < max(pace, step.least) and not has_slowed { return none }
 
   step.rise - max(expected, 0.0)
+}
+
+// The excess of the latest hour, which isn't over. If that's hidden, it's what the `pace` gives.
+pub fn Hourly.excess_so_far(self, usual: Baseline, pace: F64) -> F64 {
+  hour = hours.containing(@usage.latest_at)
+  share = (@usage.latest_at - hours.start(hour)).float_seconds() / 3600.0
+  before = @usage.peaks.get(hour - 1) else return pace * share
+  rise = F64(@usage.peaks[hour] - before)
+  if rise < 0.0 { return pace * share }
+  expected = @expected(hours.to_local(hour, @local_zone), usual)
+  rise - if expected > 0.0 { expected * share } else { expected }
 }

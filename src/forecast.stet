@@ -1,5 +1,5 @@
-// Projects a disk's usage from its growth, its weekly cycle, its daily shape, its jobs and its
-// present level.
+// Projects a disk's usage from its growth, its weekly cycle, its daily shape, its jobs, its
+// present level and any surge.
 import zone { Zone }
 import ./copies
 import ./excess { Hourly }
@@ -41,6 +41,9 @@ pub type Forecast {
   // What has to fit in each of those hours: its peak, or a little more if the disk keeps reaching
   // that. Samples stop at the capacity, so the peaks of a disk that keeps filling up are too low.
   pub readonly needs: List<Int>,
+  // The same two, if the surge were to add nothing more.
+  calm_peaks: List<Int>,
+  calm_needs: List<Int>,
 }
 
 // There's no forecast unless the days that its shape came from, which are four or more, were each
@@ -114,7 +117,7 @@ pub fn fit(usage: Usage, local_zone: Zone, now: Hour, unusual: [Span] = []) -> F
     every ahead, need in known.needs {
       spec hour = hours.to_local(known.start + ahead, local_zone)
       need == known.peaks[ahead]
-        or (ahead < 168 and known.is_likely_again(need, known.peaks[ahead], hour, laid_out))
+        or (ahead < 168 and known.is_likely_again(need, known.calm_peaks[ahead], hour, laid_out))
     }
   }
 
@@ -154,12 +157,21 @@ pub fn fit(usage: Usage, local_zone: Zone, now: Hour, unusual: [Span] = []) -> F
   }
 
   timeline = cycle.remove_from(rest)
-  daily_shape = try shape.learn(timeline, daily_growth, piles_up: latest_purge is not none)
-
-  surge = surges.find(Hourly.new(usage, local_zone, timeline, found_jobs, cycle), daily_growth)
+  piles_up = latest_purge is not none
+  var daily_shape = try shape.learn(timeline, daily_growth, piles_up)
 
   // A collector's clock may be a little ahead of ours.
   origin = hours.containing(usage.latest_at)
+
+  // A surge of some days gets into the shape, where it would count a second time. So that's learned
+  // from the days before it, or if those are too few, with each day's own gain taken out.
+  surge = surges.find(Hourly.new(usage, local_zone, timeline, found_jobs, cycle), daily_growth)
+  if surge is some(found) {
+    before = timeline.leaving_out([found.span(origin)], local_zone)
+    daily_shape = shape.learn(before, found.usual_gain, piles_up)
+      else try shape.learn(timeline, daily_growth, piles_up: true)
+  }
+
   var forecast = Forecast {
     growth: daily_growth,
     shape: daily_shape,
@@ -173,17 +185,26 @@ pub fn fit(usage: Usage, local_zone: Zone, now: Hour, unusual: [Span] = []) -> F
     start: max(now, origin),
     peaks: [],
     needs: [],
+    calm_peaks: [],
+    calm_needs: [],
   }
 
-  forecast.floor = forecast.present_floor(timeline, usage.latest)
-  forecast.allow_for_early_purge(timeline)
-  forecast.peaks = List.filled_by(horizon_days * hours.per_day, ahead => {
+  level = if surge is some(found) { found.backdated(timeline) } else { timeline }
+  forecast.floor = forecast.present_floor(level, usage.latest)
+  forecast.allow_for_early_purge(level)
+  forecast.calm_peaks = List.filled_by(horizon_days * hours.per_day, ahead => {
     forecast.expected_at(forecast.start + ahead, local_zone)
   })
 
   if forecast.start == origin { forecast.drop_past_peak(usage) }
+  forecast.add_surge(usage.latest_at)
   forecast.set_needs(recorded, local_zone)
   forecast
+}
+
+// What it would be if the surge added nothing more. What that has added so far still counts.
+pub fn Forecast.without_surge(self) -> Forecast {
+  Forecast { ..self, surge: none, peaks: @calm_peaks, needs: @calm_needs }
 }
 
 // The floor comes from the latest day and not from the trend's line, which is how a jump that
@@ -304,41 +325,53 @@ fn Forecast.expected_at(self, hour: Hour, local_zone: Zone) -> Int {
 
 // If the cleanup has come partway through this hour, the hour's peak is no longer ahead.
 fn Forecast.drop_past_peak(edit self, usage: Usage) {
-  expected_fall = @peaks[0] - @peaks[1]
+  expected_fall = @calm_peaks[0] - @calm_peaks[1]
   fall = usage.peaks[@origin] - usage.latest
-  if expected_fall > 0 and fall > expected_fall / 2 { @peaks[0] = max(usage.latest, @peaks[1]) }
+  if expected_fall > 0 and fall > expected_fall / 2 {
+    @calm_peaks[0] = max(usage.latest, @calm_peaks[1])
+  }
+}
+
+fn Forecast.add_surge(edit self, latest_at: Moment) {
+  @peaks = List.filled_by(@calm_peaks.size, ahead => {
+    peak = @calm_peaks[ahead]
+    if @surge is some(surge) { surge.raise(peak, @start + ahead, latest_at) } else { peak }
+  })
 }
 
 fn Forecast.set_needs(edit self, recorded: Timeline, local_zone: Zone) {
   claim @needs.size == @peaks.size and every ahead, peak in @peaks { peak <= @needs[ahead] }
   claim every ahead, need in @needs {
     spec hour = hours.to_local(@start + ahead, local_zone)
-    need == @peaks[ahead] or (ahead < 168 and @is_likely_again(need, @peaks[ahead], hour, recorded))
+    need == @peaks[ahead]
+      or (ahead < 168 and @is_likely_again(need, @calm_peaks[ahead], hour, recorded))
   }
 
-  @needs = List.filled_by(@peaks.size, ahead => {
+  @calm_needs = List.filled_by(@calm_peaks.size, ahead => {
     @need_at(recorded, ahead, hours.to_local(@start + ahead, local_zone))
   })
+
+  @needs = List.filled_by(@peaks.size, ahead => max(@peaks[ahead], @calm_needs[ahead]))
 }
 
 // Returns the hour's peak, or what the disk has reached at this hour of each of the last three days
 // or weeks if that's more. It's expected again in the coming week, unless the projection is a
 // quarter of a swell short of it.
 fn Forecast.need_at(self, recorded: Timeline, ahead: Int, hour: LocalHour) -> Int {
-  claim result >= @peaks[ahead]
-  claim result == @peaks[ahead]
-    or (ahead < 168 and @is_likely_again(result, @peaks[ahead], hour, recorded))
+  claim result >= @calm_peaks[ahead]
+  claim result == @calm_peaks[ahead]
+    or (ahead < 168 and @is_likely_again(result, @calm_peaks[ahead], hour, recorded))
 
-  if ahead >= hours.per_week { return @peaks[ahead] }
+  if ahead >= hours.per_week { return @calm_peaks[ahead] }
 
-  var highest = @peaks[ahead]
+  var highest = @calm_peaks[ahead]
   cycles: [(Int, Shift, F64); 2] = [
     (hours.per_day, 0, @daily_swell),
     (hours.per_week, @jobs.shift_at(hour), @weekly_swell),
   ]
   for (period, shift, swell) in cycles {
     reached = always_reached(recorded, hour, period, shift) else continue
-    if F64(reached - @peaks[ahead]) < swell / 4.0 { highest = max(highest, reached) }
+    if F64(reached - @calm_peaks[ahead]) < swell / 4.0 { highest = max(highest, reached) }
   }
 
   highest

@@ -10,7 +10,7 @@ pub type LocalHour = Int
 pub const per_day = 24
 pub const per_week = 7 * per_day
 
-const ms_per_hour = 3_600_000
+pub const ms_per_hour = 3_600_000
 
 pub fn containing(moment: Moment) -> Hour { moment.ms().floor_div(ms_per_hour) }
 

@@ -318,6 +318,20 @@ fn Logs.used(self, minute: Int) -> Int {
     + if @swells { swell(minute / 60) } else { 0 }
 }
 
+// Whether it's filling over twice as fast as it did in the week before, which may be a surge.
+fn Logs.has_doubled(self, now: Int) -> Bool {
+  this_week = (now - @purged_at) / week
+  @gains[this_week % 6] > 2 * @gains[(this_week - 1) % 6]
+}
+
+// A rise is a surge while it's going on, and for at most this long after.
+const time_to_clear = 6 * 60
+
+// A disk that `may_surge` only has to fit without that.
+fn fits(disk: Outlook, may_surge: Bool) -> Bool {
+  (if may_surge { disk.verdict_without_surge() } else { disk.verdict }) is :fits(_)
+}
+
 test "a busy week isn't growth, if the purge takes it all" {
   logs = Logs { gains: [40, 30, 45, 35, 60, 40], purged_at: 180, swells: false }
   disk = look(january(each(9..=12), 14), minute => logs.used(minute))
@@ -331,7 +345,7 @@ test "a disk that's always purged to the same level isn't growing, and fits if i
   looked_at = wednesday + now / 5 * 5
   highest = highest_between(looked_at - 4 * week, looked_at + week, minute => logs.used(minute))
   disk = look(looked_at, minute => logs.used(minute), highest + highest / 100)
-  expect growth_of(disk).abs() <= 0.5 and disk.verdict is :fits(_)
+  expect growth_of(disk).abs() <= 0.5 and fits(disk, may_surge: logs.has_doubled(looked_at))
 }
 
 type MinuteFromSixthDay = Int where 5 * day + 180 <= it < week - 180
@@ -345,6 +359,11 @@ test "a disk that's filling too fast to reach its purge is warned of, after five
   peak = highest_between(now, purged_at + week, minute => logs.used(minute))
   disk = look(now, minute => logs.used(minute), peak - 3 * gib)
   expect disk.verdict == :full or overflows_between(disk, now - 60, purged_at + week)
+}
+
+test "a week that has filled faster for days, and so piles up higher, isn't a surge as well" {
+  logs = Logs { gains: [10, 17, 10, 16, 40, 54], purged_at: 1, swells: false }
+  expect look(wednesday, minute => logs.used(minute), 887 * gib).verdict is :fits(_)
 }
 
 test "the minutes between a purge and the next sample aren't growth" {
@@ -539,6 +558,10 @@ fn BusyMonth.jumped_just_before_purge(self) -> Bool {
   purged_ago - 60 <= @jump.began_ago <= purged_ago + 2 * day + @jump.length
 }
 
+fn BusyMonth.may_surge(self, has_jump: Bool = true) -> Bool {
+  @logs.has_doubled(@now) or (has_jump and @jump.began_ago - @jump.length < time_to_clear)
+}
+
 // The most that it holds in its month and the week after, and a twentieth more.
 fn BusyMonth.capacity(self, swell_gib: Int = 0) -> Int {
   pile = highest_between(@now - 4 * week, @now + week, minute => @logs.used(minute))
@@ -553,7 +576,7 @@ test "busy weeks and a jump aren't growth, on a disk that's always purged of wha
     minute => month.logs.used(minute) + month.jump.by(minute, month.now),
     month.capacity(),
   )
-  expect growth_of(disk).abs() <= 0.5 and disk.verdict is :fits(_)
+  expect growth_of(disk).abs() <= 0.5 and fits(disk, month.may_surge())
 }
 
 test "nor are they if its days swell unevenly, with or without the jump" {
@@ -567,7 +590,7 @@ test "nor are they if its days swell unevenly, with or without the jump" {
       + jumps * month.jump.by(minute, month.now),
     month.capacity(swell_gib: 100),
   )
-  expect growth_of(disk).abs() <= 0.5 and disk.verdict is :fits(_)
+  expect growth_of(disk).abs() <= 0.5 and fits(disk, month.may_surge(has_jump: jumps == 1))
 }
 
 test "a purged disk that sped up a week ago is growing, though it jumped before that" {
@@ -1009,7 +1032,7 @@ test "so does one whose days each swell by their own amount, whenever its copies
     300 * gib + swell_in_turn(minute, heights) + copied(minute, starts, length)
   })
 
-  expect growth_of(disk) == 0.0 and disk.verdict is :fits(_)
+  expect growth_of(disk) == 0.0 and fits(disk, may_surge: now - latest - length < time_to_clear)
 }
 
 test "so does one that's purged weekly" {

@@ -98,6 +98,10 @@ pub fn Outlook.verdict_without_extra(self) -> Verdict {
   judge(@history.usage.latest, @forecast, @history.capacity)
 }
 
+pub fn Outlook.verdict_without_surge(self) -> Verdict {
+  judge(@history.usage.latest, @forecast.map(known => known.without_surge()), @capacity())
+}
+
 table urgency(verdict: Verdict) -> (Int, Int) {
   :full            => (0, 0)
   :overflows(hour) => (1, hour)

@@ -1,22 +1,30 @@
 // Finds filling that's far faster than usual, within hours, and long before it can be told from a
 // one-time jump.
 import ./excess { Baseline, Hourly, Step }
-import ./hours { Hour, LocalHour }
+import ./hours { Hour, LocalHour, Span }
 import ./jumps { Change }
 import ./sample { ByteCount, max_bytes }
 import ./shape { median }
+import ./timeline { Timeline }
 
 // It takes this many hours to begin a surge, and to give its pace.
 const min_hours = 3
 
-pub data Surge {
-  since: Hour,
+// It's expected to go on for this many hours after the latest sample.
+const projected_hours = 72
+
+pub type Surge {
+  pub readonly since: Hour,
   // In bytes an hour, beyond the growth and the cycles.
-  pace: ByteCount,
+  pub readonly pace: ByteCount,
+  // How many bytes the disk gained on an ordinary day before it.
+  pub readonly usual_gain: Change,
+  // What it added in each hour of the last day, as far as the latest sample.
+  gains: List<(LocalHour, F64)>,
 }
 
-// The excesses of a surge's hours, and the hour in which it ended.
-type Course { excesses: List<F64> = [], end: Hour? = none }
+// The excesses of a surge's hours that count, which hours those are, and the one in which it ended.
+type Course { excesses: List<F64> = [], counted: List<Hour> = [], end: Hour? = none }
 
 // The excesses that give its pace. There are none until it has enough.
 fn Course.recent(self) -> [F64] {
@@ -29,52 +37,49 @@ fn Course.pace(self) -> F64? {
 
 // Returns the surge that's still going on, if any. What's in the `growth` isn't part of it.
 pub fn find(hourly: Hourly, growth: Change) -> Surge? {
-  var from = Int.min_value()
+  var from = Int.min_value(), day: Int? = none, baseline: Baseline? = none
   for first, step in hourly.steps {
-    if step.hour < from { continue }
-    usual = beginning(hourly, hourly.steps[first..]) else continue
-    extra = max(F64(growth) - usual.daily_gain, 0.0) * hours.in_days(1)
-    course = follow(hourly, hourly.steps[first..], Baseline { ..usual, extra })
+    if step.hour < from or step.rise <= step.least { continue }
+    if day != hours.day(step.local) {
+      (day, baseline) = (hours.day(step.local), hourly.baseline(step.local))
+    }
+
+    // It began by what was expected then, but goes on only beyond what has since become growth.
+    usual = baseline else continue
+    if not begins(hourly, hourly.steps[first..], usual) { continue }
+    grown = Baseline { rises: copy usual.rises, daily_gain: max(usual.daily_gain, F64(growth)) }
+    course = follow(hourly, hourly.steps[first..], grown)
     if course.end is some(end) {
       from = end + 1
-    } else if course.pace() is some(pace) {
-      return Surge { since: step.hour, pace: pace.round().to_int_clamped(0, max_bytes) }
+    } else if course.to_surge(step.hour, hourly, grown, usual.daily_gain) is some(surge) {
+      return surge
     }
   }
 
   none
 }
 
-// If a surge begins with the first of these `steps`, returns what was usual until then.
-fn beginning(hourly: Hourly, steps: [Step]) -> Baseline? {
-  before = steps[0].local
-  if not is_surging(hourly, steps[0], before) { return none }
-  usual = try hourly.baseline(before)
-  if hourly.excess(steps[0], usual) is none { return none }
+// Whether a surge begins with the first of these `steps`.
+fn begins(hourly: Hourly, steps: [Step], usual: Baseline) -> Bool {
+  if hourly.excess(steps[0], usual) is none { return false }
 
   var count = 0, total = 0.0, job_size = 0.0
   for step in steps {
-    total += (hourly.excess(step, usual) else continue)
-    if not is_surging(hourly, step, before) { return none }
-    count += 1
+    excess = hourly.excess(step, usual) else continue
+    if excess <= hourly.expected(step.local, usual) or excess <= step.least { return false }
+
+    // Nor is it a surge if the disk often does much the same.
+    often = max(hourly.frequent_rise(step.local, steps[0].local), hourly.repeated_rise(step.local))
+    if excess <= hourly.noise or step.rise <= 1.5 * often { return false }
 
     // It may be a job that's running, until it has outlasted that or has taken twice as much.
+    (count, total) = (count + 1, total + excess)
     job_size = max(job_size, hourly.jobs.may_be_running(step.local).0)
     is_job = count <= hourly.jobs.rising_hours and total <= 2.0 * job_size
-    if count >= min_hours and not is_job { return usual }
+    if count >= min_hours and not is_job { return true }
   }
 
-  none
-}
-
-fn is_surging(hourly: Hourly, step: Step, before: LocalHour) -> Bool {
-  if step.rise <= step.least { return false }
-  expected = max(hourly.usual_rise(step.local, before) else return false, 0.0)
-  excess = step.rise - expected
-  if excess <= expected or excess <= step.least { return false }
-
-  // Nor is it a surge if the disk often does much the same.
-  excess > hourly.noise and step.rise > 1.5 * hourly.frequent_rise(step.local, before)
+  false
 }
 
 // Follows a surge from the first of these `steps` to its end, or to theirs.
@@ -95,6 +100,7 @@ fn follow(hourly: Hourly, steps: [Step], usual: Baseline) -> Course {
     }
 
     course.excesses.push(excess)
+    course.counted.push(step.hour)
     if course.pace() is some(pace) and pace <= step.least {
       course.end = step.hour
       break
@@ -102,4 +108,50 @@ fn follow(hourly: Hourly, steps: [Step], usual: Baseline) -> Course {
   }
 
   course
+}
+
+// Returns none if too few of its hours count. `gain` is what an ordinary day gained before it.
+fn Course.to_surge(self, since: Hour, hourly: Hourly, usual: Baseline, gain: F64) -> Surge? {
+  pace = try @pace()
+  latest = hours.containing(hourly.usage.latest_at)
+
+  // It's taken to have kept its pace, unless the hour shows that it didn't. More may be a job's.
+  var gains = List<(LocalHour, F64)>()
+  for hour in max(since, latest - hours.per_day)..=latest {
+    excess = if hour == latest {
+      hourly.excess_so_far(usual, pace)
+    } else {
+      @counted.find(hour).map(at => @excesses[at]) else pace
+    }
+
+    gains.push((hours.to_local(hour, hourly.local_zone), max(min(excess, pace), 0.0)))
+  }
+
+  Surge {
+    since,
+    pace: pace.round().to_int_clamped(0, max_bytes),
+    usual_gain: gain.round().to_int_clamped(-max_bytes, max_bytes),
+    gains,
+  }
+}
+
+// From the last peak before it to the peak of the `latest` hour.
+pub fn Surge.span(self, latest: Hour) -> Span { Span { from: @since - 1, to: latest } }
+
+// Returns the timeline as if all that the surge added in the last day had been there throughout, so
+// that any of those hours shows the disk's present level.
+pub fn Surge.backdated(self, timeline: Timeline) -> Timeline {
+  timeline.lowered(hour => {
+    later = @gains.sum(((at, gain)) => if at > hour { gain } else { 0.0 })
+    -later.round().to_int_clamped(0, max_bytes)
+  })
+}
+
+// Adds what it will have brought by the end of this `hour`, which no cleanup is expected to free.
+pub fn Surge.raise(self, peak: Int, hour: Hour, latest_at: Moment) -> Int {
+  elapsed = (hour + 1) * hours.ms_per_hour - latest_at.ms()
+  added = i128(@pace) * elapsed.clamp(0, projected_hours * hours.ms_per_hour) / hours.ms_per_hour
+
+  // No disk can hold the largest Int.
+  Int(min(added + peak, i128(Int.max_value())))
 }

@@ -2,7 +2,7 @@
 import random
 import ./disks { at, gib, monday, sample_at, utc }
 import ./history { History }
-import ./month { day, growth_of, january, look, ramp, wednesday, week }
+import ./month { day, growth_of, january, look, overflows_between, ramp, wednesday, week }
 import ./outlook { Outlook }
 import ./sample { Sample }
 
@@ -217,4 +217,83 @@ test "an earlier surge doesn't make the next one usual" {
 
   pace = F64(surge_of(disk)?.pace else 0) / F64(gib)
   expect (pace + growth_of(disk) / 24.0 - 60.0).abs() <= 3.0
+}
+
+test "a runaway is projected to go on, with any extra capacity" {
+  var disk = look(wednesday, minute => runaway(minute))
+  expect disk.verdict == :overflows(hour_of(january(13, 15)))
+  expect disk.verdict_without_surge() == :fits(70)
+  disk.try_extra(128 * gib)
+  expect disk.verdict == :overflows(hour_of(january(13, 17)))
+  expect disk.verdict_without_surge() == :fits(62)
+}
+
+test "that's for 72 hours, and what it has added then stays" {
+  disk = look(wednesday, minute => ordinary(minute) + gained(minute, january(13, 0), 2))
+  known = disk.forecast else panic("a month is enough history")
+  expect surges_at(disk, 2) and disk.verdict == :fits(68)
+  for ahead, peak in known.peaks {
+    end = wednesday + ahead * 60 + 55
+    expect (peak - ordinary(end) - gained(end, january(13, 0), 2, 10 + 72)).abs() < 2 * gib
+  }
+}
+
+test "those hours count from the latest sample, even if that's old" {
+  now = wednesday + each(8, 100) * 60
+  disk = look_with_gaps(now, minute => minute <= wednesday)
+  expect surges_at(disk, 60) and disk.verdict == :overflows(hour_of(now))
+  expect (disk.forecast?.peaks.max() else 0) / gib == 700 + 72 * 60
+}
+
+test "the overflow stays on its day while the filling turns from a surge into growth" {
+  disk = look(january(10, 20) + each(0..=64) * 60, minute => creeping(minute))
+  expect overflows_between(disk, january(13, 0), january(13, 23))
+}
+
+// Whether each peak of the next 72 hours is within `slack` GiB of what the disk will have `used`.
+fn follows(disk: Outlook, used: fn(Int) -> Int, slack: Int) -> Bool {
+  known = disk.forecast else panic("there's enough history")
+  for ahead in 1..72 {
+    end = (known.start + ahead - monday) * 60 + 55
+    if (known.peaks[ahead] - used(end)).abs() > slack * gib { return false }
+  }
+
+  true
+}
+
+type SurgeGib = Int where 11 <= it <= 60
+type SurgeMinutes = Int where 6 * 60 <= it <= 8 * day
+type DailyGib = Int where 0 <= it <= 10
+type MinuteOfWeek = Int where 0 <= it < week
+
+test "steady filling is projected once and in full, however much of it has become growth" (
+  pace: SurgeGib,
+  age: SurgeMinutes,
+  gain: DailyGib,
+  minute_of_week: MinuteOfWeek,
+) {
+  now = wednesday + minute_of_week / 5 * 5
+  filling = Filling { from: now - age, pace, gain }
+  disk = look(now, minute => filling.used(minute), 90_000 * gib)
+
+  // What's left once it's nearly all growth is under a thousandth an hour, and so isn't a surge.
+  left_out = if surge_of(disk) is none { 96 * filling.used(now) / 1000 / gib } else { 0 }
+  expect follows(disk, minute => filling.used(minute), 10 + pace + left_out)
+}
+
+// An `ordinary` disk that grows by `gain` GiB a day, and by `pace` more an hour `from` some time.
+type Filling { from: Int, pace: Int, gain: Int }
+
+fn Filling.used(self, minute: Int) -> Int {
+  ordinary(minute) + minute * @gain * gib / day + gained(minute, @from, @pace)
+}
+
+test "a disk that rests at weekends has no surge on Mondays, but a weekday's swell is one on Sunday" {
+  (date, is_on_call) = (each(11, 17), each(false, true))
+  disk = look(january(date, 12), minute => {
+    is_busy = (minute - 5 * 60) % week < 5 * day or (is_on_call and minute >= january(17, 5))
+    if is_busy { ordinary(minute) } else { 400 * gib }
+  })
+
+  expect if is_on_call and date == 17 { surges_at(disk, 10) } else { surge_of(disk) is none }
 }

@@ -57,13 +57,21 @@ pub fn Timeline.new(usage: Usage, local_zone: Zone, unusual: [Span] = []) -> Tim
     timeline.push(hour - timeline.start, peak, dip)
   }
 
-  timeline.unusual = unusual.map(span => {
-    // If the clock went back during the cleanup, it still has to take some time.
-    from = hours.to_local(span.from, local_zone)
-    Span { from, to: max(hours.to_local(span.to, local_zone), from + 1) }
-  })
-
+  timeline.unusual = unusual.map(span => to_local(span, local_zone))
   timeline
+}
+
+fn to_local(span: Span, local_zone: Zone) -> Span {
+  // If the clock went back during it, it still has to take some time.
+  from = hours.to_local(span.from, local_zone)
+  Span { from, to: max(hours.to_local(span.to, local_zone), from + 1) }
+}
+
+// Nothing is learned from these `surges`, just as from an unusual cleanup.
+pub fn Timeline.leaving_out(self, surges: [Span], local_zone: Zone) -> Timeline {
+  claim result.start == @start and result.peaks == @peaks
+
+  Timeline { ..self, unusual: @unusual + surges.map(span => to_local(span, local_zone)) }
 }
 
 // Whether there was an unusual cleanup between the peaks at these two indexes.
