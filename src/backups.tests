@@ -7,7 +7,7 @@ import ./hours { Span }
 import ./jobs
 import ./month { day, growth_of, january, look, overflows_between, ramp, wednesday, week }
 import ./outlook { Outlook }
-import ./surges { gained, hour_of, ordinary, surge_of, surges_at }
+import ./surges { gained, hour_of, ordinary, surges_at }
 import ./timeline { Timeline }
 
 // Nights count from Monday 14 December.
@@ -439,7 +439,7 @@ test "a weekly backup that builds up for four hours isn't a surge" {
     ordinary(minute) + if is_held { ramp(minute % day, 0, 4 * 60, 300 * gib) } else { 0 }
   })
 
-  expect surge_of(disk) is none and disk.verdict is :fits(81 | 82)
+  expect disk.surge() is none and disk.verdict is :fits(81 | 82)
 }
 
 // A disk whose nightly job builds up to 250 GiB in three hours.
@@ -451,7 +451,7 @@ fn building_up(minute: Int, starts: [Int] = queued) -> Int {
 test "nor is a nightly one that does so for three, whenever it starts" {
   now = january(each(6..=13), each(0..=8))
   disk = look(now, minute => building_up(minute), hour_count: min(now - week + 60, 29 * day) / 60)
-  expect surge_of(disk) is none and disk.verdict == :fits(85)
+  expect disk.surge() is none and disk.verdict == :fits(85)
 }
 
 test "no drawn backups are a surge, while they run or after" {
@@ -469,7 +469,7 @@ test "no drawn backups are a surge, while they run or after" {
     steady(minute, 300, seed % 3) + rota.full.swell(minute, seed % 2 * 100) + rota.holds(minute)
   })
 
-  expect surge_of(disk) is none
+  expect disk.surge() is none
 }
 
 test "a job neither adds to a surge's pace nor ends it" {
@@ -478,7 +478,7 @@ test "a job neither adds to a surge's pace nor ends it" {
     building_up(minute) + gained(minute, from, pace)
   }, 9000 * gib)
 
-  expect surges_at(disk, pace) and surge_of(disk)?.since == hour_of(from)
+  expect surges_at(disk, pace) and disk.surge()?.since == hour_of(from)
 }
 
 test "a surge in the hours of a brief job shows as soon as one at any other time" {

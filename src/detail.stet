@@ -10,12 +10,14 @@ import ./outlook { Outlook }
 import ./plot { Ink }
 import ./ranking
 import ./shape
+import ./surges { Surge }
 import ./words
 
 pub fn show(app: App, disk: Outlook) {
   ui.panel(disk.name, height: :fill, () => {
     ui.label(headline(app, disk), Style { color: ranking.color_of(app, disk), bold: true })
     if disk.forecast is some(known) { ui.label(learned(known)) }
+    if disk.surge() is some(surge) { ui.label(describe_surge(app, disk, surge)) }
     if disk.extra > 0 { ui.label(describe_trial(app, disk), Ink.trial.style) }
     if ranking.is_stale(app, disk) {
       age = words.span(app.now() - hours.containing(disk.history.usage.latest_at))
@@ -61,6 +63,12 @@ fn learned(known: Forecast) -> Text {
   swell = words.size(known.daily_swell.to_int_clamped(0, Int.max_value()))
   days = known.shape.days_learned
   "Steady growth {words.change(known.growth)} a day, daily swell {swell}, from {days} days."
+}
+
+fn describe_surge(app: App, disk: Outlook, surge: Surge) -> Text {
+  since = words.recent(surge.since, app.now(), app.local_zone)
+  without = ranking.verdict_text(app, disk.verdict_without_surge())
+  "Surge: {words.change(surge.pace)} an hour since {since}. Without it: {without}."
 }
 
 fn describe_trial(app: App, disk: Outlook) -> Text {

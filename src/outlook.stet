@@ -5,6 +5,7 @@ import ./forecast { Forecast }
 import ./history { History }
 import ./hours { Hour, Span }
 import ./sample { ByteCount }
+import ./surges { Surge }
 
 pub type Percent = Int where 0 <= it < 100
 
@@ -82,6 +83,9 @@ pub fn Outlook.new(
 }
 
 pub fn Outlook.capacity(self) -> Int { @history.capacity + @extra }
+
+// A disk with no forecast has none.
+pub fn Outlook.surge(self) -> read Surge? { (try @forecast).surge }
 
 pub fn Outlook.try_extra(edit self, extra: ByteCount) {
   // A trial changes neither what was recorded nor what's projected.

@@ -53,8 +53,12 @@ fn cell_text(app: App, disk: Outlook, column: Column) -> Text {
     :used => "{words.size(used)} {words.percent(used, disk.history.capacity).pad_start(4)}"
     :capacity => "{if disk.extra > 0 { "*" } else { "" }}{words.size(disk.capacity())}"
     :growth => if disk.forecast is some(known) { words.change(known.growth) } else { "" }
-    :overflow => " {verdict_text(app, disk.verdict)}"
+    :overflow => "{flag(disk)} {verdict_text(app, disk.verdict)}"
   }
+}
+
+fn flag(disk: Outlook) -> Str {
+  if disk.surge() is none { "" } else { "!" }
 }
 
 fn cell_style(app: App, disk: Outlook, column: Column) -> Style {

@@ -24,18 +24,16 @@ pub fn runaway(minute: Int, length: Int = 1000) -> Int {
 
 pub fn hour_of(minute: Int) -> Hour { monday + minute / 60 }
 
-pub fn surge_of(disk: Outlook) -> Surge? { try disk.forecast?.surge }
-
 // Whether it has a surge of this many GiB an hour, to within a twentieth.
 pub fn surges_at(disk: Outlook, pace: Int) -> Bool {
-  surge_of(disk) is some(surge) and (surge.pace - pace * gib).abs() <= pace * gib / 20
+  disk.surge() is some(surge) and (surge.pace - pace * gib).abs() <= pace * gib / 20
 }
 
 test "a surge shows after three whole hours, and isn't growth" {
-  expect surge_of(look(january(13, 9, 55), minute => runaway(minute))) is none
+  expect look(january(13, 9, 55), minute => runaway(minute)).surge() is none
 
   disk = look(wednesday, minute => runaway(minute))
-  expect surge_of(disk)?.pace == 60 * gib and surge_of(disk)?.since == hour_of(january(13, 7))
+  expect disk.surge()?.pace == 60 * gib and disk.surge()?.since == hour_of(january(13, 7))
   expect growth_of(disk) == 0.0
 }
 
@@ -43,36 +41,35 @@ test "it takes about as long to clear" {
   expect surges_at(look(january(13, 11), minute => runaway(minute, 3)), 60)
 
   disk = look(january(13, 13), minute => runaway(minute, 3))
-  expect surge_of(disk) is none and growth_of(disk) == 0.0 and disk.verdict == :fits(70)
+  expect disk.surge() is none and growth_of(disk) == 0.0 and disk.verdict == :fits(70)
 }
 
 test "a jump that's in only two hours isn't a surge" {
   disk = look(wednesday, minute => ordinary(minute) + gained(minute, january(13, 7, 30), 200, 1))
-  expect surge_of(disk) is none and disk.verdict == :fits(72)
+  expect disk.surge() is none and disk.verdict == :fits(72)
 }
 
 test "it has to be over a thousandth of the usage an hour" {
   base = each(1900, 2000)
   disk = look(january(13, 4), minute => base * gib + gained(minute, january(12, 23), 2), 9000 * gib)
-  expect (surge_of(disk) is none) == (base == 2000)
+  expect (disk.surge() is none) == (base == 2000)
 }
 
 test "one that's slower than the swell can't begin during it, but goes on through it" {
   from = january(12, 9)
-  expect surge_of(look(january(12, 20), minute => ordinary(minute) + gained(minute, from, 9)))
-    is none
+  expect look(january(12, 20), minute => ordinary(minute) + gained(minute, from, 9)).surge() is none
 
   disk = look(january(13, 15), minute => ordinary(minute) + gained(minute, from, 9))
-  expect surges_at(disk, 9) and surge_of(disk)?.since == hour_of(january(12, 20))
+  expect surges_at(disk, 9) and disk.surge()?.since == hour_of(january(12, 20))
 }
 
 test "an hour with a cleanup neither begins a surge nor ends one" {
   (from, pace) = (january(13, 3), each(4, 60, 120))
-  expect surge_of(look(january(13, 6), minute => ordinary(minute) + gained(minute, from, pace)))
+  expect look(january(13, 6), minute => ordinary(minute) + gained(minute, from, pace)).surge()
     is none
 
   disk = look(january(13, each(7, 8, 9)), minute => ordinary(minute) + gained(minute, from, pace))
-  expect surges_at(disk, pace) and surge_of(disk)?.since == hour_of(from)
+  expect surges_at(disk, pace) and disk.surge()?.since == hour_of(from)
 }
 
 test "nor does it lower the pace, if it comes partway through the hour or isn't expected" {
@@ -83,7 +80,7 @@ test "nor does it lower the pace, if it comes partway through the hour or isn't 
       - ramp(minute, january(13, 0, late), 1, 110 * gib)
   }, 9000 * gib)
 
-  expect surges_at(disk, pace) and surge_of(disk)?.since == hour_of(from)
+  expect surges_at(disk, pace) and disk.surge()?.since == hour_of(from)
 }
 
 // Its swell is freed evenly from 20:00 to 08:00, unless that's after it has `stalled`.
@@ -98,12 +95,11 @@ test "a slow cleanup doesn't end a surge, or lower its pace" {
 
 test "nor does it keep one going that it's too slow to hide" {
   (from, now) = (january(12, 10), january(13, each(0..12)))
-  expect surge_of(look(now, minute => draining(minute) + gained(minute, from, 60, 11))) is none
+  expect look(now, minute => draining(minute) + gained(minute, from, 60, 11)).surge() is none
 }
 
 test "a cleanup that doesn't come isn't a surge" {
-  expect surge_of(look(january(13, each(0..8)), minute => draining(minute, january(12, 20))))
-    is none
+  expect look(january(13, each(0..8)), minute => draining(minute, january(12, 20))).surge() is none
 }
 
 test "a surge ends on a disk that's steadily shrinking" {
@@ -113,7 +109,7 @@ test "a surge ends on a disk that's steadily shrinking" {
     1500 * gib - minute * shrinking / day + gained(minute, january(13, 7), 60, 3)
   }, 9000 * gib)
 
-  expect (surge_of(disk) is none) == (hour == 13)
+  expect (disk.surge() is none) == (hour == 13)
 }
 
 test "a log that's rotated every hour can still surge" {
@@ -137,12 +133,12 @@ pub fn look_with_gaps(now: Int, kept: fn(Int) -> Bool) -> Outlook {
 
 test "an hour whose rise is hidden by a gap neither begins a surge nor ends one" {
   missing = january(13, 8) / 60
-  expect surge_of(look_with_gaps(january(13, 11), minute => minute / 60 != missing)) is none
+  expect look_with_gaps(january(13, 11), minute => minute / 60 != missing).surge() is none
   expect surges_at(look_with_gaps(january(13, 12), minute => minute / 60 != missing), 60)
 
   resumed = january(13, each(11, 12, 19))
   disk = look_with_gaps(resumed + each(0, 60, 120), minute => not (wednesday <= minute < resumed))
-  expect surges_at(disk, 60) and surge_of(disk)?.since == hour_of(january(13, 7))
+  expect surges_at(disk, 60) and disk.surge()?.since == hour_of(january(13, 7))
 }
 
 test "a disk with no forecast has no surge" {
@@ -155,7 +151,7 @@ pub fn creeping(minute: Int) -> Int { ordinary(minute, 355) + gained(minute, jan
 test "whatever part of the filling has become growth is no longer part of the surge" {
   disk = look(january(10, 20) + each(0..=64) * 60, minute => creeping(minute))
   rest = (96.0 - growth_of(disk)) / 24.0 * F64(gib)
-  expect match surge_of(disk) {
+  expect match disk.surge() {
     some(surge) =>
       (F64(surge.pace) / rest - 1.0).abs() < 0.01 and surge.since == hour_of(january(8, 0))
     none => 0.0 <= rest <= F64(disk.history.usage.latest) / 1000.0
@@ -166,7 +162,7 @@ test "at first none of it has, and at last all of it" {
   first = look(january(10, 20), minute => creeping(minute))
   last = look(january(13, 12), minute => creeping(minute))
   expect surges_at(first, 4) and growth_of(first) == 0.0
-  expect surge_of(last) is none and growth_of(last) == 96.0
+  expect last.surge() is none and growth_of(last) == 96.0
 }
 
 type Habit = noisy | noisy_hours | drifting | uneven | late_swell | late_job | purged_often
@@ -199,14 +195,14 @@ fn Restless.used(self, minute: Int) -> Int {
 test "a disk that only does what it usually does has no surge" {
   seed = each(0..96)
   restless = Restless.new(each(Habit.all), seed)
-  expect surge_of(look(wednesday + seed * 5 * 60, minute => restless.used(minute))) is none
+  expect look(wednesday + seed * 5 * 60, minute => restless.used(minute)).surge() is none
 }
 
 test "but a runaway on such a disk is one" {
   seed = each(0..24)
   (restless, now) = (Restless.new(each(Habit.all), seed), wednesday + seed * 5 * 60)
   disk = look(now, minute => restless.used(minute) + gained(minute, now - 8 * 60, 200), 9000 * gib)
-  expect surge_of(disk) is some(surge) and surge.pace > 100 * gib
+  expect disk.surge() is some(surge) and surge.pace > 100 * gib
 }
 
 test "an earlier surge doesn't make the next one usual" {
@@ -215,7 +211,7 @@ test "an earlier surge doesn't make the next one usual" {
     runaway(minute) + gained(minute, earlier - week, 60, 6) + gained(minute, earlier, 60, length)
   }, 90_000 * gib)
 
-  pace = F64(surge_of(disk)?.pace else 0) / F64(gib)
+  pace = F64(disk.surge()?.pace else 0) / F64(gib)
   expect (pace + growth_of(disk) / 24.0 - 60.0).abs() <= 3.0
 }
 
@@ -277,7 +273,7 @@ test "steady filling is projected once and in full, however much of it has becom
   disk = look(now, minute => filling.used(minute), 90_000 * gib)
 
   // What's left once it's nearly all growth is under a thousandth an hour, and so isn't a surge.
-  left_out = if surge_of(disk) is none { 96 * filling.used(now) / 1000 / gib } else { 0 }
+  left_out = if disk.surge() is none { 96 * filling.used(now) / 1000 / gib } else { 0 }
   expect follows(disk, minute => filling.used(minute), 10 + pace + left_out)
 }
 
@@ -295,5 +291,5 @@ test "a disk that rests at weekends has no surge on Mondays, but a weekday's swe
     if is_busy { ordinary(minute) } else { 400 * gib }
   })
 
-  expect if is_on_call and date == 17 { surges_at(disk, 10) } else { surge_of(disk) is none }
+  expect if is_on_call and date == 17 { surges_at(disk, 10) } else { disk.surge() is none }
 }

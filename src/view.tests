@@ -1,6 +1,9 @@
 // A Session runs the view with no terminal.
 import ./disks { at, gib, sample_at, swell, usual, utc }
 import ./feed { Feed }
+import ./month { day, january, wednesday, week }
+import ./sample { Sample }
+import ./surges { gained, ordinary, runaway }
 
 const down = "\x1b[B"
 const right = "\x1b[C"
@@ -143,4 +146,57 @@ test "a peak that only just fills the disk isn't said to need nothing more" {
   }
 
   expect shows(screen_of(samples), "Runs out on Sat 12 Dec 18:00, in a peak that leaves no room.")
+}
+
+// Adds a disk of 1,000 GiB that has a sample every five minutes, from 14 December to `last`.
+pub fn add_month(edit samples: Feed, name: Str, last: Int, used: fn(Int) -> Int) {
+  for minute in week..=last by 5 {
+    samples.add(Sample {
+      ..sample_at(0, used(minute), disk: name),
+      at: at(0) + 1m * minute,
+    }) catch _ {
+      panic("no sample is later than now")
+    }
+  }
+}
+
+fn feed_at(now: Int, used: fn(Int) -> Int, last: Int? = none) -> Feed {
+  var samples = Feed.new(at(0) + 1m * now)
+  add_month(edit samples, "/log", last else now, used)
+  samples
+}
+
+test "a surging disk is flagged, ranked and colored by where its surge leads" {
+  var samples = feed_at(wednesday, minute => runaway(minute))
+  add_month(edit samples, "/data", wednesday, minute => {
+    ordinary(minute, 870) + (minute - january(14, 5)) * 20 * gib / day
+  })
+
+  var app = App.new(samples, utc())
+  screen = screen_after(edit app, "")
+  expect screen[2] == "/log 600 GiB 60% 0.98 TiB +0 B ! Wed 15:00, in 5h"
+  expect screen[3].ends_with("+20.0 GiB Thu 19:00, in 1d 9h")
+  expect ranking.color_of(app, app.outlooks[0]) == :red and shows(screen, "▲ overflow")
+  expect shows(screen, "Surge: +60.0 GiB an hour since Wed 07:00. Without it: none, peaks at 70%.")
+
+  // A day after that, it will have gained 29 hours' worth.
+  expect shows(screen, "Runs out on Wed 13 Jan 15:00, in a peak that needs 1.36 TiB more.")
+  expect not shows(screen_after(edit app, down), "Surge")
+}
+
+test "a trial counts both with the surge and without it" {
+  screen = screen_of(feed_at(wednesday, minute => runaway(minute)), "++++")
+  expect screen[2].ends_with("! Wed 17:00, in 7h") and shows(screen, "it: none, peaks at 62%.")
+  expect shows(screen, "* Trying 128 GiB more. Without it: Wed 15:00, in 5h.")
+}
+
+test "the flag leaves room for any overflow, or for none" {
+  (pace, overflow) = each((2, "! none, peaks at 68%"), (9, "! Fri 13:00, in 2d 3h"))
+  samples = feed_at(wednesday, minute => ordinary(minute) + gained(minute, january(13, 0), pace))
+  expect screen_of(samples)[2].ends_with(overflow)
+}
+
+test "a surge stays when the samples stop" {
+  screen = screen_of(feed_at(january(13, 18), minute => runaway(minute), last: wednesday))
+  expect screen[2].ends_with("! within the hour") and shows(screen, "Surge: +60.0 GiB an hour")
 }

@@ -38,6 +38,14 @@ pub fn date_and_time(hour: Hour, local_zone: Zone) -> Text {
   local_zone.format("%a %-d %b %H:%M", hours.start(hour))
 }
 
+// A weekday's name is enough until it's nearly that day again.
+pub fn recent(hour: Hour, now: Hour, local_zone: Zone) -> Text {
+  pattern = if now - hour < 6 * hours.per_day { "%a %H:%M" } else { "%-d %b" }
+  local_zone.format(pattern, hours.start(hour))
+}
+
+expect [30, 150].map(now => recent(6, now, Zone.new_utc())) == ["Thu 06:00", "1 Jan"]
+
 // Beyond a week, a forecast isn't good to the hour.
 pub fn upcoming(hour: Hour, now: Hour, local_zone: Zone) -> Text {
   if hour <= now { return "within the hour" }
