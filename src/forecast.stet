@@ -8,6 +8,7 @@ import ./history { Usage }
 import ./hours { Hour, LocalHour, Span }
 import ./jobs { Jobs, Shift }
 import ./jumps { Change }
+import ./plans { Plan }
 import ./purges
 import ./shape { Shape }
 import ./surges { Surge }
@@ -100,9 +101,15 @@ spec fn has_reached(recorded: Timeline, around: Int, shift: Int, amount: Int) ->
   }
 }
 
-// Returns none if there's too little history. Nothing is learned from an `unusual` cleanup, but the
-// space that it freed stays free.
-pub fn fit(usage: Usage, local_zone: Zone, now: Hour, unusual: [Span] = []) -> Forecast? {
+// Returns none if there's too little history. Nothing is learned from an `unusual` cleanup or a
+// `marked` surge, but the space that they freed or took counts.
+pub fn fit(
+  usage: Usage,
+  local_zone: Zone,
+  now: Hour,
+  unusual: [Span] = [],
+  marked: [Plan] = [],
+) -> Forecast? {
   claim has_enough_history(result, usage, local_zone)
 
   // Every peak that's projected has to fit.
@@ -112,7 +119,8 @@ pub fn fit(usage: Usage, local_zone: Zone, now: Hour, unusual: [Span] = []) -> F
   }
 
   // No more than that has to, unless the disk is likely to reach it again in the coming week.
-  spec laid_out = Timeline.new(usage, local_zone, unusual)
+  spec followed = plans.follow(usage, local_zone, unusual, marked)
+  spec laid_out = Timeline.new(usage, local_zone, unusual).leaving_out(followed.spans, local_zone)
   claim if result is some(known) {
     every ahead, need in known.needs {
       spec hour = hours.to_local(known.start + ahead, local_zone)
@@ -123,12 +131,15 @@ pub fn fit(usage: Usage, local_zone: Zone, now: Hour, unusual: [Span] = []) -> F
 
   // With the jobs and the weekly cycle taken out, no one jump moves the growth that's shown. On a
   // disk with a weekly purge, it goes no further than it must to agree with what the purges leave.
+  // If planned surges leave too few days, it's what the disk gained before them.
   spec jobless = jobs.find(laid_out, usage.latest).remove_from(laid_out)
   claim if result is some(known) {
     any fitted: Change {
       growth.resists_jumps(fitted, weekly.learn(jobless).remove_from(jobless))
         and known.growth
-          == if purges.latest(laid_out) is some(purge) {
+          == if followed.growth is some(before) {
+            before
+          } else if purges.latest(laid_out) is some(purge) {
             max(purge.least_gain.ceil_div(7), min(fitted, purge.most_gain.ceil_div(7)))
           } else {
             fitted
@@ -136,7 +147,8 @@ pub fn fit(usage: Usage, local_zone: Zone, now: Hour, unusual: [Span] = []) -> F
     }
   }
 
-  recorded = Timeline.new(usage, local_zone, unusual)
+  planned = plans.follow(usage, local_zone, unusual, marked)
+  recorded = Timeline.new(usage, local_zone, unusual).leaving_out(planned.spans, local_zone)
   found_jobs = jobs.find(recorded, usage.latest)
   rest = found_jobs.remove_from(recorded)
   var cycle = weekly.learn(rest), daily_growth = try growth.fit(rest, cycle)
@@ -156,16 +168,20 @@ pub fn fit(usage: Usage, local_zone: Zone, now: Hour, unusual: [Span] = []) -> F
     daily_growth = kept
   }
 
+  if planned.growth is some(before) { daily_growth = before }
+
   timeline = cycle.remove_from(rest)
-  piles_up = latest_purge is not none
+  piles_up = latest_purge is not none or planned.growth is not none
   var daily_shape = try shape.learn(timeline, daily_growth, piles_up)
 
   // A collector's clock may be a little ahead of ours.
   origin = hours.containing(usage.latest_at)
 
+  hourly = Hourly.new(usage, local_zone, timeline, found_jobs, cycle)
+  surge = planned.surge else surges.find(hourly, daily_growth, after: planned.end)
+
   // A surge of some days gets into the shape, where it would count a second time. So that's learned
   // from the days before it, or if those are too few, with each day's own gain taken out.
-  surge = surges.find(Hourly.new(usage, local_zone, timeline, found_jobs, cycle), daily_growth)
   if surge is some(found) {
     before = timeline.leaving_out([found.span(origin)], local_zone)
     daily_shape = shape.learn(before, found.usual_gain, piles_up)

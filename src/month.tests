@@ -4,6 +4,7 @@ import ./disks { at, gib, monday, sample_at, swell, utc }
 import ./history { History }
 import ./hours { Span }
 import ./outlook { Outlook }
+import ./plans { Plan }
 import ./purges
 import ./sample { Sample }
 import ./timeline { Timeline }
@@ -26,6 +27,7 @@ pub fn look(
   capacity: Int = 1000 * gib,
   unusual: [Span] = [],
   hour_count: Int = 29 * 24,
+  plans: [Plan] = [],
 ) -> Outlook {
   first = (now / 60 - hour_count + 1) * 60
   earliest = Sample { ..sample_at(0, used(first), capacity), at: at(0) + 1m * first }
@@ -34,7 +36,7 @@ pub fn look(
     history.add(Sample { ..earliest, used: used(minute), at: at(0) + 1m * minute })
   }
 
-  Outlook.new("a", history, utc(), monday + now / 60, unusual)
+  Outlook.new("a", history, utc(), monday + now / 60, unusual, plans)
 }
 
 // In GiB a day, to one decimal place.

@@ -4,6 +4,7 @@ import ./cleanups { Cleanup }
 import ./forecast { Forecast }
 import ./history { History }
 import ./hours { Hour, Span }
+import ./plans { Plan }
 import ./sample { ByteCount }
 import ./surges { Surge }
 
@@ -66,6 +67,7 @@ pub fn Outlook.new(
   local_zone: Zone,
   now: Hour,
   unusual: [Span] = [],
+  planned: [Plan] = [],
 ) -> Outlook {
   claim result.name == name and identical(result.history, history) and result.extra == 0
   claim forecast.has_enough_history(result.forecast, history.usage, local_zone)
@@ -73,11 +75,11 @@ pub fn Outlook.new(
   // The forecast is told to leave out just the cleanups that are shown as unusual.
   claim identical(
     result.forecast,
-    forecast.fit(history.usage, local_zone, now, cleanups.unusual_spans(result.cleanups)),
+    forecast.fit(history.usage, local_zone, now, cleanups.unusual_spans(result.cleanups), planned),
   )
 
   found = cleanups.find(history.usage, unusual)
-  projection = forecast.fit(history.usage, local_zone, now, cleanups.unusual_spans(found))
+  projection = forecast.fit(history.usage, local_zone, now, cleanups.unusual_spans(found), planned)
   verdict = judge(history.usage.latest, projection, history.capacity)
   Outlook { name, cleanups: found, history, forecast: projection, extra: 0, verdict }
 }
@@ -86,6 +88,13 @@ pub fn Outlook.capacity(self) -> Int { @history.capacity + @extra }
 
 // A disk with no forecast has none.
 pub fn Outlook.surge(self) -> read Surge? { (try @forecast).surge }
+
+// The mark that would make its surge a planned one.
+pub fn Outlook.plan(self) -> Plan? {
+  surge = try @surge()
+  span = Span { from: surge.since, to: hours.containing(@history.usage.latest_at) }
+  Plan { span, usual_gain: surge.usual_gain }
+}
 
 pub fn Outlook.try_extra(edit self, extra: ByteCount) {
   // A trial changes neither what was recorded nor what's projected.

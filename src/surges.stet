@@ -11,12 +11,14 @@ import ./timeline { Timeline }
 const min_hours = 3
 
 // It's expected to go on for this many hours after the latest sample.
-const projected_hours = 72
+const unplanned_hours = 72
+const planned_hours = 3
 
 pub type Surge {
   pub readonly since: Hour,
   // In bytes an hour, beyond the growth and the cycles.
   pub readonly pace: ByteCount,
+  pub readonly is_planned: Bool,
   // How many bytes the disk gained on an ordinary day before it.
   pub readonly usual_gain: Change,
   // What it added in each hour of the last day, as far as the latest sample.
@@ -24,7 +26,11 @@ pub type Surge {
 }
 
 // The excesses of a surge's hours that count, which hours those are, and the one in which it ended.
-type Course { excesses: List<F64> = [], counted: List<Hour> = [], end: Hour? = none }
+pub type Course {
+  excesses: List<F64> = [],
+  counted: List<Hour> = [],
+  pub readonly end: Hour? = none,
+}
 
 // The excesses that give its pace. There are none until it has enough.
 fn Course.recent(self) -> [F64] {
@@ -35,11 +41,12 @@ fn Course.pace(self) -> F64? {
   if @recent().is_empty() { none } else { median(@recent()) }
 }
 
-// Returns the surge that's still going on, if any. What's in the `growth` isn't part of it.
-pub fn find(hourly: Hourly, growth: Change) -> Surge? {
-  var from = Int.min_value(), day: Int? = none, baseline: Baseline? = none
+// Returns the surge that began `after` this hour and is still going on, if there is one. What's in
+// the `growth` isn't part of it.
+pub fn find(hourly: Hourly, growth: Change, after: Hour) -> Surge? {
+  var ended = after, day: Int? = none, baseline: Baseline? = none
   for first, step in hourly.steps {
-    if step.hour < from or step.rise <= step.least { continue }
+    if step.hour <= ended or step.rise <= step.least { continue }
     if day != hours.day(step.local) {
       (day, baseline) = (hours.day(step.local), hourly.baseline(step.local))
     }
@@ -49,11 +56,7 @@ pub fn find(hourly: Hourly, growth: Change) -> Surge? {
     if not begins(hourly, hourly.steps[first..], usual) { continue }
     grown = Baseline { rises: copy usual.rises, daily_gain: max(usual.daily_gain, F64(growth)) }
     course = follow(hourly, hourly.steps[first..], grown)
-    if course.end is some(end) {
-      from = end + 1
-    } else if course.to_surge(step.hour, hourly, grown, usual.daily_gain) is some(surge) {
-      return surge
-    }
+    ended = course.end else return course.to_surge(step.hour, hourly, grown, usual.daily_gain)
   }
 
   none
@@ -82,8 +85,14 @@ fn begins(hourly: Hourly, steps: [Step], usual: Baseline) -> Bool {
   false
 }
 
-// Follows a surge from the first of these `steps` to its end, or to theirs.
-fn follow(hourly: Hourly, steps: [Step], usual: Baseline) -> Course {
+// Follows a surge from the first of these `steps` to its end, or to theirs. It's known not to
+// have ended before the hour that it was `seen_until`.
+pub fn follow(
+  hourly: Hourly,
+  steps: [Step],
+  usual: Baseline,
+  seen_until: Hour = Int.min_value(),
+) -> Course {
   var course = Course {}, job_hours = 0
   for step in steps {
     var excess = hourly.excess(step, usual, course.recent()) else continue
@@ -101,7 +110,7 @@ fn follow(hourly: Hourly, steps: [Step], usual: Baseline) -> Course {
 
     course.excesses.push(excess)
     course.counted.push(step.hour)
-    if course.pace() is some(pace) and pace <= step.least {
+    if step.hour >= seen_until and course.pace() is some(pace) and pace <= step.least {
       course.end = step.hour
       break
     }
@@ -110,9 +119,18 @@ fn follow(hourly: Hourly, steps: [Step], usual: Baseline) -> Course {
   course
 }
 
-// Returns none if too few of its hours count. `gain` is what an ordinary day gained before it.
-fn Course.to_surge(self, since: Hour, hourly: Hourly, usual: Baseline, gain: F64) -> Surge? {
+// Returns none if it's over, or too few of its hours count. `gain` is what an ordinary day gained
+// before it.
+pub fn Course.to_surge(
+  self,
+  since: Hour,
+  hourly: Hourly,
+  usual: Baseline,
+  gain: F64,
+  is_planned: Bool = false,
+) -> Surge? {
   pace = try @pace()
+  if @end is not none or pace <= 0.0 { return none }
   latest = hours.containing(hourly.usage.latest_at)
 
   // It's taken to have kept its pace, unless the hour shows that it didn't. More may be a job's.
@@ -130,6 +148,7 @@ fn Course.to_surge(self, since: Hour, hourly: Hourly, usual: Baseline, gain: F64
   Surge {
     since,
     pace: pace.round().to_int_clamped(0, max_bytes),
+    is_planned,
     usual_gain: gain.round().to_int_clamped(-max_bytes, max_bytes),
     gains,
   }
@@ -150,6 +169,7 @@ pub fn Surge.backdated(self, timeline: Timeline) -> Timeline {
 // Adds what it will have brought by the end of this `hour`, which no cleanup is expected to free.
 pub fn Surge.raise(self, peak: Int, hour: Hour, latest_at: Moment) -> Int {
   elapsed = (hour + 1) * hours.ms_per_hour - latest_at.ms()
+  projected_hours = if @is_planned { planned_hours } else { unplanned_hours }
   added = i128(@pace) * elapsed.clamp(0, projected_hours * hours.ms_per_hour) / hours.ms_per_hour
 
   // No disk can hold the largest Int.

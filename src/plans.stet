@@ -1,0 +1,78 @@
+// Follows the surges that the user has marked as planned, so that nothing is learned from them.
+import zone { Zone }
+import ./excess { Baseline, Hourly }
+import ./growth
+import ./history { Usage }
+import ./hours { Hour, Span }
+import ./jobs
+import ./jumps { Change }
+import ./shape
+import ./surges { Surge }
+import ./timeline { Timeline }
+import ./weekly
+
+// A mark is made while its surge is going on, so how far that went is worked out from the samples.
+pub data Plan {
+  // From the surge's first hour to the one in which it was marked.
+  span: Span,
+  // What an ordinary day gained before it, for when too few of those days are remembered.
+  usual_gain: Change,
+}
+
+pub data Planned {
+  // What isn't to be learned from.
+  spans: List<Span> = [],
+  // The last hour of the last of them, and its surge if that's still going on.
+  end: Hour = Int.min_value(),
+  surge: Surge? = none,
+  // If they leave too few days for a forecast, there are no `spans`, and this is the growth.
+  growth: Change? = none,
+}
+
+pub fn follow(usage: Usage, local_zone: Zone, unusual: [Span], plans: [Plan]) -> Planned {
+  if plans.is_empty() { return Planned {} }
+
+  recorded = Timeline.new(usage, local_zone, unusual)
+  latest = hours.containing(usage.latest_at)
+  earliest = usage.peaks.keys().min() else latest
+  var found = Planned {}, usual_gain: Change? = none
+  for plan in plans.sorted_by(next => next.span.from) {
+    // In a replay, it may not have begun yet.
+    if plan.span.from > latest or found.end == latest { break }
+    if plan.span.to < earliest or plan.span.to <= found.end { continue }
+
+    // Its end isn't known yet, so the jobs and the cycle come from outside its first two weeks.
+    known = recorded.leaving_out(found.spans, local_zone)
+    start = max(plan.span.from, earliest)
+    suspect =
+      plans.map(other => other.span) + [Span { from: start - 1, to: start + 2 * hours.per_week }]
+    calm = known.leaving_out(suspect, local_zone)
+    found_jobs = jobs.find(calm, usage.latest)
+    cycle = weekly.learn(found_jobs.remove_from(calm))
+    timeline = cycle.remove_from(found_jobs.remove_from(known))
+    hourly = Hourly.new(usage, local_zone, timeline, found_jobs, cycle)
+
+    usual = baseline_of(plan, hourly) else continue
+    steps = hourly.steps[hourly.steps.partition_point(step => step.hour < start)..]
+    course = surges.follow(hourly, steps, usual, seen_until: plan.span.to)
+    found.end = course.end else latest
+    found.spans.push(Span { from: start - 1, to: found.end })
+    found.surge = course.to_surge(plan.span.from, hourly, usual, usual.daily_gain, is_planned: true)
+    usual_gain = plan.usual_gain
+  }
+
+  rest = recorded.leaving_out(found.spans, local_zone)
+  if shape.learn(rest, 0) is none or growth.fit(rest, weekly.learn(rest)) is none {
+    (found.spans, found.growth) = ([], usual_gain)
+  }
+
+  found
+}
+
+// If the days before it have been forgotten, any others show the shape of a day.
+fn baseline_of(plan: Plan, hourly: Hourly) -> Baseline? {
+  hourly.baseline(hours.to_local(plan.span.from, hourly.local_zone)) else {
+    now = hours.to_local(hours.containing(hourly.usage.latest_at), hourly.local_zone)
+    Baseline { ..try hourly.baseline(now), daily_gain: F64(plan.usual_gain) }
+  }
+}

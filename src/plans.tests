@@ -1,0 +1,127 @@
+// Times are in minutes from `disks.monday`.
+import random
+import ./disks { gib }
+import ./month { day, growth_of, january, look, ramp, wednesday, week }
+import ./outlook { Outlook }
+import ./surges { gained, hour_of, ordinary, runaway, surges_at }
+
+// The mark that `p` would make at this time.
+fn mark_at(minute: Int, used: fn(Int) -> Int, earlier: [Plan] = []) -> Plan {
+  look(minute, used, plans: earlier).plan() else panic("it has a surge")
+}
+
+fn is_planned(disk: Outlook) -> Bool { disk.surge() is some(surge) and surge.is_planned }
+
+test "a planned surge is projected for only three hours, though that may be enough to fill it" {
+  plans = [mark_at(wednesday, minute => runaway(minute))]
+  disk = look(wednesday, minute => runaway(minute), plans: plans)
+  expect is_planned(disk) and surges_at(disk, 60) and disk.verdict == :fits(88)
+
+  later = look(january(13, 14), minute => runaway(minute), plans: plans)
+  expect is_planned(later) and later.verdict == :overflows(hour_of(january(13, 15)))
+}
+
+// Gains 6 GiB an hour for 72 hours from Thursday night, and 20 from Wednesday noon.
+fn copying(minute: Int) -> Int {
+  ordinary(minute, 300)
+    + gained(minute, january(7, 22), 6, 72)
+    + gained(minute, january(13, 12), 20)
+}
+
+test "it isn't growth once it's over, though its space counts" {
+  plans = [mark_at(january(8, 4), minute => copying(minute))]
+  disk = look(wednesday, minute => copying(minute), plans: plans)
+  expect disk.surge() is none and growth_of(disk) == 0.0 and disk.verdict == :fits(85)
+  expect growth_of(look(wednesday, minute => copying(minute))) == 65.5
+}
+
+test "its mark covers no later surge" {
+  plans = [mark_at(january(8, 4), minute => copying(minute))]
+  disk = look(january(13, 15), minute => copying(minute), plans: plans)
+  expect surges_at(disk, 20) and not is_planned(disk)
+  expect disk.verdict == :overflows(hour_of(january(13, 19)))
+}
+
+test "nor an earlier one, and it does nothing in a replay from before it began" {
+  plans = [mark_at(january(13, 15), minute => copying(minute))]
+  now = january(each(8..=12), 4)
+  expect look(now, minute => copying(minute), plans: plans).forecast?.peaks
+    == look(now, minute => copying(minute)).forecast?.peaks
+}
+
+// A disk that grows by 3 GiB a day, and swells unevenly. It has the six quiet hours that it takes
+// to read that growth exactly. A copy brings 20 GiB an hour.
+type Copying { swells: List<Int>, from: Int, length: Int }
+
+fn Copying.new(seed: Int, length: Int) -> Copying {
+  var rng = random.new(seed)
+  Copying {
+    swells: List.filled_by(120, _ => rng.between(100, 140)),
+    from: wednesday + seed * 95,
+    length,
+  }
+}
+
+fn Copying.used(self, minute: Int) -> Int {
+  400 * gib
+    + minute * 3 * gib / day
+    + ordinary(minute, 0, cleaned_at: 2 * 60) * @swells[(minute - 2 * 60) / day] / 120
+    + gained(minute, @from, 20, @length)
+}
+
+test "the mark covers all of it, however long that goes on, and the growth stays as it was" {
+  (seed, day_count) = (each(0..8), each(1, 4, 6, 15, 24, 27))
+  copy_job = Copying.new(seed, day_count * 24)
+  marked = mark_at(copy_job.from + each(6, 22) * 60, minute => copy_job.used(minute))
+  for days in [day_count, day_count + 1, 28] {
+    disk = look(copy_job.from + days * day, minute => copy_job.used(minute), plans: [marked])
+    expect is_planned(disk) == (days == day_count) and growth_of(disk) == 3.0
+    expect days == day_count or disk.surge() is none
+  }
+}
+
+test "it can be marked when some of it has become growth" {
+  (now, from) = (january(11, 20), january(8, 0))
+  plans = [mark_at(now, minute => ordinary(minute) + gained(minute, from, 4))]
+  disk = look(now, minute => ordinary(minute) + gained(minute, from, 4), plans: plans)
+  expect growth_of(look(now, minute => ordinary(minute) + gained(minute, from, 4))) > 20.0
+  expect is_planned(disk) and surges_at(disk, 4) and growth_of(disk) == 0.0
+}
+
+test "a mark doesn't take away the forecast of a disk that has only just got one" {
+  (from, now) = (january(12, 21), january(13, each(1, 10, 30, 60)))
+  first = look(
+    january(13, 1),
+    minute => ordinary(minute) + gained(minute, from, 6),
+    hour_count: 4 * 24 + 2,
+  )
+  disk = look(
+    now,
+    minute => ordinary(minute) + gained(minute, from, 6),
+    hour_count: (now - january(9, 0)) / 60 + 1,
+    plans: [first.plan() else panic("it has a surge")],
+  )
+
+  highest = 520 + gained(now + 3 * 60, from, 6) / gib
+  expect is_planned(disk) and surges_at(disk, 6) and growth_of(disk) == 0.0
+  expect disk.verdict is :fits(percent) and (percent - highest / 10).abs() <= 1
+}
+
+test "a copy that's marked on each of three Saturdays isn't expected on the next" {
+  starts = [january(-5, 0), january(2, 0), january(9, 0)]
+  var plans = List<Plan>()
+  for start in starts {
+    plans.push(mark_at(start + 3 * 60, minute => weekly_copies(minute), plans))
+  }
+
+  disk = look(wednesday, minute => weekly_copies(minute), plans: plans)
+  expect growth_of(disk) == 0.0 and disk.verdict == :fits(52)
+  expect look(wednesday, minute => weekly_copies(minute)).verdict == :fits(82)
+}
+
+// From 26 December, a copy builds up to 300 GiB by 04:00 on Saturdays, and is freed at 05:00.
+fn weekly_copies(minute: Int) -> Int {
+  since = (minute - 5 * day) % week
+  ordinary(minute)
+    + if minute >= january(-5, 0) and since < 5 * 60 { gained(since, 0, 75, 4) } else { 0 }
+}
