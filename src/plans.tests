@@ -125,3 +125,53 @@ fn weekly_copies(minute: Int) -> Int {
   ordinary(minute)
     + if minute >= january(-5, 0) and since < 5 * 60 { gained(since, 0, 75, 4) } else { 0 }
 }
+
+// Looks at a disk 14 days after a copy began, which brought 5 GiB an hour for this many days.
+fn after_copy(from: Int, day_count: Int, usual: fn(Int) -> Int) -> Outlook {
+  marked = mark_at(from + 5 * 60, minute => usual(minute) + gained(minute, from, 5))
+  look(
+    from + 14 * day,
+    minute => usual(minute) + gained(minute, from, 5, day_count * 24),
+    10_000 * gib,
+    plans: [marked],
+  )
+}
+
+// Whether the highest that's projected is within 30 GiB of this.
+fn peaks_near(disk: Outlook, size: Int) -> Bool {
+  disk.forecast?.peaks.max() is some(highest) and (highest / gib - size).abs() <= 30
+}
+
+test "a weekly purge is still expected, though a planned surge hid two of them" {
+  (from, day_count) = (january(each(4..11), 21), each(2, 9, 12))
+  disk = after_copy(from, day_count, minute => 500 * gib + (minute - 180) % week * 40 * gib / day)
+  expect growth_of(disk) == 0.0 and peaks_near(disk, 780 + 120 * day_count)
+}
+
+test "so is a weekly backup, whether or not it keeps to its hour" {
+  (from, day_count) = (january(each(4..9), 18), each(2, 9, 12))
+  starts = each([120, 120, 120, 120], [15, 195, 75, 255])
+  disk = after_copy(from, day_count, minute => {
+    is_running = 0 <= minute % week - 5 * day - starts[minute / week % 4] < 30
+    500 * gib + if is_running { 300 * gib } else { 0 }
+  })
+
+  expect growth_of(disk) == 0.0 and peaks_near(disk, 800 + 120 * day_count)
+}
+
+test "a weekend without a swell doesn't end a planned surge that's slower than the swell" {
+  from = january(each(7, 8), 21)
+  marked = mark_at(from + 5 * 60, minute => office(minute) + gained(minute, from, 5))
+  for days in [2, 4, 7, 15, 20, 25] {
+    disk = look(
+      from + days * day,
+      minute => office(minute) + gained(minute, from, 5, 7 * 24),
+      plans: [marked],
+    )
+    expect is_planned(disk) == (days <= 7) and growth_of(disk) == 0.0
+  }
+}
+
+fn office(minute: Int) -> Int {
+  if (minute - 5 * 60) % week < 5 * day { ordinary(minute) } else { 400 * gib }
+}

@@ -15,8 +15,9 @@ pub type Timeline {
   pub readonly peaks: List<Int?>,
   // How far below its peak each hour's lowest sample was.
   pub readonly dips: List<Int> = [],
-  // The cleanups that the user has marked, as local hours.
+  // The cleanups and surges that the user has marked, as local hours, and the surges alone.
   unusual: List<Span> = [],
+  surges: List<Span> = [],
 }
 
 // Whether this hour has a sample, or lies between two that are at most six hours apart.
@@ -71,10 +72,22 @@ fn to_local(span: Span, local_zone: Zone) -> Span {
 pub fn Timeline.leaving_out(self, surges: [Span], local_zone: Zone) -> Timeline {
   claim result.start == @start and result.peaks == @peaks
 
-  Timeline { ..self, unusual: @unusual + surges.map(span => to_local(span, local_zone)) }
+  local = surges.map(span => to_local(span, local_zone))
+  Timeline { ..self, unusual: @unusual + local, surges: @surges + local }
 }
 
-// Whether there was an unusual cleanup between the peaks at these two indexes.
+// Whether a surge that's left out was going on between the peaks at these two indexes.
+pub fn Timeline.has_surge(self, from: Int, to: Int) -> Bool {
+  @surges.any(span => span.overlaps(Span { from: @start + from, to: @start + to }))
+}
+
+// Whether one was going on throughout.
+pub fn Timeline.is_amid_surge(self, from: Int, to: Int) -> Bool {
+  @surges.any(span => span.from <= @start + from and @start + to <= span.to)
+}
+
+// Whether there was an unusual cleanup, or a surge that's left out, between the peaks at these two
+// indexes.
 pub fn Timeline.is_unusual(self, from: Int, to: Int) -> Bool {
   @unusual.any(span => span.overlaps(Span { from: @start + from, to: @start + to }))
 }
@@ -115,7 +128,7 @@ pub fn Timeline.lowered(self, amount: fn(LocalHour) -> Int) -> Timeline {
 
   peaks =
     List.filled_by(@peaks.size, index => @peaks[index].map(peak => peak - amount(@start + index)))
-  Timeline { start: @start, peaks, dips: @dips, unusual: @unusual }
+  Timeline { start: @start, peaks, dips: @dips, unusual: @unusual, surges: @surges }
 }
 
 // Takes these amounts off the first hours' peaks. Their lows come down only if they have to.

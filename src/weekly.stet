@@ -83,9 +83,11 @@ pub fn Cycle.remove_from(self, timeline: Timeline) -> Timeline {
 
 pub fn learn(timeline: Timeline) -> Cycle {
   first = steadiest_hour(timeline)
-  var weekdays = List.filled(7, List<Rises>())
+  var weekdays = List.filled(7, List<Rises>()), hidden = Set<Int>()
   for start in first..timeline.peaks.size by hours.per_day {
-    weekdays[start / hours.per_day % 7].push(rises_from(timeline, start) else continue)
+    weekday = start / hours.per_day % 7
+    if timeline.has_surge(start, start + hours.per_day) { hidden.add(weekday) }
+    weekdays[weekday].push(rises_from(timeline, start) else continue)
   }
 
   days = weekdays.flat_map(seen => seen)
@@ -96,9 +98,14 @@ pub fn learn(timeline: Timeline) -> Cycle {
 
   // Each day begins where the one before it ended.
   var surpluses = List<F64>(), carried = 0.0
-  for seen in weekdays {
-    for hour in 0..hours.per_day { surpluses.push(carried + habit(seen, ordinary, hour)) }
-    carried += habit(seen, ordinary, hours.per_day)
+  for weekday, seen in weekdays {
+    // A planned surge says nothing against a habit, so the two weeks that it has left are enough.
+    repeats = if hidden.has(weekday) and seen.size < min_repeats { 2 } else { min_repeats }
+    for hour in 0..hours.per_day {
+      surpluses.push(carried + habit(seen, ordinary, hour, repeats))
+    }
+
+    carried += habit(seen, ordinary, hours.per_day, repeats)
   }
 
   // What's still carried at the end of the week is growth.
@@ -200,11 +207,11 @@ fn wrapped_rise(timeline: Timeline, from: Int, to: Int) -> F64? {
 }
 
 // Returns how much more, or less, than an ordinary day a weekday has risen by this hour, in at
-// least `min_repeats` of the weeks in which it was `seen`.
-fn habit(seen: [Rises], ordinary: Rises, hour: Int) -> F64 {
-  if seen.size < min_repeats { return 0.0 }
+// least `repeats` of the weeks in which it was `seen`.
+fn habit(seen: [Rises], ordinary: Rises, hour: Int, repeats: Int) -> F64 {
+  if seen.size < repeats { return 0.0 }
   surpluses = seen.map(day => day[hour] - ordinary[hour]).sorted_by(surplus => surplus)
-  max(surpluses[seen.size - min_repeats], 0.0) + min(surpluses[min_repeats - 1], 0.0)
+  max(surpluses[seen.size - repeats], 0.0) + min(surpluses[repeats - 1], 0.0)
 }
 
 fn lowest(values: [F64]) -> F64 { values.min_by(value => value) else panic("a week has hours") }
