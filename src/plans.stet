@@ -58,6 +58,7 @@ pub fn follow(usage: Usage, local_zone: Zone, unusual: [Span], plans: [Plan]) ->
     found.end = course.end else latest
     found.spans.push(Span { from: start - 1, to: found.end })
     found.surge = course.to_surge(plan.span.from, hourly, usual, usual.daily_gain, is_planned: true)
+    if removal(hourly, usual, found.end, course.total()) is some(span) { found.spans.push(span) }
     usual_gain = plan.usual_gain
   }
 
@@ -75,4 +76,18 @@ fn baseline_of(plan: Plan, hourly: Hourly) -> Baseline? {
     now = hours.to_local(hours.containing(hourly.usage.latest_at), hourly.local_zone)
     Baseline { ..try hourly.baseline(now), daily_gain: F64(plan.usual_gain) }
   }
+}
+
+// Finds the first cleanup `after` a surge that freed about its `size` more than was expected. With
+// the copies left out, deleting them would otherwise look like shrinking, or like a weekly purge.
+fn removal(hourly: Hourly, usual: Baseline, after: Hour, size: F64) -> Span? {
+  for run in hourly.steps.chunks_by(step => step.rise < 0.0) {
+    (first, last) = (run[0], run[run.size - 1])
+    freed = run.sum(step => hourly.expected(step.local, usual) - step.rise)
+    if last.hour > after and first.rise < 0.0 and (freed - size).abs() < size / 4.0 {
+      return Span { from: first.hour - 1, to: last.hour }
+    }
+  }
+
+  none
 }

@@ -107,23 +107,23 @@ test "a mark doesn't take away the forecast of a disk that has only just got one
   expect disk.verdict is :fits(percent) and (percent - highest / 10).abs() <= 1
 }
 
-test "a copy that's marked on each of three Saturdays isn't expected on the next" {
-  starts = [january(-5, 0), january(2, 0), january(9, 0)]
+test "a copy that's marked on each of three Saturdays isn't a habit, and nor is deleting it" {
+  (starts, kept_hours) = ([january(-5, 0), january(2, 0), january(9, 0)], each(5, 12, 29, 62))
   var plans = List<Plan>()
   for start in starts {
-    plans.push(mark_at(start + 3 * 60, minute => weekly_copies(minute), plans))
+    plans.push(mark_at(start + 3 * 60, minute => weekly_copies(minute, kept_hours), plans))
   }
 
-  disk = look(wednesday, minute => weekly_copies(minute), plans: plans)
+  disk = look(wednesday, minute => weekly_copies(minute, kept_hours), plans: plans)
   expect growth_of(disk) == 0.0 and disk.verdict == :fits(52)
-  expect look(wednesday, minute => weekly_copies(minute)).verdict == :fits(82)
+  expect look(wednesday, minute => weekly_copies(minute, kept_hours)).verdict == :fits(82)
 }
 
-// From 26 December, a copy builds up to 300 GiB by 04:00 on Saturdays, and is freed at 05:00.
-fn weekly_copies(minute: Int) -> Int {
+// From 26 December, a copy begins each Saturday at midnight, and builds up to 300 GiB by 04:00.
+fn weekly_copies(minute: Int, kept_hours: Int) -> Int {
   since = (minute - 5 * day) % week
-  ordinary(minute)
-    + if minute >= january(-5, 0) and since < 5 * 60 { gained(since, 0, 75, 4) } else { 0 }
+  is_held = minute >= january(-5, 0) and since < kept_hours * 60
+  ordinary(minute) + if is_held { gained(since, 0, 75, 4) } else { 0 }
 }
 
 // Looks at a disk 14 days after a copy began, which brought 5 GiB an hour for this many days.

@@ -119,6 +119,12 @@ pub fn follow(
   course
 }
 
+// About how many bytes it brought. The hours that didn't count are taken to be like the others.
+pub fn Course.total(self) -> F64 {
+  [first, .., last] = @counted else return 0.0
+  @excesses.sum() * F64(last - first + 1) / F64(@counted.size)
+}
+
 // Returns none if it's over, or too few of its hours count. `gain` is what an ordinary day gained
 // before it.
 pub fn Course.to_surge(
