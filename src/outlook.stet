@@ -5,7 +5,7 @@ import ./forecast { Forecast }
 import ./history { History }
 import ./hours { Hour, Span }
 import ./plans { Plan }
-import ./sample { ByteCount }
+import ./sample { ByteCount, max_bytes }
 import ./surges { Surge }
 
 pub type Percent = Int where 0 <= it < 100
@@ -91,9 +91,15 @@ pub fn Outlook.surge(self) -> read Surge? { (try @forecast).surge }
 
 // The mark that would make its surge a planned one.
 pub fn Outlook.plan(self) -> Plan? {
-  surge = try @surge()
-  span = Span { from: surge.since, to: hours.containing(@history.usage.latest_at) }
-  Plan { span, usual_gain: surge.usual_gain }
+  known = try @forecast
+  surge = try known.surge
+  latest = hours.containing(@history.usage.latest_at)
+  Plan {
+    span: Span { from: surge.since, to: latest },
+    usual_gain: surge.usual_gain,
+    pace: surge.pace,
+    floor: known.floor_at(latest).to_int_clamped(0, max_bytes),
+  }
 }
 
 pub fn Outlook.try_extra(edit self, extra: ByteCount) {

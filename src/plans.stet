@@ -6,10 +6,14 @@ import ./history { Usage }
 import ./hours { Hour, Span }
 import ./jobs
 import ./jumps { Change }
+import ./sample { ByteCount }
 import ./shape
-import ./surges { Surge }
+import ./surges { Course, Surge }
 import ./timeline { Timeline }
 import ./weekly
+
+// A surge can't outlast this at a steady pace, since that has to be over a thousandth of the usage.
+const max_unseen_hours = 1000
 
 // A mark is made while its surge is going on, so how far that went is worked out from the samples.
 pub data Plan {
@@ -17,6 +21,9 @@ pub data Plan {
   span: Span,
   // What an ordinary day gained before it, for when too few of those days are remembered.
   usual_gain: Change,
+  // Its pace and the disk's floor when it was marked, for when that hour has been forgotten too.
+  pace: ByteCount,
+  floor: ByteCount,
 }
 
 pub data Planned {
@@ -35,11 +42,14 @@ pub fn follow(usage: Usage, local_zone: Zone, unusual: [Span], plans: [Plan]) ->
   recorded = Timeline.new(usage, local_zone, unusual)
   latest = hours.containing(usage.latest_at)
   earliest = usage.peaks.keys().min() else latest
+
+  // Of the marks that are older than the samples, only the last can cover any of them.
+  oldest = plans.map(plan => plan.span.to).filter(to => to < earliest).max() else earliest
   var found = Planned {}, usual_gain: Change? = none
   for plan in plans.sorted_by(next => next.span.from) {
     // In a replay, it may not have begun yet.
     if plan.span.from > latest or found.end == latest { break }
-    if plan.span.to < earliest or plan.span.to <= found.end { continue }
+    if plan.span.to < oldest or plan.span.to <= found.end { continue }
 
     // Its end isn't known yet, so the jobs and the cycle come from outside its first two weeks.
     known = recorded.leaving_out(found.spans, local_zone)
@@ -55,6 +65,10 @@ pub fn follow(usage: Usage, local_zone: Zone, unusual: [Span], plans: [Plan]) ->
     usual = baseline_of(plan, hourly) else continue
     steps = hourly.steps[hourly.steps.partition_point(step => step.hour < start)..]
     course = surges.follow(hourly, steps, usual, seen_until: plan.span.to)
+    if plan.span.to < earliest and not is_same_surge(plan, course, timeline, earliest, latest) {
+      continue
+    }
+
     found.end = course.end else latest
     found.spans.push(Span { from: start - 1, to: found.end })
     found.surge = course.to_surge(plan.span.from, hourly, usual, usual.daily_gain, is_planned: true)
@@ -68,6 +82,32 @@ pub fn follow(usage: Usage, local_zone: Zone, unusual: [Span], plans: [Plan]) ->
   }
 
   found
+}
+
+// Whether the filling that the samples begin in, at the hour `earliest`, is a surge that was marked
+// before then. It is if it has that pace, and has brought what that would have, to within a day.
+fn is_same_surge(
+  plan: Plan,
+  course: Course,
+  timeline: Timeline,
+  earliest: Hour,
+  latest: Hour,
+) -> Bool {
+  if not course.has_lasted() { return false }
+
+  // It needn't have kept its pace if it's been over for a week, which shows how the disk grows now.
+  age = earliest - plan.span.to
+  if course.end is some(end) and latest - end > hours.per_week and age < max_unseen_hours {
+    return true
+  }
+
+  first = timeline.peaks.find_where(peak => peak is not none) else panic("it has samples")
+  held = timeline.lowest_in_day(first) else panic("that hour is known")
+  next = timeline.lowest_in_day(first + hours.per_day) else return false
+  daily = F64(plan.pace) * F64(hours.per_day) + F64(plan.usual_gain)
+  expected = F64(plan.floor) + daily * hours.in_days(age + hours.per_day / 2)
+  slack = F64(plan.pace) * F64(hours.per_day)
+  (F64(held) - expected).abs() <= slack and (F64(next - held) - daily).abs() <= slack / 20.0
 }
 
 // If the days before it have been forgotten, any others show the shape of a day.

@@ -175,3 +175,32 @@ test "a weekend without a swell doesn't end a planned surge that's slower than t
 fn office(minute: Int) -> Int {
   if (minute - 5 * 60) % week < 5 * day { ordinary(minute) } else { 400 * gib }
 }
+
+// Looks at a disk `days` after a copy began on Wednesday, at 6 GiB an hour. It was marked at once.
+fn look_later(days: Int, added: fn(Int) -> Int) -> Outlook {
+  from = january(13, 0)
+  marked = mark_at(from + 4 * 60, minute => ordinary(minute) + added(minute - from))
+  look(from + days * day, minute => ordinary(minute) + added(minute - from), 50_000 * gib, plans: [
+    marked,
+  ])
+}
+
+test "a mark still holds when the start of its surge is older than the samples" {
+  disk = look_later(each(25..=37), since => gained(since, 0, 6))
+  expect is_planned(disk) and surges_at(disk, 6) and growth_of(disk) == 0.0
+}
+
+test "what's left of it then isn't growth, though it changed its pace" {
+  disk =
+    look_later(each(25..=42), since => gained(since, 0, 6, 12 * 24) + gained(since, day, 9, 9 * 24))
+  expect disk.surge() is none and growth_of(disk) == 0.0
+}
+
+test "but filling that began later is growth, even if the samples begin in that" {
+  (paused_days, pace) = (each(2, 5), each(4, 6, 7, 12))
+  disk = look_later(each(29..=40), since => {
+    gained(since, 0, 6, 24) + gained(since, (1 + paused_days) * day, pace)
+  })
+
+  expect not is_planned(disk) and growth_of(disk) == F64(24 * pace)
+}

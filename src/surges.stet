@@ -119,6 +119,9 @@ pub fn follow(
   course
 }
 
+// Whether it went on beyond the first hours that gave it a pace.
+pub fn Course.has_lasted(self) -> Bool { @excesses.size > min_hours }
+
 // About how many bytes it brought. The hours that didn't count are taken to be like the others.
 pub fn Course.total(self) -> F64 {
   [first, .., last] = @counted else return 0.0
