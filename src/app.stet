@@ -8,6 +8,8 @@ import ./marks { Marks }
 import ./outlook { Outlook }
 import ./sample { ByteCount }
 
+pub const no_surge = "This disk has no surge."
+
 pub type App {
   pub readonly feed: Feed,
   pub readonly marks: Marks,
@@ -80,7 +82,7 @@ fn forecast_all(feed: Feed, marks: Marks, local_zone: Zone, before: [Outlook]) -
   now = hours.containing(feed.now)
   var disks = feed.disks.map((name, history) => {
     with_trial(
-      Outlook.new(name, history, local_zone, now, marks.of_disk(name)),
+      Outlook.new(name, history, local_zone, now, marks.of_disk(name), marks.plans_of(name)),
       extras.get(name) else 0,
     )
   })
@@ -119,6 +121,7 @@ fn App.reselect(edit self, take name: Text?) {
 
 pub fn App.select(edit self, row: Size) {
   if row != @selected { @cursor = none }
+  if row != @selected and @notice == no_surge { @notice.clear() }
   @selected = row
 }
 

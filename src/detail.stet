@@ -68,7 +68,8 @@ fn learned(known: Forecast) -> Text {
 fn describe_surge(app: App, disk: Outlook, surge: Surge) -> Text {
   since = words.recent(surge.since, app.now(), app.local_zone)
   without = ranking.verdict_text(app, disk.verdict_without_surge())
-  "Surge: {words.change(surge.pace)} an hour since {since}. Without it: {without}."
+  kind = if surge.is_planned { "Planned" } else { "Surge" }
+  "{kind}: {words.change(surge.pace)} an hour since {since}. Without it: {without}."
 }
 
 fn describe_trial(app: App, disk: Outlook) -> Text {

@@ -2,10 +2,24 @@
 import io
 import json { Json }
 import ./hours { Span }
-import ./marks { Mark, Marks }
+import ./jumps { Change }
+import ./marks { Mark, Marking, Marks, PlannedMark }
+import ./plans { Plan }
+import ./sample { ByteCount }
 
 data SavedMark { disk: Text, from: Moment, to: Moment }
-data Saved { unusual_cleanups: List<SavedMark> = [] }
+
+data SavedPlan {
+  disk: Text,
+  from: Moment,
+  to: Moment,
+  usual_gain: Change,
+  pace: ByteCount,
+  floor: ByteCount,
+}
+
+// If no surge is planned they're left out, so that an older monitor can still share the file.
+data Saved { unusual_cleanups: List<SavedMark> = [], planned_surges: List<SavedPlan>? = none }
 
 Saved is Json { is_saved = true }
 
@@ -24,11 +38,11 @@ pub fn load(path: Path) -> Marks {
 
 // Makes the change to what the file holds now, and returns all of the marks. A file that can't be
 // understood is left as it is.
-pub fn set(path: Path, mark: Mark, is_unusual: Bool) -> Marks {
+pub fn set(path: Path, marking: Marking) -> Marks {
   var marks = Marks {}
   io.update(path, wait: max_wait, contents => {
     marks = if contents is some(saved) { decode(saved) } else { Marks {} }
-    marks.set(mark, is_unusual)
+    marks.apply(marking)
     encode(marks)
   })
 
@@ -42,7 +56,13 @@ fn decode(contents: [u8]) -> Marks {
     Mark { disk: saved.disk, span }
   })
 
-  Marks { unusual }
+  planned = (file.planned_surges else []).map(saved => {
+    span = Span { from: hours.containing(saved.from), to: hours.containing(saved.to) }
+    plan = Plan { span, usual_gain: saved.usual_gain, pace: saved.pace, floor: saved.floor }
+    PlannedMark { disk: saved.disk, plan }
+  })
+
+  Marks { unusual, planned }
 }
 
 fn encode(marks: Marks) -> List<u8> {
@@ -50,5 +70,12 @@ fn encode(marks: Marks) -> List<u8> {
     SavedMark { disk: mark.disk, from: hours.start(mark.span.from), to: hours.start(mark.span.to) }
   })
 
-  concat([json.encode(Saved { unusual_cleanups }), "\n"])
+  planned = marks.planned.map(mark => {
+    Plan { span, usual_gain, pace, floor } = mark.plan
+    (from, to) = (hours.start(span.from), hours.start(span.to))
+    SavedPlan { disk: mark.disk, from, to, usual_gain, pace, floor }
+  })
+
+  planned_surges = if planned.is_empty() { none } else { some(planned) }
+  concat([json.encode(Saved { unusual_cleanups, planned_surges }), "\n"])
 }

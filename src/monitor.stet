@@ -3,7 +3,7 @@ import zone { Zone }
 import extra/term_ui as ui
 import ./app { App }
 import ./feed { Feed }
-import ./marks { Mark }
+import ./marks { Marking }
 import ./marks_file
 import ./view
 
@@ -22,9 +22,7 @@ pub fn open(folder: Path, at: Moment?, take local_zone: Zone) -> App {
 
 pub fn show(edit app: App, folder: Path) {
   if ui.every("poll", poll_interval) { poll(edit app, folder) }
-  view.show(edit app, (edit current, mark, is_unusual) => {
-    save_mark(edit current, folder, mark, is_unusual)
-  })
+  view.show(edit app, (edit current, marking) => save_mark(edit current, folder, marking))
 }
 
 // If a file can't be read, the screen keeps what it had and says so. Its clock still runs.
@@ -49,8 +47,8 @@ fn poll(edit app: App, folder: Path) {
 }
 
 // A mark is only shown once it's saved.
-fn save_mark(edit app: App, folder: Path, mark: Mark, is_unusual: Bool) {
-  marks = marks_file.set(marks_path(folder), mark, is_unusual) catch e {
+fn save_mark(edit app: App, folder: Path, marking: Marking) {
+  marks = marks_file.set(marks_path(folder), marking) catch e {
     app.notice = "The mark wasn't saved: {e}"
     return
   }

@@ -106,3 +106,77 @@ test "a mark made in another monitor appears" with scenarios {
     expect comes_to_show(second, "Unusual")
   })
 }
+
+// Adds a disk that has gained 5 GiB an hour more than usual, for the last six hours.
+fn with_surge(scene: fn()) {
+  with_samples(() => {
+    now = hours.start(hours.containing(Clock.now()))
+    var text = ten_days()
+    for hour in 0..=240 {
+      text += line_for("/log", 50 * gib + max(hour - 234, 0) * 5 * gib, now - 1h * (240 - hour))
+    }
+
+    scenarios.write_file("data/samples.csv", text)
+    scene()
+  })
+}
+
+test "a planned mark is shared, outlasts the program, and leaves the samples alone" with scenarios {
+  with_surge(() => {
+    recorded = scenarios.read_file("data/samples.csv")
+    (first, second) = (start_watching(), start_watching())
+    first.type_text("p")
+    expect comes_to_show(first, "Planned:") and comes_to_show(second, "~ none")
+    first.signal(:kill)
+
+    third = start_watching()
+    expect comes_to_show(third, "~ none")
+    third.type_text("\x1b[Bp")
+    expect comes_to_show(third, "Surge:") and comes_to_show(second, "Surge:")
+    expect saved_mark_count() == 0 and scenarios.read_file("data/samples.csv") == recorded
+  })
+}
+
+test "monitors that mark a surge and a cleanup at the same time keep both" with scenarios {
+  with_surge(() => {
+    monitors = [start_watching(), start_watching(), start_watching()]
+    for index, keys in ["pq", "\x1b[Buq", "pq"] { monitors[index].type_text(keys) }
+    for process in monitors { expect process.wait_for_exit(5s) == 0 }
+    expect saved_mark_count() == 2
+  })
+}
+
+test "a planned mark that can't be saved isn't made" with scenarios {
+  with_surge(() => {
+    process = start_watching()
+    scenarios.write_file("data/marks.json", "shopping list")
+    process.type_text("p")
+    expect comes_to_show(process, "The mark wasn't saved") and screen(process).contains("Surge:")
+    expect scenarios.read_file("data/marks.json") == "shopping list"
+  })
+}
+
+test "with no surge, nothing is saved" with scenarios {
+  with_samples(() => {
+    process = start_watching()
+    process.type_text("p")
+    expect comes_to_show(process, "This disk has no surge.")
+    expect scenarios.read_file("data/marks.json") is none
+  })
+}
+
+test "marks that were saved before there were surges still count, and are kept" with scenarios {
+  with_surge(() => {
+    cleaned = hours.start(hours.containing(Clock.now())) - 22h
+    saved = `{"unusual_cleanups":[{"disk":"/var","from":"FROM","to":"TO"}]}`
+        .replace("FROM", "{cleaned - 1h}")
+        .replace("TO", "{cleaned}")
+      + "\n"
+    scenarios.write_file("data/marks.json", saved)
+    process = start_watching()
+    process.type_text("p")
+    expect comes_to_show(process, "Planned:") and saved_mark_count() == 2
+    process.type_text("p\x1b[B")
+    expect comes_to_show(process, "Unusual") and scenarios.read_file("data/marks.json") == saved
+  })
+}

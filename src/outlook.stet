@@ -89,6 +89,8 @@ pub fn Outlook.capacity(self) -> Int { @history.capacity + @extra }
 // A disk with no forecast has none.
 pub fn Outlook.surge(self) -> read Surge? { (try @forecast).surge }
 
+pub fn Outlook.is_planned(self) -> Bool { @surge() is some(surge) and surge.is_planned }
+
 // The mark that would make its surge a planned one.
 pub fn Outlook.plan(self) -> Plan? {
   known = try @forecast

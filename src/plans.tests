@@ -10,15 +10,13 @@ fn mark_at(minute: Int, used: fn(Int) -> Int, earlier: [Plan] = []) -> Plan {
   look(minute, used, plans: earlier).plan() else panic("it has a surge")
 }
 
-fn is_planned(disk: Outlook) -> Bool { disk.surge() is some(surge) and surge.is_planned }
-
 test "a planned surge is projected for only three hours, though that may be enough to fill it" {
   plans = [mark_at(wednesday, minute => runaway(minute))]
   disk = look(wednesday, minute => runaway(minute), plans: plans)
-  expect is_planned(disk) and surges_at(disk, 60) and disk.verdict == :fits(88)
+  expect disk.is_planned() and surges_at(disk, 60) and disk.verdict == :fits(88)
 
   later = look(january(13, 14), minute => runaway(minute), plans: plans)
-  expect is_planned(later) and later.verdict == :overflows(hour_of(january(13, 15)))
+  expect later.is_planned() and later.verdict == :overflows(hour_of(january(13, 15)))
 }
 
 // Gains 6 GiB an hour for 72 hours from Thursday night, and 20 from Wednesday noon.
@@ -38,7 +36,7 @@ test "it isn't growth once it's over, though its space counts" {
 test "its mark covers no later surge" {
   plans = [mark_at(january(8, 4), minute => copying(minute))]
   disk = look(january(13, 15), minute => copying(minute), plans: plans)
-  expect surges_at(disk, 20) and not is_planned(disk)
+  expect surges_at(disk, 20) and not disk.is_planned()
   expect disk.verdict == :overflows(hour_of(january(13, 19)))
 }
 
@@ -75,7 +73,7 @@ test "the mark covers all of it, however long that goes on, and the growth stays
   marked = mark_at(copy_job.from + each(6, 22) * 60, minute => copy_job.used(minute))
   for days in [day_count, day_count + 1, 28] {
     disk = look(copy_job.from + days * day, minute => copy_job.used(minute), plans: [marked])
-    expect is_planned(disk) == (days == day_count) and growth_of(disk) == 3.0
+    expect disk.is_planned() == (days == day_count) and growth_of(disk) == 3.0
     expect days == day_count or disk.surge() is none
   }
 }
@@ -85,7 +83,7 @@ test "it can be marked when some of it has become growth" {
   plans = [mark_at(now, minute => ordinary(minute) + gained(minute, from, 4))]
   disk = look(now, minute => ordinary(minute) + gained(minute, from, 4), plans: plans)
   expect growth_of(look(now, minute => ordinary(minute) + gained(minute, from, 4))) > 20.0
-  expect is_planned(disk) and surges_at(disk, 4) and growth_of(disk) == 0.0
+  expect disk.is_planned() and surges_at(disk, 4) and growth_of(disk) == 0.0
 }
 
 test "a mark doesn't take away the forecast of a disk that has only just got one" {
@@ -103,7 +101,7 @@ test "a mark doesn't take away the forecast of a disk that has only just got one
   )
 
   highest = 520 + gained(now + 3 * 60, from, 6) / gib
-  expect is_planned(disk) and surges_at(disk, 6) and growth_of(disk) == 0.0
+  expect disk.is_planned() and surges_at(disk, 6) and growth_of(disk) == 0.0
   expect disk.verdict is :fits(percent) and (percent - highest / 10).abs() <= 1
 }
 
@@ -168,7 +166,7 @@ test "a weekend without a swell doesn't end a planned surge that's slower than t
       minute => office(minute) + gained(minute, from, 5, 7 * 24),
       plans: [marked],
     )
-    expect is_planned(disk) == (days <= 7) and growth_of(disk) == 0.0
+    expect disk.is_planned() == (days <= 7) and growth_of(disk) == 0.0
   }
 }
 
@@ -187,7 +185,7 @@ fn look_later(days: Int, added: fn(Int) -> Int) -> Outlook {
 
 test "a mark still holds when the start of its surge is older than the samples" {
   disk = look_later(each(25..=37), since => gained(since, 0, 6))
-  expect is_planned(disk) and surges_at(disk, 6) and growth_of(disk) == 0.0
+  expect disk.is_planned() and surges_at(disk, 6) and growth_of(disk) == 0.0
 }
 
 test "what's left of it then isn't growth, though it changed its pace" {
@@ -202,5 +200,5 @@ test "but filling that began later is growth, even if the samples begin in that"
     gained(since, 0, 6, 24) + gained(since, (1 + paused_days) * day, pace)
   })
 
-  expect not is_planned(disk) and growth_of(disk) == F64(24 * pace)
+  expect not disk.is_planned() and growth_of(disk) == F64(24 * pace)
 }

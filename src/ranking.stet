@@ -58,7 +58,7 @@ fn cell_text(app: App, disk: Outlook, column: Column) -> Text {
 }
 
 fn flag(disk: Outlook) -> Str {
-  if disk.surge() is none { "" } else { "!" }
+  if disk.surge() is none { "" } else if disk.is_planned() { "~" } else { "!" }
 }
 
 fn cell_style(app: App, disk: Outlook, column: Column) -> Style {

@@ -1,10 +1,10 @@
 // What the screen shows, and what each key does.
 import extra/term_ui as ui
 import extra/tui { Run, Style }
-import ./app { App }
+import ./app { App, no_surge }
 import ./detail
 import ./feed
-import ./marks { Mark }
+import ./marks { Mark, Marking, PlannedMark }
 import ./ranking
 
 const notice_time = 10s
@@ -13,14 +13,15 @@ const keys = [
   ("↑↓", "disk"),
   ("←→", "cleanup"),
   ("u", "unusual"),
+  ("p", "planned"),
   ("+-", "try capacity"),
   ("0", "end trial"),
   ("q", "quit"),
 ]
 
 // This runs again after every key or timer, so change the state only inside a handler.
-// `set_mark` is called when the user marks a cleanup as unusual, or as usual again.
-pub fn show(edit app: App, set_mark: fn(edit App, Mark, Bool) = mark_in_memory) {
+// `set_mark` is called when the user marks a cleanup or a surge, or takes the mark off.
+pub fn show(edit app: App, set_mark: fn(edit App, Marking) = mark_in_memory) {
   title_bar(app)
   ui.with_size((columns, rows) => {
     if app.outlooks.is_empty() {
@@ -46,12 +47,20 @@ pub fn show(edit app: App, set_mark: fn(edit App, Mark, Bool) = mark_in_memory) 
   handle_keys(edit app, set_mark)
 }
 
-fn handle_keys(edit app: App, set_mark: fn(edit App, Mark, Bool)) {
+fn handle_keys(edit app: App, set_mark: fn(edit App, Marking)) {
   if ui.is_pressed(:left) { app.move_cursor(-1) }
   if ui.is_pressed(:right) { app.move_cursor(1) }
   if ui.is_pressed(:char('u')) and app.selected_cleanup() is some(cleanup) {
     mark = Mark { disk: app.outlooks[app.selected].name, span: cleanup.span }
-    set_mark(edit app, mark, not cleanup.is_unusual)
+    set_mark(edit app, :unusual(mark, not cleanup.is_unusual))
+  }
+
+  if ui.is_pressed(:char('p')) and app.outlooks.get(app.selected) is some(disk) {
+    if disk.plan() is some(plan) {
+      set_mark(edit app, :planned(PlannedMark { disk: disk.name, plan }, not disk.is_planned()))
+    } else {
+      app.notice = no_surge
+    }
   }
 
   // = is + without Shift on many keyboards.
@@ -63,9 +72,9 @@ fn handle_keys(edit app: App, set_mark: fn(edit App, Mark, Bool)) {
 }
 
 // A `set_mark` whose marks last only until the program ends.
-pub fn mark_in_memory(edit app: App, mark: Mark, is_unusual: Bool) {
+pub fn mark_in_memory(edit app: App, marking: Marking) {
   var marks = app.marks
-  marks.set(mark, is_unusual)
+  marks.apply(marking)
   app.set_marks(marks)
 }
 
@@ -82,7 +91,7 @@ fn key_help() {
   var runs = List<Run>()
   for (key, action) in keys {
     runs.push(Run { text: key, style: Style { bold: true } })
-    runs.push(Run { text: " {action}   ", style: Style { dim: true } })
+    runs.push(Run { text: " {action}  ", style: Style { dim: true } })
   }
 
   ui.styled_text(runs, wraps: false)

@@ -1,6 +1,7 @@
 // A Session runs the view with no terminal.
 import ./disks { at, gib, sample_at, swell, usual, utc }
 import ./feed { Feed }
+import ./marks { Marks }
 import ./month { day, january, wednesday, week }
 import ./sample { Sample }
 import ./surges { gained, ordinary, runaway }
@@ -149,7 +150,7 @@ test "a peak that only just fills the disk isn't said to need nothing more" {
 }
 
 // Adds a disk of 1,000 GiB that has a sample every five minutes, from 14 December to `last`.
-pub fn add_month(edit samples: Feed, name: Str, last: Int, used: fn(Int) -> Int) {
+fn add_month(edit samples: Feed, name: Str, last: Int, used: fn(Int) -> Int) {
   for minute in week..=last by 5 {
     samples.add(Sample {
       ..sample_at(0, used(minute), disk: name),
@@ -199,4 +200,35 @@ test "the flag leaves room for any overflow, or for none" {
 test "a surge stays when the samples stop" {
   screen = screen_of(feed_at(january(13, 18), minute => runaway(minute), last: wednesday))
   expect screen[2].ends_with("! within the hour") and shows(screen, "Surge: +60.0 GiB an hour")
+}
+
+test "p marks a surge as planned, and takes the mark off again" {
+  samples = feed_at(wednesday, minute => runaway(minute))
+  screen = screen_of(samples, "p")
+  expect screen[2].ends_with("+0 B ~ none, peaks at 88%")
+  expect shows(
+    screen,
+    "Planned: +60.0 GiB an hour since Wed 07:00. Without it: none, peaks at 70%.",
+  )
+  expect screen_of(samples, "pp") == screen_of(samples)
+}
+
+test "it marks only the selected disk, whose selection follows it down the list" {
+  var samples = feed_at(wednesday, minute => runaway(minute))
+  add_month(edit samples, "/other", wednesday, minute => runaway(minute))
+  screen = screen_of(samples, "p")
+  expect screen[2].starts_with("/other") and screen[2].ends_with("! Wed 15:00, in 5h")
+  expect shows(screen, "╭ /log") and shows(screen, "Planned:")
+}
+
+test "with no surge it says so, until another disk is selected, and changes nothing" {
+  var app = App.new(usual_feed(), utc())
+  expect screen_after(edit app, "p").has("This disk has no surge.") and app.marks == Marks {}
+  expect not shows(screen_after(edit app, down), "no surge")
+  expect screen_of(Feed.new(at(0)), "p") == screen_of(Feed.new(at(0)))
+}
+
+test "every key is listed at 80 columns" {
+  expect screen_of(usual_feed()).last()
+    == "↑↓ disk ←→ cleanup u unusual p planned +- try capacity 0 end trial q quit"
 }
