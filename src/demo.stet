@@ -16,16 +16,19 @@ table Disk | path: Str | days: Int | floor: F64 | growth: F64 | swell: F64 | fil
   home    | "/home"        | 28 | 1560.0 | 9.0  | 70.0  | 9.0  | 17.0 | 26.0
   backups | "/backup"      | 28 | 2900.0 | 55.0 | 650.0 | 18.0 | 24.0 | 30.0
   scratch | "/scratch"     | 28 | 40.0   | 0.0  | 210.0 | 7.0  | 21.0 | 24.0
+  spool   | "/var/spool"   | 28 | 290.0  | 1.0  | 60.0  | 8.0  | 18.0 | 26.0
   archive | "/mnt/archive" | 2  | 300.0  | 40.0 | 30.0  | 10.0 | 15.0 | 28.0
 }
 
 // What the disk held then, beyond what its growth explains.
-fn surplus(disk: Disk, before_today: Duration) -> F64 {
+fn surplus(disk: Disk, before_today: Duration, ago: Duration) -> F64 {
   match disk {
     // Someone purged it by hand on three afternoons this week, which hides how fast it grows.
     :builds => 70.0 * F64([2, 4, 6].count(days => before_today > 24h * days - 14h))
     // Someone copied a large project in.
     :home => if before_today > 4 * 24h - 11h { -300.0 } else { 0.0 }
+    // A runaway job has been writing 25 GiB an hour for the last six hours.
+    :spool => 25.0 * max(6.0 - ago.float_seconds() / 3600.0, 0.0)
     :logs | :backups | :scratch | :archive => 0.0
   }
 }
@@ -37,7 +40,7 @@ fn capacity(disk: Disk, days_ago: F64) -> F64 {
     :home => 2048.0
     :backups => if days_ago > 3.0 { 3584.0 } else { 4096.0 }  // It was enlarged.
     :scratch => 500.0
-    :archive => 1024.0
+    :spool | :archive => 1024.0
   }
 }
 
@@ -58,7 +61,7 @@ pub fn samples(now: Moment, local_zone: Zone) -> Feed {
       share = fullness(disk, F64(local_zone.to_local(at).time.ms_since_midnight()) / 3_600_000.0)
       if share == 0.0 { busyness = 0.94 + 0.12 * rng.float() }
 
-      floor = disk.floor - disk.growth * days_ago + surplus(disk, midnight - at)
+      floor = disk.floor - disk.growth * days_ago + surplus(disk, midnight - at, now - at)
       used = floor + disk.swell * (share * busyness + 0.01 * rng.float())
       made_up.add(Sample {
         disk: disk.path,

@@ -12,6 +12,7 @@ import time
 GIB = 1 << 30
 DISKS = 200
 TIGHT = 137  # Only this disk's peaks reach its capacity within the week.
+SURGING = range(0, DISKS, 10)  # These have gained 3 GiB an hour for two days, but have room for it.
 
 now = int(time.time())
 
@@ -24,8 +25,10 @@ with open("samples.csv", "w") as file:
     for second in range(now - 30 * 86400, now, 300):
         used = 100 * GIB + (second - now) * GIB // 86400 + second % 86400 * 50 * GIB // 86400
         when = stamp(second)
+        surge = max(second - now + 2 * 86400, 0) * 3 * GIB // 3600
         for disk in range(DISKS):
-            file.write(f"/disk{disk},{used},{(154 if disk == TIGHT else 900) * GIB},{when}\n")
+            held = used + (surge if disk in SURGING else 0)
+            file.write(f"/disk{disk},{held},{(154 if disk == TIGHT else 900) * GIB},{when}\n")
 
 keyboard, terminal = pty.openpty()
 fcntl.ioctl(terminal, termios.TIOCSWINSZ, struct.pack("4H", 24, 80, 0, 0))
@@ -54,6 +57,10 @@ try:
     with open("samples.csv", "a") as file:
         file.write(f"/late,5,5,{stamp(now)}\n")
     wait_for("late")
+    os.write(keyboard, b"0\x1b[B")
+    wait_for("Surge:")
+    os.write(keyboard, b"p")
+    wait_for("Planned:")
 
     os.write(keyboard, b"q")
     try:
