@@ -58,6 +58,13 @@ pub spec fn has_enough_history(projection: Forecast?, usage: Usage, local_zone: 
   }
 }
 
+// Whether each hour needs at least what it would without the surge.
+pub spec fn covers_calm(projection: Forecast?) -> Bool {
+  known = projection else return true
+  known.calm_needs.size == known.needs.size
+    and every ahead, need in known.calm_needs { need <= known.needs[ahead] }
+}
+
 // Whether this `amount` is one that the disk has kept reaching at this `hour` of the day or week,
 // and is less than a quarter of that day's or week's swell above the `peak` that's projected. A
 // weekly peak may have been up to six hours away.
@@ -116,6 +123,20 @@ pub fn fit(
   claim if result is some(known) {
     known.needs.size == known.peaks.size
       and every ahead, peak in known.peaks { peak <= known.needs[ahead] }
+  }
+
+  // A surge puts no need off, and each peak has its pace in it, for as long as that's projected.
+  claim covers_calm(result)
+  claim if result is some(known) {
+    every ahead, peak in known.peaks {
+      surges.is_raised(
+        peak,
+        known.calm_peaks[ahead],
+        known.surge,
+        known.start + ahead,
+        usage.latest_at,
+      )
+    }
   }
 
   // No more than that has to, unless the disk is likely to reach it again in the coming week.
@@ -349,6 +370,10 @@ fn Forecast.drop_past_peak(edit self, usage: Usage) {
 }
 
 fn Forecast.add_surge(edit self, latest_at: Moment) {
+  claim @peaks.size == @calm_peaks.size and every ahead, peak in @peaks {
+    surges.is_raised(peak, @calm_peaks[ahead], @surge, @start + ahead, latest_at)
+  }
+
   @peaks = List.filled_by(@calm_peaks.size, ahead => {
     peak = @calm_peaks[ahead]
     if @surge is some(surge) { surge.raise(peak, @start + ahead, latest_at) } else { peak }
@@ -356,6 +381,10 @@ fn Forecast.add_surge(edit self, latest_at: Moment) {
 }
 
 fn Forecast.set_needs(edit self, recorded: Timeline, local_zone: Zone) {
+  proved require @peaks.size == @calm_peaks.size
+  proved require every ahead, peak in @peaks { @calm_peaks[ahead] <= peak }
+
+  claim covers_calm(self)
   claim @needs.size == @peaks.size and every ahead, peak in @peaks { peak <= @needs[ahead] }
   claim every ahead, need in @needs {
     spec hour = hours.to_local(@start + ahead, local_zone)

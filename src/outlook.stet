@@ -60,6 +60,7 @@ pub type Outlook {
   // The overflow that's reported is the first one, whatever comes after it. A disk is said to fit
   // only if it has a forecast, and every peak of that fits.
   claim is_true(@verdict, @history.usage.latest, @forecast, @history.capacity + @extra)
+  claim forecast.covers_calm(@forecast)
 
 pub fn Outlook.new(
   name: Str,
@@ -120,6 +121,9 @@ pub fn Outlook.verdict_without_extra(self) -> Verdict {
 }
 
 pub fn Outlook.verdict_without_surge(self) -> Verdict {
+  // A surge never makes an overflow later.
+  claim not runs_out_sooner(result, @verdict)
+
   judge(@history.usage.latest, @forecast.map(known => known.without_surge()), @capacity())
 }
 

@@ -175,8 +175,21 @@ pub fn Surge.backdated(self, timeline: Timeline) -> Timeline {
   })
 }
 
+// Whether this hour's `peak` is the `calm` one, with the surge's pace added from the latest sample
+// to the end of the hour, but for at most 72 hours, or three if it's planned.
+pub spec fn is_raised(peak: Int, calm: Int, surge: Surge?, hour: Int, latest_at: Moment) -> Bool {
+  opaque
+
+  known = surge else return peak == calm
+  spec limit = if known.is_planned { 3 } else { 72 }
+  spec ms = max(min((hour + 1) * 3_600_000 - latest_at.ms(), limit * 3_600_000), 0)
+  calm <= peak and peak == min(calm + known.pace * ms / 3_600_000, Int.max_value())
+}
+
 // Adds what it will have brought by the end of this `hour`, which no cleanup is expected to free.
 pub fn Surge.raise(self, peak: Int, hour: Hour, latest_at: Moment) -> Int {
+  claim is_raised(result, peak, self, hour, latest_at)
+
   elapsed = (hour + 1) * hours.ms_per_hour - latest_at.ms()
   projected_hours = if @is_planned { planned_hours } else { unplanned_hours }
   added = i128(@pace) * elapsed.clamp(0, projected_hours * hours.ms_per_hour) / hours.ms_per_hour
