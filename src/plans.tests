@@ -1,8 +1,11 @@
 // Times are in minutes from `disks.monday`.
 import random
-import ./disks { gib }
+import zone
+import ./disks { at, gib, history_of, monday, utc }
+import ./forecast
 import ./month { day, growth_of, january, look, ramp, wednesday, week }
 import ./outlook { Outlook }
+import ./sample { max_bytes }
 import ./surges { gained, hour_of, ordinary, runaway, surges_at }
 
 // The mark that `p` would make at this time.
@@ -201,4 +204,58 @@ test "but filling that began later is growth, even if the samples begin in that"
   })
 
   expect not disk.is_planned() and growth_of(disk) == F64(24 * pace)
+}
+
+type NearHour = Int where -900 <= it <= 900
+
+data DrawnPlan {
+  from: NearHour,
+  to: NearHour,
+  usual_gain: Change,
+  pace: ByteCount,
+  floor: ByteCount,
+}
+
+type DrawnPlans = List<DrawnPlan> where it.size <= 3
+type Gaps = List<(NearHour, u8)> where it.size <= 2
+
+test "a disk of any size can be forecast, whatever surges, gaps and marks it has" (
+  drawn: DrawnPlans,
+  gaps: Gaps,
+  runs: [(NearHour, u8); 3],
+  is_huge: Bool,
+) {
+  unit = if is_huge { max_bytes / (3 * 255) } else { 1 }
+  var usage = Usage.new(at(0), 0)
+  for hour in 1..696 {
+    if gaps.any(((from, length)) => from <= hour < from + length / 4) { continue }
+    held = runs.sum(((from, pace)) => max(hour - from, 0) * pace % 256)
+    usage.add(at(hour), held * unit)
+  }
+
+  marked = drawn.map(next => Plan {
+    span: Span { from: monday + next.from, to: monday + next.to },
+    usual_gain: next.usual_gain,
+    pace: next.pace,
+    floor: next.floor,
+  })
+
+  expect forecast.fit(usage, utc(), monday + 695, marked: marked) is not none
+}
+
+// An `ordinary` disk that's sampled hourly, keeps to a clock that moves by `shift` hours on 3
+// January at 01:00 UTC, and gains 20 GiB an hour from the evening before.
+fn across_clock_change(hour: Int, shift: Int) -> Int {
+  local = hour + if hour * 60 >= january(3, 1) { max(shift, 0) } else { max(-shift, 0) }
+  ordinary(local * 60 + day) + gained(hour * 60, january(2, 20), 20)
+}
+
+test "a surge and its mark carry on when the clock is changed" {
+  (rule, shift) = each(("AAA0BBB,M1.1.0/1,M3.1.0", 1), ("AAA0BBB,M10.1.0,M1.1.0/2", -1))
+  (here, now) = (zone.parse_posix(rule) else panic("that's a zone"), january(3, each(0..14)) / 60)
+  before = history_of(january(3, 1) / 60, hour => across_clock_change(hour, shift))
+  marked = Outlook.new("a", before, here, hour_of(january(3, 0))).plan() else panic("it's surging")
+  history = history_of(now + 1, hour => across_clock_change(hour, shift))
+  disk = Outlook.new("a", history, here, monday + now, planned: [marked][..each(0, 1)])
+  expect surges_at(disk, 20) and disk.surge()?.since == hour_of(january(2, 21))
 }
