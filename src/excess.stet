@@ -45,6 +45,8 @@ pub type Hourly {
   // What the disk would have held without its jobs and its weekly cycle.
   timeline: read Timeline,
   cycle: read Cycle,
+  // What an ordinary day gains, if the timeline can't show that for all the surges that it has.
+  known_gain: F64?,
 }
 
 // `timeline` has had the `jobs` and the `cycle` taken out.
@@ -54,6 +56,7 @@ pub fn Hourly.new(
   timeline: Timeline,
   jobs: Jobs,
   cycle: Cycle,
+  known_gain: F64? = none,
 ) -> Hourly {
   // What else the disk gained can't be told in the hours in which a job came and went.
   steps = steps_of(usage, local_zone).filter(step => {
@@ -69,6 +72,7 @@ pub fn Hourly.new(
     jobs,
     timeline,
     cycle,
+    known_gain,
   }
 }
 
@@ -138,7 +142,7 @@ pub fn Hourly.baseline(self, before: LocalHour) -> Baseline? {
 
   if losses.size < min_days { return none }
   rises = seen.map(days => if days.is_empty() { 0.0 } else { median(days) })
-  Baseline { rises, daily_gain: -median(losses) }
+  Baseline { rises, daily_gain: @known_gain else (-median(losses)) }
 }
 
 // It's read from the days' lowest peaks if it can be, since an uneven swell doesn't move those.

@@ -198,7 +198,8 @@ pub fn fit(
   // A collector's clock may be a little ahead of ours.
   origin = hours.containing(usage.latest_at)
 
-  hourly = Hourly.new(usage, local_zone, timeline, found_jobs, cycle)
+  known_gain = planned.growth.map(before => F64(before))
+  hourly = Hourly.new(usage, local_zone, timeline, found_jobs, cycle, known_gain)
   surge = planned.surge else surges.find(hourly, daily_growth, after: planned.end)
 
   // A surge of some days gets into the shape, where it would count a second time. So that's learned

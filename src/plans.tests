@@ -108,6 +108,26 @@ test "a mark doesn't take away the forecast of a disk that has only just got one
   expect disk.verdict is :fits(percent) and (percent - highest / 10).abs() <= 1
 }
 
+test "nor does a copy that took most of its days hide the next surge" {
+  first_day = january(5, 0)
+  marked = look(january(8, 24), minute => new_disk(minute), hour_count: 4 * 24 + 1).plan()
+  now = january(13, 15)
+  disk = look(
+    now,
+    minute => new_disk(minute),
+    9000 * gib,
+    hour_count: (now - first_day) / 60 + 1,
+    plans: [marked else panic("it has a surge")],
+  )
+
+  expect surges_at(disk, 20) and not disk.is_planned() and growth_of(disk) == 0.0
+}
+
+// Gains 6 GiB an hour from Friday evening to Wednesday at 03:00, and 20 from that noon.
+fn new_disk(minute: Int) -> Int {
+  ordinary(minute) + gained(minute, january(8, 20), 6, 103) + gained(minute, january(13, 12), 20)
+}
+
 test "a copy that's marked on each of three Saturdays isn't a habit, and nor is deleting it" {
   (starts, kept_hours) = ([january(-5, 0), january(2, 0), january(9, 0)], each(5, 12, 29, 62))
   var plans = List<Plan>()
