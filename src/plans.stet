@@ -15,6 +15,9 @@ import ./weekly
 // A surge can't outlast this at a steady pace, since that has to be over a thousandth of the usage.
 const max_unseen_hours = 1000
 
+// Leaving out this many hours still leaves two of each weekday in four weeks.
+const suspect_hours = 13 * hours.per_day - 1
+
 // A mark is made while its surge is going on, so how far that went is worked out from the samples.
 pub data Plan {
   // From the surge's first hour to the one in which it was marked.
@@ -51,11 +54,11 @@ pub fn follow(usage: Usage, local_zone: Zone, unusual: [Span], plans: [Plan]) ->
     if plan.span.from > latest or found.end == latest { break }
     if plan.span.to < oldest or plan.span.to <= found.end { continue }
 
-    // Its end isn't known yet, so the jobs and the cycle come from outside its first two weeks.
+    // Its end isn't known yet, so the jobs and the cycle come from outside the hours that it may
+    // have.
     known = recorded.leaving_out(found.spans, local_zone)
     start = max(plan.span.from, earliest)
-    suspect =
-      plans.map(other => other.span) + [Span { from: start - 1, to: start + 2 * hours.per_week }]
+    suspect = plans.map(other => other.span) + [Span { from: start - 1, to: start + suspect_hours }]
     calm = known.leaving_out(suspect, local_zone)
     found_jobs = jobs.find(calm, usage.latest)
     cycle = weekly.learn(found_jobs.remove_from(calm))
@@ -110,11 +113,15 @@ fn is_same_surge(
   (F64(held) - expected).abs() <= slack and (F64(next - held) - daily).abs() <= slack / 20.0
 }
 
-// If the days before it have been forgotten, any others show the shape of a day.
+// If the days before it have been forgotten, the latest will do, unless they have its filling too.
+// Then they show only the shape of a day.
 fn baseline_of(plan: Plan, hourly: Hourly) -> Baseline? {
   hourly.baseline(hours.to_local(plan.span.from, hourly.local_zone)) else {
     now = hours.to_local(hours.containing(hourly.usage.latest_at), hourly.local_zone)
-    Baseline { ..try hourly.baseline(now), daily_gain: F64(plan.usual_gain) }
+    var lately = try hourly.baseline(now)
+    more = (lately.daily_gain - F64(plan.usual_gain)) * hours.in_days(1)
+    if more > F64(plan.pace) / 2.0 { lately.daily_gain = F64(plan.usual_gain) }
+    lately
   }
 }
 

@@ -181,15 +181,15 @@ test "so is a weekly backup, whether or not it keeps to its hour" {
 }
 
 test "a weekend without a swell doesn't end a planned surge that's slower than the swell" {
-  from = january(each(7, 8), 21)
+  (from, day_count) = (january(each(4..11), 21), each(7, 12))
   marked = mark_at(from + 5 * 60, minute => office(minute) + gained(minute, from, 5))
-  for days in [2, 4, 7, 15, 20, 25] {
+  for days in [2, 4, 7, 15, 20, 25, 28] {
     disk = look(
       from + days * day,
-      minute => office(minute) + gained(minute, from, 5, 7 * 24),
+      minute => office(minute) + gained(minute, from, 5, day_count * 24),
       plans: [marked],
     )
-    expect disk.is_planned() == (days <= 7) and growth_of(disk) == 0.0
+    expect disk.is_planned() == (days <= day_count) and growth_of(disk) == 0.0
   }
 }
 
@@ -215,6 +215,11 @@ test "what's left of it then isn't growth, though it changed its pace" {
   disk =
     look_later(each(25..=42), since => gained(since, 0, 6, 12 * 24) + gained(since, day, 9, 9 * 24))
   expect disk.surge() is none and growth_of(disk) == 0.0
+}
+
+test "nor does it seem to go on, because the disk has since begun to grow" {
+  disk = look_later(each(25..=31), since => gained(since, 0, 6, 48) + gained(since, 9 * day, 2))
+  expect disk.surge() is none and growth_of(disk) == 48.0
 }
 
 test "but filling that began later is growth, even if the samples begin in that" {
