@@ -1,7 +1,7 @@
 # Notes
 
 ## Open questions about the spec
-None.
+- **Should a very busy week on a purged disk be a surge?** A week that fills over twice as fast as the last has the same samples as a runaway. It's a surge until its pace is projected to pile up, after about four days, and what it adds stays through the purge. So the disk may be said to be running out, though it would have ended the week where it began. Rule 14 has been put before rule 7 here.
 
 ## Rules that must always hold
 1. **The first peak that won't fit is the one I'm told about,** even if a cleanup would bring the disk down again afterward.
@@ -26,6 +26,7 @@ Where they clash, as README.md's limits describe:
 - Rule 8 outranks rule 7, when a purge is late or the days swell unevenly.
 - Rule 9 outranks rule 7, when the samples can't tell growth from uneven days.
 - Rule 5 outranks rule 8, while faster filling still looks like a jump and isn't a surge.
+- Rule 15 outranks the three hours that begin a surge. They don't count if they're within the disk's noise, or under one and a half times what it has often risen at those hours: on a quarter of its days, or both yesterday and in an earlier week.
 - Rule 14 outranks rule 7, while a surge is going on. The samples can't say that this week will end where it began.
 
 ## Other rules
@@ -56,7 +57,14 @@ Where they clash, as README.md's limits describe:
 - An hour's excess is how far its peak rose from the previous hour's, less the rise that was expected from growth, the daily and weekly cycles, and usual jobs. An expected fall counts as no rise. Only hours that were over by the latest sample count, and one whose rise is hidden by a cleanup or a gap is passed over.
 - A surge begins with three hours in a row, each with an excess that's over both the expected rise and a thousandth of the usage. Its pace is the middle one of its last three excesses, and it ends once that's no longer over the thousandth. A disk with no forecast has no surge.
 - A surge's pace is added to the projection for 72 hours from the latest sample, even if that's old, or for three hours if it's planned. What it has added then stays, through any cleanup. Whatever part of the filling has become growth is no longer part of the surge.
+- A rise in a job's hours is taken for the job until it has gone on longer than the job rises, or has taken twice as much. A job's hours are passed over once it has freed its space.
+- During a surge, an hour of a slow daily cleanup is passed over, unless it shows that the surge has lost over half its pace.
+- Filling that's projected to pile up until a weekly purge is no longer part of a surge.
+- "Without it" counts what the surge has already added, and any trial capacity. A surge that began six days ago or more is given its date, and no hour.
 - A planned mark covers the whole of its surge, however long that goes on, and no later one. Neither growth nor a habit is learned from it, even once it's over, though its space counts. It's saved and shared as a cleanup's mark is.
+- A planned mark never leaves a disk with too little history. On a weekday that planned surges have hidden, two weeks make a habit.
+- The first cleanup that frees about as much more than usual as a planned surge brought, to within a quarter, isn't learned from either.
+- A monitor from before there were surges can't read the marks file while that has a planned mark in it.
 - Samples count for 29 days. A disk with none for 12 hours is flagged as stale, and is still forecast. With none for 29 days, it's no longer listed.
 - A line that can't be read, or is dated over five minutes ahead, is skipped and reported on the screen. One that's ahead is read when its time comes. Sizes go up to 10^18 bytes, and a time needs Z or an offset with minutes.
 - Of two samples of a disk with the same time, the later line is its latest.

@@ -1,32 +1,32 @@
 # diskcast
 
-A full-screen storage monitor. It separates each disk's steady growth from its daily and weekly fill-and-clean cycles, and ranks the disks by the first peak that won't fit.
+A full-screen storage monitor. It separates each disk's steady growth from its daily and weekly fill-and-clean cycles, and ranks the disks by the first peak that won't fit. It warns of a surge, such as a runaway log, within hours.
 
 ```
-Disk space forecast                               as of Wed 6 Jan 2027 06:19 UTC
+Disk space forecast                               as of Thu 7 Jan 2027 08:42 UTC
 Disk                          Used   Capacity Growth/day  First overflow
-/var/log              134 GiB  67%    200 GiB  +3.06 GiB  Sun 02:00, in 3d 20h
-/backup              2.84 TiB  70%   4.00 TiB  +55.1 GiB  16 Jan, in 9 days
-/srv/builds           607 GiB  59%   1.00 TiB  +12.3 GiB  20 Jan, in 13 days
-/home                1.52 TiB  76%   2.00 TiB  +9.03 GiB  21 Feb, in 46 days
-/scratch             41.5 GiB   8%    500 GiB  +1.96 MiB  none, peaks at 50%
+/var/spool            445 GiB  43%   1.00 TiB  +1.01 GiB ! Fri 07:00, in 23h
+/var/log              141 GiB  70%    200 GiB  +3.04 GiB  Mon 02:00, in 3d 18h
+/backup              2.84 TiB  70%   4.00 TiB  +55.1 GiB  17 Jan, in 9 days
+/srv/builds           622 GiB  60%   1.00 TiB  +12.2 GiB  21 Jan, in 13 days
+/home                1.52 TiB  76%   2.00 TiB  +9.01 GiB  22 Feb, in 46 days
+/scratch             67.4 GiB  13%    500 GiB   +120 MiB  none, peaks at 53%
 /mnt/archive          300 GiB  29%   1.00 TiB             no forecast
-╭ /var/log ────────────────────────────────────────────────────────────────────╮
-│Runs out on Sun 10 Jan 02:00, in a peak that needs 1.03 GiB more.             │
-│Steady growth +3.06 GiB a day, daily swell 58.4 GiB, from 27 days.            │
-│ 200 GiB ⣀⣀⣀⣀⣀⣀⣀⣀⣀⣀⣀⣀⣀⣀⣀⣀⣀⣀⣀⣀⣀⣀⣀⣀⣀⣀⣀⣀⣀⣀⣀⣀⣀⣀⣀⣀⣀⣀⣀⣀⣀⣀⣀⣀⣀⣀⣀⣀⣀⣀⣀⣀⣀⣠⣀⣀⣀⣀⣤⣀⣀⣀⣠⣶⣀⣀⣀⣰⣻│
-│                           ⢀⡀        ⢀⡀   ⣠⡄  ⢀⡴⡆  ⢠⢾   ⣠⢿   ⡼⢹  ⢀⡞⢸  ⢠⠏⢸  ⣰⠃⢸│
-│            ⢀⣤   ⣠⡆   ⣸⡇  ⢀⡞⡇  ⢀⡞⡇  ⢠⠞⡇  ⡴⠃⡇ ⢀⡞ ⡇ ⢠⠞⢸  ⣰⠃⢸ ⢀⡼⠁⢸ ⢀⡏ ⢸ ⣰⠋ ⢸ ⡼⠁ ⢸│
-│ 159 GiB   ⢀⡞⢸  ⣠⠇⡇  ⡼⠁⡇ ⢀⡞ ⡇ ⢠⠞ ⡇ ⣰⠋ ⡇ ⡴⠃ ⡇⢠⠞  ⡇⣠⠏ ⢸ ⡴⠃ ⢸⢀⡼  ⢸⢠⠏  ⢸⣰⠃  ⢸⡞⠁  ⣸│
-│          ⢀⡏ ⢸ ⣰⠃ ⡇ ⡼⠁ ⡇⢀⡞  ⡇⢠⠏  ⡇⡴⠃  ⣇⡼⠁  ⣧⠞   ⣷⠃  ⣸⡼⡁⡀⡀⣸⡏⠄⠄⠄⠼⠏⠆⠂⠂⠚⠃⠂⠂⠁⠉⠁⠁⠁⠁ │
-│         ⢠⠏  ⢸⣸⠁  ⣇⡞⠁  ⣧⠏   ⣷⠋   ⡿⠁   ⠟    ⠋⠂⠂⠁⠁⠁⠁⠁⠁⠁                         │
-│ 108 GiB ⠋   ⠸⠁   ⠛    ⠉                   ┊                                  │
-│             ▿    ▿    ▿    ▿    ▿    ▿    ▿                  ▲ overflow      │
-│            Thu  Fri  Sat  Sun  Mon  Tue  Wed  Thu  Fri  Sat Sun  Mon  Tue    │
-│▿ Cleanup by Wed 6 Jan 04:00, -56.4 GiB.                                      │
+╭ /var/spool ──────────────────────────────────────────────────────────────────╮
+│Runs out on Fri 8 Jan 07:00, in a peak that needs 581 GiB more.               │
+│Steady growth +1.01 GiB a day, daily swell 63.0 GiB, from 27 days.            │
+│Surge: +25.1 GiB an hour since Thu 03:00. Without it: none, peaks at 58%.     │
+│2.26 TiB                                   ┊           ⣀⡤⠖⠋⠉⠉⠙⠒⠋⠉⠉⠙⠒⠋⠉⠉⠙⠒⠋⠉⠉⠙⠒│
+│                                           ┊       ⢀⣠⠴⠋⠁                      │
+│1.22 TiB                                   ┊    ⣀⡴⠋⠉                          │
+│1.00 TiB ⠉⠉⠉⠉⠉⠉⠉⠉⠉⠉⠉⠉⠉⠉⠉⠉⠉⠉⠉⠉⠉⠉⠉⠉⠉⠉⠉⠉⠉⠉⠉⠉⠉⠉⠉⣉⡽⠛⠋⠉⠉⠉⠉⠉⠉⠉⠉⠉⠉⠉⠉⠉⠉⠉⠉⠉⠉⠉⠉⠉⠉⠉⠉⠉⠉⠉⠉⠉⠉│
+│ 183 GiB ⠤⠤⠤⠤⠤⠤⠤⠤⠤⠤⠤⠤⠤⠤⠤⠤⠤⠤⠤⠤⠤⠴⠒⠦⠤⠤⠖⠒⠦⠤⠤⠤⠤⠴⠚⠃⠂⠂⠂⠂⠂⠂⠂⠂⠂⠂⠂⠂⠂⠂⠂⠂⠂⠂⠂⠂⠂⠂⠂⠂⠂⠂⠂⠂⠂⠂⠂⠂⠂│
+│            ▿    ▿    ▿    ▿    ▿    ▿    ▿┊    ▲ overflow                    │
+│            Fri  Sat  Sun  Mon  Tue Wed  Thu  Fri  Sat  Sun  Mon  Tue  Wed    │
+│▿ Cleanup by Thu 7 Jan 02:00, -50.8 GiB.                                      │
 │                              ⠒⠒ recorded  ⠒⠒ capacity  ⠒⠒ projected  ⠒⠒ trend│
 ╰──────────────────────────────────────────────────────────────────────────────╯
-↑↓ disk   ←→ cleanup   u unusual   +- try capacity   0 end trial   q quit
+↑↓ disk  ←→ cleanup  u unusual  p planned  +- try capacity  0 end trial  q quit
 ```
 
 ## Running it
@@ -47,11 +47,12 @@ Run `record` from cron, every five minutes or so. Forecasts appear after four wh
 | ↑ ↓ | Selects a disk |
 | ← → | Selects one of its cleanups (▿). The chart moves back for older ones |
 | u | Marks that cleanup as unusual (×), or takes the mark off. Marks are saved in marks.json, beside the samples |
+| p | Marks the disk's surge (!) as planned (~), or takes the mark off. That's saved in marks.json too |
 | + - | Tries more or less extra capacity, and ranks the disks again. Trials aren't saved |
 | 0 | Ends the selected disk's trial |
 | q | Quits |
 
-In the demo, /srv/builds was purged by hand on three afternoons, which hides how fast it grows. Mark one of those, and it moves up the list.
+In the demo, /srv/builds was purged by hand on three afternoons, which hides how fast it grows. Mark one of those, and it moves up the list. /var/spool has a surge. Press `p` on it, and it fits.
 
 ## How it forecasts
 - **Jobs that don't keep to their hour** are taken out first, and put back once. A job is a rise that's freed again within about ten hours, as a queued backup is. A nightly one has its median size of the last seven nights. A larger peak is weekly once it has come in three weeks, within six hours of one another, and has the size that three of them reached. It takes the place of that night's job, and each is expected in the hours in which it has come.
@@ -60,13 +61,26 @@ In the demo, /srv/builds was purged by hand on three afternoons, which hides how
 - **What a weekly purge leaves** is compared from one purge to the next. If a jump or an uneven swell hides that, it's worked out from the days in between: each week is given its own pace, and the weeks vote on each weekday. Those days are cut at an hour when the disk is usually at its lowest, and only at such an hour is one week's gain set aside as a jump.
 - **The daily shape** is the median of the last seven whole days, hour by hour on the local clock, leaving out two such copies. If the swell has been rising from week to week, it goes on rising.
 - **The starting level** is today's, so a jump that wasn't growth still takes up its space.
+- **A surge** begins with three hours in a row that each rose by over twice what was expected, and by over a thousandth of the usage more. What's expected comes from the seven whole days before, the weekly cycle and the jobs. An hour that a cleanup or a gap hides is passed over. The pace is the middle one of the last three hours' excesses, less what has since become growth, and the surge ends once that's no longer over the thousandth. It's added for 72 hours from the latest sample, and then stays.
+- **A planned surge** is added for only three hours. Nothing is learned from its days, even once it's over, nor from the cleanup that deletes about as much as it brought.
 
-### Limits
+### Limits of surges
+The samples can't say whether filling will go on.
+- **A copy that's still running is a surge,** and so may be a day that's over twice as busy as usual, or such a week. So a disk that would have ended its week where it began may be warned about meanwhile.
+- **A surge takes three whole hours to show, with a sample in each, and about as long to clear.** The hour before them needs a sample too. Where a job that builds up may be running, it has to outlast that job, or take twice as much.
+- **One that's slower than the daily swell can't begin during it.** Nor can one that's lost in the disk's noise, or that's much like what the disk has often done at those hours.
+- **A quiet day or a late swell can end a slow surge.** What follows is a new one, which has to be marked again.
+- **What hasn't been learned yet may be a surge,** such as a weekly backup in its first three weeks, a job at an hour in which it hasn't run lately, or, in a short history, one that starts early.
+- **A planned surge hides the weekly habits of its days.** A purge or a punctual backup is still expected if two other weeks show it, so one that lasts over 12 days can hide it. If it leaves under four whole days, the growth is what an ordinary day gained before it.
+- **A mark that's older than the 29 days of samples holds only if its surge has kept its pace,** to within a twentieth, or has been over for a week. Otherwise the filling counts as growth.
+- **Deleting a planned copy bit by bit is a cleanup like any other.** Done three times in four weeks, it counts as shrinking unless it's marked as unusual.
+
+### Other limits
 - **A change is weekly once it has come on the same weekday three times.** That's the rule for a short history: until then, a purge or an idle weekend is taken for a one-time jump, so the disk is said to grow as it does in between. With two weeks' history, a purged disk may so be given a false overflow, and that of a weekly backup may be missed. Three weeks are enough to learn a cycle, and four to learn it despite a jump or uneven weeks. Two jumps or copies on the same weekday can still hide what that day usually does, such as rest, and so move the growth a little.
 - **A cleanup that's neither daily nor weekly isn't learned.** A disk that's purged every 3, 10 or 14 days is said to grow as it does in between, so it's warned about too soon.
 - **A rise or fall that's over within 48 hours is one jump.** One that takes more than three days is growth, and one in between may be either. Jumps on four days of the last week are taken for speeding up, unless they're two rises that were each over within 12 hours.
 - **In a short history, a jump may be taken for growth.** It takes eight days of samples to outvote one of 48 hours, and nine to outvote two overnight copies.
-- **Faster filling is taken for a jump at first,** for four or five days, or five working days on a disk that rests at weekends. The space that it has taken counts at once, but until then the disk may be said to fit.
+- **Faster filling is taken for a jump at first,** for four or five days, or five working days on a disk that rests at weekends. The space that it has taken counts at once, but until then the disk may be said to fit, unless it's fast enough to be a surge.
 - **A jump in the two days before the latest purge can't always be told from a speed-up.** With a busy week, it may give a false growth until the next purge. The other way round, a disk that sped up in the three days before a purge, and also had a jump that month, may not be given its new growth until the next one, though what piles up until then still has to fit.
 - **Telling a busy week from growth despite a jump or an uneven swell takes four purges,** with no mark or long gap between them, and a week that's busier on all of its days alike. Of about 2,000 drawn months of busy weeks, leaving out a jump just before the latest purge, the growth was still over half a GiB a day out in 2 with a jump, 2 with an uneven swell, and 5 with both.
 - **Growth that can't be told from uneven days is left to stand.** If the days between purges are uneven even at their lowest hour, a week may have gained seven times the most that a day is out by, leaving aside one jump. So a level disk whose days gain unevenly, or that starts to swell as soon as it's cleaned, may be given a false growth, and be warned about. That doesn't apply if its purges all left the same, or if they come outside the swell and two of their gains agree.
@@ -83,10 +97,11 @@ In the demo, /srv/builds was purged by hand on three afternoons, which hides how
 ## What's proved
 - **What a disk is judged by.** A sample of the last 29 days that has been read goes into its own disk's history, and no other. Each hour's peak is the highest of that hour's samples. The usage and the capacity that a disk is judged by are its newest sample's, whatever order the samples came in. Reading the file, and which old hours are forgotten, are only tested.
 - **The first overflow.** The overflow found for a disk is no later than the first projected hour that leaves no room, whatever comes after it. A disk is judged to fit only if it has a forecast and all of that fits. An overflow is found only for an hour whose projected peak leaves no room, or for one in the coming week in which the disk held its capacity or more on each of the last three days or weeks. Where a weekly peak is expected, that may have been up to six hours away. Even then, the peak is less than a quarter of that day's or week's swell short. That the projection, those swells and the hours of a weekly peak are right, that the past hours are laid out rightly, and that a disk which keeps filling up does get that warning, are only tested. No claim says that the projection covers 90 days, or that it's made again after a mark.
+- **Surges.** Each projected peak is what it would be without the surge, plus the surge's pace from the latest sample to the end of that hour, for at most 72 hours, or three if it's planned. So a disk is never said to fit if one of those peaks doesn't, and its overflow is never later than the one that it has without the surge. Finding a surge, its pace, which one a mark covers, and the peaks that it's added to are only tested.
 - **The list.** Every disk that has been read is listed once, with its own history, and none is below one that runs out later or isn't expected to. That holds after every mark, poll and trial. A disk is dropped for its age only when it has had no sample for 29 days.
 - **Capacity.** The capacity that a sample reports makes no difference to the usage that's remembered, which is all that a forecast is given of the samples. Trying more changes neither the history nor the projection, never brings an overflow closer, and leaves the other disks' trials alone. Marks and polls keep the trial of each disk that stays listed.
 - **Too little history.** There's no forecast, and so no all-clear, without four different local days in which every hour has a sample or lies between two such hours that are at most six apart. That a marked day doesn't count, that enough history does give a forecast, and the change to local time are only tested.
-- **Jumps.** Once the jobs and the weekly cycle are taken out of the hourly peaks, one jump of any size that's over within 48 hours can't pull the growth that's shown outside the range of the disk's other daily changes. That needs eight days in a row with no gap or mark. On a disk with a weekly purge, the growth is then moved only as far as it takes to agree with what the purges leave. Laying the peaks out by the local clock, finding the jobs, learning the cycle, and finding the purges and what they leave, are only tested. For a shorter history or a second jump, the proof stops at each hour's average: one jump within a day, or two among five daily changes or more, can't pull that outside the range of the others.
+- **Jumps.** Once the jobs and the weekly cycle are taken out of the hourly peaks, one jump of any size that's over within 48 hours can't pull the growth that's shown outside the range of the disk's other daily changes. That needs eight days in a row with no gap, mark or planned surge. It leaves out a disk whose planned surges are found to leave too few days. On a disk with a weekly purge, the growth is then moved only as far as it takes to agree with what the purges leave. Laying the peaks out by the local clock, finding the jobs and the planned surges, learning the cycle, and finding the purges and what they leave, are only tested. For a shorter history or a second jump, the proof stops at each hour's average: one jump within a day, or two among five daily changes or more, can't pull that outside the range of the others.
 - **The samples.** Marks, trials and the selection never change the samples in memory. `watch` writes to files only through the function that saves marks. That this is given marks.json, and not the samples, is only tested.
 
 ## What's only tested
@@ -96,6 +111,8 @@ It's compared with exact made-up disks, and with 200 noisy ones whose real overf
 
 Backups are drawn with starts up to four hours apart, or six for a weekly one, and lengths of up to three hours, on disks that grow and swell. Each of the next 14 nights has to peak within a point of what the disk holds with that night's backup, and a weekly one's overflow has to be in its own hours.
 
-Finding cleanups, reading and following the file, recording, saving marks and the screen are tested too. A month of five-minute samples of 200 disks (95 MB) opens in under a second.
+That a disk which only does what it usually does has no surge is tested on drawn disks with noise, uneven or late swells, frequent purges and queued backups. That no filling counts twice is tested on drawn paces and ages, up to eight days: each of the next 72 peaks has to be near what the disk will hold. Planned surges are tested with lengths of up to 37 days, on growing, uneven, purged and backed-up disks.
+
+Finding cleanups, reading and following the file, recording, saving marks and the screen are tested too. A month of five-minute samples of 200 disks (95 MB) opens in about a second.
 
 Indexes, sums and the like that aren't proved safe are checked as the program runs.
