@@ -60,6 +60,8 @@ pub spec fn has_enough_history(projection: Forecast?, usage: Usage, local_zone: 
 
 // Whether each hour needs at least what it would without the surge.
 pub spec fn covers_calm(projection: Forecast?) -> Bool {
+  opaque
+
   known = projection else return true
   known.calm_needs.size == known.needs.size
     and every ahead, need in known.calm_needs { need <= known.needs[ahead] }

@@ -121,6 +121,9 @@ pub fn Outlook.verdict_without_extra(self) -> Verdict {
 }
 
 pub fn Outlook.verdict_without_surge(self) -> Verdict {
+  spec calm = @forecast.map(known => known.without_surge())
+  claim is_true(result, @history.usage.latest, calm, @history.capacity + @extra)
+
   // A surge never makes an overflow later.
   claim not runs_out_sooner(result, @verdict)
 
