@@ -1,7 +1,7 @@
 # Notes
 
 ## Open questions about the spec
-- **Should a very busy week on a purged disk be a surge?** A week that fills over twice as fast as the last has the same samples as a runaway. It's a surge until its pace is projected to pile up, after about four days, and what it adds stays through the purge. So the disk may be said to be running out, though it would have ended the week where it began. Rule 14 has been put before rule 7 here.
+- **Should `check` mail about a disk that has no forecast?** Its silence says that the disks have room, and rule 4 says that too little history is never an all-clear. So it prints `/new: no forecast` and exits with 3, and it does likewise if there are no samples from the last 29 days. The cost is a mail at each check for a new disk's first four whole days.
 
 ## Rules that must always hold
 1. **The first peak that won't fit is the one I'm told about,** even if a cleanup would bring the disk down again afterward.
@@ -20,6 +20,8 @@
 14. **A disk that its surge would fill, in the hours for which that's projected, is never said to fit,** and a surge never makes an overflow later.
 15. **A disk that only does what it usually does has no surge.**
 16. **No filling is counted twice,** as both surge and growth.
+17. **The check and the screen never disagree about a disk's overflow,** given the same folder and time.
+18. **The check changes no file.**
 
 Where they clash, as README.md's limits describe:
 - Rule 1 outranks rule 7. A disk that ends every week where it began, but whose peaks keep climbing, is given no growth, and its first peak that won't fit is reported.
@@ -27,7 +29,7 @@ Where they clash, as README.md's limits describe:
 - Rule 9 outranks rule 7, when the samples can't tell growth from uneven days.
 - Rule 5 outranks rule 8, while faster filling still looks like a jump and isn't a surge.
 - Rule 15 outranks the three hours that begin a surge. They don't count if they're within the disk's noise, or under one and a half times what it has often risen at those hours: on a quarter of its days, or both yesterday and in an earlier week.
-- Rule 14 outranks rule 7, while a surge is going on. The samples can't say that this week will end where it began.
+- Rule 14 outranks rule 7, while a surge is going on. The samples can't say that this week will end where it began. So a week that's over twice as busy as the last is a surge, even on a purged disk.
 
 ## Other rules
 - Samples are read from `samples.csv` in a folder that the administrator names, which `record` or any other collector adds to.
@@ -61,14 +63,16 @@ Where they clash, as README.md's limits describe:
 - During a surge, an hour of a slow daily cleanup is passed over, unless it shows that the surge has lost over half its pace.
 - Filling that's projected to pile up until a weekly purge is no longer part of a surge.
 - "Without it" counts what the surge has already added, and any trial capacity. A surge that began six days ago or more is given its date, and no hour.
-- A planned mark covers the whole of its surge, however long that goes on, and no later one. Neither growth nor a habit is learned from it, even once it's over, though its space counts. It's saved and shared as a cleanup's mark is.
+- A planned mark covers the whole of its surge, however long that goes on, within README.md's limits, and no later one. Neither growth nor a habit is learned from it, even once it's over, though its space counts. It's saved and shared as a cleanup's mark is.
 - A planned mark never leaves a disk with too little history. On a weekday that planned surges have hidden, two weeks make a habit.
 - The first cleanup that frees about as much more than usual as a planned surge brought, to within a quarter, isn't learned from either.
 - A monitor from before there were surges can't read the marks file while that has a planned mark in it.
 - Samples count for 29 days. A disk with none for 12 hours is flagged as stale, and is still forecast. With none for 29 days, it's no longer listed.
-- A line that can't be read, or is dated over five minutes ahead, is skipped and reported on the screen. One that's ahead is read when its time comes. Sizes go up to 10^18 bytes, and a time needs Z or an offset with minutes.
+- A line that can't be read, or is dated over five minutes ahead, is skipped and reported, on the screen or on `check`'s standard error. The report has how many there were, and what's wrong with the last. One that's ahead is read when its time comes. Sizes go up to 10^18 bytes, and a time needs Z or an offset with minutes.
 - Of two samples of a disk with the same time, the later line is its latest.
 - The files are checked every two seconds. If one can't be read at the start, the program exits with 1. Later, the screen says so and keeps what it had.
 - A mark that can't be saved isn't made. A marks file that can't be understood is never overwritten.
 - A step of trial capacity is the largest power of two that's at most a 16th of the disk. The percentage in use is always of the real capacity.
 - `record` names a disk by the path that it was given, and counts capacity as `df` does for its percentage: what's used plus what ordinary users can still write. If a disk can't be measured, it records the others and exits with 1.
+- `check` lists a disk that's full, is stale, has no forecast, or overflows in under `--days` days. That's counted from the start of the present hour, as the countdown is. It reads the saved marks, and knows nothing of a monitor's trials.
+- `check` never cuts a name short. As on the screen, a tab in one becomes spaces, and any other control character a "?".
