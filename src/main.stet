@@ -6,6 +6,7 @@ import system
 import terminal
 import zone { Zone }
 import extra/term_ui as ui
+import ./alerts { Days }
 import ./app { App }
 import ./demo
 import ./marks_file
@@ -19,6 +20,7 @@ data Options { command: Command }
 
 type Command =
   | watch(folder: cli.File, Watch)            // show the forecasts for FOLDER/samples.csv
+  | check(folder: cli.File, Check)            // print the disks that need you, for cron
   | record(folder: cli.File, mounts: Mounts)  // add a sample of each disk to FOLDER/samples.csv
   | demo                                      // try it on made-up disks
 
@@ -28,8 +30,14 @@ data Watch {
   at: Moment?,  // show them as they stood at this time, such as 2027-01-06T14:30:00Z
 }
 
+data Check {
+  days: Days = 7,  // print the disks that overflow in under this many days, from 1 to 90
+  at: Moment?,     // check them as they stood at this time, such as 2027-01-06T14:30:00Z
+}
+
 Options is cli.Cli { command as "COMMAND" }
 Watch is cli.Cli { at as "--at TIME" }
+Check is cli.Cli { days as "--days N", at as "--at TIME" }
 
 // How long the program has to finish after a signal such as SIGTERM.
 const time_to_stop = 5s
@@ -57,6 +65,14 @@ fn watch(folder: Path, at: Moment?) -> u8 {
 
   var app = monitor.open(folder, at, local_zone())
   run_on_screen((edit provider) => with ui.View = edit provider { monitor.show(edit app, folder) })
+}
+
+// It opens the folder as `watch` does, so the two have the same forecasts.
+fn check(folder: Path, days: Days, at: Moment?) -> u8 {
+  app = monitor.open(folder, at, local_zone())
+  lines = alerts.lines(app, days)
+  for line in lines { Console.print(line) }
+  if lines.is_empty() { 0 } else { 3 }
 }
 
 // One disk that's gone doesn't stop the others from being recorded.
@@ -90,6 +106,7 @@ fn main() -> u8 {
   options = cli.read<Options>("diskcast") catch e { return cli.report(e) }
   match options.command {
     :watch(folder, given) => watch(folder.path(), given.at)
+    :check(folder, given) => check(folder.path(), given.days, given.at)
     :record(folder, mounts) => record(folder.path(), mounts)
     :demo => show_demo()
   } catch e {

@@ -1,6 +1,6 @@
 // The table of disks, with the first to overflow at the top.
 import extra/term_ui as ui
-import extra/tui { Color, Style }
+import extra/tui { Color, Run, Style }
 import ./app { App }
 import ./hours
 import ./outlook { Outlook, Verdict }
@@ -44,6 +44,12 @@ pub fn show(edit app: App, width: Size, max_rows: Size) {
     },
   )
   app.select(selected)
+}
+
+// A row's name and overflow as plain text. Control characters come out as they do on the screen.
+pub fn line(app: App, disk: Outlook) -> Text {
+  text = "{cell_text(app, disk, :disk)}: {cell_text(app, disk, :overflow).trim_start()}"
+  tui.format_runs([Run { text }], :plain)
 }
 
 fn cell_text(app: App, disk: Outlook, column: Column) -> Text {
