@@ -113,6 +113,15 @@ test "a stale disk gets a line, even if it fits" with scenarios {
   })
 }
 
+test "a skipped line is reported on standard error, and leaves the exit code alone" with scenarios {
+  (mount, expected) = each((Mount.home, all_clear), (Mount.full, alert(["/full: FULL NOW"])))
+  samples = samples_of([:calm, mount]).replace(sample.header, "{sample.header}\noops")
+  with_samples(samples, () => {
+    stderr = "diskcast: Skipped 1 line: line 2 isn't disk,used,capacity,time\n"
+    expect check() == CommandResult { ..expected, stderr }
+  })
+}
+
 fn is_refusal(outcome: CommandResult, exit_code: Int, reason: Str) -> Bool {
   outcome.exit_code == exit_code and outcome.stdout == "" and outcome.stderr.contains(reason)
 }

@@ -78,6 +78,12 @@ pub fn Feed.add_line(edit self, line: [u8]) {
   }
 }
 
+// Returns none if no line was skipped.
+pub fn Feed.describe_skipped(self) -> Text? {
+  bad = try @last_bad_line
+  "Skipped {@bad_line_count.with_noun("line", "lines")}: line {bad.number} {bad.problem.message}"
+}
+
 // Brings the feed up to `now` and to the end of the file, and returns whether the file has
 // changed. If it fails, the feed keeps the samples that it had, and any that it has read since.
 pub fn Feed.follow(edit self, path: Path, now: Moment) -> Bool {

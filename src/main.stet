@@ -70,6 +70,7 @@ fn watch(folder: Path, at: Moment?) -> u8 {
 // It opens the folder as `watch` does, so the two have the same forecasts.
 fn check(folder: Path, days: Days, at: Moment?) -> u8 {
   app = monitor.open(folder, at, local_zone())
+  if app.feed.describe_skipped() is some(skipped) { io.print_error("diskcast: {skipped}") }
   lines = alerts.lines(app, days)
   for line in lines { Console.print(line) }
   if lines.is_empty() { 0 } else { 3 }

@@ -32,11 +32,7 @@ pub fn show(edit app: App, set_mark: fn(edit App, Marking) = mark_in_memory) {
     }
   })
 
-  if app.feed.last_bad_line is some(bad) {
-    skipped = app.feed.bad_line_count.with_noun("line", "lines")
-    ui.label("Skipped {skipped}: line {bad.number} {bad.problem.message}", Style { color: :yellow })
-  }
-
+  if app.feed.describe_skipped() is some(skipped) { ui.label(skipped, Style { color: :yellow }) }
   if app.read_problem is some(problem) { ui.label(problem, Style { color: :red, bold: true }) }
   if not app.notice.is_empty() {
     ui.label(app.notice, Style { color: :red, bold: true })
