@@ -113,6 +113,18 @@ test "a stale disk gets a line, even if it fits" with scenarios {
   })
 }
 
+test "too little history isn't an all-clear" with scenarios {
+  with_samples(samples_of([:calm]) + "/new,1,1000,{moment(wednesday)}\n", () => {
+    expect check("--days 1") == alert(["/new: no forecast"])
+  })
+}
+
+test "nor is a file with no samples from the last 29 days" with scenarios {
+  with_samples(each("", "{sample.header}\n", "/old,1,1000,{moment(week)}\n"), () => {
+    expect check() == alert(["There are no samples from the last 29 days."])
+  })
+}
+
 test "a skipped line is reported on standard error, and leaves the exit code alone" with scenarios {
   (mount, expected) = each((Mount.home, all_clear), (Mount.full, alert(["/full: FULL NOW"])))
   samples = samples_of([:calm, mount]).replace(sample.header, "{sample.header}\noops")

@@ -7,6 +7,8 @@ import ./sample { Problem, Sample }
 // This gives four whole weeks of changes from one day to the next.
 pub const remembered_days = 29
 
+pub const no_samples = "There are no samples from the last {remembered_days} days."
+
 // How far ahead of our clock a collector's may be.
 const max_clock_skew = 5m
 

@@ -25,7 +25,7 @@ pub fn show(edit app: App, set_mark: fn(edit App, Marking) = mark_in_memory) {
   title_bar(app)
   ui.with_size((columns, rows) => {
     if app.outlooks.is_empty() {
-      ui.text("There are no samples from the last {feed.remembered_days} days.")
+      ui.text(feed.no_samples)
     } else {
       ranking.show(edit app, columns, max_rows: max(rows / 3, 1))
       detail.show(app, app.outlooks[app.selected])
