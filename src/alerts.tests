@@ -1,11 +1,16 @@
 // These tests run the real main on a simulated machine. Times are in minutes from `disks.monday`.
+import tasks
+import extra/term_ui as ui
 import extra/tui
 import server/scenarios { CommandResult, HostProcess, becomes_true, run_command, start_command }
-import ./disks { at, gib, sample_at }
+import ./disks { at, gib, sample_at, usual, utc }
+import ./feed { Feed }
 import ./main
+import ./marks { PlannedMark }
 import ./month { january, wednesday, week }
 import ./sample { Sample }
 import ./surges { gained, ordinary, runaway }
+import ./view
 
 type Mount = calm | logs | full | db | home
 
@@ -155,4 +160,98 @@ test "a file that can't be read exits with 1" with scenarios {
     expect is_refusal(check(), 1, "marks.json")
     expect scenarios.read_file("data/marks.json") == "shopping list"
   })
+}
+
+test "without --at, it agrees with a monitor that's running, in the local zone" with scenarios {
+  with_samples(samples_of([:logs]), () => {
+    scenarios.move_clock(moment(wednesday) - Clock.now())
+    monitor = start_command("TZ=EST5 watch data", has_terminal: true)
+    expect becomes_true(5s, () => screen(monitor).contains("! Wed 10:00, in 5h"))
+    expect run_command("TZ=EST5 check data") == alert(["/logs: ! Wed 10:00, in 5h"])
+  })
+}
+
+test "a check that runs while a mark is being saved sees all of it or none" with scenarios {
+  with_samples(samples_of([:logs]), () => {
+    monitor = start_watching()
+    (_, outcome) = tasks.all(() => monitor.type_text("pq"), () => check())
+    expect outcome == all_clear or outcome == alert(["/logs: ! Wed 15:00, in 5h"])
+    expect monitor.wait_for_exit(5s) == 0 and check() == all_clear
+  })
+}
+
+// The name and the overflow in each row of a screen that's wide enough for them.
+fn rows_on_screen(take app: App) -> List<Text> {
+  var session = ui.Session.new((200, 40))
+  frame = session.render((edit provider) => with ui.View = edit provider { view.show(edit app) })
+  rows = frame.text().lines()
+  used_at = rows[1].find_bytes("         Used") else panic("it's a heading")
+  overflow_at = rows[1].find_bytes(" First overflow") else panic("it's a heading")
+  rows[2..2 + app.outlooks.size].map(row => "{row[..used_at].trim()}: {row[overflow_at..].trim()}")
+}
+
+// A `usual` disk that has `hour_count` hours of samples, and then `silence` hours of none. It has
+// gained `surge` GiB an hour more in its last four.
+data Drawn { capacity: u8, hour_count: u8, silence: Silence, surge: Pace, is_planned: Bool }
+type Silence = Int where 0 <= it <= 16
+type Pace = Int where 0 <= it <= 20
+
+fn app_of(drawn: [Drawn]) -> App {
+  now = 300
+  var samples = Feed.new(at(now))
+  for index, disk in drawn {
+    last = now - disk.silence
+    for hour in last - disk.hour_count..=last {
+      held = usual(hour) + max(hour + 4 - last, 0) * disk.surge * gib
+      samples.add(sample_at(hour, held, (150 + 2 * Int(disk.capacity)) * gib, "/{index}"))
+    }
+  }
+
+  var app = App.new(samples, utc())
+  for disk in copy app.outlooks {
+    index = disk.name[1..].to_int() else panic("it's named by its index")
+    if drawn[index].is_planned and disk.plan() is some(plan) {
+      view.mark_in_memory(edit app, :planned(PlannedMark { disk: disk.name, plan }, true))
+    }
+  }
+
+  app
+}
+
+// Goes by the row's words alone.
+fn row_needs_attention(row: Str, days: Days) -> Bool {
+  if row.starts_with("(stale)") { return true }
+  (_, some(countdown)) = row.cut_text(", in ") else return not row.contains("none, peaks at")
+  if not countdown.contains("d") { return true }
+  countdown[..countdown.skip(0, ascii_set("0123456789"))].to_int() is some(whole) and whole < days
+}
+
+test "its lines are the screen's rows that need attention" (
+  first: Drawn,
+  others: List<Drawn>,
+  days: Days,
+) {
+  app = app_of([first] + others.first_items(5))
+  expect lines(app, days) == rows_on_screen(app).filter(row => row_needs_attention(row, days))
+}
+
+test "seven days give the disks in red" (disk: Drawn) {
+  app = app_of([Drawn { ..disk, hour_count: 255, silence: 0 }])
+  expect lines(app, 7).is_empty() == (ranking.color_of(app, app.outlooks[0]) is not :red)
+}
+
+fn with_full_disk(name: Str) -> App {
+  var samples = Feed.new(at(0))
+  samples.add(sample_at(0, gib, gib, name))
+  App.new(samples, utc())
+}
+
+test "a name is given whole" {
+  name = "/très long".repeat(100)
+  expect lines(with_full_disk(name), 7) == ["{name}: FULL NOW"]
+}
+
+test "a name can't add colour or a line, and reads as it does in its row" {
+  app = with_full_disk("/a\x1b[31m\rb\tc\u{202e}d")
+  expect lines(app, 7) == ["/a?[31m?b       cd: FULL NOW"] and lines(app, 7) == rows_on_screen(app)
 }

@@ -30,6 +30,19 @@ with open("samples.csv", "w") as file:
             held = used + (surge if disk in SURGING else 0)
             file.write(f"/disk{disk},{held},{(154 if disk == TIGHT else 900) * GIB},{when}\n")
 
+
+def files():
+    return {name: (os.stat(name).st_size, os.stat(name).st_mtime_ns) for name in os.listdir()}
+
+
+before, started = files(), time.monotonic()
+check = subprocess.run(
+    [os.environ["PROGRAM"], "check", "."], stdin=subprocess.DEVNULL, capture_output=True, text=True
+)
+print(f"check: {time.monotonic() - started:.2f} s")
+assert (check.returncode, check.stderr) == (3, "") and files() == before, check
+assert [line.split(": ")[0] for line in check.stdout.splitlines()] == [f"/disk{TIGHT}"], check
+
 keyboard, terminal = pty.openpty()
 fcntl.ioctl(terminal, termios.TIOCSWINSZ, struct.pack("4H", 24, 80, 0, 0))
 program = subprocess.Popen([os.environ["PROGRAM"], "watch", "."], stdin=terminal, stdout=terminal)
