@@ -69,6 +69,14 @@ fn watch(folder: Path, at: Moment?) -> u8 {
 
 // It opens the folder as `watch` does, so the two have the same forecasts.
 fn check(folder: Path, days: Days, at: Moment?) -> u8 {
+  // The check changes no file.
+  claim never uses files except [files.read]
+
+  // It exits with 0 if it has printed nothing, and otherwise with 3.
+  claim if succeeds {
+    io.printed() is some(out) and result == if out.is_empty() { 0 } else { 3 }
+  }
+
   app = monitor.open(folder, at, local_zone())
   if app.feed.describe_skipped() is some(skipped) { io.print_error("diskcast: {skipped}") }
   lines = alerts.lines(app, days)

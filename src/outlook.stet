@@ -87,6 +87,26 @@ pub fn Outlook.new(
 
 pub fn Outlook.capacity(self) -> Int { @history.capacity + @extra }
 
+// A disk with no forecast may.
+pub fn Outlook.may_fill_before(self, end: Hour) -> Bool {
+  claim result == not @has_room_before(end)
+
+  match @verdict {
+    :full | :unknown => true
+    :overflows(hour) => hour < end
+    :fits(_) => false
+  }
+}
+
+// Whether it has room now, and has a forecast in which every hour before `end` fits.
+pub spec fn Outlook.has_room_before(self, end: Hour) -> Bool {
+  @history.usage.latest < @history.capacity + @extra
+    and @forecast is some(known)
+    and every ahead, need in known.needs {
+      known.start + ahead >= end or need < @history.capacity + @extra
+    }
+}
+
 // A disk with no forecast has none.
 pub fn Outlook.surge(self) -> read Surge? { (try @forecast).surge }
 
