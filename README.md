@@ -1,6 +1,6 @@
 # diskcast
 
-A full-screen storage monitor. It separates each disk's steady growth from its daily and weekly fill-and-clean cycles, and ranks the disks by the first peak that won't fit. It warns of a surge, such as a runaway log, within hours.
+A full-screen storage monitor. It separates each disk's steady growth from its daily and weekly fill-and-clean cycles, and ranks the disks by the first peak that won't fit. It warns of a surge, such as a runaway log, within hours. Cron can get the same answers, and mail them to you.
 
 ```
 Disk space forecast                               as of Thu 7 Jan 2027 08:42 UTC
@@ -36,6 +36,7 @@ Build it with `stet build`, which writes tmp/main. Then:
     tmp/main record disks / /var     # add a sample of each disk to disks/samples.csv
     tmp/main watch disks             # follow that file, and show the forecasts
     tmp/main watch disks --at 2027-01-06T14:30:00Z   # show them as they stood then
+    tmp/main check disks             # print the disks that need you
 
 Run `record` from cron, every five minutes or so. Forecasts appear after four whole days. Any other collector can add to the file too, with sizes in bytes and lines in any order:
 
@@ -53,6 +54,29 @@ Run `record` from cron, every five minutes or so. Forecasts appear after four wh
 | q | Quits |
 
 In the demo, /srv/builds was purged by hand on three afternoons, which hides how fast it grows. Mark one of those, and it moves up the list. /var/spool has a surge. Press `p` on it, and it fits.
+
+### Checking from cron
+`check FOLDER [--days N] [--at TIME]` reads the samples and marks once, needs no terminal and changes no file. With the program copied to /usr/local/bin/diskcast, this crontab records every five minutes and checks every hour:
+
+    MAILTO=you@example.com
+    */5 * * * * /usr/local/bin/diskcast record /var/lib/diskcast / /var
+    2 * * * *   /usr/local/bin/diskcast check /var/lib/diskcast
+
+It prints a line for each disk that's full, is stale, or overflows in under N days, in the screen's order and words. N is from 1 to 90. It's 7 by default, which gives the overflows in red. Silence means that the disks have room, so a disk with no forecast gets a line too, and so does a file with no samples from the last 29 days.
+
+    /logs: ! Wed 15:00, in 5h
+    /db: Sat 18:00, in 3d 8h
+    (stale) /calm: none, peaks at 52%
+    /new: no forecast
+
+| Exit code | What it means |
+|-|-|
+| 0 | The disks have room for those days, and nothing was printed |
+| 1 | The samples or the marks couldn't be read |
+| 2 | An option was wrong |
+| 3 | It printed a line |
+
+Skipped lines are reported on standard error, which cron mails too, but they don't change the exit code. The check remembers nothing, so it repeats a line each time for as long as that's true. Times are in the local zone, so set TZ in the crontab if yours isn't the machine's.
 
 ## How it forecasts
 - **Jobs that don't keep to their hour** are taken out first, and put back once. A job is a rise that's freed again within about ten hours, as a queued backup is. A nightly one has its median size of the last seven nights. A larger peak is weekly once it has come in three weeks, within six hours of one another, and has the size that three of them reached. It takes the place of that night's job, and each is expected in the hours in which it has come.
@@ -103,6 +127,7 @@ The samples can't say whether filling will go on.
 - **Too little history.** There's no forecast, and so no all-clear, without four different local days in which every hour has a sample or lies between two such hours that are at most six apart. That a marked day doesn't count, that enough history does give a forecast, and the change to local time are only tested.
 - **Jumps.** Once the jobs and the weekly cycle are taken out of the hourly peaks, one jump of any size that's over within 48 hours can't pull the growth that's shown outside the range of the disk's other daily changes. That needs eight days in a row with no gap, mark or planned surge. It leaves out a disk whose planned surges are found to leave too few days. On a disk with a weekly purge, the growth is then moved only as far as it takes to agree with what the purges leave. Laying the peaks out by the local clock, finding the jobs and the planned surges, learning the cycle, and finding the purges and what they leave, are only tested. For a shorter history or a second jump, the proof stops at each hour's average: one jump within a day, or two among five daily changes or more, can't pull that outside the range of the others.
 - **The samples.** Marks, trials and the selection never change the samples in memory. `watch` writes to files only through the function that saves marks. That this is given marks.json, and not the samples, is only tested.
+- **The check.** It has a line for each listed disk, in the list's order, unless that disk had room at a sample of the last 12 hours, and has a forecast in which every hour of the N days fits. It has no line at all only if there are disks, and that's so of each. If it can read its files, it exits with 0 when it has printed nothing, and otherwise with 3. It uses files only to read them. That those lines are what it prints, that they have the screen's words, and that the forecast reaches all N days, are only tested.
 
 ## What's only tested
 The projection, and so the rules about weeks: that a disk which ends each week where it began isn't said to be growing or running out, that one which won't reach its purge isn't said to fit, that one whose purges each leave more is said to be growing, that two copies aren't growth, that a nightly job counts once, and that a weekly peak is expected in full whatever its hour. The limits above say where those can fail.
@@ -113,6 +138,8 @@ Backups are drawn with starts up to four hours apart, or six for a weekly one, a
 
 That a disk which only does what it usually does has no surge is tested on drawn disks with noise, uneven or late swells, frequent purges and queued backups. That no filling counts twice is tested on drawn paces and ages, up to eight days: each of the next 72 peaks has to be near what the disk will hold. Planned surges are tested with lengths of up to 37 days, on growing, uneven, purged and backed-up disks.
 
-Finding cleanups, reading and following the file, recording, saving marks and the screen are tested too. A month of five-minute samples of 200 disks (95 MB) opens in about a second.
+The check's lines are compared with the screen's rows, on drawn disks that are full, stale, new, surging or planned.
+
+Finding cleanups, reading and following the file, recording, saving marks and the screen are tested too. A month of five-minute samples of 200 disks (95 MB) opens, or is checked, in about a second.
 
 Indexes, sums and the like that aren't proved safe are checked as the program runs.

@@ -240,6 +240,18 @@ test "seven days give the disks in red" (disk: Drawn) {
   expect lines(app, 7).is_empty() == (ranking.color_of(app, app.outlooks[0]) is not :red)
 }
 
+test "the forecast reaches the last hour of the longest check" {
+  now = 300
+  var samples = Feed.new(at(now))
+  for hour in 0..=now {
+    samples.add(sample_at(hour, hour * gib, (now + 90 * 24 - 1) * gib - gib / 2))
+  }
+
+  app = App.new(samples, utc())
+  expect lines(app, 90) == ["a: 19 Mar, in 89 days"] and lines(app, 89).is_empty()
+  expect app.outlooks[0].verdict == :overflows(app.now() + 90 * 24 - 1)
+}
+
 fn with_full_disk(name: Str) -> App {
   var samples = Feed.new(at(0))
   samples.add(sample_at(0, gib, gib, name))
