@@ -119,15 +119,22 @@ The samples can't say whether filling will go on.
 - **A weekly purge has to keep to its weekday.** It may come 12 hours early. If it's over an hour late, it's taken to have been missed until it comes, and the disk may be warned about meanwhile. One that moves to another weekday isn't expected at all, which can give a false overflow too.
 
 ## What's proved
-- **What a disk is judged by.** A sample of the last 29 days that has been read goes into its own disk's history, and no other. Each hour's peak is the highest of that hour's samples. The usage and the capacity that a disk is judged by are its newest sample's, whatever order the samples came in. Reading the file, and which old hours are forgotten, are only tested.
-- **The first overflow.** The overflow found for a disk is no later than the first projected hour that leaves no room, whatever comes after it. A disk is judged to fit only if it has a forecast and all of that fits. An overflow is found only for an hour whose projected peak leaves no room, or for one in the coming week in which the disk held its capacity or more on each of the last three days or weeks. Where a weekly peak is expected, that may have been up to six hours away. Even then, the peak is less than a quarter of that day's or week's swell short. That the projection, those swells and the hours of a weekly peak are right, that the past hours are laid out rightly, and that a disk which keeps filling up does get that warning, are only tested. No claim says that the projection covers 90 days, or that it's made again after a mark.
-- **Surges.** Each projected peak is what it would be without the surge, plus the surge's pace from the latest sample to the end of that hour, for at most 72 hours, or three if it's planned. So a disk is never said to fit if one of those peaks doesn't, and its overflow is never later than the one that it has without the surge. Finding a surge, its pace, which one a mark covers, and the peaks that it's added to are only tested.
-- **The list.** Every disk that has been read is listed once, with its own history, and none is below one that runs out later or isn't expected to. That holds after every mark, poll and trial. A disk is dropped for its age only when it has had no sample for 29 days.
-- **Capacity.** The capacity that a sample reports makes no difference to the usage that's remembered, which is all that a forecast is given of the samples. Trying more changes neither the history nor the projection, never brings an overflow closer, and leaves the other disks' trials alone. Marks and polls keep the trial of each disk that stays listed.
+The proofs take the projection, which is each hour's expected peak, as given. That it's right, that it covers the next 90 days, and that it's made again after a mark, are only tested. So "fits" below means that the projected peaks fit, and not that the real ones will. How the answers are worded and drawn is only tested too.
+
+- **What a disk is judged by.** A sample of the last 29 days that has been read goes into its own disk's history, and no other. Each hour's peak is the highest of that hour's samples. A disk is judged by its newest sample's usage and capacity, whatever order the samples came in, plus any capacity that's being tried. Reading the file, which old hours are forgotten, and that a disk starts with no trial capacity, are only tested.
+- **The first overflow.** A disk's overflow is no later than the first projected hour that leaves no room, whatever comes after it. A disk fits only if it has a forecast and all of that fits.
+- **No overflow without a reason.** An overflow is given only for an hour whose projected peak leaves no room, or for an hour of the coming week in which the disk keeps filling up. That means that it held its capacity or more at that hour on each of the last three days or weeks, give or take six hours for a weekly peak, and that the projected peak is less than a quarter of that day's or week's swell short. That a disk which keeps filling up does get a warning is only tested. So are the swells, the hours of a weekly peak, and how the past hours are laid out.
+- **Surges.** A surge's pace is added to each projected peak, from the latest sample to the end of that hour, for at most 72 hours, or three if it's planned. A disk doesn't fit unless all of those peaks do, and a surge never makes its overflow later. Finding a surge, its pace, and which one a mark covers, are only tested.
+- **The list.** Every disk that has been read is listed once, with its own history, and none is below one that runs out later or isn't expected to. That holds after every mark, trial and reading of the file. A disk is dropped for its age only when it has had no sample for 29 days.
+- **Capacity.** The capacity that a sample reports makes no difference to the usage that a forecast is made from. Trying more changes neither the history nor the projection, never brings an overflow closer, and leaves the other disks' trials alone. A disk that stays listed keeps its trial through new marks and samples.
 - **Too little history.** There's no forecast, and so no all-clear, without four different local days in which every hour has a sample or lies between two such hours that are at most six apart. That a marked day doesn't count, that enough history does give a forecast, and the change to local time are only tested.
-- **Jumps.** Once the jobs and the weekly cycle are taken out of the hourly peaks, one jump of any size that's over within 48 hours can't pull the growth that's shown outside the range of the disk's other daily changes. That needs eight days in a row with no gap, mark or planned surge. It leaves out a disk whose planned surges are found to leave too few days. On a disk with a weekly purge, the growth is then moved only as far as it takes to agree with what the purges leave. Laying the peaks out by the local clock, finding the jobs and the planned surges, learning the cycle, and finding the purges and what they leave, are only tested. For a shorter history or a second jump, the proof stops at each hour's average: one jump within a day, or two among five daily changes or more, can't pull that outside the range of the others.
+- **Jumps.** One jump of any size that's over within 48 hours can't pull the growth outside the range of the disk's other daily changes. The proof stops short in these ways:
+  - It needs eight days in a row with no gap, mark or planned surge, and leaves out a disk whose planned surges leave too few days to learn from.
+  - Those daily changes are what's left once the jobs and the weekly cycle are taken out. If either is learned wrongly, the growth can be wrong with no jump at all. Learning them, finding planned surges, and laying the peaks out by the local clock are only tested.
+  - On a disk with a weekly purge, the growth is then moved to agree with what the purges leave, and no further. Finding the purges and what they leave is only tested.
+  - For a shorter history or a second jump, only one step of fitting the growth is proved: an average of daily changes stays within the range of the others, despite one odd change, or two among five or more.
 - **The samples.** Marks, trials and the selection never change the samples in memory. `watch` writes to files only through the function that saves marks. That this is given marks.json, and not the samples, is only tested.
-- **The check.** It has a line for each listed disk, in the list's order, unless that disk had room at a sample of the last 12 hours, and has a forecast in which every hour of the N days fits. It has no line at all only if there are disks, and that's so of each. If it can read its files, it exits with 0 when it has printed nothing, and otherwise with 3. It uses files only to read them. That those lines are what it prints, that they have the screen's words, and that the forecast reaches all N days, are only tested.
+- **The check.** It changes no file. If it can read its files, it exits with 0 when it has printed nothing, and otherwise with 3. It makes a line for each listed disk, in the list's order, except those with room: their latest sample is at most 12 hours old and isn't full, and they have a forecast in which every hour of the N days fits. It makes a line if there are no disks, too. That it prints those lines, for the days and time that you gave, and that it agrees with the screen, are only tested.
 
 ## What's only tested
 The projection, and so the rules about weeks: that a disk which ends each week where it began isn't said to be growing or running out, that one which won't reach its purge isn't said to fit, that one whose purges each leave more is said to be growing, that two copies aren't growth, that a nightly job counts once, and that a weekly peak is expected in full whatever its hour. The limits above say where those can fail.
