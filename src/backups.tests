@@ -499,3 +499,41 @@ test "in those of a long one, it shows once it has outlasted that, or taken twic
 
   expect surges_at(disk, pace)
 }
+
+// Swells by `size` GiB from 08:00 to 20:00, from Monday to Friday. That's cleaned up at this hour.
+fn weekday_swell(minute: Int, size: Int, cleaned_at: Int) -> Int {
+  since = (minute - 8 * 60) % week
+  is_held = since < 5 * day and since % day < (cleaned_at - 8).floor_mod(24) * 60
+  if is_held { ramp(since % day, 0, 12 * 60, size * gib) } else { 0 }
+}
+
+// A job that holds `size` GiB for `length` hours, from each of these hours of the day in turn.
+fn job_from(minute: Int, starts: [Int], length: Int, size: Int) -> Int {
+  since = since_start(minute, starts.map(hour => hour * 60))
+  if 0 <= since < length * 60 { size * gib } else { 0 }
+}
+
+test "a queued job has to fit on a disk that's idle at weekends" {
+  disk = look(wednesday, minute => {
+    steady(minute, 390, 5) + weekday_swell(minute, 250, 2) + job_from(minute, [1, 2, 3], 3, 200)
+  })
+
+  expect growth_of(disk) == 5.0
+  expect [15, 16].any(date => disk.verdict == :overflows(hour_of(january(date, 1))))
+}
+
+test "it isn't growth on such a disk" {
+  disk = look(wednesday, minute => {
+    700 * gib + weekday_swell(minute, 250, 22) + job_from(minute, [4, 1, 1], 3, 100)
+  })
+
+  expect growth_of(disk) == 0.0 and disk.verdict is :fits(94..=96)
+}
+
+test "nor does it count twice, if it runs during the swell" {
+  disk = look(wednesday, minute => {
+    650 * gib + weekday_swell(minute, 120, 22) + job_from(minute, [15, 12, 14, 12], 2, 200)
+  })
+
+  expect growth_of(disk) == 0.0 and disk.verdict is :fits(93..=95)
+}
