@@ -537,3 +537,89 @@ test "nor does it count twice, if it runs during the swell" {
 
   expect growth_of(disk) == 0.0 and disk.verdict is :fits(93..=95)
 }
+
+// The days on which an `Office` swells less.
+type Rest = no_days | weekends | quiet_weekends | sundays | weekends_and_a_holiday
+
+// How many percent of its usual swell it has on this day. Days count from `disks.monday`.
+fn Rest.share_on(self, date: Int) -> Int {
+  match self {
+    :weekends if date % 7 >= 5 => 0
+    :quiet_weekends if date % 7 >= 5 => 20
+    :sundays if date % 7 == 6 => 0
+    :weekends_and_a_holiday if date % 7 >= 5 or date == 25 => 0
+    else => 100
+  }
+}
+
+// A disk whose job may be queued at any time of day: before its swell, during it, or across its
+// cleanup. The swell rises for `rise` minutes from `opens`, and is cleaned up after `kept`.
+type Office {
+  rest: Rest,
+  queue: Queue,
+  job_gib: Int,
+  swell_gib: Int,
+  opens: Int,
+  rise: Int,
+  kept: Int,
+  gain: Int,
+}
+
+fn Office.new(seed: Int, rest: Rest) -> Office {
+  var rng = random.new(-seed)
+  rise = rng.between(8, 12) * 60
+  Office {
+    rest,
+    queue: Queue { ..Queue.new(seed), builds_up: false },
+    job_gib: rng.between(50, 250),
+    swell_gib: rng.between(50, 300),
+    opens: rng.between(6, 10) * 60,
+    rise,
+    kept: rise + rng.between(1, 8) * 60,
+    gain: rng.below(6),
+  }
+}
+
+fn Office.without_job(self, minute: Int) -> Int {
+  (date, since) = ((minute - @opens) / day, (minute - @opens) % day)
+  size = if since < @kept { @swell_gib * gib * @rest.share_on(date) / 100 } else { 0 }
+  steady(minute, 200, @gain) + ramp(since, 0, @rise, size)
+}
+
+// The most that it holds in the 24 hours from `from`, with one run that begins at `start`.
+fn Office.peak_with(self, from: Int, start: Int) -> Int {
+  highest = List
+    .filled_by(day / 5, step => {
+      minute = from + 5 * step
+      @without_job(minute) + if 0 <= minute - start < @queue.length { @job_gib * gib } else { 0 }
+    })
+    .max()
+
+  highest else panic("a day has minutes")
+}
+
+test "a queued job counts exactly once on every day, whichever days the disk rests on" {
+  (seed, rest) = (each(0..120), each(Rest.all))
+  office = Office.new(seed, rest)
+  queue = office.queue
+  var now = wednesday + seed * 437 % week / 5 * 5
+  while queue.holds(now, 1) > 0 { now += 5 }
+  disk = look(now, minute => office.without_job(minute) + queue.holds(minute, office.job_gib))
+  expect growth_of(disk) == F64(office.gain) and disk.surge() is none
+
+  // Each night has room for no more than one run, and for one that starts as a recent one did.
+  known = disk.forecast else panic("a month is enough history")
+  slack = 10 * gib + office.swell_gib * gib * 60 / office.rise
+  for night in queue.night(now) + 2..=queue.night(now) + 8 {
+    opens = night * day + queue.opens
+    from = opens - 8 * 60
+    first = monday + from / 60 - known.start
+    projected = known.peaks[first..first + 24].max() else panic("a day has hours")
+    peaks = queue.starts.map(start => office.peak_with(from, opens + start))
+    expect peaks.any(peak => projected <= peak + slack)
+
+    // A job that has its own hour on each weekday has to fit just then.
+    seen = if queue.starts.size == 7 { night } else { queue.night(now) - 2 - night % 5 }
+    expect projected >= peaks[seen % peaks.size] - slack
+  }
+}
