@@ -1,7 +1,7 @@
 # Notes
 
 ## Open questions about the spec
-- **Should `check` mail about a disk that has no forecast?** Its silence says that the disks have room, and rule 4 says that too little history is never an all-clear. So it prints `/new: no forecast` and exits with 3, and it does likewise if there are no samples from the last 29 days. The cost is a mail at each check for a new disk's first four whole days.
+There are none.
 
 ## Rules that must always hold
 1. **The first peak that won't fit is the one I'm told about,** even if a cleanup would bring the disk down again afterward.
@@ -16,7 +16,7 @@
 10. **Two overnight copies in one week aren't taken for growth,** though their space counts.
 11. **An overflow is reported only for an hour whose projected peak won't fit,** or in which the disk has kept filling up.
 12. **A disk whose weekly peak won't fit is never said to fit because that peak's hour varies.**
-13. **A job that runs once a night is never counted twice,** in the overflow, the highest peak or the amount that's needed.
+13. **A job that runs once a night counts exactly once,** in the overflow, the highest peak and the amount that's needed, even if it's queued, and whether or not the disk rests at weekends.
 14. **A disk that its surge would fill, in the hours for which that's projected, is never said to fit,** and a surge never makes an overflow later.
 15. **A disk that only does what it usually does has no surge.**
 16. **No filling is counted twice,** as both surge and growth.
@@ -74,5 +74,5 @@ Where they clash, as README.md's limits describe:
 - A mark that can't be saved isn't made. A marks file that can't be understood is never overwritten.
 - A step of trial capacity is the largest power of two that's at most a 16th of the disk. The percentage in use is always of the real capacity.
 - `record` names a disk by the path that it was given, and counts capacity as `df` does for its percentage: what's used plus what ordinary users can still write. If a disk can't be measured, it records the others and exits with 1.
-- `check` lists a disk that's full, is stale, has no forecast, or overflows in under `--days` days. That's counted from the start of the present hour, as the countdown is. It reads the saved marks, and knows nothing of a monitor's trials.
+- `check` lists a disk that's full, is stale, has no forecast, or overflows in under `--days` days. That's counted from the start of the present hour, as the countdown is. A file with no samples from the last 29 days gets a line and exit 3 too. It reads the saved marks, and knows nothing of a monitor's trials.
 - `check` never cuts a name short. As on the screen, a tab in one becomes spaces, and any other control character a "?".

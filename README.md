@@ -79,7 +79,7 @@ It prints a line for each disk that's full, is stale, or overflows in under N da
 Skipped lines are reported on standard error, which cron mails too, but they don't change the exit code. The check remembers nothing, so it repeats a line each time for as long as that's true. Times are in the local zone, so set TZ in the crontab if yours isn't the machine's.
 
 ## How it forecasts
-- **Jobs that don't keep to their hour** are taken out first, and put back once. A job is a rise that's freed again within about ten hours, as a queued backup is. A nightly one has its median size of the last seven nights. A larger peak is weekly once it has come in three weeks, within six hours of one another, and has the size that three of them reached. It takes the place of that night's job, and each is expected in the hours in which it has come.
+- **Jobs that don't keep to their hour** are taken out first, and put back once. A job is a rise that's freed again within about ten hours, as a queued backup is. They're looked for as if the disk had swelled on its days of rest too, be those weekends or holidays. A nightly one has its median size of the last seven nights. A larger peak is weekly once it has come in three weeks, within six hours of one another, and has the size that three of them reached. It takes the place of that night's job, and each is expected in the hours in which it has come.
 - **The weekly cycle** is how each weekday differs from an ordinary day, as with a purge on Mondays or an idle weekend. It's taken out before the rest is fitted, and put back in the projection, so what piles up before the next purge has to fit.
 - **Growth** is the average change from day to day at the disk's quietest hours, over four weeks. The two largest jumps each way count as ordinary days, as do two copies of up to 12 hours that each run on into a second day. If the last week grew faster, that rate is used. So a disk whose weeks are alike grows by a seventh of what it gains in one, and a busy week isn't growth if the purge takes it all.
 - **What a weekly purge leaves** is compared from one purge to the next. If a jump or an uneven swell hides that, it's worked out from the days in between: each week is given its own pace, and the weeks vote on each weekday. Those days are cut at an hour when the disk is usually at its lowest, and only at such an hour is one week's gain set aside as a jump.
@@ -113,6 +113,7 @@ The samples can't say whether filling will go on.
 - **The overflow of a peak that wanders may be up to a day early,** since the samples can't say at which hour it will come. It may be up to a day late if a weekday has gone without it at its usual hour three times, by chance, which looks like a weekly habit. Such a disk is never said to fit.
 - **A weekly peak that moves by more than six hours may be missed.**
 - **A job that's still running at an unusual hour may be taken for a jump until it ends.** The other way round, a jump that's no larger than a job, in that job's usual hours, may be taken for it for some hours.
+- **On a disk that rests on some days, a queued job can still be miscounted** if the swell is over within about eight hours, or the job takes over four. That happened to about 2 in 100 drawn disks with such a swell, and 5 in 100 with jobs of two to eight hours. With three weeks of samples, or while the job is running, it was under 1 in 100.
 - **A job that starts just as the weekly purge comes can't be told from a late purge.** That night's peak may then be projected as if the job came before the purge. That happened to about 1 in 100 drawn purged disks, or 2 with jobs of up to three hours.
 - **A rise of under a twentieth of a usual day's range, or one that's lost in the noise, isn't taken for a job.** If it wanders, a peak may be out by that much.
 - **Samples stop at the capacity.** They don't show how much a disk that fills up wanted, so it may be said to fit with too little extra.
@@ -141,7 +142,7 @@ The projection, and so the rules about weeks: that a disk which ends each week w
 
 It's compared with exact made-up disks, and with 200 noisy ones whose real overflow it has to come within a day of. Weekly cycles are tested on drawn weeks of writes and purges, with and without a jump, looked at on any minute of the week: the growth has to be the week's, an overflow has to be reported in time, and a disk that ends each week where it began has to fit. Busy weeks are tested with a jump, an uneven swell and both, on a fixed set of drawn months that leaves out a jump just before the latest purge: the growth has to be within half a GiB a day of none, and the disk has to fit with 5% to spare. Growing disks are drawn with uneven days and a purge at any minute of the week, and two copies are drawn at any times, on disks that are level, growing, uneven or purged.
 
-Backups are drawn with starts up to four hours apart, or six for a weekly one, and lengths of up to three hours, on disks that grow and swell. Each of the next 14 nights has to peak within a point of what the disk holds with that night's backup, and a weekly one's overflow has to be in its own hours.
+Backups are drawn with starts up to four hours apart, or six for a weekly one, and lengths of up to three hours, on disks that grow and swell. Each of the next 14 nights has to peak within a point of what the disk holds with that night's backup, and a weekly one's overflow has to be in its own hours. Nightly ones are also drawn at any time of day, on disks that rest at weekends, on Sundays or on a holiday.
 
 That a disk which only does what it usually does has no surge is tested on drawn disks with noise, uneven or late swells, frequent purges and queued backups. That no filling counts twice is tested on drawn paces and ages, up to eight days: each of the next 72 peaks has to be near what the disk will hold. Planned surges are tested with lengths of up to 37 days, on growing, uneven, purged and backed-up disks.
 

@@ -37,12 +37,13 @@ pub fn learn(timeline: Timeline, found: Rises) -> Nightly? {
   if size == 0.0 or not wanders(found, held, nights, length, size) { return none }
 
   reached = heights_of(held, recent, size)
+  every_day = found.every_day(length)
   day_of = hours.day(timeline.start)
   Nightly {
     length,
     heights: List.filled_by(
       hours.per_day,
-      hour => min(reached[hour], most_at(hour, found, held, size)),
+      hour => min(reached[hour], most_at(hour, every_day, held, size)),
     ),
     size,
     middle_day: day_of + (recent[recent.size / 2].start + hours.per_day / 2) / hours.per_day,
@@ -132,8 +133,9 @@ fn wanders(found: Rises, held: [F64], nights: [Night], length: Int, size: F64) -
   }
 
   // A job that only changes its size adds a little to the hours in which it always runs.
+  every_day = found.every_day(length)
   for index, rise in held {
-    if rise > size / 2.0 and rise > found.every_day_at(index) { return true }
+    if rise > size / 2.0 and rise > every_day[hours.of_day(index)] { return true }
   }
 
   not ends_on_time(held, size)
@@ -149,7 +151,8 @@ fn is_like_last_week(held: [F64], night: Night, size: F64) -> Bool {
   true
 }
 
-// Whether two thirds of the rises of about this `size` were freed at the same hour of the day.
+// Whether two thirds of the rises of about this `size` were freed at the same hour of the day, and
+// it isn't a habit for the others to be over an hour from that.
 fn ends_on_time(held: [F64], size: F64) -> Bool {
   var ends = List.filled(hours.per_day, 0), end = 0
   for run in held.chunks_by(rise => rise > 0.0) {
@@ -157,7 +160,9 @@ fn ends_on_time(held: [F64], size: F64) -> Bool {
     if largest(run) > size / 2.0 { ends[end % hours.per_day] += 1 }
   }
 
-  ends.any(count => 3 * count >= 2 * ends.sum())
+  usual = ends.find_max_by(count => count) else panic("a day has hours")
+  near = [-1, 0, 1].sum(offset => ends[hours.of_day(usual + offset)])
+  3 * ends[usual] >= 2 * ends.sum() and ends.sum() - near < weekly.min_repeats
 }
 
 // The job is expected in each hour in which it came on a `recent` night, at no more than its usual
@@ -183,8 +188,8 @@ fn heights_of(held: [F64], recent: [Night], size: F64) -> List<F64> {
 // Returns the most that the job can add at this hour. If every run reaches into it, the daily shape
 // has that much of the job. A rise on top of that is only a larger run, unless it comes on three
 // weekdays, as it does if what's always there is a second job.
-fn most_at(hour: Int, found: Rises, held: [F64], size: F64) -> F64 {
-  if found.every_day_at(hour) < size / 4.0 { return size }
+fn most_at(hour: Int, every_day: [F64], held: [F64], size: F64) -> F64 {
+  if every_day[hour] < size / 4.0 { return size }
   var weekdays = List.filled(7, 0.0)
   for index in hour..held.size by hours.per_day {
     edit most = weekdays[index / hours.per_day % 7]

@@ -1,4 +1,6 @@
 // Finds the space that a disk held for only a few hours, beyond what it holds then on every day.
+part rests
+
 import ./hours
 import ./shape { median }
 import ./timeline { Timeline }
@@ -14,12 +16,13 @@ pub const near_hours = 3
 const noise_steps = 5.0
 
 pub type Rises {
-  // Each hour's peak, less the disk's usual pace and what every day holds at that hour.
+  // Each hour's peak, less the disk's usual pace and what every day holds at that hour. A day of
+  // rest counts as if it had swelled.
   levels: List<F64?>,
   // The same for the latest sample.
   latest: F64,
-  // How much every day holds at each hour, for no more than `max_hours`.
-  every_day: List<F64>,
+  // How much every day holds at each hour.
+  fixed: List<F64>,
   // How far a usual day rises.
   pub readonly range: F64,
   // Anything smaller is noise.
@@ -30,9 +33,9 @@ pub type Rises {
 pub fn Rises.new(timeline: Timeline, latest: Int) -> Rises? {
   size = timeline.peaks.size
   pace = try usual(List.filled_by(size, index => timeline.rise(index - hours.per_day, index)))
-  paced = List.filled_by(size, index => {
+  paced = without_rests(List.filled_by(size, index => {
     timeline.peaks[index].map(peak => F64(peak) - pace * hours.in_days(index))
-  })
+  }))
 
   // Next to a jump or a purge these are too high, but they're never too low.
   swells = List.filled_by(size, index => {
@@ -54,7 +57,7 @@ pub fn Rises.new(timeline: Timeline, latest: Int) -> Rises? {
     latest: (try levels[size - 1]) - F64((try timeline.peaks[size - 1]) - latest),
     least: max(max(range / 20.0, F64(latest) / 1000.0), noise_steps * step),
     levels,
-    every_day: brief_part(fixed),
+    fixed,
     range,
   }
 }
@@ -66,8 +69,8 @@ pub fn Rises.lasting(self, length: Int) -> List<F64> {
   })
 }
 
-// How much every day holds at the hour of this index, for no more than `max_hours`.
-pub fn Rises.every_day_at(self, index: Int) -> F64 { @every_day[hours.of_day(index)] }
+// How much every day holds at each of its hours, for no more than `length` hours.
+pub fn Rises.every_day(self, length: Int) -> List<F64> { brief_part(@fixed, length) }
 
 // Returns as much of these `rises` as has been freed since. The rest may be a jump.
 pub fn Rises.freed(self, take rises: List<F64>) -> List<F64> {
@@ -119,10 +122,10 @@ pub fn largest_near(rises: [F64], from: Int, to: Int) -> F64 {
   largest(rises[max(from - near_hours, 0)..min(to + near_hours, rises.size)])
 }
 
-// Returns how much of each hour's height is there for at most `max_hours`, if all days have these.
-fn brief_part(heights: [F64]) -> List<F64> {
+// Returns how much of each hour's height is there for at most `length` hours, on days like this.
+fn brief_part(heights: [F64], length: Int) -> List<F64> {
   three_days = List.filled_by(3 * hours.per_day, hour => some(heights[hours.of_day(hour)]))
-  above_surroundings(three_days, max_hours)[hours.per_day..2 * hours.per_day]
+  above_surroundings(three_days, length)[hours.per_day..2 * hours.per_day]
     .map(rise => rise else panic("every hour is known"))
 }
 

@@ -31,7 +31,8 @@ pub fn learn(found: Rises, take so_far: List<F64>) -> WeeklyPeaks {
   held = found.freed(found.seen_coming(so_far))
 
   // Some of a nightly job may be in what every day holds, and a larger night has to beat all of it.
-  whole = List.filled_by(held.size, index => held[index] + found.every_day_at(index))
+  every_day = found.every_day(rises.max_hours)
+  whole = List.filled_by(held.size, index => held[index] + every_day[hours.of_day(index)])
   sizes = List.filled_by(hours.per_week, first => {
     var tops = List<F64>()
     for start in starts_of(first, held) {
