@@ -3,10 +3,10 @@ import random
 import zone
 import ./disks { at, gib, history_of, monday, utc }
 import ./forecast
-import ./month { day, growth_of, january, look, ramp, wednesday, week }
+import ./month { day, growth_of, january, look, overflows_between, ramp, wednesday, week }
 import ./outlook { Outlook }
 import ./sample { max_bytes }
-import ./surges { gained, hour_of, ordinary, runaway, surges_at }
+import ./surges { flickering, gained, hour_of, moving_off, ordinary, runaway, surges_at }
 
 // The mark that `p` would make at this time.
 fn mark_at(minute: Int, used: fn(Int) -> Int, earlier: [Plan] = []) -> Plan {
@@ -283,4 +283,25 @@ test "a surge and its mark carry on when the clock is changed" {
   history = history_of(now + 1, hour => across_clock_change(hour, shift))
   disk = Outlook.new("a", history, here, monday + now, planned: [marked][..each(0, 1)])
   expect surges_at(disk, 20) and disk.surge()?.since == hour_of(january(2, 21))
+}
+
+test "a small file that comes and goes doesn't carry a mark over to a later runaway" {
+  plans = [mark_at(january(11, 10), minute => flickering(minute))]
+  disk =
+    look(wednesday, minute => flickering(minute) + gained(minute, january(13, 0), 30), plans: plans)
+
+  expect surges_at(disk, 30) and not disk.is_planned()
+  expect overflows_between(disk, january(13, 15), january(13, 16))
+}
+
+test "nor does moving the copy off" {
+  plans = [mark_at(january(11, 10), minute => moving_off(minute))]
+  disk = look(
+    wednesday,
+    minute => moving_off(minute, 36) + gained(minute, january(13, 0), 30),
+    plans: plans,
+  )
+
+  expect surges_at(disk, 30) and not disk.is_planned()
+  expect overflows_between(disk, january(13, 17), january(13, 18))
 }

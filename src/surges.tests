@@ -293,3 +293,23 @@ test "a disk that rests at weekends has no surge on Mondays, but a weekday's swe
 
   expect if is_on_call and date == 17 { surges_at(disk, 10) } else { disk.surge() is none }
 }
+
+// Has 1 GiB more at every 15th sample. A copy brings 120 GiB from 06:00 to 12:00 on Monday.
+pub fn flickering(minute: Int) -> Int {
+  400 * gib + gained(minute, january(11, 6), 20, 6) + gib * Int((minute - week) % 75 == 0)
+}
+
+// A copy brings 240 GiB in those hours, and is then moved off at 5 GiB an hour, for this many.
+pub fn moving_off(minute: Int, length: Int = 48) -> Int {
+  400 * gib + gained(minute, january(11, 6), 40, 6) - gained(minute, january(11, 12), 5, length)
+}
+
+test "a surge ends though a small file comes and goes" {
+  disk = look(each(january(11, 18), wednesday), minute => flickering(minute))
+  expect disk.surge() is none and disk.verdict is :fits(_)
+}
+
+test "or though the copy is slowly being moved off" {
+  disk = look(each(january(11, 18), wednesday), minute => moving_off(minute))
+  expect disk.surge() is none and disk.verdict is :fits(_)
+}
