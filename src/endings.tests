@@ -1,0 +1,141 @@
+// When a surge is over, and when it isn't. Times are in minutes from `disks.monday`.
+import random
+import ./disks { at, gib, sample_at, utc }
+import ./history { History }
+import ./month { day, ramp, wednesday, week }
+import ./outlook { Outlook }
+import ./plans { Plan }
+import ./sample { Sample }
+import ./surges { gained, hour_of, ordinary }
+
+// What a disk does every day.
+type Habit = idle | swells | swells_unevenly | rests_at_weekends | drains | has_a_queued_job
+
+// A copy of `pace` GiB an hour begins at `from`, on a disk that has plenty of room.
+type Copy { habit: Habit, from: Int, pace: Int, draws: List<Int> }
+
+fn Copy.new(seed: Int, habit: Habit) -> Copy {
+  var rng = random.new(seed)
+  Copy {
+    habit,
+    from: wednesday + rng.below(week) / 5 * 5,
+    pace: rng.between(15, 60),
+    draws: List.filled_by(1000, _ => rng.below(1000)),
+  }
+}
+
+// What the disk holds, if the copy goes on for `length` hours.
+fn Copy.used(self, minute: Int, length: Int = 1000) -> Int {
+  (swell, date) = (ordinary(minute, 0), (minute - 5 * 60) / day)
+  2000 * gib + gained(minute, @from, @pace, length) + match @habit {
+    :idle => 0
+    :swells => swell
+    :swells_unevenly => swell * (90 + @draws[date] % 21) / 100
+    :rests_at_weekends => if date % 7 < 5 { swell } else { 0 }
+    :drains => ((minute + 4 * 60) % day - 12 * 60).abs() * 5 * gib / 60
+    :has_a_queued_job => 200 * gib * Int(0 <= minute % day - @draws[minute / day] % 240 < 120)
+  }
+}
+
+// The disk has no samples `after` one minute and `before` another.
+type Gap { after: Int = 0, before: Int = 0 }
+
+fn look(now: Int, used: fn(Int) -> Int, plans: [Plan] = [], gap: Gap = Gap {}) -> Outlook {
+  samples = List
+    .filled_by(29 * day / 5, back => now - 5 * back)
+    .filter(minute => not (gap.after < minute < gap.before))
+    .map(minute => Sample { ..sample_at(0, used(minute), 90_000 * gib), at: at(0) + 1m * minute })
+  var history = History.new(samples[0])
+  for next in samples { history.add(next) }
+  Outlook.new("a", history, utc(), hour_of(now), planned: plans)
+}
+
+// It has shown by then, whatever the disk's habit hid.
+const marked_after = 12
+
+fn Copy.mark(self) -> Plan {
+  look(@from + marked_after * 60, minute => @used(minute)).plan() else panic("it has a surge")
+}
+
+// What the disk does once the copy is over.
+type Sequel = level | brief_file | random_file | hourly_file | falls | falls_with_a_file
+
+// What that has added, some minutes `since` the end.
+fn Copy.sequel(self, sequel: Sequel, since: Int) -> Int {
+  if since < 0 { return 0 }
+  (file, fallen) = ((1 + @draws[1] % 4) * gib, since * (1 + @draws[2] % 40) * gib / 60)
+  brief = file * Int(since / 5 % (2 + @draws[3] % 40) == 0)
+  match sequel {
+    :level => 0
+    :brief_file => brief
+    :random_file => file * Int(@draws[since / 5 % 1000] % 5 == 0)
+    :hourly_file => file * ((@from + since) / 60 % 2)
+    :falls => -fallen
+    :falls_with_a_file => brief - fallen
+  }
+}
+
+test "a surge is over six hours after its filling, whatever the disk does then" {
+  (job, sequel) = (Copy.new(each(0..12), each(Habit.all)), each(Sequel.all))
+  end = job.from + marked_after * 60
+  for hours_since in [6, 7, 20] {
+    disk = look(end + hours_since * 60, minute => {
+      job.used(minute, marked_after) + job.sequel(sequel, minute - end)
+    })
+
+    expect disk.surge() is none
+  }
+}
+
+test "its mark covers no filling that begins after those six hours" {
+  (job, sequel) = (Copy.new(each(12..20), each(Habit.all)), each(Sequel.all))
+  end = job.from + marked_after * 60
+  disk = look(
+    end + 18 * 60,
+    minute => {
+      job.used(minute, marked_after)
+        + job.sequel(sequel, min(minute - end, 6 * 60))
+        + gained(minute, end + 6 * 60, 30)
+    },
+    [job.mark()],
+  )
+
+  expect disk.surge() is some(surge) and not surge.is_planned
+}
+
+test "nor after a long gap, across which the disk gained nothing" {
+  job = Copy.new(each(0..12), each(Habit.idle, :swells, :rests_at_weekends, :drains))
+  gap = Gap { after: job.from + marked_after * 60, before: job.from + (marked_after + 12) * 60 }
+  disk = look(gap.before + 12 * 60, minute => {
+    job.used(minute, marked_after) + gained(minute, gap.before, 30)
+  }, [job.mark()], gap)
+
+  expect disk.surge() is some(surge) and not surge.is_planned
+}
+
+// What may hide a copy that's going on.
+type Cover = cleanup | slow_cleanup | two_cleanups | gap | cleanup_in_a_gap | hourly_file
+
+test "a surge that goes on keeps its mark, through any cleanup or gap" {
+  (job, cover) = (Copy.new(each(0..8), each(Habit.all)), each(Cover.all))
+  (from, marked) = (job.from + (marked_after + 1) * 60, job.mark())
+  gap = if cover is :gap | :cleanup_in_a_gap {
+    Gap { after: from, before: from + (2 + job.draws[4] % 20) * 60 }
+  } else {
+    Gap {}
+  }
+
+  for hours_since in [3, 24] {
+    disk = look(max(from, gap.before) + hours_since * 60, minute => {
+      job.used(minute) + match cover {
+        :cleanup | :cleanup_in_a_gap => -ramp(minute, from, 1, 1500 * gib)
+        :slow_cleanup => -ramp(minute, from, 2 * 60, 500 * gib)
+        :two_cleanups => -ramp(minute, from, 1, 300 * gib) - ramp(minute, from + 240, 1, 300 * gib)
+        :hourly_file => job.sequel(:hourly_file, minute - from)
+        :gap => 0
+      }
+    }, [marked], gap)
+
+    expect disk.is_planned()
+  }
+}
