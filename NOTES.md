@@ -22,6 +22,7 @@ There are none.
 16. **No filling is counted twice,** as both surge and growth.
 17. **The check and the screen never disagree about a disk's overflow,** given the same folder and time.
 18. **The check changes no file.**
+19. **A planned mark covers no later filling,** once the samples show that its own stopped for six hours.
 
 Where they clash, as README.md's limits describe:
 - Rule 1 outranks rule 7. A disk that ends every week where it began, but whose peaks keep climbing, is given no growth, and its first peak that won't fit is reported.
@@ -58,6 +59,8 @@ Where they clash, as README.md's limits describe:
 - A fall of about the weekly purge's size, from 12 hours before it's due, is taken for that purge.
 - An hour's excess is how far its peak rose from the previous hour's, less the rise that was expected from growth, the daily and weekly cycles, and usual jobs. An expected fall counts as no rise. Only hours that were over by the latest sample count, and one whose rise is hidden by a cleanup or a gap is passed over.
 - A surge begins with three hours in a row, each with an excess that's over both the expected rise and a thousandth of the usage. Its pace is the middle one of its last three excesses, and it ends once that's no longer over the thousandth. A disk with no forecast has no surge.
+- A surge is also over once five whole hours in a row show no filling, so within six hours of the filling's end, whether the disk is then level, flickers or falls. Those hours show filling if one of them rose at about the surge's pace, or two rose by more than was expected and the second led higher. A file that comes and goes isn't filling.
+- A gap shows that the filling stopped if the disk gained under a quarter of the surge's pace across it. If it fell across the gap, and had been rising, that's one cleanup, and the surge stays.
 - A surge's pace is added to the projection for 72 hours from the latest sample, even if that's old, or for three hours if it's planned. What it has added then stays, through any cleanup. Whatever part of the filling has become growth is no longer part of the surge.
 - A rise in a job's hours is taken for the job until it has gone on longer than the job rises, or has taken twice as much. A job's hours are passed over once it has freed its space.
 - During a surge, an hour of a slow daily cleanup is passed over, unless it shows that the surge has lost over half its pace.

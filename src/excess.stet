@@ -21,6 +21,8 @@ pub data Step {
   // How far its peak is above the previous hour's, and its lowest sample below that.
   rise: F64,
   fall: F64,
+  // How far the next hour's lowest sample is above its own. If that hour has none, it's the rise.
+  low_change: F64,
   // Whether some of a cleanup came since the previous hour's peak.
   has_cleanup: Bool,
   // A thousandth of the usage.
@@ -58,14 +60,8 @@ pub fn Hourly.new(
   cycle: Cycle,
   known_gain: F64? = none,
 ) -> Hourly {
-  // What else the disk gained can't be told in the hours in which a job came and went.
-  steps = steps_of(usage, local_zone).filter(step => {
-    index = step.local - timeline.start
-    not jobs.ran_at(index) and not jobs.ran_at(index - 1)
-  })
-
   Hourly {
-    steps,
+    steps: steps_of(usage, local_zone),
     noise: noise_wobbles * wobble(timeline),
     usage,
     local_zone,
@@ -111,6 +107,9 @@ fn steps_of(usage: Usage, local_zone: Zone) -> List<Step> {
       local: hours.to_local(hour, local_zone),
       rise: F64(peak - before),
       fall,
+      low_change: F64(
+        usage.lows.get(hour + 1).map(low => low - usage.lows[hour]) else (peak - before)
+      ),
       has_cleanup: cleaned.has(hour) or fall > least_fall + 2.0 * max(usual_dip, 0.0),
       least: F64(peak) / 1000.0,
     })
@@ -163,6 +162,12 @@ pub fn Hourly.expected(self, hour: LocalHour, usual: Baseline) -> F64 {
   usual.rises[hours.of_day(hour)] + usual.daily_gain * hours.in_days(1) + @weekly_rise(hour)
 }
 
+// How much further than expected the disk rose between the peaks of two hours that have samples.
+pub fn Hourly.gain_between(self, from: Hour, to: Hour, usual: Baseline) -> F64 {
+  passed = hours_of(Span { from, to }).map(hour => hours.to_local(hour, @local_zone))
+  F64(@usage.peaks[to] - @usage.peaks[from]) - passed.sum(hour => @expected(hour, usual))
+}
+
 fn Hourly.weekly_rise(self, hour: LocalHour) -> F64 {
   @cycle.height_at(hour) - @cycle.height_at(hour - 1)
 }
@@ -195,8 +200,17 @@ pub fn Hourly.frequent_rise(self, hour: LocalHour, before: LocalHour) -> F64 {
   (rises.sorted_by(rise => -rise).get(rank - 1) else return 0.0) + @weekly_rise(hour)
 }
 
-// Returns none if a cleanup hid the rise. A surge that's under way gives its `recent` excesses.
+// Whether a job came or went in this hour, so that what else the disk gained can't be told.
+pub fn Hourly.has_job(self, step: Step) -> Bool {
+  index = step.local - @timeline.start
+  @jobs.ran_at(index) or @jobs.ran_at(index - 1)
+}
+
+// Returns none if a job or a cleanup hid the rise. A surge that's under way gives its `recent`
+// excesses.
 pub fn Hourly.excess(self, step: Step, usual: Baseline, recent: [F64] = []) -> F64? {
+  if @has_job(step) { return none }
+
   expected = @expected(step.local, usual)
   least = step.least + @noise
   if step.has_cleanup and step.fall > 2.0 * max(-expected, 0.0) + least { return none }

@@ -128,7 +128,8 @@ fn baseline_of(plan: Plan, hourly: Hourly) -> Baseline? {
 // Finds the first cleanup `after` a surge that freed about its `size` more than was expected. With
 // the copies left out, deleting them would otherwise look like shrinking, or like a weekly purge.
 fn removal(hourly: Hourly, usual: Baseline, after: Hour, size: F64) -> Span? {
-  for run in hourly.steps.chunks_by(step => step.rise < 0.0) {
+  steps = hourly.steps.filter(step => not hourly.has_job(step))
+  for run in steps.chunks_by(step => step.rise < 0.0) {
     (first, last) = (run[0], run[run.size - 1])
     freed = run.sum(step => hourly.expected(step.local, usual) - step.rise)
     if last.hour > after and first.rise < 0.0 and (freed - size).abs() < size / 4.0 {

@@ -3,6 +3,7 @@
 import ./excess { Baseline, Hourly, Step }
 import ./hours { Hour, LocalHour, Span }
 import ./jumps { Change }
+import ./progress { Progress }
 import ./sample { ByteCount, max_bytes }
 import ./shape { median }
 import ./timeline { Timeline }
@@ -93,8 +94,14 @@ pub fn follow(
   usual: Baseline,
   seen_until: Hour = Int.min_value(),
 ) -> Course {
-  var course = Course {}, job_hours = 0
+  var course = Course {}, filling = Progress.new(), job_hours = 0
   for step in steps {
+    filling.add(hourly, step, usual, course.pace() else (course.excesses.last() else 0.0))
+    if step.hour >= seen_until and filling.has_stopped() {
+      course.end = step.hour
+      break
+    }
+
     var excess = hourly.excess(step, usual, course.recent()) else continue
 
     // If it's suddenly faster while a job may be running, that's the job, for as long as one rises.
