@@ -623,3 +623,29 @@ test "a queued job counts exactly once on every day, whichever days the disk res
     expect projected >= peaks[seen % peaks.size] - slack
   }
 }
+
+// A job wants 500 GiB for an hour, from 01:00 and 02:00 in turn, on top of what the disk `holds`.
+fn look_at_filled(now: Int, holds: fn(Int) -> Int) -> Outlook {
+  look(
+    now,
+    minute => min(holds(minute) + job_from(minute, [1, 2], 1, 500), 1000 * gib),
+    hour_count: min((now - week) / 60 + 1, 29 * 24),
+  )
+}
+
+test "a disk that its queued job fills every night is warned of, though it holds more on some days" {
+  now = wednesday - each(0..168) * 60
+  disk = look_at_filled(now, minute => (600 + night_of(minute) % 2) * gib)
+  expect disk.verdict == :full or overflows_between(disk, now, now + day)
+  expect now < wednesday or overflows_between(disk, january(14, 1), january(14, 2))
+}
+
+test "so is one that has had a little freed, but not one that has had a lot" {
+  freed = each(1, 150)
+  disk = look_at_filled(wednesday, minute => (600 - freed * Int(minute >= january(13, 8))) * gib)
+  expect if freed == 1 {
+    overflows_between(disk, january(14, 1), january(14, 2))
+  } else {
+    disk.verdict == :fits(85)
+  }
+}
