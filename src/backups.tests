@@ -649,3 +649,62 @@ test "so is one that has had a little freed, but not one that has had a lot" {
     disk.verdict == :fits(85)
   }
 }
+
+// A disk of 1,000 GiB that holds a little over 600. Its job has wanted 500 since the night `first`,
+// and had 380 before that. It rests at weekends if its `nights` of the week are five.
+type Cramped { queue: Queue, first: Int, nights: Int, extras: List<Int> }
+
+fn Cramped.new(seed: Int) -> Cramped {
+  var rng = random.new(-seed)
+  Cramped {
+    queue: Queue.new(seed, wait_hours: rng.between(1, 10)),
+    first: 0,
+    nights: 7,
+    extras: List.filled_by(60, _ => rng.between(0, 5)),
+  }
+}
+
+// `freed` GiB went an hour before `now`.
+fn Cramped.look(self, now: Int, freed: Int) -> Outlook {
+  look(now, minute => {
+    night = @queue.night(minute)
+    job = if night % 7 >= @nights { 0 } else if night >= @first { 500 } else { 380 }
+    held = 600 + @extras[night] - freed * Int(minute >= now - 60)
+    min(held * gib + @queue.holds(minute, job), 1000 * gib)
+  })
+}
+
+test "a disk that has filled on each of the last three nights is warned of, whenever its job ran" {
+  (seed, freed) = (each(0..200), each(0, 20))
+  (cramped, now) = (Cramped.new(seed), wednesday + seed * 437 % week / 5 * 5)
+  tonight = cramped.queue.night(now)
+  has_run = now >= cramped.queue.start_of(tonight) + cramped.queue.length
+  first = each(0, tonight - 3 + Int(has_run))
+  disk = Cramped { ..cramped, first }.look(now, freed)
+
+  // Its next run is over by the time that the queue has opened again, and waited its longest.
+  expect disk.verdict == :full or overflows_between(disk, now - 60, now + day + 10 * 60)
+}
+
+test "so is one that fills on five nights of each week, even just after its two of rest" {
+  seed = each(0..100)
+  cramped = Cramped { ..Cramped.new(seed), nights: 5 }
+  opens = 42 * day + cramped.queue.opens
+  expect overflows_between(cramped.look(opens - 6 * 60, 20), opens, opens + 5 * day)
+}
+
+test "it fits again once a quarter of its job has been freed, or after a night that fit" {
+  queue = Queue.new(each(0..100))
+
+  // A job that has its own hour on each weekday is weekly, and takes a week that fits.
+  if queue.starts.size == 7 { return }
+
+  (tonight, now) = (queue.night(wednesday), queue.night(wednesday) * day + queue.opens + 20 * 60)
+  (freed, last_job) = each((110, 500), (5, 300))
+  disk = look(now, minute => {
+    job = queue.holds(minute, if queue.night(minute) == tonight { last_job } else { 500 })
+    min((600 - freed * Int(minute >= now - 4 * 60)) * gib + job, 1000 * gib)
+  })
+
+  expect disk.verdict is :fits(_)
+}
