@@ -23,6 +23,7 @@ There are none.
 17. **The check and the screen never disagree about a disk's overflow,** given the same folder and time.
 18. **The check changes no file.**
 19. **A planned mark covers no later filling,** once the samples show that its own stopped for six hours.
+20. **A disk that has filled on each of the last three nights isn't said to fit because its job's hour varies.**
 
 Where they clash, as README.md's limits describe:
 - Rule 1 outranks rule 7. A disk that ends every week where it began, but whose peaks keep climbing, is given no growth, and its first peak that won't fit is reported.
@@ -36,7 +37,7 @@ Where they clash, as README.md's limits describe:
 - Samples are read from `samples.csv` in a folder that the administrator names, which `record` or any other collector adds to.
 - Too little history is fewer than four whole days, the fewest in which one jump can be outvoted.
 - A disk that's exactly full has overflowed. Recorded usage can't pass the capacity, so a disk that fills up every night would otherwise never be warned about.
-- A disk that was full at the same hour of each of the last three days, or weeks, is expected to be again in the coming week. For a weekly peak that moves, within six hours is the same hour. It's judged by its projection again after one day or week that fits, with any extra capacity, or once a quarter of its swell has been freed. That's measured at the projected peak, so what it will have grown by then doesn't count as free.
+- A disk that was full at the same hour of each of the last three days, or weeks, is expected to be again in the coming week. For a weekly peak that moves, within six hours is the same hour. A disk that was full within 11 hours of a night's peak, on the last three nights or on that weekday's last three if its job is queued, is expected to be at that peak. A queued job has missed a night six hours after its last usual hour. The disk is judged by its projection again after one day or week that fits, with any extra capacity, or once a quarter of its swell has been freed. That's measured at the projected peak, so what it will have grown by then doesn't count as free.
 - A full disk goes first, even with too little history. That it's full is a measurement, so it's shown, though there's still no forecast.
 - A cleanup is a fall of over a tenth of a usual day's range, however long it takes. A sharp fall and a slow one beside it are two cleanups. A mark covers all of its cleanup, even if it was made before that was over.
 - Neither the growth nor the shape is learned from a cleanup that's marked as unusual, but the space that it freed stays free. A weekly purge is still expected if three others are unmarked.

@@ -125,10 +125,10 @@ The proofs take the projection, which is each hour's expected peak, as given. Th
 
 - **What a disk is judged by.** A sample of the last 29 days that has been read goes into its own disk's history, and no other. Each hour's peak is the highest of that hour's samples. A disk is judged by its newest sample's usage and capacity, whatever order the samples came in, plus any capacity that's being tried. Reading the file, which old hours are forgotten, and that a disk starts with no trial capacity, are only tested.
 - **The first overflow.** A disk's overflow is no later than the first projected hour that leaves no room, whatever comes after it. A disk fits only if it has a forecast and all of that fits.
-- **No overflow without a reason.** An overflow is given only for an hour whose projected peak leaves no room, or for an hour of the coming week in which the disk keeps filling up. That means that it held its capacity or more at that hour on each of the last three days or weeks, give or take six hours for a weekly peak, and that the projected peak is less than a quarter of that day's or week's swell short. That a disk which keeps filling up does get a warning is only tested. So are the swells, the hours of a weekly peak, and how the past hours are laid out.
+- **No overflow without a reason.** An overflow is given only for an hour whose projected peak leaves no room, or for an hour of the coming week in which the disk keeps filling up. That means that it held its capacity or more at that hour on each of the last three days or weeks, give or take six hours for a weekly peak, or 11 hours if it was full then, and that the projected peak is less than a quarter of that day's, night's or week's swell short. That a disk which keeps filling up does get a warning is only tested. So are the swells, the hours of a weekly peak, which hours were full, and how the past hours are laid out.
 - **Surges.** A surge's pace is added to each projected peak, from the latest sample to the end of that hour, for at most 72 hours, or three if it's planned. A disk doesn't fit unless all of those peaks do, and a surge never makes its overflow later. Finding a surge, its pace, and which one a mark covers, are only tested.
 - **The list.** Every disk that has been read is listed once, with its own history, and none is below one that runs out later or isn't expected to. That holds after every mark, trial and reading of the file. A disk is dropped for its age only when it has had no sample for 29 days.
-- **Capacity.** The capacity that a sample reports makes no difference to the usage that a forecast is made from. Trying more changes neither the history nor the projection, never brings an overflow closer, and leaves the other disks' trials alone. A disk that stays listed keeps its trial through new marks and samples.
+- **Capacity.** The capacity that a sample reports makes no difference to the usage that a forecast is made from. The forecast is also told in which hours the disk was full, and what it makes of that is only tested. Trying more changes neither the history nor the projection, never brings an overflow closer, and leaves the other disks' trials alone. A disk that stays listed keeps its trial through new marks and samples.
 - **Too little history.** There's no forecast, and so no all-clear, without four different local days in which every hour has a sample or lies between two such hours that are at most six apart. That a marked day doesn't count, that enough history does give a forecast, and the change to local time are only tested.
 - **Jumps.** One jump of any size that's over within 48 hours can't pull the growth outside the range of the disk's other daily changes. The proof stops short in these ways:
   - It needs eight days in a row with no gap, mark or planned surge, and leaves out a disk whose planned surges leave too few days to learn from.
@@ -143,7 +143,7 @@ The projection, and so the rules about weeks: that a disk which ends each week w
 
 It's compared with exact made-up disks, and with 200 noisy ones whose real overflow it has to come within a day of. Weekly cycles are tested on drawn weeks of writes and purges, with and without a jump, looked at on any minute of the week: the growth has to be the week's, an overflow has to be reported in time, and a disk that ends each week where it began has to fit. Busy weeks are tested with a jump, an uneven swell and both, on a fixed set of drawn months that leaves out a jump just before the latest purge: the growth has to be within half a GiB a day of none, and the disk has to fit with 5% to spare. Growing disks are drawn with uneven days and a purge at any minute of the week, and two copies are drawn at any times, on disks that are level, growing, uneven or purged.
 
-Backups are drawn with starts up to four hours apart, or six for a weekly one, and lengths of up to three hours, on disks that grow and swell. Each of the next 14 nights has to peak within a point of what the disk holds with that night's backup, and a weekly one's overflow has to be in its own hours. Nightly ones are also drawn at any time of day, on disks that rest at weekends, on Sundays or on a holiday.
+Backups are drawn with starts up to four hours apart, or six for a weekly one, and lengths of up to three hours, on disks that grow and swell. Each of the next 14 nights has to peak within a point of what the disk holds with that night's backup, and a weekly one's overflow has to be in its own hours. Nightly ones are also drawn at any time of day, on disks that rest at weekends, on Sundays or on a holiday. Disks that keep filling are drawn with jobs that start up to ten hours apart.
 
 That a disk which only does what it usually does has no surge is tested on drawn disks with noise, uneven or late swells, frequent purges and queued backups. That no filling counts twice is tested on drawn paces and ages, up to eight days: each of the next 72 peaks has to be near what the disk will hold. That a surge is over within six hours, and its mark with it, is tested on drawn copies after which the disk is level, flickers or falls. So is that one which goes on keeps its mark through cleanups and gaps. Planned surges are tested with lengths of up to 37 days, on growing, uneven, purged and backed-up disks.
 

@@ -24,6 +24,13 @@ const level_hours = 3
 // A weekly purge may come this many hours early.
 const early_purge_hours = 12
 
+// A disk that fills up this many hours earlier or later has done so on the same night.
+const night_shift = 11
+
+// How many hours either side of a time are looked at, and how long ago that time has to be.
+type Reach = Int where 0 <= it <= night_shift
+type Wait = Int where -night_shift <= it <= night_shift
+
 pub type Forecast {
   pub readonly growth: Change,
   pub readonly shape: Shape,
@@ -69,34 +76,46 @@ pub spec fn covers_calm(projection: Forecast?) -> Bool {
 
 // Whether this `amount` is one that the disk has kept reaching at this `hour` of the day or week,
 // and is less than a quarter of that day's or week's swell above the `peak` that's projected. A
-// weekly peak may have been up to six hours away.
+// weekly peak may have been up to six hours away. In the hours when it was `filled`, the same night
+// will do.
 spec fn Forecast.is_likely_again(
   self,
   amount: Int,
   peak: Int,
   hour: Int,
   recorded: Timeline,
+  filled: Timeline,
 ) -> Bool {
   opaque
 
-  (has_kept_reaching(recorded, hour, 24, 0, amount) and F64(amount - peak) < @daily_swell / 4.0)
-    or (has_kept_reaching(recorded, hour, 168, @jobs.shift_at(hour), amount)
-      and F64(amount - peak) < @weekly_swell / 4.0)
+  spec (lack, shift) = (F64(amount - peak), @jobs.shift_at(hour))
+  (has_kept_reaching(recorded, hour, 24, 0, 0, amount) and lack < @daily_swell / 4.0)
+    or (has_kept_reaching(recorded, hour, 168, shift, shift, amount) and lack < @weekly_swell / 4.0)
+    or (has_kept_filling(filled, hour, 24, amount) and lack < @night_swell(hour, 24) / 4.0)
+    or (has_kept_filling(filled, hour, 168, amount) and lack < @night_swell(hour, 168) / 4.0)
+}
+
+// The last of those nights may be going on, or be the one before that.
+spec fn has_kept_filling(filled: Timeline, hour: Int, period: Int, amount: Int) -> Bool {
+  opaque
+
+  any wait in -11..=11 { has_kept_reaching(filled, hour, period, 11, wait, amount) }
 }
 
 // Whether the disk held this `amount` or more within `shift` hours of each of the last three times
-// that were some `period`s before `hour`, and whose hours are all over.
+// that were some `period`s before `hour`, and that are over by `wait` hours.
 spec fn has_kept_reaching(
   recorded: Timeline,
   hour: Int,
   period: Int,
   shift: Int,
+  wait: Int,
   amount: Int,
 ) -> Bool {
   opaque
 
   period > 0 and any latest: Int {
-    recorded.peaks.size - 1 - period <= latest + shift < recorded.peaks.size - 1
+    recorded.peaks.size - 1 - period <= latest + wait < recorded.peaks.size - 1
       and (recorded.start + latest - hour).floor_mod(period) == 0
       and has_reached(recorded, latest, shift, amount)
       and has_reached(recorded, latest - period, shift, amount)
@@ -111,13 +130,15 @@ spec fn has_reached(recorded: Timeline, around: Int, shift: Int, amount: Int) ->
 }
 
 // Returns none if there's too little history. Nothing is learned from an `unusual` cleanup or a
-// `marked` surge, but the space that they freed or took counts.
+// `marked` surge, but the space that they freed or took counts. In its `full_hours`, the disk may
+// have wanted more than it held.
 pub fn fit(
   usage: Usage,
   local_zone: Zone,
   now: Hour,
   unusual: [Span] = [],
   marked: [Plan] = [],
+  full_hours: Set<Hour> = Set(),
 ) -> Forecast? {
   claim has_enough_history(result, usage, local_zone)
 
@@ -144,11 +165,13 @@ pub fn fit(
   // No more than that has to, unless the disk is likely to reach it again in the coming week.
   spec followed = plans.follow(usage, local_zone, unusual, marked)
   spec laid_out = Timeline.new(usage, local_zone, unusual).leaving_out(followed.spans, local_zone)
+  spec filled = laid_out.only(full_hours, local_zone)
   claim if result is some(known) {
     every ahead, need in known.needs {
       spec hour = hours.to_local(known.start + ahead, local_zone)
       need == known.peaks[ahead]
-        or (ahead < 168 and known.is_likely_again(need, known.calm_peaks[ahead], hour, laid_out))
+        or (ahead < 168
+          and known.is_likely_again(need, known.calm_peaks[ahead], hour, laid_out, filled))
     }
   }
 
@@ -238,7 +261,7 @@ pub fn fit(
 
   if forecast.start == origin { forecast.drop_past_peak(usage) }
   forecast.add_surge(usage.latest_at)
-  forecast.set_needs(recorded, local_zone)
+  forecast.set_needs(recorded, recorded.only(full_hours, local_zone), local_zone)
   forecast
 }
 
@@ -351,6 +374,10 @@ fn Forecast.height_at(self, hour: LocalHour) -> F64 {
   min(@shape.reach_at(hour) + @cycle.height_at(hour), @cycle.ceiling(@shape.swell_at(hour)))
 }
 
+fn Forecast.height_with_jobs(self, hour: LocalHour) -> F64 {
+  @height_at(hour) + @jobs.height_at(hour)
+}
+
 // The steady part of the usage, without the daily and weekly cycles.
 pub fn Forecast.floor_at(self, hour: Hour) -> F64 {
   @floor + F64(@growth) * hours.in_days(hour - @origin)
@@ -358,8 +385,7 @@ pub fn Forecast.floor_at(self, hour: Hour) -> F64 {
 
 // A disk that's shrinking stops at empty, and no disk can hold the largest Int.
 fn Forecast.expected_at(self, hour: Hour, local_zone: Zone) -> Int {
-  local = hours.to_local(hour, local_zone)
-  height = @height_at(local) + @jobs.height_at(local)
+  height = @height_with_jobs(hours.to_local(hour, local_zone))
   (max(@floor_at(hour), 0.0) + height).round().to_int_clamped(0, Int.max_value())
 }
 
@@ -383,7 +409,7 @@ fn Forecast.add_surge(edit self, latest_at: Moment) {
   })
 }
 
-fn Forecast.set_needs(edit self, recorded: Timeline, local_zone: Zone) {
+fn Forecast.set_needs(edit self, recorded: Timeline, filled: Timeline, local_zone: Zone) {
   proved require @peaks.size == @calm_peaks.size
   proved require every ahead, peak in @peaks { @calm_peaks[ahead] <= peak }
 
@@ -392,11 +418,11 @@ fn Forecast.set_needs(edit self, recorded: Timeline, local_zone: Zone) {
   claim every ahead, need in @needs {
     spec hour = hours.to_local(@start + ahead, local_zone)
     need == @peaks[ahead]
-      or (ahead < 168 and @is_likely_again(need, @calm_peaks[ahead], hour, recorded))
+      or (ahead < 168 and @is_likely_again(need, @calm_peaks[ahead], hour, recorded, filled))
   }
 
   @calm_needs = List.filled_by(@calm_peaks.size, ahead => {
-    @need_at(recorded, ahead, hours.to_local(@start + ahead, local_zone))
+    @need_at(recorded, filled, ahead, hours.to_local(@start + ahead, local_zone))
   })
 
   @needs = List.filled_by(@peaks.size, ahead => max(@peaks[ahead], @calm_needs[ahead]))
@@ -404,11 +430,17 @@ fn Forecast.set_needs(edit self, recorded: Timeline, local_zone: Zone) {
 
 // Returns the hour's peak, or what the disk has reached at this hour of each of the last three days
 // or weeks if that's more. It's expected again in the coming week, unless the projection is a
-// quarter of a swell short of it.
-fn Forecast.need_at(self, recorded: Timeline, ahead: Int, hour: LocalHour) -> Int {
+// quarter of a swell short of it. So is what `filled` it on those nights, at whatever hour.
+fn Forecast.need_at(
+  self,
+  recorded: Timeline,
+  filled: Timeline,
+  ahead: Int,
+  hour: LocalHour,
+) -> Int {
   claim result >= @calm_peaks[ahead]
   claim result == @calm_peaks[ahead]
-    or (ahead < 168 and @is_likely_again(result, @calm_peaks[ahead], hour, recorded))
+    or (ahead < 168 and @is_likely_again(result, @calm_peaks[ahead], hour, recorded, filled))
 
   if ahead >= hours.per_week { return @calm_peaks[ahead] }
 
@@ -418,21 +450,72 @@ fn Forecast.need_at(self, recorded: Timeline, ahead: Int, hour: LocalHour) -> In
     (hours.per_week, @jobs.shift_at(hour), @weekly_swell),
   ]
   for (period, shift, swell) in cycles {
-    reached = always_reached(recorded, hour, period, shift) else continue
+    reached = always_reached(recorded, hour, period, shift, wait: shift) else continue
     if F64(reached - @calm_peaks[ahead]) < swell / 4.0 { highest = max(highest, reached) }
+  }
+
+  for period in [hours.per_day, hours.per_week] {
+    reached = @always_filled(filled, hour, period) else continue
+    if F64(reached - @calm_peaks[ahead]) < @night_swell(hour, period) / 4.0 {
+      highest = max(highest, reached)
+    }
   }
 
   highest
 }
 
-// Returns the lowest of the last three peaks that were some `period`s before `hour`, give or take
-// `shift` hours. Those hours have to be over.
-fn always_reached(recorded: Timeline, hour: LocalHour, period: Int, shift: Shift) -> Int? {
+// How far the disk rises to its peak, if that may come in this hour of the night, or else 0. From
+// week to week it's how far the nights differ, and counts only in the hours of a queued job.
+fn Forecast.night_swell(self, hour: LocalHour, period: Int) -> F64 {
+  peak = @height_with_jobs(hour)
+  var swell = @daily_swell, top = peak
+  for shift in 1..=night_shift {
+    (before, after) = (@height_with_jobs(hour - shift), @height_with_jobs(hour + shift))
+    (swell, top) = (max(swell, peak - before), max(top, max(before, after)))
+  }
+
+  if top - peak > swell / 20.0 { return 0.0 }
+  if period == hours.per_day { return swell }
+  if @jobs.usual_at(hour) == 0.0 { return 0.0 }
+
+  var range = 0.0
+  for days in 1..7 {
+    range = max(range, peak - @height_with_jobs(hour + days * hours.per_day))
+  }
+
+  range
+}
+
+// Returns the least that filled the disk on the last three nights that were some `period`s before
+// `hour`. It's none unless the disk filled on all of them.
+fn Forecast.always_filled(self, filled: Timeline, hour: LocalHour, period: Int) -> Int? {
   require period == hours.per_day or period == hours.per_week
 
-  claim if result is some(amount) { has_kept_reaching(recorded, hour, period, shift, amount) }
+  claim if result is some(amount) { has_kept_filling(filled, hour, period, amount) }
 
-  last_whole = recorded.peaks.size - 2 - shift
+  // A night counts as soon as the disk has filled, and is missed only once its job is overdue.
+  overdue = min(@jobs.latest_after(hour, night_shift), night_shift)
+  always_reached(filled, hour, period, night_shift, wait: -night_shift)
+    else always_reached(filled, hour, period, night_shift, wait: overdue)
+}
+
+// Returns the lowest of the last three peaks that were some `period`s before `hour`, give or take
+// `shift` hours. The latest of those times has to be over by `wait` hours, or as near as that if
+// it's below zero.
+fn always_reached(
+  recorded: Timeline,
+  hour: LocalHour,
+  period: Int,
+  shift: Reach,
+  wait: Wait,
+) -> Int? {
+  require period == hours.per_day or period == hours.per_week
+
+  claim if result is some(amount) {
+    has_kept_reaching(recorded, hour, period, shift, wait, amount)
+  }
+
+  last_whole = recorded.peaks.size - 2 - wait
   latest = last_whole - (recorded.start + last_whole - hour).floor_mod(period)
   var lowest = Int.max_value()
   for repeat in 0..weekly.min_repeats {
@@ -443,7 +526,7 @@ fn always_reached(recorded: Timeline, hour: LocalHour, period: Int, shift: Shift
 }
 
 // Returns the highest peak that's known within `shift` hours of the index `around`.
-fn highest_around(recorded: Timeline, around: Int, shift: Shift) -> Int? {
+fn highest_around(recorded: Timeline, around: Int, shift: Reach) -> Int? {
   claim if result is some(amount) { has_reached(recorded, around, shift, amount) }
 
   var highest: Int? = none

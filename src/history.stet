@@ -2,8 +2,8 @@
 import ./hours { Hour }
 import ./sample { ByteCount, Capacity, Sample }
 
-// How many bytes were in use. It's all that a forecast is given, and has no capacity in it, so a
-// disk that's enlarged can't look emptier.
+// How many bytes were in use. It has no capacity in it, and nor is a forecast given any, so a disk
+// that's enlarged can't look emptier.
 pub type Usage {
   // The highest usage in each hour, since it's the peaks that have to fit.
   pub readonly peaks: Map<Hour, ByteCount>,
@@ -37,6 +37,8 @@ pub type History {
   pub readonly capacity: Capacity,
   // The largest in each hour. These are only drawn.
   pub readonly capacities: Map<Hour, Capacity>,
+  // The hours in which a sample had no room left, and so couldn't show how much was wanted.
+  pub readonly full_hours: Set<Hour>,
   // Every sample that it has been given, in that order, and the hour before which it may have
   // forgotten them. These are never stored.
   pub readonly samples: ProofOnly<List<Sample>>,
@@ -86,6 +88,11 @@ pub fn History.new(first: Sample) -> History {
     usage: Usage.new(first.at, first.used),
     capacity: first.capacity,
     capacities: Map.of_pairs([(hours.containing(first.at), first.capacity)]),
+    full_hours: if first.used >= first.capacity {
+      Set.of([hours.containing(first.at)])
+    } else {
+      Set()
+    },
     samples: proof_only([first]),
     kept_from: proof_only(Int.min_value()),
   }
@@ -99,6 +106,7 @@ pub fn History.add(edit self, next: Sample) {
   @usage.add(next.at, next.used)
   edit largest = @capacities.get_or_insert(hours.containing(next.at), next.capacity)
   largest = max(largest, next.capacity)
+  if next.used >= next.capacity { @full_hours.add(hours.containing(next.at)) }
 }
 
 pub fn History.forget_before(edit self, oldest: Hour) {
@@ -107,6 +115,7 @@ pub fn History.forget_before(edit self, oldest: Hour) {
   @kept_from = proof_only(max(@kept_from, oldest))
   @usage.forget_before(oldest)
   @capacities.retain((hour, _) => hour >= oldest)
+  @full_hours.retain(hour => hour >= oldest)
 }
 
 // Adding capacity never counts as a fall in usage: whatever capacity a sample reports, it leaves

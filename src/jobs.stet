@@ -84,6 +84,16 @@ pub fn Jobs.shift_at(self, hour: LocalHour) -> Shift {
   if @weekly[hours.of_week(hour)] > 0.0 { weekly_peaks.max_shift } else { 0 }
 }
 
+// How many hours after this one the nightly job may yet come, going by no more than `limit` of
+// them.
+pub fn Jobs.latest_after(self, hour: LocalHour, limit: Int) -> Int {
+  for later in reverse 0..=limit {
+    if @usual_at(hour + later) > 0.0 { return later + weekly_peaks.max_shift }
+  }
+
+  0
+}
+
 // Returns how much a job that's running `now` may hold, and how many hours ago it may have begun.
 pub fn Jobs.may_be_running(self, now: LocalHour) -> (F64, Int) {
   var size = max(@height_at(now), max(@height_at(now - 1), @height_at(now + 1)))

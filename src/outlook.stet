@@ -76,11 +76,25 @@ pub fn Outlook.new(
   // The forecast is told to leave out just the cleanups that are shown as unusual.
   claim identical(
     result.forecast,
-    forecast.fit(history.usage, local_zone, now, cleanups.unusual_spans(result.cleanups), planned),
+    forecast.fit(
+      history.usage,
+      local_zone,
+      now,
+      cleanups.unusual_spans(result.cleanups),
+      planned,
+      history.full_hours,
+    ),
   )
 
   found = cleanups.find(history.usage, unusual)
-  projection = forecast.fit(history.usage, local_zone, now, cleanups.unusual_spans(found), planned)
+  projection = forecast.fit(
+    history.usage,
+    local_zone,
+    now,
+    cleanups.unusual_spans(found),
+    planned,
+    history.full_hours,
+  )
   verdict = judge(history.usage.latest, projection, history.capacity)
   Outlook { name, cleanups: found, history, forecast: projection, extra: 0, verdict }
 }

@@ -2,7 +2,7 @@
 // Nightly jobs keep to the local clock, and move when it's changed for the summer.
 import zone { Zone }
 import ./history { Usage }
-import ./hours { LocalHour, Span }
+import ./hours { Hour, LocalHour, Span }
 import ./sample { ByteCount }
 
 // A gap of up to this many hours between samples is filled with a straight line.
@@ -74,6 +74,21 @@ pub fn Timeline.leaving_out(self, surges: [Span], local_zone: Zone) -> Timeline 
 
   local = surges.map(span => to_local(span, local_zone))
   Timeline { ..self, unusual: @unusual + local, surges: @surges + local }
+}
+
+// Returns the timeline with the peaks of just these hours.
+pub fn Timeline.only(self, kept: Set<Hour>, local_zone: Zone) -> Timeline {
+  claim result.start == @start and result.peaks.size == @peaks.size
+  claim every index, peak in result.peaks { peak is none or peak == @peaks[index] }
+
+  local = Set.of(kept.map(hour => hours.to_local(hour, local_zone)))
+  peaks = List.filled_by(@peaks.size, index => if local.has(@start + index) {
+    @peaks[index]
+  } else {
+    none
+  })
+
+  Timeline { ..self, peaks }
 }
 
 // Whether a surge that's left out was going on between the peaks at these two indexes.
