@@ -313,3 +313,17 @@ test "or though the copy is slowly being moved off" {
   disk = look(each(january(11, 18), wednesday), minute => moving_off(minute))
   expect disk.surge() is none and disk.verdict is :fits(_)
 }
+
+// Gains 60 GiB an hour from 07:00 on this date, until it's all deleted `length` hours later.
+fn past_runaway(minute: Int, date: Int, length: Int = 5) -> Int {
+  from = january(date, 7)
+  if minute < from + length * 60 { gained(minute, from, 60) } else { 0 }
+}
+
+test "a runaway that came yesterday and a week ago is still a surge" {
+  disk = look(january(13, each(10, 14)), minute => {
+    runaway(minute) + past_runaway(minute, 6) + past_runaway(minute, 12)
+  })
+
+  expect surges_at(disk, 60) and disk.verdict == :overflows(hour_of(january(13, 15)))
+}
