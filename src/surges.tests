@@ -327,3 +327,42 @@ test "a runaway that came yesterday and a week ago is still a surge" {
 
   expect surges_at(disk, 60) and disk.verdict == :overflows(hour_of(january(13, 15)))
 }
+
+// A runaway of 60 GiB an hour that comes on three `dates`, at the same minute of the day. The first
+// two are stopped after `length` hours, and are deleted unless they're `kept`.
+type Relapse { dates: (Int, Int, Int), start: Int, length: Int, is_kept: Bool }
+
+fn Relapse.from(self, date: Int) -> Int { january(date, 0, @start) }
+
+fn Relapse.earlier(self, minute: Int) -> Int {
+  [@dates.0, @dates.1].sum(date => {
+    is_held = @is_kept or minute < @from(date) + @length * 60
+    if is_held { gained(minute, @from(date), 60, @length) } else { 0 }
+  })
+}
+
+test "two earlier runaways neither hide a third nor put it off, whichever days they came on" {
+  (first, second, is_kept) = (each(-14..12), each(-13..=12), each(false, true))
+  if second <= first { return }
+
+  var rng = random.new(100 * first + second)
+  relapse = Relapse {
+    dates: (first, second, 13),
+    start: rng.between(6, 18) * 60,
+    length: rng.between(3, 14),
+    is_kept,
+  }
+
+  (from, hours_in) = (relapse.from(13), rng.between(3, 8))
+  now = from + hours_in * 60
+  alone = look(now, minute => ordinary(minute) + gained(minute, from, 60), 1200 * gib)
+  disk = look(
+    now,
+    minute => ordinary(minute) + gained(minute, from, 60) + relapse.earlier(minute),
+    1200 * gib + relapse.earlier(now),
+  )
+
+  // Three in one week may be partly growth, and two overnight may be expected again.
+  expect disk.surge()?.since == hour_of(from)
+  expect disk.verdict is :overflows(hour) and alone.verdict is :overflows(latest) and hour <= latest
+}
