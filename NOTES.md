@@ -30,7 +30,7 @@ Where they clash, as README.md's limits describe:
 - Rule 8 outranks rule 7, when a purge is late or the days swell unevenly.
 - Rule 9 outranks rule 7, when the samples can't tell growth from uneven days.
 - Rule 5 outranks rule 8, while faster filling still looks like a jump and isn't a surge.
-- Rule 15 outranks the three hours that begin a surge. They don't count if they're within the disk's noise, or under one and a half times what it has often risen at those hours: on a quarter of its days, or both yesterday and in an earlier week.
+- Rule 15 outranks the three hours that begin a surge. They don't count if they're within the disk's noise, or under one and a half times what it has often risen at those hours: on a quarter of its days and three at least, or both in an earlier week and in every hour of the day before. So two earlier runaways don't make a third one usual, whichever days they came on.
 - Rule 14 outranks rule 7, while a surge is going on. The samples can't say that this week will end where it began. So a week that's over twice as busy as the last is a surge, even on a purged disk.
 
 ## Other rules
@@ -63,6 +63,7 @@ Where they clash, as README.md's limits describe:
 - A surge is also over once five whole hours in a row show no filling, so within six hours of the filling's end, whether the disk is then level, flickers or falls. Those hours show filling if one of them rose at about the surge's pace, or two rose by more than was expected and the second led higher. A file that comes and goes isn't filling.
 - A gap shows that the filling stopped if the disk gained under a quarter of the surge's pace across it. If it fell across the gap, and had been rising, that's one cleanup, and the surge stays.
 - A surge's pace is added to the projection for 72 hours from the latest sample, even if that's old, or for three hours if it's planned. What it has added then stays, through any cleanup. Whatever part of the filling has become growth is no longer part of the surge.
+- Filling that's still going on isn't one of the three weeks that make a habit.
 - A rise in a job's hours is taken for the job until it has gone on longer than the job rises, or has taken twice as much. A job's hours are passed over once it has freed its space.
 - During a surge, an hour of a slow daily cleanup is passed over, unless it shows that the surge has lost over half its pace.
 - Filling that's projected to pile up until a weekly purge is no longer part of a surge.

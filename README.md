@@ -92,7 +92,7 @@ Skipped lines are reported on standard error, which cron mails too, but they don
 The samples can't say whether filling will go on.
 - **A copy that's still running is a surge,** and so may be a day that's over twice as busy as usual, or such a week. So a disk that would have ended its week where it began may be warned about meanwhile.
 - **A surge takes three whole hours to show, with a sample in each, and up to six to clear.** The hour before them needs a sample too. Where a job that builds up may be running, it has to outlast that job, or take twice as much.
-- **One that's slower than the daily swell can't begin during it.** Nor can one that's lost in the disk's noise, or that's much like what the disk has often done at those hours.
+- **One that's slower than the daily swell can't begin during it.** Nor can one that's lost in the disk's noise, or that's much like what the disk has done at those hours on a quarter of its days, and on three at least. Two earlier runaways aren't that, unless they took up most of the last week's days, or half of a short history's.
 - **A quiet day or a late swell can end a slow surge,** and any surge ends if cleanups or jobs at unusual times hide it for five hours in a row. What follows is a new one, which has to be marked again.
 - **A surge may take some hours longer to clear** if the disk flickers or falls during a slow cleanup, or one that doesn't keep to its hour, or if a job or a file of about an hour's filling comes just then.
 - **What hasn't been learned yet may be a surge,** such as a weekly backup in its first three weeks, a job at an hour in which it hasn't run lately, or, in a short history, one that starts early.
@@ -145,7 +145,7 @@ It's compared with exact made-up disks, and with 200 noisy ones whose real overf
 
 Backups are drawn with starts up to four hours apart, or six for a weekly one, and lengths of up to three hours, on disks that grow and swell. Each of the next 14 nights has to peak within a point of what the disk holds with that night's backup, and a weekly one's overflow has to be in its own hours. Nightly ones are also drawn at any time of day, on disks that rest at weekends, on Sundays or on a holiday. Disks that keep filling are drawn with jobs that start up to ten hours apart.
 
-That a disk which only does what it usually does has no surge is tested on drawn disks with noise, uneven or late swells, frequent purges and queued backups. That no filling counts twice is tested on drawn paces and ages, up to eight days: each of the next 72 peaks has to be near what the disk will hold. That a surge is over within six hours, and its mark with it, is tested on drawn copies after which the disk is level, flickers or falls. So is that one which goes on keeps its mark through cleanups and gaps. Planned surges are tested with lengths of up to 37 days, on growing, uneven, purged and backed-up disks.
+That a disk which only does what it usually does has no surge is tested on drawn disks with noise, uneven or late swells, frequent purges and queued backups. That no filling counts twice is tested on drawn paces and ages, up to eight days: each of the next 72 peaks has to be near what the disk will hold. A runaway is tested after two earlier ones, on every pair of days in four weeks. That a surge is over within six hours, and its mark with it, is tested on drawn copies after which the disk is level, flickers or falls. So is that one which goes on keeps its mark through cleanups and gaps. Planned surges are tested with lengths of up to 37 days, on growing, uneven, purged and backed-up disks.
 
 The check's lines are compared with the screen's rows, on drawn disks that are full, stale, new, surging or planned.
 

@@ -172,18 +172,22 @@ fn Hourly.weekly_rise(self, hour: LocalHour) -> F64 {
   @cycle.height_at(hour) - @cycle.height_at(hour - 1)
 }
 
-// How far the disk rose in this hour both a day before and in some earlier week. If its weeks fill
-// at different paces, the cycle may expect less than that by chance.
-pub fn Hourly.repeated_rise(self, hour: LocalHour) -> F64 {
+// How far the disk rose in every hour of the day `before` some time, but for its cleanups, and in
+// this `hour` of some earlier week. If its weeks fill at different paces, the cycle may expect less
+// than that by chance. A runaway that has come again had stopped in between.
+pub fn Hourly.kept_rise(self, hour: LocalHour, before: LocalHour) -> F64 {
+  kept = @steps
+      .filter(step => before - hours.per_day <= step.local < before and not step.has_cleanup)
+      .min_by(step => step.rise)?.rise
+    else return 0.0
   index = hour - @timeline.start
-  yesterday = @timeline.rise(index - hours.per_day - 1, index - hours.per_day) else return 0.0
   var highest = 0.0
   for earlier in hours.of_week(index)..index by hours.per_week {
     highest =
       max(highest, (@timeline.rise(earlier - 1, earlier) else continue) + @weekly_rise(hour))
   }
 
-  min(highest, yesterday + @weekly_rise(hour - hours.per_day))
+  min(highest, kept)
 }
 
 // How far the disk has often risen in this hour, as it does where a swell or a job starts early on

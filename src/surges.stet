@@ -73,7 +73,8 @@ fn begins(hourly: Hourly, steps: [Step], usual: Baseline) -> Bool {
     if excess <= hourly.expected(step.local, usual) or excess <= step.least { return false }
 
     // Nor is it a surge if the disk often does much the same.
-    often = max(hourly.frequent_rise(step.local, steps[0].local), hourly.repeated_rise(step.local))
+    first = steps[0].local
+    often = max(hourly.frequent_rise(step.local, first), hourly.kept_rise(step.local, first))
     if excess <= hourly.noise or step.rise <= 1.5 * often { return false }
 
     // It may be a job that's running, until it has outlasted that or has taken twice as much.
