@@ -366,3 +366,21 @@ test "two earlier runaways neither hide a third nor put it off, whichever days t
   expect disk.surge()?.since == hour_of(from)
   expect disk.verdict is :overflows(hour) and alone.verdict is :overflows(latest) and hour <= latest
 }
+
+// A `runaway` that has filled the disk by 15:45. At 18:00 it's freed of 180 GiB, and the runaway
+// goes on at this `pace`.
+fn freed_when_full(minute: Int, pace: Int) -> Int {
+  freed_at = january(13, 18)
+  if minute < freed_at { return min(runaway(minute), 1000 * gib) }
+  820 * gib + ordinary(minute) - ordinary(freed_at) + gained(minute, freed_at, pace)
+}
+
+test "a runaway that has filled the disk is still a surge once there's room" {
+  disk = look(january(13, each(18, 19)), minute => freed_when_full(minute, 60))
+  expect surges_at(disk, 60) and overflows_between(disk, january(13, 19), january(13, 20))
+}
+
+test "it's over once the samples show that" {
+  disk = look(january(14, 0), minute => freed_when_full(minute, 0))
+  expect disk.surge() is none and disk.verdict is :fits(_)
+}
