@@ -2,11 +2,12 @@
 import random
 import ./disks { at, gib, sample_at, utc }
 import ./history { History }
+import ./hours
 import ./month { day, ramp, wednesday, week }
 import ./outlook { Outlook }
 import ./plans { Plan }
 import ./sample { Sample }
-import ./surges { gained, hour_of, ordinary }
+import ./surges { gained, hour_of, ordinary, surges_at }
 
 // What a disk does every day.
 type Habit = idle | swells | swells_unevenly | rests_at_weekends | drains | has_a_queued_job
@@ -138,4 +139,69 @@ test "a surge that goes on keeps its mark, through any cleanup or gap" {
 
     expect disk.is_planned()
   }
+}
+
+// A copy fills its disk `after` some minutes, which then stays full for `wait` more. Then `room`
+// GiB are freed, or else added if it `is_enlarged`.
+type Jam { job: Copy, after: Int, wait: Int, room: Int, is_enlarged: Bool }
+
+fn Jam.new(seed: Int, habit: Habit, is_enlarged: Bool) -> Jam {
+  var rng = random.new(-seed)
+  Jam {
+    job: Copy.new(seed, habit),
+    after: marked_after * 60 + rng.between(1, 100) * 5,
+    wait: rng.between(1, 400) * 5,
+    room: rng.between(600, 900),
+    is_enlarged,
+  }
+}
+
+fn Jam.eased_at(self) -> Int { @job.from + @after + @wait }
+
+// Looks at the disk some minutes `since` it was given room, when the copy may have been
+// stopped. What doesn't fit is never written.
+fn Jam.look(self, since: Int, is_stopped: Bool, plans: [Plan] = []) -> Outlook {
+  now = @eased_at() + since
+  first = now - 29 * day + 60
+  var capacity = @job.used(@job.from + @after), used = @job.used(first)
+  var history = History.new(Sample { ..sample_at(0, used, capacity), at: at(0) + 1m * first })
+  for minute in first + 5..=now by 5 {
+    length = if is_stopped and minute > @eased_at() { marked_after } else { 1000 }
+    used = min(used + @job.used(minute, length) - @job.used(minute - 5, length), capacity)
+    if minute == @eased_at() {
+      if @is_enlarged { capacity += @room * gib } else { used -= @room * gib }
+    }
+
+    history.add(Sample { ..sample_at(0, used, capacity), at: at(0) + 1m * minute })
+  }
+
+  Outlook.new("a", history, utc(), hour_of(now), planned: plans)
+}
+
+test "hours in which a disk is full neither end a surge nor lower its pace, and it keeps its mark" {
+  (seed, habit) = (each(0..16), each(Habit.idle, :swells, :rests_at_weekends))
+  jam = Jam.new(seed, habit, is_enlarged: each(false, true))
+  plans = [jam.job.mark()][..seed % 2]
+  for since in [0, 60, 120, 240] {
+    disk = jam.look(since, is_stopped: false, plans: plans)
+    expect surges_at(disk, jam.job.pace) and disk.is_planned() == (seed % 2 == 1)
+  }
+}
+
+test "once there's room, it's over within six hours of its filling's end" {
+  jam = Jam.new(each(0..16), each(Habit.all), is_enlarged: each(false, true))
+  expect jam.look(6 * 60, is_stopped: true).surge() is none
+}
+
+test "a runaway that fills the disk in its third hour is a surge, at its full pace" {
+  (from, third) = (wednesday, each(20, 40, 60))
+  capacity = (400 + 2 * 150 + third) * gib
+  var history = History.new(Sample { ..sample_at(0, 400 * gib, capacity), at: at(0) + 1m * week })
+  for minute in week..=from + each(3, 8) * 60 by 5 {
+    used = min(400 * gib + gained(minute, from, 150), capacity)
+    history.add(Sample { ..sample_at(0, used, capacity), at: at(0) + 1m * minute })
+  }
+
+  now = hours.containing(history.usage.latest_at)
+  expect Outlook.new("a", history, utc(), now).surge() is some(surge) and surge.pace >= 149 * gib
 }
