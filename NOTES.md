@@ -62,6 +62,7 @@ Where they clash, as README.md's limits describe:
 - A surge begins with three hours in a row, each with an excess that's over both the expected rise and a thousandth of the usage. Its pace is the middle one of its last three excesses, and it ends once that's no longer over the thousandth. A disk with no forecast has no surge.
 - A surge is also over once five whole hours in a row show no filling, so within six hours of the filling's end, whether the disk is then level, flickers or falls. Those hours show filling if one of them rose at about the surge's pace, or two rose by more than was expected and the second led higher. A file that comes and goes isn't filling.
 - A gap shows that the filling stopped if the disk gained under a quarter of the surge's pace across it. If it fell across the gap, and had been rising, that's one cleanup, and the surge stays.
+- An hour in which the disk was full, and the hour after it, neither end a surge nor lower its pace, and nor does a gap beside them. The surge keeps any mark, and goes on once there's room, until the samples show that it's over. Such an hour can be one of the three that begin a surge, if what fitted was enough.
 - A surge's pace is added to the projection for 72 hours from the latest sample, even if that's old, or for three hours if it's planned. What it has added then stays, through any cleanup. Whatever part of the filling has become growth is no longer part of the surge.
 - Filling that's still going on isn't one of the three weeks that make a habit.
 - A rise in a job's hours is taken for the job until it has gone on longer than the job rises, or has taken twice as much. A job's hours are passed over once it has freed its space.

@@ -85,13 +85,14 @@ Skipped lines are reported on standard error, which cron mails too, but they don
 - **What a weekly purge leaves** is compared from one purge to the next. If a jump or an uneven swell hides that, it's worked out from the days in between: each week is given its own pace, and the weeks vote on each weekday. Those days are cut at an hour when the disk is usually at its lowest, and only at such an hour is one week's gain set aside as a jump.
 - **The daily shape** is the median of the last seven whole days, hour by hour on the local clock, leaving out two such copies. If the swell has been rising from week to week, it goes on rising.
 - **The starting level** is today's, so a jump that wasn't growth still takes up its space.
-- **A surge** begins with three hours in a row that each rose by over twice what was expected, and by over a thousandth of the usage more. What's expected comes from the seven whole days before, the weekly cycle and the jobs. An hour that a cleanup or a gap hides is passed over. The pace is the middle one of the last three hours' excesses, less what has since become growth, and the surge ends once that's no longer over the thousandth, or once five whole hours show no filling, however the disk flickers or falls. The pace is added for 72 hours from the latest sample, and then stays.
+- **A surge** begins with three hours in a row that each rose by over twice what was expected, and by over a thousandth of the usage more. What's expected comes from the seven whole days before, the weekly cycle and the jobs. An hour that a cleanup, a gap or a full disk hides is passed over. The pace is the middle one of the last three hours' excesses, less what has since become growth, and the surge ends once that's no longer over the thousandth, or once five whole hours show no filling, however the disk flickers or falls. The pace is added for 72 hours from the latest sample, and then stays.
 - **A planned surge** is added for only three hours. Nothing is learned from its days, even once it's over, nor from the cleanup that deletes about as much as it brought.
 
 ### Limits of surges
 The samples can't say whether filling will go on.
 - **A copy that's still running is a surge,** and so may be a day that's over twice as busy as usual, or such a week. So a disk that would have ended its week where it began may be warned about meanwhile.
 - **A surge takes three whole hours to show, with a sample in each, and up to six to clear.** The hour before them needs a sample too. Where a job that builds up may be running, it has to outlast that job, or take twice as much.
+- **A runaway that fills the disk within two hours isn't a surge yet.** After you make room, it has to rise for the rest of its three hours.
 - **One that's slower than the daily swell can't begin during it.** Nor can one that's lost in the disk's noise, or that's much like what the disk has done at those hours on a quarter of its days, and on three at least. Two earlier runaways aren't that, unless they took up most of the last week's days, or half of a short history's.
 - **A quiet day or a late swell can end a slow surge,** and any surge ends if cleanups or jobs at unusual times hide it for five hours in a row. What follows is a new one, which has to be marked again.
 - **A surge may take some hours longer to clear** if the disk flickers or falls during a slow cleanup, or one that doesn't keep to its hour, or if a job or a file of about an hour's filling comes just then.
@@ -145,7 +146,7 @@ It's compared with exact made-up disks, and with 200 noisy ones whose real overf
 
 Backups are drawn with starts up to four hours apart, or six for a weekly one, and lengths of up to three hours, on disks that grow and swell. Each of the next 14 nights has to peak within a point of what the disk holds with that night's backup, and a weekly one's overflow has to be in its own hours. Nightly ones are also drawn at any time of day, on disks that rest at weekends, on Sundays or on a holiday. Disks that keep filling are drawn with jobs that start up to ten hours apart.
 
-That a disk which only does what it usually does has no surge is tested on drawn disks with noise, uneven or late swells, frequent purges and queued backups. That no filling counts twice is tested on drawn paces and ages, up to eight days: each of the next 72 peaks has to be near what the disk will hold. A runaway is tested after two earlier ones, on every pair of days in four weeks. That a surge is over within six hours, and its mark with it, is tested on drawn copies after which the disk is level, flickers or falls. So is that one which goes on keeps its mark through cleanups and gaps. Planned surges are tested with lengths of up to 37 days, on growing, uneven, purged and backed-up disks.
+That a disk which only does what it usually does has no surge is tested on drawn disks with noise, uneven or late swells, frequent purges and queued backups. That no filling counts twice is tested on drawn paces and ages, up to eight days: each of the next 72 peaks has to be near what the disk will hold. A runaway is tested after two earlier ones, on every pair of days in four weeks. That a surge is over within six hours, and its mark with it, is tested on drawn copies after which the disk is level, flickers or falls. So is that one which goes on keeps its mark through cleanups and gaps, and its pace too while the disk is full. Planned surges are tested with lengths of up to 37 days, on growing, uneven, purged and backed-up disks.
 
 The check's lines are compared with the screen's rows, on drawn disks that are full, stale, new, surging or planned.
 

@@ -42,6 +42,7 @@ pub type Hourly {
   // Any smaller excess or fall is only noise. It's 0 on a disk that changes smoothly.
   pub readonly noise: F64,
   pub readonly usage: read Usage,
+  full_hours: read Set<Hour>,
   pub readonly local_zone: read Zone,
   pub readonly jobs: read Jobs,
   // What the disk would have held without its jobs and its weekly cycle.
@@ -54,6 +55,7 @@ pub type Hourly {
 // `timeline` has had the `jobs` and the `cycle` taken out.
 pub fn Hourly.new(
   usage: Usage,
+  full_hours: Set<Hour>,
   local_zone: Zone,
   timeline: Timeline,
   jobs: Jobs,
@@ -64,6 +66,7 @@ pub fn Hourly.new(
     steps: steps_of(usage, local_zone),
     noise: noise_wobbles * wobble(timeline),
     usage,
+    full_hours,
     local_zone,
     jobs,
     timeline,
@@ -210,13 +213,25 @@ pub fn Hourly.has_job(self, step: Step) -> Bool {
   @jobs.ran_at(index) or @jobs.ran_at(index - 1)
 }
 
-// Returns none if a job or a cleanup hid the rise. A surge that's under way gives its `recent`
-// excesses.
+// Whether the disk was full in this hour, and so couldn't show whether the filling had stopped.
+pub fn Hourly.was_full(self, hour: Hour) -> Bool { @full_hours.has(hour) }
+
+// Whether either of the peaks that this rise is between stopped at the capacity.
+pub fn Hourly.is_clipped(self, step: Step) -> Bool {
+  @was_full(step.hour) or @was_full(step.hour - 1)
+}
+
+// Returns none if a job, a cleanup or a full disk hid the rise. A surge that's under way gives its
+// `recent` excesses.
 pub fn Hourly.excess(self, step: Step, usual: Baseline, recent: [F64] = []) -> F64? {
   if @has_job(step) { return none }
 
   expected = @expected(step.local, usual)
   least = step.least + @noise
+
+  // What the disk had room for may still be enough to begin a surge.
+  is_fast = step.rise > 2.0 * max(expected, 0.0) + least
+  if @is_clipped(step) and not (is_fast and recent.is_empty()) { return none }
   if step.has_cleanup and step.fall > 2.0 * max(-expected, 0.0) + least { return none }
 
   // A cleanup that's due may have hidden some of the pace, unless it's too small to explain how

@@ -163,7 +163,7 @@ pub fn fit(
   }
 
   // No more than that has to, unless the disk is likely to reach it again in the coming week.
-  spec followed = plans.follow(usage, local_zone, unusual, marked)
+  spec followed = plans.follow(usage, local_zone, unusual, marked, full_hours)
   spec laid_out = Timeline.new(usage, local_zone, unusual).leaving_out(followed.spans, local_zone)
   spec filled = laid_out.only(full_hours, local_zone)
   claim if result is some(known) {
@@ -193,7 +193,7 @@ pub fn fit(
     }
   }
 
-  planned = plans.follow(usage, local_zone, unusual, marked)
+  planned = plans.follow(usage, local_zone, unusual, marked, full_hours)
   recorded = Timeline.new(usage, local_zone, unusual).leaving_out(planned.spans, local_zone)
   found_jobs = jobs.find(recorded, usage.latest)
   rest = found_jobs.remove_from(recorded)
@@ -224,7 +224,7 @@ pub fn fit(
   origin = hours.containing(usage.latest_at)
 
   known_gain = planned.growth.map(before => F64(before))
-  hourly = Hourly.new(usage, local_zone, timeline, found_jobs, cycle, known_gain)
+  hourly = Hourly.new(usage, full_hours, local_zone, timeline, found_jobs, cycle, known_gain)
   surge = planned.surge else surges.find(hourly, daily_growth, after: planned.end)
 
   // A surge of some days gets into the shape, where it would count a second time. So that's learned

@@ -39,7 +39,13 @@ pub data Planned {
   growth: Change? = none,
 }
 
-pub fn follow(usage: Usage, local_zone: Zone, unusual: [Span], plans: [Plan]) -> Planned {
+pub fn follow(
+  usage: Usage,
+  local_zone: Zone,
+  unusual: [Span],
+  plans: [Plan],
+  full_hours: Set<Hour>,
+) -> Planned {
   if plans.is_empty() { return Planned {} }
 
   recorded = Timeline.new(usage, local_zone, unusual)
@@ -63,7 +69,7 @@ pub fn follow(usage: Usage, local_zone: Zone, unusual: [Span], plans: [Plan]) ->
     found_jobs = jobs.find(calm, usage.latest)
     cycle = weekly.learn(found_jobs.remove_from(calm))
     timeline = cycle.remove_from(found_jobs.remove_from(known))
-    hourly = Hourly.new(usage, local_zone, timeline, found_jobs, cycle)
+    hourly = Hourly.new(usage, full_hours, local_zone, timeline, found_jobs, cycle)
 
     usual = baseline_of(plan, hourly) else continue
     steps = hourly.steps[hourly.steps.partition_point(step => step.hour < start)..]
@@ -75,7 +81,10 @@ pub fn follow(usage: Usage, local_zone: Zone, unusual: [Span], plans: [Plan]) ->
     found.end = course.end else latest
     found.spans.push(Span { from: start - 1, to: found.end })
     found.surge = course.to_surge(plan.span.from, hourly, usual, usual.daily_gain, is_planned: true)
-    if removal(hourly, usual, found.end, course.total()) is some(span) { found.spans.push(span) }
+    if removal(hourly, usual, found.end, course.total(hourly)) is some(span) {
+      found.spans.push(span)
+    }
+
     usual_gain = plan.usual_gain
   }
 

@@ -10,7 +10,7 @@ import ./surges { flickering, gained, hour_of, moving_off, ordinary, runaway, su
 
 // The mark that `p` would make at this time.
 fn mark_at(minute: Int, used: fn(Int) -> Int, earlier: [Plan] = []) -> Plan {
-  look(minute, used, plans: earlier).plan() else panic("it has a surge")
+  look(minute, used, 90_000 * gib, plans: earlier).plan() else panic("it has a surge")
 }
 
 test "a planned surge is projected for only three hours, though that may be enough to fill it" {
@@ -75,7 +75,9 @@ test "the mark covers all of it, however long that goes on, and the growth stays
   copy_job = Copying.new(seed, day_count * 24)
   marked = mark_at(copy_job.from + each(6, 22) * 60, minute => copy_job.used(minute))
   for days in [day_count, day_count + 1, 28] {
-    disk = look(copy_job.from + days * day, minute => copy_job.used(minute), plans: [marked])
+    disk = look(copy_job.from + days * day, minute => copy_job.used(minute), 90_000 * gib, plans: [
+      marked,
+    ])
     expect disk.is_planned() == (days == day_count) and growth_of(disk) == 3.0
     expect days == day_count or disk.surge() is none
   }
@@ -187,6 +189,7 @@ test "a weekend without a swell doesn't end a planned surge that's slower than t
     disk = look(
       from + days * day,
       minute => office(minute) + gained(minute, from, 5, day_count * 24),
+      9000 * gib,
       plans: [marked],
     )
     expect disk.is_planned() == (days <= day_count) and growth_of(disk) == 0.0

@@ -25,7 +25,11 @@ pub fn Progress.new() -> Progress { Progress {} }
 
 // Takes in this step, and any hours before it that a gap has hidden.
 pub fn Progress.add(edit self, hourly: Hourly, step: Step, usual: Baseline, pace: F64) {
-  if replace(edit @latest, step.hour) is some(from) and from < step.hour - 1 {
+  // A full disk shows nothing, and nor does a gap next to one.
+  previous = @latest.take()
+  if hourly.was_full(step.hour) { return }
+  @latest = step.hour
+  if previous is some(from) and from < step.hour - 1 and not hourly.was_full(step.hour - 1) {
     count = step.hour - 1 - from
     size = hourly.gain_between(from, step.hour - 1, usual) / F64(count)
     hidden = Gain { size, least: step.least, doubt: F64.infinity(), pace }

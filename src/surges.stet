@@ -104,6 +104,7 @@ pub fn follow(
     }
 
     var excess = hourly.excess(step, usual, course.recent()) else continue
+    if hourly.is_clipped(step) { excess = max(excess, course.excesses.last() else excess) }
 
     // If it's suddenly faster while a job may be running, that's the job, for as long as one rises.
     (job_size, _) = hourly.jobs.may_be_running(step.local)
@@ -130,10 +131,13 @@ pub fn follow(
 // Whether it went on beyond the first hours that gave it a pace.
 pub fn Course.has_lasted(self) -> Bool { @excesses.size > min_hours }
 
-// About how many bytes it brought. The hours that didn't count are taken to be like the others.
-pub fn Course.total(self) -> F64 {
+// About how many bytes it brought. The hours that didn't count are taken to be like the others,
+// unless the disk was full.
+pub fn Course.total(self, hourly: Hourly) -> F64 {
   [first, .., last] = @counted else return 0.0
-  @excesses.sum() * F64(last - first + 1) / F64(@counted.size)
+  filling =
+    List.filled_by(last - first + 1, at => first + at).count(hour => not hourly.was_full(hour))
+  @excesses.sum() * F64(filling) / F64(@counted.size)
 }
 
 // Returns none if it's over, or too few of its hours count. `gain` is what an ordinary day gained
@@ -156,7 +160,8 @@ pub fn Course.to_surge(
     excess = if hour == latest {
       hourly.excess_so_far(usual, pace)
     } else {
-      @counted.find(hour).map(at => @excesses[at]) else pace
+      hidden = if hourly.was_full(hour) { 0.0 } else { pace }
+      @counted.find(hour).map(at => @excesses[at]) else hidden
     }
 
     gains.push((hours.to_local(hour, hourly.local_zone), max(min(excess, pace), 0.0)))

@@ -68,7 +68,11 @@ test "an hour with a cleanup neither begins a surge nor ends one" {
   expect look(january(13, 6), minute => ordinary(minute) + gained(minute, from, pace)).surge()
     is none
 
-  disk = look(january(13, each(7, 8, 9)), minute => ordinary(minute) + gained(minute, from, pace))
+  disk = look(
+    january(13, each(7, 8, 9)),
+    minute => ordinary(minute) + gained(minute, from, pace),
+    9000 * gib,
+  )
   expect surges_at(disk, pace) and disk.surge()?.since == hour_of(from)
 }
 
@@ -90,12 +94,14 @@ fn draining(minute: Int, stalled: Int = 99 * day) -> Int {
 
 test "a slow cleanup doesn't end a surge, or lower its pace" {
   (from, pace, now) = (january(12, 10), each(12, 60), january(13, each(0..12)))
-  expect surges_at(look(now, minute => draining(minute) + gained(minute, from, pace)), pace)
+  disk = look(now, minute => draining(minute) + gained(minute, from, pace), 9000 * gib)
+  expect surges_at(disk, pace)
 }
 
 test "nor does it keep one going that it's too slow to hide" {
   (from, now) = (january(12, 10), january(13, each(0..12)))
-  expect look(now, minute => draining(minute) + gained(minute, from, 60, 11)).surge() is none
+  disk = look(now, minute => draining(minute) + gained(minute, from, 60, 11), 9000 * gib)
+  expect disk.surge() is none
 }
 
 test "a cleanup that doesn't come isn't a surge" {
@@ -121,11 +127,11 @@ test "a log that's rotated every hour can still surge" {
 }
 
 // Looks at a `runaway` disk at `now`. It has only the samples that are `kept`.
-pub fn look_with_gaps(now: Int, kept: fn(Int) -> Bool) -> Outlook {
+pub fn look_with_gaps(now: Int, kept: fn(Int) -> Bool, capacity: Int = 1000 * gib) -> Outlook {
   samples = List
     .filled_by(28 * day / 5, back => now - 5 * back)
     .filter(minute => kept(minute))
-    .map(minute => Sample { ..sample_at(0, runaway(minute), 1000 * gib), at: at(0) + 1m * minute })
+    .map(minute => Sample { ..sample_at(0, runaway(minute), capacity), at: at(0) + 1m * minute })
   var history = History.new(samples[0])
   for next in samples { history.add(next) }
   Outlook.new("a", history, utc(), hour_of(now))
@@ -137,7 +143,11 @@ test "an hour whose rise is hidden by a gap neither begins a surge nor ends one"
   expect surges_at(look_with_gaps(january(13, 12), minute => minute / 60 != missing), 60)
 
   resumed = january(13, each(11, 12, 19))
-  disk = look_with_gaps(resumed + each(0, 60, 120), minute => not (wednesday <= minute < resumed))
+  disk = look_with_gaps(
+    resumed + each(0, 60, 120),
+    minute => not (wednesday <= minute < resumed),
+    9000 * gib,
+  )
   expect surges_at(disk, 60) and disk.surge()?.since == hour_of(january(13, 7))
 }
 
