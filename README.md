@@ -111,11 +111,11 @@ The samples can't say whether filling will go on.
 - **Telling a busy week from growth despite a jump or an uneven swell takes four purges,** with no mark or long gap between them, and a week that's busier on all of its days alike. Of about 2,000 drawn months of busy weeks, leaving out a jump just before the latest purge, the growth was still over half a GiB a day out in 2 with a jump, 2 with an uneven swell, and 5 with both.
 - **Growth that can't be told from uneven days is left to stand.** If the days between purges are uneven even at their lowest hour, a week may have gained seven times the most that a day is out by, leaving aside one jump. So a level disk whose days gain unevenly, or that starts to swell as soon as it's cleaned, may be given a false growth, and be warned about. That doesn't apply if its purges all left the same, or if they come outside the swell and two of their gains agree.
 - **Without a reading of what the purges leave, a quiet week can hide growth,** just as a busy one can pass for it. That takes weeks that fill at different paces, and also under four purges, a mark or long gap, a slow purge, or one that frees no more than the days differ by. Rarely, a fall on such a disk, or on one that has no hour without its swell, does it too.
-- **A jump or an uneven swell blurs the weekly cycle a little.** Peaks may then be projected a few percent too high or too low, so a disk with less than that to spare may be warned about, and with both, the growth may be a GiB or two a day out. A fall that takes more than a day can hide faster filling in its own week.
+- **A jump or an uneven swell blurs the weekly cycle a little.** Peaks may then be projected a few percent too high or too low, so a disk with less than that to spare may be warned about, and with both, the growth may be a GiB or two a day out. A fall that takes more than a day can hide faster filling in its own week. If cleanups come late too, a peak may be too high by the whole jump, as it was on 2 of 1,200 drawn disks.
 - **The overflow of a peak that wanders may be up to a day early,** since the samples can't say at which hour it will come. It may be up to a day late if a weekday has gone without it at its usual hour three times, by chance, which looks like a weekly habit. Such a disk is never said to fit.
 - **A weekly peak that moves by more than six hours may be missed.**
 - **A job that's still running at an unusual hour may be taken for a jump until it ends.** The other way round, a jump that's no larger than a job, in that job's usual hours, may be taken for it for some hours.
-- **On a disk that rests on some days, a queued job can still be miscounted** if the swell is over within about eight hours, or the job takes over four. That happened to about 2 in 100 drawn disks with such a swell, and 5 in 100 with jobs of two to eight hours. With three weeks of samples, or while the job is running, it was under 1 in 100.
+- **On a disk that rests on some days, a queued job can still be miscounted** if the swell is over within about eight hours, the job takes over four, or there's a weekly purge too. That happened to about 2 in 100 drawn disks with such a swell, 5 with jobs of two to eight hours, and 3 with a purge. With three weeks of samples, or while the job is running, it was under 1 in 100.
 - **A job that starts just as the weekly purge comes can't be told from a late purge.** That night's peak may then be projected as if the job came before the purge. That happened to about 1 in 100 drawn purged disks, or 2 with jobs of up to three hours.
 - **A rise of under a twentieth of a usual day's range, or one that's lost in the noise, isn't taken for a job.** If it wanders, a peak may be out by that much.
 - **Samples stop at the capacity.** They don't show how much a disk that fills up wanted, so it may be said to fit with too little extra.

@@ -708,3 +708,16 @@ test "it fits again once a quarter of its job has been freed, or after a night t
 
   expect disk.verdict is :fits(_)
 }
+
+test "a jump in a day's swell isn't a rest, on a disk whose cleanups come a little late" {
+  var rng = random.new(81)
+  (lates, now) = (List.filled_by(60, _ => rng.below(90)), wednesday + rng.below(week) / 5 * 5)
+  jumped_at = now - 2 * day - rng.below(26 * day)
+  disk = look(now, minute => {
+    (date, since) = ((minute - 8 * 60) / day, (minute - 8 * 60) % day)
+    size = if date % 7 < 5 and since < 18 * 60 + lates[date] { 200 * gib } else { 0 }
+    500 * gib + ramp(since, 0, 12 * 60, size) + ramp(minute, jumped_at, 1, 80 * gib)
+  })
+
+  expect disk.verdict == :fits(78)
+}

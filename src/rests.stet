@@ -12,19 +12,20 @@ const min_swell_hours = 5
 const max_common_hours = 8
 
 // The hour at this index of the timeline. Its peak was `height` above what the disk kept up for
-// two days, and that level was `drift` higher or lower a day before or after.
+// two days, and that level was `drift` higher or lower 12 hours before or after.
 type Point { index: Int, height: F64, drift: F64 }
 
 // The known hours from one day's lowest to the next's.
-type Day { points: [Point] }
+type Day { points: [Point], is_steady: Bool = true }
 
-// Returns the `peaks` that the disk would have had, if it had swelled on the days when it rested.
-fn without_rests(take peaks: List<F64?>) -> List<F64?> {
+// Returns how much higher each of the `peaks` would have been, if the disk had swelled on the days
+// when it rested. The usual daily `pace` has been taken out of them.
+fn missing_on_rests(peaks: [F64?], pace: F64) -> List<F64> {
   heights = above_surroundings(peaks, 2 * hours.per_day)
   kept = List.filled_by(peaks.size, index => some((try peaks[index]) - try heights[index]))
   points = List.filled_by(peaks.size, index => index).filter_map(index => {
     level = try kept[index]
-    near = [index - hours.per_day, index + hours.per_day].filter_map(at => try kept.get(at))
+    near = [index - hours.per_day / 2, index + hours.per_day / 2].filter_map(at => try kept.get(at))
     Point {
       index,
       height: try heights[index],
@@ -32,19 +33,23 @@ fn without_rests(take peaks: List<F64?>) -> List<F64?> {
     }
   })
 
-  for (index, missing) in missing_swells(points) else [] {
-    peaks[index] = peaks[index].map(peak => peak + missing)
-  }
-
-  peaks
+  var missing = List.filled(peaks.size, 0.0)
+  for (index, size) in missing_swells(points, pace) else [] { missing[index] = size }
+  missing
 }
 
 // Returns how much is missing at each index, unless no days rested or all did.
-fn missing_swells(points: [Point]) -> List<(Int, F64)>? {
+fn missing_swells(points: [Point], pace: F64) -> List<(Int, F64)>? {
   typical = (try by_hour([Day { points }])).map(seen => median(seen))
   cut = typical.find_min_by(height => height) else panic("a day has hours")
-  days = points.chunks_by(point => hours.day(point.index - cut)).map(run => Day { points: run })
   least = largest(typical) / 20.0
+
+  // Heights are too low next to a jump, or where the pace has changed. Growth may rest too, though.
+  max_drift = min(2.0 * least + 1.5 * pace.abs(), largest(typical) / 2.0)
+  days = points.chunks_by(point => hours.day(point.index - cut)).map(run => {
+    Day { points: run, is_steady: run.all(point => point.drift <= max_drift) }
+  })
+
   shares = days.filter_map(day => (try day.share_of(typical, least), day))
 
   // Saturdays may be half days, so the swell is measured against the quietest days alone.
@@ -55,9 +60,18 @@ fn missing_swells(points: [Point]) -> List<(Int, F64)>? {
   busy = try by_hour(shares.filter(((share, _)) => share >= busy_share).map(((_, day)) => day))
   (busy_floor, swell) = (busy.map(seen => smallest(seen)), swell_between(quiet, busy))
   days.flat_map(day => {
-    lack = day.lack_of(swell, busy_floor, least)
+    lack = median(day.stand_ins(days).map(other => other.lack_of(swell, busy_floor, least)))
     day.points.map(point => (point.index, lack * swell[hours.of_day(point.index)]))
   })
+}
+
+// A day that isn't steady goes by the same weekday in other weeks, if it can.
+fn Day.stand_ins(self, days: [Day]) -> List<Day> {
+  alike = days.filter(other => {
+    other.is_steady and hours.of_week(other.points[0].index - @points[0].index) == 0
+  })
+
+  if @is_steady or alike.is_empty() { [self] } else { alike }
 }
 
 // Returns the heights that these days had at each hour of the day, unless some hour has none.
@@ -73,11 +87,7 @@ fn by_hour(days: [Day]) -> List<List<F64>>? {
 // How much of the `typical` heights it had, in most of the hours in which those are over `least`.
 // It's none if that can't be told, or the disk has no swell.
 fn Day.share_of(self, typical: [F64], least: F64) -> F64? {
-  if @points.size < hours.per_day { return none }
-
-  // Heights say little next to a jump, or where the pace has changed.
-  tallest = largest(typical)
-  if @points.any(point => point.drift > tallest / 2.0) { return none }
+  if @points.size < hours.per_day or not @is_steady { return none }
 
   var shares = List<F64>(), higher_hours = 0
   for Point { index, height, .. } in @points {

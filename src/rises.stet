@@ -16,8 +16,8 @@ pub const near_hours = 3
 const noise_steps = 5.0
 
 pub type Rises {
-  // Each hour's peak, less the disk's usual pace and what every day holds at that hour. A day of
-  // rest counts as if it had swelled.
+  // Each hour's peak, less the disk's usual pace and what every day holds at that hour, unless
+  // that's missing because the disk was resting.
   levels: List<F64?>,
   // The same for the latest sample.
   latest: F64,
@@ -33,14 +33,17 @@ pub type Rises {
 pub fn Rises.new(timeline: Timeline, latest: Int) -> Rises? {
   size = timeline.peaks.size
   pace = try usual(List.filled_by(size, index => timeline.rise(index - hours.per_day, index)))
-  paced = without_rests(List.filled_by(size, index => {
+  paced = List.filled_by(size, index => {
     timeline.peaks[index].map(peak => F64(peak) - pace * hours.in_days(index))
-  }))
+  })
+
+  missing = missing_on_rests(paced, pace)
 
   // Next to a jump or a purge these are too high, but they're never too low.
   swells = List.filled_by(size, index => {
     if not (hours.per_day <= index < size - hours.per_day) { return none }
-    some((try paced[index]) - try lowest(paced[index - hours.per_day..=index + hours.per_day]))
+    low = try lowest(paced[index - hours.per_day..=index + hours.per_day])
+    some((try paced[index]) + missing[index] - low)
   })
 
   var seen = List.filled(hours.per_day, List<F64>())
@@ -48,8 +51,10 @@ pub fn Rises.new(timeline: Timeline, latest: Int) -> Rises? {
   if seen.any(days => days.is_empty()) { return none }
 
   fixed = seen.map(days => days.min_by(swell => swell) else panic("every hour was seen"))
-  levels =
-    List.filled_by(size, index => paced[index].map(peak => peak - fixed[index % hours.per_day]))
+  levels = List.filled_by(size, index => {
+    paced[index].map(peak => peak - max(fixed[index % hours.per_day] - missing[index], 0.0))
+  })
+
   range = try usual(swells.chunks(hours.per_day).map(day => highest(day)))
   step =
     try usual(List.filled_by(size - 1, at => some(((try levels[at + 1]) - try levels[at]).abs())))
