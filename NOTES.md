@@ -31,6 +31,7 @@ Where they clash, as README.md's limits describe:
 - Rule 9 outranks rule 7, when the samples can't tell growth from uneven days.
 - Rule 5 outranks rule 8, while faster filling still looks like a jump and isn't a surge.
 - Rule 15 outranks the three hours that begin a surge. They don't count if they're within the disk's noise, or under one and a half times what it has often risen at those hours: on a quarter of its days and three at least, or both in an earlier week and in every hour of the day before. So two earlier runaways don't make a third one usual, whichever days they came on.
+- Rule 17 gives way for an open screen, if a line is dated ahead or corrected in place.
 - Rule 14 outranks rule 7, while a surge is going on. The samples can't say that this week will end where it began. So a week that's over twice as busy as the last is a surge, even on a purged disk.
 
 ## Other rules

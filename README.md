@@ -97,13 +97,17 @@ The samples can't say whether filling will go on.
 - **A quiet day or a late swell can end a slow surge,** and any surge ends if cleanups or jobs at unusual times hide it for five hours in a row. What follows is a new one, which has to be marked again.
 - **A surge may take some hours longer to clear** if the disk flickers or falls during a slow cleanup, or one that doesn't keep to its hour, or if a job or a file of about an hour's filling comes just then.
 - **What hasn't been learned yet may be a surge,** such as a weekly backup in its first three weeks, a job at an hour in which it hasn't run lately, or, in a short history, one that starts early.
+- **A planned mark covers a runaway that joins its surge.** You then hear of it only three hours before the disk fills.
 - **A planned surge hides the weekly habits of its days.** A purge or a punctual backup is still expected if two other weeks show it, so one that lasts over 12 days can hide it. If it leaves under four whole days, the growth is what an ordinary day gained before it.
 - **A mark that's older than the 29 days of samples holds only if its surge has kept its pace,** to within a twentieth, or has been over for a week. Otherwise the filling counts as growth.
 - **Deleting a planned copy bit by bit is a cleanup like any other.** Done three times in four weeks, it counts as shrinking unless it's marked as unusual.
 
 ### Other limits
 - **A change is weekly once it has come on the same weekday three times.** That's the rule for a short history: until then, a purge or an idle weekend is taken for a one-time jump, so the disk is said to grow as it does in between. With two weeks' history, a purged disk may so be given a false overflow, and that of a weekly backup may be missed. Three weeks are enough to learn a cycle, and four to learn it despite a jump or uneven weeks. Two jumps or copies on the same weekday can still hide what that day usually does, such as rest, and so move the growth a little.
-- **A cleanup that's neither daily nor weekly isn't learned.** A disk that's purged every 3, 10 or 14 days is said to grow as it does in between, so it's warned about too soon.
+- **A job or cleanup that's neither daily nor weekly isn't learned, and can hide an overflow,** even on a disk that keeps filling. A disk that a job fills on every second night may be said to fit. One that's purged every 3, 10 or 14 days may be warned about too soon, or too late.
+- **A falling capacity isn't forecast.** A disk is judged by its latest capacity, even if a neighbour in a shared pool keeps taking from that.
+- **Samples over an hour apart can miss a surge or a peak,** and the disk may then be said to fit.
+- **A clock change, a moved cleanup, or enlarging a disk that kept filling can make the answers wrong for some days.** An overflow may be false or late, and the part of a swell that never fitted before may pass for a surge.
 - **A rise or fall that's over within 48 hours is one jump.** One that takes more than three days is growth, and one in between may be either. Jumps on four days of the last week are taken for speeding up, unless they're two rises that were each over within 12 hours.
 - **In a short history, a jump may be taken for growth.** It takes eight days of samples to outvote one of 48 hours, and nine to outvote two overnight copies.
 - **Faster filling is taken for a jump at first,** for four or five days, or five working days on a disk that rests at weekends. The space that it has taken counts at once, but until then the disk may be said to fit, unless it's fast enough to be a surge.
@@ -120,6 +124,11 @@ The samples can't say whether filling will go on.
 - **A rise of under a twentieth of a usual day's range, or one that's lost in the noise, isn't taken for a job.** If it wanders, a peak may be out by that much.
 - **Samples stop at the capacity.** They don't show how much a disk that fills up wanted, so it may be said to fit with too little extra.
 - **A weekly purge has to keep to its weekday.** It may come 12 hours early. If it's over an hour late, it's taken to have been missed until it comes, and the disk may be warned about meanwhile. One that moves to another weekday isn't expected at all, which can give a false overflow too.
+
+### Limits of the check and the files
+- **`check` says nothing of a disk that was full only earlier, or has been silent for 29 days.**
+- **An open screen can lag behind `check`,** if a line is dated ahead or corrected in place. Start it again to catch up.
+- **Samples that are a link out of their folder are refused,** with exit code 1.
 
 ## What's proved
 The proofs take the projection, which is each hour's expected peak, as given. That it's right, that it covers the next 90 days, and that it's made again after a mark, are only tested. So "fits" below means that the projected peaks fit, and not that the real ones will. How the answers are worded and drawn is only tested too.
