@@ -684,6 +684,7 @@ test "a disk that has filled on each of the last three nights is warned of, when
 
   // Its next run is over by the time that the queue has opened again, and waited its longest.
   expect disk.verdict == :full or overflows_between(disk, now - 60, now + day + 10 * 60)
+  expect disk.surge() is none
 }
 
 test "so is one that fills on five nights of each week, even just after its two of rest" {

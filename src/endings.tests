@@ -179,12 +179,21 @@ fn Jam.look(self, since: Int, is_stopped: Bool, plans: [Plan] = []) -> Outlook {
 }
 
 test "hours in which a disk is full neither end a surge nor lower its pace, and it keeps its mark" {
-  (seed, habit) = (each(0..16), each(Habit.idle, :swells, :rests_at_weekends))
+  (seed, habit) = (each(0..16), each(Habit.idle, :swells, :rests_at_weekends, :has_a_queued_job))
   jam = Jam.new(seed, habit, is_enlarged: each(false, true))
   plans = [jam.job.mark()][..seed % 2]
   for since in [0, 60, 120, 240] {
     disk = jam.look(since, is_stopped: false, plans: plans)
     expect surges_at(disk, jam.job.pace) and disk.is_planned() == (seed % 2 == 1)
+  }
+}
+
+test "a few hours of it aren't taken for the nightly job, because making room seems to end them" {
+  drawn = Jam.new(each(0..40), :has_a_queued_job, is_enlarged: false)
+  jam = Jam { ..drawn, after: 4 * 60 + drawn.after % 120, wait: drawn.wait % 180 + 5 }
+  before = jam.look(-5, is_stopped: false)
+  if before.verdict == :full and before.surge() is some(surge) {
+    expect jam.look(60, is_stopped: false).surge()?.since == surge.since
   }
 }
 

@@ -207,10 +207,17 @@ pub fn Hourly.frequent_rise(self, hour: LocalHour, before: LocalHour) -> F64 {
   (rises.sorted_by(rise => -rise).get(rank - 1) else return 0.0) + @weekly_rise(hour)
 }
 
-// Whether a job came or went in this hour, so that what else the disk gained can't be told.
+// Whether a job came or went in this hour, so that what else the disk gained can't be told. A run
+// that went on to fill the disk may have been a runaway, and someone making room.
 pub fn Hourly.has_job(self, step: Step) -> Bool {
   index = step.local - @timeline.start
-  @jobs.ran_at(index) or @jobs.ran_at(index - 1)
+  var ahead = 0
+  while @jobs.ran_at(index + ahead) {
+    if @was_full(step.hour + ahead) { return false }
+    ahead += 1
+  }
+
+  ahead > 0 or @jobs.ran_at(index - 1)
 }
 
 // Whether the disk was full in this hour, and so couldn't show whether the filling had stopped.

@@ -40,8 +40,10 @@ pub fn find(timeline: Timeline, latest: Int) -> Jobs {
     max(peaks.height_at(hour), if unsteady.has(hour) { peaks.habit_at(hour) } else { 0.0 })
   })
 
+  // The last day's run may have been a runaway, which mustn't excuse itself.
   over = found.freed(held)
-  Jobs { rising_hours: longest_climb(over, found.least) + 1, held: over, nightly: daily, weekly }
+  climb = longest_climb(over[..over.size - hours.per_day], found.least)
+  Jobs { rising_hours: climb + 1, held: over, nightly: daily, weekly }
 }
 
 // The most hours in a row in which what was `held` rose by more than noise.

@@ -25,10 +25,13 @@ pub fn Progress.new() -> Progress { Progress {} }
 
 // Takes in this step, and any hours before it that a gap has hidden.
 pub fn Progress.add(edit self, hourly: Hourly, step: Step, usual: Baseline, pace: F64) {
-  // A full disk shows nothing, and nor does a gap next to one.
-  previous = @latest.take()
-  if hourly.was_full(step.hour) { return }
-  @latest = step.hour
+  // A full disk shows nothing, and nor does a gap next to one, so the hours begin again.
+  if hourly.was_full(step.hour) {
+    self = Progress {}
+    return
+  }
+
+  previous = replace(edit @latest, step.hour)
   if previous is some(from) and from < step.hour - 1 and not hourly.was_full(step.hour - 1) {
     count = step.hour - 1 - from
     size = hourly.gain_between(from, step.hour - 1, usual) / F64(count)
