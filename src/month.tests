@@ -86,6 +86,15 @@ test "no jump of up to 48 hours is growth, and its space counts" (jump: Jump, ho
   }
 }
 
+test "a jump that has left the disk over its quota takes just its own space" {
+  jump = Jump { began_ago: 1506, length: 62, size: 389 }
+  disk = look(wednesday, minute => {
+    500 * gib + minute * 3 * gib / day + swell(minute / 60) + jump.by(minute, wednesday)
+  })
+
+  expect disk.forecast is some(known) and (known.floor_at(monday) / F64(gib) - 889.0).abs() < 0.5
+}
+
 test "growth that sped up a week ago runs out at its new rate" {
   disk = look(wednesday, minute => {
     since = minute - january(6, 10)

@@ -154,14 +154,16 @@ pub fn Course.to_surge(
   if @end is not none or pace <= 0.0 { return none }
   latest = hours.containing(hourly.usage.latest_at)
 
-  // It's taken to have kept its pace, unless the hour shows that it didn't. More may be a job's.
+  // It's taken to have kept its pace, unless the hour shows that it didn't, or had no room. More
+  // may be a job's.
   var gains = List<(LocalHour, F64)>()
   for hour in max(since, latest - hours.per_day)..=latest {
-    excess = if hour == latest {
+    excess = if hourly.was_full(hour) {
+      0.0
+    } else if hour == latest {
       hourly.excess_so_far(usual, pace)
     } else {
-      hidden = if hourly.was_full(hour) { 0.0 } else { pace }
-      @counted.find(hour).map(at => @excesses[at]) else hidden
+      @counted.find(hour).map(at => @excesses[at]) else pace
     }
 
     gains.push((hours.to_local(hour, hourly.local_zone), max(min(excess, pace), 0.0)))
