@@ -1,7 +1,7 @@
 # Notes
 
 ## Open questions about the spec
-There are none.
+- **Are the remaining misses of rules 13 and 19 acceptable as limits?** On a disk that rests, a queued job is still miscounted on a few in 100 drawn disks, if the swell is short, the job is long or there's a weekly purge too. A surge and its mark can outlast six hours if the disk flickers or falls during a slow or wandering cleanup. README.md gives both.
 
 ## Rules that must always hold
 1. **The first peak that won't fit is the one I'm told about,** even if a cleanup would bring the disk down again afterward.
