@@ -3,13 +3,13 @@ import tasks
 import extra/term_ui as ui
 import extra/tui
 import server/scenarios { CommandResult, HostProcess, becomes_true, run_command, start_command }
-import ./disks { at, gib, sample_at, usual, utc }
 import ./feed { Feed }
 import ./main
 import ./marks { PlannedMark }
-import ./month { january, wednesday, week }
 import ./sample { Sample }
-import ./surges { gained, ordinary, runaway }
+import ./testing/disks { at, gib, sample_at, usual, utc }
+import ./testing/minutes { gained, january, moment, wednesday, week }
+import ./testing/swells { ordinary, runaway }
 import ./view
 
 type Mount = calm | logs | full | db | home
@@ -23,8 +23,6 @@ fn used(mount: Mount, minute: Int) -> Int {
     :home => 59 * gib / 2 + gained(minute, week, 1)
   }
 }
-
-fn moment(minute: Int) -> Moment { at(0) + 1m * minute }
 
 // Disks of 1,000 GiB that have a sample every five minutes, from 14 December to `last`.
 fn samples_of(mounts: [Mount], last: Int = wednesday) -> Text {

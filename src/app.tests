@@ -1,8 +1,8 @@
 import io
 import system { FakeDisk }
-import ./disks { at, gib, monday, sample_at, usual, utc }
 import ./marks { Mark }
 import ./sample
+import ./testing/disks { at, gib, monday, sample_at, usual, utc }
 
 with Fs, Disk, FileInfo, FileControl = FakeDisk.new()
 

@@ -1,13 +1,14 @@
 // What's said of a disk whose backups are queued, and so start at a different time each night.
 import random
-import ./disks { at, gib, monday, swell, utc }
 import ./forecast
 import ./history { Usage }
 import ./hours { Span }
 import ./jobs
-import ./month { day, growth_of, january, look, overflows_between, ramp, wednesday, week }
 import ./outlook { Outlook }
-import ./surges { gained, hour_of, ordinary, surges_at }
+import ./testing/disks { at, gib, monday, swell, utc }
+import ./testing/looks { growth_of, look, overflows_between, surges_at }
+import ./testing/minutes { day, gained, hour_of, january, ramp, wednesday, week }
+import ./testing/swells { ordinary }
 import ./timeline { Timeline }
 
 // Nights count from Monday 14 December.

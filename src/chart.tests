@@ -1,5 +1,5 @@
-import ./disks { gib, monday, sample_at, utc }
 import ./history { History }
+import ./testing/disks { gib, monday, sample_at, utc }
 
 // The rows of the plot that hold red dots.
 fn red_rows(frame: Frame) -> Int {

@@ -1,4 +1,4 @@
-import ./disks { gib, history_of, monday, step, usual }
+import ./testing/disks { gib, history_of, monday, step, usual }
 
 fn span(from: Int, to: Int) -> Span { Span { from: monday + from, to: monday + to } }
 

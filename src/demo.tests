@@ -1,7 +1,7 @@
 import ./app { App }
-import ./disks { at, utc }
 import ./hours
 import ./marks { Mark, Marks }
+import ./testing/disks { at, utc }
 
 test "the demo tells the same story whenever it's run" {
   now = at(each(0..24) * 7) + 20m

@@ -1,13 +1,14 @@
 // When a surge is over, and when it isn't. Times are in minutes from `disks.monday`.
 import random
-import ./disks { at, gib, sample_at, utc }
 import ./history { History }
 import ./hours
-import ./month { day, ramp, wednesday, week }
 import ./outlook { Outlook }
 import ./plans { Plan }
 import ./sample { Sample }
-import ./surges { gained, hour_of, ordinary, surges_at }
+import ./testing/disks { at, gib, sample_at, utc }
+import ./testing/looks { surges_at }
+import ./testing/minutes { day, gained, hour_of, ramp, wednesday, week }
+import ./testing/swells { ordinary }
 
 // What a disk does every day.
 type Habit = idle | swells | swells_unevenly | rests_at_weekends | drains | has_a_queued_job

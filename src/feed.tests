@@ -1,5 +1,5 @@
 import system { FakeDisk }
-import ./disks { at }
+import ./testing/disks { at }
 
 with Fs, Disk, FileInfo, FileControl = FakeDisk.new()
 

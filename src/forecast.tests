@@ -1,6 +1,6 @@
 import random
 import zone
-import ./disks { at, gib, history_of, monday, step, swell, usual, utc }
+import ./testing/disks { at, gib, history_of, monday, step, swell, usual, utc }
 
 fn forecast_of(hour_count: Int, used: fn(Int) -> Int) -> Forecast? {
   fit(history_of(hour_count, used).usage, utc(), monday + hour_count - 1)

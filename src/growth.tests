@@ -1,5 +1,5 @@
-import ./disks { gib, history_of, monday, step, swell, usual, utc }
 import ./hours { Span }
+import ./testing/disks { gib, history_of, monday, step, swell, usual, utc }
 
 fn growth_of(days: Int, used: fn(Int) -> Int) -> Change? {
   recorded = Timeline.new(history_of(days * 24, used).usage, utc())

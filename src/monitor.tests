@@ -1,10 +1,10 @@
 // These tests run the real main on a simulated machine.
 import extra/tui
 import server/scenarios { HostProcess, becomes_true, start_command }
-import ./disks { gib, usual }
 import ./hours
 import ./main
 import ./sample
+import ./testing/disks { gib, usual }
 
 const left = "\x1b[D"
 

@@ -1,58 +1,13 @@
 // What's said of a disk that has a month of samples. Times are in minutes from `disks.monday`.
 import random
-import ./disks { at, gib, monday, sample_at, swell, utc }
-import ./history { History }
 import ./hours { Span }
 import ./outlook { Outlook }
-import ./plans { Plan }
 import ./purges
-import ./sample { Sample }
+import ./testing/disks { gib, monday, swell, utc }
+import ./testing/looks { growth_of, look, overflows_between }
+import ./testing/minutes { day, january, ramp, wednesday, week }
 import ./timeline { Timeline }
 import ./weekly
-
-pub const day = 24 * 60
-pub const week = 7 * day
-
-// A time in January 2027. The 4th and the 11th are Mondays.
-pub fn january(date: Int, hour: Int, minute: Int = 0) -> Int {
-  (24 + date) * day + hour * 60 + minute
-}
-
-pub const wednesday = january(13, 10)
-
-// Looks at a disk that has a sample every five minutes, in each of its last `hour_count` hours.
-pub fn look(
-  now: Int,
-  used: fn(Int) -> Int,
-  capacity: Int = 1000 * gib,
-  unusual: [Span] = [],
-  hour_count: Int = 29 * 24,
-  plans: [Plan] = [],
-) -> Outlook {
-  first = (now / 60 - hour_count + 1) * 60
-  earliest = Sample { ..sample_at(0, used(first), capacity), at: at(0) + 1m * first }
-  var history = History.new(earliest)
-  for minute in first..=now by 5 {
-    history.add(Sample { ..earliest, used: used(minute), at: at(0) + 1m * minute })
-  }
-
-  Outlook.new("a", history, utc(), monday + now / 60, unusual, plans)
-}
-
-// In GiB a day, to one decimal place.
-pub fn growth_of(disk: Outlook) -> F64 {
-  known = disk.forecast else panic("a month is enough history")
-  (F64(known.growth) / F64(gib) * 10.0).round() / 10.0
-}
-
-pub fn overflows_between(disk: Outlook, earliest: Int, latest: Int) -> Bool {
-  disk.verdict is :overflows(hour) and earliest <= (hour - monday) * 60 <= latest
-}
-
-// How much of `size` has come, if it comes evenly over `length` minutes beginning at `from`.
-pub fn ramp(minute: Int, from: Int, length: Int, size: Int) -> Int {
-  size * (minute - from).clamp(0, length) / length
-}
 
 test "a copy that took 36 hours is one jump" {
   disk = look(wednesday, minute => 300 * gib + ramp(minute, january(8, 18), 36 * 60, 400 * gib))

@@ -1,6 +1,6 @@
 import random
-import ./disks { at, gib, history_of, monday, sample_at, usual, utc }
 import ./sample { Sample }
+import ./testing/disks { at, gib, history_of, monday, sample_at, usual, utc }
 
 // A `usual` disk, which holds 100 GiB at first, and whose peaks are at 01:00.
 fn outlook_of(name: Str, hour_count: Int, capacity_gib: Int) -> Outlook {

@@ -1,4 +1,4 @@
-import ./disks { gib, history_of, step, swell, usual, utc }
+import ./testing/disks { gib, history_of, step, swell, usual, utc }
 
 fn shape_of(hour_count: Int, used: fn(Int) -> Int) -> Shape? {
   learn(Timeline.new(history_of(hour_count, used).usage, utc()), 3 * gib)

@@ -1,33 +1,13 @@
 // Times are in minutes from `disks.monday`.
 import random
-import ./disks { at, gib, monday, sample_at, utc }
 import ./history { History }
-import ./month { day, growth_of, january, look, overflows_between, ramp, wednesday, week }
 import ./outlook { Outlook }
 import ./sample { Sample }
-
-// Holds `base` GiB, and swells by 120 from 08:00 to 20:00. That's cleaned up at 05:00, or at this
-// minute of the day.
-pub fn ordinary(minute: Int, base: Int = 400, cleaned_at: Int = 5 * 60) -> Int {
-  base * gib + ramp((minute - cleaned_at) % day, 8 * 60 - cleaned_at, 12 * 60, 120 * gib)
-}
-
-// What has come at `pace` GiB an hour since `from`, for at most `length` hours.
-pub fn gained(minute: Int, from: Int, pace: Int, length: Int = 1000) -> Int {
-  ramp(minute, from, length * 60, length * pace * gib)
-}
-
-// An `ordinary` disk that gains 60 GiB an hour from Wednesday at 07:00.
-pub fn runaway(minute: Int, length: Int = 1000) -> Int {
-  ordinary(minute) + gained(minute, january(13, 7), 60, length)
-}
-
-pub fn hour_of(minute: Int) -> Hour { monday + minute / 60 }
-
-// Whether it has a surge of this many GiB an hour, to within a twentieth.
-pub fn surges_at(disk: Outlook, pace: Int) -> Bool {
-  disk.surge() is some(surge) and (surge.pace - pace * gib).abs() <= pace * gib / 20
-}
+import ./testing/disks { at, gib, monday, sample_at, utc }
+import ./testing/looks { growth_of, look, overflows_between, surges_at }
+import ./testing/minutes { day, gained, hour_of, january, ramp, wednesday, week }
+import ./testing/surging { flickering, moving_off }
+import ./testing/swells { ordinary, runaway }
 
 test "a surge shows after three whole hours, and isn't growth" {
   expect look(january(13, 9, 55), minute => runaway(minute)).surge() is none
@@ -156,7 +136,7 @@ test "a disk with no forecast has no surge" {
 }
 
 // Gains 4 GiB an hour from Friday, and so fills on Wednesday at 17:30.
-pub fn creeping(minute: Int) -> Int { ordinary(minute, 355) + gained(minute, january(8, 0), 4) }
+fn creeping(minute: Int) -> Int { ordinary(minute, 355) + gained(minute, january(8, 0), 4) }
 
 test "whatever part of the filling has become growth is no longer part of the surge" {
   disk = look(january(10, 20) + each(0..=64) * 60, minute => creeping(minute))
@@ -302,16 +282,6 @@ test "a disk that rests at weekends has no surge on Mondays, but a weekday's swe
   })
 
   expect if is_on_call and date == 17 { surges_at(disk, 10) } else { disk.surge() is none }
-}
-
-// Has 1 GiB more at every 15th sample. A copy brings 120 GiB from 06:00 to 12:00 on Monday.
-pub fn flickering(minute: Int) -> Int {
-  400 * gib + gained(minute, january(11, 6), 20, 6) + gib * Int((minute - week) % 75 == 0)
-}
-
-// A copy brings 240 GiB in those hours, and is then moved off at 5 GiB an hour, for this many.
-pub fn moving_off(minute: Int, length: Int = 48) -> Int {
-  400 * gib + gained(minute, january(11, 6), 40, 6) - gained(minute, january(11, 12), 5, length)
 }
 
 test "a surge ends though a small file comes and goes" {

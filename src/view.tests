@@ -1,10 +1,10 @@
 // A Session runs the view with no terminal.
-import ./disks { at, gib, sample_at, swell, usual, utc }
 import ./feed { Feed }
 import ./marks { Marks }
-import ./month { day, january, wednesday, week }
 import ./sample { Sample }
-import ./surges { gained, ordinary, runaway }
+import ./testing/disks { at, gib, sample_at, swell, usual, utc }
+import ./testing/minutes { day, gained, january, wednesday, week }
+import ./testing/swells { ordinary, runaway }
 
 const down = "\x1b[B"
 const right = "\x1b[C"

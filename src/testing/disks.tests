@@ -1,8 +1,8 @@
 // Made-up disks for the tests. Their hours count from a Monday's midnight in UTC.
 import zone { Zone }
-import ./history { History }
-import ./hours
-import ./sample { Sample }
+import ../history { History }
+import ../hours
+import ../sample { Sample }
 
 pub const gib = 1 << 30
 

@@ -1,0 +1,14 @@
+// Made-up disks that swell every day. Times are in minutes from `disks.monday`.
+import ./disks { gib }
+import ./minutes { day, gained, january, ramp }
+
+// Holds `base` GiB, and swells by 120 from 08:00 to 20:00. That's cleaned up at 05:00, or at this
+// minute of the day.
+pub fn ordinary(minute: Int, base: Int = 400, cleaned_at: Int = 5 * 60) -> Int {
+  base * gib + ramp((minute - cleaned_at) % day, 8 * 60 - cleaned_at, 12 * 60, 120 * gib)
+}
+
+// An `ordinary` disk that gains 60 GiB an hour from Wednesday at 07:00.
+pub fn runaway(minute: Int, length: Int = 1000) -> Int {
+  ordinary(minute) + gained(minute, january(13, 7), 60, length)
+}
