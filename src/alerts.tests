@@ -8,6 +8,7 @@ import ./main
 import ./marks { PlannedMark }
 import ./sample { Sample }
 import ./testing/disks { at, gib, sample_at, usual, utc }
+import ./testing/looks { samples_between }
 import ./testing/minutes { gained, january, moment, wednesday, week }
 import ./testing/swells { ordinary, runaway }
 import ./view
@@ -26,14 +27,11 @@ fn used(mount: Mount, minute: Int) -> Int {
 
 // Disks of 1,000 GiB that have a sample every five minutes, from 14 December to `last`.
 fn samples_of(mounts: [Mount], last: Int = wednesday) -> Text {
-  var text = "{sample.header}\n"
-  for minute in week..=last by 5 {
-    for mount in mounts {
-      text += "/{mount.name},{used(mount, minute)},{1000 * gib},{moment(minute)}\n"
-    }
-  }
+  samples = mounts.flat_map(mount => {
+    samples_between(week, last, minute => used(mount, minute), disk: "/{mount.name}")
+  })
 
-  text
+  "{sample.header}\n" + samples.sorted_by(next => next.at).map(next => sample.line(next)).join("")
 }
 
 fn with_samples(samples: Str, scene: fn()) {

@@ -1,19 +1,16 @@
 // When a surge is over, and when it isn't. Times are in minutes from `disks.monday`.
 import random
-import ./history { History }
-import ./hours
 import ./outlook { Outlook }
 import ./plans { Plan }
-import ./sample { Sample }
-import ./testing/disks { at, gib, sample_at, utc }
-import ./testing/looks { surges_at }
-import ./testing/minutes { day, gained, hour_of, ramp, wednesday, week }
+import ./testing/disks { gib }
+import ./testing/looks { Gap, look, look_at, samples_between, surges_at }
+import ./testing/minutes { day, gained, moment, ramp, wednesday, week }
 import ./testing/swells { ordinary }
 
 // What a disk does every day.
 type Habit = idle | swells | swells_unevenly | rests_at_weekends | drains | has_a_queued_job
 
-// A copy of `pace` GiB an hour begins at `from`, on a disk that has plenty of room.
+// A copy of `pace` GiB an hour begins at `from`.
 type Copy { habit: Habit, from: Int, pace: Int, draws: List<Int> }
 
 fn Copy.new(seed: Int, habit: Habit) -> Copy {
@@ -39,24 +36,14 @@ fn Copy.used(self, minute: Int, length: Int = 1000) -> Int {
   }
 }
 
-// The disk has no samples `after` one minute and `before` another.
-type Gap { after: Int = 0, before: Int = 0 }
-
-fn look(now: Int, used: fn(Int) -> Int, plans: [Plan] = [], gap: Gap = Gap {}) -> Outlook {
-  samples = List
-    .filled_by(29 * day / 5, back => now - 5 * back)
-    .filter(minute => not (gap.after < minute < gap.before))
-    .map(minute => Sample { ..sample_at(0, used(minute), 90_000 * gib), at: at(0) + 1m * minute })
-  var history = History.new(samples[0])
-  for next in samples { history.add(next) }
-  Outlook.new("a", history, utc(), hour_of(now), planned: plans)
-}
+const roomy = 90_000 * gib
 
 // It has shown by then, whatever the disk's habit hid.
 const marked_after = 12
 
 fn Copy.mark(self) -> Plan {
-  look(@from + marked_after * 60, minute => @used(minute)).plan() else panic("it has a surge")
+  look(@from + marked_after * 60, minute => @used(minute), roomy).plan()
+    else panic("it has a surge")
 }
 
 // What the disk does once the copy is over.
@@ -83,7 +70,7 @@ test "a surge is over six hours after its filling, whatever the disk does then" 
   for hours_since in [6, 7, 20] {
     disk = look(end + hours_since * 60, minute => {
       job.used(minute, marked_after) + job.sequel(sequel, minute - end)
-    })
+    }, roomy)
 
     expect disk.surge() is none
   }
@@ -99,7 +86,8 @@ test "its mark covers no filling that begins after those six hours" {
         + job.sequel(sequel, min(minute - end, 6 * 60))
         + gained(minute, end + 6 * 60, 30)
     },
-    [job.mark()],
+    roomy,
+    plans: [job.mark()],
   )
 
   expect disk.surge() is some(surge) and not surge.is_planned
@@ -110,7 +98,7 @@ test "nor after a long gap, across which the disk gained nothing" {
   gap = Gap { after: job.from + marked_after * 60, before: job.from + (marked_after + 12) * 60 }
   disk = look(gap.before + 12 * 60, minute => {
     job.used(minute, marked_after) + gained(minute, gap.before, 30)
-  }, [job.mark()], gap)
+  }, roomy, plans: [job.mark()], gap: gap)
 
   expect disk.surge() is some(surge) and not surge.is_planned
 }
@@ -136,7 +124,7 @@ test "a surge that goes on keeps its mark, through any cleanup or gap" {
         :hourly_file => job.sequel(:hourly_file, minute - from)
         :gap => 0
       }
-    }, [marked], gap)
+    }, roomy, plans: [marked], gap: gap)
 
     expect disk.is_planned()
   }
@@ -164,19 +152,21 @@ fn Jam.eased_at(self) -> Int { @job.from + @after + @wait }
 fn Jam.look(self, since: Int, is_stopped: Bool, plans: [Plan] = []) -> Outlook {
   now = @eased_at() + since
   first = now - 29 * day + 60
-  var capacity = @job.used(@job.from + @after), used = @job.used(first)
-  var history = History.new(Sample { ..sample_at(0, used, capacity), at: at(0) + 1m * first })
-  for minute in first + 5..=now by 5 {
+  capacity = @job.used(@job.from + @after)
+  var used = @job.used(first - 5)
+  var samples = samples_between(first, now, minute => {
     length = if is_stopped and minute > @eased_at() { marked_after } else { 1000 }
-    used = min(used + @job.used(minute, length) - @job.used(minute - 5, length), capacity)
-    if minute == @eased_at() {
-      if @is_enlarged { capacity += @room * gib } else { used -= @room * gib }
-    }
+    added = if @is_enlarged and minute > @eased_at() { @room * gib } else { 0 }
+    used = min(used + @job.used(minute, length) - @job.used(minute - 5, length), capacity + added)
+    if minute == @eased_at() and not @is_enlarged { used -= @room * gib }
+    used
+  }, capacity)
 
-    history.add(Sample { ..sample_at(0, used, capacity), at: at(0) + 1m * minute })
+  for edit next in samples {
+    if @is_enlarged and next.at >= moment(@eased_at()) { next.capacity += @room * gib }
   }
 
-  Outlook.new("a", history, utc(), hour_of(now), planned: plans)
+  look_at(samples, now, plans: plans)
 }
 
 test "hours in which a disk is full neither end a surge nor lower its pace, and it keeps its mark" {
@@ -206,12 +196,7 @@ test "once there's room, it's over within six hours of its filling's end" {
 test "a runaway that fills the disk in its third hour is a surge, at its full pace" {
   (from, third) = (wednesday, each(20, 40, 60))
   capacity = (400 + 2 * 150 + third) * gib
-  var history = History.new(Sample { ..sample_at(0, 400 * gib, capacity), at: at(0) + 1m * week })
-  for minute in week..=from + each(3, 8) * 60 by 5 {
-    used = min(400 * gib + gained(minute, from, 150), capacity)
-    history.add(Sample { ..sample_at(0, used, capacity), at: at(0) + 1m * minute })
-  }
-
-  now = hours.containing(history.usage.latest_at)
-  expect Outlook.new("a", history, utc(), now).surge() is some(surge) and surge.pace >= 149 * gib
+  now = from + each(3, 8) * 60
+  disk = look(now, minute => min(400 * gib + gained(minute, from, 150), capacity), capacity)
+  expect disk.surge() is some(surge) and surge.pace >= 149 * gib
 }

@@ -1,10 +1,10 @@
 // Times are in minutes from `disks.monday`.
 import random
-import ./history { History }
 import ./outlook { Outlook }
-import ./sample { Sample }
-import ./testing/disks { at, gib, monday, sample_at, utc }
-import ./testing/looks { growth_of, look, overflows_between, surges_at }
+import ./testing/disks { gib, monday }
+import ./testing/looks {
+  Gap, growth_of, look, look_at, overflows_between, samples_between, surges_at,
+}
 import ./testing/minutes { day, gained, hour_of, january, ramp, wednesday, week }
 import ./testing/surging { flickering, moving_off }
 import ./testing/swells { ordinary, runaway }
@@ -106,33 +106,29 @@ test "a log that's rotated every hour can still surge" {
   expect surges_at(disk, 60)
 }
 
-// Looks at a `runaway` disk at `now`. It has only the samples that are `kept`.
-pub fn look_with_gaps(now: Int, kept: fn(Int) -> Bool, capacity: Int = 1000 * gib) -> Outlook {
-  samples = List
-    .filled_by(28 * day / 5, back => now - 5 * back)
-    .filter(minute => kept(minute))
-    .map(minute => Sample { ..sample_at(0, runaway(minute), capacity), at: at(0) + 1m * minute })
-  var history = History.new(samples[0])
-  for next in samples { history.add(next) }
-  Outlook.new("a", history, utc(), hour_of(now))
-}
-
 test "an hour whose rise is hidden by a gap neither begins a surge nor ends one" {
-  missing = january(13, 8) / 60
-  expect look_with_gaps(january(13, 11), minute => minute / 60 != missing).surge() is none
-  expect surges_at(look_with_gaps(january(13, 12), minute => minute / 60 != missing), 60)
+  missing = Gap { after: january(13, 7, 55), before: january(13, 9) }
+  expect look(january(13, 11), minute => runaway(minute), gap: missing).surge() is none
+  expect surges_at(look(january(13, 12), minute => runaway(minute), gap: missing), 60)
 
   resumed = january(13, each(11, 12, 19))
-  disk = look_with_gaps(
-    resumed + each(0, 60, 120),
-    minute => not (wednesday <= minute < resumed),
-    9000 * gib,
-  )
+  gap = Gap { after: wednesday - 5, before: resumed }
+  disk = look(resumed + each(0, 60, 120), minute => runaway(minute), 9000 * gib, gap: gap)
   expect surges_at(disk, 60) and disk.surge()?.since == hour_of(january(13, 7))
 }
 
 test "a disk with no forecast has no surge" {
-  expect look_with_gaps(wednesday, minute => minute >= january(10, 0)).forecast is none
+  expect look(wednesday, minute => runaway(minute), gap: Gap { before: january(10, 0) }).forecast
+    is none
+}
+
+test "a surge and its forecast are the same whatever order the samples came in" {
+  now = january(13, 12)
+  samples = samples_between(now - 28 * day, now, minute => runaway(minute))
+  (in_order, newest_first) = (look_at(samples, now), look_at(samples.reversed(), now))
+  expect surges_at(newest_first, 60) and newest_first.plan() == in_order.plan()
+  expect newest_first.cleanups == in_order.cleanups
+  expect newest_first.forecast?.needs == in_order.forecast?.needs
 }
 
 // Gains 4 GiB an hour from Friday, and so fills on Wednesday at 17:30.
@@ -226,7 +222,7 @@ test "that's for 72 hours, and what it has added then stays" {
 
 test "those hours count from the latest sample, even if that's old" {
   now = wednesday + each(8, 100) * 60
-  disk = look_with_gaps(now, minute => minute <= wednesday)
+  disk = look(now, minute => runaway(minute), gap: Gap { after: wednesday, before: now + 1 })
   expect surges_at(disk, 60) and disk.verdict == :overflows(hour_of(now))
   expect (disk.forecast?.peaks.max() else 0) / gib == 700 + 72 * 60
 }

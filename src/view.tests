@@ -3,7 +3,8 @@ import ./feed { Feed }
 import ./marks { Marks }
 import ./sample { Sample }
 import ./testing/disks { at, gib, sample_at, swell, usual, utc }
-import ./testing/minutes { day, gained, january, wednesday, week }
+import ./testing/looks { samples_between }
+import ./testing/minutes { day, gained, january, moment, wednesday, week }
 import ./testing/swells { ordinary, runaway }
 
 const down = "\x1b[B"
@@ -149,31 +150,28 @@ test "a peak that only just fills the disk isn't said to need nothing more" {
   expect shows(screen_of(samples), "Runs out on Sat 12 Dec 18:00, in a peak that leaves no room.")
 }
 
-// Adds a disk of 1,000 GiB that has a sample every five minutes, from 14 December to `last`.
-fn add_month(edit samples: Feed, name: Str, last: Int, used: fn(Int) -> Int) {
-  for minute in week..=last by 5 {
-    samples.add(Sample {
-      ..sample_at(0, used(minute), disk: name),
-      at: at(0) + 1m * minute,
-    }) catch _ {
-      panic("no sample is later than now")
-    }
+fn feed_of(samples: [Sample], now: Int = wednesday) -> Feed {
+  var filled = Feed.new(moment(now))
+  for next in samples {
+    filled.add(next) catch _ { panic("no sample is later than now") }
   }
+
+  filled
 }
 
-fn feed_at(now: Int, used: fn(Int) -> Int, last: Int? = none) -> Feed {
-  var samples = Feed.new(at(0) + 1m * now)
-  add_month(edit samples, "/log", last else now, used)
-  samples
+// A disk that has been sampled from 14 December to Wednesday at 10:00.
+fn month_of(name: Str, used: fn(Int) -> Int) -> List<Sample> {
+  samples_between(week, wednesday, used, disk: name)
 }
+
+fn runaway_log() -> List<Sample> { month_of("/log", minute => runaway(minute)) }
 
 test "a surging disk is flagged, ranked and colored by where its surge leads" {
-  var samples = feed_at(wednesday, minute => runaway(minute))
-  add_month(edit samples, "/data", wednesday, minute => {
+  growing = month_of("/data", minute => {
     ordinary(minute, 870) + (minute - january(14, 5)) * 20 * gib / day
   })
 
-  var app = App.new(samples, utc())
+  var app = App.new(feed_of(runaway_log() + growing), utc())
   screen = screen_after(edit app, "")
   expect screen[2] == "/log 600 GiB 60% 0.98 TiB +0 B ! Wed 15:00, in 5h"
   expect screen[3].ends_with("+20.0 GiB Thu 19:00, in 1d 9h")
@@ -186,24 +184,24 @@ test "a surging disk is flagged, ranked and colored by where its surge leads" {
 }
 
 test "a trial counts both with the surge and without it" {
-  screen = screen_of(feed_at(wednesday, minute => runaway(minute)), "++++")
+  screen = screen_of(feed_of(runaway_log()), "++++")
   expect screen[2].ends_with("! Wed 17:00, in 7h") and shows(screen, "it: none, peaks at 62%.")
   expect shows(screen, "* Trying 128 GiB more. Without it: Wed 15:00, in 5h.")
 }
 
 test "the flag leaves room for any overflow, or for none" {
   (pace, overflow) = each((2, "! none, peaks at 68%"), (9, "! Fri 13:00, in 2d 3h"))
-  samples = feed_at(wednesday, minute => ordinary(minute) + gained(minute, january(13, 0), pace))
-  expect screen_of(samples)[2].ends_with(overflow)
+  samples = month_of("/log", minute => ordinary(minute) + gained(minute, january(13, 0), pace))
+  expect screen_of(feed_of(samples))[2].ends_with(overflow)
 }
 
 test "a surge stays when the samples stop" {
-  screen = screen_of(feed_at(january(13, 18), minute => runaway(minute), last: wednesday))
+  screen = screen_of(feed_of(runaway_log(), now: january(13, 18)))
   expect screen[2].ends_with("! within the hour") and shows(screen, "Surge: +60.0 GiB an hour")
 }
 
 test "p marks a surge as planned, and takes the mark off again" {
-  samples = feed_at(wednesday, minute => runaway(minute))
+  samples = feed_of(runaway_log())
   screen = screen_of(samples, "p")
   expect screen[2].ends_with("+0 B ~ none, peaks at 88%")
   expect shows(
@@ -214,8 +212,7 @@ test "p marks a surge as planned, and takes the mark off again" {
 }
 
 test "it marks only the selected disk, whose selection follows it down the list" {
-  var samples = feed_at(wednesday, minute => runaway(minute))
-  add_month(edit samples, "/other", wednesday, minute => runaway(minute))
+  samples = feed_of(runaway_log() + month_of("/other", minute => runaway(minute)))
   screen = screen_of(samples, "p")
   expect screen[2].starts_with("/other") and screen[2].ends_with("! Wed 15:00, in 5h")
   expect shows(screen, "╭ /log") and shows(screen, "Planned:")

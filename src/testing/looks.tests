@@ -4,9 +4,35 @@ import ../hours { Span }
 import ../outlook { Outlook }
 import ../plans { Plan }
 import ../sample { Sample }
-import ./disks { at, gib, monday, sample_at, utc }
+import ./disks { gib, monday, utc }
+import ./minutes { hour_of, moment }
 
-// Looks at a disk that has a sample every five minutes, in each of its last `hour_count` hours.
+// What a disk has `used` at every fifth minute, from `first` to `last`.
+pub fn samples_between(
+  first: Int,
+  last: Int,
+  used: fn(Int) -> Int,
+  capacity: Int = 1000 * gib,
+  disk: Str = "a",
+) -> List<Sample> {
+  var samples = List<Sample>()
+  for minute in first..=last by 5 {
+    samples.push(Sample { disk, used: used(minute), capacity, at: moment(minute) })
+  }
+
+  samples
+}
+
+pub fn look_at(samples: [Sample], now: Int, unusual: [Span] = [], plans: [Plan] = []) -> Outlook {
+  var history = History.new(samples[0])
+  for next in samples { history.add(next) }
+  Outlook.new("a", history, utc(), hour_of(now), unusual, plans)
+}
+
+// The disk has no samples `after` one minute and `before` another.
+pub data Gap { after: Int = 0, before: Int = 0 }
+
+// Looks at a disk that has been sampled in each of its last `hour_count` hours, but for any `gap`.
 pub fn look(
   now: Int,
   used: fn(Int) -> Int,
@@ -14,15 +40,12 @@ pub fn look(
   unusual: [Span] = [],
   hour_count: Int = 29 * 24,
   plans: [Plan] = [],
+  gap: Gap = Gap {},
 ) -> Outlook {
-  first = (now / 60 - hour_count + 1) * 60
-  earliest = Sample { ..sample_at(0, used(first), capacity), at: at(0) + 1m * first }
-  var history = History.new(earliest)
-  for minute in first..=now by 5 {
-    history.add(Sample { ..earliest, used: used(minute), at: at(0) + 1m * minute })
-  }
-
-  Outlook.new("a", history, utc(), monday + now / 60, unusual, plans)
+  var samples = samples_between((now / 60 - hour_count + 1) * 60, now, used, capacity)
+  (after, before) = (moment(gap.after), moment(gap.before))
+  samples.retain(next => not (after < next.at < before))
+  look_at(samples, now, unusual, plans)
 }
 
 // In GiB a day, to one decimal place.
