@@ -1,14 +1,13 @@
 // These tests run the real main on a simulated machine. Times are in minutes from `disks.monday`.
 import tasks
 import extra/term_ui as ui
-import extra/tui
-import server/scenarios { CommandResult, HostProcess, becomes_true, run_command, start_command }
+import server/scenarios { CommandResult, run_command, start_command }
 import ./feed { Feed }
-import ./main
 import ./marks { PlannedMark }
 import ./sample { Sample }
 import ./testing/disks { at, gib, sample_at, usual, utc }
 import ./testing/looks { samples_between }
+import ./testing/machine { comes_to_show, start_watching, with_samples }
 import ./testing/minutes { gained, january, moment, wednesday, week }
 import ./testing/swells { ordinary, runaway }
 import ./view
@@ -32,13 +31,6 @@ fn samples_of(mounts: [Mount], last: Int = wednesday) -> Text {
   })
 
   "{sample.header}\n" + samples.sorted_by(next => next.at).map(next => sample.line(next)).join("")
-}
-
-fn with_samples(samples: Str, scene: fn()) {
-  scenarios.run(main.main, autostart: false, () => {
-    scenarios.write_file("data/samples.csv", samples)
-    scene()
-  })
 }
 
 fn check(options: Str = "", now: Int = wednesday) -> CommandResult {
@@ -84,21 +76,9 @@ test "a full disk comes first" with scenarios {
   })
 }
 
-fn screen(process: HostProcess) -> Text {
-  var pane = tui.Pane.new(80, 24, 0)
-  _ = pane.push(process.terminal_output().bytes)
-  pane.frame(0).text()
-}
-
-fn start_watching() -> HostProcess {
-  process = start_command("watch data --at {moment(wednesday)}", has_terminal: true)
-  expect becomes_true(5s, () => screen(process).contains("quit"))
-  process
-}
-
 test "a surge that's marked as planned is projected as one" with scenarios {
   with_samples(samples_of([:logs]), () => {
-    monitor = start_watching()
+    monitor = start_watching(moment(wednesday))
     monitor.type_text("pq")
     expect monitor.wait_for_exit(5s) == 0
 
@@ -162,14 +142,14 @@ test "without --at, it agrees with a monitor that's running, in the local zone" 
   with_samples(samples_of([:logs]), () => {
     scenarios.move_clock(moment(wednesday) - Clock.now())
     monitor = start_command("TZ=EST5 watch data", has_terminal: true)
-    expect becomes_true(5s, () => screen(monitor).contains("! Wed 10:00, in 5h"))
+    expect comes_to_show(monitor, "! Wed 10:00, in 5h")
     expect run_command("TZ=EST5 check data") == alert(["/logs: ! Wed 10:00, in 5h"])
   })
 }
 
 test "a check that runs while a mark is being saved sees all of it or none" with scenarios {
   with_samples(samples_of([:logs]), () => {
-    monitor = start_watching()
+    monitor = start_watching(moment(wednesday))
     (_, outcome) = tasks.all(() => monitor.type_text("pq"), () => check())
     expect outcome == all_clear or outcome == alert(["/logs: ! Wed 15:00, in 5h"])
     expect monitor.wait_for_exit(5s) == 0 and check() == all_clear

@@ -1,10 +1,9 @@
 // These tests run the real main on a simulated machine.
-import extra/tui
-import server/scenarios { HostProcess, becomes_true, start_command }
+import server/scenarios
 import ./hours
-import ./main
 import ./sample
 import ./testing/disks { gib, usual }
+import ./testing/machine { comes_to_show, screen, start_watching, with_samples }
 
 const left = "\x1b[D"
 
@@ -21,36 +20,13 @@ fn ten_days() -> Text {
   text
 }
 
-fn with_samples(scene: fn()) {
-  scenarios.run(main.main, autostart: false, () => {
-    scenarios.write_file("data/samples.csv", ten_days())
-    scene()
-  })
-}
-
-fn screen(process: HostProcess) -> Text {
-  var pane = tui.Pane.new(80, 24, 0)
-  _ = pane.push(process.terminal_output().bytes)
-  pane.frame(0).text()
-}
-
-fn comes_to_show(process: HostProcess, text: Str) -> Bool {
-  becomes_true(5s, () => screen(process).contains(text))
-}
-
-fn start_watching() -> HostProcess {
-  process = start_command("watch data", has_terminal: true)
-  expect comes_to_show(process, "/var")
-  process
-}
-
 fn saved_mark_count() -> Int {
   (scenarios.read_file("data/marks.json") else "").count(`"disk"`)
 }
 
 test "a mark outlasts the program, a trial doesn't, and neither touches the samples"
     with scenarios {
-  with_samples(() => {
+  with_samples(ten_days(), () => {
     recorded = scenarios.read_file("data/samples.csv")
     first = start_watching()
     first.type_text("+u")
@@ -66,7 +42,7 @@ test "a mark outlasts the program, a trial doesn't, and neither touches the samp
 }
 
 test "monitors that mark at the same time keep each other's marks" with scenarios {
-  with_samples(() => {
+  with_samples(ten_days(), () => {
     monitors = [start_watching(), start_watching(), start_watching()]
     for index, process in monitors { process.type_text("{left.repeat(index)}uq") }
     for process in monitors { expect process.wait_for_exit(5s) == 0 }
@@ -75,7 +51,7 @@ test "monitors that mark at the same time keep each other's marks" with scenario
 }
 
 test "a marks file that can't be understood is reported and left alone" with scenarios {
-  with_samples(() => {
+  with_samples(ten_days(), () => {
     process = start_watching()
     scenarios.write_file("data/marks.json", "shopping list")
     process.type_text("u")
@@ -89,7 +65,7 @@ test "a marks file that can't be understood is reported and left alone" with sce
 }
 
 test "new samples appear, and the selection and its trial stay with their disk" with scenarios {
-  with_samples(() => {
+  with_samples(ten_days(), () => {
     process = start_watching()
     process.type_text("+")
     expect comes_to_show(process, "Trying")
@@ -100,7 +76,7 @@ test "new samples appear, and the selection and its trial stay with their disk" 
 }
 
 test "a mark made in another monitor appears" with scenarios {
-  with_samples(() => {
+  with_samples(ten_days(), () => {
     (first, second) = (start_watching(), start_watching())
     first.type_text("u")
     expect comes_to_show(second, "Unusual")
@@ -109,7 +85,7 @@ test "a mark made in another monitor appears" with scenarios {
 
 // Adds a disk that has gained 5 GiB an hour more than usual, for the last six hours.
 fn with_surge(scene: fn()) {
-  with_samples(() => {
+  with_samples(ten_days(), () => {
     now = hours.start(hours.containing(Clock.now()))
     var text = ten_days()
     for hour in 0..=240 {
@@ -157,7 +133,7 @@ test "a planned mark that can't be saved isn't made" with scenarios {
 }
 
 test "with no surge, nothing is saved" with scenarios {
-  with_samples(() => {
+  with_samples(ten_days(), () => {
     process = start_watching()
     process.type_text("p")
     expect comes_to_show(process, "This disk has no surge.")
