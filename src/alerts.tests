@@ -17,7 +17,7 @@ type Mount = calm | logs | full | db | home
 fn used(mount: Mount, minute: Int) -> Int {
   match mount {
     :calm => ordinary(minute)
-    :logs => runaway(minute)
+    :logs => min(runaway(minute), 1000 * gib)
     :full => if minute == wednesday { 1000 * gib } else { ordinary(minute) }
     :db => 379 * gib / 2 + gained(minute, week, 1)
     :home => 59 * gib / 2 + gained(minute, week, 1)
@@ -87,6 +87,42 @@ test "a surge that's marked as planned is projected as one" with scenarios {
   })
 }
 
+test "a planned mark is saved as one line, and its surge is listed within three hours of filling"
+    with scenarios {
+  with_samples(samples_of([:logs], january(13, 14)), () => {
+    monitor = start_watching(moment(wednesday))
+    monitor.type_text("pq")
+    expect monitor.wait_for_exit(5s) == 0
+    expect scenarios.read_file("data/marks.json")
+      == `{"unusual_cleanups":[],"planned_surges":[{"disk":"/logs",`
+        + `"from":"2027-01-13T07:00:00.000Z","to":"2027-01-13T10:00:00.000Z",`
+        + `"usual_gain":0,"pace":64424509440,"floor":623665042774}]}`
+        + "\n"
+    expect check(now: january(13, 14)) == alert(["/logs: ~ Wed 15:00, in 1h"])
+  })
+}
+
+test "a disk that its surge has filled is listed with its flag, planned or not" with scenarios {
+  now = january(13, 17)
+  with_samples(samples_of([:logs], now), () => {
+    expect check(now: now) == alert(["/logs: ! FULL NOW"])
+
+    monitor = start_watching(moment(now))
+    expect comes_to_show(monitor, "It had no room left at its latest sample.")
+    expect comes_to_show(monitor, "Surge: +60.0 GiB an hour since Wed 07:00. Without it: FULL NOW.")
+    monitor.type_text("pq")
+    expect monitor.wait_for_exit(5s) == 0 and check(now: now) == alert(["/logs: ~ FULL NOW"])
+  })
+}
+
+test "a stale disk keeps its surge, and the screen says how old its sample is" with scenarios {
+  now = january(13, 23)
+  with_samples(samples_of([:logs]), () => {
+    expect check(now: now) == alert(["(stale) /logs: ! within the hour"])
+    expect comes_to_show(start_watching(moment(now)), "The latest sample is 13h old.")
+  })
+}
+
 test "a stale disk gets a line, even if it fits" with scenarios {
   with_samples(samples_of([:calm], january(12, 22)), () => {
     expect check() == all_clear
@@ -112,6 +148,14 @@ test "a skipped line is reported on standard error, and leaves the exit code alo
   with_samples(samples, () => {
     stderr = "diskcast: Skipped 1 line: line 2 isn't disk,used,capacity,time\n"
     expect check() == CommandResult { ..expected, stderr }
+  })
+}
+
+test "skipped lines are counted, and the last one's problem is given" with scenarios {
+  bad_lines = "oops\n/calm,5G,1073741824000,2027-01-13T10:00:00Z\n"
+  with_samples(samples_of([:calm]) + bad_lines, () => {
+    stderr = "diskcast: Skipped 2 lines: line 8764 needs used bytes from 0 to 10^18\n"
+    expect check() == CommandResult { ..all_clear, stderr }
   })
 }
 
@@ -144,6 +188,13 @@ test "without --at, it agrees with a monitor that's running, in the local zone" 
     monitor = start_command("TZ=EST5 watch data", has_terminal: true)
     expect comes_to_show(monitor, "! Wed 10:00, in 5h")
     expect run_command("TZ=EST5 check data") == alert(["/logs: ! Wed 10:00, in 5h"])
+  })
+}
+
+test "an overflow is given on the half hour, in a zone that's 5:30 ahead" with scenarios {
+  with_samples(samples_of([:logs]), () => {
+    expect run_command("TZ=IST-5:30 check data --at {moment(wednesday)}")
+      == alert(["/logs: ! Wed 20:30, in 5h"])
   })
 }
 

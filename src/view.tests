@@ -23,12 +23,16 @@ fn usual_feed() -> Feed {
   samples
 }
 
-// Types the keys, and returns the screen's lines with their runs of spaces closed up.
-fn screen_after(edit app: App, keys: Str) -> List<Text> {
+// Types the keys, and returns the screen's text.
+fn frame_after(edit app: App, keys: Str) -> Text {
   var session = ui.Session.new((80, 24))
   session.send_keys(keys)
-  frame = session.render((edit provider) => with ui.View = edit provider { show(edit app) })
-  frame.text().lines().map(line => line.words().list().join(" "))
+  session.render((edit provider) => with ui.View = edit provider { show(edit app) }).text()
+}
+
+// The same as lines, with their runs of spaces closed up.
+fn screen_after(edit app: App, keys: Str) -> List<Text> {
+  frame_after(edit app, keys).lines().map(line => line.words().list().join(" "))
 }
 
 fn screen_of(take samples: Feed, keys: Str = "") -> List<Text> {
@@ -165,6 +169,33 @@ fn month_of(name: Str, used: fn(Int) -> Int) -> List<Sample> {
 }
 
 fn runaway_log() -> List<Sample> { month_of("/log", minute => runaway(minute)) }
+
+test "a shrinking disk has a growth below zero" {
+  samples = month_of("/d", minute => ordinary(minute, 805) - (minute - week) * 5 * gib / day)
+  expect screen_of(feed_of(samples))[2].ends_with("-5.00 GiB none, peaks at 77%")
+}
+
+test "the chart moves back to a cleanup that's over a week old, and then forward again" {
+  var app = App.new(feed_of(month_of("/d", minute => ordinary(minute))), utc())
+  first = frame_after(edit app, "")
+  moved = frame_after(edit app, left.repeat(14))
+  expect moved.contains("Cleanup by Wed 30 Dec 05:00, -120 GiB.")
+  expect first.contains("┊") and not moved.contains("┊")
+
+  // The chart's first column comes after nine for the sizes.
+  expect moved.contains("│{" ".repeat(9)}▿")
+  expect frame_after(edit app, right.repeat(14)) == first
+}
+
+test "a disk that's over its capacity is full until a trial covers all that it holds" {
+  samples = feed_of(samples_between(wednesday, wednesday, _ => 1250 * gib, disk: "/d"))
+  expect screen_of(samples)[2] == "/d 1.22 TiB 125% 0.98 TiB FULL NOW"
+  expect screen_of(samples, "+".repeat(7))[2] == "/d 1.22 TiB 125% *1.20 TiB FULL NOW"
+
+  screen = screen_of(samples, "+".repeat(8))
+  expect screen[2] == "/d 1.22 TiB 125% *1.23 TiB no forecast"
+  expect shows(screen, "* Trying 256 GiB more. Without it: FULL NOW.")
+}
 
 test "a surging disk is flagged, ranked and colored by where its surge leads" {
   growing = month_of("/data", minute => {
