@@ -5,33 +5,14 @@ import ./history { Usage }
 import ./hours { Span }
 import ./jobs
 import ./outlook { Outlook }
+import ./testing/backups {
+  Queue, Rota, backup, is_saturday, job_from, night_of, queued, since_start, steady,
+}
 import ./testing/disks { at, gib, monday, swell, utc }
 import ./testing/looks { growth_of, look, overflows_between, surges_at }
 import ./testing/minutes { day, gained, hour_of, january, ramp, wednesday, week }
 import ./testing/swells { ordinary }
 import ./timeline { Timeline }
-
-// Nights count from Monday 14 December.
-fn night_of(minute: Int) -> Int { (minute - week) / day }
-
-fn is_saturday(minute: Int) -> Bool { night_of(minute) % 7 == 5 }
-
-// A disk that held `first` GiB on 14 December, and gains `gain` GiB a day.
-fn steady(minute: Int, first: Int, gain: Int) -> Int {
-  first * gib + (minute - week) * gain * gib / day
-}
-
-// How long ago this night's job started, if it starts at these minutes of the day in turn.
-fn since_start(minute: Int, starts: [Int]) -> Int {
-  minute % day - starts[night_of(minute) % starts.size]
-}
-
-// A job that holds `size` GiB for half an hour each night.
-fn backup(minute: Int, starts: [Int], size: Int) -> Int {
-  if 0 <= since_start(minute, starts) < 30 { size * gib } else { 0 }
-}
-
-const queued = [15, 180, 165, 135, 120, 45, 90, 225]
 
 test "a nightly backup that starts at a different time each night counts once" {
   disk = look(wednesday, minute => 600 * gib + backup(minute, queued, 250))
@@ -76,53 +57,6 @@ test "the peak that it overflows in needs only what one backup does" {
 
   expect overflows_between(disk, january(12, 3), january(13, 2))
   expect disk.forecast is some(known) and known.needs[..30].all(need => need < 181 * gib)
-}
-
-// A job that starts once a night, some hours after the queue `opens`. It takes up to three
-// hours, and holds all of its space throughout unless it `builds_up`.
-type Queue { opens: Int, starts: List<Int>, length: Int, builds_up: Bool }
-
-// Half of them take half an hour, and some repeat their starts every few nights.
-fn Queue.new(seed: Int, wait_hours: Int = 4) -> Queue {
-  var rng = random.new(seed)
-  Queue {
-    opens: rng.below(24) * 60,
-    starts: List.filled_by(if seed % 3 == 0 { rng.between(1, 9) } else { 60 }, _ => {
-      rng.between(0, 12 * wait_hours) * 5
-    }),
-    length: if seed % 2 == 0 { 30 } else { rng.between(2, 36) * 5 },
-    builds_up: rng.chance(0.3),
-  }
-}
-
-// Nights count from the queue's opening, on `disks.monday`.
-fn Queue.night(self, minute: Int) -> Int { (minute - @opens) / day }
-
-fn Queue.start_of(self, night: Int) -> Int { night * day + @opens + @starts[night % @starts.size] }
-
-fn Queue.holds(self, minute: Int, size: Int) -> Int {
-  since = minute - @start_of(@night(minute))
-  if not (0 <= since < @length) { return 0 }
-  if @builds_up { ramp(since, -5, @length, size * gib) } else { size * gib }
-}
-
-// Whether the highest that's projected in each of the next 14 whole nights is the `peak` of that
-// night, to within a point.
-fn Queue.peaks_at(self, disk: Outlook, peak: fn(Int) -> Int) -> Bool {
-  known = disk.forecast else panic("a month is enough history")
-  tonight = @night((known.start - monday) * 60)
-  for night in tonight + 1..=tonight + 14 {
-    first = monday + (night * day + @opens) / 60 - known.start
-    highest = known.peaks[first..first + 24].max() else panic("a night has hours")
-    if (highest - peak(night)).abs() > 10 * gib { return false }
-  }
-
-  true
-}
-
-// The day's swell is cleaned up 12 hours after the queue opens, and is back eight hours later.
-fn Queue.swell(self, minute: Int, size: Int) -> Int {
-  ramp((minute - @opens - 12 * 60) % day, 2 * 60, 6 * 60, size * gib)
 }
 
 test "a nightly job counts once and in full on every night, whenever it's seen between two runs" {
@@ -218,43 +152,6 @@ test "one or two large nights aren't a habit" {
   since = january(each(9, 2), 0)
   disk = look_at_full_backups(2, minute => is_saturday(minute) and minute >= since)
   expect growth_of(disk) == 2.0 and disk.verdict == :fits(84)
-}
-
-// A disk whose `full` backup takes the place of the `nightly` one on the `weekday`. Half of them
-// have no other backups.
-type Rota { nightly: Queue, full: Queue, weekday: Int, nightly_gib: Int, full_gib: Int }
-
-fn Rota.new(seed: Int) -> Rota {
-  var rng = random.new(-seed)
-  nightly = Queue.new(seed)
-  nightly_gib = rng.below(2) * rng.between(50, 200)
-  Rota {
-    full: Queue { ..Queue.new(rng.below(1000), wait_hours: 6), opens: nightly.opens },
-    nightly,
-    weekday: rng.below(7),
-    full_gib: nightly_gib + rng.between(50, 250),
-    nightly_gib,
-  }
-}
-
-fn Rota.size_on(self, night: Int) -> Int {
-  if night % 7 == @weekday { @full_gib } else { @nightly_gib }
-}
-
-fn Rota.holds(self, minute: Int) -> Int {
-  night = @full.night(minute)
-  queue = if night % 7 == @weekday { @full } else { @nightly }
-  queue.holds(minute, @size_on(night))
-}
-
-// Picks a time between two runs. Half are in the 12 hours from the full backup's opening.
-fn Rota.pick_time(self, seed: Int) -> Int {
-  var rng = random.new(seed + 1000)
-  var now = (35 + @weekday) * day
-    + @full.opens
-    + rng.below(if rng.chance(0.5) { 720 } else { week }) / 5 * 5
-  while @holds(now) > 0 { now += 5 }
-  now
 }
 
 test "a weekly peak that moves by up to six hours is expected in full, and only on its night" {
@@ -358,27 +255,6 @@ test "a job that ran at an unusual hour, or was unusually large, isn't a jump on
   // If the run hid all three of the day's quiet hours, the floor has two hours of swell in it.
   slack = if start < 6 * 60 and start + length > 7 * 60 { 17.0 } else { 10.0 }
   expect disk.forecast is some(known) and (known.floor_at(monday) / F64(gib) - 400.0).abs() <= slack
-}
-
-// Its full backups have each filled it up, and `freed` GiB went a day ago.
-fn look_at_cramped(rota: Rota, now: Int, freed: Int) -> Outlook {
-  capacity = (290 + rota.full_gib) * gib
-  look(now, minute => {
-    min(300 * gib + rota.holds(minute) - ramp(minute, now - day, 1, freed * gib), capacity)
-  }, capacity)
-}
-
-test "a disk that its full backups keep filling will fill again, though a little has been freed" {
-  rota = Rota.new(each(0..100))
-  opens = (42 + rota.weekday) * day + rota.full.opens
-  disk = look_at_cramped(rota, opens - 3 * day, each(0, 1, 5))
-  expect overflows_between(disk, opens, opens + 6 * 60 + rota.full.length)
-}
-
-test "it fits once over a quarter of what they add has been freed" {
-  rota = Rota.new(each(0..100))
-  now = (39 + rota.weekday) * day + rota.full.opens + 12 * 60
-  expect look_at_cramped(rota, now, rota.full_gib / 4 + 1).verdict is :fits(_)
 }
 
 test "a job that keeps to its hour is left to the daily shape, though its size or the swell varies" {
@@ -508,12 +384,6 @@ fn weekday_swell(minute: Int, size: Int, cleaned_at: Int) -> Int {
   if is_held { ramp(since % day, 0, 12 * 60, size * gib) } else { 0 }
 }
 
-// A job that holds `size` GiB for `length` hours, from each of these hours of the day in turn.
-fn job_from(minute: Int, starts: [Int], length: Int, size: Int) -> Int {
-  since = since_start(minute, starts.map(hour => hour * 60))
-  if 0 <= since < length * 60 { size * gib } else { 0 }
-}
-
 test "a queued job has to fit on a disk that's idle at weekends" {
   disk = look(wednesday, minute => {
     steady(minute, 390, 5) + weekday_swell(minute, 250, 2) + job_from(minute, [1, 2, 3], 3, 200)
@@ -623,92 +493,6 @@ test "a queued job counts exactly once on every day, whichever days the disk res
     seen = if queue.starts.size == 7 { night } else { queue.night(now) - 2 - night % 5 }
     expect projected >= peaks[seen % peaks.size] - slack
   }
-}
-
-// A job wants 500 GiB for an hour, from 01:00 and 02:00 in turn, on top of what the disk `holds`.
-fn look_at_filled(now: Int, holds: fn(Int) -> Int) -> Outlook {
-  look(
-    now,
-    minute => min(holds(minute) + job_from(minute, [1, 2], 1, 500), 1000 * gib),
-    hour_count: min((now - week) / 60 + 1, 29 * 24),
-  )
-}
-
-test "a disk that its queued job fills every night is warned of, though it holds more on some days" {
-  now = wednesday - each(0..168) * 60
-  disk = look_at_filled(now, minute => (600 + night_of(minute) % 2) * gib)
-  expect disk.verdict == :full or overflows_between(disk, now, now + day)
-  expect now < wednesday or overflows_between(disk, january(14, 1), january(14, 2))
-}
-
-test "so is one that has had a little freed, but not one that has had a lot" {
-  freed = each(1, 150)
-  disk = look_at_filled(wednesday, minute => (600 - freed * Int(minute >= january(13, 8))) * gib)
-  expect if freed == 1 {
-    overflows_between(disk, january(14, 1), january(14, 2))
-  } else {
-    disk.verdict == :fits(85)
-  }
-}
-
-// A disk of 1,000 GiB that holds a little over 600. Its job has wanted 500 since the night `first`,
-// and had 380 before that. It rests at weekends if its `nights` of the week are five.
-type Cramped { queue: Queue, first: Int, nights: Int, extras: List<Int> }
-
-fn Cramped.new(seed: Int) -> Cramped {
-  var rng = random.new(-seed)
-  Cramped {
-    queue: Queue.new(seed, wait_hours: rng.between(1, 10)),
-    first: 0,
-    nights: 7,
-    extras: List.filled_by(60, _ => rng.between(0, 5)),
-  }
-}
-
-// `freed` GiB went an hour before `now`.
-fn Cramped.look(self, now: Int, freed: Int) -> Outlook {
-  look(now, minute => {
-    night = @queue.night(minute)
-    job = if night % 7 >= @nights { 0 } else if night >= @first { 500 } else { 380 }
-    held = 600 + @extras[night] - freed * Int(minute >= now - 60)
-    min(held * gib + @queue.holds(minute, job), 1000 * gib)
-  })
-}
-
-test "a disk that has filled on each of the last three nights is warned of, whenever its job ran" {
-  (seed, freed) = (each(0..200), each(0, 20))
-  (cramped, now) = (Cramped.new(seed), wednesday + seed * 437 % week / 5 * 5)
-  tonight = cramped.queue.night(now)
-  has_run = now >= cramped.queue.start_of(tonight) + cramped.queue.length
-  first = each(0, tonight - 3 + Int(has_run))
-  disk = Cramped { ..cramped, first }.look(now, freed)
-
-  // Its next run is over by the time that the queue has opened again, and waited its longest.
-  expect disk.verdict == :full or overflows_between(disk, now - 60, now + day + 10 * 60)
-  expect disk.surge() is none
-}
-
-test "so is one that fills on five nights of each week, even just after its two of rest" {
-  seed = each(0..100)
-  cramped = Cramped { ..Cramped.new(seed), nights: 5 }
-  opens = 42 * day + cramped.queue.opens
-  expect overflows_between(cramped.look(opens - 6 * 60, 20), opens, opens + 5 * day)
-}
-
-test "it fits again once a quarter of its job has been freed, or after a night that fit" {
-  queue = Queue.new(each(0..100))
-
-  // A job that has its own hour on each weekday is weekly, and takes a week that fits.
-  if queue.starts.size == 7 { return }
-
-  (tonight, now) = (queue.night(wednesday), queue.night(wednesday) * day + queue.opens + 20 * 60)
-  (freed, last_job) = each((110, 500), (5, 300))
-  disk = look(now, minute => {
-    job = queue.holds(minute, if queue.night(minute) == tonight { last_job } else { 500 })
-    min((600 - freed * Int(minute >= now - 4 * 60)) * gib + job, 1000 * gib)
-  })
-
-  expect disk.verdict is :fits(_)
 }
 
 test "a jump in a day's swell isn't a rest, on a disk whose cleanups come a little late" {

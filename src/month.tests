@@ -5,7 +5,10 @@ import ./outlook { Outlook }
 import ./purges
 import ./testing/disks { gib, monday, swell, utc }
 import ./testing/looks { growth_of, look, overflows_between }
-import ./testing/minutes { day, january, ramp, wednesday, week }
+import ./testing/minutes {
+  HourOfDay, HourOfWeek, HoursOfHistory, MinuteOfWeek, day, january, ramp, wednesday, week,
+}
+import ./testing/swells { swell_in_turn }
 import ./timeline { Timeline }
 import ./weekly
 
@@ -14,7 +17,6 @@ test "a copy that took 36 hours is one jump" {
   expect growth_of(disk) == 0.0 and disk.verdict == :fits(70)
 }
 
-type HourOfWeek = Int where 0 <= it < 7 * 24
 type MinutesAgo = Int where 0 <= it < 29 * day
 type JumpLength = Int where 1 <= it <= 2 * day
 type JumpGib = Int where -400 <= it <= 400
@@ -115,7 +117,6 @@ test "a disk that grows on weekdays only grows by a seventh of its week" {
   expect growth_of(disk) == 7.1 and overflows_between(disk, january(68, 0), january(68, 23))
 }
 
-type MinuteOfWeek = Int where 0 <= it < week
 type FlowGib = Int where -300 <= it <= 300
 
 // Something that's written or removed at the same time in every week.
@@ -414,8 +415,6 @@ test "a one-time fall doesn't hide that a purged disk has sped up" (fell_after: 
   expect grows_by_week(disk, 140)
 }
 
-type HoursOfHistory = Int where 6 * 24 <= it <= 29 * 24
-
 test "with any history, a disk that won't reach its purge is warned of" (
   hour_count: HoursOfHistory,
   since_purge: HourOfWeek,
@@ -588,62 +587,6 @@ test "nor does a one-time fall" {
   expect overflows_between(disk, now, january(18, 3))
 }
 
-test "a disk that has filled up every night will again, though it was cleaned a little lower" {
-  disk = look(wednesday, minute => {
-    floor = if minute < january(13, 2) { 170 * gib } else { 169 * gib }
-    min(floor + swell(minute / 60), 200 * gib)
-  }, 200 * gib)
-
-  expect disk.verdict == :overflows(monday + january(13, 14) / 60)
-}
-
-type WantedGib = Int where 1 <= it <= 30
-
-// A disk that's cleaned to a slightly different level each night, or purged to one each week. It
-// wants `excess` GiB more than it has, at least.
-data Cramped { is_weekly: Bool, lefts: [u8; 11], excess: WantedGib }
-
-fn Cramped.capacity(self) -> Int {
-  ((if @is_weekly { 780 } else { 560 }) - @excess) * gib
-}
-
-fn Cramped.used(self, minute: Int) -> Int {
-  since = minute - 120
-  (period, pile) = if @is_weekly {
-    (week, since % week * 40 * gib / day)
-  } else {
-    (day, swell(minute / 60))
-  }
-
-  min(500 * gib + Int(@lefts[since / period % 11]) * gib / 64 + pile, @capacity())
-}
-
-test "a disk that fills up before every cleanup is warned of before it next does" (
-  cramped: Cramped,
-  minute: MinuteOfWeek,
-) {
-  now = wednesday + minute / 5 * 5
-  var fills_at = now
-  while cramped.used(fills_at) < cramped.capacity() { fills_at += 5 }
-  disk = look(now, when => cramped.used(when), cramped.capacity())
-  expect if fills_at == now {
-    disk.verdict == :full
-  } else {
-    overflows_between(disk, fills_at - 6 * 60, fills_at + 3 * 60)
-  }
-}
-
-test "it fits once it has been enlarged, or a good deal has been freed" {
-  (freed, capacity) = each((0, 260 * gib), (50 * gib, 200 * gib))
-  disk = look(
-    wednesday,
-    minute => min(170 * gib + swell(minute / 60), 200 * gib)
-      - ramp(minute, january(13, 4), 1, freed),
-    capacity,
-  )
-  expect disk.verdict is :fits(75 | 76)
-}
-
 // Grows by a GiB a day. Its backup of 300 GiB was deleted `since` minutes ago, and is rewritten in
 // 40 minutes.
 fn backup_disk(minute: Int, since: Int) -> Int {
@@ -724,7 +667,6 @@ test "a peak that comes at a different hour each day is warned of before it come
   expect overflows_between(disk, january(13, 8), january(13, 14))
 }
 
-type HourOfDay = Int where 0 <= it < 24
 type DaysOfHistory = Int where 8 <= it <= 29
 
 test "a peak that wanders is expected in time, and only at an hour in which it has come" (
@@ -763,14 +705,6 @@ test "an hour that three Wednesdays have gone without, by chance, is still expec
 test "nor does such a chance on Thursdays hide the hour in which last Thursday peaked" {
   disk = look_at_spikes(january(12, 23, 55), [1, 0, 1, 1, 2, 2], 28 * 24)
   expect disk.verdict == :overflows(monday + january(13, 0) / 60)
-}
-
-// A swell that rises evenly from `from` minutes after its cleanup at 02:00 until 20:00. Its days
-// have these heights in GiB in turn, beginning on 14 December.
-fn swell_in_turn(minute: Int, heights: [Int], from: Int = 6 * 60) -> Int {
-  since = minute - week - 120
-  height = heights[since.floor_div(day).floor_mod(heights.size)]
-  ramp(since.floor_mod(day), from, 18 * 60 - from, height * gib)
 }
 
 // Gains `gain` GiB a day. Its purge in the week from 14 December leaves `left` GiB, and each leaves
@@ -1020,38 +954,4 @@ test "three copies in a week are growth, and so are four days of faster filling"
   expect growth_of(look(wednesday, minute => 300 * gib + copied(minute, starts))) > 20.0
   expect growth_of(look(wednesday, minute => max(minute - january(9, 0), 0) * 30 * gib / day))
     == 30.0
-}
-
-// A disk that has been full every night for over a week, until `freed` GiB go on 13 January.
-fn look_after_freeing(freed: Int, now: Int) -> Outlook {
-  look(now, minute => {
-    wanted = 780 * gib + (minute - week) * gib / day + swell_in_turn(minute, [200])
-    min(wanted - ramp(minute, january(13, 4) - 1, 1, freed * gib), 1000 * gib)
-  })
-}
-
-test "a disk that kept filling up isn't expected to again, months after space was freed" {
-  disk = look_after_freeing(120, wednesday)
-  expect growth_of(disk) == 1.0 and disk.verdict is :fits(97 | 98)
-}
-
-// A quarter of the swell is 50 GiB. The disk wanted 10 more than it had, and gains 7 in a week.
-type FreedGib = Int where 67 <= it <= 300
-
-test "once a quarter of its swell has been freed, it's judged by its projection alone" (
-  freed: FreedGib,
-  hour: HourOfDay,
-) {
-  disk = look_after_freeing(freed, january(13, 4 + hour))
-  known = disk.forecast else panic("a month is enough history")
-  expect match known.peaks.find_where(peak => peak >= 1000 * gib) {
-    some(ahead) => disk.verdict == :overflows(known.start + ahead)
-    none => disk.verdict is :fits(_)
-  }
-
-  // Its samples don't show those 10 GiB, which are ten days of its growth.
-  fills_at = january(3 + freed, 0)
-  if freed <= 90 {
-    expect overflows_between(disk, fills_at - day, fills_at + 10 * day)
-  }
 }

@@ -54,18 +54,18 @@ test "nor an earlier one, and it does nothing in a replay from before it began" 
 
 // A disk that grows by 3 GiB a day, and swells unevenly. It has the six quiet hours that it takes
 // to read that growth exactly. A copy brings 20 GiB an hour.
-type Copying { swells: List<Int>, from: Int, length: Int }
+type UnevenCopy { swells: List<Int>, from: Int, length: Int }
 
-fn Copying.new(seed: Int, length: Int) -> Copying {
+fn UnevenCopy.new(seed: Int, length: Int) -> UnevenCopy {
   var rng = random.new(seed)
-  Copying {
+  UnevenCopy {
     swells: List.filled_by(120, _ => rng.between(100, 140)),
     from: wednesday + seed * 95,
     length,
   }
 }
 
-fn Copying.used(self, minute: Int) -> Int {
+fn UnevenCopy.used(self, minute: Int) -> Int {
   400 * gib
     + minute * 3 * gib / day
     + ordinary(minute, 0, cleaned_at: 2 * 60) * @swells[(minute - 2 * 60) / day] / 120
@@ -74,7 +74,7 @@ fn Copying.used(self, minute: Int) -> Int {
 
 test "the mark covers all of it, however long that goes on, and the growth stays as it was" {
   (seed, day_count) = (each(0..8), each(1, 4, 6, 15, 24, 27))
-  copy_job = Copying.new(seed, day_count * 24)
+  copy_job = UnevenCopy.new(seed, day_count * 24)
   marked = mark_at(copy_job.from + each(6, 22) * 60, minute => copy_job.used(minute))
   for days in [day_count, day_count + 1, 28] {
     disk = look(copy_job.from + days * day, minute => copy_job.used(minute), 90_000 * gib, plans: [

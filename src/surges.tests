@@ -5,7 +5,7 @@ import ./testing/disks { gib, monday }
 import ./testing/looks {
   Gap, growth_of, look, look_at, overflows_between, samples_between, surges_at,
 }
-import ./testing/minutes { day, gained, hour_of, january, ramp, wednesday, week }
+import ./testing/minutes { MinuteOfWeek, day, gained, hour_of, january, ramp, wednesday, week }
 import ./testing/surging { flickering, moving_off }
 import ./testing/swells { ordinary, runaway }
 
@@ -246,7 +246,6 @@ fn follows(disk: Outlook, used: fn(Int) -> Int, slack: Int) -> Bool {
 type SurgeGib = Int where 11 <= it <= 60
 type SurgeMinutes = Int where 6 * 60 <= it <= 8 * day
 type DailyGib = Int where 0 <= it <= 10
-type MinuteOfWeek = Int where 0 <= it < week
 
 test "steady filling is projected once and in full, however much of it has become growth" (
   pace: SurgeGib,
@@ -341,22 +340,4 @@ test "two earlier runaways neither hide a third nor put it off, whichever days t
   // Three in one week may be partly growth, and two overnight may be expected again.
   expect disk.surge()?.since == hour_of(from)
   expect disk.verdict is :overflows(hour) and alone.verdict is :overflows(latest) and hour <= latest
-}
-
-// A `runaway` that has filled the disk by 15:45. At 18:00 it's freed of 180 GiB, and the runaway
-// goes on at this `pace`.
-fn freed_when_full(minute: Int, pace: Int) -> Int {
-  freed_at = january(13, 18)
-  if minute < freed_at { return min(runaway(minute), 1000 * gib) }
-  820 * gib + ordinary(minute) - ordinary(freed_at) + gained(minute, freed_at, pace)
-}
-
-test "a runaway that has filled the disk is still a surge once there's room" {
-  disk = look(january(13, each(18, 19)), minute => freed_when_full(minute, 60))
-  expect surges_at(disk, 60) and overflows_between(disk, january(13, 19), january(13, 20))
-}
-
-test "it's over once the samples show that" {
-  disk = look(january(14, 0), minute => freed_when_full(minute, 0))
-  expect disk.surge() is none and disk.verdict is :fits(_)
 }

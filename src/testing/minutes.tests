@@ -25,3 +25,8 @@ pub fn ramp(minute: Int, from: Int, length: Int, size: Int) -> Int {
 pub fn gained(minute: Int, from: Int, pace: Int, length: Int = 1000) -> Int {
   ramp(minute, from, length * 60, length * pace * gib)
 }
+
+pub type HourOfDay = Int where 0 <= it < 24
+pub type HourOfWeek = Int where 0 <= it < 7 * 24
+pub type MinuteOfWeek = Int where 0 <= it < week
+pub type HoursOfHistory = Int where 6 * 24 <= it <= 29 * 24

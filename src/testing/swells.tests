@@ -1,6 +1,6 @@
 // Made-up disks that swell every day. Times are in minutes from `disks.monday`.
 import ./disks { gib }
-import ./minutes { day, gained, january, ramp }
+import ./minutes { day, gained, january, ramp, week }
 
 // Holds `base` GiB, and swells by 120 from 08:00 to 20:00. That's cleaned up at 05:00, or at this
 // minute of the day.
@@ -11,4 +11,12 @@ pub fn ordinary(minute: Int, base: Int = 400, cleaned_at: Int = 5 * 60) -> Int {
 // An `ordinary` disk that gains 60 GiB an hour from Wednesday at 07:00.
 pub fn runaway(minute: Int, length: Int = 1000) -> Int {
   ordinary(minute) + gained(minute, january(13, 7), 60, length)
+}
+
+// A swell that rises evenly from `from` minutes after its cleanup at 02:00 until 20:00. Its days
+// have these heights in GiB in turn, beginning on 14 December.
+pub fn swell_in_turn(minute: Int, heights: [Int], from: Int = 6 * 60) -> Int {
+  since = minute - week - 120
+  height = heights[since.floor_div(day).floor_mod(heights.size)]
+  ramp(since.floor_mod(day), from, 18 * 60 - from, height * gib)
 }
