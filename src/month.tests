@@ -4,62 +4,17 @@ import ./hours { Span }
 import ./outlook { Outlook }
 import ./purges
 import ./testing/disks { gib, monday, swell, utc }
-import ./testing/looks { growth_of, look, overflows_between }
+import ./testing/jumps { Jump, JumpGib, JumpLength, MinutesAgo }
+import ./testing/logs { DailyGib, Logs, log_disk }
+import ./testing/looks {
+  fits, grows_by_week, growth_of, highest_between, look, overflows_between, time_to_clear,
+}
 import ./testing/minutes {
   HourOfDay, HourOfWeek, HoursOfHistory, MinuteOfWeek, day, january, ramp, wednesday, week,
 }
 import ./testing/swells { swell_in_turn }
 import ./timeline { Timeline }
 import ./weekly
-
-test "a copy that took 36 hours is one jump" {
-  disk = look(wednesday, minute => 300 * gib + ramp(minute, january(8, 18), 36 * 60, 400 * gib))
-  expect growth_of(disk) == 0.0 and disk.verdict == :fits(70)
-}
-
-type MinutesAgo = Int where 0 <= it < 29 * day
-type JumpLength = Int where 1 <= it <= 2 * day
-type JumpGib = Int where -400 <= it <= 400
-
-// A rise or a fall that's over within 48 hours. It may still be going on.
-data Jump { began_ago: MinutesAgo, length: JumpLength, size: JumpGib }
-
-fn Jump.by(self, minute: Int, now: Int) -> Int {
-  ramp(minute, now - @began_ago, @length, @size * gib)
-}
-
-test "no jump of up to 48 hours is growth, and its space counts" (jump: Jump, hour: HourOfWeek) {
-  now = wednesday + hour * 60
-  disk = look(
-    now,
-    minute => 500 * gib + minute * 3 * gib / day + swell(minute / 60) + jump.by(minute, now),
-  )
-  expect growth_of(disk) == 3.0
-
-  // Until the next cleanup, a fall may only be a quiet day.
-  if jump.began_ago >= jump.length + day {
-    expect disk.forecast is some(known)
-      and (known.floor_at(monday) / F64(gib) - F64(500 + jump.size)).abs() < 0.5
-  }
-}
-
-test "a jump that has left the disk over its quota takes just its own space" {
-  jump = Jump { began_ago: 1506, length: 62, size: 389 }
-  disk = look(wednesday, minute => {
-    500 * gib + minute * 3 * gib / day + swell(minute / 60) + jump.by(minute, wednesday)
-  })
-
-  expect disk.forecast is some(known) and (known.floor_at(monday) / F64(gib) - 889.0).abs() < 0.5
-}
-
-test "growth that sped up a week ago runs out at its new rate" {
-  disk = look(wednesday, minute => {
-    since = minute - january(6, 10)
-    500 * gib + since * (if since < 0 { 3 } else { 27 }) * gib / day
-  })
-
-  expect growth_of(disk) == 27.0 and overflows_between(disk, january(24, 0), january(25, 23))
-}
 
 test "a lone purge isn't expected again" {
   disk = look(wednesday, minute => {
@@ -69,13 +24,6 @@ test "a lone purge isn't expected again" {
 
   // That's 2 March.
   expect growth_of(disk) == 10.0 and overflows_between(disk, january(61, 0), january(61, 23))
-}
-
-// Gains `gain` GiB a day, and is purged of 280 GiB on Mondays at 03:00. The purge on 11 January
-// leaves `left` GiB.
-fn log_disk(minute: Int, gain: Int, left: Int) -> Int {
-  since = minute - january(11, 3)
-  left * gib + since * gain * gib / day - since.floor_div(week) * 280 * gib
 }
 
 test "a disk that's purged of all that it gains each week isn't growing" {
@@ -140,12 +88,6 @@ fn Flow.by(self, minute: Int) -> Int {
   since / week * @size * gib + ramp(since % week, -1, @length + 1, @size * gib)
 }
 
-fn highest_between(from: Int, to: Int, used: fn(Int) -> Int) -> Int {
-  var highest = 0
-  for minute in from..to by 5 { highest = max(highest, used(minute)) }
-  highest
-}
-
 // Gives the disk `room` GiB and a little more above the most that it holds up to `now`, and returns
 // what's said of it and when it really fills, if it does within 80 days.
 fn look_ahead(now: Int, room: Int, used: fn(Int) -> Int) -> (Outlook, Int?) {
@@ -156,10 +98,6 @@ fn look_ahead(now: Int, room: Int, used: fn(Int) -> Int) -> (Outlook, Int?) {
   }
 
   (disk, none)
-}
-
-fn grows_by_week(disk: Outlook, gain: Int) -> Bool {
-  (growth_of(disk) - F64(gain) / 7.0).abs() < 0.1
 }
 
 fn is_warned_in_time(disk: Outlook, fills_at: Int) -> Bool {
@@ -271,32 +209,6 @@ test "a weekly disk that sped up a week ago grows by a seventh of its last week"
   })
 
   expect grows_by_week(office, 100)
-}
-
-type DailyGib = Int where 10 <= it <= 70
-
-// A log disk that gains its own amount in each week, and is always purged back to 500 GiB.
-data Logs { gains: [DailyGib; 6], purged_at: MinuteOfWeek, swells: Bool }
-
-fn Logs.used(self, minute: Int) -> Int {
-  since = minute - @purged_at
-  500 * gib
-    + since % week * @gains[since / week % 6] * gib / day
-    + if @swells { swell(minute / 60) } else { 0 }
-}
-
-// Whether it's filling over twice as fast as it did in the week before, which may be a surge.
-fn Logs.has_doubled(self, now: Int) -> Bool {
-  this_week = (now - @purged_at) / week
-  @gains[this_week % 6] > 2 * @gains[(this_week - 1) % 6]
-}
-
-// A rise is a surge while it's going on, and for at most this long after.
-const time_to_clear = 6 * 60
-
-// A disk that `may_surge` only has to fit without that.
-fn fits(disk: Outlook, may_surge: Bool) -> Bool {
-  (if may_surge { disk.verdict_without_surge() } else { disk.verdict }) is :fits(_)
 }
 
 test "a busy week isn't growth, if the purge takes it all" {
@@ -832,126 +744,4 @@ test "days that each gain their own amount aren't growth, if every purge leaves 
   })
 
   expect growth_of(disk).abs() <= 0.5
-}
-
-// Each copy brings 200 GiB, evenly over `length` minutes from one of the `starts`.
-fn copied(minute: Int, starts: [Int], length: Int = 10 * 60) -> Int {
-  starts.sum(start => ramp(minute, start, length, 200 * gib))
-}
-
-const two_nights = [january(7, 22), january(10, 22)]
-
-test "two overnight copies in one week aren't growth, or a swell, and their space counts" {
-  disk = look(wednesday, minute => 300 * gib + copied(minute, two_nights))
-  expect growth_of(disk) == 0.0 and disk.verdict is :fits(69..=71)
-}
-
-test "nor do they change the growth of a disk that grows and swells" {
-  disk = look(wednesday, minute => {
-    300 * gib
-      + (minute - week) * 2 * gib / day
-      + swell_in_turn(minute, [100])
-      + copied(minute, two_nights)
-  })
-
-  // That's within ten days of 24 March.
-  expect growth_of(disk) == 2.0 and overflows_between(disk, january(73, 0), january(93, 23))
-}
-
-type CopyLength = Int where 1 <= it <= 12 * 60
-type CopyGib = Int where 1 <= it <= 400
-
-test "no two rises of up to 12 hours are growth, whenever they start, and their space counts" (
-  lengths: [CopyLength; 2],
-  sizes: [CopyGib; 2],
-  ended_ago: MinuteOfWeek,
-  apart: MinuteOfWeek,
-  hour: HourOfDay,
-) {
-  now = wednesday + hour * 60
-  second = now - ended_ago - lengths[1]
-  disk = look(now, minute => {
-    500 * gib
-      + minute * 3 * gib / day
-      + swell(minute / 60)
-      + ramp(minute, second - apart, lengths[0], sizes[0] * gib)
-      + ramp(minute, second, lengths[1], sizes[1] * gib)
-  }, 5000 * gib)
-
-  expect growth_of(disk) == 3.0
-  if ended_ago >= day {
-    expect disk.forecast is some(known)
-      and (known.floor_at(monday) / F64(gib) - F64(500 + sizes[0] + sizes[1])).abs() < 0.5
-  }
-}
-
-test "a level disk fits after copies on any two nights of a week" {
-  (latest, nights_apart) = (january(each(-2, 9, 11, 12), each(15, 18, 22, 25)), each(1..=6))
-  starts = [latest - nights_apart * day, latest]
-  (length, swell_gib) = (each(6, 12) * 60, each(0, 100))
-  disk = look(january(13, 23), minute => {
-    305 * gib + swell_in_turn(minute, [swell_gib]) + copied(minute, starts, length)
-  })
-
-  expect growth_of(disk) == 0.0
-    and disk.verdict is :fits(percent)
-    and percent == 70 + swell_gib / 10
-}
-
-test "so does one whose copies pause in the night" {
-  nights = [january(11 - each(1..=6), 23), january(11, 23)]
-  bursts = nights.flat_map(night => [night, night + 11 * 60])
-  disk = look(wednesday, minute => 105 * gib + copied(minute, bursts, 60))
-  expect growth_of(disk) == 0.0 and disk.verdict == :fits(90)
-}
-
-test "so does one whose days swell unevenly" {
-  starts = [january(11 - each(1..=6), 22), january(11, 22)]
-  heights: List<Int> = each([80, 120], [80, 120, 120], [80, 120, 120, 80])
-  disk =
-    look(wednesday, minute => 300 * gib + swell_in_turn(minute, heights) + copied(minute, starts))
-  expect growth_of(disk) == 0.0 and disk.verdict is :fits(_)
-}
-
-test "so does one whose copies begin in the evening, while it's still swelling" {
-  starts = [january(8, 18), january(14, 18)]
-  disk = look(january(15, 16), minute => {
-    300 * gib + swell_in_turn(minute, [110, 100, 105, 95, 110]) + copied(minute, starts, 7 * 60)
-  })
-
-  expect growth_of(disk) == 0.0 and disk.verdict is :fits(_)
-}
-
-test "so does one whose days each swell by their own amount, whenever its copies come" {
-  var rng = random.new(each(0..200))
-  heights = List.filled_by(60, _ => rng.between(80, 120))
-  (now, length) = (wednesday + rng.below(week) / 5 * 5, rng.between(1, 12 * 60))
-  latest = now - length - rng.below(week)
-  starts = [latest - rng.between(12 * 60, 6 * day), latest]
-  disk = look(now, minute => {
-    300 * gib + swell_in_turn(minute, heights) + copied(minute, starts, length)
-  })
-
-  expect growth_of(disk) == 0.0 and fits(disk, may_surge: now - latest - length < time_to_clear)
-}
-
-test "so does one that's purged weekly" {
-  latest = january(each(-1..=15), 22)
-  starts = [latest - each(1..=6) * day, latest]
-  disk = look(january(17, 10), minute => log_disk(minute, 40, 300) + copied(minute, starts))
-  expect growth_of(disk) == 0.0 and disk.verdict is :fits(97 | 98)
-}
-
-test "two copies that are just under a week apart aren't what a purged disk gains every week" {
-  first = january(each(-9..=3), 23)
-  starts = [first, first + week - 4 * 60]
-  disk = look(wednesday, minute => log_disk(minute, 40, 300) + copied(minute, starts, 3 * 60))
-  expect growth_of(disk) == 0.0 and disk.verdict is :fits(97 | 98)
-}
-
-test "three copies in a week are growth, and so are four days of faster filling" {
-  starts = [january(7, 22), january(9, 22), january(11, 22)]
-  expect growth_of(look(wednesday, minute => 300 * gib + copied(minute, starts))) > 20.0
-  expect growth_of(look(wednesday, minute => max(minute - january(9, 0), 0) * 30 * gib / day))
-    == 30.0
 }

@@ -245,12 +245,12 @@ fn follows(disk: Outlook, used: fn(Int) -> Int, slack: Int) -> Bool {
 
 type SurgeGib = Int where 11 <= it <= 60
 type SurgeMinutes = Int where 6 * 60 <= it <= 8 * day
-type DailyGib = Int where 0 <= it <= 10
+type GrowthGib = Int where 0 <= it <= 10
 
 test "steady filling is projected once and in full, however much of it has become growth" (
   pace: SurgeGib,
   age: SurgeMinutes,
-  gain: DailyGib,
+  gain: GrowthGib,
   minute_of_week: MinuteOfWeek,
 ) {
   now = wednesday + minute_of_week / 5 * 5

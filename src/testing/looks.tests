@@ -62,3 +62,21 @@ pub fn overflows_between(disk: Outlook, earliest: Int, latest: Int) -> Bool {
 pub fn surges_at(disk: Outlook, pace: Int) -> Bool {
   disk.surge() is some(surge) and (surge.pace - pace * gib).abs() <= pace * gib / 20
 }
+
+pub fn grows_by_week(disk: Outlook, gain: Int) -> Bool {
+  (growth_of(disk) - F64(gain) / 7.0).abs() < 0.1
+}
+
+// A rise is a surge while it's going on, and for at most this long after.
+pub const time_to_clear = 6 * 60
+
+// A disk that `may_surge` only has to fit without that.
+pub fn fits(disk: Outlook, may_surge: Bool) -> Bool {
+  (if may_surge { disk.verdict_without_surge() } else { disk.verdict }) is :fits(_)
+}
+
+pub fn highest_between(from: Int, to: Int, used: fn(Int) -> Int) -> Int {
+  var highest = 0
+  for minute in from..to by 5 { highest = max(highest, used(minute)) }
+  highest
+}
