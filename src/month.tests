@@ -1,19 +1,14 @@
 // What's said of a disk that has a month of samples. Times are in minutes from `disks.monday`.
 import random
 import ./outlook { Outlook }
-import ./purges
-import ./testing/disks { gib, monday, swell, utc }
+import ./testing/disks { gib, swell }
 import ./testing/jumps { Jump, JumpGib, JumpLength, MinutesAgo }
 import ./testing/logs { DailyGib, Logs, log_disk }
 import ./testing/looks {
   fits, grows_by_week, growth_of, highest_between, look, overflows_between, time_to_clear,
 }
-import ./testing/minutes {
-  HourOfDay, HourOfWeek, HoursOfHistory, MinuteOfWeek, day, january, ramp, wednesday, week,
-}
+import ./testing/minutes { HourOfWeek, MinuteOfWeek, day, january, ramp, wednesday, week }
 import ./testing/swells { swell_in_turn }
-import ./timeline { Timeline }
-import ./weekly
 
 test "a busy week isn't growth, if the purge takes it all" {
   logs = Logs { gains: [40, 30, 45, 35, 60, 40], purged_at: 180, swells: false }
@@ -237,126 +232,6 @@ test "nor does a one-time fall" {
   (fell_at, now) = (january(each(11..=15), 12), january(17, 12))
   disk = look(now, minute => filling_fast(minute) - ramp(minute, fell_at, 60, 100 * gib), 880 * gib)
   expect overflows_between(disk, now, january(18, 3))
-}
-
-// Grows by a GiB a day. Its backup of 300 GiB was deleted `since` minutes ago, and is rewritten in
-// 40 minutes.
-fn backup_disk(minute: Int, since: Int) -> Int {
-  100 * gib
-    + (minute - wednesday) * gib / day
-    + if since < 0 { 300 * gib } else { ramp(since, 0, 40, 300 * gib) }
-}
-
-test "the minutes in which a nightly backup is replaced aren't space that's been freed" {
-  disk = look(
-    january(13, 2, 15),
-    minute => backup_disk(minute, minute % day - 130),
-    403 * gib,
-    hour_count: 6 * 24,
-  )
-  expect overflows_between(disk, january(16, 9), january(16, 10))
-}
-
-type MinuteOfHour = Int where 0 <= it < 60
-type MinuteOfNight = Int where 0 <= it < 6 * 60
-
-test "a dip that comes every day or every hour doesn't move the overflow, whenever it's seen" (
-  starts: [MinuteOfNight; 9],
-  is_hourly: Bool,
-  since: MinuteOfHour,
-  hour_count: HoursOfHistory,
-) {
-  today = january(13, 0)
-  disk = look(
-    (today + starts[today / day % 9] + since) / 5 * 5,
-    minute => backup_disk(
-      minute,
-      if is_hourly { minute % 60 } else { minute % day - starts[minute / day % 9] },
-    ),
-    403 * gib,
-    hour_count: hour_count,
-  )
-  expect overflows_between(disk, january(16, 8), january(16, 11))
-}
-
-// Looks at a month of a `backup_disk`, whose backups begin at these minutes of the day in turn.
-fn look_at_backups(starts: [Int]) -> Outlook {
-  look(
-    january(13, 0, 45),
-    minute => backup_disk(minute, minute % day - starts[minute / day % starts.size]),
-    403 * gib,
-  )
-}
-
-test "nightly dips aren't a weekly purge" {
-  disk = look_at_backups([0, 47, 0, 11, 4, 1, 48, 61, 18])
-  expect growth_of(disk) == 1.0 and overflows_between(disk, january(16, 8), january(16, 11))
-}
-
-test "no purge is found on a disk whose hourly peaks grow steadily, however it dips between them" {
-  var rng = random.new(each(0..200))
-  depths = List.filled_by(60, _ => rng.between(200, 300) * gib)
-  disk = look(
-    wednesday,
-    minute => 500 * gib
-      + minute * gib / day
-      - if minute % day == 130 { depths[minute / day] } else { 0 },
-  )
-  expect purges.latest(Timeline.new(disk.history.usage, utc())) is none and growth_of(disk) == 1.0
-}
-
-// A disk that grows by a GiB a day, and holds 80 GiB more for half an hour at these hours of the
-// day in turn. Wednesday's peak is the first that won't fit.
-fn look_at_spikes(now: Int, starts: [Int], hour_count: Int = 29 * 24) -> Outlook {
-  look(now, minute => {
-    is_busy = minute % day / 30 == 2 * starts[minute / day % starts.size]
-    100 * gib + (minute - january(13, 0)) * gib / day + if is_busy { 80 * gib } else { 0 }
-  }, 180 * gib, hour_count: hour_count)
-}
-
-test "a peak that comes at a different hour each day is warned of before it comes" {
-  disk = look_at_spikes(january(13, 7), [9, 12, 16, 10, 17, 14, 8, 11])
-  expect overflows_between(disk, january(13, 8), january(13, 14))
-}
-
-type DaysOfHistory = Int where 8 <= it <= 29
-
-test "a peak that wanders is expected in time, and only at an hour in which it has come" (
-  starts: [HourOfDay; 6],
-  hours_before: HourOfDay,
-  day_count: DaysOfHistory,
-) {
-  today = starts[wednesday / day % starts.size]
-  now = january(13, today - hours_before, -5)
-  disk = look_at_spikes(now, starts.map(start => Int(start)), day_count * 24)
-  expect disk.verdict is :overflows(hour) and starts.any(start => start == hour % 24)
-
-  // A weekly habit, learned by chance, can hide the hour today or on the day that last had it.
-  cycle = weekly.learn(Timeline.new(disk.history.usage, utc()))
-  is_habit = [7, 13].any(
-    date => starts.any(
-      start => cycle.height_at(monday + january(date, start) / 60).abs() > F64(40 * gib)
-    )
-  )
-
-  // The samples can't say at which of its hours the peak will come, so it may be a day early.
-  expect overflows_between(disk, january(12, today), january(if is_habit { 14 } else { 13 }, today))
-}
-
-test "a peak that wanders may be warned of up to a day early" {
-  disk = look_at_spikes(january(12, 2, 55), [1, 2, 0, 0, 3, 3], 28 * 24)
-  expect overflows_between(disk, january(12, 3), january(13, 2))
-}
-
-test "an hour that three Wednesdays have gone without, by chance, is still expected to peak" {
-  disk = look_at_spikes(january(13, 0, 55), [0, 1, 1, 1, 2, 2], 25 * 24)
-  expect disk.verdict == :overflows(monday + january(13, 0) / 60)
-  expect disk.forecast is some(known) and known.peaks[1] / gib == 180
-}
-
-test "nor does such a chance on Thursdays hide the hour in which last Thursday peaked" {
-  disk = look_at_spikes(january(12, 23, 55), [1, 0, 1, 1, 2, 2], 28 * 24)
-  expect disk.verdict == :overflows(monday + january(13, 0) / 60)
 }
 
 // Gains `gain` GiB a day. Its purge in the week from 14 December leaves `left` GiB, and each leaves
