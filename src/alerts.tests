@@ -47,7 +47,7 @@ fn file_names() -> List<Text> {
   scenarios.main_host().edit_disk((edit disk) => disk.files.keys())
 }
 
-test "it prints the disks that overflow within a week, and changes no file" with scenarios {
+test "check prints the disks that overflow within a week, and changes no file" with scenarios {
   samples = samples_of([:calm, :logs, :db, :home])
   with_samples(samples, () => {
     names = file_names()
@@ -57,11 +57,11 @@ test "it prints the disks that overflow within a week, and changes no file" with
   })
 }
 
-test "it prints nothing if the disks have room" with scenarios {
+test "check prints nothing if the disks have room" with scenarios {
   with_samples(samples_of([:calm, :home]), () => { expect check() == all_clear })
 }
 
-test "the days are counted in whole hours, as the countdown is" with scenarios {
+test "check counts its days in whole hours, as the countdown does" with scenarios {
   with_samples(samples_of([:calm, :home], january(13, 11)), () => {
     expect check("--days 10") == all_clear and check("--days 10", january(13, 10, 59)) == all_clear
     expect check("--days 11") == alert(["/home: 23 Jan, in 10 days"])
@@ -70,7 +70,7 @@ test "the days are counted in whole hours, as the countdown is" with scenarios {
   })
 }
 
-test "a full disk comes first" with scenarios {
+test "check lists a full disk first" with scenarios {
   with_samples(samples_of([:db, :logs, :full]), () => {
     expect check("--days 1") == alert(["/full: FULL NOW", "/logs: ! Wed 15:00, in 5h"])
   })
@@ -136,7 +136,7 @@ test "too little history isn't an all-clear" with scenarios {
   })
 }
 
-test "nor is a file with no samples from the last 29 days" with scenarios {
+test "a file with no samples from the last 29 days isn't an all-clear" with scenarios {
   with_samples(each("", "{sample.header}\n", "/old,1,1000,{moment(week)}\n"), () => {
     expect check() == alert(["There are no samples from the last 29 days."])
   })
@@ -182,7 +182,7 @@ test "a file that can't be read exits with 1" with scenarios {
   })
 }
 
-test "without --at, it agrees with a monitor that's running, in the local zone" with scenarios {
+test "without --at, check agrees with a running monitor, in the local zone" with scenarios {
   with_samples(samples_of([:logs]), () => {
     scenarios.move_clock(moment(wednesday) - Clock.now())
     monitor = start_command("TZ=EST5 watch data", has_terminal: true)
@@ -253,7 +253,7 @@ fn row_needs_attention(row: Str, days: Days) -> Bool {
   countdown[..countdown.skip(0, ascii_set("0123456789"))].to_int() is some(whole) and whole < days
 }
 
-test "its lines are the screen's rows that need attention" (
+test "check's lines are the screen's rows that need attention" (
   first: Drawn,
   others: List<Drawn>,
   days: Days,
@@ -262,7 +262,7 @@ test "its lines are the screen's rows that need attention" (
   expect lines(app, days) == rows_on_screen(app).filter(row => row_needs_attention(row, days))
 }
 
-test "seven days give the disks in red" (disk: Drawn) {
+test "a check of seven days lists the disks that are in red" (disk: Drawn) {
   app = app_of([Drawn { ..disk, hour_count: 255, silence: 0 }])
   expect lines(app, 7).is_empty() == (ranking.color_of(app, app.outlooks[0]) is not :red)
 }
@@ -285,7 +285,7 @@ fn with_full_disk(name: Str) -> App {
   App.new(samples, utc())
 }
 
-test "a name is given whole" {
+test "check gives a long name whole" {
   name = "/très long".repeat(100)
   expect lines(with_full_disk(name), 7) == ["{name}: FULL NOW"]
 }

@@ -94,18 +94,18 @@ fn busy_week(minute: Int, purged_at: Int = 180) -> Int {
   Logs { gains: [40, 40, 40, 40, 46, 40], purged_at, swells: false }.used(minute)
 }
 
-test "a busy week isn't growth after a jump either" {
+test "a busy week isn't growth, though the disk jumped before it" {
   disk = look(wednesday, minute => busy_week(minute) + ramp(minute, january(-1, 12), 1, 100 * gib))
   expect growth_of(disk) == 0.0 and disk.verdict is :fits(_)
 }
 
-test "nor is it growth whenever that jump came, or however long it took" {
+test "a busy week isn't growth, whenever a jump came and however long that took" {
   (began_at, length) = (wednesday - each(0..116) * 6 * 60 - 30, each(1, 2 * day))
   disk = look(wednesday, minute => busy_week(minute) + ramp(minute, began_at, length, 100 * gib))
   expect growth_of(disk) == 0.0 and disk.verdict is :fits(_)
 }
 
-test "nor if the purges come during an uneven swell" {
+test "a busy week isn't growth, though the purges come during an uneven swell" {
   uneven = UnevenSwell.new(each(0..20))
   purged_at = each(11, 14, 22) * 60
   disk = look(wednesday, minute => busy_week(minute, purged_at) + uneven.by(minute))
@@ -156,7 +156,7 @@ test "busy weeks and a jump aren't growth, on a disk that's always purged of wha
   expect growth_of(disk).abs() <= 0.5 and fits(disk, month.may_surge())
 }
 
-test "nor are they if its days swell unevenly, with or without the jump" {
+test "busy weeks that are purged aren't growth if the days swell unevenly, with or without a jump" {
   seed = each(0..200)
   (month, uneven, jumps) = (BusyMonth.new(seed), UnevenSwell.new(-seed), each(0, 1))
   if jumps == 1 and month.jumped_just_before_purge() { return }
@@ -182,7 +182,7 @@ test "an uneven swell doesn't hide that a disk won't reach its purge" {
   expect disk.verdict == :full or overflows_between(disk, now, january(18, 3))
 }
 
-test "nor does a one-time fall" {
+test "a one-time fall doesn't hide that a disk won't reach its purge" {
   (fell_at, now) = (january(each(11..=15), 12), january(17, 12))
   disk = look(now, minute => filling_fast(minute) - ramp(minute, fell_at, 60, 100 * gib), 880 * gib)
   expect overflows_between(disk, now, january(18, 3))

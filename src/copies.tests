@@ -19,7 +19,7 @@ test "two overnight copies in one week aren't growth, or a swell, and their spac
   expect growth_of(disk) == 0.0 and disk.verdict is :fits(69..=71)
 }
 
-test "nor do they change the growth of a disk that grows and swells" {
+test "two overnight copies don't change the growth of a disk that grows and swells" {
   disk = look(wednesday, minute => {
     300 * gib
       + (minute - week) * 2 * gib / day
@@ -71,14 +71,14 @@ test "a level disk fits after copies on any two nights of a week" {
     and percent == 70 + swell_gib / 10
 }
 
-test "so does one whose copies pause in the night" {
+test "a level disk fits after two copies that pause in the night" {
   nights = [january(11 - each(1..=6), 23), january(11, 23)]
   bursts = nights.flat_map(night => [night, night + 11 * 60])
   disk = look(wednesday, minute => 105 * gib + copied(minute, bursts, 60))
   expect growth_of(disk) == 0.0 and disk.verdict == :fits(90)
 }
 
-test "so does one whose days swell unevenly" {
+test "a level disk whose days swell unevenly fits after two copies" {
   starts = [january(11 - each(1..=6), 22), january(11, 22)]
   heights: List<Int> = each([80, 120], [80, 120, 120], [80, 120, 120, 80])
   disk =
@@ -86,7 +86,7 @@ test "so does one whose days swell unevenly" {
   expect growth_of(disk) == 0.0 and disk.verdict is :fits(_)
 }
 
-test "so does one whose copies begin in the evening, while it's still swelling" {
+test "a level disk fits after two copies that begin in the evening, while it's still swelling" {
   starts = [january(8, 18), january(14, 18)]
   disk = look(january(15, 16), minute => {
     300 * gib + swell_in_turn(minute, [110, 100, 105, 95, 110]) + copied(minute, starts, 7 * 60)
@@ -95,7 +95,7 @@ test "so does one whose copies begin in the evening, while it's still swelling" 
   expect growth_of(disk) == 0.0 and disk.verdict is :fits(_)
 }
 
-test "so does one whose days each swell by their own amount, whenever its copies come" {
+test "a level disk whose days each swell by their own amount fits, whenever two copies come" {
   var rng = random.new(each(0..200))
   heights = List.filled_by(60, _ => rng.between(80, 120))
   (now, length) = (wednesday + rng.below(week) / 5 * 5, rng.between(1, 12 * 60))
@@ -108,7 +108,7 @@ test "so does one whose days each swell by their own amount, whenever its copies
   expect growth_of(disk) == 0.0 and fits(disk, may_surge: now - latest - length < time_to_clear)
 }
 
-test "so does one that's purged weekly" {
+test "a level disk that's purged weekly fits after two copies" {
   latest = january(each(-1..=15), 22)
   starts = [latest - each(1..=6) * day, latest]
   disk = look(january(17, 10), minute => log_disk(minute, 40, 300) + copied(minute, starts))

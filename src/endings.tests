@@ -1,8 +1,8 @@
 // When a surge is over, and when it isn't. Times are in minutes from `disks.monday`.
 import ./testing/disks { gib }
 import ./testing/looks { Gap, look }
-import ./testing/minutes { gained, ramp }
-import ./testing/surging { Copying, Daily, marked_after, roomy }
+import ./testing/minutes { gained, january, ramp, wednesday }
+import ./testing/surging { Copying, Daily, flickering, marked_after, moving_off, roomy }
 
 // What the disk does once the copy is over.
 type Sequel = level | brief_file | random_file | hourly_file | falls | falls_with_a_file
@@ -34,7 +34,7 @@ test "a surge is over six hours after its filling, whatever the disk does then" 
   }
 }
 
-test "its mark covers no filling that begins after those six hours" {
+test "a planned mark covers no filling that begins six hours after its own stopped" {
   (job, sequel) = (Copying.new(each(12..20), each(Daily.all)), each(Sequel.all))
   end = job.from + marked_after * 60
   disk = look(
@@ -51,7 +51,7 @@ test "its mark covers no filling that begins after those six hours" {
   expect disk.surge() is some(surge) and not surge.is_planned
 }
 
-test "nor after a long gap, across which the disk gained nothing" {
+test "a planned mark covers no filling after a long gap, across which the disk gained nothing" {
   job = Copying.new(each(0..12), each(Daily.idle, :swells, :rests_at_weekends, :drains))
   gap = Gap { after: job.from + marked_after * 60, before: job.from + (marked_after + 12) * 60 }
   disk = look(gap.before + 12 * 60, minute => {
@@ -86,4 +86,14 @@ test "a surge that goes on keeps its mark, through any cleanup or gap" {
 
     expect disk.is_planned()
   }
+}
+
+test "a surge ends though a small file comes and goes" {
+  disk = look(each(january(11, 18), wednesday), minute => flickering(minute))
+  expect disk.surge() is none and disk.verdict is :fits(_)
+}
+
+test "a surge ends though its copy is slowly being moved off" {
+  disk = look(each(january(11, 18), wednesday), minute => moving_off(minute))
+  expect disk.surge() is none and disk.verdict is :fits(_)
 }

@@ -33,13 +33,13 @@ test "a regular disk is projected exactly, from any hour of the day" {
 
 test "less than four days gives no forecast" { expect forecast_of(each(1..96), usual) is none }
 
-test "nor does a sample a day, or two samples a month apart" {
+test "a sample a day gives no forecast, and nor do two samples a month apart" {
   var usage = Usage.new(at(0), gib)
   for day in each(1, 28)..=28 { usage.add(at(day * 24), gib) }
   expect fit(usage, utc(), monday + 28 * 24) is none
 }
 
-test "a sample every six hours is enough" {
+test "a sample every six hours is enough for a forecast" {
   var usage = Usage.new(at(0), usual(0))
   for hour in 6..=96 by 6 { usage.add(at(hour), usual(hour)) }
   expect fit(usage, utc(), monday + 96)?.growth == 3 * gib
@@ -88,7 +88,7 @@ test "peaks that climb faster than the floor go on climbing" {
   expect worst_miss(each(600..624), ever_busier, ever_busier) < gib / 2
 }
 
-test "a swell that stepped up once doesn't" {
+test "a swell that stepped up once doesn't go on climbing" {
   from = each(1..14) * 24
   expect worst_miss(
     each(17, 20) * 24,

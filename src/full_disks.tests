@@ -57,7 +57,7 @@ test "a disk that fills up before every cleanup is warned of before it next does
   }
 }
 
-test "it fits once it has been enlarged, or a good deal has been freed" {
+test "a disk that kept filling fits once it has been enlarged, or a good deal has been freed" {
   (freed, capacity) = each((0, 260 * gib), (50 * gib, 200 * gib))
   disk = look(
     wednesday,
@@ -84,7 +84,7 @@ test "a disk that kept filling up isn't expected to again, months after space wa
 // A quarter of the swell is 50 GiB. The disk wanted 10 more than it had, and gains 7 in a week.
 type FreedGib = Int where 67 <= it <= 300
 
-test "once a quarter of its swell has been freed, it's judged by its projection alone" (
+test "a disk that kept filling goes by its projection once a quarter of its swell is freed" (
   freed: FreedGib,
   hour: HourOfDay,
 ) {
@@ -117,7 +117,7 @@ test "a disk that its full backups keep filling will fill again, though a little
   expect overflows_between(disk, opens, opens + 6 * 60 + rota.full.length)
 }
 
-test "it fits once over a quarter of what they add has been freed" {
+test "a disk that its full backups kept filling fits once over a quarter of one has been freed" {
   rota = Rota.new(each(0..100))
   now = (39 + rota.weekday) * day + rota.full.opens + 12 * 60
   expect look_at_outgrown_rota(rota, now, rota.full_gib / 4 + 1).verdict is :fits(_)
@@ -139,7 +139,7 @@ test "a disk that its queued job fills every night is warned of, though it holds
   expect now < wednesday or overflows_between(disk, january(14, 1), january(14, 2))
 }
 
-test "so is one that has had a little freed, but not one that has had a lot" {
+test "a disk that its job fills every night is warned of if a little was freed, but not a lot" {
   freed = each(1, 150)
   disk = look_at_filled(wednesday, minute => (600 - freed * Int(minute >= january(13, 8))) * gib)
   expect if freed == 1 {
@@ -186,14 +186,14 @@ test "a disk that has filled on each of the last three nights is warned of, when
   expect disk.surge() is none
 }
 
-test "so is one that fills on five nights of each week, even just after its two of rest" {
+test "a disk that fills on five nights a week is warned of, even just after its two of rest" {
   seed = each(0..100)
   outgrown = OutgrownJob { ..OutgrownJob.new(seed), nights: 5 }
   opens = 42 * day + outgrown.queue.opens
   expect overflows_between(outgrown.look(opens - 6 * 60, 20), opens, opens + 5 * day)
 }
 
-test "it fits again once a quarter of its job has been freed, or after a night that fit" {
+test "a disk that its job kept filling fits once a quarter of that is freed, or one night fits" {
   queue = Queue.new(each(0..100))
 
   // A job that has its own hour on each weekday is weekly, and takes a week that fits.
@@ -222,7 +222,7 @@ test "a runaway that has filled the disk is still a surge once there's room" {
   expect surges_at(disk, 60) and overflows_between(disk, january(13, 19), january(13, 20))
 }
 
-test "it's over once the samples show that" {
+test "a runaway that filled the disk is over once the samples show that it has stopped" {
   disk = look(january(14, 0), minute => freed_when_full(minute, 0))
   expect disk.surge() is none and disk.verdict is :fits(_)
 }
@@ -276,7 +276,7 @@ test "hours in which a disk is full neither end a surge nor lower its pace, and 
   }
 }
 
-test "a few hours of it aren't taken for the nightly job, because making room seems to end them" {
+test "a short runaway isn't taken for the nightly job, because making room seems to end it" {
   drawn = Jam.new(each(0..40), :has_a_queued_job, is_enlarged: false)
   jam = Jam { ..drawn, after: 4 * 60 + drawn.after % 120, wait: drawn.wait % 180 + 5 }
   before = jam.look(-5, is_stopped: false)
@@ -285,7 +285,7 @@ test "a few hours of it aren't taken for the nightly job, because making room se
   }
 }
 
-test "once there's room, it's over within six hours of its filling's end" {
+test "once a full disk has room, its surge is over within six hours of the filling's end" {
   jam = Jam.new(each(0..16), each(Daily.all), is_enlarged: each(false, true))
   expect jam.look(6 * 60, is_stopped: true).surge() is none
 }

@@ -20,7 +20,7 @@ fn building_up(minute: Int, starts: [Int] = queued) -> Int {
   600 * gib + if since < 180 { ramp(since, -5, 180, 250 * gib) } else { 0 }
 }
 
-test "nor is a nightly one that does so for three, whenever it starts" {
+test "a nightly backup that builds up for three hours isn't a surge, whenever it starts" {
   now = january(each(6..=13), each(0..=8))
   disk = look(now, minute => building_up(minute), hour_count: min(now - week + 60, 29 * day) / 60)
   expect disk.surge() is none and disk.verdict == :fits(85)
@@ -62,7 +62,7 @@ test "a surge in the hours of a brief job shows as soon as one at any other time
   expect surges_at(disk, 20)
 }
 
-test "in those of a long one, it shows once it has outlasted that, or taken twice as much" {
+test "a surge in a long job's hours shows once it has outlasted that, or taken twice as much" {
   (pace, hours_in) = each((20, 6), (200, 3))
   disk = look(january(13, hours_in), minute => {
     job = if minute < january(13, 0) { building_up(minute, [0, 240, 135]) } else { 600 * gib }

@@ -15,7 +15,7 @@ test "a nightly backup that starts at a different time each night counts once" {
   expect growth_of(disk) == 0.0 and disk.verdict == :fits(85)
 }
 
-test "so does one that builds up over an hour" {
+test "a queued backup that builds up over an hour counts once" {
   disk = look(wednesday, minute => {
     since = since_start(minute, queued)
     600 * gib + if since < 60 { ramp(since, -5, 60, 250 * gib) } else { 0 }
@@ -24,7 +24,7 @@ test "so does one that builds up over an hour" {
   expect growth_of(disk) == 0.0 and disk.verdict == :fits(85)
 }
 
-test "so does one that comes on top of the day's swell" {
+test "a queued backup that comes on top of the day's swell counts once" {
   disk = look(wednesday, minute => {
     swollen = ramp((minute - 5 * 60) % day, 3 * 60, 12 * 60, 100 * gib)
     steady(minute, 601, 2) + swollen + backup(minute, queued, 150)
@@ -34,7 +34,7 @@ test "so does one that comes on top of the day's swell" {
   expect growth_of(disk) == 2.0 and overflows_between(disk, january(57, 0), january(59, 23))
 }
 
-test "a second job that runs at the same time on Saturdays adds to it" {
+test "a second job that runs at the same time on Saturdays adds to the nightly one" {
   disk = look(wednesday, minute => {
     second = if is_saturday(minute) and minute % day < 6 * 60 { 175 * gib } else { 0 }
     steady(minute, 500, 2) + backup(minute, queued, 250) + second
@@ -43,7 +43,7 @@ test "a second job that runs at the same time on Saturdays adds to it" {
   expect growth_of(disk) == 2.0 and overflows_between(disk, january(23, 0), january(23, 4))
 }
 
-test "the peak that it overflows in needs only what one backup does" {
+test "the peak that a queued backup overflows in needs only what one backup does" {
   disk = look(
     january(12, 2, 55),
     minute => steady(minute, 70, 1) + backup(minute, [120, 0, 0, 180, 180, 60], 80),

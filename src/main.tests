@@ -39,12 +39,12 @@ test "the terminal is put back after SIGTERM" {
   expect Terminal.mode is :normal and Signals.exit_signal == :term
 }
 
-test "it says so if there's no terminal" {
+test "watch says so if there's no terminal" {
   Terminal.attached = false
   expect main() == 1 and Log.lines.any(line => line.contains("can't use the terminal"))
 }
 
-test "it says so if there are no samples" {
+test "watch says so if there's no samples file" {
   Env.arguments = ["watch", "elsewhere"]
   expect main() == 1 and Log.lines.any(line => line.contains("no such file"))
 }

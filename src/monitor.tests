@@ -132,7 +132,7 @@ test "a planned mark that can't be saved isn't made" with scenarios {
   })
 }
 
-test "with no surge, nothing is saved" with scenarios {
+test "p saves nothing on a disk that has no surge" with scenarios {
   with_samples(ten_days(), () => {
     process = start_watching()
     process.type_text("p")

@@ -31,21 +31,21 @@ fn copying(minute: Int) -> Int {
     + gained(minute, january(13, 12), 20)
 }
 
-test "it isn't growth once it's over, though its space counts" {
+test "a planned surge isn't growth once it's over, though its space counts" {
   plans = [mark_at(january(8, 4), minute => copying(minute))]
   disk = look(wednesday, minute => copying(minute), plans: plans)
   expect disk.surge() is none and growth_of(disk) == 0.0 and disk.verdict == :fits(85)
   expect growth_of(look(wednesday, minute => copying(minute))) == 65.5
 }
 
-test "its mark covers no later surge" {
+test "a planned mark covers no later surge" {
   plans = [mark_at(january(8, 4), minute => copying(minute))]
   disk = look(january(13, 15), minute => copying(minute), plans: plans)
   expect surges_at(disk, 20) and not disk.is_planned()
   expect disk.verdict == :overflows(hour_of(january(13, 19)))
 }
 
-test "nor an earlier one, and it does nothing in a replay from before it began" {
+test "a planned mark covers no earlier surge, and does nothing in a replay from before its own" {
   plans = [mark_at(january(13, 15), minute => copying(minute))]
   now = january(each(8..=12), 4)
   expect look(now, minute => copying(minute), plans: plans).forecast?.peaks
@@ -72,7 +72,7 @@ fn UnevenCopy.used(self, minute: Int) -> Int {
     + gained(minute, @from, 20, @length)
 }
 
-test "the mark covers all of it, however long that goes on, and the growth stays as it was" {
+test "a planned mark covers all of its surge, however long, and the growth stays as it was" {
   (seed, day_count) = (each(0..8), each(1, 4, 6, 15, 24, 27))
   copy_job = UnevenCopy.new(seed, day_count * 24)
   marked = mark_at(copy_job.from + each(6, 22) * 60, minute => copy_job.used(minute))
@@ -85,7 +85,7 @@ test "the mark covers all of it, however long that goes on, and the growth stays
   }
 }
 
-test "it can be marked when some of it has become growth" {
+test "a surge can be marked as planned when some of it has become growth" {
   (now, from) = (january(11, 20), january(8, 0))
   plans = [mark_at(now, minute => ordinary(minute) + gained(minute, from, 4))]
   disk = look(now, minute => ordinary(minute) + gained(minute, from, 4), plans: plans)
@@ -112,7 +112,7 @@ test "a mark doesn't take away the forecast of a disk that has only just got one
   expect disk.verdict is :fits(percent) and (percent - highest / 10).abs() <= 1
 }
 
-test "nor does a copy that took most of its days hide the next surge" {
+test "a planned copy that took most of a new disk's days doesn't hide the next surge" {
   first_day = january(5, 0)
   marked = look(january(8, 24), minute => new_disk(minute), hour_count: 4 * 24 + 1).plan()
   now = january(13, 15)
@@ -173,7 +173,7 @@ test "a weekly purge is still expected, though a planned surge hid two of them" 
   expect growth_of(disk) == 0.0 and peaks_near(disk, 780 + 120 * day_count)
 }
 
-test "so is a weekly backup, whether or not it keeps to its hour" {
+test "a weekly backup, punctual or not, is still expected though a planned surge hid two" {
   (from, day_count) = (january(each(4..9), 18), each(2, 9, 12))
   starts = each([120, 120, 120, 120], [15, 195, 75, 255])
   disk = after_copy(from, day_count, minute => {
@@ -216,18 +216,18 @@ test "a mark still holds when the start of its surge is older than the samples" 
   expect disk.is_planned() and surges_at(disk, 6) and growth_of(disk) == 0.0
 }
 
-test "what's left of it then isn't growth, though it changed its pace" {
+test "what's left of a planned surge older than the samples isn't growth, though its pace changed" {
   disk =
     look_later(each(25..=42), since => gained(since, 0, 6, 12 * 24) + gained(since, day, 9, 9 * 24))
   expect disk.surge() is none and growth_of(disk) == 0.0
 }
 
-test "nor does it seem to go on, because the disk has since begun to grow" {
+test "an old planned surge doesn't seem to go on because the disk has since begun to grow" {
   disk = look_later(each(25..=31), since => gained(since, 0, 6, 48) + gained(since, 9 * day, 2))
   expect disk.surge() is none and growth_of(disk) == 48.0
 }
 
-test "but filling that began later is growth, even if the samples begin in that" {
+test "filling that began after an old planned surge is growth, even if the samples begin in it" {
   (paused_days, pace) = (each(2, 5), each(4, 6, 7, 12))
   disk = look_later(each(29..=40), since => {
     gained(since, 0, 6, 24) + gained(since, (1 + paused_days) * day, pace)
@@ -299,7 +299,7 @@ test "a small file that comes and goes doesn't carry a mark over to a later runa
   expect overflows_between(disk, january(13, 15), january(13, 16))
 }
 
-test "nor does moving the copy off" {
+test "moving a planned copy off doesn't carry its mark over to a later runaway" {
   plans = [mark_at(january(11, 10), minute => moving_off(minute))]
   disk = look(
     wednesday,

@@ -93,7 +93,7 @@ fn CreepingMonth.new(seed: Int) -> CreepingMonth {
   }
 }
 
-test "such a disk is never said to fit, with or without a one-time fall" {
+test "a disk whose purges each leave more is never said to fit, with or without a one-time fall" {
   (seed, fall) = (each(0..200), each(0, 100) * gib)
   month = CreepingMonth.new(seed)
   disk = look(month.now, minute => {
@@ -105,7 +105,7 @@ test "such a disk is never said to fit, with or without a one-time fall" {
   expect growth_of(disk) == 5.0 and disk.verdict is :overflows(_)
 }
 
-test "nor is it if every hour has some of the swell in it, though its growth may be too high" {
+test "a disk whose purges each leave more isn't said to fit, though every hour has some swell" {
   month = CreepingMonth.new(each(0..200))
   disk = look(
     month.now,

@@ -22,7 +22,7 @@ test "a queued job has to fit on a disk that's idle at weekends" {
   expect [15, 16].any(date => disk.verdict == :overflows(hour_of(january(date, 1))))
 }
 
-test "it isn't growth on such a disk" {
+test "a queued job isn't growth on a disk that's idle at weekends" {
   disk = look(wednesday, minute => {
     700 * gib + weekday_swell(minute, 250, 22) + job_from(minute, [4, 1, 1], 3, 100)
   })
@@ -30,7 +30,7 @@ test "it isn't growth on such a disk" {
   expect growth_of(disk) == 0.0 and disk.verdict is :fits(94..=96)
 }
 
-test "nor does it count twice, if it runs during the swell" {
+test "a queued job that runs during a weekday swell doesn't count twice" {
   disk = look(wednesday, minute => {
     650 * gib + weekday_swell(minute, 120, 22) + job_from(minute, [15, 12, 14, 12], 2, 200)
   })

@@ -22,7 +22,11 @@ test "no part of a line passes for a sample" {
   expect parse(whole[..each(1..whole.size)]) fails _
 }
 
-test "what's written is read back" (used: ByteCount, capacity: Capacity, seconds: u32) {
+test "a sample that's written as a line is read back" (
+  used: ByteCount,
+  capacity: Capacity,
+  seconds: u32,
+) {
   disk = each("/var", " spaced ", `a "quoted", name`, "données", "disk")
   written = Sample { disk, used, capacity, at: Moment.from_seconds(seconds) }
   expect parse(line(written)) == written

@@ -6,7 +6,6 @@ import ./testing/looks {
   Gap, growth_of, look, look_at, overflows_between, samples_between, surges_at,
 }
 import ./testing/minutes { MinuteOfWeek, day, gained, hour_of, january, ramp, wednesday, week }
-import ./testing/surging { flickering, moving_off }
 import ./testing/swells { ordinary, runaway }
 
 test "a surge shows after three whole hours, and isn't growth" {
@@ -17,7 +16,7 @@ test "a surge shows after three whole hours, and isn't growth" {
   expect growth_of(disk) == 0.0
 }
 
-test "it takes about as long to clear" {
+test "a surge takes about three hours to clear" {
   expect surges_at(look(january(13, 11), minute => runaway(minute, 3)), 60)
 
   disk = look(january(13, 13), minute => runaway(minute, 3))
@@ -29,13 +28,13 @@ test "a jump that's in only two hours isn't a surge" {
   expect disk.surge() is none and disk.verdict == :fits(72)
 }
 
-test "it has to be over a thousandth of the usage an hour" {
+test "a surge has to be over a thousandth of the usage an hour" {
   base = each(1900, 2000)
   disk = look(january(13, 4), minute => base * gib + gained(minute, january(12, 23), 2), 9000 * gib)
   expect (disk.surge() is none) == (base == 2000)
 }
 
-test "one that's slower than the swell can't begin during it, but goes on through it" {
+test "a surge that's slower than the swell can't begin during it, but goes on through it" {
   from = january(12, 9)
   expect look(january(12, 20), minute => ordinary(minute) + gained(minute, from, 9)).surge() is none
 
@@ -56,7 +55,7 @@ test "an hour with a cleanup neither begins a surge nor ends one" {
   expect surges_at(disk, pace) and disk.surge()?.since == hour_of(from)
 }
 
-test "nor does it lower the pace, if it comes partway through the hour or isn't expected" {
+test "a cleanup doesn't lower a surge's pace, if it comes partway through the hour or isn't due" {
   (from, pace, late) = (january(12, 20), each(4, 60, 100, 130, 300), each(0, 5, 30, 55))
   disk = look(january(13, each(0..9)), minute => {
     ordinary(minute, cleaned_at: 5 * 60 + late)
@@ -78,7 +77,7 @@ test "a slow cleanup doesn't end a surge, or lower its pace" {
   expect surges_at(disk, pace)
 }
 
-test "nor does it keep one going that it's too slow to hide" {
+test "a slow cleanup doesn't keep a surge going that it's too slow to hide" {
   (from, now) = (january(12, 10), january(13, each(0..12)))
   disk = look(now, minute => draining(minute) + gained(minute, from, 60, 11), 9000 * gib)
   expect disk.surge() is none
@@ -144,7 +143,7 @@ test "whatever part of the filling has become growth is no longer part of the su
   }
 }
 
-test "at first none of it has, and at last all of it" {
+test "steady filling is all surge at first, and all growth at last" {
   first = look(january(10, 20), minute => creeping(minute))
   last = look(january(13, 12), minute => creeping(minute))
   expect surges_at(first, 4) and growth_of(first) == 0.0
@@ -184,7 +183,7 @@ test "a disk that only does what it usually does has no surge" {
   expect look(wednesday + seed * 5 * 60, minute => restless.used(minute)).surge() is none
 }
 
-test "but a runaway on such a disk is one" {
+test "a runaway is a surge on a disk whose days all differ" {
   seed = each(0..24)
   (restless, now) = (Restless.new(each(Habit.all), seed), wednesday + seed * 5 * 60)
   disk = look(now, minute => restless.used(minute) + gained(minute, now - 8 * 60, 200), 9000 * gib)
@@ -210,7 +209,7 @@ test "a runaway is projected to go on, with any extra capacity" {
   expect disk.verdict_without_surge() == :fits(62)
 }
 
-test "that's for 72 hours, and what it has added then stays" {
+test "a surge is projected for 72 hours, and what it has added then stays" {
   disk = look(wednesday, minute => ordinary(minute) + gained(minute, january(13, 0), 2))
   known = disk.forecast else panic("a month is enough history")
   expect surges_at(disk, 2) and disk.verdict == :fits(68)
@@ -220,7 +219,7 @@ test "that's for 72 hours, and what it has added then stays" {
   }
 }
 
-test "those hours count from the latest sample, even if that's old" {
+test "a surge's 72 hours count from the latest sample, even if that's old" {
   now = wednesday + each(8, 100) * 60
   disk = look(now, minute => runaway(minute), gap: Gap { after: wednesday, before: now + 1 })
   expect surges_at(disk, 60) and disk.verdict == :overflows(hour_of(now))
@@ -277,16 +276,6 @@ test "a disk that rests at weekends has no surge on Mondays, but a weekday's swe
   })
 
   expect if is_on_call and date == 17 { surges_at(disk, 10) } else { disk.surge() is none }
-}
-
-test "a surge ends though a small file comes and goes" {
-  disk = look(each(january(11, 18), wednesday), minute => flickering(minute))
-  expect disk.surge() is none and disk.verdict is :fits(_)
-}
-
-test "or though the copy is slowly being moved off" {
-  disk = look(each(january(11, 18), wednesday), minute => moving_off(minute))
-  expect disk.surge() is none and disk.verdict is :fits(_)
 }
 
 // Gains 60 GiB an hour from 07:00 on this date, until it's all deleted `length` hours later.

@@ -220,7 +220,7 @@ test "a trial counts both with the surge and without it" {
   expect shows(screen, "* Trying 128 GiB more. Without it: Wed 15:00, in 5h.")
 }
 
-test "the flag leaves room for any overflow, or for none" {
+test "a surge's flag leaves room in its row for any overflow, or for none" {
   (pace, overflow) = each((2, "! none, peaks at 68%"), (9, "! Fri 13:00, in 2d 3h"))
   samples = month_of("/log", minute => ordinary(minute) + gained(minute, january(13, 0), pace))
   expect screen_of(feed_of(samples))[2].ends_with(overflow)
@@ -242,14 +242,14 @@ test "p marks a surge as planned, and takes the mark off again" {
   expect screen_of(samples, "pp") == screen_of(samples)
 }
 
-test "it marks only the selected disk, whose selection follows it down the list" {
+test "p marks only the selected disk, whose selection follows it down the list" {
   samples = feed_of(runaway_log() + month_of("/other", minute => runaway(minute)))
   screen = screen_of(samples, "p")
   expect screen[2].starts_with("/other") and screen[2].ends_with("! Wed 15:00, in 5h")
   expect shows(screen, "╭ /log") and shows(screen, "Planned:")
 }
 
-test "with no surge it says so, until another disk is selected, and changes nothing" {
+test "p says that a disk has no surge, until another is selected, and changes nothing" {
   var app = App.new(usual_feed(), utc())
   expect screen_after(edit app, "p").has("This disk has no surge.") and app.marks == Marks {}
   expect not shows(screen_after(edit app, down), "no surge")

@@ -56,7 +56,7 @@ test "an hour that three Wednesdays have gone without, by chance, is still expec
   expect disk.forecast is some(known) and known.peaks[1] / gib == 180
 }
 
-test "nor does such a chance on Thursdays hide the hour in which last Thursday peaked" {
+test "an hour in which last Thursday peaked is expected, though three others went without it" {
   disk = look_at_spikes(january(12, 23, 55), [1, 0, 1, 1, 2, 2], 28 * 24)
   expect disk.verdict == :overflows(monday + january(13, 0) / 60)
 }

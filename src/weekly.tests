@@ -25,7 +25,7 @@ test "a disk that's purged of all that it gains each week isn't growing" {
   expect growth_of(disk) == 0.0 and disk.verdict is :fits(77..=79)
 }
 
-test "one that gains more runs out just before a purge" {
+test "a disk that gains more than its purge takes runs out just before a purge" {
   disk = look(wednesday, minute => log_disk(minute, 44, 500))
 
   // That's from 1 March to 8 March.
@@ -117,7 +117,7 @@ test "a disk that ends every week where it began fits, however little room it ha
   expect growth_of(disk) == 0.0 and disk.verdict is :fits(_)
 }
 
-test "a jump isn't growth on such a disk either, and its space counts" (
+test "a jump isn't growth on a disk whose weeks are alike, and its space counts" (
   routine: Routine,
   jump: Jump,
   hour: HourOfWeek,
@@ -156,7 +156,7 @@ test "a slow fall that the samples begin partway through isn't a weekly peak tha
   expect growth_of(disk) == 0.0
 }
 
-test "nor is a weekly swell that they begin partway through" {
+test "a weekly swell that the samples begin partway through isn't a weekly peak that has moved" {
   swells = [false, false, true, false, false, false, false]
   routine = Routine {
     flows: [Flow { from: 4081, length: 0, size: -21 }],

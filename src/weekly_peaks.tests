@@ -30,7 +30,7 @@ test "a weekly full backup has to fit, though it starts at a different hour each
   expect growth_of(disk) == 2.0 and overflows_between(disk, january(23, 0), january(23, 4))
 }
 
-test "it's the highest peak of a disk that fits" {
+test "a weekly full backup is the highest peak of a disk that fits" {
   disk = look_at_full_backups(0, is_saturday)
   expect growth_of(disk) == 0.0 and disk.verdict == :fits(92)
 }
@@ -55,7 +55,7 @@ test "a weekly peak that moves by up to six hours is expected in full, and only 
   })
 }
 
-test "a disk that such a peak will fill is warned of within that peak's hours" {
+test "a disk that a moving weekly peak will fill is warned of within that peak's hours" {
   seed = each(0..200)
   rota = Rota.new(seed)
   now = rota.pick_time(seed)
