@@ -4,7 +4,8 @@ import ./cleanups
 import ./history { Usage }
 import ./hours { Hour, LocalHour, Span }
 import ./jobs { Jobs }
-import ./shape { median }
+import ./shape
+import ./stats { median }
 import ./timeline { Timeline }
 import ./weekly { Cycle }
 

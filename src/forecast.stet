@@ -11,6 +11,7 @@ import ./jumps { Change }
 import ./plans { Plan }
 import ./purges
 import ./shape { Shape }
+import ./stats { median }
 import ./surges { Surge }
 import ./timeline { Timeline }
 import ./weekly { Cycle }
@@ -286,7 +287,7 @@ fn Forecast.present_floor(self, timeline: Timeline, latest: Int) -> F64 {
   // If the samples missed the quiet hours, the lowest of them still has some swell in it.
   last_low = lowest_peak - lowest_height
   just_now = F64(latest) - max(@height_at(now), @height_at(now - 1))
-  var lately = shape.median(floors)
+  var lately = median(floors)
 
   // What those hours held is no longer there, if the disk has since fallen by more than it usually
   // dips, and by a hundredth.
@@ -326,19 +327,19 @@ fn Forecast.floor_between(self, timeline: Timeline, newest: Int, oldest: Int) ->
     floors.push(F64(peak) + F64(@growth) * hours.in_days(age) - @shape.height_at(now - age))
   }
 
-  if floors.is_empty() { none } else { shape.median(floors) }
+  if floors.is_empty() { none } else { median(floors) }
 }
 
 // Returns how far below the hour's peak the disk has been, at this hour of earlier weeks. A sample
 // that's as low as that, as just after the weekly purge, says nothing new about the floor.
 fn deepest_dip(timeline: Timeline) -> F64 {
-  earlier_dips(timeline, hours.per_week).max_by(dip => dip) else 0.0
+  stats.highest_or_zero(earlier_dips(timeline, hours.per_week))
 }
 
 // The same, for most days or for every week.
 fn usual_dip(timeline: Timeline) -> F64 {
   weekly_dip = earlier_dips(timeline, hours.per_week).min_by(dip => dip) else 0.0
-  max(shape.median(earlier_dips(timeline, hours.per_day)), weekly_dip)
+  max(median(earlier_dips(timeline, hours.per_day)), weekly_dip)
 }
 
 // The dips of the hours that were some `period`s before the latest.

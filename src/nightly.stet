@@ -1,8 +1,9 @@
 // Learns a job that runs once a day, but not always at the same hour. Hour by hour, it would look
 // like a weekly habit wherever three weeks agreed by chance, and then be expected twice.
 import ./hours { LocalHour }
-import ./rises { Rises, largest }
-import ./shape { median }
+import ./rises { Rises }
+import ./shape
+import ./stats { highest_or_zero, median }
 import ./timeline { Timeline }
 import ./weekly
 
@@ -75,9 +76,9 @@ fn tops_of(held: [F64]) -> List<F64> {
 fn best_cut(held: [F64]) -> Int {
   tops = tops_of(held)
   scores = List.filled_by(hours.per_day, cut => {
-    nights = tops[cut..].chunks(hours.per_day).map(night => largest(night))
+    nights = tops[cut..].chunks(hours.per_day).map(night => highest_or_zero(night))
     at_cut = held[cut..].chunks(hours.per_day).map(night => night[0])
-    (([largest(tops[..cut])] + nights).sum(), -at_cut.sum())
+    (([highest_or_zero(tops[..cut])] + nights).sum(), -at_cut.sum())
   })
 
   scores.find_max_by(score => score) else panic("a day has hours")
@@ -89,7 +90,7 @@ fn nights_of(timeline: Timeline, tops: [F64], cut: Int) -> List<Night> {
   for start in cut..=tops.size - hours.per_day by hours.per_day {
     end = start + hours.per_day
     if timeline.is_whole(start, end) {
-      nights.push(Night { start, top: largest(tops[start..end]) })
+      nights.push(Night { start, top: highest_or_zero(tops[start..end]) })
     }
   }
 
@@ -157,7 +158,7 @@ fn ends_on_time(held: [F64], size: F64) -> Bool {
   var ends = List.filled(hours.per_day, 0), end = 0
   for run in held.chunks_by(rise => rise > 0.0) {
     end += run.size
-    if largest(run) > size / 2.0 { ends[end % hours.per_day] += 1 }
+    if highest_or_zero(run) > size / 2.0 { ends[end % hours.per_day] += 1 }
   }
 
   usual = ends.find_max_by(count => count) else panic("a day has hours")

@@ -5,7 +5,8 @@
 // what each weekday does, and a jump is outvoted.
 import ./hours
 import ./jumps { max_jump_days }
-import ./shape { median }
+import ./shape
+import ./stats { median }
 import ./timeline { Timeline }
 
 // It takes three whole weeks to outvote a jump on any weekday.
@@ -151,7 +152,7 @@ fn Piles.unevenness(self) -> F64 {
   var unexplained = F64.infinity()
   for jump in 0..=misses.size - max_jump_days {
     others = misses[..jump] + misses[jump + max_jump_days..]
-    unexplained = min(unexplained, others.max_by(miss => miss) else panic("a jump is short"))
+    unexplained = min(unexplained, stats.highest(others))
   }
 
   unexplained

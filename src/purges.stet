@@ -4,6 +4,7 @@ import ./hours { LocalHour }
 import ./piles { PurgeHours }
 import ./sample { max_bytes }
 import ./shape
+import ./stats { median }
 import ./timeline { Timeline }
 import ./weekly
 
@@ -146,7 +147,7 @@ fn odd_falls(timeline: Timeline) -> List<F64> {
 
   var daily = List.filled(hours.per_day, List<F64>())
   for index, fall in falls { daily[index % hours.per_day].push(fall else continue) }
-  usual = daily.map(seen => if seen.is_empty() { 0.0 } else { shape.median(seen) })
+  usual = daily.map(seen => if seen.is_empty() { 0.0 } else { median(seen) })
   List.filled_by(falls.size, index => {
     if falls[index] is some(fall) { fall - usual[index % hours.per_day] } else { 0.0 }
   })

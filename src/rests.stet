@@ -29,7 +29,7 @@ fn missing_on_rests(peaks: [F64?], pace: F64) -> List<F64> {
     Point {
       index,
       height: try heights[index],
-      drift: largest(near.map(other => (other - level).abs())),
+      drift: highest_or_zero(near.map(other => (other - level).abs())),
     }
   })
 
@@ -42,10 +42,10 @@ fn missing_on_rests(peaks: [F64?], pace: F64) -> List<F64> {
 fn missing_swells(points: [Point], pace: F64) -> List<(Int, F64)>? {
   typical = (try by_hour([Day { points }])).map(seen => median(seen))
   cut = typical.find_min_by(height => height) else panic("a day has hours")
-  least = largest(typical) / 20.0
+  least = highest_or_zero(typical) / 20.0
 
   // Heights are too low next to a jump, or where the pace has changed. Growth may rest too, though.
-  max_drift = min(2.0 * least + 1.5 * pace.abs(), largest(typical) / 2.0)
+  max_drift = min(2.0 * least + 1.5 * pace.abs(), highest_or_zero(typical) / 2.0)
   days = points.chunks_by(point => hours.day(point.index - cut)).map(run => {
     Day { points: run, is_steady: run.all(point => point.drift <= max_drift) }
   })
@@ -58,7 +58,7 @@ fn missing_swells(points: [Point], pace: F64) -> List<(Int, F64)>? {
   quiet_share = min(quietest + 0.1, busy_share)
   quiet = try by_hour(shares.filter(((share, _)) => share < quiet_share).map(((_, day)) => day))
   busy = try by_hour(shares.filter(((share, _)) => share >= busy_share).map(((_, day)) => day))
-  (busy_floor, swell) = (busy.map(seen => smallest(seen)), swell_between(quiet, busy))
+  (busy_floor, swell) = (busy.map(seen => stats.lowest(seen)), swell_between(quiet, busy))
   days.flat_map(day => {
     lack = median(day.stand_ins(days).map(other => other.lack_of(swell, busy_floor, least)))
     day.points.map(point => (point.index, lack * swell[hours.of_day(point.index)]))
@@ -104,18 +104,19 @@ fn Day.share_of(self, typical: [F64], least: F64) -> F64? {
 
 // How much more every `busy` day holds at each hour than a `quiet` one, leaving out their jobs.
 fn swell_between(quiet: [List<F64>], busy: [List<F64>]) -> List<F64> {
-  (quiet_day, busy_floor) = (quiet.map(seen => median(seen)), busy.map(seen => smallest(seen)))
+  (quiet_day, busy_floor) = (quiet.map(seen => median(seen)), busy.map(seen => stats.lowest(seen)))
   quiet_jobs = brief_part(quiet_day, max_common_hours)
   busy_jobs = brief_part(busy_floor, max_common_hours)
   List.filled_by(hours.per_day, hour => {
     // There are so few quiet days that all of them may have had the job at this hour by chance. It
     // cancels out only if all of the busy ones had it too.
     job = quiet_jobs[hour]
-    is_on_both = busy_jobs[hour] > job / 2.0 and largest(busy[hour]) - busy_floor[hour] < job / 2.0
+    is_on_both =
+      busy_jobs[hour] > job / 2.0 and highest_or_zero(busy[hour]) - busy_floor[hour] < job / 2.0
     base = if is_on_both {
       quiet_day[hour]
     } else {
-      min(quiet_day[hour] - job, smallest(quiet[hour]))
+      min(quiet_day[hour] - job, stats.lowest(quiet[hour]))
     }
 
     max(busy_floor[hour] - base, 0.0)
@@ -132,5 +133,3 @@ fn Day.lack_of(self, swell: [F64], busy_floor: [F64], least: F64) -> F64 {
 
   max(lacks.sorted_by(lack => -lack).get(lacks.size / 4) else 0.0, 0.0)
 }
-
-fn smallest(heights: [F64]) -> F64 { heights.min_by(height => height) else panic("it has some") }

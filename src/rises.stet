@@ -2,7 +2,8 @@
 part rests
 
 import ./hours
-import ./shape { median }
+import ./shape
+import ./stats { highest_or_zero, median }
 import ./timeline { Timeline }
 import ./weekly
 
@@ -32,7 +33,9 @@ pub type Rises {
 // Returns none unless a whole day is known. `latest` is the latest sample's usage.
 pub fn Rises.new(timeline: Timeline, latest: Int) -> Rises? {
   size = timeline.peaks.size
-  pace = try usual(List.filled_by(size, index => timeline.rise(index - hours.per_day, index)))
+  pace = try stats.median_of_known(
+    List.filled_by(size, index => timeline.rise(index - hours.per_day, index))
+  )
   paced = List.filled_by(size, index => {
     timeline.peaks[index].map(peak => F64(peak) - pace * hours.in_days(index))
   })
@@ -42,7 +45,7 @@ pub fn Rises.new(timeline: Timeline, latest: Int) -> Rises? {
   // Next to a jump or a purge these are too high, but they're never too low.
   swells = List.filled_by(size, index => {
     if not (hours.per_day <= index < size - hours.per_day) { return none }
-    low = try lowest(paced[index - hours.per_day..=index + hours.per_day])
+    low = try stats.lowest_if_all_known(paced[index - hours.per_day..=index + hours.per_day])
     some((try paced[index]) + missing[index] - low)
   })
 
@@ -50,14 +53,16 @@ pub fn Rises.new(timeline: Timeline, latest: Int) -> Rises? {
   for index, swell in swells { seen[index % hours.per_day].push(swell else continue) }
   if seen.any(days => days.is_empty()) { return none }
 
-  fixed = seen.map(days => days.min_by(swell => swell) else panic("every hour was seen"))
+  fixed = seen.map(days => stats.lowest(days))
   levels = List.filled_by(size, index => {
     paced[index].map(peak => peak - max(fixed[index % hours.per_day] - missing[index], 0.0))
   })
 
-  range = try usual(swells.chunks(hours.per_day).map(day => highest(day)))
-  step =
-    try usual(List.filled_by(size - 1, at => some(((try levels[at + 1]) - try levels[at]).abs())))
+  range =
+    try stats.median_of_known(swells.chunks(hours.per_day).map(day => stats.highest_of_known(day)))
+  step = try stats.median_of_known(
+    List.filled_by(size - 1, at => some(((try levels[at + 1]) - try levels[at]).abs()))
+  )
   Rises {
     latest: (try levels[size - 1]) - F64((try timeline.peaks[size - 1]) - latest),
     least: max(max(range / 20.0, F64(latest) / 1000.0), noise_steps * step),
@@ -115,8 +120,6 @@ pub fn unmarked(timeline: Timeline, rises: [F64]) -> List<F64> {
   kept
 }
 
-pub fn largest(rises: [F64]) -> F64 { rises.max_by(rise => rise) else 0.0 }
-
 // What enough of these `rises` reach to make it a habit, or else 0.
 pub fn third_largest(rises: [F64]) -> F64 {
   rises.sorted_by(rise => -rise).get(weekly.min_repeats - 1) else 0.0
@@ -124,7 +127,7 @@ pub fn third_largest(rises: [F64]) -> F64 {
 
 // The largest of the `rises` that are from the index `from` up to `to`, or near them.
 pub fn largest_near(rises: [F64], from: Int, to: Int) -> F64 {
-  largest(rises[max(from - near_hours, 0)..min(to + near_hours, rises.size)])
+  highest_or_zero(rises[max(from - near_hours, 0)..min(to + near_hours, rises.size)])
 }
 
 // Returns how much of each hour's height is there for at most `length` hours, on days like this.
@@ -139,23 +142,9 @@ fn brief_part(heights: [F64], length: Int) -> List<F64> {
 fn above_surroundings(levels: [F64?], length: Int) -> List<F64?> {
   var kept = List<F64?>.filled(levels.size, none)
   for start in 0..levels.size - length {
-    low = lowest(levels[start..=start + length]) else continue
+    low = stats.lowest_if_all_known(levels[start..=start + length]) else continue
     for edit best in kept[start..=start + length] { best = max(best else low, low) }
   }
 
   List.filled_by(levels.size, index => some((try levels[index]) - try kept[index]))
-}
-
-// Returns none unless all are known.
-fn lowest(values: [F64?]) -> F64? {
-  var low = F64.infinity()
-  for value in values { low = min(low, try value) }
-  low
-}
-
-fn highest(values: [F64?]) -> F64? { try values.filter_map(value => value).max_by(value => value) }
-
-fn usual(values: [F64?]) -> F64? {
-  known = values.filter_map(value => value)
-  if known.is_empty() { none } else { median(known) }
 }

@@ -2,6 +2,7 @@
 import ./copies
 import ./hours { LocalHour }
 import ./jumps { Change }
+import ./stats { median }
 import ./timeline { Timeline }
 
 // In fewer whole days than this, one odd day can't be told from the usual ones.
@@ -65,7 +66,7 @@ pub fn learn(timeline: Timeline, growth: Change, piles_up: Bool = false) -> Shap
     heights,
     reaches: with_peak(heights, recent.map(day => day.value)),
     middle_day: recent[recent.size / 2].key,
-    swell_growth: swell_growth(Map.of_pairs(days.map((day, known) => (day, highest(known))))),
+    swell_growth: swell_growth(Map.of_pairs(days.map((day, known) => (day, stats.highest(known))))),
     dip: median(recent.map(day => dip_of(timeline, day.key, day.value))),
     days_learned: days.size,
     days: proof_only(days.keys()),
@@ -74,7 +75,7 @@ pub fn learn(timeline: Timeline, growth: Change, piles_up: Bool = false) -> Shap
 
 // Returns the recent days that are the highest only because of two copies. They'd be a majority.
 fn days_of_copies(timeline: Timeline, days: Map<Int, Heights>, growth: Change) -> List<Int> {
-  ranked = days.keys().last_items(recent_days).sorted_by(day => -highest(days[day]))
+  ranked = days.keys().last_items(recent_days).sorted_by(day => -stats.highest(days[day]))
   if ranked.size <= copies.max_days { return [] }
 
   suspects = ranked[..copies.max_days]
@@ -85,13 +86,13 @@ fn days_of_copies(timeline: Timeline, days: Map<Int, Heights>, growth: Change) -
 // A peak that comes at a different hour each day is in no hour's median, but still has to fit. It's
 // expected at its usual hour, if it has one, and wherever one of the `days` had it instead.
 fn with_peak(medians: Heights, days: [Heights]) -> Heights {
-  (peak, usual_hour) = (median(days.map(day => highest(day))), top_hour(medians))
+  (peak, usual_hour) = (median(days.map(day => stats.highest(day))), top_hour(medians))
   nearly = 0.9 * peak
   var reaches = medians
   if medians[usual_hour] >= nearly { reaches[usual_hour] = peak }
   for day in days {
     base = min(day[usual_hour], medians[usual_hour])
-    if base < nearly and highest(day) > (base + peak) / 2.0 { reaches[top_hour(day)] = peak }
+    if base < nearly and stats.highest(day) > (base + peak) / 2.0 { reaches[top_hour(day)] = peak }
   }
 
   reaches
@@ -127,7 +128,7 @@ fn heights_of(peaks: [Int?], gain: F64) -> Heights? {
     height = F64(try try peaks.get(hour)) - gain * hours.in_days(hour)
   }
 
-  lowest = heights.min_by(height => height) else panic("a day has hours")
+  lowest = stats.lowest(heights)
   for edit height in heights { height -= lowest }
   heights
 }
@@ -141,17 +142,6 @@ fn dip_of(timeline: Timeline, day: Int, heights: Heights) -> F64 {
   }
 
   deepest
-}
-
-fn highest(heights: Heights) -> F64 {
-  heights.max_by(height => height) else panic("a day has hours")
-}
-
-// Of two middle values it takes the higher, since a missed overflow costs more than an early one.
-pub fn median(values: [F64]) -> F64 {
-  require not values.is_empty()
-
-  values.sorted_by(value => value)[values.size / 2]
 }
 
 // How high the disk usually is in this hour.
@@ -171,18 +161,18 @@ pub fn Shape.swell_at(self, hour: LocalHour) -> F64 {
 }
 
 // How far the disk rises in a usual day.
-pub fn Shape.swell(self) -> F64 { highest(@reaches) }
+pub fn Shape.swell(self) -> F64 { stats.highest(@reaches) }
 
 // The same, with this much more at each hour of the day.
 pub fn Shape.swell_with(self, more: fn(Int) -> F64) -> F64 {
   var reaches = @reaches
   for hour, edit reach in reaches { reach += more(hour) }
-  highest(reaches)
+  stats.highest(reaches)
 }
 
 // The hours of the day in which the disk is usually no more than `slack` above its lowest.
 pub fn Shape.low_hours(self, slack: F64) -> Set<Int> {
-  lowest = @heights.min_by(height => height) else panic("a day has hours")
+  lowest = stats.lowest(@heights)
   var found = Set<Int>()
   for hour, height in @heights {
     if height <= lowest + slack { found.add(hour) }

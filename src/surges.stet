@@ -5,7 +5,8 @@ import ./hours { Hour, LocalHour, Span }
 import ./jumps { Change }
 import ./progress { Progress }
 import ./sample { ByteCount, max_bytes }
-import ./shape { median }
+import ./shape
+import ./stats { median }
 import ./timeline { Timeline }
 
 // It takes this many hours to begin a surge, and to give its pace.

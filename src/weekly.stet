@@ -3,6 +3,7 @@
 import ./hours { LocalHour }
 import ./sample { max_bytes }
 import ./shape
+import ./stats { median }
 import ./timeline { Timeline }
 
 // What comes on the same weekday this many times is a habit, and not a one-time jump.
@@ -38,7 +39,7 @@ pub fn Cycle.height_at(self, hour: LocalHour) -> F64 { @heights[hours.of_week(ho
 // swell that all days have.
 pub fn Cycle.range_with(self, more: fn(Int) -> F64) -> F64 {
   heights = List.filled_by(hours.per_week, hour => @heights[hour] + more(hour))
-  highest(heights) - lowest(heights)
+  stats.highest(heights) - stats.lowest(heights)
 }
 
 // Whether the disk usually changes by much less than an ordinary day's gain, in the day from
@@ -49,7 +50,7 @@ pub fn Cycle.is_rest_day(self, start: LocalHour) -> Bool {
     @height_at(from + hours.per_day) - @height_at(from)
   })
 
-  (@daily_gain + rises[0] - shape.median(rises)).abs() < 0.75 * @daily_gain
+  (@daily_gain + rises[0] - median(rises)).abs() < 0.75 * @daily_gain
 }
 
 // Returns the most that a week rises above the floor, now that a day swells by `daily_swell`. A
@@ -98,7 +99,7 @@ pub fn learn(recorded: Timeline) -> Cycle {
   if days.is_empty() { return Cycle {} }
 
   var ordinary: Rises = [0.0; hours.per_day + 1]
-  for hour, edit rise in ordinary { rise = shape.median(days.map(day => day[hour])) }
+  for hour, edit rise in ordinary { rise = median(days.map(day => day[hour])) }
 
   // Each day begins where the one before it ended.
   var surpluses = List<F64>(), carried = 0.0
@@ -121,13 +122,13 @@ pub fn learn(recorded: Timeline) -> Cycle {
     hour => ordinary[hour] - ordinary[hours.per_day] * hours.in_days(hour),
   )
   usual_week = List.filled_by(hours.per_week, hour => swells[hours.of_day(hour)] + surpluses[hour])
-  base = lowest(usual_week) - lowest(swells)
+  base = stats.lowest(usual_week) - stats.lowest(swells)
   Cycle {
     heights: List.filled_by(hours.per_week, hour => {
       surpluses[hours.of_week(hour - timeline.start - first)] - base
     }),
-    daily_swell: highest(swells) - lowest(swells),
-    weekly_swell: highest(usual_week) - lowest(usual_week),
+    daily_swell: stats.highest(swells) - stats.lowest(swells),
+    weekly_swell: stats.highest(usual_week) - stats.lowest(usual_week),
     daily_gain: ordinary[hours.per_day],
     cut: first,
   }
@@ -155,7 +156,7 @@ fn new_filling_at(timeline: Timeline, index: Int) -> F64? {
   earlier = List.filled_by(index / hours.per_day, days => index - (days + 1) * hours.per_day)
   rises = earlier.map(at => timeline.rise(at - 1, at))
   weeks = rises.chunks(7).filter_map(week => try week.get(6)).sorted_by(rise => -rise)
-  usual = max(try weeks.get(min_repeats - 1), shape.median(rises.filter_map(rise => rise)))
+  usual = max(try weeks.get(min_repeats - 1), median(rises.filter_map(rise => rise)))
   excess = (try timeline.rise(index - 1, index)) - usual
   if excess > max(usual, F64(try timeline.peaks[index]) / 1000.0) { excess } else { none }
 }
@@ -167,7 +168,7 @@ fn steadiest_hour(timeline: Timeline) -> Int {
 
   // Copies can sway the average in favor of an hour in the middle of an uneven swell. So the hours
   // whose days usually differ by far more than another's come last.
-  least = lowest(wobbles.map(known => known.usual))
+  least = stats.lowest(wobbles.map(known => known.usual))
   ranked = List.filled_by(hours.per_day, hour => hour).sorted_by(hour => {
     Wobble { average, usual } = wobbles[hour]
     (usual > 4.0 * least + average / 100.0, average)
@@ -195,7 +196,7 @@ fn wobble(timeline: Timeline, hour: Int) -> Wobble {
     return Wobble { average: F64.infinity(), usual: F64.infinity() }
   }
 
-  Wobble { average: differences.sum() / F64(differences.size), usual: shape.median(differences) }
+  Wobble { average: differences.sum() / F64(differences.size), usual: median(differences) }
 }
 
 // If days begin at `hour`, takes the weekday that has twice fallen furthest. Returns how much less
@@ -244,7 +245,3 @@ fn habit(seen: [Rises], ordinary: Rises, hour: Int, repeats: Int) -> F64 {
   surpluses = seen.map(day => day[hour] - ordinary[hour]).sorted_by(surplus => surplus)
   max(surpluses[seen.size - repeats], 0.0) + min(surpluses[repeats - 1], 0.0)
 }
-
-fn lowest(values: [F64]) -> F64 { values.min_by(value => value) else panic("a week has hours") }
-
-fn highest(values: [F64]) -> F64 { values.max_by(value => value) else panic("a week has hours") }

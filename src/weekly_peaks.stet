@@ -1,8 +1,9 @@
 // Learns the rises that are larger on one weekday than on the others, as a full backup is. Hours of
 // the week count from the start of the timeline here.
 import ./hours
-import ./rises { Rises, largest, third_largest }
-import ./shape { median }
+import ./rises { Rises, third_largest }
+import ./shape
+import ./stats { highest_or_zero, median }
 
 // A weekly peak may move by this many hours.
 pub const max_shift = 6
@@ -50,8 +51,8 @@ pub fn learn(found: Rises, take so_far: List<F64>) -> WeeklyPeaks {
 
 // A peak has its full size in each hour of the week in which it has come.
 pub fn WeeklyPeaks.height_at(self, hour: Int) -> F64 {
-  size = largest(List.filled_by(window, back => @sizes[hours.of_week(hour - back)]))
-  min(size, largest(@each_week(hour)))
+  size = highest_or_zero(List.filled_by(window, back => @sizes[hours.of_week(hour - back)]))
+  min(size, highest_or_zero(@each_week(hour)))
 }
 
 // What three weeks have held at this very hour, whether or not other days do too.
@@ -105,7 +106,7 @@ fn starts_of(first: Int, held: [F64]) -> List<Int> {
 
 // The largest rise in as much of the window from the index `start` as there is.
 fn top_of(held: [F64], start: Int) -> F64 {
-  largest(held[max(start, 0)..(start + window).clamp(0, held.size)])
+  highest_or_zero(held[max(start, 0)..(start + window).clamp(0, held.size)])
 }
 
 // The largest rise near that window, on a usual one of the seven days around it.
