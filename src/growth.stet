@@ -14,7 +14,7 @@ const quiet_hour_count = 6
 type HourOfDay = Int where 0 <= it < hours.per_day
 
 // The change in a day, between the peaks at two indexes. They're further apart across a gap.
-type Day { from: Int, to: Int, change: Change }
+type DailyChange { from: Int, to: Int, change: Change }
 
 // Whether the disk has gained from `low` to `high` bytes a day, between any two peaks at the same
 // hour, but for its marked cleanups and one jump. That jump may be of any size, and may take all of
@@ -97,7 +97,7 @@ fn middle(rates: [Change]) -> Change? {
 }
 
 // If the largest changes are the halves of two copies, returns the largest of the others.
-fn limit_of_copies(timeline: Timeline, days: [Day]) -> Change? {
+fn limit_of_copies(timeline: Timeline, days: [DailyChange]) -> Change? {
   largest = days.sorted_by(day => -day.change)
   limit = (try largest.get(copies.max_days)).change
   halves = largest[..copies.max_days].map(day => day.from)
@@ -105,7 +105,7 @@ fn limit_of_copies(timeline: Timeline, days: [Day]) -> Change? {
 }
 
 // No change counts as more than the `limit`, if there is one.
-fn rate_of(timeline: Timeline, days: [Day], limit: Change?) -> Change {
+fn rate_of(timeline: Timeline, days: [DailyChange], limit: Change?) -> Change {
   require days.size >= jumps.min_changes
   proved require are_changes(days, timeline)
 
@@ -136,13 +136,13 @@ fn rate_of(timeline: Timeline, days: [Day], limit: Change?) -> Change {
 }
 
 // Whether the changes that are no more than `limit` are too far apart to be one fall.
-fn outlasts_a_jump(days: [Day], limit: Change) -> Bool {
+fn outlasts_a_jump(days: [DailyChange], limit: Change) -> Bool {
   first = days.find_where(day => day.change <= limit) else return false
   last = days.find_last_where(day => day.change <= limit) else return false
   last - first >= jumps.max_jump_days
 }
 
-fn overall_rate(timeline: Timeline, days: [Day]) -> Change {
+fn overall_rate(timeline: Timeline, days: [DailyChange]) -> Change {
   require days.size >= jumps.min_changes
   proved require are_changes(days, timeline)
 
@@ -154,7 +154,7 @@ fn overall_rate(timeline: Timeline, days: [Day]) -> Change {
   rate_of(timeline, days, if is_sure { limit } else { none })
 }
 
-fn last_week_rate(timeline: Timeline, cycle: Cycle, days: [Day]) -> Change {
+fn last_week_rate(timeline: Timeline, cycle: Cycle, days: [DailyChange]) -> Change {
   require days.size >= jumps.min_changes
   proved require are_changes(days, timeline)
 
@@ -173,10 +173,10 @@ fn last_week_rate(timeline: Timeline, cycle: Cycle, days: [Day]) -> Change {
 }
 
 // Returns the changes from day to day at one hour.
-fn days_from(timeline: Timeline, hour: HourOfDay) -> List<Day> {
+fn days_from(timeline: Timeline, hour: HourOfDay) -> List<DailyChange> {
   claim are_changes(result, timeline)
 
-  var days = List<Day>(), previous: (Int, Int)? = none
+  var days = List<DailyChange>(), previous: (Int, Int)? = none
   for day in 0..(timeline.peaks.size + hours.per_day - 1 - hour) / hours.per_day {
     // The changes so far don't overlap, and each is a day or more long.
     invariant are_in_order(days, timeline)
@@ -201,7 +201,7 @@ fn days_from(timeline: Timeline, hour: HourOfDay) -> List<Day> {
     peak = timeline.peaks[index] else continue
     if previous is some((earlier, earlier_peak)) and not timeline.is_unusual(earlier, index) {
       change = (peak - earlier_peak) / ((index - earlier) / hours.per_day)
-      days.push(Day { from: earlier, to: index, change })
+      days.push(DailyChange { from: earlier, to: index, change })
     }
 
     previous = (index, peak)

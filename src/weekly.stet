@@ -15,10 +15,10 @@ const min_filling_hours = 3
 const four_weeks = 4 * hours.per_week
 
 // How far usage has risen since a day began, at each of its hours and at the next day's start.
-type Rises = [F64; hours.per_day + 1]
+type DayCurve = [F64; hours.per_day + 1]
 
 // How much the days that begin at some hour differ from a week before, in bytes.
-data Wobble { average: F64, usual: F64 }
+data Mismatch { average: F64, usual: F64 }
 
 pub type Cycle {
   // How many bytes more than on an ordinary day the disk holds, at each hour of the week. They have
@@ -88,17 +88,17 @@ pub fn Cycle.remove_from(self, timeline: Timeline) -> Timeline {
 pub fn learn(recorded: Timeline) -> Cycle {
   timeline = without_new_filling(recorded)
   first = steadiest_hour(timeline)
-  var weekdays = List.filled(7, List<Rises>()), hidden = Set<Int>()
+  var weekdays = List.filled(7, List<DayCurve>()), hidden = Set<Int>()
   for start in first..timeline.peaks.size by hours.per_day {
     weekday = start / hours.per_day % 7
     if timeline.has_surge(start, start + hours.per_day) { hidden.add(weekday) }
-    weekdays[weekday].push(rises_from(timeline, start) else continue)
+    weekdays[weekday].push(curve_from(timeline, start) else continue)
   }
 
   days = weekdays.flat_map(seen => seen)
   if days.is_empty() { return Cycle {} }
 
-  var ordinary: Rises = [0.0; hours.per_day + 1]
+  var ordinary: DayCurve = [0.0; hours.per_day + 1]
   for hour, edit rise in ordinary { rise = median(days.map(day => day[hour])) }
 
   // Each day begins where the one before it ended.
@@ -164,13 +164,13 @@ fn new_filling_at(timeline: Timeline, index: Int) -> F64? {
 // Days are cut at the hour whose daily changes differ least from week to week, so that a cleanup
 // or a purge that comes a little late doesn't slip into the next one.
 fn steadiest_hour(timeline: Timeline) -> Int {
-  wobbles = List.filled_by(hours.per_day, hour => wobble(timeline, hour))
+  mismatches = List.filled_by(hours.per_day, hour => mismatch(timeline, hour))
 
   // Copies can sway the average in favor of an hour in the middle of an uneven swell. So the hours
   // whose days usually differ by far more than another's come last.
-  least = stats.lowest(wobbles.map(known => known.usual))
+  least = stats.lowest(mismatches.map(known => known.usual))
   ranked = List.filled_by(hours.per_day, hour => hour).sorted_by(hour => {
-    Wobble { average, usual } = wobbles[hour]
+    Mismatch { average, usual } = mismatches[hour]
     (usual > 4.0 * least + average / 100.0, average)
   })
 
@@ -183,7 +183,7 @@ fn steadiest_hour(timeline: Timeline) -> Int {
   }) else ranked[0]
 }
 
-fn wobble(timeline: Timeline, hour: Int) -> Wobble {
+fn mismatch(timeline: Timeline, hour: Int) -> Mismatch {
   var differences = List<F64>()
   for start in hour + hours.per_week..timeline.peaks.size by hours.per_day {
     change = timeline.rise(start, start + hours.per_day) else continue
@@ -193,10 +193,10 @@ fn wobble(timeline: Timeline, hour: Int) -> Wobble {
   }
 
   if differences.is_empty() {
-    return Wobble { average: F64.infinity(), usual: F64.infinity() }
+    return Mismatch { average: F64.infinity(), usual: F64.infinity() }
   }
 
-  Wobble { average: differences.sum() / F64(differences.size), usual: median(differences) }
+  Mismatch { average: differences.sum() / F64(differences.size), usual: median(differences) }
 }
 
 // If days begin at `hour`, takes the weekday that has twice fallen furthest. Returns how much less
@@ -215,8 +215,8 @@ fn purge_spread(timeline: Timeline, hour: Int) -> (F64, F64)? {
 }
 
 // Returns none unless all of the day's hours are known, and it has no unusual cleanup.
-fn rises_from(timeline: Timeline, start: Int) -> Rises? {
-  var rises: Rises = [0.0; hours.per_day + 1]
+fn curve_from(timeline: Timeline, start: Int) -> DayCurve? {
+  var rises: DayCurve = [0.0; hours.per_day + 1]
   for hour, edit rise in rises { rise = try wrapped_rise(timeline, start, start + hour) }
   rises
 }
@@ -240,7 +240,7 @@ fn wrapped_rise(timeline: Timeline, from: Int, to: Int) -> F64? {
 
 // Returns how much more, or less, than an ordinary day a weekday has risen by this hour, in at
 // least `repeats` of the weeks in which it was `seen`.
-fn habit(seen: [Rises], ordinary: Rises, hour: Int, repeats: Int) -> F64 {
+fn habit(seen: [DayCurve], ordinary: DayCurve, hour: Int, repeats: Int) -> F64 {
   if seen.size < repeats { return 0.0 }
   surpluses = seen.map(day => day[hour] - ordinary[hour]).sorted_by(surplus => surplus)
   max(surpluses[seen.size - repeats], 0.0) + min(surpluses[repeats - 1], 0.0)

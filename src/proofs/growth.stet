@@ -13,13 +13,13 @@ spec fn is_no_faster(growth: Int, timeline: Timeline) -> Bool {
 }
 
 // Whether these are changes of the timeline, and as many as its eight days give.
-spec fn are_changes(days: [Day], timeline: Timeline) -> Bool {
+spec fn are_changes(days: [DailyChange], timeline: Timeline) -> Bool {
   are_in_order(days, timeline) and every first: Int {
     if has_eight_days(timeline, first) { days.size >= 7 }
   }
 }
 
-spec fn are_in_order(days: [Day], timeline: Timeline) -> Bool {
+spec fn are_in_order(days: [DailyChange], timeline: Timeline) -> Bool {
   every day in days { is_change(day, timeline) } and every at, day in days {
     every later_at, later in days {
       later_at <= at or day.to + 24 * (later_at - at - 1) <= later.from
@@ -27,7 +27,7 @@ spec fn are_in_order(days: [Day], timeline: Timeline) -> Bool {
   }
 }
 
-spec fn is_change(day: Day, timeline: Timeline) -> Bool {
+spec fn is_change(day: DailyChange, timeline: Timeline) -> Bool {
   0 <= day.from < day.to < timeline.peaks.size
     and (day.to - day.from) % 24 == 0
     and not timeline.is_unusual(day.from, day.to)
@@ -37,7 +37,7 @@ spec fn is_change(day: Day, timeline: Timeline) -> Bool {
 }
 
 // Only the first change that ends after the jump began, and the two after it, can have it in them.
-proof fn jump_is_in_three(timeline: Timeline, days: [Day], jump: Int, low: Int, high: Int) {
+proof fn jump_is_in_three(timeline: Timeline, days: [DailyChange], jump: Int, low: Int, high: Int) {
   require are_in_order(days, timeline), is_steady_but_for(timeline, jump, low, high)
 
   spec touched = days.find_where(day => day.to > jump) else 0
