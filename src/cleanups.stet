@@ -1,6 +1,7 @@
 // Finds the falls in a disk's usage, so that the user can point at one.
 import ./history { Usage }
 import ./hours { Hour, Span }
+import ./noise { whole_noise_floor }
 import ./sample { ByteCount }
 
 // `freed` is measured between hourly peaks, so it leaves out what filled up again within the hour.
@@ -51,7 +52,7 @@ pub fn least_fall(peaks: [(Hour, ByteCount)]) -> Int {
   falls = peaks.chunks(hours.per_day).map(day => {
     sizes = day.map(((_, peak)) => peak).sorted()
     highest = sizes[sizes.size - 1]
-    max((highest - sizes[0]) / 10, highest / 1000)
+    max((highest - sizes[0]) / 10, whole_noise_floor(highest))
   })
 
   falls.sorted()[(falls.size - 1) / 2]

@@ -4,6 +4,7 @@ import ./cleanups
 import ./history { Usage }
 import ./hours { Hour, LocalHour, Span }
 import ./jobs { Jobs }
+import ./noise { noise_floor }
 import ./shape
 import ./stats { median }
 import ./timeline { Timeline }
@@ -115,7 +116,7 @@ fn steps_of(usage: Usage, local_zone: Zone) -> List<Step> {
         usage.lows.get(hour + 1).map(low => low - usage.lows[hour]) else (peak - before)
       ),
       has_cleanup: cleaned.has(hour) or fall > least_fall + 2.0 * max(usual_dip, 0.0),
-      least: F64(peak) / 1000.0,
+      least: noise_floor(peak),
     })
   }
 

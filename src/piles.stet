@@ -5,7 +5,6 @@
 // what each weekday does, and a jump is outvoted.
 import ./hours
 import ./jumps { max_jump_days }
-import ./shape
 import ./stats { median }
 import ./timeline { Timeline }
 

@@ -6,6 +6,7 @@ import ./history { Usage }
 import ./hours { Hour, Span }
 import ./jobs
 import ./jumps { Change }
+import ./noise
 import ./sample { ByteCount }
 import ./shape
 import ./surges { Course, Surge }
@@ -13,7 +14,7 @@ import ./timeline { Timeline }
 import ./weekly
 
 // A surge can't outlast this at a steady pace, since that has to be over a thousandth of the usage.
-const max_unseen_hours = 1000
+const max_unseen_hours = noise.parts_of_usage
 
 // Leaving out this many hours still leaves two of each weekday in four weeks.
 const suspect_hours = 13 * hours.per_day - 1

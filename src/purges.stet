@@ -1,6 +1,7 @@
 // Finds a disk's weekly purge. What the purges leave behind is how the disk really grows, however
 // much piled up in between.
 import ./hours { LocalHour }
+import ./noise { whole_noise_floor }
 import ./piles { PurgeHours }
 import ./sample { max_bytes }
 import ./shape
@@ -197,7 +198,7 @@ fn is_steady(gains: [Int], used: Int, range: Int) -> Bool {
   earlier = gains[1..].sorted()
   (least, most) = (F64(earlier[0]), F64(earlier[earlier.size - 1]))
   noise = min(100.0 * (most - least), F64(range / hours.per_week))
-  slack = max(F64(max(used, range) / 1000), noise)
+  slack = max(F64(whole_noise_floor(max(used, range))), noise)
   least - slack <= F64(gains[0]) <= most + slack
     and earlier.any(gain => is_alike(gain, gains[0], range) or F64(gain - gains[0]).abs() <= slack)
 }

@@ -2,8 +2,8 @@
 part rests
 
 import ./hours
-import ./shape
-import ./stats { highest_or_zero, median }
+import ./noise { noise_floor }
+import ./stats { highest_or_zero, median, median_of_known }
 import ./timeline { Timeline }
 import ./weekly
 
@@ -33,9 +33,7 @@ pub type Rises {
 // Returns none unless a whole day is known. `latest` is the latest sample's usage.
 pub fn Rises.new(timeline: Timeline, latest: Int) -> Rises? {
   size = timeline.peaks.size
-  pace = try stats.median_of_known(
-    List.filled_by(size, index => timeline.rise(index - hours.per_day, index))
-  )
+  pace = try median_of_known(List.filled_by(size, at => timeline.rise(at - hours.per_day, at)))
   paced = List.filled_by(size, index => {
     timeline.peaks[index].map(peak => F64(peak) - pace * hours.in_days(index))
   })
@@ -58,14 +56,13 @@ pub fn Rises.new(timeline: Timeline, latest: Int) -> Rises? {
     paced[index].map(peak => peak - max(fixed[index % hours.per_day] - missing[index], 0.0))
   })
 
-  range =
-    try stats.median_of_known(swells.chunks(hours.per_day).map(day => stats.highest_of_known(day)))
-  step = try stats.median_of_known(
+  range = try median_of_known(swells.chunks(hours.per_day).map(day => stats.highest_of_known(day)))
+  step = try median_of_known(
     List.filled_by(size - 1, at => some(((try levels[at + 1]) - try levels[at]).abs()))
   )
   Rises {
     latest: (try levels[size - 1]) - F64((try timeline.peaks[size - 1]) - latest),
-    least: max(max(range / 20.0, F64(latest) / 1000.0), noise_steps * step),
+    least: max(max(range / 20.0, noise_floor(latest)), noise_steps * step),
     levels,
     fixed,
     range,

@@ -5,7 +5,6 @@ import ./hours { Hour, LocalHour, Span }
 import ./jumps { Change }
 import ./progress { Progress }
 import ./sample { ByteCount, max_bytes }
-import ./shape
 import ./stats { median }
 import ./timeline { Timeline }
 

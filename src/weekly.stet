@@ -1,8 +1,8 @@
 // Learns how a disk's weekdays differ from one another, as they do if it's purged on Mondays or is
 // idle at weekends. With that cycle taken out, all of its days are alike.
 import ./hours { LocalHour }
+import ./noise { noise_floor }
 import ./sample { max_bytes }
-import ./shape
 import ./stats { median }
 import ./timeline { Timeline }
 
@@ -158,7 +158,7 @@ fn new_filling_at(timeline: Timeline, index: Int) -> F64? {
   weeks = rises.chunks(7).filter_map(week => try week.get(6)).sorted_by(rise => -rise)
   usual = max(try weeks.get(min_repeats - 1), median(rises.filter_map(rise => rise)))
   excess = (try timeline.rise(index - 1, index)) - usual
-  if excess > max(usual, F64(try timeline.peaks[index]) / 1000.0) { excess } else { none }
+  if excess > max(usual, noise_floor(try timeline.peaks[index])) { excess } else { none }
 }
 
 // Days are cut at the hour whose daily changes differ least from week to week, so that a cleanup

@@ -2,7 +2,6 @@
 // the week count from the start of the timeline here.
 import ./hours
 import ./rises { Rises, third_largest }
-import ./shape
 import ./stats { highest_or_zero, median }
 
 // A weekly peak may move by this many hours.
