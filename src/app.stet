@@ -82,7 +82,7 @@ fn forecast_all(feed: Feed, marks: Marks, local_zone: Zone, before: [Outlook]) -
   now = hours.containing(feed.now)
   var disks = feed.disks.map((name, history) => {
     with_trial(
-      Outlook.new(name, history, local_zone, now, marks.of_disk(name), marks.plans_of(name)),
+      Outlook.new(name, history, local_zone, now, marks.cleanups_of(name), marks.plans_of(name)),
       extras.get(name) else 0,
     )
   })

@@ -17,7 +17,7 @@ type HourOfDay = Int where 0 <= it < hours.per_day
 type DailyChange { from: Int, to: Int, change: Change }
 
 // Whether the disk has gained from `low` to `high` bytes a day, between any two peaks at the same
-// hour, but for its marked cleanups and one jump. That jump may be of any size, and may take all of
+// hour, but for what's left out and one jump. That jump may be of any size, and may take all of
 // the 48 hours that begin in the hour at the index `jump`.
 pub spec fn is_steady_but_for(timeline: Timeline, jump: Int, low: Int, high: Int) -> Bool {
   opaque
@@ -27,7 +27,7 @@ pub spec fn is_steady_but_for(timeline: Timeline, jump: Int, low: Int, high: Int
       if from < to
           and (to - from) % 24 == 0
           and (to <= jump or from > jump + 48)
-          and not timeline.is_unusual(from, to)
+          and not timeline.is_left_out(from, to)
           and earlier is some(before)
           and later is some(after) {
         low * ((to - from) / 24) <= after - before <= high * ((to - from) / 24)
@@ -40,7 +40,7 @@ pub spec fn is_steady_but_for(timeline: Timeline, jump: Int, low: Int, high: Int
 pub spec fn has_eight_days(timeline: Timeline, first: Int) -> Bool {
   0 <= first <= timeline.peaks.size - 8 * 24
     and every index in first..first + 8 * 24 { timeline.peaks[index] is not none }
-    and every index in first..first + 7 * 24 { not timeline.is_unusual(index, index + 24) }
+    and every index in first..first + 7 * 24 { not timeline.is_left_out(index, index + 24) }
 }
 
 // A growth that no one jump has pulled out of the range of the disk's other changes.
@@ -199,7 +199,7 @@ fn days_from(timeline: Timeline, hour: HourOfDay) -> List<DailyChange> {
 
     index = hour + day * hours.per_day
     peak = timeline.peaks[index] else continue
-    if previous is some((earlier, earlier_peak)) and not timeline.is_unusual(earlier, index) {
+    if previous is some((earlier, earlier_peak)) and not timeline.is_left_out(earlier, index) {
       change = (peak - earlier_peak) / ((index - earlier) / hours.per_day)
       days.push(DailyChange { from: earlier, to: index, change })
     }

@@ -2,8 +2,8 @@
 import ./hours { Hour }
 import ./sample { ByteCount, Capacity, Sample }
 
-// How many bytes were in use. It has no capacity in it, and nor is a forecast given any, so a disk
-// that's enlarged can't look emptier.
+// How many bytes were in use. It has no capacity in it, so a disk that's enlarged can't look
+// emptier. All that a forecast is told of capacity is the `full_hours` of the disk's History.
 pub type Usage {
   // The highest usage in each hour, since it's the peaks that have to fit.
   pub readonly peaks: Map<Hour, ByteCount>,

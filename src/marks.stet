@@ -12,7 +12,7 @@ pub data Marks { unusual: List<Mark> = [], planned: List<PlannedMark> = [] }
 // Puts a mark on, or takes it off.
 pub type Marking = unusual(Mark, is_on: Bool) | planned(PlannedMark, is_on: Bool)
 
-pub fn Marks.of_disk(self, disk: Str) -> List<Span> {
+pub fn Marks.cleanups_of(self, disk: Str) -> List<Span> {
   @unusual.filter(mark => mark.disk == disk).map(mark => mark.span)
 }
 
@@ -47,5 +47,5 @@ test "a mark comes off even if its cleanup has since grown, and only on its own 
 
   expect marks.unusual.size == 2
   marks.set(Mark { disk: "a", span: Span { from: 1, to: 3 } }, false)
-  expect marks.of_disk("a").is_empty() and marks.of_disk("b").size == 1
+  expect marks.cleanups_of("a").is_empty() and marks.cleanups_of("b").size == 1
 }

@@ -84,7 +84,7 @@ fn best_cut(held: [F64]) -> Int {
   scores.find_max_by(score => score) else panic("a day has hours")
 }
 
-// Returns the nights that are whole, and have no unusual cleanup.
+// Returns the nights that are whole, and have nothing left out.
 fn nights_of(timeline: Timeline, tops: [F64], cut: Int) -> List<Night> {
   var nights = List<Night>()
   for start in cut..=tops.size - hours.per_day by hours.per_day {

@@ -139,10 +139,10 @@ fn sharpest_falls(falls: [F64], width: Int) -> (PurgeHours, F64)? {
 }
 
 // Returns how much further the disk fell in each hour than it usually does at that time of day.
-// It's 0 where that isn't known, or the cleanup was unusual.
+// It's 0 where that isn't known, or is left out.
 fn odd_falls(timeline: Timeline) -> List<F64> {
   falls = List.filled_by(timeline.peaks.size, index => {
-    if timeline.is_unusual(index - 1, index + 1) { return none }
+    if timeline.is_left_out(index - 1, index + 1) { return none }
     some(F64((try timeline.low(index - 1)) - (try timeline.low(index))))
   })
 
@@ -158,7 +158,7 @@ fn odd_falls(timeline: Timeline) -> List<F64> {
 fn is_purged(timeline: Timeline, index: Int, range: Int) -> Bool {
   for week in 0..weekly.min_repeats {
     (before, after) = (index - week * hours.per_week - hours.per_day, index - week * hours.per_week)
-    if timeline.is_unusual(before, after + 1) { return false }
+    if timeline.is_left_out(before, after + 1) { return false }
     rise = (timeline.low(after) else return false) - (timeline.low(before) else return false)
     if not is_fall(F64(rise), range) { return false }
   }
@@ -204,13 +204,13 @@ fn is_steady(gains: [Int], used: Int, range: Int) -> Bool {
 }
 
 // Returns the changes in what was left by this hour from week to week, latest first, and as far
-// back as an unusual cleanup.
+// back as anything that's left out.
 fn weekly_gains(timeline: Timeline, index: Int) -> List<Int> {
   var gains = List<Int>()
   for weeks_ago in 0..=index / hours.per_week {
     after = index - weeks_ago * hours.per_week
     before = after - hours.per_week
-    if timeline.is_unusual(before, after) { break }
+    if timeline.is_left_out(before, after) { break }
     gains.push((left_by(timeline, after) else break) - (left_by(timeline, before) else break))
   }
 

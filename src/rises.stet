@@ -103,14 +103,14 @@ pub fn Rises.seen_coming(self, take rises: List<F64>) -> List<F64> {
   rises
 }
 
-// Returns the `rises` that can be learned from, since no unusual cleanup freed them.
+// Returns the `rises` that can be learned from, since nothing that's left out freed them.
 pub fn unmarked(timeline: Timeline, rises: [F64]) -> List<F64> {
   var kept = List<F64>()
   for run in rises.chunks_by(rise => rise > 0.0) {
     // One that came and went in the middle of a long surge is no part of that.
     (from, to) = (kept.size, kept.size + run.size)
-    is_marked =
-      timeline.is_unusual(from, to) and not timeline.is_amid_surge(from - max_hours, to + max_hours)
+    is_marked = timeline.is_left_out(from, to)
+      and not timeline.is_amid_surge(from - max_hours, to + max_hours)
     kept.append(run.map(rise => if is_marked { 0.0 } else { rise }))
   }
 

@@ -38,7 +38,7 @@ pub type Shape {
     every second, other in @days { first == second or day != other }
   }
 
-// Returns none if the timeline has too few whole days without an unusual cleanup. A disk that
+// Returns none if the timeline has too few whole days with nothing left out. A disk that
 // `piles_up` between purges fills at a pace of its own in each week, so each day's own gain is
 // taken out of that day in place of the growth.
 pub fn learn(timeline: Timeline, growth: Change, piles_up: Bool = false) -> Shape? {
@@ -49,7 +49,7 @@ pub fn learn(timeline: Timeline, growth: Change, piles_up: Bool = false) -> Shap
   var days = Map<Int, Heights>()
   for index in 0..timeline.peaks.size / hours.per_day {
     (start, end) = (index * hours.per_day, (index + 1) * hours.per_day)
-    if timeline.is_unusual(start, end - 1) { continue }
+    if timeline.is_left_out(start, end - 1) { continue }
     gain = if piles_up and timeline.rise(start, end) is some(own) { own } else { F64(growth) }
     days[hours.day(timeline.start) + index] =
       heights_of(timeline.peaks[start..end], gain) else continue

@@ -15,8 +15,9 @@ pub type Timeline {
   pub readonly peaks: List<Int?>,
   // How far below its peak each hour's lowest sample was.
   pub readonly dips: List<Int> = [],
-  // The cleanups and surges that the user has marked, as local hours, and the surges alone.
-  unusual: List<Span> = [],
+  // What's left out of all learning, in local hours: the cleanups that are marked as unusual, and
+  // the surges that `leaving_out` was given.
+  cleanups: List<Span> = [],
   surges: List<Span> = [],
 }
 
@@ -58,7 +59,7 @@ pub fn Timeline.new(usage: Usage, local_zone: Zone, unusual: [Span] = []) -> Tim
     timeline.push(hour - timeline.start, peak, dip)
   }
 
-  timeline.unusual = unusual.map(span => to_local(span, local_zone))
+  timeline.cleanups = unusual.map(span => to_local(span, local_zone))
   timeline
 }
 
@@ -68,12 +69,13 @@ fn to_local(span: Span, local_zone: Zone) -> Span {
   Span { from, to: max(hours.to_local(span.to, local_zone), from + 1) }
 }
 
-// Nothing is learned from these `surges`, just as from an unusual cleanup.
+// Nothing is learned from these `surges`, just as from an unusual cleanup. Deleting what a planned
+// one brought is given as a surge too.
 pub fn Timeline.leaving_out(self, surges: [Span], local_zone: Zone) -> Timeline {
   claim result.start == @start and result.peaks == @peaks
 
   local = surges.map(span => to_local(span, local_zone))
-  Timeline { ..self, unusual: @unusual + local, surges: @surges + local }
+  Timeline { ..self, surges: @surges + local }
 }
 
 // Returns the timeline with the peaks of just these hours.
@@ -103,13 +105,14 @@ pub fn Timeline.is_amid_surge(self, from: Int, to: Int) -> Bool {
 
 // Whether there was an unusual cleanup, or a surge that's left out, between the peaks at these two
 // indexes.
-pub fn Timeline.is_unusual(self, from: Int, to: Int) -> Bool {
-  @unusual.any(span => span.overlaps(Span { from: @start + from, to: @start + to }))
+pub fn Timeline.is_left_out(self, from: Int, to: Int) -> Bool {
+  between = Span { from: @start + from, to: @start + to }
+  @cleanups.any(span => span.overlaps(between)) or @has_surge(from, to)
 }
 
-// Whether the hours from `start` up to `end` are all known, and have no unusual cleanup.
+// Whether the hours from `start` up to `end` are all known, and none of them is left out.
 pub fn Timeline.is_whole(self, start: Int, end: Int) -> Bool {
-  not @is_unusual(start, end) and @peaks[start..end].all(peak => peak is not none)
+  not @is_left_out(start, end) and @peaks[start..end].all(peak => peak is not none)
 }
 
 // The lowest usage in the hour at this index, if it's known.
@@ -129,10 +132,10 @@ pub fn Timeline.last_week_bounds(self) -> (Int, Int)? {
   (try known.min(), try known.max())
 }
 
-// How far usage rose between two indexes. It's none if either is unknown, or if an unusual cleanup
-// came between them.
+// How far usage rose between two indexes. It's none if either is unknown, or if anything that's
+// left out came between them.
 pub fn Timeline.rise(self, from: Int, to: Int) -> F64? {
-  if @is_unusual(from, to) { return none }
+  if @is_left_out(from, to) { return none }
   F64((try try @peaks.get(to)) - (try try @peaks.get(from)))
 }
 
@@ -143,7 +146,7 @@ pub fn Timeline.lowered(self, amount: fn(LocalHour) -> Int) -> Timeline {
 
   peaks =
     List.filled_by(@peaks.size, index => @peaks[index].map(peak => peak - amount(@start + index)))
-  Timeline { start: @start, peaks, dips: @dips, unusual: @unusual, surges: @surges }
+  Timeline { start: @start, peaks, dips: @dips, cleanups: @cleanups, surges: @surges }
 }
 
 // Takes these amounts off the first hours' peaks. Their lows come down only if they have to.

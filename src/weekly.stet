@@ -214,7 +214,7 @@ fn purge_spread(timeline: Timeline, hour: Int) -> (F64, F64)? {
   if purged[1] < 0.0 { (purged[2] - purged[1], -purged[1]) } else { none }
 }
 
-// Returns none unless all of the day's hours are known, and it has no unusual cleanup.
+// Returns none unless all of the day's hours are known, and none of them is left out.
 fn curve_from(timeline: Timeline, start: Int) -> DayCurve? {
   var rises: DayCurve = [0.0; hours.per_day + 1]
   for hour, edit rise in rises { rise = try wrapped_rise(timeline, start, start + hour) }

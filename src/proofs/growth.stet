@@ -30,7 +30,7 @@ spec fn are_in_order(days: [DailyChange], timeline: Timeline) -> Bool {
 spec fn is_change(day: DailyChange, timeline: Timeline) -> Bool {
   0 <= day.from < day.to < timeline.peaks.size
     and (day.to - day.from) % 24 == 0
-    and not timeline.is_unusual(day.from, day.to)
+    and not timeline.is_left_out(day.from, day.to)
     and timeline.peaks[day.from] is some(before)
     and timeline.peaks[day.to] is some(after)
     and day.change == (after - before) / ((day.to - day.from) / 24)
