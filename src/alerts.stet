@@ -3,7 +3,7 @@ import ./app { App }
 import ./feed
 import ./hours
 import ./outlook { Outlook }
-import ./ranking
+import ./disk_table
 
 // How far ahead the check looks. A forecast goes no further than this.
 pub type Days = Int where 1 <= it <= 90, "has to be from 1 to 90"
@@ -17,17 +17,19 @@ pub fn lines(app: App, days: Days) -> List<Text> {
   claim if app.outlooks.size > 0 {
     result == app.outlooks
       .filter(disk => not has_room(disk, app.feed.now, days))
-      .map(disk => ranking.line(app, disk))
+      .map(disk => disk_table.line(app, disk))
   }
 
   if app.outlooks.is_empty() { return [feed.no_samples] }
-  app.outlooks.filter(disk => needs_attention(app, disk, days)).map(disk => ranking.line(app, disk))
+  app.outlooks
+    .filter(disk => needs_attention(app, disk, days))
+    .map(disk => disk_table.line(app, disk))
 }
 
 fn needs_attention(app: App, disk: Outlook, days: Days) -> Bool {
   claim result == not has_room(disk, app.feed.now, days)
 
-  ranking.is_stale(app, disk) or disk.may_fill_before(app.now() + days * hours.per_day)
+  disk.is_stale(app.feed.now) or disk.may_fill_before(app.now() + days * hours.per_day)
 }
 
 // Whether it had room at a sample of the last 12 hours, and is forecast to in each hour of those

@@ -264,7 +264,7 @@ test "check's lines are the screen's rows that need attention" (
 
 test "a check of seven days lists the disks that are in red" (disk: Drawn) {
   app = app_of([Drawn { ..disk, hour_count: 255, silence: 0 }])
-  expect lines(app, 7).is_empty() == (ranking.color_of(app, app.outlooks[0]) is not :red)
+  expect lines(app, 7).is_empty() == (disk_table.color_of(app, app.outlooks[0]) is not :red)
 }
 
 test "the forecast reaches the last hour of the longest check" {

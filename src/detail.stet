@@ -8,18 +8,18 @@ import ./forecast { Forecast }
 import ./hours { Hour }
 import ./outlook { Outlook }
 import ./plot { Ink }
-import ./ranking
+import ./disk_table
 import ./shape
 import ./surges { Surge }
 import ./words
 
 pub fn show(app: App, disk: Outlook) {
   ui.panel(disk.name, height: :fill, () => {
-    ui.label(headline(app, disk), Style { color: ranking.color_of(app, disk), bold: true })
+    ui.label(headline(app, disk), Style { color: disk_table.color_of(app, disk), bold: true })
     if disk.forecast is some(known) { ui.label(learned(known)) }
     if disk.surge() is some(surge) { ui.label(describe_surge(app, disk, surge)) }
     if disk.extra > 0 { ui.label(describe_trial(app, disk), Ink.trial.style) }
-    if ranking.is_stale(app, disk) {
+    if disk.is_stale(app.feed.now) {
       age = words.span(app.now() - hours.containing(disk.history.usage.latest_at))
       ui.label("The latest sample is {age} old.", Style { color: :yellow })
     }
@@ -67,7 +67,7 @@ fn learned(known: Forecast) -> Text {
 
 fn describe_surge(app: App, disk: Outlook, surge: Surge) -> Text {
   since = words.recent(surge.since, app.now(), app.local_zone)
-  without = ranking.verdict_text(app, disk.verdict_without_surge())
+  without = disk_table.verdict_text(app, disk.verdict_without_surge())
   kind = if surge.is_planned { "Planned" } else { "Surge" }
   "{kind}: {words.change(surge.pace)} an hour since {since}. Without it: {without}."
 }
@@ -76,7 +76,7 @@ fn describe_trial(app: App, disk: Outlook) -> Text {
   trying = "* Trying {words.size(disk.extra)} more."
   without = disk.verdict_without_extra()
   if without == disk.verdict { return trying }
-  "{trying} Without it: {ranking.verdict_text(app, without)}."
+  "{trying} Without it: {disk_table.verdict_text(app, without)}."
 }
 
 fn describe_cleanup(app: App, cleanup: Cleanup) -> Text {

@@ -8,6 +8,9 @@ import ./plans { Plan }
 import ./sample { ByteCount, max_bytes }
 import ./surges { Surge }
 
+// A disk whose latest sample is older than this is flagged.
+const stale_hours = 12
+
 pub type Percent = Int where 0 <= it < 100
 
 pub type Verdict =
@@ -100,6 +103,10 @@ pub fn Outlook.new(
 }
 
 pub fn Outlook.capacity(self) -> Int { @history.capacity + @extra }
+
+pub fn Outlook.is_stale(self, now: Moment) -> Bool {
+  now - @history.usage.latest_at > 1h * stale_hours
+}
 
 // A disk with no forecast may.
 pub fn Outlook.may_fill_before(self, end: Hour) -> Bool {

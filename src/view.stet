@@ -5,7 +5,7 @@ import ./app { App, no_surge }
 import ./detail
 import ./feed
 import ./marks { Mark, Marking, PlannedMark }
-import ./ranking
+import ./disk_table
 
 const notice_time = 10s
 
@@ -27,7 +27,7 @@ pub fn show(edit app: App, set_mark: fn(edit App, Marking) = mark_in_memory) {
     if app.outlooks.is_empty() {
       ui.text(feed.no_samples)
     } else {
-      ranking.show(edit app, columns, max_rows: max(rows / 3, 1))
+      disk_table.show(edit app, columns, max_rows: max(rows / 3, 1))
       detail.show(app, app.outlooks[app.selected])
     }
   })

@@ -206,7 +206,7 @@ test "a surging disk is flagged, ranked and colored by where its surge leads" {
   screen = screen_after(edit app, "")
   expect screen[2] == "/log 600 GiB 60% 0.98 TiB +0 B ! Wed 15:00, in 5h"
   expect screen[3].ends_with("+20.0 GiB Thu 19:00, in 1d 9h")
-  expect ranking.color_of(app, app.outlooks[0]) == :red and shows(screen, "▲ overflow")
+  expect disk_table.color_of(app, app.outlooks[0]) == :red and shows(screen, "▲ overflow")
   expect shows(screen, "Surge: +60.0 GiB an hour since Wed 07:00. Without it: none, peaks at 70%.")
 
   // A day after that, it will have gained 29 hours' worth.

@@ -1,4 +1,4 @@
-// The table of disks, with the first to overflow at the top.
+// Draws the table of disks, in the order that `outlook.rank` has put them in.
 import extra/term_ui as ui
 import extra/tui { Color, Run, Style }
 import ./app { App }
@@ -6,9 +6,6 @@ import ./hours
 import ./outlook { Outlook, Verdict }
 import ./plot { Ink }
 import ./words
-
-// A disk whose latest sample is older than this is flagged.
-const stale_hours = 12
 
 // The forecast is of usual days. A disk whose usual peak is this close may not fit a busy one.
 const close_percent = 90
@@ -55,7 +52,7 @@ pub fn line(app: App, disk: Outlook) -> Text {
 fn cell_text(app: App, disk: Outlook, column: Column) -> Text {
   used = disk.history.usage.latest
   match column {
-    :disk => if is_stale(app, disk) { "(stale) {disk.name}" } else { disk.name }
+    :disk => if disk.is_stale(app.feed.now) { "(stale) {disk.name}" } else { disk.name }
     :used => "{words.size(used)} {words.percent(used, disk.history.capacity).pad_start(4)}"
     :capacity => "{if disk.extra > 0 { "*" } else { "" }}{words.size(disk.capacity())}"
     :growth => if disk.forecast is some(known) { words.change(known.growth) } else { "" }
@@ -73,10 +70,6 @@ fn cell_style(app: App, disk: Outlook, column: Column) -> Style {
     :overflow => Style { color: color_of(app, disk), bold: true }
     else => Style {}
   }
-}
-
-pub fn is_stale(app: App, disk: Outlook) -> Bool {
-  app.feed.now - disk.history.usage.latest_at > 1h * stale_hours
 }
 
 pub fn verdict_text(app: App, verdict: Verdict) -> Text {
