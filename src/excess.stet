@@ -1,6 +1,7 @@
 // Compares how far a disk rose in each hour with how far it was expected to.
 import zone { Zone }
 import ./cleanups
+import ./habits { Habits }
 import ./history { Usage }
 import ./hours { Hour, LocalHour, Span }
 import ./jobs { Jobs }
@@ -54,14 +55,13 @@ pub type Hourly {
   known_gain: F64?,
 }
 
-// `timeline` has had the `jobs` and the `cycle` taken out.
+// `timeline` has had the `habits` taken out.
 pub fn Hourly.new(
   usage: Usage,
   full_hours: Set<Hour>,
   local_zone: Zone,
   timeline: Timeline,
-  jobs: Jobs,
-  cycle: Cycle,
+  habits: Habits,
   known_gain: F64? = none,
 ) -> Hourly {
   Hourly {
@@ -70,9 +70,9 @@ pub fn Hourly.new(
     usage,
     full_hours,
     local_zone,
-    jobs,
+    jobs: habits.jobs,
     timeline,
-    cycle,
+    cycle: habits.cycle,
     known_gain,
   }
 }

@@ -4,6 +4,7 @@ import zone { Zone }
 import ./copies
 import ./excess { Hourly }
 import ./growth
+import ./habits { Habits }
 import ./history { Usage }
 import ./hours { Hour, LocalHour, Span }
 import ./jobs { Jobs, Shift }
@@ -196,9 +197,9 @@ pub fn fit(
 
   planned = plans.follow(usage, local_zone, unusual, marked, full_hours)
   recorded = Timeline.new(usage, local_zone, unusual).leaving_out(planned.spans, local_zone)
-  found_jobs = jobs.find(recorded, usage.latest)
-  rest = found_jobs.remove_from(recorded)
-  var cycle = weekly.learn(rest), daily_growth = try growth.fit(rest, cycle)
+  var habits = Habits.learn(recorded, usage.latest)
+  rest = habits.jobs.remove_from(recorded)
+  var daily_growth = try growth.fit(rest, habits.cycle)
 
   // This is the growth that the claim about jumps speaks of.
   prove growth.resists_jumps(daily_growth, weekly.learn(jobless).remove_from(jobless))
@@ -209,15 +210,16 @@ pub fn fit(
   if latest_purge is some(purge) {
     kept = daily_growth.clamp(purge.least_gain.ceil_div(7), purge.most_gain.ceil_div(7))
     (lowest, highest) = try rest.last_week_bounds()
-    last_week = min(F64(daily_growth - kept), (F64(highest - lowest) - cycle.weekly_swell) / 7.0)
-    lately = gain_of_late(cycle.remove_from(rest), cycle.cut, purge.hour, kept)
-    cycle.pile_up(max(max(last_week, (lately else F64(kept)) - F64(kept)), 0.0), purge.hour)
+    last_week =
+      min(F64(daily_growth - kept), (F64(highest - lowest) - habits.cycle.weekly_swell) / 7.0)
+    lately = gain_of_late(habits.cycle.remove_from(rest), habits.cycle.cut, purge.hour, kept)
+    habits.cycle.pile_up(max(max(last_week, (lately else F64(kept)) - F64(kept)), 0.0), purge.hour)
     daily_growth = kept
   }
 
   if planned.growth is some(before) { daily_growth = before }
 
-  timeline = cycle.remove_from(rest)
+  timeline = habits.remove_from(recorded)
   piles_up = latest_purge is not none or planned.growth is not none
   var daily_shape = try shape.learn(timeline, daily_growth, piles_up)
 
@@ -225,7 +227,7 @@ pub fn fit(
   origin = hours.containing(usage.latest_at)
 
   known_gain = planned.growth.map(before => F64(before))
-  hourly = Hourly.new(usage, full_hours, local_zone, timeline, found_jobs, cycle, known_gain)
+  hourly = Hourly.new(usage, full_hours, local_zone, timeline, habits, known_gain)
   surge = planned.surge else surges.find(hourly, daily_growth, after: planned.end)
 
   // A surge of some days gets into the shape, where it would count a second time. So that's learned
@@ -239,10 +241,10 @@ pub fn fit(
   var forecast = Forecast {
     growth: daily_growth,
     shape: daily_shape,
-    daily_swell: daily_shape.swell_with(hour => found_jobs.usual_at(hour)),
-    weekly_swell: cycle.range_with(hour => found_jobs.surplus_at(hour)),
-    cycle,
-    jobs: found_jobs,
+    daily_swell: daily_shape.swell_with(hour => habits.jobs.usual_at(hour)),
+    weekly_swell: habits.cycle.range_with(hour => habits.jobs.surplus_at(hour)),
+    cycle: habits.cycle,
+    jobs: habits.jobs,
     surge,
     origin,
     floor: 0.0,

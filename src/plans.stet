@@ -2,9 +2,9 @@
 import zone { Zone }
 import ./excess { Baseline, Hourly }
 import ./growth
+import ./habits { Habits }
 import ./history { Usage }
 import ./hours { Hour, Span }
-import ./jobs
 import ./jumps { Change }
 import ./noise
 import ./sample { ByteCount }
@@ -61,16 +61,13 @@ pub fn follow(
     if plan.span.from > latest or found.end == latest { break }
     if plan.span.to < oldest or plan.span.to <= found.end { continue }
 
-    // Its end isn't known yet, so the jobs and the cycle come from outside the hours that it may
-    // have.
+    // Its end isn't known yet, so the habits come from outside the hours that it may have.
     known = recorded.leaving_out(found.spans, local_zone)
     start = max(plan.span.from, earliest)
     suspect = plans.map(other => other.span) + [Span { from: start - 1, to: start + suspect_hours }]
-    calm = known.leaving_out(suspect, local_zone)
-    found_jobs = jobs.find(calm, usage.latest)
-    cycle = weekly.learn(found_jobs.remove_from(calm))
-    timeline = cycle.remove_from(found_jobs.remove_from(known))
-    hourly = Hourly.new(usage, full_hours, local_zone, timeline, found_jobs, cycle)
+    habits = Habits.learn(known.leaving_out(suspect, local_zone), usage.latest)
+    timeline = habits.remove_from(known)
+    hourly = Hourly.new(usage, full_hours, local_zone, timeline, habits)
 
     usual = baseline_of(plan, hourly) else continue
     steps = hourly.steps[hourly.steps.partition_point(step => step.hour < start)..]
