@@ -1,7 +1,6 @@
 // Projects a disk's usage from its growth, its weekly cycle, its daily shape, its jobs, its
 // present level and any surge.
 import zone { Zone }
-import ./copies
 import ./excess { Hourly }
 import ./growth
 import ./habits { Habits }
@@ -9,6 +8,7 @@ import ./history { Usage }
 import ./hours { Hour, LocalHour, Span }
 import ./jobs { Jobs, Shift }
 import ./jumps { Change }
+import ./pile_pace
 import ./plans { Plan }
 import ./purges
 import ./shape { Shape }
@@ -199,25 +199,18 @@ pub fn fit(
   recorded = Timeline.new(usage, local_zone, unusual).leaving_out(planned.spans, local_zone)
   var habits = Habits.learn(recorded, usage.latest)
   rest = habits.jobs.remove_from(recorded)
-  var daily_growth = try growth.fit(rest, habits.cycle)
+  fitted = try growth.fit(rest, habits.cycle)
 
   // This is the growth that the claim about jumps speaks of.
-  prove growth.resists_jumps(daily_growth, weekly.learn(jobless).remove_from(jobless))
+  prove growth.resists_jumps(fitted, weekly.learn(jobless).remove_from(jobless))
 
-  // A disk grows by what its weekly purges leave behind. If it's filling faster than that, the rest
-  // piles up until the next purge: as high as it did in the last week, or at its pace of late.
+  // What the purges take isn't growth. It piles up in between, and so is part of the weekly cycle.
   latest_purge = purges.latest(recorded)
   if latest_purge is some(purge) {
-    kept = daily_growth.clamp(purge.least_gain.ceil_div(7), purge.most_gain.ceil_div(7))
-    (lowest, highest) = try rest.last_week_bounds()
-    last_week =
-      min(F64(daily_growth - kept), (F64(highest - lowest) - habits.cycle.weekly_swell) / 7.0)
-    lately = gain_of_late(habits.cycle.remove_from(rest), habits.cycle.cut, purge.hour, kept)
-    habits.cycle.pile_up(max(max(last_week, (lately else F64(kept)) - F64(kept)), 0.0), purge.hour)
-    daily_growth = kept
+    habits.cycle.pile_up(try pile_pace.find(rest, habits.cycle, purge, fitted), purge.hour)
   }
 
-  if planned.growth is some(before) { daily_growth = before }
+  daily_growth = planned.growth else (latest_purge?.bound(fitted) else fitted)
 
   timeline = habits.remove_from(recorded)
   piles_up = latest_purge is not none or planned.growth is not none
@@ -348,28 +341,6 @@ fn usual_dip(timeline: Timeline) -> F64 {
 fn earlier_dips(timeline: Timeline, period: Int) -> List<F64> {
   latest = timeline.dips.size - 1
   List.filled_by(latest / period, back => F64(timeline.dips[latest - (back + 1) * period]))
-}
-
-// How many bytes the disk has gained on each of four days, at least. One jump can't reach into all
-// of those. They're the last four, or any since the purge that are cut at the hour `cut`, where an
-// uneven swell or a one-time fall can't hide the pace.
-fn gain_of_late(timeline: Timeline, cut: Int, purged_at: LocalHour, usual: Int) -> F64? {
-  (latest, purged) = (timeline.peaks.size - 2, purged_at - timeline.start)
-  starts = [latest - 4 * hours.per_day, purged + hours.of_day(cut - purged)]
-  try starts.filter_map(start => kept_pace(timeline, start, latest, usual)).max_by(rise => rise)
-}
-
-// Returns the fourth highest daily rise, or the fifth if those four were only two copies.
-fn kept_pace(timeline: Timeline, start: Int, end: Int, usual: Int) -> F64? {
-  var days = List<(Int, F64)>()
-  for from in start..=end - hours.per_day by hours.per_day {
-    days.push((from, timeline.rise(from, from + hours.per_day) else continue))
-  }
-
-  days.sort_by(((_, rise)) => -rise)
-  highest = days.first_items(copies.max_days).map(((from, _)) => from)
-  (_, pace) = try days.get(if copies.are_two(timeline, highest, F64(usual)) { 4 } else { 3 })
-  pace
 }
 
 // How far above its floor the disk is expected to be, but for its jobs.

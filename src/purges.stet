@@ -1,6 +1,7 @@
 // Finds a disk's weekly purge. What the purges leave behind is how the disk really grows, however
 // much piled up in between.
 import ./hours { LocalHour }
+import ./jumps { Change }
 import ./noise { whole_noise_floor }
 import ./piles { PurgeHours }
 import ./sample { max_bytes }
@@ -20,6 +21,11 @@ pub data Purge {
   most_gain: Int,
   // How far apart the gains were that those come from.
   spread: F64,
+}
+
+// Moves a daily `growth` as far as it must go to agree with what the purges leave.
+pub fn Purge.bound(self, growth: Change) -> Change {
+  growth.clamp(@least_gain.ceil_div(7), @most_gain.ceil_div(7))
 }
 
 // Returns none unless the disk has been purged weekly for four weeks, and the latest was as usual.
