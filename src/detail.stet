@@ -60,8 +60,8 @@ fn shortfall(disk: Outlook, overflow: Hour) -> Int {
 }
 
 fn learned(known: Forecast) -> Text {
-  swell = words.size(known.daily_swell.to_int_clamped(0, Int.max_value()))
-  days = known.shape.days_learned
+  swell = words.size(known.pattern.daily_swell.to_int_clamped(0, Int.max_value()))
+  days = known.pattern.shape.days_learned
   "Steady growth {words.change(known.growth)} a day, daily swell {swell}, from {days} days."
 }
 

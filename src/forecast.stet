@@ -6,16 +6,17 @@ import ./growth
 import ./habits { Habits }
 import ./history { Usage }
 import ./hours { Hour, LocalHour, Span }
-import ./jobs { Jobs, Shift }
+import ./jobs { Shift }
 import ./jumps { Change }
+import ./pattern { Pattern }
 import ./pile_pace
 import ./plans { Plan }
 import ./purges
-import ./shape { Shape }
+import ./shape
 import ./stats { median }
 import ./surges { Surge }
 import ./timeline { Timeline }
-import ./weekly { Cycle }
+import ./weekly
 
 // The screen draws a week of this. The rest is for ranking the disks that get through that week.
 pub const horizon_days = 90
@@ -35,13 +36,8 @@ type Wait = Int where -night_shift <= it <= night_shift
 
 pub type Forecast {
   pub readonly growth: Change,
-  pub readonly shape: Shape,
-  cycle: Cycle,
-  jobs: Jobs,
+  pub readonly pattern: Pattern,
   pub readonly surge: Surge?,
-  // How far the disk rises in a usual day, with its jobs, and how much further in a usual week.
-  pub readonly daily_swell: F64,
-  weekly_swell: F64,
   // The hour of the latest sample, and what the disk would hold then if it had just been cleaned.
   origin: Hour,
   floor: F64,
@@ -62,7 +58,7 @@ pub spec fn has_enough_history(projection: Forecast?, usage: Usage, local_zone: 
   opaque
 
   known = projection else return true
-  every day in known.shape.days {
+  every day in known.pattern.shape.days {
     every hour in day * 24..day * 24 + 24 { timeline.is_watched(usage, local_zone, hour) }
   }
 }
@@ -90,9 +86,10 @@ spec fn Forecast.is_likely_again(
 ) -> Bool {
   opaque
 
-  spec (lack, shift) = (F64(amount - peak), @jobs.shift_at(hour))
-  (has_kept_reaching(recorded, hour, 24, 0, 0, amount) and lack < @daily_swell / 4.0)
-    or (has_kept_reaching(recorded, hour, 168, shift, shift, amount) and lack < @weekly_swell / 4.0)
+  spec (lack, shift) = (F64(amount - peak), @pattern.jobs.shift_at(hour))
+  (has_kept_reaching(recorded, hour, 24, 0, 0, amount) and lack < @pattern.daily_swell / 4.0)
+    or (has_kept_reaching(recorded, hour, 168, shift, shift, amount)
+      and lack < @pattern.weekly_swell / 4.0)
     or (has_kept_filling(filled, hour, 24, amount) and lack < @night_swell(hour, 24) / 4.0)
     or (has_kept_filling(filled, hour, 168, amount) and lack < @night_swell(hour, 168) / 4.0)
 }
@@ -233,11 +230,7 @@ pub fn fit(
 
   var forecast = Forecast {
     growth: daily_growth,
-    shape: daily_shape,
-    daily_swell: daily_shape.swell_with(hour => habits.jobs.usual_at(hour)),
-    weekly_swell: habits.cycle.range_with(hour => habits.jobs.surplus_at(hour)),
-    cycle: habits.cycle,
-    jobs: habits.jobs,
+    pattern: Pattern.new(daily_shape, habits),
     surge,
     origin,
     floor: 0.0,
@@ -274,24 +267,27 @@ fn Forecast.present_floor(self, timeline: Timeline, latest: Int) -> F64 {
   var lowest_peak = F64.infinity(), lowest_height = F64.infinity(), floors = List<F64>()
   for age, known in timeline.peaks.last_items(hours.per_day).reversed() {
     peak = F64(known else continue) + F64(@growth) * hours.in_days(age)
-    height = @shape.height_at(now - age)
+    height = @pattern.shape.height_at(now - age)
     (lowest_peak, lowest_height) = (min(lowest_peak, peak), min(lowest_height, height))
     if age < level_hours { floors.push(peak - height) }
   }
 
   // If the samples missed the quiet hours, the lowest of them still has some swell in it.
   last_low = lowest_peak - lowest_height
-  just_now = F64(latest) - max(@height_at(now), @height_at(now - 1))
+  just_now =
+    F64(latest) - max(@pattern.height_without_jobs(now), @pattern.height_without_jobs(now - 1))
   var lately = median(floors)
 
   // What those hours held is no longer there, if the disk has since fallen by more than it usually
   // dips, and by a hundredth.
-  left = F64(latest) - @height_at(now) + max(usual_dip(timeline), 2.0 * @shape.dip)
+  left = F64(latest)
+    - @pattern.height_without_jobs(now)
+    + max(usual_dip(timeline), 2.0 * @pattern.shape.dip)
   if left < lately - F64(latest) / 100.0 { lately = left }
   lately = max(lately, just_now)
 
   // What a job may be holding now isn't a jump, unless it was there before the job could begin.
-  (running, length) = @jobs.may_be_running(now)
+  (running, length) = @pattern.jobs.may_be_running(now)
   if @floor_between(timeline, length, length + level_hours) is some(before) {
     lately = min(lately, max(lately - running, before))
   }
@@ -300,8 +296,8 @@ fn Forecast.present_floor(self, timeline: Timeline, latest: Int) -> F64 {
 
   // The floor can't be above what the disk holds, so a purge counts at once, but a usual dip
   // doesn't. This sample may be nearer the bottom of that dip than the earlier ones were.
-  dip = max(deepest_dip(timeline) + @shape.early_rise(), 2.0 * @shape.dip)
-  min(floor, F64(latest) - @cycle.height_at(now) + dip)
+  dip = max(deepest_dip(timeline) + @pattern.shape.early_rise(), 2.0 * @pattern.shape.dip)
+  min(floor, F64(latest) - @pattern.cycle.height_at(now) + dip)
 }
 
 // A fall of about the weekly purge's size, when that's nearly due, is the purge itself. It leaves
@@ -309,7 +305,7 @@ fn Forecast.present_floor(self, timeline: Timeline, latest: Int) -> F64 {
 fn Forecast.allow_for_early_purge(edit self, timeline: Timeline) {
   now: LocalHour = timeline.start + timeline.peaks.size - 1
   before = @floor_between(timeline, early_purge_hours + level_hours, hours.per_day) else return
-  due = @cycle.purged_between(now - level_hours, now + early_purge_hours)
+  due = @pattern.cycle.purged_between(now - level_hours, now + early_purge_hours)
   if (before - @floor - due).abs() < due / 4.0 { @floor = before }
 }
 
@@ -319,7 +315,7 @@ fn Forecast.floor_between(self, timeline: Timeline, newest: Int, oldest: Int) ->
   var floors = List<F64>()
   for age in newest..oldest {
     peak = timeline.peaks[timeline.peaks.size - 1 - age] else continue
-    floors.push(F64(peak) + F64(@growth) * hours.in_days(age) - @shape.height_at(now - age))
+    floors.push(F64(peak) + F64(@growth) * hours.in_days(age) - @pattern.shape.height_at(now - age))
   }
 
   if floors.is_empty() { none } else { median(floors) }
@@ -343,15 +339,6 @@ fn earlier_dips(timeline: Timeline, period: Int) -> List<F64> {
   List.filled_by(latest / period, back => F64(timeline.dips[latest - (back + 1) * period]))
 }
 
-// How far above its floor the disk is expected to be, but for its jobs.
-fn Forecast.height_at(self, hour: LocalHour) -> F64 {
-  min(@shape.reach_at(hour) + @cycle.height_at(hour), @cycle.ceiling(@shape.swell_at(hour)))
-}
-
-fn Forecast.height_with_jobs(self, hour: LocalHour) -> F64 {
-  @height_at(hour) + @jobs.height_at(hour)
-}
-
 // The steady part of the usage, without the daily and weekly cycles.
 pub fn Forecast.floor_at(self, hour: Hour) -> F64 {
   @floor + F64(@growth) * hours.in_days(hour - @origin)
@@ -359,7 +346,7 @@ pub fn Forecast.floor_at(self, hour: Hour) -> F64 {
 
 // A disk that's shrinking stops at empty, and no disk can hold the largest Int.
 fn Forecast.expected_at(self, hour: Hour, local_zone: Zone) -> Int {
-  height = @height_with_jobs(hours.to_local(hour, local_zone))
+  height = @pattern.height_at(hours.to_local(hour, local_zone))
   (max(@floor_at(hour), 0.0) + height).round().to_int_clamped(0, Int.max_value())
 }
 
@@ -420,8 +407,8 @@ fn Forecast.need_at(
 
   var highest = @calm_peaks[ahead]
   cycles: [(Int, Shift, F64); 2] = [
-    (hours.per_day, 0, @daily_swell),
-    (hours.per_week, @jobs.shift_at(hour), @weekly_swell),
+    (hours.per_day, 0, @pattern.daily_swell),
+    (hours.per_week, @pattern.jobs.shift_at(hour), @pattern.weekly_swell),
   ]
   for (period, shift, swell) in cycles {
     reached = always_reached(recorded, hour, period, shift, wait: shift) else continue
@@ -441,20 +428,20 @@ fn Forecast.need_at(
 // How far the disk rises to its peak, if that may come in this hour of the night, or else 0. From
 // week to week it's how far the nights differ, and counts only in the hours of a queued job.
 fn Forecast.night_swell(self, hour: LocalHour, period: Int) -> F64 {
-  peak = @height_with_jobs(hour)
-  var swell = @daily_swell, top = peak
+  peak = @pattern.height_at(hour)
+  var swell = @pattern.daily_swell, top = peak
   for shift in 1..=night_shift {
-    (before, after) = (@height_with_jobs(hour - shift), @height_with_jobs(hour + shift))
+    (before, after) = (@pattern.height_at(hour - shift), @pattern.height_at(hour + shift))
     (swell, top) = (max(swell, peak - before), max(top, max(before, after)))
   }
 
   if top - peak > swell / 20.0 { return 0.0 }
   if period == hours.per_day { return swell }
-  if @jobs.usual_at(hour) == 0.0 { return 0.0 }
+  if @pattern.jobs.usual_at(hour) == 0.0 { return 0.0 }
 
   var range = 0.0
   for days in 1..7 {
-    range = max(range, peak - @height_with_jobs(hour + days * hours.per_day))
+    range = max(range, peak - @pattern.height_at(hour + days * hours.per_day))
   }
 
   range
@@ -468,7 +455,7 @@ fn Forecast.always_filled(self, filled: Timeline, hour: LocalHour, period: Int) 
   claim if result is some(amount) { has_kept_filling(filled, hour, period, amount) }
 
   // A night counts as soon as the disk has filled, and is missed only once its job is overdue.
-  overdue = min(@jobs.latest_after(hour, night_shift), night_shift)
+  overdue = min(@pattern.jobs.latest_after(hour, night_shift), night_shift)
   always_reached(filled, hour, period, night_shift, wait: -night_shift)
     else always_reached(filled, hour, period, night_shift, wait: overdue)
 }

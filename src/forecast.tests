@@ -113,7 +113,8 @@ test "purges that recur hide the growth, until they're marked as unusual" {
 test "a day with an unusual cleanup isn't history to learn from" {
   mark = Span { from: monday + 49, to: monday + 50 }
   expect fit(history_of(96, usual).usage, utc(), monday + 95, [mark]) is none
-  expect fit(history_of(120, usual).usage, utc(), monday + 119, [mark])?.shape.days_learned == 4
+  expect fit(history_of(120, usual).usage, utc(), monday + 119, [mark])?.pattern.shape.days_learned
+    == 4
 }
 
 test "noise of a GiB moves the projection by only a few" {

@@ -113,7 +113,7 @@ test "a job on a disk that's cleaned while it's queued has to fit before the cle
     500 * gib + swell(minute / 60) + backup(minute, queued, 250)
   })
 
-  expect disk.verdict == :fits(81) and disk.forecast?.daily_swell == F64(310 * gib)
+  expect disk.verdict == :fits(81) and disk.forecast?.pattern.daily_swell == F64(310 * gib)
 }
 
 test "a job that ran at an unusual hour, or was unusually large, isn't a jump once it has ended" {
