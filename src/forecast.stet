@@ -6,12 +6,13 @@ import ./growth
 import ./habits { Habits }
 import ./history { Usage }
 import ./hours { Hour, LocalHour, Span }
-import ./jobs { Shift }
+import ./jobs
 import ./jumps { Change }
 import ./pattern { Pattern }
 import ./pile_pace
 import ./plans { Plan }
 import ./purges
+import ./refills
 import ./shape
 import ./stats { median }
 import ./surges { Surge }
@@ -26,13 +27,6 @@ const level_hours = 3
 
 // A weekly purge may come this many hours early.
 const early_purge_hours = 12
-
-// A disk that fills up this many hours earlier or later has done so on the same night.
-const night_shift = 11
-
-// How many hours either side of a time are looked at, and how long ago that time has to be.
-type Reach = Int where 0 <= it <= night_shift
-type Wait = Int where -night_shift <= it <= night_shift
 
 pub type Forecast {
   pub readonly growth: Change,
@@ -70,62 +64,6 @@ pub spec fn covers_calm(projection: Forecast?) -> Bool {
   known = projection else return true
   known.calm_needs.size == known.needs.size
     and every ahead, need in known.calm_needs { need <= known.needs[ahead] }
-}
-
-// Whether this `amount` is one that the disk has kept reaching at this `hour` of the day or week,
-// and is less than a quarter of that day's or week's swell above the `peak` that's projected. A
-// weekly peak may have been up to six hours away. In the hours when it was `filled`, the same night
-// will do.
-spec fn Forecast.is_likely_again(
-  self,
-  amount: Int,
-  peak: Int,
-  hour: Int,
-  recorded: Timeline,
-  filled: Timeline,
-) -> Bool {
-  opaque
-
-  spec (lack, shift) = (F64(amount - peak), @pattern.jobs.shift_at(hour))
-  (has_kept_reaching(recorded, hour, 24, 0, 0, amount) and lack < @pattern.daily_swell / 4.0)
-    or (has_kept_reaching(recorded, hour, 168, shift, shift, amount)
-      and lack < @pattern.weekly_swell / 4.0)
-    or (has_kept_filling(filled, hour, 24, amount) and lack < @night_swell(hour, 24) / 4.0)
-    or (has_kept_filling(filled, hour, 168, amount) and lack < @night_swell(hour, 168) / 4.0)
-}
-
-// The last of those nights may be going on, or be the one before that.
-spec fn has_kept_filling(filled: Timeline, hour: Int, period: Int, amount: Int) -> Bool {
-  opaque
-
-  any wait in -11..=11 { has_kept_reaching(filled, hour, period, 11, wait, amount) }
-}
-
-// Whether the disk held this `amount` or more within `shift` hours of each of the last three times
-// that were some `period`s before `hour`, and that are over by `wait` hours.
-spec fn has_kept_reaching(
-  recorded: Timeline,
-  hour: Int,
-  period: Int,
-  shift: Int,
-  wait: Int,
-  amount: Int,
-) -> Bool {
-  opaque
-
-  period > 0 and any latest: Int {
-    recorded.peaks.size - 1 - period <= latest + wait < recorded.peaks.size - 1
-      and (recorded.start + latest - hour).floor_mod(period) == 0
-      and has_reached(recorded, latest, shift, amount)
-      and has_reached(recorded, latest - period, shift, amount)
-      and has_reached(recorded, latest - 2 * period, shift, amount)
-  }
-}
-
-spec fn has_reached(recorded: Timeline, around: Int, shift: Int, amount: Int) -> Bool {
-  any index in around - shift..=around + shift {
-    0 <= index < recorded.peaks.size and recorded.peaks[index] is some(peak) and amount <= peak
-  }
 }
 
 // Returns none if there's too little history. Nothing is learned from an `unusual` cleanup or a
@@ -168,9 +106,10 @@ pub fn fit(
   claim if result is some(known) {
     every ahead, need in known.needs {
       spec hour = hours.to_local(known.start + ahead, local_zone)
+      spec calm = known.calm_peaks[ahead]
       need == known.peaks[ahead]
         or (ahead < 168
-          and known.is_likely_again(need, known.calm_peaks[ahead], hour, laid_out, filled))
+          and refills.is_likely_again(need, calm, hour, known.pattern, laid_out, filled))
     }
   }
 
@@ -250,7 +189,13 @@ pub fn fit(
 
   if forecast.start == origin { forecast.drop_past_peak(usage) }
   forecast.add_surge(usage.latest_at)
-  forecast.set_needs(recorded, recorded.only(full_hours, local_zone), local_zone)
+  full = recorded.only(full_hours, local_zone)
+  forecast.calm_needs =
+    refills.needs(forecast.calm_peaks, forecast.start, local_zone, forecast.pattern, recorded, full)
+  forecast.needs = List.filled_by(forecast.peaks.size, ahead => {
+    max(forecast.peaks[ahead], forecast.calm_needs[ahead])
+  })
+
   forecast
 }
 
@@ -368,132 +313,4 @@ fn Forecast.add_surge(edit self, latest_at: Moment) {
     peak = @calm_peaks[ahead]
     if @surge is some(surge) { surge.raise(peak, @start + ahead, latest_at) } else { peak }
   })
-}
-
-fn Forecast.set_needs(edit self, recorded: Timeline, filled: Timeline, local_zone: Zone) {
-  proved require @peaks.size == @calm_peaks.size
-  proved require every ahead, peak in @peaks { @calm_peaks[ahead] <= peak }
-
-  claim covers_calm(self)
-  claim @needs.size == @peaks.size and every ahead, peak in @peaks { peak <= @needs[ahead] }
-  claim every ahead, need in @needs {
-    spec hour = hours.to_local(@start + ahead, local_zone)
-    need == @peaks[ahead]
-      or (ahead < 168 and @is_likely_again(need, @calm_peaks[ahead], hour, recorded, filled))
-  }
-
-  @calm_needs = List.filled_by(@calm_peaks.size, ahead => {
-    @need_at(recorded, filled, ahead, hours.to_local(@start + ahead, local_zone))
-  })
-
-  @needs = List.filled_by(@peaks.size, ahead => max(@peaks[ahead], @calm_needs[ahead]))
-}
-
-// Returns the hour's peak, or what the disk has reached at this hour of each of the last three days
-// or weeks if that's more. It's expected again in the coming week, unless the projection is a
-// quarter of a swell short of it. So is what `filled` it on those nights, at whatever hour.
-fn Forecast.need_at(
-  self,
-  recorded: Timeline,
-  filled: Timeline,
-  ahead: Int,
-  hour: LocalHour,
-) -> Int {
-  claim result >= @calm_peaks[ahead]
-  claim result == @calm_peaks[ahead]
-    or (ahead < 168 and @is_likely_again(result, @calm_peaks[ahead], hour, recorded, filled))
-
-  if ahead >= hours.per_week { return @calm_peaks[ahead] }
-
-  var highest = @calm_peaks[ahead]
-  cycles: [(Int, Shift, F64); 2] = [
-    (hours.per_day, 0, @pattern.daily_swell),
-    (hours.per_week, @pattern.jobs.shift_at(hour), @pattern.weekly_swell),
-  ]
-  for (period, shift, swell) in cycles {
-    reached = always_reached(recorded, hour, period, shift, wait: shift) else continue
-    if F64(reached - @calm_peaks[ahead]) < swell / 4.0 { highest = max(highest, reached) }
-  }
-
-  for period in [hours.per_day, hours.per_week] {
-    reached = @always_filled(filled, hour, period) else continue
-    if F64(reached - @calm_peaks[ahead]) < @night_swell(hour, period) / 4.0 {
-      highest = max(highest, reached)
-    }
-  }
-
-  highest
-}
-
-// How far the disk rises to its peak, if that may come in this hour of the night, or else 0. From
-// week to week it's how far the nights differ, and counts only in the hours of a queued job.
-fn Forecast.night_swell(self, hour: LocalHour, period: Int) -> F64 {
-  peak = @pattern.height_at(hour)
-  var swell = @pattern.daily_swell, top = peak
-  for shift in 1..=night_shift {
-    (before, after) = (@pattern.height_at(hour - shift), @pattern.height_at(hour + shift))
-    (swell, top) = (max(swell, peak - before), max(top, max(before, after)))
-  }
-
-  if top - peak > swell / 20.0 { return 0.0 }
-  if period == hours.per_day { return swell }
-  if @pattern.jobs.usual_at(hour) == 0.0 { return 0.0 }
-
-  var range = 0.0
-  for days in 1..7 {
-    range = max(range, peak - @pattern.height_at(hour + days * hours.per_day))
-  }
-
-  range
-}
-
-// Returns the least that filled the disk on the last three nights that were some `period`s before
-// `hour`. It's none unless the disk filled on all of them.
-fn Forecast.always_filled(self, filled: Timeline, hour: LocalHour, period: Int) -> Int? {
-  require period == hours.per_day or period == hours.per_week
-
-  claim if result is some(amount) { has_kept_filling(filled, hour, period, amount) }
-
-  // A night counts as soon as the disk has filled, and is missed only once its job is overdue.
-  overdue = min(@pattern.jobs.latest_after(hour, night_shift), night_shift)
-  always_reached(filled, hour, period, night_shift, wait: -night_shift)
-    else always_reached(filled, hour, period, night_shift, wait: overdue)
-}
-
-// Returns the lowest of the last three peaks that were some `period`s before `hour`, give or take
-// `shift` hours. The latest of those times has to be over by `wait` hours, or as near as that if
-// it's below zero.
-fn always_reached(
-  recorded: Timeline,
-  hour: LocalHour,
-  period: Int,
-  shift: Reach,
-  wait: Wait,
-) -> Int? {
-  require period == hours.per_day or period == hours.per_week
-
-  claim if result is some(amount) {
-    has_kept_reaching(recorded, hour, period, shift, wait, amount)
-  }
-
-  last_whole = recorded.peaks.size - 2 - wait
-  latest = last_whole - (recorded.start + last_whole - hour).floor_mod(period)
-  var lowest = Int.max_value()
-  for repeat in 0..weekly.min_repeats {
-    lowest = min(lowest, try highest_around(recorded, latest - repeat * period, shift))
-  }
-
-  lowest
-}
-
-// Returns the highest peak that's known within `shift` hours of the index `around`.
-fn highest_around(recorded: Timeline, around: Int, shift: Reach) -> Int? {
-  claim if result is some(amount) { has_reached(recorded, around, shift, amount) }
-
-  var highest: Int? = none
-  for index in around - shift..=around + shift {
-    if recorded.peaks.get(index) is some(some(peak)) { highest = max(highest else peak, peak) }
-  }
-
-  highest
 }
