@@ -5,28 +5,22 @@ import ./excess { Hourly }
 import ./growth
 import ./habits { Habits }
 import ./history { Usage }
-import ./hours { Hour, LocalHour, Span }
+import ./hours { Hour, Span }
 import ./jobs
 import ./jumps { Change }
+import ./level
 import ./pattern { Pattern }
 import ./pile_pace
 import ./plans { Plan }
 import ./purges
 import ./refills
 import ./shape
-import ./stats { median }
 import ./surges { Surge }
 import ./timeline { Timeline }
 import ./weekly
 
 // The screen draws a week of this. The rest is for ranking the disks that get through that week.
 pub const horizon_days = 90
-
-// The level is read from this many of the latest hours, so that one late cleanup doesn't raise it.
-const level_hours = 3
-
-// A weekly purge may come this many hours early.
-const early_purge_hours = 12
 
 pub type Forecast {
   pub readonly growth: Change,
@@ -167,12 +161,15 @@ pub fn fit(
       else try shape.learn(timeline, daily_growth, piles_up: true)
   }
 
+  usual = Pattern.new(daily_shape, habits)
+  levels = if surge is some(found) { found.backdated(timeline) } else { timeline }
+  floor = level.present_floor(levels, usual, daily_growth, usage.latest)
   var forecast = Forecast {
     growth: daily_growth,
-    pattern: Pattern.new(daily_shape, habits),
+    pattern: usual,
     surge,
     origin,
-    floor: 0.0,
+    floor,
     start: max(now, origin),
     peaks: [],
     needs: [],
@@ -180,9 +177,6 @@ pub fn fit(
     calm_needs: [],
   }
 
-  level = if surge is some(found) { found.backdated(timeline) } else { timeline }
-  forecast.floor = forecast.present_floor(level, usage.latest)
-  forecast.allow_for_early_purge(level)
   forecast.calm_peaks = List.filled_by(horizon_days * hours.per_day, ahead => {
     forecast.expected_at(forecast.start + ahead, local_zone)
   })
@@ -202,86 +196,6 @@ pub fn fit(
 // What it would be if the surge added nothing more. What that has added so far still counts.
 pub fn Forecast.without_surge(self) -> Forecast {
   Forecast { ..self, surge: none, peaks: @calm_peaks, needs: @calm_needs }
-}
-
-// The floor comes from the latest day and not from the trend's line, which is how a jump that
-// wasn't growth still takes up its space. Usage above the usual shape may be a jump or a busy day,
-// and it's taken to stay until a cleanup shows otherwise. A quiet day lowers nothing.
-fn Forecast.present_floor(self, timeline: Timeline, latest: Int) -> F64 {
-  now: LocalHour = timeline.start + timeline.peaks.size - 1
-  var lowest_peak = F64.infinity(), lowest_height = F64.infinity(), floors = List<F64>()
-  for age, known in timeline.peaks.last_items(hours.per_day).reversed() {
-    peak = F64(known else continue) + F64(@growth) * hours.in_days(age)
-    height = @pattern.shape.height_at(now - age)
-    (lowest_peak, lowest_height) = (min(lowest_peak, peak), min(lowest_height, height))
-    if age < level_hours { floors.push(peak - height) }
-  }
-
-  // If the samples missed the quiet hours, the lowest of them still has some swell in it.
-  last_low = lowest_peak - lowest_height
-  just_now =
-    F64(latest) - max(@pattern.height_without_jobs(now), @pattern.height_without_jobs(now - 1))
-  var lately = median(floors)
-
-  // What those hours held is no longer there, if the disk has since fallen by more than it usually
-  // dips, and by a hundredth.
-  left = F64(latest)
-    - @pattern.height_without_jobs(now)
-    + max(usual_dip(timeline), 2.0 * @pattern.shape.dip)
-  if left < lately - F64(latest) / 100.0 { lately = left }
-  lately = max(lately, just_now)
-
-  // What a job may be holding now isn't a jump, unless it was there before the job could begin.
-  (running, length) = @pattern.jobs.may_be_running(now)
-  if @floor_between(timeline, length, length + level_hours) is some(before) {
-    lately = min(lately, max(lately - running, before))
-  }
-
-  floor = max(last_low, lately)
-
-  // The floor can't be above what the disk holds, so a purge counts at once, but a usual dip
-  // doesn't. This sample may be nearer the bottom of that dip than the earlier ones were.
-  dip = max(deepest_dip(timeline) + @pattern.shape.early_rise(), 2.0 * @pattern.shape.dip)
-  min(floor, F64(latest) - @pattern.cycle.height_at(now) + dip)
-}
-
-// A fall of about the weekly purge's size, when that's nearly due, is the purge itself. It leaves
-// the floor where it was, or else its space would be freed twice.
-fn Forecast.allow_for_early_purge(edit self, timeline: Timeline) {
-  now: LocalHour = timeline.start + timeline.peaks.size - 1
-  before = @floor_between(timeline, early_purge_hours + level_hours, hours.per_day) else return
-  due = @pattern.cycle.purged_between(now - level_hours, now + early_purge_hours)
-  if (before - @floor - due).abs() < due / 4.0 { @floor = before }
-}
-
-// What the floor would be now, going by the hours from `newest` up to `oldest` hours ago.
-fn Forecast.floor_between(self, timeline: Timeline, newest: Int, oldest: Int) -> F64? {
-  now: LocalHour = timeline.start + timeline.peaks.size - 1
-  var floors = List<F64>()
-  for age in newest..oldest {
-    peak = timeline.peaks[timeline.peaks.size - 1 - age] else continue
-    floors.push(F64(peak) + F64(@growth) * hours.in_days(age) - @pattern.shape.height_at(now - age))
-  }
-
-  if floors.is_empty() { none } else { median(floors) }
-}
-
-// Returns how far below the hour's peak the disk has been, at this hour of earlier weeks. A sample
-// that's as low as that, as just after the weekly purge, says nothing new about the floor.
-fn deepest_dip(timeline: Timeline) -> F64 {
-  stats.highest_or_zero(earlier_dips(timeline, hours.per_week))
-}
-
-// The same, for most days or for every week.
-fn usual_dip(timeline: Timeline) -> F64 {
-  weekly_dip = earlier_dips(timeline, hours.per_week).min_by(dip => dip) else 0.0
-  max(median(earlier_dips(timeline, hours.per_day)), weekly_dip)
-}
-
-// The dips of the hours that were some `period`s before the latest.
-fn earlier_dips(timeline: Timeline, period: Int) -> List<F64> {
-  latest = timeline.dips.size - 1
-  List.filled_by(latest / period, back => F64(timeline.dips[latest - (back + 1) * period]))
 }
 
 // The steady part of the usage, without the daily and weekly cycles.
