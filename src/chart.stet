@@ -101,7 +101,7 @@ fn plot_trend(edit plot: Plot, scale: Scale, disk: Outlook) {
   known = disk.forecast else return
   for hour in known.start..scale.first + hours_shown {
     if scale.x(hour) % 2 == 0 {
-      plot.dot(scale.x(hour), scale.y(known.floor_at(hour)), :trend)
+      plot.dot(scale.x(hour), scale.y(known.trend.floor_at(hour)), :trend)
     }
   }
 }

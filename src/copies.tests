@@ -54,7 +54,7 @@ test "no two rises of up to 12 hours are growth, whenever they start, and their 
   expect growth_of(disk) == 3.0
   if ended_ago >= day {
     expect disk.forecast is some(known)
-      and (known.floor_at(monday) / F64(gib) - F64(500 + sizes[0] + sizes[1])).abs() < 0.5
+      and (known.trend.floor_at(monday) / F64(gib) - F64(500 + sizes[0] + sizes[1])).abs() < 0.5
   }
 }
 

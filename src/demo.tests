@@ -26,7 +26,7 @@ test "marking a purge in the demo shows the growth that it hid" {
   purge =
     builds.cleanups.last_where(cleanup => cleanup.freed < 100 << 30) else panic("it has three")
   app.set_marks(Marks { unusual: [Mark { disk: builds.name, span: purge.span }] })
-  expect builds.forecast is some(fooled) and fooled.growth < 15 << 30
+  expect builds.forecast is some(fooled) and fooled.trend.growth < 15 << 30
   expect app.outlooks[2].name == "/srv/builds"
-  expect app.outlooks[2].forecast is some(marked) and marked.growth > 19 << 30
+  expect app.outlooks[2].forecast is some(marked) and marked.trend.growth > 19 << 30
 }

@@ -62,7 +62,7 @@ fn shortfall(disk: Outlook, overflow: Hour) -> Int {
 fn learned(known: Forecast) -> Text {
   swell = words.size(known.pattern.daily_swell.to_int_clamped(0, Int.max_value()))
   days = known.pattern.shape.days_learned
-  "Steady growth {words.change(known.growth)} a day, daily swell {swell}, from {days} days."
+  "Steady growth {words.change(known.trend.growth)} a day, daily swell {swell}, from {days} days."
 }
 
 fn describe_surge(app: App, disk: Outlook, surge: Surge) -> Text {

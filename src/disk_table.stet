@@ -55,7 +55,7 @@ fn cell_text(app: App, disk: Outlook, column: Column) -> Text {
     :disk => if disk.is_stale(app.feed.now) { "(stale) {disk.name}" } else { disk.name }
     :used => "{words.size(used)} {words.percent(used, disk.history.capacity).pad_start(4)}"
     :capacity => "{if disk.extra > 0 { "*" } else { "" }}{words.size(disk.capacity())}"
-    :growth => if disk.forecast is some(known) { words.change(known.growth) } else { "" }
+    :growth => if disk.forecast is some(known) { words.change(known.trend.growth) } else { "" }
     :overflow => "{flag(disk)} {verdict_text(app, disk.verdict)}"
   }
 }

@@ -1,5 +1,5 @@
-// Projects a disk's usage from its growth, its weekly cycle, its daily shape, its jobs, its
-// present level and any surge.
+// Puts a disk's forecast together from its trend, its pattern and any surge. AGENTS.md has a map of
+// the modules that find those.
 import zone { Zone }
 import ./excess { Hourly }
 import ./growth
@@ -22,13 +22,22 @@ import ./weekly
 // The screen draws a week of this. The rest is for ranking the disks that get through that week.
 pub const horizon_days = 90
 
-pub type Forecast {
+// The steady part of the usage, without the daily and weekly cycles.
+pub type Trend {
   pub readonly growth: Change,
-  pub readonly pattern: Pattern,
-  pub readonly surge: Surge?,
   // The hour of the latest sample, and what the disk would hold then if it had just been cleaned.
   origin: Hour,
   floor: F64,
+}
+
+pub fn Trend.floor_at(self, hour: Hour) -> F64 {
+  @floor + F64(@growth) * hours.in_days(hour - @origin)
+}
+
+pub type Forecast {
+  pub readonly trend: Trend,
+  pub readonly pattern: Pattern,
+  pub readonly surge: Surge?,
   // The highest usage that's expected in each hour of the horizon, beginning with `start`.
   pub readonly start: Hour,
   pub readonly peaks: List<Int>,
@@ -114,7 +123,7 @@ pub fn fit(
   claim if result is some(known) {
     any fitted: Change {
       growth.resists_jumps(fitted, weekly.learn(jobless).remove_from(jobless))
-        and known.growth
+        and known.trend.growth
           == if followed.growth is some(before) {
             before
           } else if purges.latest(laid_out) is some(purge) {
@@ -125,11 +134,14 @@ pub fn fit(
     }
   }
 
+  // Nothing is learned from a planned surge, so those are found before anything else.
   planned = plans.follow(usage, local_zone, unusual, marked, full_hours)
   recorded = Timeline.new(usage, local_zone, unusual).leaving_out(planned.spans, local_zone)
+
+  // The habits come next, since days can't be compared until those are taken out.
   var habits = Habits.learn(recorded, usage.latest)
-  rest = habits.jobs.remove_from(recorded)
-  fitted = try growth.fit(rest, habits.cycle)
+  without_jobs = habits.jobs.remove_from(recorded)
+  fitted = try growth.fit(without_jobs, habits.cycle)
 
   // This is the growth that the claim about jumps speaks of.
   prove growth.resists_jumps(fitted, weekly.learn(jobless).remove_from(jobless))
@@ -137,60 +149,44 @@ pub fn fit(
   // What the purges take isn't growth. It piles up in between, and so is part of the weekly cycle.
   latest_purge = purges.latest(recorded)
   if latest_purge is some(purge) {
-    habits.cycle.pile_up(try pile_pace.find(rest, habits.cycle, purge, fitted), purge.hour)
+    habits.cycle.pile_up(try pile_pace.find(without_jobs, habits.cycle, purge, fitted), purge.hour)
   }
 
   daily_growth = planned.growth else (latest_purge?.bound(fitted) else fitted)
 
-  timeline = habits.remove_from(recorded)
+  // With the growth and the habits settled, what's left is the daily shape and any surge.
+  steady = habits.remove_from(recorded)
   piles_up = latest_purge is not none or planned.growth is not none
-  var daily_shape = try shape.learn(timeline, daily_growth, piles_up)
-
-  // A collector's clock may be a little ahead of ours.
-  origin = hours.containing(usage.latest_at)
-
+  var daily_shape = try shape.learn(steady, daily_growth, piles_up)
   known_gain = planned.growth.map(before => F64(before))
-  hourly = Hourly.new(usage, full_hours, local_zone, timeline, habits, known_gain)
+  hourly = Hourly.new(usage, full_hours, local_zone, steady, habits, known_gain)
   surge = planned.surge else surges.find(hourly, daily_growth, after: planned.end)
 
   // A surge of some days gets into the shape, where it would count a second time. So that's learned
   // from the days before it, or if those are too few, with each day's own gain taken out.
+  origin = hours.containing(usage.latest_at)
   if surge is some(found) {
-    before = timeline.leaving_out([found.span(origin)], local_zone)
+    before = steady.leaving_out([found.span(origin)], local_zone)
     daily_shape = shape.learn(before, found.usual_gain, piles_up)
-      else try shape.learn(timeline, daily_growth, piles_up: true)
+      else try shape.learn(steady, daily_growth, piles_up: true)
   }
 
+  // The floor is what all of that leaves unexplained, so it's the last thing to be learned.
   usual = Pattern.new(daily_shape, habits)
-  levels = if surge is some(found) { found.backdated(timeline) } else { timeline }
+  levels = if surge is some(found) { found.backdated(steady) } else { steady }
   floor = level.present_floor(levels, usual, daily_growth, usage.latest)
-  var forecast = Forecast {
-    growth: daily_growth,
-    pattern: usual,
-    surge,
-    origin,
-    floor,
-    start: max(now, origin),
-    peaks: [],
-    needs: [],
-    calm_peaks: [],
-    calm_needs: [],
-  }
+  trend = Trend { growth: daily_growth, origin, floor }
 
-  forecast.calm_peaks = List.filled_by(horizon_days * hours.per_day, ahead => {
-    forecast.expected_at(forecast.start + ahead, local_zone)
-  })
+  // A collector's clock may be a little ahead of ours.
+  start = max(now, origin)
 
-  if forecast.start == origin { forecast.drop_past_peak(usage) }
-  forecast.add_surge(usage.latest_at)
+  // Whether the disk keeps filling up is judged without the surge, which can then only add to it.
+  calm_peaks = project(trend, usual, start, usage, local_zone)
   full = recorded.only(full_hours, local_zone)
-  forecast.calm_needs =
-    refills.needs(forecast.calm_peaks, forecast.start, local_zone, forecast.pattern, recorded, full)
-  forecast.needs = List.filled_by(forecast.peaks.size, ahead => {
-    max(forecast.peaks[ahead], forecast.calm_needs[ahead])
-  })
-
-  forecast
+  calm_needs = refills.needs(calm_peaks, start, local_zone, usual, recorded, full)
+  peaks = add_surge(calm_peaks, start, surge, usage.latest_at)
+  needs = List.filled_by(peaks.size, ahead => max(peaks[ahead], calm_needs[ahead]))
+  Forecast { trend, pattern: usual, surge, start, peaks, needs, calm_peaks, calm_needs }
 }
 
 // What it would be if the surge added nothing more. What that has added so far still counts.
@@ -198,33 +194,30 @@ pub fn Forecast.without_surge(self) -> Forecast {
   Forecast { ..self, surge: none, peaks: @calm_peaks, needs: @calm_needs }
 }
 
-// The steady part of the usage, without the daily and weekly cycles.
-pub fn Forecast.floor_at(self, hour: Hour) -> F64 {
-  @floor + F64(@growth) * hours.in_days(hour - @origin)
-}
+// Returns the peak of each hour of the horizon, from `start`.
+fn project(trend: Trend, usual: Pattern, start: Hour, usage: Usage, local_zone: Zone) -> List<Int> {
+  // A disk that's shrinking stops at empty, and no disk can hold the largest Int.
+  var peaks = List.filled_by(horizon_days * hours.per_day, ahead => {
+    height = usual.height_at(hours.to_local(start + ahead, local_zone))
+    (max(trend.floor_at(start + ahead), 0.0) + height).round().to_int_clamped(0, Int.max_value())
+  })
 
-// A disk that's shrinking stops at empty, and no disk can hold the largest Int.
-fn Forecast.expected_at(self, hour: Hour, local_zone: Zone) -> Int {
-  height = @pattern.height_at(hours.to_local(hour, local_zone))
-  (max(@floor_at(hour), 0.0) + height).round().to_int_clamped(0, Int.max_value())
-}
-
-// If the cleanup has come partway through this hour, the hour's peak is no longer ahead.
-fn Forecast.drop_past_peak(edit self, usage: Usage) {
-  expected_fall = @calm_peaks[0] - @calm_peaks[1]
-  fall = usage.peaks[@origin] - usage.latest
-  if expected_fall > 0 and fall > expected_fall / 2 {
-    @calm_peaks[0] = max(usage.latest, @calm_peaks[1])
-  }
-}
-
-fn Forecast.add_surge(edit self, latest_at: Moment) {
-  claim @peaks.size == @calm_peaks.size and every ahead, peak in @peaks {
-    surges.is_raised(peak, @calm_peaks[ahead], @surge, @start + ahead, latest_at)
+  // If the cleanup has come partway through this hour, the hour's peak is no longer ahead.
+  if start == trend.origin {
+    (expected_fall, fall) = (peaks[0] - peaks[1], usage.peaks[start] - usage.latest)
+    if expected_fall > 0 and fall > expected_fall / 2 { peaks[0] = max(usage.latest, peaks[1]) }
   }
 
-  @peaks = List.filled_by(@calm_peaks.size, ahead => {
-    peak = @calm_peaks[ahead]
-    if @surge is some(surge) { surge.raise(peak, @start + ahead, latest_at) } else { peak }
+  peaks
+}
+
+fn add_surge(calm_peaks: [Int], start: Hour, surge: Surge?, latest_at: Moment) -> List<Int> {
+  claim result.size == calm_peaks.size and every ahead, peak in result {
+    surges.is_raised(peak, calm_peaks[ahead], surge, start + ahead, latest_at)
+  }
+
+  List.filled_by(calm_peaks.size, ahead => {
+    peak = calm_peaks[ahead]
+    if surge is some(found) { found.raise(peak, start + ahead, latest_at) } else { peak }
   })
 }

@@ -42,7 +42,7 @@ test "a sample a day gives no forecast, and nor do two samples a month apart" {
 test "a sample every six hours is enough for a forecast" {
   var usage = Usage.new(at(0), usual(0))
   for hour in 6..=96 by 6 { usage.add(at(hour), usual(hour)) }
-  expect fit(usage, utc(), monday + 96)?.growth == 3 * gib
+  expect fit(usage, utc(), monday + 96)?.trend.growth == 3 * gib
 }
 
 test "a jump takes up its space from the next sample on, and only once" {
@@ -103,11 +103,11 @@ fn purged_three_times(hour: Int) -> Int {
 
 test "purges that recur hide the growth, until they're marked as unusual" {
   usage = history_of(240, purged_three_times).usage
-  expect fit(usage, utc(), monday + 239) is some(fooled) and fooled.growth < 0
+  expect fit(usage, utc(), monday + 239) is some(fooled) and fooled.trend.growth < 0
 
   from = monday + each(93, 141, 189)
   marked = fit(usage, utc(), monday + 239, [Span { from, to: from + 1 }]) else panic("it has days")
-  expect marked.growth == 3 * gib and marked.peaks[100] == purged_three_times(339)
+  expect marked.trend.growth == 3 * gib and marked.peaks[100] == purged_three_times(339)
 }
 
 test "a day with an unusual cleanup isn't history to learn from" {
@@ -164,7 +164,7 @@ test "a weekly purge is projected exactly, though a day's samples are missing" {
   }
 
   forecast = fit(usage, utc(), monday + 695) else panic("it has a month")
-  expect forecast.growth == 0
+  expect forecast.trend.growth == 0
   for ahead in 1..=336 { expect forecast.peaks[ahead] == purged_weekly(695 + ahead) }
 }
 
@@ -173,7 +173,7 @@ test "the weekly purge moves with the local clock" {
   summer = zone.parse_posix("AAA0BBB,M12.3.0/12,M3.1.0") else panic("that's a zone")
   usage = history_of(696, hour => purged_weekly(hour + step(hour, 13 * 24 + 12, 1))).usage
   forecast = fit(usage, summer, monday + 695) else panic("it has a month")
-  expect forecast.growth == 0
+  expect forecast.trend.growth == 0
   for ahead in 1..=336 { expect forecast.peaks[ahead] == purged_weekly(696 + ahead) }
 }
 

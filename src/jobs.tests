@@ -129,7 +129,8 @@ test "a job that ran at an unusual hour, or was unusually large, isn't a jump on
 
   // If the run hid all three of the day's quiet hours, the floor has two hours of swell in it.
   slack = if start < 6 * 60 and start + length > 7 * 60 { 17.0 } else { 10.0 }
-  expect disk.forecast is some(known) and (known.floor_at(monday) / F64(gib) - 400.0).abs() <= slack
+  expect disk.forecast is some(known)
+    and (known.trend.floor_at(monday) / F64(gib) - 400.0).abs() <= slack
 }
 
 test "a job that keeps to its hour is left to the daily shape, though its size or the swell varies" {

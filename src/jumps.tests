@@ -20,7 +20,7 @@ test "no jump of up to 48 hours is growth, and its space counts" (jump: Jump, ho
   // Until the next cleanup, a fall may only be a quiet day.
   if jump.began_ago >= jump.length + day {
     expect disk.forecast is some(known)
-      and (known.floor_at(monday) / F64(gib) - F64(500 + jump.size)).abs() < 0.5
+      and (known.trend.floor_at(monday) / F64(gib) - F64(500 + jump.size)).abs() < 0.5
   }
 }
 
@@ -30,7 +30,8 @@ test "a jump that has left the disk over its quota takes just its own space" {
     500 * gib + minute * 3 * gib / day + swell(minute / 60) + jump.by(minute, wednesday)
   })
 
-  expect disk.forecast is some(known) and (known.floor_at(monday) / F64(gib) - 889.0).abs() < 0.5
+  expect disk.forecast is some(known)
+    and (known.trend.floor_at(monday) / F64(gib) - 889.0).abs() < 0.5
 }
 
 test "growth that sped up a week ago runs out at its new rate" {

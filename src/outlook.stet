@@ -142,7 +142,7 @@ pub fn Outlook.plan(self) -> Plan? {
     span: Span { from: surge.since, to: latest },
     usual_gain: surge.usual_gain,
     pace: surge.pace,
-    floor: known.floor_at(latest).to_int_clamped(0, max_bytes),
+    floor: known.trend.floor_at(latest).to_int_clamped(0, max_bytes),
   }
 }
 

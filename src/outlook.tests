@@ -123,7 +123,8 @@ fn marked_midway(from: Int, length: Int, marked_after: Int) -> Outlook {
 test "a cleanup that was marked before it was over isn't learned from" {
   disk = marked_midway(130, 96, 2)
   expect disk.cleanups.last()?.is_unusual == true
-  expect disk.forecast?.growth == 3 * gib and disk.forecast?.pattern.shape.swell() == F64(60 * gib)
+  expect disk.forecast?.trend.growth == 3 * gib
+    and disk.forecast?.pattern.shape.swell() == F64(60 * gib)
 }
 
 type HourCount = Int where 1 <= it <= 110
@@ -136,5 +137,5 @@ test "it makes no difference how far a cleanup had got when it was marked" (
   (early, late) = (marked_midway(from, length, marked_after), marked_midway(from, length, 240))
   expect early.cleanups == late.cleanups
   expect early.forecast?.pattern.shape.days_learned == late.forecast?.pattern.shape.days_learned
-  expect early.forecast?.peaks == late.forecast?.peaks and early.forecast?.growth == 3 * gib
+  expect early.forecast?.peaks == late.forecast?.peaks and early.forecast?.trend.growth == 3 * gib
 }

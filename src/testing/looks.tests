@@ -51,7 +51,7 @@ pub fn look(
 // In GiB a day, to one decimal place.
 pub fn growth_of(disk: Outlook) -> F64 {
   known = disk.forecast else panic("a month is enough history")
-  (F64(known.growth) / F64(gib) * 10.0).round() / 10.0
+  (F64(known.trend.growth) / F64(gib) * 10.0).round() / 10.0
 }
 
 pub fn overflows_between(disk: Outlook, earliest: Int, latest: Int) -> Bool {
