@@ -1,9 +1,9 @@
 // What the check says: a line for each disk that needs its administrator.
 import ./app { App }
+import ./disk_table
 import ./feed
 import ./hours
 import ./outlook { Outlook }
-import ./disk_table
 
 // How far ahead the check looks. A forecast goes no further than this.
 pub type Days = Int where 1 <= it <= 90, "has to be from 1 to 90"

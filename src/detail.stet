@@ -4,13 +4,13 @@ import extra/tui { Run, Style }
 import ./app { App }
 import ./chart
 import ./cleanups { Cleanup }
+import ./disk_table
 import ./forecast { Forecast }
 import ./hours { Hour }
 import ./outlook { Outlook }
 import ./plot { Ink }
-import ./disk_table
 import ./shape
-import ./surges { Surge }
+import ./surge/surges { Surge }
 import ./words
 
 pub fn show(app: App, disk: Outlook) {

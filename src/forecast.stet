@@ -1,7 +1,6 @@
 // Puts a disk's forecast together from its trend, its pattern and any surge. AGENTS.md has a map of
 // the modules that find those.
 import zone { Zone }
-import ./excess { Hourly }
 import ./growth
 import ./habits { Habits }
 import ./history { Usage }
@@ -11,11 +10,12 @@ import ./jumps { Change }
 import ./level
 import ./pattern { Pattern }
 import ./pile_pace
-import ./plans { Plan }
 import ./purges
 import ./refills
 import ./shape
-import ./surges { Surge }
+import ./surge/excess { Hourly }
+import ./surge/plans { Plan }
+import ./surge/surges { Surge }
 import ./timeline { Timeline }
 import ./weekly
 

@@ -2,7 +2,7 @@
 // from `disks.monday`.
 import random
 import ./outlook { Outlook }
-import ./plans { Plan }
+import ./surge/plans { Plan }
 import ./testing/backups { Queue, Rota, job_from, night_of }
 import ./testing/disks { gib, monday, swell }
 import ./testing/looks { growth_of, look, look_at, overflows_between, samples_between, surges_at }

@@ -1,7 +1,7 @@
 // The cleanups that the user has marked as unusual, and the surges that they've marked as planned.
 // They're kept apart from the samples.
 import ./hours { Span }
-import ./plans { Plan }
+import ./surge/plans { Plan }
 
 pub data Mark { disk: Text, span: Span }
 

@@ -4,8 +4,8 @@ import json { Json }
 import ./hours { Span }
 import ./jumps { Change }
 import ./marks { Mark, Marking, Marks, PlannedMark }
-import ./plans { Plan }
 import ./sample { ByteCount }
+import ./surge/plans { Plan }
 
 data SavedMark { disk: Text, from: Moment, to: Moment }
 

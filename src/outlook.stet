@@ -4,9 +4,9 @@ import ./cleanups { Cleanup }
 import ./forecast { Forecast }
 import ./history { History }
 import ./hours { Hour, Span }
-import ./plans { Plan }
 import ./sample { ByteCount, max_bytes }
-import ./surges { Surge }
+import ./surge/plans { Plan }
+import ./surge/surges { Surge }
 
 // A disk whose latest sample is older than this is flagged.
 const stale_hours = 12

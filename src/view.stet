@@ -3,9 +3,9 @@ import extra/term_ui as ui
 import extra/tui { Run, Style }
 import ./app { App, no_surge }
 import ./detail
+import ./disk_table
 import ./feed
 import ./marks { Mark, Marking, PlannedMark }
-import ./disk_table
 
 const notice_time = 10s
 

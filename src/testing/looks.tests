@@ -2,8 +2,8 @@
 import ../history { History }
 import ../hours { Span }
 import ../outlook { Outlook }
-import ../plans { Plan }
 import ../sample { Sample }
+import ../surge/plans { Plan }
 import ./disks { gib, monday, utc }
 import ./minutes { hour_of, moment }
 

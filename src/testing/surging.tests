@@ -1,6 +1,6 @@
 // Made-up disks that have had a surge. Times are in minutes from `disks.monday`.
 import random
-import ../plans { Plan }
+import ../surge/plans { Plan }
 import ./disks { gib }
 import ./looks { look }
 import ./minutes { day, gained, january, wednesday, week }

@@ -1,14 +1,14 @@
 // Times are in minutes from `disks.monday`.
 import random
 import zone
-import ./forecast
-import ./outlook { Outlook }
-import ./sample { max_bytes }
-import ./testing/disks { at, gib, history_of, monday, usual, utc }
-import ./testing/looks { growth_of, look, overflows_between, surges_at }
-import ./testing/minutes { day, gained, hour_of, january, wednesday, week }
-import ./testing/surging { flickering, moving_off }
-import ./testing/swells { ordinary, runaway }
+import ../forecast
+import ../outlook { Outlook }
+import ../sample { max_bytes }
+import ../testing/disks { at, gib, history_of, monday, usual, utc }
+import ../testing/looks { growth_of, look, overflows_between, surges_at }
+import ../testing/minutes { day, gained, hour_of, january, wednesday, week }
+import ../testing/surging { flickering, moving_off }
+import ../testing/swells { ordinary, runaway }
 
 // The mark that `p` would make at this time.
 fn mark_at(minute: Int, used: fn(Int) -> Int, earlier: [Plan] = []) -> Plan {

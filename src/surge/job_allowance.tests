@@ -1,9 +1,9 @@
 // A job isn't a surge, and doesn't hide one. Times are in minutes from `disks.monday`.
-import ./testing/backups { Queue, Rota, backup, is_saturday, queued, since_start, steady }
-import ./testing/disks { gib }
-import ./testing/looks { look, surges_at }
-import ./testing/minutes { day, gained, hour_of, january, ramp, week }
-import ./testing/swells { ordinary }
+import ../testing/backups { Queue, Rota, backup, is_saturday, queued, since_start, steady }
+import ../testing/disks { gib }
+import ../testing/looks { look, surges_at }
+import ../testing/minutes { day, gained, hour_of, january, ramp, week }
+import ../testing/swells { ordinary }
 
 test "a weekly backup that builds up for four hours isn't a surge" {
   disk = look(january(9, each(3, 4)), minute => {

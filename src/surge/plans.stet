@@ -1,17 +1,17 @@
 // Follows the surges that the user has marked as planned, so that nothing is learned from them.
 import zone { Zone }
+import ../growth
+import ../habits { Habits }
+import ../history { Usage }
+import ../hours { Hour, Span }
+import ../jumps { Change }
+import ../noise
+import ../sample { ByteCount }
+import ../shape
+import ../timeline { Timeline }
+import ../weekly
 import ./excess { Baseline, Hourly }
-import ./growth
-import ./habits { Habits }
-import ./history { Usage }
-import ./hours { Hour, Span }
-import ./jumps { Change }
-import ./noise
-import ./sample { ByteCount }
-import ./shape
 import ./surges { Course, Surge }
-import ./timeline { Timeline }
-import ./weekly
 
 // A surge can't outlast this at a steady pace, since that has to be over a thousandth of the usage.
 const max_unseen_hours = noise.parts_of_usage

@@ -1,12 +1,12 @@
 // Times are in minutes from `disks.monday`.
 import random
-import ./outlook { Outlook }
-import ./testing/disks { gib, monday }
-import ./testing/looks {
+import ../outlook { Outlook }
+import ../testing/disks { gib, monday }
+import ../testing/looks {
   Gap, growth_of, look, look_at, overflows_between, samples_between, surges_at,
 }
-import ./testing/minutes { MinuteOfWeek, day, gained, hour_of, january, ramp, wednesday, week }
-import ./testing/swells { ordinary, runaway }
+import ../testing/minutes { MinuteOfWeek, day, gained, hour_of, january, ramp, wednesday, week }
+import ../testing/swells { ordinary, runaway }
 
 test "a surge shows after three whole hours, and isn't growth" {
   expect look(january(13, 9, 55), minute => runaway(minute)).surge() is none

@@ -1,8 +1,8 @@
 // When a surge is over, and when it isn't. Times are in minutes from `disks.monday`.
-import ./testing/disks { gib }
-import ./testing/looks { Gap, look }
-import ./testing/minutes { gained, january, ramp, wednesday }
-import ./testing/surging { Copying, Daily, flickering, marked_after, moving_off, roomy }
+import ../testing/disks { gib }
+import ../testing/looks { Gap, look }
+import ../testing/minutes { gained, january, ramp, wednesday }
+import ../testing/surging { Copying, Daily, flickering, marked_after, moving_off, roomy }
 
 // What the disk does once the copy is over.
 type Sequel = level | brief_file | random_file | hourly_file | falls | falls_with_a_file

@@ -1,7 +1,7 @@
 // Tells whether a surge's filling has stopped. Its pace can't, since that passes over every hour
 // with a fall in it, and a disk may flicker or fall for days.
+import ../hours { Hour }
 import ./excess { Baseline, Hourly, Step }
-import ./hours { Hour }
 
 // It takes this many whole hours. With the one in which the filling ended, that's six at most.
 const window = 5

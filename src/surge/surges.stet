@@ -1,12 +1,12 @@
 // Finds filling that's far faster than usual, within hours, and long before it can be told from a
 // one-time jump.
+import ../hours { Hour, LocalHour, Span }
+import ../jumps { Change }
+import ../sample { ByteCount, max_bytes }
+import ../stats { median }
+import ../timeline { Timeline }
 import ./excess { Baseline, Hourly, Step }
-import ./hours { Hour, LocalHour, Span }
-import ./jumps { Change }
 import ./progress { Progress }
-import ./sample { ByteCount, max_bytes }
-import ./stats { median }
-import ./timeline { Timeline }
 
 // It takes this many hours to begin a surge, and to give its pace.
 const min_hours = 3

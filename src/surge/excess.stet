@@ -1,15 +1,15 @@
 // Compares how far a disk rose in each hour with how far it was expected to.
 import zone { Zone }
-import ./cleanups
-import ./habits { Habits }
-import ./history { Usage }
-import ./hours { Hour, LocalHour, Span }
-import ./jobs { Jobs }
-import ./noise { noise_floor }
-import ./shape
-import ./stats { median }
-import ./timeline { Timeline }
-import ./weekly { Cycle }
+import ../cleanups
+import ../habits { Habits }
+import ../history { Usage }
+import ../hours { Hour, LocalHour, Span }
+import ../jobs { Jobs }
+import ../noise { noise_floor }
+import ../shape
+import ../stats { median }
+import ../timeline { Timeline }
+import ../weekly { Cycle }
 
 // It takes this many days to say what a disk usually does.
 const min_days = 2
