@@ -96,17 +96,20 @@ pub fn Jobs.latest_after(self, hour: LocalHour, limit: Int) -> Int {
   0
 }
 
-// Returns how much a job that's running `now` may hold, and how many hours ago it may have begun.
-pub fn Jobs.may_be_running(self, now: LocalHour) -> (F64, Int) {
+// The most that a job may hold, if it's running in some hour, and the most hours ago that it may
+// have begun. The size is 0 in an hour when none runs.
+pub data PossibleRun { size: F64, max_age: Int }
+
+pub fn Jobs.possible_run(self, now: LocalHour) -> PossibleRun {
   var size = max(@height_at(now), max(@height_at(now - 1), @height_at(now + 1)))
-  var length = @nightly?.length else 0
+  var max_age = @nightly?.length else 0
 
   // A month has only a few of a weekly peak's hours, so those near them are usual too.
   for age in -rises.near_hours..=rises.max_hours {
     peak = @weekly[hours.of_week(now - age)]
     if age <= rises.near_hours { size = max(size, peak) }
-    if peak > 0.0 { length = max(length, age + rises.near_hours + 1) }
+    if peak > 0.0 { max_age = max(max_age, age + rises.near_hours + 1) }
   }
 
-  (size, length)
+  PossibleRun { size, max_age }
 }

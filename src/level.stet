@@ -72,9 +72,9 @@ fn Readings.lately(self) -> F64 {
   floor = max(floor, @latest - max(height, @usual.height_without_jobs(@now - 1)))
 
   // What a job may be holding now isn't a jump, unless it was there before the job could begin.
-  (running, length) = @usual.jobs.may_be_running(@now)
-  before = @floor_between(length, length + level_hours) else return floor
-  min(floor, max(floor - running, before))
+  run = @usual.jobs.possible_run(@now)
+  before = @floor_between(run.max_age, run.max_age + level_hours) else return floor
+  min(floor, max(floor - run.size, before))
 }
 
 // The floor can't be above what the disk holds, so a purge counts at once, but a usual dip doesn't.

@@ -10,6 +10,7 @@ import ../shape
 import ../stats { median }
 import ../timeline { Timeline }
 import ../weekly { Cycle }
+import ./job_allowance
 
 // It takes this many days to say what a disk usually does.
 const min_days = 2
@@ -209,18 +210,8 @@ pub fn Hourly.frequent_rise(self, hour: LocalHour, before: LocalHour) -> F64 {
   (rises.sorted_by(rise => -rise).get(rank - 1) else return 0.0) + @weekly_rise(hour)
 }
 
-// Whether a job came or went in this hour, so that what else the disk gained can't be told. A run
-// that went on to fill the disk may have been a runaway, and someone making room.
-pub fn Hourly.has_job(self, step: Step) -> Bool {
-  index = step.local - @timeline.start
-  var ahead = 0
-  while @jobs.ran_at(index + ahead) {
-    if @was_full(step.hour + ahead) { return false }
-    ahead += 1
-  }
-
-  ahead > 0 or @jobs.ran_at(index - 1)
-}
+// Where this step is in the timeline that the jobs were found in.
+pub fn Hourly.index_of(self, step: Step) -> Int { step.local - @timeline.start }
 
 // Whether the disk was full in this hour, and so couldn't show whether the filling had stopped.
 pub fn Hourly.was_full(self, hour: Hour) -> Bool { @full_hours.has(hour) }
@@ -233,7 +224,7 @@ pub fn Hourly.is_clipped(self, step: Step) -> Bool {
 // Returns none if a job, a cleanup or a full disk hid the rise. A surge that's under way gives its
 // `recent` excesses.
 pub fn Hourly.excess(self, step: Step, usual: Baseline, recent: [F64] = []) -> F64? {
-  if @has_job(step) { return none }
+  if job_allowance.hides_rise(self, step) { return none }
 
   expected = @expected(step.local, usual)
   least = step.least + @noise

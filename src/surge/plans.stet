@@ -11,6 +11,7 @@ import ../shape
 import ../timeline { Timeline }
 import ../weekly
 import ./excess { Baseline, Hourly }
+import ./job_allowance
 import ./surges { Course, Surge }
 
 // A surge can't outlast this at a steady pace, since that has to be over a thousandth of the usage.
@@ -135,7 +136,7 @@ fn baseline_of(plan: Plan, hourly: Hourly) -> Baseline? {
 // Finds the first cleanup `after` a surge that freed about its `size` more than was expected. With
 // the copies left out, deleting them would otherwise look like shrinking, or like a weekly purge.
 fn removal(hourly: Hourly, usual: Baseline, after: Hour, size: F64) -> Span? {
-  steps = hourly.steps.filter(step => not hourly.has_job(step))
+  steps = hourly.steps.filter(step => not job_allowance.hides_rise(hourly, step))
   for run in steps.chunks_by(step => step.rise < 0.0) {
     (first, last) = (run[0], run[run.size - 1])
     freed = run.sum(step => hourly.expected(step.local, usual) - step.rise)

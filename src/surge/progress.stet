@@ -2,6 +2,7 @@
 // with a fall in it, and a disk may flicker or fall for days.
 import ../hours { Hour }
 import ./excess { Baseline, Hourly, Step }
+import ./job_allowance
 
 // It takes this many whole hours. With the one in which the filling ended, that's six at most.
 const window = 5
@@ -54,10 +55,8 @@ fn Gain.new(hourly: Hourly, step: Step, usual: Baseline, pace: F64) -> Gain {
   usually = hourly.expected(step.local, usual)
   expected = if step.rise - usually / 2.0 > pace { max(usually, 0.0) } else { usually }
 
-  // A rise that's more like a job's than the surge's is taken for that job.
-  (job_size, _) = hourly.jobs.may_be_running(step.local)
   extra = step.rise - expected
-  job = if (extra - job_size).abs() < min((extra - pace).abs(), extra) { job_size } else { 0.0 }
+  job = job_allowance.part_of_gain(hourly.jobs, step.local, extra, pace)
 
   // A file that comes and goes within the hour moves the peaks, but not the lows.
   size = min(extra - job, step.low_change.abs() - expected)

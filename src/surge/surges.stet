@@ -6,6 +6,7 @@ import ../sample { ByteCount, max_bytes }
 import ../stats { median }
 import ../timeline { Timeline }
 import ./excess { Baseline, Hourly, Step }
+import ./job_allowance
 import ./progress { Progress }
 
 // It takes this many hours to begin a surge, and to give its pace.
@@ -67,7 +68,7 @@ pub fn find(hourly: Hourly, growth: Change, after: Hour) -> Surge? {
 fn begins(hourly: Hourly, steps: [Step], usual: Baseline) -> Bool {
   if hourly.excess(steps[0], usual) is none { return false }
 
-  var count = 0, total = 0.0, job_size = 0.0
+  var climb = List<LocalHour>(), total = 0.0
   for step in steps {
     excess = hourly.excess(step, usual) else continue
     if excess <= hourly.expected(step.local, usual) or excess <= step.least { return false }
@@ -77,11 +78,11 @@ fn begins(hourly: Hourly, steps: [Step], usual: Baseline) -> Bool {
     often = max(hourly.frequent_rise(step.local, first), hourly.kept_rise(step.local, first))
     if excess <= hourly.noise or step.rise <= 1.5 * often { return false }
 
-    // It may be a job that's running, until it has outlasted that or has taken twice as much.
-    (count, total) = (count + 1, total + excess)
-    job_size = max(job_size, hourly.jobs.may_be_running(step.local).0)
-    is_job = count <= hourly.jobs.rising_hours and total <= 2.0 * job_size
-    if count >= min_hours and not is_job { return true }
+    climb.push(step.local)
+    total += excess
+    if climb.size >= min_hours and not job_allowance.may_be_one_run(hourly.jobs, climb, total) {
+      return true
+    }
   }
 
   false
@@ -95,7 +96,7 @@ pub fn follow(
   usual: Baseline,
   seen_until: Hour = Int.min_value(),
 ) -> Course {
-  var course = Course {}, filling = Progress.new(), job_hours = 0
+  var course = Course {}, filling = Progress.new(), fast_hours = 0
   for step in steps {
     filling.add(hourly, step, usual, course.pace() else (course.excesses.last() else 0.0))
     if step.hour >= seen_until and filling.has_stopped() {
@@ -105,17 +106,8 @@ pub fn follow(
 
     var excess = hourly.excess(step, usual, course.recent()) else continue
     if hourly.is_clipped(step) { excess = max(excess, course.excesses.last() else excess) }
-
-    // If it's suddenly faster while a job may be running, that's the job, for as long as one rises.
-    (job_size, _) = hourly.jobs.may_be_running(step.local)
-    if job_size > 0.0
-        and course.pace() is some(pace)
-        and excess - pace > job_size / F64(2 * hourly.jobs.rising_hours) {
-      job_hours += 1
-      if job_hours <= hourly.jobs.rising_hours { excess = max(excess - job_size, pace) }
-    } else {
-      job_hours = 0
-    }
+    excess =
+      job_allowance.excess_for_pace(hourly.jobs, step.local, excess, course.pace(), edit fast_hours)
 
     course.excesses.push(excess)
     course.counted.push(step.hour)
