@@ -1,16 +1,13 @@
 // Learns how a disk's weekdays differ from one another, as they do if it's purged on Mondays or is
 // idle at weekends. With that cycle taken out, all of its days are alike.
 import ./hours { LocalHour }
-import ./noise { noise_floor }
 import ./sample { max_bytes }
 import ./stats { median }
+import ./surge/onset
 import ./timeline { Timeline }
 
 // What comes on the same weekday this many times is a habit, and not a one-time jump.
 pub const min_repeats = 3
-
-// As many hours as it takes to begin a surge.
-const min_filling_hours = 3
 
 const four_weeks = 4 * hours.per_week
 
@@ -86,7 +83,7 @@ pub fn Cycle.remove_from(self, timeline: Timeline) -> Timeline {
 }
 
 pub fn learn(recorded: Timeline) -> Cycle {
-  timeline = without_new_filling(recorded)
+  timeline = onset.without_new_filling(recorded)
   first = steadiest_hour(timeline)
   var weekdays = List.filled(7, List<DayCurve>()), hidden = Set<Int>()
   for start in first..timeline.peaks.size by hours.per_day {
@@ -132,33 +129,6 @@ pub fn learn(recorded: Timeline) -> Cycle {
     daily_gain: ordinary[hours.per_day],
     cut: first,
   }
-}
-
-// Takes out any filling that has gone on for the last three whole hours or more, and that isn't a
-// habit yet. It may be a runaway, which would otherwise make itself one by coming a third time.
-fn without_new_filling(timeline: Timeline) -> Timeline {
-  var excesses = List<F64>()
-  for index in reverse 1..timeline.peaks.size - 1 {
-    excesses.push(new_filling_at(timeline, index) else break)
-  }
-
-  if excesses.size < min_filling_hours { return timeline }
-  latest = timeline.start + timeline.peaks.size - 1
-  timeline.lowered(hour => {
-    so_far = excesses[(latest - 1 - hour).clamp(0, excesses.size)..].sum()
-    so_far.round().to_int_clamped(0, max_bytes)
-  })
-}
-
-// How much further the disk rose in this hour than it does on most days, or did in three earlier
-// weeks. It's none unless that's over twice as far, and more than a thousandth of the usage.
-fn new_filling_at(timeline: Timeline, index: Int) -> F64? {
-  earlier = List.filled_by(index / hours.per_day, days => index - (days + 1) * hours.per_day)
-  rises = earlier.map(at => timeline.rise(at - 1, at))
-  weeks = rises.chunks(7).filter_map(week => try week.get(6)).sorted_by(rise => -rise)
-  usual = max(try weeks.get(min_repeats - 1), median(rises.filter_map(rise => rise)))
-  excess = (try timeline.rise(index - 1, index)) - usual
-  if excess > max(usual, noise_floor(try timeline.peaks[index])) { excess } else { none }
 }
 
 // Days are cut at the hour whose daily changes differ least from week to week, so that a cleanup

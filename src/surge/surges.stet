@@ -1,5 +1,10 @@
 // Finds filling that's far faster than usual, within hours, and long before it can be told from a
-// one-time jump.
+// one-time jump. This follows a surge, gives its pace and projects it. Its other rules are in:
+// - excess.stet: how much further than expected an hour rose, and which hours can't say
+// - onset.stet: when a surge begins
+// - progress.stet: when its filling has stopped
+// - job_allowance.stet: how each of those allows for jobs
+// - plans.stet: what a planned mark covers
 import ../hours { Hour, LocalHour, Span }
 import ../jumps { Change }
 import ../sample { ByteCount, max_bytes }
@@ -7,10 +12,8 @@ import ../stats { median }
 import ../timeline { Timeline }
 import ./excess { Baseline, Hourly, Step }
 import ./job_allowance
+import ./onset
 import ./progress { Progress }
-
-// It takes this many hours to begin a surge, and to give its pace.
-const min_hours = 3
 
 // It's expected to go on for this many hours after the latest sample.
 const unplanned_hours = 72
@@ -36,7 +39,7 @@ pub type Course {
 
 // The excesses that give its pace. There are none until it has enough.
 fn Course.recent(self) -> [F64] {
-  @excesses.last_items(if @excesses.size < min_hours { 0 } else { min_hours })
+  @excesses.last_items(if @excesses.size < onset.min_hours { 0 } else { onset.min_hours })
 }
 
 fn Course.pace(self) -> F64? {
@@ -55,37 +58,13 @@ pub fn find(hourly: Hourly, growth: Change, after: Hour) -> Surge? {
 
     // It began by what was expected then, but goes on only beyond what has since become growth.
     usual = baseline else continue
-    if not begins(hourly, hourly.steps[first..], usual) { continue }
+    if not onset.begins(hourly, hourly.steps[first..], usual) { continue }
     grown = Baseline { rises: copy usual.rises, daily_gain: max(usual.daily_gain, F64(growth)) }
     course = follow(hourly, hourly.steps[first..], grown)
     ended = course.end else return course.to_surge(step.hour, hourly, grown, usual.daily_gain)
   }
 
   none
-}
-
-// Whether a surge begins with the first of these `steps`.
-fn begins(hourly: Hourly, steps: [Step], usual: Baseline) -> Bool {
-  if hourly.excess(steps[0], usual) is none { return false }
-
-  var climb = List<LocalHour>(), total = 0.0
-  for step in steps {
-    excess = hourly.excess(step, usual) else continue
-    if excess <= hourly.expected(step.local, usual) or excess <= step.least { return false }
-
-    // Nor is it a surge if the disk often does much the same.
-    first = steps[0].local
-    often = max(hourly.frequent_rise(step.local, first), hourly.kept_rise(step.local, first))
-    if excess <= hourly.noise or step.rise <= 1.5 * often { return false }
-
-    climb.push(step.local)
-    total += excess
-    if climb.size >= min_hours and not job_allowance.may_be_one_run(hourly.jobs, climb, total) {
-      return true
-    }
-  }
-
-  false
 }
 
 // Follows a surge from the first of these `steps` to its end, or to theirs. It's known not to
@@ -121,7 +100,7 @@ pub fn follow(
 }
 
 // Whether it went on beyond the first hours that gave it a pace.
-pub fn Course.has_lasted(self) -> Bool { @excesses.size > min_hours }
+pub fn Course.has_lasted(self) -> Bool { @excesses.size > onset.min_hours }
 
 // About how many bytes it brought. The hours that didn't count are taken to be like the others,
 // unless the disk was full.
