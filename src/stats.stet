@@ -7,6 +7,13 @@ pub fn median(values: [F64]) -> F64 {
   values.sorted_by(value => value)[values.size / 2]
 }
 
+// The same, but it takes the lower of the two.
+pub fn lower_median(values: [F64]) -> F64 {
+  require not values.is_empty()
+
+  values.sorted_by(value => value)[(values.size - 1) / 2]
+}
+
 pub fn lowest(values: [F64]) -> F64 { values.min_by(value => value) else panic("it has values") }
 
 pub fn highest(values: [F64]) -> F64 { values.max_by(value => value) else panic("it has values") }
@@ -31,6 +38,10 @@ pub fn median_of_known(values: [F64?]) -> F64? {
 
 test "the median of an even number of values is the higher of the middle two" {
   expect median([4.0, 1.0, 3.0, 2.0]) == 3.0 and median([3.0, 1.0, 2.0]) == 2.0
+}
+
+test "the lower median of an even number of values is the lower of the middle two" {
+  expect lower_median([4.0, 1.0, 3.0, 2.0]) == 2.0 and lower_median([3.0, 1.0, 2.0]) == 2.0
 }
 
 test "an unknown value is skipped, unless all have to be known" {

@@ -130,7 +130,7 @@ fn hours_of(span: Span) -> List<Hour> {
 
 // Returns none if too few whole days come before this hour.
 pub fn Hourly.baseline(self, before: LocalHour) -> Baseline? {
-  var seen = List.filled(hours.per_day, List<F64>()), losses = List<F64>()
+  var seen = List.filled(hours.per_day, List<F64>()), gains = List<F64>()
   for day in reverse 0..(before - @timeline.start).floor_div(hours.per_day) {
     start = day * hours.per_day
     if not @timeline.is_whole(start, start + hours.per_day) { continue }
@@ -140,14 +140,15 @@ pub fn Hourly.baseline(self, before: LocalHour) -> Baseline? {
       rises.push(rise - gain * hours.in_days(1))
     }
 
-    // These are negated as they are in `seen`, so that both medians are of the same day.
-    losses.push(-gain)
-    if losses.size == shape.recent_days { break }
+    gains.push(gain)
+    if gains.size == shape.recent_days { break }
   }
 
-  if losses.size < min_days { return none }
+  if gains.size < min_days { return none }
   rises = seen.map(days => if days.is_empty() { 0.0 } else { median(days) })
-  Baseline { rises, daily_gain: @known_gain else (-median(losses)) }
+
+  // The less a day gained, the higher it is in `seen`. So of two middle days, this is the same one.
+  Baseline { rises, daily_gain: @known_gain else stats.lower_median(gains) }
 }
 
 // It's read from the days' lowest peaks if it can be, since an uneven swell doesn't move those.

@@ -87,9 +87,18 @@ pub fn Progress.has_stopped(self) -> Bool {
 
   // Cleanups may have hidden the other hours, so one at about its pace will do, unless it's a file
   // of that size which is there in every other hour.
-  [.., first, second, third, fourth] = recent.map(gain => gain.size) else panic("it has five")
-  [second, -third, fourth].all(size => size * first < 0.0 and is_about(size.abs(), first.abs()))
-    or not recent.any(gain => is_about(gain.size, pace) or is_about(gain.rebound, pace))
+  has_kept_pace = recent.any(gain => is_about(gain.size, pace) or is_about(gain.rebound, pace))
+  not has_kept_pace or comes_and_goes(recent.last_items(4))
+}
+
+// Whether the disk rose and fell by turns, each time about as far as the first.
+fn comes_and_goes(gains: [Gain]) -> Bool {
+  for next in 1..gains.size {
+    has_turned = gains[next].size * gains[next - 1].size < 0.0
+    if not has_turned or not is_about(gains[next].size.abs(), gains[0].size.abs()) { return false }
+  }
+
+  true
 }
 
 fn is_about(size: F64, other: F64) -> Bool { other / 2.0 < size < 2.0 * other }
