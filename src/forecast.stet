@@ -171,6 +171,10 @@ pub fn fit(
       else try shape.learn(steady, daily_growth, piles_up: true)
   }
 
+  // This is why there's enough history.
+  prove every day in daily_shape.days { shape.is_known(steady, day) }
+  proof known_days_were_watched(daily_shape.days, steady, usage, local_zone)
+
   // The floor is what all of that leaves unexplained, so it's the last thing to be learned.
   usual = Pattern.new(daily_shape, habits)
   levels = if surge is some(found) { found.backdated(steady) } else { steady }
@@ -187,6 +191,18 @@ pub fn fit(
   peaks = add_surge(calm_peaks, start, surge, usage.latest_at)
   needs = List.filled_by(peaks.size, ahead => max(peaks[ahead], calm_needs[ahead]))
   Forecast { trend, pattern: usual, surge, start, peaks, needs, calm_peaks, calm_needs }
+}
+
+proof fn known_days_were_watched(days: [Int], laid_out: Timeline, usage: Usage, local_zone: Zone) {
+  require hours.of_day(laid_out.start) == 0
+  require every day in days { shape.is_known(laid_out, day) }
+  require every index, peak in laid_out.peaks {
+    peak is none or timeline.is_watched(usage, local_zone, laid_out.start + index)
+  }
+
+  claim every day in days {
+    every hour in day * 24..day * 24 + 24 { timeline.is_watched(usage, local_zone, hour) }
+  }
 }
 
 // What it would be if the surge added nothing more. What that has added so far still counts.

@@ -15,5 +15,8 @@ pub fn Habits.learn(timeline: Timeline, latest: Int) -> Habits {
 
 // Returns what the disk would have held without them.
 pub fn Habits.remove_from(self, timeline: Timeline) -> Timeline {
+  claim result.start == timeline.start and result.peaks.size == timeline.peaks.size
+  claim every index, peak in result.peaks { (peak is none) == (timeline.peaks[index] is none) }
+
   @cycle.remove_from(@jobs.remove_from(timeline))
 }

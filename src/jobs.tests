@@ -3,7 +3,6 @@ import random
 import ./forecast
 import ./history { Usage }
 import ./hours { Span }
-import ./jobs
 import ./testing/backups { Queue, Rota, backup, is_saturday, night_of, queued, since_start, steady }
 import ./testing/disks { at, gib, monday, swell, utc }
 import ./testing/looks { growth_of, look, overflows_between }
@@ -148,8 +147,7 @@ test "a job that keeps to its hour is left to the daily shape, though its size o
   })
 
   recorded = Timeline.new(disk.history.usage, utc())
-  expect jobs.find(recorded, disk.history.usage.latest).remove_from(recorded).peaks
-    == recorded.peaks
+  expect find(recorded, disk.history.usage.latest).remove_from(recorded).peaks == recorded.peaks
 }
 
 type HourOfMonth = Int where 0 <= it < 29 * 24
