@@ -50,7 +50,7 @@ These are the ones that neither SPEC.md nor README.md gives.
 
 ### Peaks and jobs
 - A daily peak that doesn't keep to one hour is expected in each hour in which it came in the last seven whole days. A moving job's overflow is given in the first of its hours that won't fit, even if tonight's run is already over.
-- A nightly job isn't expected on a weekday that it has skipped three times, and is expected smaller on one where it has been three times. A large night whose cleanup is marked as unusual doesn't count toward a habit.
+- Jobs are looked for as if the disk had swelled on its days of rest too, be those weekends or holidays. A nightly job isn't expected on a weekday that it has skipped three times, and is expected smaller on one where it has been three times. A large night whose cleanup is marked as unusual doesn't count toward a habit.
 - A second job adds to the nightly one if it keeps to its hours and lasts longer, or comes every day. Otherwise they're added once they've run at the same time in three weeks.
 - A disk that was full within 11 hours of a night's peak, on the last three nights or on that weekday's last three if its job is queued, is expected to be full at that peak. A queued job has missed a night six hours after its last usual hour.
 - A disk that keeps filling up is judged by its projection again after one day or week that fits, with any extra capacity, or once a quarter of its swell has been freed. That's measured at the projected peak, so what it will have grown by then doesn't count as free.
@@ -58,12 +58,12 @@ These are the ones that neither SPEC.md nor README.md gives.
 ### Surges
 - An hour's excess is how far its peak rose from the previous hour's, less the rise that was expected from growth, the daily and weekly cycles, and usual jobs, going by the seven whole days before. An expected fall counts as no rise. Only hours that were over by the latest sample count, and one whose rise is hidden by a cleanup, a gap or a job that has since ended is passed over.
 - Each of the three hours that begin a surge has an excess that's over both the expected rise and a thousandth of the usage. An hour in which the disk filled can be one of them, if what fitted was enough. A disk with no forecast has no surge, and filling that's still going on isn't one of the three weeks that make a habit.
-- A surge's pace is the middle one of its last three excesses, less what has become growth or is projected to pile up until a weekly purge. An hour of a slow daily cleanup is passed over, unless it shows that the surge has lost over half its pace.
+- A surge's pace is the middle one of its last three excesses, less what has become growth or is projected to pile up until a weekly purge. An hour of a slow daily cleanup is passed over, unless it shows that the surge has lost over half its pace. A sudden rise in a job's hours is taken for the job, for as long as that rises.
 - A surge ends once its pace is no longer over a thousandth of the usage, or once five whole hours in a row show no filling.
   - They show filling if one of them rose at about its pace, or two rose by more than was expected and the second led higher. A file that comes and goes isn't filling.
   - A gap shows no filling if the disk gained under a quarter of the pace across it. If it fell across the gap, and had been rising, that's one cleanup, and the surge stays.
   - An hour in which the disk was full, the hour after it, and a gap beside them, neither end a surge nor lower its pace. It keeps any mark, and goes on once there's room.
-- A planned mark covers the whole of its surge, and never leaves a disk with too little history. The cleanup that deletes what the surge brought is the first that frees about that much more than usual, to within a quarter.
+- A planned mark covers the whole of its surge, and never leaves a disk with too little history. Nothing is learned from the first cleanup that frees about as much more than usual as the surge brought, to within a quarter.
 
 ### The files and the commands
 - A line that can't be read, or is dated over five minutes ahead, is skipped. The screen and `check` say how many there were, and what's wrong with the last. One that's ahead is read when its time comes. Sizes go up to 10^18 bytes. Of two samples of a disk with the same time, the later line is its latest.
